@@ -1,0 +1,39 @@
+# Notes
+
+## Open questions
+- **Who carries the odd cents?** The brief doesn't say. The usual ways of rounding can raise a company's part by a cent when another joins, which it forbids. So each earlier company's fair part is rounded down, and the newest company carries what's left, which is under a cent for each earlier company, until the next one joins.
+- **Can a joining be undone?** Taking refunds back would raise the earlier companies' net cost, so here it can't. The archivist sees every amount before confirming, and can delete a score and enter it again while only its first company holds it.
+- **What if a company grows or shrinks?** Its new weight applies to the scores that it joins afterward. Changing it on a score that it holds would raise someone's net cost.
+- **Who agrees to a second quote?** The company's manager does. The app works out the new price by itself, but the archivist can't accept the request until the manager has confirmed it.
+- **Which currency?** US dollars, for every score. The app keeps the books, and moves no money.
+
+## Rules that must always hold
+Money:
+1. The refunds always add up to exactly the newcomer's payment.
+2. An earlier company's net cost never rises.
+3. The companies' net costs add up to what the score cost, and each is that company's fair part by weight, but for the odd cents.
+4. No company pays twice for the same score.
+5. A score's cost, and a payment or refund that has been recorded, never change. Once a latecomer has joined, the score can't be deleted.
+6. Only a refund that was really earned is marked as paid out, and only once.
+
+Joining:
+
+7. Companies join one at a time. A request that was made before another company joined is quoted again before it can be accepted.
+8. A company that has asked for a place only joins at the price that its own manager agreed to.
+9. Nobody agrees to or records a price other than the one on their screen.
+
+People:
+
+10. Only an archivist enters scores and companies, appoints managers, decides requests, records a joining or marks refunds as paid out.
+11. Only a company's own manager asks for a place in its name, or withdraws the request.
+12. A company's requests and payouts are seen only by its managers and the archivists.
+13. Who holds a score, and what each of them paid, is seen only by the archivists and the companies that hold it.
+
+## Who sees and does what
+| Person | Sees | Does |
+|-|-|-|
+| A visitor | The sign-in form | Creates an account |
+| A member with no company | The catalog: each score's details, its cost, and how many companies share it | Waits for an archivist to appoint them |
+| A company's manager | The catalog with their company's prices, its refunds and requests, and the ledger of each score that it holds | Requests a place, confirms a new price, withdraws a request |
+| An archivist | Everything | All that rule 10 lists, and invites or disables members |
+| An admin | Everything | What an archivist does, and gives roles |
