@@ -1,0 +1,45 @@
+import test_tabs { css }
+import server/scenarios { TestClient }
+import ./account { joined, signed_in }
+import ./main { play }
+
+with scenarios
+
+pub fn add_company(archivist: TestClient, name: Name, weight: Weight) -> Text {
+  archivist.send(Server.companies.add(CompanyDetails { name, city: "", weight }))
+}
+
+test "an archivist adds companies, which are listed by name" with test_tabs {
+  play(() => {
+    archivist = signed_in("admin")
+    tab = archivist.open_tab("/companies")
+    expect tab.is_visible("No companies yet. Add the first one.")
+    _ = add_company(archivist, "Borealis", 20)
+    tab.click("Add a company")
+    tab.type("Name", "Aurora")
+    tab.type("City", "Oslo")
+    tab.type("Weight", "0")
+    tab.click("Add company")
+    expect tab.is_visible("Choose a weight from 1 to 1,000.")
+    tab.type("Weight", "30")
+    tab.click("Add company")
+    expect tab.texts(css("tbody td")) == ["Aurora", "Oslo", "30", "Borealis", "", "20"]
+  })
+}
+
+test "two companies can't have the same name, however it's spelled" {
+  play(() => {
+    archivist = signed_in("admin")
+    _ = add_company(archivist, "Aurora Ballet", 30)
+    expect add_company(archivist, " aurora  BALLET", 5) fails e
+      and e.message == "There's already a company with that name."
+  })
+}
+
+test "a member can't list or add companies" {
+  play(() => {
+    ann = joined("ann")
+    expect ann.send(Server.companies.list()) fails e and e.kind is :forbidden
+    expect add_company(ann, "Aurora", 1) fails e and e.kind is :forbidden
+  })
+}

@@ -1,0 +1,20 @@
+// The rows that the server saves. A form shows the message that follows each `where`.
+import unicode
+import server/store
+import ../share/shares { Weight }
+
+pub type Name = Text
+  where not it.is_blank() and it.char_count() <= 100, "Enter a name of up to 100 characters."
+
+pub type ShortText = Text where it.char_count() <= 100, "Keep this to 100 characters."
+
+pub data Company { name: Name, city: ShortText, weight: Weight }
+
+pub data CompanyIndexes { name: store.Index<Text> }
+
+pub CompanyIndexes is store.Indexes<Text, Company> {
+  fn add_keys(edit self, _id: Text, company: Company) { @name.add_unique(company.name_key()) }
+}
+
+// Two names are the same if they differ only in capitals or spacing.
+pub fn Company.name_key(self) -> Text { unicode.name_key(@name.words().list().join(" ")) }
