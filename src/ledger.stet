@@ -1,0 +1,108 @@
+// A score's ledger: who has joined, what each of them paid, and what they've had back.
+import time
+import ../share/money { Amount, Cents, Cost }
+import ../share/shares { fair_part, Weight }
+
+// The part of a latecomer's payment that went to one earlier company.
+pub data Refund { payer_id: Text, date: time.Date, amount: Amount }
+
+// One company's place in a score. Its weight is the one that it had on the day it joined.
+pub data Place {
+  company_id: Text,
+  weight: Weight,
+  joined: time.Date,
+  paid: Amount,
+  refunds: List<Refund> = [],
+  refunded: Amount = 0,
+} where refunded == refunds.sum(refund => refund.amount) and refunded <= paid
+
+pub fn Place.net_cost(self) -> Cents { @paid - @refunded }
+
+fn Place.with_refund(self, refund: Refund) -> Place {
+  Place { ..self, refunds: @refunds + [refund], refunded: @refunded + refund.amount }
+}
+
+// The places are in the order that their companies joined.
+pub data Ledger { cost: Cost, places: List<Place> } where is_balanced(cost, places)
+
+// The net costs add up to the cost, and none is below its fair part.
+fn is_balanced(cost: Cost, places: [Place]) -> Bool {
+  total_weight = places.sum(place => place.weight)
+  not places.is_empty()
+    and places.sum(place => place.net_cost()) == cost
+    and places.all(place => (place.net_cost() + 1) * total_weight > cost * place.weight)
+}
+
+// The first company pays for it all.
+pub fn Ledger.new(cost: Cost, company_id: Str, weight: Weight, date: time.Date) -> Ledger {
+  Ledger { cost, places: [Place { company_id, weight, joined: date, paid: cost }] }
+}
+
+pub fn Ledger.total_weight(self) -> Int { @places.sum(place => place.weight) }
+
+pub fn Ledger.has(self, company_id: Str) -> Bool {
+  @places.any(place => place.company_id == company_id)
+}
+
+// What each company would get back if one of this weight joined next: all that it now bears above
+// its new fair part.
+pub fn Ledger.refunds_from(self, weight: Weight) -> List<Cents> {
+  spec total = @total_weight() + weight
+  claim result.size == @places.size
+  claim every i, refund in result {
+    refund >= 0 and @places[i].net_cost() - refund == fair_part(@cost, @places[i].weight, total)
+  }
+
+  // The newcomer pays its own fair part, and the odd cents, which are under one for each company.
+  claim @cost * weight <= result.sum() * total <= @cost * weight + @places.size * (total - 1)
+
+  total_weight = @total_weight() + weight
+  var refunds = List<Cents>()
+  for i, place in @places {
+    spec kept = @places[..i].sum(earlier => earlier.net_cost()) - refunds.sum()
+    spec exact = @cost * @places[..i].sum(earlier => earlier.weight)
+
+    invariant exact - i * (total_weight - 1) <= kept * total_weight <= exact
+
+    refunds.push(place.net_cost() - fair_part(@cost, place.weight, total_weight))
+  }
+
+  refunds
+}
+
+// What a company of this weight would pay to join next.
+pub fn Ledger.price_for(self, weight: Weight) -> Cents { @refunds_from(weight).sum() }
+
+// The ledger once a newcomer has paid, and its payment has been divided among the others.
+pub fn Ledger.with_newcomer(self, company_id: Str, weight: Weight, date: time.Date) -> Ledger {
+  spec count = @places.size
+  spec total = @total_weight() + weight
+  claim result.cost == @cost and result.places.size == count + 1
+  claim result.places[count] == Place { company_id, weight, joined: date, paid: @price_for(weight) }
+
+  // The refunds equal the newcomer's payment.
+  claim result.places.sum(place => place.refunded) - @places.sum(place => place.refunded)
+    == result.places[count].paid
+
+  // An earlier company's net cost never rises, and ends at its fair part.
+  claim every i, place in @places {
+    result.places[i].net_cost() <= place.net_cost()
+      and result.places[i].net_cost() == fair_part(@cost, place.weight, total)
+  }
+
+  refunds = @refunds_from(weight)
+  var places = List<Place>()
+  for i, place in @places {
+    spec done = @places[..i]
+    spec repaid = refunds[..i].sum()
+
+    invariant places.sum(it => it.weight) == done.sum(it => it.weight)
+    invariant places.sum(it => it.refunded) == done.sum(it => it.refunded) + repaid
+    invariant places.sum(it => it.net_cost()) == done.sum(it => it.net_cost()) - repaid
+
+    places.push(place.with_refund(Refund { payer_id: company_id, date, amount: refunds[i] }))
+  }
+
+  places.push(Place { company_id, weight, joined: date, paid: @price_for(weight) })
+  Ledger { cost: @cost, places }
+}
