@@ -2,8 +2,35 @@
 // functions, and don't test the caller themselves.
 part of state
 
+// Who is asking. Only this module can make one, so a query can't ask as someone else.
+pub check Viewer { pub readonly is_archivist: Bool, pub readonly company_id: Text? }
+
+// An archivist never acts for a company, since they'd be accepting their own requests.
+pub fn State.viewer(self, user: User) -> Viewer {
+  is_archivist = user.role >= Role.archivist.rank()
+  Viewer { is_archivist, company_id: if is_archivist { none } else { @managers.get(user.id) } }
+}
+
+fn Viewer.may_see_books_of(self, company_id: Str) -> Bool {
+  @is_archivist or @company_id == company_id
+}
+
 // ## Companies
+
+// A stranger gets the same answer as they would for a company that doesn't exist.
+pub fn State.company(self, viewer: Viewer, id: Str) -> Company {
+  if viewer.may_see_books_of(id) and @companies.get(id) is some(company) { return company }
+  fail calls.not_found("There's no such company.")
+}
 
 pub fn State.all_companies(self, _archivist: Staff) -> Map<Text, Company> {
   @companies.all().to_map()
+}
+
+pub fn State.manager_ids(self, _archivist: Staff, company_id: Str) -> List<Text> {
+  @managers.all_with_key(it => it.company, company_id).keys()
+}
+
+pub fn State.company_managed_by(self, _archivist: Staff, user_id: Str) -> Company? {
+  @companies.get(try @managers.get(user_id))
 }

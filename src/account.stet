@@ -10,9 +10,20 @@ pub type UserName = state.UserName
 
 pub fn name_of(db: State, user_id: Str) -> Text { db.names.get(user_id) else "" }
 
-export query my_name(user: User, db: State) -> Text { name_of(db, user.id) }
+pub data OwnCompany { id: Text, name: Text }
 
-export query is_staff(user: User) -> Bool { user.role >= Role.archivist.rank() }
+// `company` is the one that they manage, if any.
+pub data Me { name: Text, is_archivist: Bool, company: OwnCompany? }
+
+export query me(user: User, db: State) -> Me {
+  viewer = db.viewer(user)
+  Me {
+    name: name_of(db, user.id),
+    is_archivist: viewer.is_archivist,
+    company: viewer.company_id.map(id => OwnCompany { id, name: db.company(viewer, id).name }),
+  }
+}
+
 export query is_admin(user: User) -> Bool { user.role >= Role.admin.rank() }
 
 // The page calls this twice: the first call mails a code, and the second brings it. Without that, a

@@ -10,3 +10,14 @@ pub fn State.put_company(edit self, id: Str, take company: Company) {
 
   @companies.put(id, company)
 }
+
+pub fn State.appoint_manager(edit self, user_id: Str, company_id: Str) {
+  if not @companies.has(company_id) { fail calls.not_found("There's no such company.") }
+  if @managers.get(user_id) is some(current) and current != company_id {
+    fail calls.invalid("They already manage another company. Remove them from that one first.")
+  }
+
+  @managers.put(user_id, company_id)
+}
+
+pub fn State.remove_manager(edit self, user_id: Str) { @managers.remove(user_id) }

@@ -1,15 +1,21 @@
 // The archivist's register of companies.
+import calls { Edit }
 import fields
-import server/backend { Staff, Tx }
+import server/backend { Staff, Tx, User }
 import ../share/shares { Weight }
+import ./account
 import ./rows { Company, Name, ShortText }
 import ./state { State }
 
 pub data CompanyDetails { name: Name, city: ShortText, weight: Weight }
 
+fn CompanyDetails.new(company: Company) -> CompanyDetails {
+  CompanyDetails { name: company.name, city: company.city, weight: company.weight }
+}
+
 fn CompanyDetails.to_row(self) -> Company { Company { name: @name, city: @city, weight: @weight } }
 
-pub data ListedCompany { key id: Text, name: Text, city: Text, weight: Int }
+pub data ListedCompany { key id: Text, name: Text, city: Text, weight: Int, managers: Text }
 
 pub ListedCompany is fields.Fields
 
@@ -19,11 +25,28 @@ export query list(archivist: Staff, db: State) -> List<ListedCompany> {
     name: company.name,
     city: company.city,
     weight: company.weight,
+    managers: db.manager_ids(archivist, id).map(it => account.name_of(db, it)).join(", "),
   })
+}
+
+export query one(archivist: Staff, db: State, id: Text) -> CompanyDetails {
+  CompanyDetails(db.company(db.viewer(User.of_staff(archivist)), id))
 }
 
 export mutation add(_: Staff, edit db: State, edit tx: Tx, details: CompanyDetails) -> Text {
   id = tx.new_id()
   db.put_company(id, details.to_row())
   id
+}
+
+// A new weight doesn't affect the scores that the company already holds.
+export mutation update(
+  archivist: Staff,
+  edit db: State,
+  id: Text,
+  change: Edit<CompanyDetails>,
+) -> CompanyDetails {
+  details = change.over(CompanyDetails(db.company(db.viewer(User.of_staff(archivist)), id)))
+  db.put_company(id, details.to_row())
+  details
 }

@@ -23,7 +23,27 @@ test "an archivist adds companies, which are listed by name" with test_tabs {
     expect tab.is_visible("Choose a weight from 1 to 1,000.")
     tab.type("Weight", "30")
     tab.click("Add company")
-    expect tab.texts(css("tbody td")) == ["Aurora", "Oslo", "30", "Borealis", "", "20"]
+    expect tab.texts(css("h1")) == ["Aurora"]
+    tab.click("Companies")
+    expect tab.texts(css("tbody td"))
+      == ["Aurora", "Oslo", "None yet", "30", "Borealis", "", "None yet", "20"]
+  })
+}
+
+test "an edit doesn't overwrite another archivist's unseen" with test_tabs {
+  play(() => {
+    archivist = signed_in("admin")
+    id = add_company(archivist, "Aurora", 30)
+    as_it_was = archivist.send(Server.companies.one(id))
+    tab = archivist.open_tab("/companies/{id}")
+    tab.click("Edit")
+    tab.type("Weight", "45")
+    tab.click("Save")
+    expect tab.is_visible("Weight 45")
+
+    late_edit = Edit.of(as_it_was, CompanyDetails { ..as_it_was, weight: 31 })
+    expect archivist.send(Server.companies.update(id, late_edit)) fails e
+      and e.code == "changed_elsewhere"
   })
 }
 

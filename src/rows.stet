@@ -18,3 +18,9 @@ pub CompanyIndexes is store.Indexes<Text, Company> {
 
 // Two names are the same if they differ only in capitals or spacing.
 pub fn Company.name_key(self) -> Text { unicode.name_key(@name.words().list().join(" ")) }
+
+pub data ManagerIndexes { company: store.Index<Text> }
+
+pub ManagerIndexes is store.Indexes<Text, Text> {
+  fn add_keys(edit self, _user_id: Text, company_id: Text) { @company.add(company_id) }
+}

@@ -9,13 +9,14 @@ pub State is saved_state.Stored {
 
   fn rules(before: State, after: State, edit tx: saved_state.Tx) {
     // A new table won't compile until it's listed here.
-    State { names, companies } = after
+    State { names, companies, managers } = after
     is_archivist = tx.role >= Role.archivist.rank()
 
     only_own_name = names.all_changes(before.names, (member_id, _, _) => member_id == tx.user_id)
     tx.guard_rule("only an archivist can set someone else's name", only_own_name or is_archivist)
 
     books_are_untouched = companies.all_changes(before.companies, (_, _, _) => false)
+      and managers.all_changes(before.managers, (_, _, _) => false)
     kept_books =
       tx.keeps_rule("only an archivist keeps the books", is_archivist or books_are_untouched)
     proved require kept_books

@@ -31,4 +31,5 @@ test "only an archivist keeps the books" {
   lighter = Company { ..aurora, weight: 1 }
   expect broken_rule("archivist", db => db.companies.put("aurora", lighter)) == ""
   expect broken_rule("ann", db => db.companies.put("aurora", lighter)) == rule
+  expect broken_rule("bo", db => db.managers.put("bo", "aurora")) == rule
 }

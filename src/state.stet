@@ -11,7 +11,7 @@ import server/members
 import server/saved_state
 import server/store
 import ./roles { Role }
-import ./rows { Company, CompanyIndexes }
+import ./rows { Company, CompanyIndexes, ManagerIndexes }
 
 pub type UserName = rows.Name
 
@@ -19,6 +19,9 @@ pub type State {
   // By user id. Show these to others, and not email addresses.
   pub names: store.Table<Text, UserName> = store.Table(),
   companies: store.Table<Text, Company, store.InMemory, CompanyIndexes> = store.Table(),  // by id
+
+  // Each manager's company, by their user id.
+  managers: store.Table<Text, Text, store.InMemory, ManagerIndexes> = store.Table(),
 }
 
 pub State is store.Tables

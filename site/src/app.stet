@@ -7,6 +7,7 @@ import ./account_screen
 import ./companies_screen
 import ./people_screen
 import ./reset_screens
+import ./company_screen
 import ./home_screen
 import ./welcome { Welcome }
 

@@ -1,14 +1,14 @@
 // The archivist's register of companies.
-import editing { Draft }
 import icons { Icon }
 import extra/data_table { DataTable }
-import widgets/dialog
-import ../../src/companies { CompanyDetails }
-import ./layout { Field, Shell }
+import ../../src/companies
+import ./company_forms { NewCompanyDialog }
+import ./layout { Shell }
 
 const columns = [
   data_table.column("name", "Company"),
   data_table.column("city", "City"),
+  data_table.column("managers", "Managers"),
   data_table.column("weight", "Weight"),
 ]
 
@@ -28,40 +28,14 @@ view CompaniesScreen() at "/companies" in Shell {
       "Add a company"
     </button>
   </header>
-  <DataTable table={@table} label="Companies" empty="No companies yet. Add the first one."/>
-  if @is_adding { <NewCompanyDialog on.close={@is_adding = false}/> }
-}
-
-view NewCompanyDialog(on.close) {
-  var draft = Draft<CompanyDetails>.blank()
-
-  <dialog.Dialog aria-label="New company" on.close={on.close()}>
-    <form
-      edits={edit @draft}
-      key={1}
-      on.submit={
-        _ = await Server.companies.add(form)
-        await on.close()
+  <DataTable table={@table} label="Companies" empty="No companies yet. Add the first one.">
+    view cell(company, field) {
+      match field {
+        "name" => <a class="row-link" href="/companies/{company.id}">{company.name}</a>
+        "managers" if company.managers.is_empty() => <span class="muted">"None yet"</span>
+        else => "{@table.cell_text(company, field)}"
       }
-    >
-      <h2>"New company"</h2>
-      <CompanyFields company={edit @draft}/>
-      <footer>
-        <button type="button" on.click={on.close()}>"Cancel"</button>
-        <button class="primary">"Add company"</button>
-      </footer>
-    </form>
-  </dialog.Dialog>
-}
-
-pub view CompanyFields(edit company: Draft<CompanyDetails>) {
-  <Field label="Name" value={edit @company.name} required autocomplete="off"/>
-  <Field label="City" value={edit @company.city} autocomplete="off"/>
-  <Field
-    label="Weight"
-    hint="Its size, such as its number of dancers. Twice the weight bears twice the cost."
-    inputmode="numeric"
-    value={edit @company.weight}
-    required
-  />
+    }
+  </DataTable>
+  if @is_adding { <NewCompanyDialog on.close={@is_adding = false}/> }
 }

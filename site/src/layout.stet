@@ -28,8 +28,7 @@ pub view PlainLayout(children: view()) in Layout { <main class="flow narrow">chi
 
 // Goes around the screens that need an account.
 pub view Shell(children: view()) in Layout {
-  live name = await Server.account.my_name()
-  live is_archivist = await Server.account.is_staff()
+  live me = await Server.account.me()
 
   // A price can change at any moment, so every screen follows what others do.
   task live { await Server.follow_changes() }
@@ -38,15 +37,15 @@ pub view Shell(children: view()) in Layout {
     <header>
       <a class="brand" href="/"><Icon name={icons.scroll_text}/>"Latecomers"</a>
       <nav>
-        if @is_archivist {
+        if @me.is_archivist {
           <NavLink section="companies"><Icon name={icons.drama}/>"Companies"</NavLink>
           <NavLink section="people"><Icon name={icons.users}/>"People"</NavLink>
         }
       </nav>
       <div class="row">
         <a class="row account-link" href="/account" aria-label="Your account">
-          <Avatar name={@name}/>
-          <span class="wide-only">{@name}</span>
+          <Avatar name={@me.name}/>
+          <span class="wide-only">{@me.name}</span>
         </a>
         <button class="ghost small" on.click={Server.sign_out("/")}>"Sign out"</button>
       </div>

@@ -1,0 +1,95 @@
+// The people who act for a company, and the two ways to add one.
+import avatar { Avatar }
+import widgets/dialog
+import ../../src/managers { Contact, Managers }
+import ./layout { Field }
+
+pub view ManagersSection(company_id: Text, people: Managers) {
+  var is_adding = false
+
+  <section>
+    <header>
+      <h2>"Managers"</h2>
+      <button on.click={@is_adding = true}>"Add a manager"</button>
+    </header>
+    if people.current.is_empty() {
+      <p class="empty">"Nobody can see this company's refunds or request a place for it yet."</p>
+    }
+    <ul class="list managers">
+      for manager in people.current { <ManagerRow company_id={company_id} manager={manager}/> }
+    </ul>
+  </section>
+  if @is_adding {
+    <dialog.Dialog aria-label="New manager" on.close={@is_adding = false}>
+      <div class="stack">
+        <h2>"New manager"</h2>
+        if not people.candidates.is_empty() {
+          <AppointForm
+            company_id={company_id}
+            candidates={people.candidates}
+            on.close={@is_adding = false}
+          />
+          <hr/>
+        }
+        <InviteForm company_id={company_id} on.close={@is_adding = false}/>
+      </div>
+    </dialog.Dialog>
+  }
+}
+
+view ManagerRow(company_id: Text, manager: Contact) {
+  <li>
+    <Avatar name={manager.name}/>
+    <div>{manager.name} <small>{manager.email}</small></div>
+    if manager.is_invited { <span class="badge">"Invited"</span> }
+    <button
+      class="ghost small"
+      aria-label="Remove {manager.name}"
+      on.click={
+        detail = "They'll keep their account, but will no longer see this company's books."
+        if await dialog.confirm("Remove {manager.name}?", detail: detail, accept: "Remove") {
+          await Server.managers.remove(company_id, manager.id)
+        }
+      }
+    >
+      "Remove"
+    </button>
+  </li>
+}
+
+view AppointForm(company_id: Text, candidates: List<Contact>, on.close) {
+  <form
+    on.submit={
+      await Server.managers.appoint(company_id, form)
+      await on.close()
+    }
+  >
+    <label>
+      "Someone who has an account"
+      <select name="user_id" required>
+        <option value="">"Choose…"</option>
+        for person in candidates {
+          <option value={person.id}>"{person.name} ({person.email})"</option>
+        }
+      </select>
+    </label>
+    <footer><button>"Appoint"</button></footer>
+  </form>
+}
+
+view InviteForm(company_id: Text, on.close) {
+  <form
+    on.submit={
+      await Server.managers.invite(company_id, form)
+      await on.close()
+    }
+  >
+    <p class="muted">"Someone new gets an email with a link to choose their password."</p>
+    <Field label="Their name" name="name" required autocomplete="off"/>
+    <Field label="Their email" name="email" type="email" required autocomplete="off"/>
+    <footer>
+      <button type="button" on.click={on.close()}>"Cancel"</button>
+      <button class="primary">"Send invitation"</button>
+    </footer>
+  </form>
+}

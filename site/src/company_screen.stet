@@ -1,0 +1,29 @@
+// One company, as an archivist sees it.
+import icons { Icon }
+import ../../src/companies
+import ../../src/managers
+import ./company_forms { EditCompanyDialog }
+import ./company_managers { ManagersSection }
+import ./layout { Shell }
+
+view CompanyScreen(id: Text) at "/companies/{id}" in Shell {
+  live company = await Server.companies.one(id)
+  live people = await Server.managers.of_company(id)
+  var is_editing = false
+
+  <title>{@company.name}</title>
+  <header>
+    <hgroup>
+      <h1>{@company.name}</h1>
+      <p>
+        if not @company.city.is_blank() { "{@company.city} · " }
+        <span>"Weight {@company.weight}"</span>
+      </p>
+    </hgroup>
+    <button on.click={@is_editing = true}><Icon name={icons.pencil}/>"Edit"</button>
+  </header>
+  <ManagersSection company_id={id} people={@people}/>
+  if @is_editing {
+    <EditCompanyDialog id={id} company={@company} on.close={@is_editing = false}/>
+  }
+}

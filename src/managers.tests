@@ -1,0 +1,69 @@
+import test_tabs { css }
+import server/scenarios { TestClient, anonymous, checkpoint }
+import ./account { joined, mailed_code, signed_in }
+import ./companies { add_company }
+import ./main { play }
+import ./people { id_of, invited }
+import ./reset
+
+with scenarios
+
+// Returns a new member whom the archivist has appointed to this company.
+pub fn add_manager(archivist: TestClient, name: Str, company_id: Text) -> TestClient {
+  manager = joined(name)
+  archivist.send(Server.managers.appoint(company_id, id_of(archivist, name)))
+  manager
+}
+
+fn company_of(member: TestClient) -> Text { member.send(Server.account.me()).company?.name else "" }
+
+test "an archivist appoints a member, invites someone new, and removes one" with test_tabs {
+  play(() => {
+    (archivist, ann, since) = (signed_in("admin"), joined("ann"), checkpoint())
+    tab = archivist.open_tab("/companies/{add_company(archivist, "Aurora", 30)}")
+    tab.click("Add a manager")
+    tab.type("Someone who has an account", "ann (ann@example.com)")
+    tab.click("Appoint")
+    expect company_of(ann) == "Aurora"
+
+    tab.click("Add a manager")
+    expect not tab.is_visible("Appoint")
+    tab.type("Their name", "Bo")
+    tab.type("Their email", "bo@example.com")
+    tab.click("Send invitation")
+    expect tab.texts(css(".managers small")) == ["ann@example.com", "bo@example.com"]
+    anonymous().send(Server.reset.set_password(mailed_code("bo", since), "a-password"))
+    expect company_of(signed_in("bo")) == "Aurora"
+
+    tab.click("Remove ann")
+    tab.click("Remove")
+    expect company_of(ann) == ""
+  })
+}
+
+test "nobody manages two companies, or is removed by way of the wrong one" {
+  play(() => {
+    archivist = signed_in("admin")
+    ann = add_manager(archivist, "ann", add_company(archivist, "Aurora", 30))
+    (borealis, ann_id) = (add_company(archivist, "Borealis", 20), id_of(archivist, "ann"))
+    expect archivist.send(Server.managers.appoint(borealis, ann_id)) fails e
+      and e.message.starts_with("They already manage another company.")
+    archivist.send(Server.managers.remove(borealis, ann_id))
+    expect company_of(ann) == "Aurora"
+    expect ann.send(Server.managers.appoint(borealis, ann_id)) fails e and e.kind is :forbidden
+  })
+}
+
+test "an archivist can't be a manager too" {
+  play(() => {
+    archivist = signed_in("admin")
+    aurora = add_company(archivist, "Aurora", 30)
+    expect archivist.send(Server.managers.appoint(aurora, invited("bo", :archivist).1)) fails e
+      and e.message == "An archivist or a disabled account can't manage a company."
+
+    ann = add_manager(archivist, "ann", aurora)
+    archivist.send(Server.people.set_role(id_of(archivist, "ann"), :archivist))
+    expect company_of(ann) == ""
+    expect archivist.send(Server.managers.of_company(aurora)).current.is_empty()
+  })
+}
