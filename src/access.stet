@@ -34,3 +34,22 @@ pub fn State.manager_ids(self, _archivist: Staff, company_id: Str) -> List<Text>
 pub fn State.company_managed_by(self, _archivist: Staff, user_id: Str) -> Company? {
   @companies.get(try @managers.get(user_id))
 }
+
+// ## Scores
+
+// What every member may know about a score.
+pub data Listing { details: ScoreDetails, cost: Cost, company_count: Int }
+
+fn Listing.new(score: Score) -> Listing {
+  Listing {
+    details: score.details,
+    cost: score.ledger.cost,
+    company_count: score.ledger.places.size,
+  }
+}
+
+pub fn State.listings(self, _viewer: Viewer) -> Map<Text, Listing> {
+  var listings = Map<Text, Listing>()
+  for row in @scores.all() { listings[row.key()] = Listing(row.value()) }
+  listings
+}

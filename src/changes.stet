@@ -21,3 +21,18 @@ pub fn State.appoint_manager(edit self, user_id: Str, company_id: Str) {
 }
 
 pub fn State.remove_manager(edit self, user_id: Str) { @managers.remove(user_id) }
+
+// ## Scores
+
+pub fn State.add_score(
+  edit self,
+  id: Str,
+  details: ScoreDetails,
+  cost: Cost,
+  company_id: Str,
+  date: time.Date,
+) {
+  company = @companies.get(company_id)
+    else fail calls.invalid("Choose one of the companies.", field: "company_id")
+  @scores.insert(id, Score { details, ledger: Ledger(cost, company_id, company.weight, date) })
+}

@@ -1,12 +1,20 @@
 // The rows that the server saves. A form shows the message that follows each `where`.
 import unicode
 import server/store
+import ../share/notation { Notation }
 import ../share/shares { Weight }
+import ./ledger { Ledger }
 
 pub type Name = Text
   where not it.is_blank() and it.char_count() <= 100, "Enter a name of up to 100 characters."
 
 pub type ShortText = Text where it.char_count() <= 100, "Keep this to 100 characters."
+pub type Note = Text where it.char_count() <= 1_000, "Keep this to 1,000 characters."
+
+pub type Title = Text
+  where not it.is_blank() and it.char_count() <= 100, "Enter a title of up to 100 characters."
+
+// ## Companies
 
 pub data Company { name: Name, city: ShortText, weight: Weight }
 
@@ -24,3 +32,16 @@ pub data ManagerIndexes { company: store.Index<Text> }
 pub ManagerIndexes is store.Indexes<Text, Text> {
   fn add_keys(edit self, _user_id: Text, company_id: Text) { @company.add(company_id) }
 }
+
+// ## Scores
+
+// What the catalog says about a score. Unlike its cost, any of this can be corrected.
+pub data ScoreDetails {
+  title: Title,
+  choreographer: ShortText,
+  notation: Notation = :benesh,
+  notator: ShortText,
+  about: Note,
+}
+
+pub data Score { details: ScoreDetails, ledger: Ledger }

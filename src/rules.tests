@@ -3,9 +3,19 @@
 
 const aurora = Company { name: "Aurora", city: "", weight: 30 }
 
+fn any_day() -> time.Date { time.date(Moment.epoch()) }
+
+fn giselle() -> Score {
+  Score {
+    details: ScoreDetails { title: "Giselle", choreographer: "", notator: "", about: "" },
+    ledger: Ledger(60_000_00, "aurora", 30, any_day()),
+  }
+}
+
 fn starting_state() -> State {
   var state = State {}
   state.companies.insert("aurora", aurora)
+  state.scores.insert("giselle", giselle())
   state
 }
 
@@ -32,4 +42,5 @@ test "only an archivist keeps the books" {
   expect broken_rule("archivist", db => db.companies.put("aurora", lighter)) == ""
   expect broken_rule("ann", db => db.companies.put("aurora", lighter)) == rule
   expect broken_rule("bo", db => db.managers.put("bo", "aurora")) == rule
+  expect broken_rule("ann", db => db.scores.remove("giselle")) == rule
 }

@@ -6,12 +6,15 @@ part changes
 part rules
 
 import calls
+import time
 import server/backend { Staff, User }
 import server/members
 import server/saved_state
 import server/store
+import ../share/money { Cost }
+import ./ledger { Ledger }
 import ./roles { Role }
-import ./rows { Company, CompanyIndexes, ManagerIndexes }
+import ./rows { Company, CompanyIndexes, ManagerIndexes, Score, ScoreDetails }
 
 pub type UserName = rows.Name
 
@@ -22,6 +25,7 @@ pub type State {
 
   // Each manager's company, by their user id.
   managers: store.Table<Text, Text, store.InMemory, ManagerIndexes> = store.Table(),
+  scores: store.Table<Text, Score> = store.Table(),  // by id
 }
 
 pub State is store.Tables

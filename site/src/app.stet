@@ -4,7 +4,9 @@ import calls { CallError }
 import site
 import ./layout { Layout }
 import ./account_screen
+import ./catalog_screen
 import ./companies_screen
+import ./new_score_screen
 import ./people_screen
 import ./reset_screens
 import ./company_screen

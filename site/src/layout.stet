@@ -37,6 +37,7 @@ pub view Shell(children: view()) in Layout {
     <header>
       <a class="brand" href="/"><Icon name={icons.scroll_text}/>"Latecomers"</a>
       <nav>
+        <NavLink section="scores"><Icon name={icons.library_big}/>"Scores"</NavLink>
         if @me.is_archivist {
           <NavLink section="companies"><Icon name={icons.drama}/>"Companies"</NavLink>
           <NavLink section="people"><Icon name={icons.users}/>"People"</NavLink>

@@ -1,0 +1,28 @@
+// How an archivist enters a score.
+import calls
+import time
+import server/backend { Staff, Tx }
+import ../share/money
+import ./dates
+import ./rows
+import ./state { State }
+
+pub type ScoreDetails = rows.ScoreDetails
+
+// `company_id` is the first company, which paid the whole cost on `date`.
+export mutation add(
+  _: Staff,
+  edit db: State,
+  edit tx: Tx,
+  details: ScoreDetails,
+  cost: Text,
+  company_id: Text,
+  date: time.Date,
+) -> Text {
+  cents = money.read_cost(cost)
+    else fail calls.invalid("Enter from $1 to $10,000,000, as in 48,000.00.", field: "cost")
+  dates.check_has_come(date, tx.now)
+  id = tx.new_id()
+  db.add_score(id, details, cents, company_id, date)
+  id
+}

@@ -1,0 +1,79 @@
+import test_tabs { css }
+import server/scenarios { TestClient, anonymous }
+import ./account { joined, signed_in }
+import ./catalog
+import ./companies { add_company }
+import ./main { play }
+import ./rows { Title }
+
+with scenarios
+
+pub fn day(text: Str) -> time.Date { time.Date.parse(text) else panic("that isn't a date") }
+
+pub fn titled(title: Title) -> ScoreDetails {
+  ScoreDetails { title, choreographer: "", notator: "", about: "" }
+}
+
+pub fn add_score(archivist: TestClient, title: Title, cost: Text, company_id: Text) -> Text {
+  archivist.send(Server.scores.add(titled(title), cost, company_id, day("2026-01-15")))
+}
+
+test "an archivist enters a score, and is told about a mistake" with test_tabs {
+  play(() => {
+    archivist = signed_in("admin")
+    tab = archivist.open_tab("/scores")
+    expect tab.is_visible("No scores have been entered yet.")
+    tab.click("Enter a score")
+    expect tab.is_visible("First add the company that paid for the notation.")
+
+    _ = add_company(archivist, "Aurora", 30)
+    tab.reload()
+    tab.type("Title", "Giselle")
+    tab.type("Notation", "Labanotation")
+    tab.type("First company", "Aurora (weight 30)")
+    tab.type("Cost in dollars", "60.000")
+    tab.click("Add score")
+    expect tab.is_visible("Enter from $1 to $10,000,000, as in 48,000.00.")
+    tab.type("Cost in dollars", "60,000")
+    tab.type("Paid on", "2027-03-02")
+    tab.click("Add score")
+    expect tab.is_visible("That date hasn't come yet.")
+    tab.type("Paid on", "2027-03-01")
+    tab.click("Add score")
+
+    tab.visit("/scores")
+    expect tab.texts(css(".catalog h2")) == ["Giselle"] and tab.is_visible("Labanotation")
+    expect tab.texts(css(".catalog dd")) == ["$60,000.00", "1 company"]
+  })
+}
+
+test "any member can search the catalog, but can't add to it" with test_tabs {
+  play(() => {
+    (archivist, ann) = (signed_in("admin"), joined("ann"))
+    aurora = add_company(archivist, "Aurora", 30)
+    _ = add_score(archivist, "Giselle", "100", aurora)
+    _ = add_score(archivist, "Coppélia", "200", aurora)
+    tab = ann.open_tab("/scores")
+    expect tab.texts(css(".catalog h2")) == ["Coppélia", "Giselle"]
+    tab.type("Search", "benesh coppelia")
+    expect tab.texts(css(".catalog h2")) == ["Coppélia"]
+    tab.type("Search", "swan")
+    expect tab.is_visible("No score matches that.")
+
+    expect not tab.is_visible("Enter a score")
+    expect add_score(ann, "Raymonda", "100", aurora) fails e and e.kind is :forbidden
+    expect anonymous().send(Server.catalog.list()) fails e and e.kind is :signed_out
+  })
+}
+
+test "a score needs a real company and a likely year" {
+  play(() => {
+    archivist = signed_in("admin")
+    expect add_score(archivist, "Giselle", "100", "nobody") fails e
+      and e.message == "Choose one of the companies."
+    aurora = add_company(archivist, "Aurora", 30)
+    expect archivist.send(
+      Server.scores.add(titled("Giselle"), "100", aurora, day("0027-01-01"))
+    ) fails e and e.message == "Check the year of that date."
+  })
+}
