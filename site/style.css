@@ -18,3 +18,5 @@
 .sign-in-again::backdrop { background: var(--background) }
 fieldset[name=code] { display: contents }
 .pair { display: grid; grid-template-columns: repeat(auto-fit, minmax(13rem, 1fr)); gap: 1rem }
+.prose { max-width: 44rem; white-space: pre-line; overflow-wrap: anywhere }
+tr:has(.own) { --row-background: color-mix(in srgb, var(--primary) 7%, var(--background)) }

@@ -53,3 +53,17 @@ pub fn State.listings(self, _viewer: Viewer) -> Map<Text, Listing> {
   for row in @scores.all() { listings[row.key()] = Listing(row.value()) }
   listings
 }
+
+pub fn State.listing(self, _viewer: Viewer, score_id: Str) -> Listing { Listing(@score(score_id)) }
+
+// Returns none unless the viewer is an archivist, or their company holds the score.
+pub fn State.ledger(self, viewer: Viewer, score_id: Str) -> Ledger? {
+  ledger = (try @scores.get(score_id)).ledger
+  is_holder = viewer.company_id is some(company_id) and ledger.has(company_id)
+  if viewer.is_archivist or is_holder { ledger } else { none }
+}
+
+// Being in a ledger that the viewer may read is what makes a company's name theirs to know.
+pub fn State.name_of(self, place: Place) -> Text {
+  @companies.get(place.company_id)?.name else panic("a company is never removed")
+}

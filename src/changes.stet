@@ -36,3 +36,15 @@ pub fn State.add_score(
     else fail calls.invalid("Choose one of the companies.", field: "company_id")
   @scores.insert(id, Score { details, ledger: Ledger(cost, company_id, company.weight, date) })
 }
+
+pub fn State.describe_score(edit self, id: Str, details: ScoreDetails) {
+  @scores.put(id, Score { ..@score(id), details })
+}
+
+pub fn State.delete_score(edit self, id: Str) {
+  if @score(id).ledger.places.size > 1 {
+    fail calls.invalid("A latecomer has paid for this score, so it can no longer be deleted.")
+  }
+
+  @scores.remove(id)
+}

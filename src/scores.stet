@@ -1,7 +1,7 @@
-// How an archivist enters a score.
-import calls
+// How an archivist enters a score, and corrects a mistake in one.
+import calls { Edit }
 import time
-import server/backend { Staff, Tx }
+import server/backend { Staff, Tx, User }
 import ../share/money
 import ./dates
 import ./rows
@@ -26,3 +26,18 @@ export mutation add(
   db.add_score(id, details, cents, company_id, date)
   id
 }
+
+export mutation update(
+  archivist: Staff,
+  edit db: State,
+  id: Text,
+  change: Edit<ScoreDetails>,
+) -> ScoreDetails {
+  details = change.over(db.listing(db.viewer(User.of_staff(archivist)), id).details)
+  db.describe_score(id, details)
+  details
+}
+
+// For a score that was entered with the wrong cost or company. It needs no `Seen`, since it's
+// refused as soon as the ledger has changed at all.
+export mutation delete(_: Staff, edit db: State, id: Text) { db.delete_score(id) }

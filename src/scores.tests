@@ -4,6 +4,7 @@ import ./account { joined, signed_in }
 import ./catalog
 import ./companies { add_company }
 import ./main { play }
+import ./managers { add_manager }
 import ./rows { Title }
 
 with scenarios
@@ -41,6 +42,8 @@ test "an archivist enters a score, and is told about a mistake" with test_tabs {
     tab.type("Paid on", "2027-03-01")
     tab.click("Add score")
 
+    expect tab.texts(css("tbody td"))
+      == ["1", "Aurora", "Mar 1, 2027", "30", "$60,000.00", "$0.00", "$60,000.00"]
     tab.visit("/scores")
     expect tab.texts(css(".catalog h2")) == ["Giselle"] and tab.is_visible("Labanotation")
     expect tab.texts(css(".catalog dd")) == ["$60,000.00", "1 company"]
@@ -75,5 +78,42 @@ test "a score needs a real company and a likely year" {
     expect archivist.send(
       Server.scores.add(titled("Giselle"), "100", aurora, day("0027-01-01"))
     ) fails e and e.message == "Check the year of that date."
+  })
+}
+
+test "an archivist corrects a score's title, and then deletes it" with test_tabs {
+  play(() => {
+    archivist = signed_in("admin")
+    id = add_score(archivist, "Gisele", "100", add_company(archivist, "Aurora", 30))
+    tab = archivist.open_tab("/scores/{id}")
+    tab.click("Edit")
+    tab.type("Title", "Giselle")
+    tab.click("Save")
+    expect tab.texts(css("h1")) == ["Giselle"]
+
+    tab.click("Delete")
+    tab.click("Delete score")
+    expect tab.address() == "/scores" and tab.is_visible("No scores have been entered yet.")
+    tab.visit("/scores/{id}")
+    expect tab.is_visible("That score isn't in the catalog.")
+  })
+}
+
+test "only a company that holds a score reads its ledger, and it can't edit it" with test_tabs {
+  play(() => {
+    archivist = signed_in("admin")
+    aurora = add_company(archivist, "Aurora", 30)
+    id = add_score(archivist, "Giselle", "100", aurora)
+    ann = add_manager(archivist, "ann", aurora)
+    bo = add_manager(archivist, "bo", add_company(archivist, "Borealis", 20))
+    expect bo.send(Server.catalog.one(id)).holders.is_empty()
+    expect not bo.open_tab("/scores/{id}").screen().contains("Aurora")
+
+    tab = ann.open_tab("/scores/{id}")
+    expect tab.has_text(css("tbody"), "Aurora")
+    expect not tab.is_visible("Edit") and not tab.is_visible("Delete")
+    expect ann.send(Server.scores.delete(id)) fails e and e.kind is :forbidden
+    renaming = Server.scores.update(id, Edit.of(titled("Giselle"), titled("Mine")))
+    expect ann.send(renaming) fails e and e.kind is :forbidden
   })
 }

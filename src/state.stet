@@ -12,7 +12,7 @@ import server/members
 import server/saved_state
 import server/store
 import ../share/money { Cost }
-import ./ledger { Ledger }
+import ./ledger { Ledger, Place }
 import ./roles { Role }
 import ./rows { Company, CompanyIndexes, ManagerIndexes, Score, ScoreDetails }
 
@@ -39,4 +39,8 @@ pub const store_options: saved_state.Options = saved_state.Options {
     names: :confirmed_emails,
     top_role: Role.admin.rank(),  // so that an admin who leaves can be removed by another
   },
+}
+
+fn State.score(self, id: Str) -> Score {
+  @scores.get(id) else fail calls.not_found("That score isn't in the catalog.")
 }

@@ -11,6 +11,7 @@ import ./people_screen
 import ./reset_screens
 import ./company_screen
 import ./home_screen
+import ./score_screen
 import ./welcome { Welcome }
 
 // The page's settings, which an ordinary app leaves as they are.

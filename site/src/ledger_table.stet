@@ -1,0 +1,43 @@
+// What each company that holds a score has paid and had back.
+import locale
+import extra/data_table
+import ../../share/money { dollars }
+import ../../src/catalog { Holder }
+
+const columns = [
+  data_table.column("position", "No.", width: 72, cell_class: "wide-only"),
+  data_table.column("name", "Company"),
+  data_table.column("joined", "Joined"),
+  data_table.column("weight", "Weight"),
+  data_table.column("paid", "Paid"),
+  data_table.column("refunded", "Refunded"),
+  data_table.column("net_cost", "Net cost"),
+]
+
+pub view LedgerTable(holders: List<Holder>) {
+  live table = data_table.table(
+    holders,
+    it => it.company_id,
+    columns,
+    default_sort: "position",
+    is_paged: false,
+  )
+
+  <data_table.Table table={@table} label="Ledger">
+    view cell(holder, field) {
+      match field {
+        "name" => <span class.own={holder.is_own}>{holder.name}</span>
+        "joined" => "{locale.date(holder.joined)}"
+        "paid" => "{dollars(holder.paid)}"
+        "refunded" => <span class.success={holder.refunded > 0}>{dollars(holder.refunded)}</span>
+        "net_cost" => <strong>{dollars(holder.net_cost)}</strong>
+        else => "{@table.cell_text(holder, field)}"
+      }
+    }
+  </data_table.Table>
+  <p class="muted">
+    <small>
+      "Each net cost is the company's part by weight, rounded down to the cent. The newest company carries the odd cents until the next one joins."
+    </small>
+  </p>
+}

@@ -1,0 +1,51 @@
+// One score: what it is, what it cost, and who shares that.
+import ../../share/money { dollars }
+import ../../src/account
+import ../../src/catalog { ScorePage }
+import ../../src/scores { ScoreDetails }
+import ./layout { Shell }
+import ./ledger_table { LedgerTable }
+import ./score_tools { ScoreTools }
+
+view ScoreScreen(id: Text) at "/scores/{id}" in Shell {
+  live me = await Server.account.me()
+  live page = await Server.catalog.one(id)
+  live details = @page.entry.details
+
+  <title>{@details.title}</title>
+  <header>
+    <hgroup><h1>{@details.title}</h1><p>{credits(@details)}</p></hgroup>
+    if @me.is_archivist { <ScoreTools entry={@page.entry}/> }
+  </header>
+  if not @details.about.is_blank() { <p class="prose">{@details.about}</p> }
+  <Figures page={@page}/>
+  if @page.holders.is_empty() {
+    <p class="muted">"Only the companies that hold this score can see who they are."</p>
+  } else {
+    <section>
+      <h2>"Ledger"</h2>
+      <LedgerTable holders={@page.holders}/>
+    </section>
+  }
+}
+
+fn credits(details: ScoreDetails) -> Text {
+  var parts = List<Text>()
+  if not details.choreographer.is_blank() { parts.push("Choreography by {details.choreographer}") }
+  parts.push(details.notation.label)
+  if not details.notator.is_blank() { parts.push("Notated by {details.notator}") }
+  parts.join(" · ")
+}
+
+view Figures(page: ScorePage) {
+  <dl class="stats">
+    <div><dt>"Cost to notate"</dt><dd>{dollars(page.entry.cost)}</dd></div>
+    <div><dt>"Companies"</dt><dd>"{page.entry.company_count}"</dd></div>
+    if not page.holders.is_empty() {
+      <div>
+        <dt>"Repaid by latecomers"</dt>
+        <dd>{dollars(page.holders.sum(holder => holder.refunded))}</dd>
+      </div>
+    }
+  </dl>
+}
