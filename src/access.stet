@@ -67,3 +67,9 @@ pub fn State.ledger(self, viewer: Viewer, score_id: Str) -> Ledger? {
 pub fn State.name_of(self, place: Place) -> Text {
   @companies.get(place.company_id)?.name else panic("a company is never removed")
 }
+
+// The company's price for the next place, or none if it already holds the score.
+pub fn State.quote(self, viewer: Viewer, score_id: Str, company_id: Str) -> Quote? {
+  (weight, ledger) = (@company(viewer, company_id).weight, @score(score_id).ledger)
+  if ledger.has(company_id) { none } else { ledger.quote_for(weight) }
+}

@@ -48,3 +48,21 @@ pub fn State.delete_score(edit self, id: Str) {
 
   @scores.remove(id)
 }
+
+// ## Joining
+
+pub fn State.add_place(edit self, score_id: Str, company_id: Str, date: time.Date) {
+  Score { details, ledger } = @score(score_id)
+  company = @companies.get(company_id) else fail calls.not_found("There's no such company.")
+  if ledger.has(company_id) {
+    fail calls.invalid("{company.name} already holds this score.")
+  }
+
+  if ledger.places.last() is some(last) and date < last.joined {
+    message = "Companies join in order, and the last one joined on {last.joined}."
+    fail calls.invalid(message, field: "date")
+  }
+
+  joined = ledger.with_newcomer(company_id, company.weight, date)
+  @scores.put(score_id, Score { details, ledger: joined })
+}

@@ -73,6 +73,14 @@ pub fn Ledger.refunds_from(self, weight: Weight) -> List<Cents> {
 // What a company of this weight would pay to join next.
 pub fn Ledger.price_for(self, weight: Weight) -> Cents { @refunds_from(weight).sum() }
 
+// A price for one place in the order of joining, where the first company's `position` is 1. Once
+// that place is taken the quote is spent, even if the next price happens to be the same.
+pub data Quote { position: Int, weight: Weight, price: Cents }
+
+pub fn Ledger.quote_for(self, weight: Weight) -> Quote {
+  Quote { position: @places.size + 1, weight, price: @price_for(weight) }
+}
+
 // The ledger once a newcomer has paid, and its payment has been divided among the others.
 pub fn Ledger.with_newcomer(self, company_id: Str, weight: Weight, date: time.Date) -> Ledger {
   spec count = @places.size

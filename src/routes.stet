@@ -7,6 +7,7 @@ import ./catalog
 import ./companies
 import ./managers
 import ./people
+import ./places
 import ./reset
 import ./scores
 import ./state { database }
@@ -25,6 +26,7 @@ pub fn add(edit router: backend.Router) {
   companies.add_routes(edit router)
   managers.add_routes(edit router)
   people.add_routes(edit router)
+  places.add_routes(edit router)
   reset.add_routes(edit router)
   scores.add_routes(edit router)
   backend.add_sign_out(edit router, database)

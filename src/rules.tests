@@ -12,10 +12,14 @@ fn giselle() -> Score {
   }
 }
 
+// Aurora's net cost is $36,000, and Borealis's is $24,000.
+fn shared_ledger() -> Ledger { giselle().ledger.with_newcomer("borealis", 20, any_day()) }
+
 fn starting_state() -> State {
   var state = State {}
   state.companies.insert("aurora", aurora)
   state.scores.insert("giselle", giselle())
+  state.scores.insert("shared", Score { ..giselle(), ledger: shared_ledger() })
   state
 }
 
@@ -43,4 +47,47 @@ test "only an archivist keeps the books" {
   expect broken_rule("ann", db => db.companies.put("aurora", lighter)) == rule
   expect broken_rule("bo", db => db.managers.put("bo", "aurora")) == rule
   expect broken_rule("ann", db => db.scores.remove("giselle")) == rule
+}
+
+// Returns the rule that stops an archivist from saving this in place of `shared_ledger()`.
+fn rule_against(ledger: Ledger) -> Text {
+  broken_rule("archivist", db => db.scores.put("shared", Score { ..giselle(), ledger }))
+}
+
+test "companies join one at a time, and once each" {
+  joined = shared_ledger().with_newcomer("cygnet", 10, any_day())
+  expect rule_against(joined) == ""
+  expect rule_against(joined.with_newcomer("delta", 10, any_day())) != ""
+  expect rule_against(shared_ledger().with_newcomer("aurora", 10, any_day()))
+    == "companies join one at a time, and once each"
+}
+
+test "the refunds equal the newcomer's payment" {
+  // The net costs still add up, since the newcomer's payment is made to look smaller.
+  var places = copy shared_ledger().with_newcomer("cygnet", 10, any_day()).places
+  places[1] = Place { ..places[1], paid: 20_000_00, refunds: [], refunded: 0 }
+  expect rule_against(Ledger { cost: 60_000_00, places })
+    == "the refunds equal the newcomer's payment"
+}
+
+test "an earlier company's net cost never rises" {
+  var places = copy shared_ledger().places
+  places[1] = Place { ..places[1], weight: 19, paid: 22_800_00 }
+  places[0] = Place { ..places[0], weight: 31, paid: 61_200_00 }
+  expect rule_against(Ledger { cost: 60_000_00, places })
+    == "an earlier company's net cost never rises"
+}
+
+test "what has been paid is never rewritten" {
+  rule = "what has been paid is never rewritten"
+  var places = copy shared_ledger().places
+  match each(0, 1, 2) {
+    0 => places[1].company_id = "cygnet"
+    1 => places[1].joined = time.date(Moment.epoch() + 48h)
+    else => places[0].refunds[0].payer_id = "cygnet"
+  }
+
+  expect rule_against(Ledger { cost: 60_000_00, places }) == rule
+  expect broken_rule("archivist", db => db.scores.remove("shared")) == rule
+  expect broken_rule("archivist", db => db.scores.remove("giselle")) == ""
 }

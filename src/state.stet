@@ -12,7 +12,7 @@ import server/members
 import server/saved_state
 import server/store
 import ../share/money { Cost }
-import ./ledger { Ledger, Place }
+import ./ledger { Ledger, Place, Quote }
 import ./roles { Role }
 import ./rows { Company, CompanyIndexes, ManagerIndexes, Score, ScoreDetails }
 

@@ -6,6 +6,7 @@ import ./layout { Layout }
 import ./account_screen
 import ./catalog_screen
 import ./companies_screen
+import ./joining_screen
 import ./new_score_screen
 import ./people_screen
 import ./reset_screens

@@ -15,13 +15,7 @@ const columns = [
 ]
 
 pub view LedgerTable(holders: List<Holder>) {
-  live table = data_table.table(
-    holders,
-    it => it.company_id,
-    columns,
-    default_sort: "position",
-    is_paged: false,
-  )
+  live table = data_table.table(holders, it => it.company_id, columns, default_sort: "position")
 
   <data_table.Table table={@table} label="Ledger">
     view cell(holder, field) {
@@ -35,6 +29,7 @@ pub view LedgerTable(holders: List<Holder>) {
       }
     }
   </data_table.Table>
+  if @table.page_count > 1 { <data_table.Footer table={@table}/> }
   <p class="muted">
     <small>
       "Each net cost is the company's part by weight, rounded down to the cent. The newest company carries the odd cents until the next one joins."

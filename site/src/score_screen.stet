@@ -15,7 +15,9 @@ view ScoreScreen(id: Text) at "/scores/{id}" in Shell {
   <title>{@details.title}</title>
   <header>
     <hgroup><h1>{@details.title}</h1><p>{credits(@details)}</p></hgroup>
-    if @me.is_archivist { <ScoreTools entry={@page.entry}/> }
+    if @me.is_archivist {
+      <ScoreTools entry={@page.entry} holders={@page.holders}/>
+    }
   </header>
   if not @details.about.is_blank() { <p class="prose">{@details.about}</p> }
   <Figures page={@page}/>

@@ -3,12 +3,14 @@ import editing { Draft }
 import icons { Icon }
 import router
 import widgets/dialog
-import ../../src/catalog { Entry }
+import ../../src/catalog { Entry, Holder }
+import ../../src/companies
 import ../../src/scores
-import ./fields { ScoreFields }
+import ./fields { CompanySelect, ScoreFields }
 
-pub view ScoreTools(entry: Entry) {
+pub view ScoreTools(entry: Entry, holders: List<Holder>) {
   var is_editing = false
+  var is_choosing = false
 
   <div class="row">
     if entry.company_count == 1 {
@@ -18,7 +20,14 @@ pub view ScoreTools(entry: Entry) {
       </button>
     }
     <button class="ghost" on.click={@is_editing = true}><Icon name={icons.pencil}/>"Edit"</button>
+    <button class="primary" on.click={@is_choosing = true}>
+      <Icon name={icons.plus}/>
+      "Record a latecomer"
+    </button>
   </div>
+  if @is_choosing {
+    <LatecomerDialog score_id={entry.id} holders={holders} on.close={@is_choosing = false}/>
+  }
   if @is_editing {
     <EditScoreDialog entry={entry} on.close={@is_editing = false}/>
   }
@@ -53,6 +62,27 @@ view EditScoreDialog(entry: Entry, on.close) {
       <footer>
         <button type="button" on.click={on.close()}>"Cancel"</button>
         <button class="primary">"Save"</button>
+      </footer>
+    </form>
+  </dialog.Dialog>
+}
+
+view LatecomerDialog(score_id: Text, holders: List<Holder>, on.close) {
+  live everyone = Server.companies.list()
+
+  fn show_price(company_id: Text) { router.push("/scores/{score_id}/join/{company_id}") }
+
+  <dialog.Dialog aria-label="Latecomer" on.close={on.close()}>
+    <form on.submit={show_price(form)}>
+      <h2>"Which company is joining?"</h2>
+      if @everyone is some(listed) {
+        others = listed.filter(company => not holders.any(it => it.company_id == company.id))
+        <CompanySelect label="Company" companies={others}/>
+      }
+      <p class="muted">"If it isn't listed, " <a href="/companies">"add it"</a> " first."</p>
+      <footer>
+        <button type="button" on.click={on.close()}>"Cancel"</button>
+        <button class="primary">"Work out its price"</button>
       </footer>
     </form>
   </dialog.Dialog>

@@ -1,0 +1,85 @@
+// Where an archivist sees what a latecomer would pay and who would get it, and then records that.
+import calls
+import router
+import extra/data_table
+import widgets/toasts
+import ../../share/money { dollars }
+import ../../src/places { Joining, Repayment }
+import ./fields { DateField }
+import ./layout { Shell }
+
+view JoiningScreen(id: Text, company_id: Text) at "/scores/{id}/join/{company_id}" in Shell {
+  live preview = await Server.places.preview(id, company_id)
+
+  <title>"{@preview.company} joins {@preview.title}"</title>
+  <header>
+    <hgroup>
+      <h1>"{@preview.company} joins " <a href="/scores/{id}">{@preview.title}</a></h1>
+      <p>"Its payment is divided among the companies that came before it."</p>
+    </hgroup>
+  </header>
+  if @preview.joining is some(joining) {
+    <dl class="stats">
+      <div><dt>"It pays"</dt><dd>{dollars(joining.quote.price)}</dd></div>
+      <div>
+        <dt>"Refunds in all"</dt>
+        <dd>{dollars(@preview.repayments.sum(it => it.refund))}</dd>
+      </div>
+      <div>
+        <dt>"Its weight"</dt>
+        <dd>
+          "{joining.quote.weight} of {joining.quote.weight + @preview.repayments.sum(it => it.weight)}"
+        </dd>
+      </div>
+    </dl>
+    <RepaymentTable repayments={@preview.repayments}/>
+    <RecordForm joining={joining} company={@preview.company}/>
+  } else {
+    <p class="alert">"{@preview.company} already holds this score."</p>
+  }
+}
+
+const columns = [
+  data_table.column("name", "Company"),
+  data_table.column("weight", "Weight"),
+  data_table.column("net_before", "Net cost now"),
+  data_table.column("refund", "Refund"),
+  data_table.column("net_after", "Net cost after"),
+]
+
+view RepaymentTable(repayments: List<Repayment>) {
+  live table = data_table.table(repayments, it => it.company_id, columns)
+
+  <data_table.Table table={@table} label="Refunds">
+    view cell(line, field) {
+      match field {
+        "net_before" => "{dollars(line.net_before)}"
+        "refund" => <strong class="success">{dollars(line.refund)}</strong>
+        "net_after" => "{dollars(line.net_after)}"
+        else => "{@table.cell_text(line, field)}"
+      }
+    }
+  </data_table.Table>
+  if @table.page_count > 1 { <data_table.Footer table={@table}/> }
+}
+
+view RecordForm(joining: Joining, company: Text) {
+  live decision = calls.deciding_on(joining)
+
+  <form
+    class="card form-width"
+    on.submit={
+      await Server.places.record(@decision.seen, form)
+      toasts.show("{company} has joined.", kind: :success)
+      router.push("/scores/{joining.score_id}")
+    }
+  >
+    <DateField label="Paid on"/>
+    <p class="muted">
+      "Record this once the payment has arrived. It can't be undone, since a refund is never taken back."
+    </p>
+    <footer>
+      <button class="primary">"Record payment of {dollars(joining.quote.price)}"</button>
+    </footer>
+  </form>
+}

@@ -1,0 +1,81 @@
+// How an archivist records a latecomer, after seeing what that would do to every company.
+import calls { Seen }
+import fields
+import time
+import server/backend { Staff, Tx, User }
+import ../share/money { Cents }
+import ./dates
+import ./ledger { Ledger, Quote }
+import ./state { State, Viewer }
+
+// All that the archivist's decision depends on. A ledger only grows, so the quote's position stands
+// for the whole of it.
+pub data Joining { score_id: Text, company_id: Text, quote: Quote }
+
+// What one earlier company would get back.
+pub data Repayment {
+  key company_id: Text,
+  name: Text,
+  weight: Int,
+  net_before: Cents,
+  refund: Cents,
+  net_after: Cents,
+}
+
+pub Repayment is fields.Fields
+
+// `joining` is none if the company already holds the score.
+pub data Preview { title: Text, company: Text, joining: Joining?, repayments: List<Repayment> = [] }
+
+fn current_joining(db: State, viewer: Viewer, score_id: Str, company_id: Str) -> Joining? {
+  Joining { score_id, company_id, quote: try db.quote(viewer, score_id, company_id) }
+}
+
+export query preview(archivist: Staff, db: State, score_id: Text, company_id: Text) -> Preview {
+  viewer = db.viewer(User.of_staff(archivist))
+  var shown = Preview {
+    title: db.listing(viewer, score_id).details.title,
+    company: db.company(viewer, company_id).name,
+    joining: current_joining(db, viewer, score_id, company_id),
+  }
+
+  if shown.joining?.quote is some(quote) and db.ledger(viewer, score_id) is some(ledger) {
+    shown.repayments = repayments(db, ledger, quote)
+  }
+
+  shown
+}
+
+fn repayments(db: State, ledger: Ledger, quote: Quote) -> List<Repayment> {
+  var lines = List<Repayment>()
+  for i, refund in ledger.refunds_from(quote.weight) {
+    place = ledger.places[i]
+    lines.push(Repayment {
+      company_id: place.company_id,
+      name: db.name_of(place),
+      weight: place.weight,
+      net_before: place.net_cost(),
+      refund,
+      net_after: place.net_cost() - refund,
+    })
+  }
+
+  lines
+}
+
+export mutation record(
+  archivist: Staff,
+  edit db: State,
+  edit tx: Tx,
+  seen: Seen<Joining>,
+  date: time.Date,
+) {
+  Joining { score_id, company_id, .. } = seen.value
+  viewer = db.viewer(User.of_staff(archivist))
+  if current_joining(db, viewer, score_id, company_id) is some(joining) {
+    seen.check_unchanged(joining, message: "This has changed since you saw it, so check it again.")
+  }
+
+  dates.check_has_come(date, tx.now)
+  db.add_place(score_id, company_id, date)
+}

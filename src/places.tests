@@ -1,0 +1,153 @@
+import tasks
+import test_tabs { css }
+import server/scenarios { TestClient, kill, start, wait }
+import ../share/shares { Weight }
+import ./account { signed_in }
+import ./catalog
+import ./companies { add_company, CompanyDetails }
+import ./main { play }
+import ./managers { add_manager }
+import ./scores { add_score, day }
+
+with scenarios
+
+// Aurora (weight 30) has paid $60,000 for Giselle. Borealis (20) and Cygnet (10) haven't joined.
+pub data Archive {
+  archivist: TestClient,
+  aurora: Text,
+  borealis: Text,
+  cygnet: Text,
+  giselle: Text,
+}
+
+pub fn Archive.new() -> Archive {
+  archivist = signed_in("admin")
+  aurora = add_company(archivist, "Aurora", 30)
+  Archive {
+    borealis: add_company(archivist, "Borealis", 20),
+    cygnet: add_company(archivist, "Cygnet", 10),
+    giselle: add_score(archivist, "Giselle", "60,000", aurora),
+    archivist,
+    aurora,
+  }
+}
+
+// What the archivist's screen would now show for this company.
+pub fn Archive.shown(self, score_id: Text, company_id: Text) -> Seen<Joining> {
+  preview = @archivist.send(Server.places.preview(score_id, company_id))
+  Seen.of(preview.joining else panic("it holds the score"))
+}
+
+pub fn Archive.join(self, score_id: Text, company_id: Text, date: Str = "2027-03-01") {
+  @archivist.send(Server.places.record(@shown(score_id, company_id), day(date)))
+}
+
+pub fn Archive.net_costs(self) -> List<Cents> {
+  @archivist.send(Server.catalog.one(@giselle)).holders.map(holder => holder.net_cost)
+}
+
+pub fn Archive.set_weight(self, company_id: Text, weight: Weight) {
+  saved = @archivist.send(Server.companies.one(company_id))
+  change = calls.Edit.of(saved, CompanyDetails { ..saved, weight })
+  _ = @archivist.send(Server.companies.update(company_id, change))
+}
+
+test "an archivist sees who gets what, and records a latecomer" with test_tabs {
+  play(() => {
+    archive = Archive()
+    archive.join(archive.giselle, archive.borealis, date: "2026-06-01")
+    tab = archive.archivist.open_tab("/scores/{archive.giselle}")
+    expect not tab.is_visible("Delete")
+    tab.click("Record a latecomer")
+    expect tab.texts(css("option")) == ["Choose…", "Cygnet (weight 10)"]
+    tab.type(css("select"), "Cygnet (weight 10)")
+    tab.click("Work out its price")
+    expect tab.texts(css(".stats dd")) == ["$10,000.00", "$10,000.00", "10 of 60"]
+    expect tab.texts(css("tbody td")) == [
+      "Aurora", "30", "$36,000.00", "$6,000.00", "$30,000.00",
+      "Borealis", "20", "$24,000.00", "$4,000.00", "$20,000.00",
+    ]
+
+    tab.type("Paid on", "2026-05-31")
+    tab.click("Record payment of $10,000.00")
+    expect tab.is_visible("Companies join in order, and the last one joined on 2026-06-01.")
+    tab.type("Paid on", "2027-02-01")
+    tab.click("Record payment of $10,000.00")
+    expect tab.texts(css(".stats dd")) == ["$60,000.00", "3", "$34,000.00"]
+    expect tab.texts(css("tbody td")) == [
+      "1", "Aurora", "Jan 15, 2026", "30", "$60,000.00", "$30,000.00", "$30,000.00",
+      "2", "Borealis", "Jun 1, 2026", "20", "$24,000.00", "$4,000.00", "$20,000.00",
+      "3", "Cygnet", "Feb 1, 2027", "10", "$10,000.00", "$0.00", "$10,000.00",
+    ]
+  })
+}
+
+test "a price that changes on an open screen isn't recorded unseen" with test_tabs {
+  play(() => {
+    archive = Archive()
+    tab = archive.archivist.open_tab("/scores/{archive.giselle}/join/{archive.cygnet}")
+    expect tab.is_visible("Record payment of $15,000.00")
+    archive.join(archive.giselle, archive.borealis)
+    wait(15s)
+    tab.click("Record payment of $10,000.00")
+    expect tab.has_text(css("body"), "has changed since") and archive.net_costs().size == 2
+    tab.click("Record payment of $10,000.00")
+    expect archive.net_costs().size == 3
+  })
+}
+
+test "of two latecomers recorded at the same moment, only one joins" {
+  play(() => {
+    simulate(only: [], () => {
+      archive = Archive()
+      shown = [archive.borealis, archive.cygnet].map(id => archive.shown(archive.giselle, id))
+      replies = tasks.map_index(2, i => {
+        archive.archivist.post_call(Server.places.record(shown[i], day("2027-03-01")))
+      })
+
+      expect replies.count(reply => reply.status() == 200) == 1
+      expect archive.net_costs() is [36_000_00, 24_000_00] | [45_000_00, 15_000_00]
+    })
+  })
+}
+
+test "a company joins once, through a lost reply and a restart" with test_tabs {
+  play(() => {
+    archive = Archive()
+    shown = archive.shown(archive.giselle, archive.borealis)
+    tab = archive.archivist.open_tab("/scores/{archive.giselle}/join/{archive.borealis}")
+    tab.set_network(each(:lost_request(1), :lost_reply(1), :repeat(5s)))
+    tab.click("Record payment of $24,000.00")
+    wait(45s)
+    expect tab.address() == "/scores/{archive.giselle}"
+    kill()
+    start([])
+    expect archive.archivist.send(Server.places.record(shown, day("2027-03-01"))) fails e
+      and e.message == "Borealis already holds this score."
+    expect archive.net_costs() == [36_000_00, 24_000_00]
+  })
+}
+
+test "a company that grows keeps its old weight in the scores that it holds" {
+  play(() => {
+    archive = Archive()
+    archive.set_weight(archive.aurora, 900)
+    archive.join(archive.giselle, archive.borealis)
+    expect archive.net_costs() == [36_000_00, 24_000_00]
+  })
+}
+
+test "a joining can't be recorded by a manager, dated ahead, or deleted" {
+  play(() => {
+    archive = Archive()
+    bo = add_manager(archive.archivist, "bo", archive.borealis)
+    shown = archive.shown(archive.giselle, archive.borealis)
+    expect bo.send(Server.places.record(shown, day("2027-03-01"))) fails e and e.kind is :forbidden
+    expect archive.join(archive.giselle, archive.borealis, date: "2027-03-02") fails e
+      and e.message == "That date hasn't come yet."
+
+    archive.join(archive.giselle, archive.borealis)
+    expect archive.archivist.send(Server.scores.delete(archive.giselle)) fails e
+      and e.message == "A latecomer has paid for this score, so it can no longer be deleted."
+  })
+}
