@@ -18,7 +18,19 @@ pub data Place {
 
 pub fn Place.net_cost(self) -> Cents { @paid - @refunded }
 
+// Whether this is the earlier place, changed only by gaining refunds.
+pub fn Place.continues(self, earlier: Place) -> Bool {
+  @company_id == earlier.company_id
+    and @weight == earlier.weight
+    and @joined == earlier.joined
+    and @paid == earlier.paid
+    and @refunds.size >= earlier.refunds.size
+    and @refunds[..earlier.refunds.size] == earlier.refunds
+}
+
 fn Place.with_refund(self, refund: Refund) -> Place {
+  claim result.continues(self) and result.refunded == @refunded + refund.amount
+
   Place { ..self, refunds: @refunds + [refund], refunded: @refunded + refund.amount }
 }
 
@@ -87,6 +99,8 @@ pub fn Ledger.with_newcomer(self, company_id: Str, weight: Weight, date: time.Da
   spec total = @total_weight() + weight
   claim result.cost == @cost and result.places.size == count + 1
   claim result.places[count] == Place { company_id, weight, joined: date, paid: @price_for(weight) }
+
+  claim every i, place in @places { result.places[i].continues(place) }
 
   // The refunds equal the newcomer's payment.
   claim result.places.sum(place => place.refunded) - @places.sum(place => place.refunded)

@@ -76,17 +76,7 @@ fn has_one_newcomer_at_most(was: Ledger, now: Ledger) -> Bool {
     and was.places.all(place => place.company_id != newcomer.company_id)
 }
 
-// All that may happen to a place is that it gains a refund.
 fn keeps_history(was: Ledger, now: Ledger) -> Bool {
-  now.cost == was.cost and every i, place in was.places {
-    now.places.get(i) is some(later) and continues(later, place)
-  }
-}
-
-fn continues(later: Place, earlier: Place) -> Bool {
-  later.company_id == earlier.company_id
-    and later.weight == earlier.weight
-    and later.joined == earlier.joined
-    and later.paid == earlier.paid
-    and every i, refund in earlier.refunds { later.refunds.get(i) == refund }
+  now.cost == was.cost
+    and every i, place in was.places { now.places.get(i) is some(later) and later.continues(place) }
 }
