@@ -68,8 +68,26 @@ pub fn State.name_of(self, place: Place) -> Text {
   @companies.get(place.company_id)?.name else panic("a company is never removed")
 }
 
-// The company's price for the next place, or none if it already holds the score.
-pub fn State.quote(self, viewer: Viewer, score_id: Str, company_id: Str) -> Quote? {
-  (weight, ledger) = (@company(viewer, company_id).weight, @score(score_id).ledger)
-  if ledger.has(company_id) { none } else { ledger.quote_for(weight) }
+// ## Requests
+// A request tells what a company plans to stage, so no other company learns of it.
+
+pub fn State.quote(self, viewer: Viewer, company_id: Str, score_id: Str) -> Quote? {
+  if viewer.may_see_books_of(company_id) { @current_quote(company_id, score_id) } else { none }
+}
+
+pub fn State.request(self, viewer: Viewer, company_id: Str, score_id: Str) -> Request? {
+  if viewer.may_see_books_of(company_id) { @requests.get((company_id, score_id)) } else { none }
+}
+
+pub fn State.request_keys(self, viewer: Viewer) -> List<RequestKey> {
+  if viewer.is_archivist { return @requests.all().keys() }
+  company_id = viewer.company_id else return []
+  @requests.all().under(company_id).keys()
+}
+
+// This goes by the change's own user, which is the one that the rules see.
+pub fn State.check_acts_for(self, tx: saved_state.Tx, company_id: Str) {
+  if tx.role >= Role.archivist.rank() or @managers.get(tx.user_id) != company_id {
+    fail calls.forbidden("Only a company's own manager can do that.")
+  }
 }

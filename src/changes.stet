@@ -46,11 +46,52 @@ pub fn State.delete_score(edit self, id: Str) {
     fail calls.invalid("A latecomer has paid for this score, so it can no longer be deleted.")
   }
 
+  for key in @requests.all_with_key(it => it.score, id).keys() { @requests.remove(key) }
   @scores.remove(id)
+}
+
+// ## Requests
+
+// Makes a request at today's price, in place of any that was declined.
+pub fn State.open_request(edit self, tx: saved_state.Tx, key: RequestKey, note: Note) {
+  @check_acts_for(tx, key.0)
+  if @requests.get(key) is some(earlier) and earlier.is_open() {
+    fail calls.invalid("Your company has already requested a place in this score.")
+  }
+
+  quote = @quote_to_agree_to(key)
+  @requests.put(key, Request { quote, note, asked_by: tx.user_id, asked_at: tx.now })
+}
+
+// Agrees to today's price. The request keeps its date, and so its turn on the archivist's desk.
+pub fn State.renew_request(edit self, tx: saved_state.Tx, key: RequestKey) {
+  @check_acts_for(tx, key.0)
+  quote = @quote_to_agree_to(key)
+  @requests.put(key, Request { ..@find_open_request(key), quote })
+}
+
+pub fn State.withdraw_request(edit self, tx: saved_state.Tx, key: RequestKey) {
+  @check_acts_for(tx, key.0)
+  @requests.remove(key)
+}
+
+pub fn State.decline_request(edit self, key: RequestKey, reason: Note) {
+  @requests.put(key, Request { ..@find_open_request(key), refusal: reason })
+}
+
+fn State.quote_to_agree_to(self, key: RequestKey) -> Quote {
+  _ = @score(key.1)
+  @current_quote(key.0, key.1) else fail calls.invalid("Your company already holds this score.")
+}
+
+fn State.find_open_request(self, key: RequestKey) -> Request {
+  if @requests.get(key) is some(request) and request.is_open() { return request }
+  fail calls.invalid("That request is no longer open.")
 }
 
 // ## Joining
 
+// If the company has asked for a place, this accepts its request.
 pub fn State.add_place(edit self, score_id: Str, company_id: Str, date: time.Date) {
   Score { details, ledger } = @score(score_id)
   company = @companies.get(company_id) else fail calls.not_found("There's no such company.")
@@ -63,6 +104,14 @@ pub fn State.add_place(edit self, score_id: Str, company_id: Str, date: time.Dat
     fail calls.invalid(message, field: "date")
   }
 
+  key: RequestKey = (company_id, score_id)
+  if @requests.get(key) is some(request)
+      and request.is_open()
+      and request.quote != ledger.quote_for(company.weight) {
+    fail calls.invalid("{company.name} has been quoted again, and has to confirm the new price.")
+  }
+
+  @requests.remove(key)
   joined = ledger.with_newcomer(company_id, company.weight, date)
   @scores.put(score_id, Score { details, ledger: joined })
 }

@@ -6,11 +6,13 @@ import server/backend { Staff, Tx, User }
 import ../share/money { Cents }
 import ./dates
 import ./ledger { Ledger, Quote }
+import ./requests
+import ./requests { Offer, ShownRequest }
 import ./state { State, Viewer }
 
-// All that the archivist's decision depends on. A ledger only grows, so the quote's position stands
-// for the whole of it.
-pub data Joining { score_id: Text, company_id: Text, quote: Quote }
+// All that the archivist's decision depends on. `request` is none for a company that has no open
+// request, as when it has agreed by letter.
+pub data Joining { offer: Offer, request: ShownRequest? }
 
 // What one earlier company would get back.
 pub data Repayment {
@@ -28,7 +30,9 @@ pub Repayment is fields.Fields
 pub data Preview { title: Text, company: Text, joining: Joining?, repayments: List<Repayment> = [] }
 
 fn current_joining(db: State, viewer: Viewer, score_id: Str, company_id: Str) -> Joining? {
-  Joining { score_id, company_id, quote: try db.quote(viewer, score_id, company_id) }
+  offer = try requests.find_offer(db, viewer, company_id, score_id)
+  request = requests.find(db, viewer, company_id, score_id)
+  Joining { offer, request: if request?.stage is some(:declined(_)) { none } else { request } }
 }
 
 export query preview(archivist: Staff, db: State, score_id: Text, company_id: Text) -> Preview {
@@ -39,7 +43,7 @@ export query preview(archivist: Staff, db: State, score_id: Text, company_id: Te
     joining: current_joining(db, viewer, score_id, company_id),
   }
 
-  if shown.joining?.quote is some(quote) and db.ledger(viewer, score_id) is some(ledger) {
+  if shown.joining?.offer.quote is some(quote) and db.ledger(viewer, score_id) is some(ledger) {
     shown.repayments = repayments(db, ledger, quote)
   }
 
@@ -70,7 +74,7 @@ export mutation record(
   seen: Seen<Joining>,
   date: time.Date,
 ) {
-  Joining { score_id, company_id, .. } = seen.value
+  Offer { score_id, company_id, .. } = seen.value.offer
   viewer = db.viewer(User.of_staff(archivist))
   if current_joining(db, viewer, score_id, company_id) is some(joining) {
     seen.check_unchanged(joining, message: "This has changed since you saw it, so check it again.")

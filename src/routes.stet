@@ -8,6 +8,7 @@ import ./companies
 import ./managers
 import ./people
 import ./places
+import ./requests
 import ./reset
 import ./scores
 import ./state { database }
@@ -27,6 +28,7 @@ pub fn add(edit router: backend.Router) {
   managers.add_routes(edit router)
   people.add_routes(edit router)
   places.add_routes(edit router)
+  requests.add_routes(edit router)
   reset.add_routes(edit router)
   scores.add_routes(edit router)
   backend.add_sign_out(edit router, database)

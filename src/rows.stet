@@ -3,7 +3,7 @@ import unicode
 import server/store
 import ../share/notation { Notation }
 import ../share/shares { Weight }
-import ./ledger { Ledger }
+import ./ledger { Ledger, Quote }
 
 pub type Name = Text
   where not it.is_blank() and it.char_count() <= 100, "Enter a name of up to 100 characters."
@@ -45,3 +45,26 @@ pub data ScoreDetails {
 }
 
 pub data Score { details: ScoreDetails, ledger: Ledger }
+
+// ## Requests
+
+// A company's id, and then a score's.
+pub type RequestKey = (Text, Text)
+
+// A company's request for a place. It's removed when the company joins or withdraws it. `quote` is
+// the one that its manager last agreed to, and `refusal` is the archivist's reason for declining.
+pub data Request {
+  quote: Quote,
+  note: Note,
+  asked_by: Text,
+  asked_at: Moment,
+  refusal: Note? = none,
+}
+
+pub fn Request.is_open(self) -> Bool { @refusal is none }
+
+pub data RequestIndexes { score: store.Index<Text> }
+
+pub RequestIndexes is store.Indexes<RequestKey, Request> {
+  fn add_keys(edit self, key: RequestKey, _request: Request) { @score.add(key.1) }
+}

@@ -9,7 +9,7 @@ pub State is saved_state.Stored {
 
   fn rules(before: State, after: State, edit tx: saved_state.Tx) {
     // A new table won't compile until it's listed here.
-    State { names, companies, managers, scores } = after
+    State { names, companies, managers, scores, requests: _ } = after
     is_archivist = tx.role >= Role.archivist.rank()
 
     only_own_name = names.all_changes(before.names, (member_id, _, _) => member_id == tx.user_id)
@@ -23,6 +23,7 @@ pub State is saved_state.Stored {
     proved require kept_books
 
     check_ledgers(before, after, edit tx)
+    check_requests(before, after, edit tx)
   }
 }
 
@@ -79,4 +80,53 @@ fn has_one_newcomer_at_most(was: Ledger, now: Ledger) -> Bool {
 fn keeps_history(was: Ledger, now: Ledger) -> Bool {
   now.cost == was.cost
     and every i, place in was.places { now.places.get(i) is some(later) and later.continues(place) }
+}
+
+// ## Requests
+
+fn check_requests(before: State, after: State, edit tx: saved_state.Tx) {
+  is_archivist = tx.role >= Role.archivist.rank()
+  own_company = if is_archivist { none } else { before.managers.get(tx.user_id) }
+
+  in_own_name = after.requests.all_changes(before.requests, (key, _, new_request) => {
+    match new_request {
+      some(request) if request.is_open() => own_company == key.0
+      some(_) => is_archivist
+      none => own_company == key.0 or (is_archivist and after.is_settled(key))
+    }
+  })
+
+  kept_names = tx.keeps_rule("only its manager makes or withdraws a company's request", in_own_name)
+  proved require kept_names
+
+  at_current_price = after.requests.all_changes(before.requests, (key, _, new_request) => {
+    request = new_request else return true
+    not request.is_open() or before.current_quote(key.0, key.1) == request.quote
+  })
+
+  kept_prices = tx.keeps_rule("a place is requested at the current price", at_current_price)
+  proved require kept_prices
+
+  as_agreed = after.scores.all_changes(before.scores, (score_id, old_score, new_score) => {
+    (some(was), some(now)) = (old_score, new_score) else return true
+    newcomer = now.ledger.places.get(was.ledger.places.size) else return true
+    request = before.requests.get((newcomer.company_id, score_id)) else return true
+    taken = Quote {
+      position: now.ledger.places.size,
+      weight: newcomer.weight,
+      price: newcomer.paid,
+    }
+
+    not request.is_open() or request.quote == taken
+  })
+
+  kept_agreements =
+    tx.keeps_rule("a request is only accepted for the place and price that were agreed", as_agreed)
+  proved require kept_agreements
+}
+
+// Whether there's nothing left to ask for, since the score has gone or the company has just joined.
+fn State.is_settled(self, key: RequestKey) -> Bool {
+  score = @scores.get(key.1) else return true
+  score.ledger.places.last()?.company_id == key.0
 }

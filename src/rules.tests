@@ -1,5 +1,6 @@
 // These tests break each rule on purpose. The mutations never do, so nothing else would notice if a
 // rule were weakened or removed.
+import ../share/shares { Weight }
 
 const aurora = Company { name: "Aurora", city: "", weight: 30 }
 
@@ -15,9 +16,18 @@ fn giselle() -> Score {
 // Aurora's net cost is $36,000, and Borealis's is $24,000.
 fn shared_ledger() -> Ledger { giselle().ledger.with_newcomer("borealis", 20, any_day()) }
 
+// Cygnet's request for the second place.
+fn request_at(price: Int) -> Request {
+  quote = Quote { position: 2, weight: 10, price }
+  Request { quote, note: "", asked_by: "cy", asked_at: Moment.epoch() }
+}
+
 fn starting_state() -> State {
   var state = State {}
   state.companies.insert("aurora", aurora)
+  state.companies.insert("cygnet", Company { name: "Cygnet", city: "", weight: 10 })
+  state.managers.insert("cy", "cygnet")
+  state.requests.insert(("cygnet", "giselle"), request_at(15_000_00))
   state.scores.insert("giselle", giselle())
   state.scores.insert("shared", Score { ..giselle(), ledger: shared_ledger() })
   state
@@ -90,4 +100,34 @@ test "what has been paid is never rewritten" {
   expect rule_against(Ledger { cost: 60_000_00, places }) == rule
   expect broken_rule("archivist", db => db.scores.remove("shared")) == rule
   expect broken_rule("archivist", db => db.scores.remove("giselle")) == ""
+}
+
+test "only its manager makes or withdraws a company's request" {
+  rule = "only its manager makes or withdraws a company's request"
+  key: RequestKey = ("cygnet", "giselle")
+  reworded = Request { ..request_at(15_000_00), note: "Please." }
+  expect broken_rule("cy", db => db.requests.put(key, reworded)) == ""
+  expect broken_rule("cy", db => db.requests.remove(key)) == ""
+  expect broken_rule(each("bo", "archivist"), db => db.requests.put(key, reworded)) == rule
+  expect broken_rule(each("bo", "archivist"), db => db.requests.remove(key)) == rule
+
+  declined = Request { ..request_at(15_000_00), refusal: "No." }
+  expect broken_rule("archivist", db => db.requests.put(key, declined)) == ""
+  expect broken_rule("bo", db => db.requests.put(key, declined)) == rule
+}
+
+test "a place is requested at the current price" {
+  expect broken_rule("cy", db => db.requests.put(("cygnet", "giselle"), request_at(14_999_99)))
+    == "a place is requested at the current price"
+}
+
+fn rule_against_joining(weight: Weight) -> Text {
+  ledger = giselle().ledger.with_newcomer("cygnet", weight, any_day())
+  broken_rule("archivist", db => db.scores.put("giselle", Score { ..giselle(), ledger }))
+}
+
+test "a request is only accepted for the place and price that were agreed" {
+  expect rule_against_joining(10) == ""
+  expect rule_against_joining(11)
+    == "a request is only accepted for the place and price that were agreed"
 }

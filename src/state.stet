@@ -14,7 +14,10 @@ import server/store
 import ../share/money { Cost }
 import ./ledger { Ledger, Place, Quote }
 import ./roles { Role }
-import ./rows { Company, CompanyIndexes, ManagerIndexes, Score, ScoreDetails }
+import ./rows {
+  Company, CompanyIndexes, ManagerIndexes, Note, Request, RequestIndexes, RequestKey, Score,
+  ScoreDetails,
+}
 
 pub type UserName = rows.Name
 
@@ -26,6 +29,7 @@ pub type State {
   // Each manager's company, by their user id.
   managers: store.Table<Text, Text, store.InMemory, ManagerIndexes> = store.Table(),
   scores: store.Table<Text, Score> = store.Table(),  // by id
+  requests: store.Table<RequestKey, Request, store.InMemory, RequestIndexes> = store.Table(),
 }
 
 pub State is store.Tables
@@ -43,4 +47,10 @@ pub const store_options: saved_state.Options = saved_state.Options {
 
 fn State.score(self, id: Str) -> Score {
   @scores.get(id) else fail calls.not_found("That score isn't in the catalog.")
+}
+
+// The company's price for the next place. It's none if the company already holds the score.
+fn State.current_quote(self, company_id: Str, score_id: Str) -> Quote? {
+  (weight, ledger) = ((try @companies.get(company_id)).weight, (try @scores.get(score_id)).ledger)
+  if ledger.has(company_id) { none } else { ledger.quote_for(weight) }
 }

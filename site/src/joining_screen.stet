@@ -20,7 +20,7 @@ view JoiningScreen(id: Text, company_id: Text) at "/scores/{id}/join/{company_id
   </header>
   if @preview.joining is some(joining) {
     <dl class="stats">
-      <div><dt>"It pays"</dt><dd>{dollars(joining.quote.price)}</dd></div>
+      <div><dt>"It pays"</dt><dd>{dollars(joining.offer.quote.price)}</dd></div>
       <div>
         <dt>"Refunds in all"</dt>
         <dd>{dollars(@preview.repayments.sum(it => it.refund))}</dd>
@@ -28,7 +28,7 @@ view JoiningScreen(id: Text, company_id: Text) at "/scores/{id}/join/{company_id
       <div>
         <dt>"Its weight"</dt>
         <dd>
-          "{joining.quote.weight} of {joining.quote.weight + @preview.repayments.sum(it => it.weight)}"
+          "{joining.offer.quote.weight} of {joining.offer.quote.weight + @preview.repayments.sum(it => it.weight)}"
         </dd>
       </div>
     </dl>
@@ -71,7 +71,7 @@ view RecordForm(joining: Joining, company: Text) {
     on.submit={
       await Server.places.record(@decision.seen, form)
       toasts.show("{company} has joined.", kind: :success)
-      router.push("/scores/{joining.score_id}")
+      router.push("/scores/{joining.offer.score_id}")
     }
   >
     <DateField label="Paid on"/>
@@ -79,7 +79,7 @@ view RecordForm(joining: Joining, company: Text) {
       "Record this once the payment has arrived. It can't be undone, since a refund is never taken back."
     </p>
     <footer>
-      <button class="primary">"Record payment of {dollars(joining.quote.price)}"</button>
+      <button class="primary">"Record payment of {dollars(joining.offer.quote.price)}"</button>
     </footer>
   </form>
 }

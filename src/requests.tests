@@ -1,0 +1,141 @@
+import tasks
+import server/scenarios { TestClient, wait }
+import ./account { joined }
+import ./main { play }
+import ./managers { add_manager }
+import ./places { Archive }
+import ./scores { day }
+
+with scenarios
+
+// The price of Giselle that the company's manager would now be shown.
+pub fn offer(archive: Archive, company_id: Text) -> Seen<Offer> {
+  Seen.of(archive.shown(archive.giselle, company_id).value.offer)
+}
+
+// Returns a new manager of the company, who has requested a place in Giselle.
+pub fn requester(archive: Archive, name: Str, company_id: Text) -> TestClient {
+  manager = add_manager(archive.archivist, name, company_id)
+  manager.send(Server.requests.ask(offer(archive, company_id), ""))
+  manager
+}
+
+fn own_request(manager: TestClient) -> ShownRequest { copy manager.send(Server.requests.list())[0] }
+
+test "a second request is quoted again, and is only accepted once its manager confirms" {
+  play(() => {
+    archive = Archive()
+    archive.set_weight(archive.cygnet, 20)
+    (bo, cy) =
+      (requester(archive, "bo", archive.borealis), requester(archive, "cy", archive.cygnet))
+    first = own_request(cy)
+    expect first.agreed.price == 24_000_00 and own_request(bo).agreed.price == 24_000_00
+
+    archive.join(archive.giselle, archive.borealis)
+    expect bo.send(Server.requests.list()).is_empty() and own_request(cy).stage is :requoted
+    expect archive.join(archive.giselle, archive.cygnet) fails e
+      and e.message == "Cygnet has been quoted again, and has to confirm the new price."
+    expect cy.send(Server.requests.confirm(Seen.of(first.offer))) fails e
+      and e.message == "You've been quoted again, and the price is now $17,142.87."
+
+    cy.send(Server.requests.confirm(Seen.of(own_request(cy).offer)))
+    expect own_request(cy).id == first.id
+    archive.join(archive.giselle, archive.cygnet)
+    expect archive.net_costs() == [25_714_28, 17_142_85, 17_142_87]
+  })
+}
+
+test "a request is quoted again if its company's weight changes" {
+  play(() => {
+    archive = Archive()
+    bo = requester(archive, "bo", archive.borealis)
+    archive.set_weight(archive.borealis, 90)
+    expect own_request(bo).stage is :requoted and own_request(bo).offer.quote.price == 45_000_00
+    expect archive.join(archive.giselle, archive.borealis) fails _
+  })
+}
+
+test "nobody requests a price of their own choosing, or in another company's name" {
+  play(() => {
+    archive = Archive()
+    bo = add_manager(archive.archivist, "bo", archive.borealis)
+    var cheap = copy offer(archive, archive.borealis).value
+    cheap.quote.price = 1
+    expect bo.send(Server.requests.ask(Seen.of(cheap), "")) fails e
+      and e.code == "changed_elsewhere"
+
+    cygnets = own_request(requester(archive, "cy", archive.cygnet))
+    for caller in [bo, joined("mal"), copy archive.archivist] {
+      refusal = "Only a company's own manager can do that."
+      seen = Seen.of(cygnets.offer)
+      expect caller.send(Server.requests.ask(seen, "")) fails e and e.message == refusal
+      expect caller.send(Server.requests.confirm(seen)) fails e and e.message == refusal
+      expect caller.send(Server.requests.withdraw(cygnets.id)) fails e and e.message == refusal
+    }
+  })
+}
+
+test "a company has one request for a score, and none once it holds it" {
+  play(() => {
+    archive = Archive()
+    (bo, seen) = (requester(archive, "bo", archive.borealis), offer(archive, archive.borealis))
+    id = own_request(bo).id
+    expect bo.send(Server.requests.ask(seen, "")) fails e
+      and e.message == "Your company has already requested a place in this score."
+    archive.join(archive.giselle, archive.borealis)
+    expect bo.send(Server.requests.ask(seen, "")) fails e
+      and e.message == "Your company already holds this score."
+    expect bo.send(Server.requests.withdraw(id)) fails e
+      and e.message == "That request has already been accepted or withdrawn."
+  })
+}
+
+test "a declined request can be made again, and a late decline doesn't touch the new one" {
+  play(() => {
+    archive = Archive()
+    (bo, seen) = (requester(archive, "bo", archive.borealis), offer(archive, archive.borealis))
+    declining = Server.requests.decline(own_request(bo).id, "The rights aren't cleared.")
+    expect bo.send(declining) fails e and e.kind is :forbidden
+    archive.archivist.send(declining)
+    expect own_request(bo).stage == :declined("The rights aren't cleared.")
+    expect bo.send(Server.requests.confirm(seen)) fails e
+      and e.message == "That request is no longer open."
+
+    wait(1m)
+    bo.send(Server.requests.ask(seen, "They are now."))
+    expect archive.archivist.send(declining) fails _
+    expect own_request(bo).stage is :ready
+  })
+}
+
+test "a request that's withdrawn as it's accepted ends one way or the other" {
+  play(() => {
+    simulate(only: [], () => {
+      archive = Archive()
+      bo = requester(archive, "bo", archive.borealis)
+      (id, shown) = (own_request(bo).id, archive.shown(archive.giselle, archive.borealis))
+      succeeded = tasks.map_index(2, i => {
+        reply = match i {
+          0 => archive.archivist.post_call(Server.places.record(shown, day("2027-03-01")))
+          else => bo.post_call(Server.requests.withdraw(id))
+        }
+
+        reply.status() == 200
+      })
+
+      expect succeeded[0] != succeeded[1]
+      expect (archive.net_costs().size == 2) == succeeded[0]
+    })
+  })
+}
+
+test "deleting a score removes its requests" {
+  play(() => {
+    archive = Archive()
+    (bo, seen) = (requester(archive, "bo", archive.borealis), offer(archive, archive.borealis))
+    archive.archivist.send(Server.scores.delete(archive.giselle))
+    expect bo.send(Server.requests.list()).is_empty()
+    expect bo.send(Server.requests.ask(seen, "")) fails e
+      and e.message == "That score isn't in the catalog."
+  })
+}
