@@ -40,21 +40,12 @@ pub fn State.company_managed_by(self, _archivist: Staff, user_id: Str) -> Compan
 // What every member may know about a score.
 pub data Listing { details: ScoreDetails, cost: Cost, company_count: Int }
 
-fn Listing.new(score: Score) -> Listing {
-  Listing {
-    details: score.details,
-    cost: score.ledger.cost,
-    company_count: score.ledger.places.size,
-  }
-}
+pub fn State.score_ids(self, _viewer: Viewer) -> List<Text> { @scores.all().keys() }
 
-pub fn State.listings(self, _viewer: Viewer) -> Map<Text, Listing> {
-  var listings = Map<Text, Listing>()
-  for row in @scores.all() { listings[row.key()] = Listing(row.value()) }
-  listings
+pub fn State.listing(self, _viewer: Viewer, score_id: Str) -> Listing {
+  Score { details, ledger } = @score(score_id)
+  Listing { details, cost: ledger.cost, company_count: ledger.places.size }
 }
-
-pub fn State.listing(self, _viewer: Viewer, score_id: Str) -> Listing { Listing(@score(score_id)) }
 
 // Returns none unless the viewer is an archivist, or their company holds the score.
 pub fn State.ledger(self, viewer: Viewer, score_id: Str) -> Ledger? {

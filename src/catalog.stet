@@ -4,17 +4,40 @@ import time
 import server/backend { User }
 import ../share/money { Cents }
 import ./ledger { Ledger }
+import ./requests
+import ./requests { Offer, ShownRequest }
 import ./rows { ScoreDetails }
 import ./state { Listing, State, Viewer }
 
-pub data Entry { key id: Text, details: ScoreDetails, cost: Cents, company_count: Int }
+// Where the viewer's company stands with a score. Someone who has no company is an `onlooker`.
+pub type Standing = onlooker | holding(net_cost: Cents) | offered(Offer) | requested(ShownRequest)
 
-fn Entry.new(id: Str, listing: Listing) -> Entry {
-  Entry { id, details: listing.details, cost: listing.cost, company_count: listing.company_count }
+pub data Entry {
+  key id: Text,
+  details: ScoreDetails,
+  cost: Cents,
+  company_count: Int,
+  standing: Standing,
+}
+
+fn Entry.new(db: State, viewer: Viewer, id: Str) -> Entry {
+  Listing { details, cost, company_count } = db.listing(viewer, id)
+  Entry { id, details, cost, company_count, standing: standing(db, viewer, id) }
+}
+
+fn standing(db: State, viewer: Viewer, score_id: Str) -> Standing {
+  company_id = viewer.company_id else return :onlooker
+  if db.ledger(viewer, score_id) is some(ledger) and ledger.place_of(company_id) is some(place) {
+    return :holding(place.net_cost())
+  }
+
+  if requests.find(db, viewer, company_id, score_id) is some(request) { return :requested(request) }
+  :offered(requests.find_offer(db, viewer, company_id, score_id) else panic("it has no place"))
 }
 
 export query list(user: User, db: State) -> List<Entry> {
-  db.listings(db.viewer(user)).map((id, listing) => Entry(id, listing))
+  viewer = db.viewer(user)
+  db.score_ids(viewer).map(id => Entry(db, viewer, id))
 }
 
 // One line of a ledger. The first company's `position` is 1.
@@ -37,7 +60,7 @@ pub data ScorePage { entry: Entry, holders: List<Holder> = [] }
 
 export query one(user: User, db: State, id: Text) -> ScorePage {
   viewer = db.viewer(user)
-  entry = Entry(id, db.listing(viewer, id))
+  entry = Entry(db, viewer, id)
   ledger = db.ledger(viewer, id) else return ScorePage { entry }
   ScorePage { entry, holders: holders(db, viewer, ledger) }
 }

@@ -56,6 +56,12 @@ pub fn Ledger.has(self, company_id: Str) -> Bool {
   @places.any(place => place.company_id == company_id)
 }
 
+pub fn Ledger.place_of(self, company_id: Str) -> read Place? {
+  from self
+
+  @places.first_where(place => place.company_id == company_id)
+}
+
 // What each company would get back if one of this weight joined next: all that it now bears above
 // its new fair part.
 pub fn Ledger.refunds_from(self, weight: Weight) -> List<Cents> {

@@ -1,4 +1,5 @@
 import tasks
+import test_tabs { css }
 import server/scenarios { TestClient, wait }
 import ./account { joined }
 import ./main { play }
@@ -137,5 +138,64 @@ test "deleting a score removes its requests" {
     expect bo.send(Server.requests.list()).is_empty()
     expect bo.send(Server.requests.ask(seen, "")) fails e
       and e.message == "That score isn't in the catalog."
+  })
+}
+
+// ## Through the page
+
+test "a manager requests a place, is quoted again, confirms, and joins" with test_tabs {
+  play(() => {
+    archive = Archive()
+    tab = add_manager(archive.archivist, "cy", archive.cygnet).open_tab("/scores")
+    expect tab.texts(css(".standing dd")) == ["$15,000.00"]
+    tab.click("Giselle")
+    tab.type("Note for the archivist", "For our spring season.")
+    tab.click("Request a place at $15,000.00")
+    expect tab.is_visible("Requested") and tab.texts(css(".price")) == ["$15,000.00"]
+
+    archive.join(archive.giselle, archive.borealis)
+    wait(15s)
+    expect tab.is_visible("Quoted again") and tab.texts(css("del")) == ["$15,000.00"]
+    expect tab.has_text(css(".request"), "Another company joined first")
+    tab.click("Confirm $10,000.00")
+    expect tab.is_visible("Requested") and tab.texts(css(".price")) == ["$10,000.00"]
+
+    archive.join(archive.giselle, archive.cygnet)
+    wait(15s)
+    expect tab.texts(css(".stats dd")) == ["$60,000.00", "3", "$34,000.00", "$10,000.00"]
+    expect tab.texts(css(".own")) == ["Cygnet"]
+    tab.click("Scores")
+    expect tab.is_visible("Yours") and tab.texts(css(".standing dd")) == ["$10,000.00"]
+  })
+}
+
+test "a request that's overtaken on its way is refused, with the new price" with test_tabs {
+  play(() => {
+    archive = Archive()
+    cy = add_manager(archive.archivist, "cy", archive.cygnet)
+    tab = cy.open_tab("/scores/{archive.giselle}")
+    tab.set_network(:late_request(2s))
+    tab.click("Request a place at $15,000.00")
+    archive.join(archive.giselle, archive.borealis)
+    wait(15s)
+    expect tab.has_text(css("body"), "You've been quoted again, and the price is now $10,000.00.")
+    expect tab.is_visible("Request a place at $10,000.00")
+    expect cy.send(Server.requests.list()).is_empty()
+  })
+}
+
+test "a manager withdraws a request, and reads why the next one was declined" with test_tabs {
+  play(() => {
+    archive = Archive()
+    bo = requester(archive, "bo", archive.borealis)
+    tab = bo.open_tab("/scores/{archive.giselle}")
+    tab.click("Withdraw")
+    tab.click("Withdraw request")
+    tab.click("Request a place at $24,000.00")
+    archive.archivist.send(Server.requests.decline(own_request(bo).id, "No rights yet."))
+    wait(15s)
+    expect tab.is_visible("Declined") and tab.is_visible("No rights yet.")
+    tab.click("Ask again at $24,000.00")
+    expect own_request(bo).stage is :ready
   })
 }

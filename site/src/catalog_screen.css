@@ -31,3 +31,5 @@ dl { display: grid; gap: .3rem; margin: 0 }
 dl > div { display: flex; justify-content: space-between; gap: 1rem }
 dt { color: var(--muted-foreground); font-weight: normal }
 dd { margin: 0; font-variant-numeric: tabular-nums }
+.standing { align-items: center; margin-top: .3rem; padding-top: .6rem; border-top: 1px solid var(--border) }
+.standing dd { font-size: 1.1rem; font-weight: 600 }

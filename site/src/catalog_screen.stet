@@ -4,8 +4,9 @@ import locale
 import text_search
 import ../../share/money { dollars }
 import ../../src/account
-import ../../src/catalog { Entry }
+import ../../src/catalog { Entry, Standing }
 import ./layout { Shell }
+import ./request_card { StageBadge }
 
 view CatalogScreen(edit search: Text = "") at "/scores" in Shell {
   live me = await Server.account.me()
@@ -59,6 +60,28 @@ view ScoreCard(entry: Entry) {
     <dl>
       <div><dt>"Cost to notate"</dt><dd>{dollars(entry.cost)}</dd></div>
       <div><dt>"Held by"</dt><dd>{entry.company_count.with_noun("company", "companies")}</dd></div>
+      <StandingLine standing={entry.standing}/>
     </dl>
   </li>
+}
+
+view StandingLine(standing: Standing) {
+  match standing {
+    :onlooker => {}
+    :holding(net_cost) => {
+      <div class="standing">
+        <dt><span class="badge success">"Yours"</span> " Net cost"</dt>
+        <dd>{dollars(net_cost)}</dd>
+      </div>
+    }
+    :offered(offer) => {
+      <div class="standing"><dt>"Your price today"</dt><dd>{dollars(offer.quote.price)}</dd></div>
+    }
+    :requested(request) => {
+      <div class="standing">
+        <dt><StageBadge stage={request.stage}/></dt>
+        <dd>{dollars(request.offer.quote.price)}</dd>
+      </div>
+    }
+  }
 }

@@ -5,6 +5,7 @@ import ../../src/catalog { ScorePage }
 import ../../src/scores { ScoreDetails }
 import ./layout { Shell }
 import ./ledger_table { LedgerTable }
+import ./request_card { OfferCard, RequestCard }
 import ./score_tools { ScoreTools }
 
 view ScoreScreen(id: Text) at "/scores/{id}" in Shell {
@@ -21,6 +22,11 @@ view ScoreScreen(id: Text) at "/scores/{id}" in Shell {
   </header>
   if not @details.about.is_blank() { <p class="prose">{@details.about}</p> }
   <Figures page={@page}/>
+  match @page.entry.standing {
+    :offered(offer) => <OfferCard offer={offer}/>
+    :requested(request) => <RequestCard request={request}>"Your request"</RequestCard>
+    :onlooker | :holding(_) => {}
+  }
   if @page.holders.is_empty() {
     <p class="muted">"Only the companies that hold this score can see who they are."</p>
   } else {
@@ -48,6 +54,9 @@ view Figures(page: ScorePage) {
         <dt>"Repaid by latecomers"</dt>
         <dd>{dollars(page.holders.sum(holder => holder.refunded))}</dd>
       </div>
+    }
+    if page.entry.standing is :holding(net_cost) {
+      <div><dt>"Your net cost"</dt><dd>{dollars(net_cost)}</dd></div>
     }
   </dl>
 }
