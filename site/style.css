@@ -20,3 +20,4 @@ fieldset[name=code] { display: contents }
 .pair { display: grid; grid-template-columns: repeat(auto-fit, minmax(13rem, 1fr)); gap: 1rem }
 .prose { max-width: 44rem; white-space: pre-line; overflow-wrap: anywhere }
 tr:has(.own) { --row-background: color-mix(in srgb, var(--primary) 7%, var(--background)) }
+.amount { font-weight: 600; font-variant-numeric: tabular-nums }

@@ -199,3 +199,47 @@ test "a manager withdraws a request, and reads why the next one was declined" wi
     expect own_request(bo).stage is :ready
   })
 }
+
+test "an archivist accepts one of two requests, and the other waits to be confirmed"
+    with test_tabs {
+  play(() => {
+    archive = Archive()
+    tab = archive.archivist.open_tab("/")
+    expect tab.is_visible("No request is waiting for you.")
+    cy = requester(archive, "cy", archive.cygnet)
+    _ = requester(archive, "bo", archive.borealis)
+    wait(15s)
+    expect tab.texts(css(".ready li strong")) == ["Cygnet", "Borealis"]
+    expect tab.texts(css(".ready .amount")) == ["$15,000.00", "$24,000.00"]
+
+    tab.click("Review Borealis's request for Giselle")
+    tab.click("Accept at $24,000.00")
+    expect tab.texts(css(".requests .amount")) == ["$10,000.00"]
+    tab.click("Desk")
+    expect tab.texts(css(".ready li")) == [] and tab.texts(css(".requoted li strong")) == ["Cygnet"]
+    tab.click("Review Cygnet's request for Giselle")
+    expect tab.has_text(css(".alert"), "agreed to $15,000.00")
+    expect not tab.is_visible("Accept at $10,000.00")
+
+    cy.send(Server.requests.confirm(offer(archive, archive.cygnet)))
+    wait(15s)
+    tab.click("Accept at $10,000.00")
+    expect archive.net_costs() == [30_000_00, 20_000_00, 10_000_00]
+  })
+}
+
+test "an archivist declines a request, and has to say why" with test_tabs {
+  play(() => {
+    archive = Archive()
+    bo = requester(archive, "bo", archive.borealis)
+    tab = archive.archivist.open_tab("/scores/{archive.giselle}/join/{archive.borealis}")
+    tab.click("Decline")
+    tab.type("Reason", " ")
+    tab.click("Decline request")
+    expect tab.is_visible("Tell them why.")
+    tab.type("Reason", "No rights yet.")
+    tab.click("Decline request")
+    expect tab.is_visible("No request is waiting for you.")
+    expect own_request(bo).stage == :declined("No rights yet.")
+  })
+}

@@ -1,11 +1,8 @@
 // Where an archivist sees what a latecomer would pay and who would get it, and then records that.
-import calls
-import router
 import extra/data_table
-import widgets/toasts
 import ../../share/money { dollars }
-import ../../src/places { Joining, Repayment }
-import ./fields { DateField }
+import ../../src/places { Repayment }
+import ./joining_decision { Decision }
 import ./layout { Shell }
 
 view JoiningScreen(id: Text, company_id: Text) at "/scores/{id}/join/{company_id}" in Shell {
@@ -33,7 +30,7 @@ view JoiningScreen(id: Text, company_id: Text) at "/scores/{id}/join/{company_id
       </div>
     </dl>
     <RepaymentTable repayments={@preview.repayments}/>
-    <RecordForm joining={joining} company={@preview.company}/>
+    <Decision joining={joining} company={@preview.company}/>
   } else {
     <p class="alert">"{@preview.company} already holds this score."</p>
   }
@@ -61,25 +58,4 @@ view RepaymentTable(repayments: List<Repayment>) {
     }
   </data_table.Table>
   if @table.page_count > 1 { <data_table.Footer table={@table}/> }
-}
-
-view RecordForm(joining: Joining, company: Text) {
-  live decision = calls.deciding_on(joining)
-
-  <form
-    class="card form-width"
-    on.submit={
-      await Server.places.record(@decision.seen, form)
-      toasts.show("{company} has joined.", kind: :success)
-      router.push("/scores/{joining.offer.score_id}")
-    }
-  >
-    <DateField label="Paid on"/>
-    <p class="muted">
-      "Record this once the payment has arrived. It can't be undone, since a refund is never taken back."
-    </p>
-    <footer>
-      <button class="primary">"Record payment of {dollars(joining.offer.quote.price)}"</button>
-    </footer>
-  </form>
 }

@@ -37,10 +37,13 @@ pub view Shell(children: view()) in Layout {
     <header>
       <a class="brand" href="/"><Icon name={icons.scroll_text}/>"Latecomers"</a>
       <nav>
-        <NavLink section="scores"><Icon name={icons.library_big}/>"Scores"</NavLink>
         if @me.is_archivist {
-          <NavLink section="companies"><Icon name={icons.drama}/>"Companies"</NavLink>
-          <NavLink section="people"><Icon name={icons.users}/>"People"</NavLink>
+          <NavLink href="/"><Icon name={icons.inbox}/>"Desk"</NavLink>
+        }
+        <NavLink href="/scores"><Icon name={icons.library_big}/>"Scores"</NavLink>
+        if @me.is_archivist {
+          <NavLink href="/companies"><Icon name={icons.drama}/>"Companies"</NavLink>
+          <NavLink href="/people"><Icon name={icons.users}/>"People"</NavLink>
         }
       </nav>
       <div class="row">
@@ -55,10 +58,10 @@ pub view Shell(children: view()) in Layout {
   </div>
 }
 
-view NavLink(section: Str, children: view()) {
-  live is_current = (router.segments().first() else "") == section
+view NavLink(href: Href, children: view()) {
+  live section: Text = "/{router.segments().first() else ""}"
 
-  <a href="/{section}" aria-current={if @is_current { "page" }}>
+  <a href={href} aria-current={if @section == "{href}" { "page" }}>
     children()
   </a>
 }

@@ -2,15 +2,20 @@
 import ../../share/money { dollars }
 import ../../src/account
 import ../../src/catalog { ScorePage }
+import ../../src/requests
 import ../../src/scores { ScoreDetails }
 import ./layout { Shell }
 import ./ledger_table { LedgerTable }
+import ./request_list { RequestList }
 import ./request_card { OfferCard, RequestCard }
 import ./score_tools { ScoreTools }
 
 view ScoreScreen(id: Text) at "/scores/{id}" in Shell {
   live me = await Server.account.me()
   live page = await Server.catalog.one(id)
+  live all_requests = await Server.requests.list()
+  live open_requests =
+    @all_requests.filter(it => it.id.score_id == id and it.stage is not :declined(_))
   live details = @page.entry.details
 
   <title>{@details.title}</title>
@@ -26,6 +31,12 @@ view ScoreScreen(id: Text) at "/scores/{id}" in Shell {
     :offered(offer) => <OfferCard offer={offer}/>
     :requested(request) => <RequestCard request={request}>"Your request"</RequestCard>
     :onlooker | :holding(_) => {}
+  }
+  if @me.is_archivist and not @open_requests.is_empty() {
+    <section>
+      <h2>"Requests"</h2>
+      <RequestList requests={@open_requests}/>
+    </section>
   }
   if @page.holders.is_empty() {
     <p class="muted">"Only the companies that hold this score can see who they are."</p>

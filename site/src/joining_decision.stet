@@ -1,0 +1,75 @@
+// The archivist's answer to a company that wants to join.
+import calls
+import locale
+import router
+import widgets/dialog
+import widgets/toasts
+import ../../share/money { dollars }
+import ../../src/places { Joining }
+import ../../src/requests { ShownRequest }
+import ./fields { DateField }
+import ./request_card { why_requoted }
+
+pub view Decision(joining: Joining, company: Text) {
+  live decision = calls.deciding_on(joining)
+  live may_record = joining.request?.stage != some(:requoted)
+  live verb = if joining.request is none { "Record payment of" } else { "Accept at" }
+  var is_declining = false
+
+  <form
+    class="card form-width"
+    on.submit={
+      await Server.places.record(@decision.seen, form)
+      toasts.show("{company} has joined.", kind: :success)
+      router.push("/scores/{joining.offer.score_id}")
+    }
+  >
+    if joining.request is some(request) { <RequestSummary request={request}/> }
+    if @may_record {
+      <DateField label="Paid on"/>
+      <p class="muted">
+        "Record this once the payment has arrived. It can't be undone, since a refund is never taken back."
+      </p>
+    }
+    <footer>
+      if joining.request is not none {
+        <button type="button" on.click={@is_declining = true}>"Decline"</button>
+      }
+      if @may_record {
+        <button class="primary">"{@verb} {dollars(joining.offer.quote.price)}"</button>
+      }
+    </footer>
+  </form>
+  if @is_declining and joining.request is some(request) {
+    <DeclineDialog request={request} on.close={@is_declining = false}/>
+  }
+}
+
+view RequestSummary(request: ShownRequest) {
+  <h2>"Requested by {request.asked_by} on {locale.moment_date(request.id.asked_at)}"</h2>
+  if not request.note.is_blank() { <blockquote class="prose">{request.note}</blockquote> }
+  if request.stage is :requoted {
+    <p class="alert warning">
+      "{why_requoted(request)} {request.company} agreed to {dollars(request.agreed.price)}, and has to confirm the new price before you can accept."
+    </p>
+  }
+}
+
+view DeclineDialog(request: ShownRequest, on.close) {
+  <dialog.Dialog aria-label="Decline this request" on.close={on.close()}>
+    <form
+      on.submit={
+        await Server.requests.decline(request.id, form)
+        router.push("/")
+      }
+    >
+      <h2>"Decline {request.company}'s request?"</h2>
+      <label>"Reason" <textarea name="reason" required></textarea></label>
+      <p class="muted">"Its managers will read this, and may ask again."</p>
+      <footer>
+        <button type="button" on.click={on.close()}>"Cancel"</button>
+        <button class="danger">"Decline request"</button>
+      </footer>
+    </form>
+  </dialog.Dialog>
+}
