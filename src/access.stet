@@ -54,9 +54,20 @@ pub fn State.ledger(self, viewer: Viewer, score_id: Str) -> Ledger? {
   if viewer.is_archivist or is_holder { ledger } else { none }
 }
 
-// Being in a ledger that the viewer may read is what makes a company's name theirs to know.
-pub fn State.name_of(self, place: Place) -> Text {
-  @companies.get(place.company_id)?.name else panic("a company is never removed")
+// Any id will do, since the only ones that a viewer gets are from ledgers that they may read.
+pub fn State.company_name(self, _viewer: Viewer, id: Str) -> Text {
+  @companies.get(id)?.name else panic("a company is never removed")
+}
+
+// The company's place in each score that it holds, by the score's id.
+pub fn State.places_of(self, viewer: Viewer, company_id: Str) -> Map<Text, Place> {
+  _ = @company(viewer, company_id)
+  var places = Map<Text, Place>()
+  for row in @scores.all() {
+    if row.value().ledger.place_of(company_id) is some(place) { places[row.key()] = place }
+  }
+
+  places
 }
 
 // ## Requests

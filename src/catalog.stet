@@ -71,7 +71,7 @@ fn holders(db: State, viewer: Viewer, ledger: Ledger) -> List<Holder> {
     lines.push(Holder {
       company_id: place.company_id,
       position: i + 1,
-      name: db.name_of(place),
+      name: db.company_name(viewer, place.company_id),
       is_own: viewer.company_id == place.company_id,
       weight: place.weight,
       joined: place.joined,

@@ -2,6 +2,8 @@
 import icons { Icon }
 import ../../src/companies
 import ../../src/managers
+import ../../src/statement
+import ./books { Books, Totals }
 import ./company_forms { EditCompanyDialog }
 import ./company_managers { ManagersSection }
 import ./layout { Shell }
@@ -9,6 +11,7 @@ import ./layout { Shell }
 view CompanyScreen(id: Text) at "/companies/{id}" in Shell {
   live company = await Server.companies.one(id)
   live people = await Server.managers.of_company(id)
+  live books = await Server.statement.of_company(id)
   var is_editing = false
 
   <title>{@company.name}</title>
@@ -22,7 +25,9 @@ view CompanyScreen(id: Text) at "/companies/{id}" in Shell {
     </hgroup>
     <button on.click={@is_editing = true}><Icon name={icons.pencil}/>"Edit"</button>
   </header>
+  <Totals books={@books}/>
   <ManagersSection company_id={id} people={@people}/>
+  <Books books={@books}/>
   if @is_editing {
     <EditCompanyDialog id={id} company={@company} on.close={@is_editing = false}/>
   }

@@ -39,6 +39,8 @@ pub view Shell(children: view()) in Layout {
       <nav>
         if @me.is_archivist {
           <NavLink href="/"><Icon name={icons.inbox}/>"Desk"</NavLink>
+        } else {
+          <NavLink href="/"><Icon name={icons.house}/>"Overview"</NavLink>
         }
         <NavLink href="/scores"><Icon name={icons.library_big}/>"Scores"</NavLink>
         if @me.is_archivist {

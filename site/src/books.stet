@@ -1,0 +1,81 @@
+// A company's books, which its managers and the archivists both see.
+import locale
+import extra/data_table
+import ../../share/money { dollars }
+import ../../src/statement { Holding, RefundLine, Statement }
+
+pub view Totals(books: Statement) {
+  <dl class="stats">
+    <div>
+      <dt>"Refunds so far"</dt>
+      <dd>{dollars(books.holdings.sum(it => it.refunded))}</dd>
+    </div>
+    <div>
+      <dt>"Paid for {books.holdings.size.with_noun("score", "scores")}"</dt>
+      <dd>{dollars(books.holdings.sum(it => it.paid))}</dd>
+    </div>
+    <div><dt>"Net cost"</dt><dd>{dollars(books.holdings.sum(it => it.net_cost))}</dd></div>
+  </dl>
+}
+
+pub view Books(books: Statement) {
+  <section class="holdings">
+    <h2>"Scores held"</h2>
+    <HoldingTable holdings={books.holdings}/>
+  </section>
+  <section class="refunds">
+    <h2>"Refunds"</h2>
+    <RefundTable refunds={books.refunds}/>
+  </section>
+}
+
+const holding_columns = [
+  data_table.column("title", "Score"),
+  data_table.column("joined", "Joined"),
+  data_table.column("paid", "Paid"),
+  data_table.column("refunded", "Refunded"),
+  data_table.column("net_cost", "Net cost"),
+]
+
+view HoldingTable(holdings: List<Holding>) {
+  live table = data_table.table(holdings, it => it.score_id, holding_columns, default_sort: "title")
+
+  <data_table.Table table={@table} label="Scores held" empty="This company holds no score yet.">
+    view cell(holding, field) {
+      match field {
+        "title" => <a class="row-link" href="/scores/{holding.score_id}">{holding.title}</a>
+        "joined" => "{locale.date(holding.joined)}"
+        "paid" => "{dollars(holding.paid)}"
+        "refunded" => <span class.success={holding.refunded > 0}>{dollars(holding.refunded)}</span>
+        else => <strong>{dollars(holding.net_cost)}</strong>
+      }
+    }
+  </data_table.Table>
+  if @table.page_count > 1 { <data_table.Footer table={@table}/> }
+}
+
+const refund_columns = [
+  data_table.column("title", "Score"),
+  data_table.column("payer", "Latecomer"),
+  data_table.column("date", "Joined"),
+  data_table.column("amount", "Refund"),
+]
+
+view RefundTable(refunds: List<RefundLine>) {
+  live table = data_table.table(refunds, it => "{it.id.score_id} {it.id.payer_id}", refund_columns)
+
+  <data_table.Table
+    table={@table}
+    label="Refunds"
+    empty="No refunds yet. One comes whenever another company joins a score that this one holds."
+  >
+    view cell(refund, field) {
+      match field {
+        "date" => "{locale.date(refund.date)}"
+        "amount" => <strong class="success">{dollars(refund.amount)}</strong>
+        else => "{@table.cell_text(refund, field)}"
+      }
+    }
+  </data_table.Table>
+  if @table.page_count > 1 { <data_table.Footer table={@table}/> }
+}

@@ -1,0 +1,74 @@
+// A company's books: the scores that it holds, and each refund that it has earned.
+import fields
+import time
+import server/backend { User }
+import ../share/money { Cents }
+import ./state { State, Viewer }
+
+pub data Holding {
+  key score_id: Text,
+  title: Text,
+  joined: time.Date,
+  paid: Cents,
+  refunded: Cents,
+  net_cost: Cents,
+}
+
+pub Holding is fields.Fields
+
+// A company gets one refund for a score from each company that joins after it.
+pub data RefundId { company_id: Text, score_id: Text, payer_id: Text }
+
+pub RefundId is fields.Fields
+
+pub data RefundLine { key id: RefundId, date: time.Date, title: Text, payer: Text, amount: Cents }
+
+pub RefundLine is fields.Fields
+
+// The newest refund comes first.
+pub data Statement {
+  company_id: Text,
+  company: Text,
+  holdings: List<Holding> = [],
+  refunds: List<RefundLine> = [],
+}
+
+pub fn Statement.new(db: State, viewer: Viewer, company_id: Str) -> Statement {
+  var statement = Statement { company_id, company: db.company(viewer, company_id).name }
+  for score_id, place in db.places_of(viewer, company_id) {
+    title = db.listing(viewer, score_id).details.title
+    statement.holdings.push(Holding {
+      score_id,
+      title,
+      joined: place.joined,
+      paid: place.paid,
+      refunded: place.refunded,
+      net_cost: place.net_cost(),
+    })
+
+    // A small company's payment can be too little to give everyone a cent.
+    for refund in place.refunds.filter(it => it.amount > 0) {
+      statement.refunds.push(RefundLine {
+        id: RefundId { company_id, score_id, payer_id: refund.payer_id },
+        date: refund.date,
+        title,
+        payer: db.company_name(viewer, refund.payer_id),
+        amount: refund.amount,
+      })
+    }
+  }
+
+  statement.refunds.sort_by(refund => refund.date)
+  statement.refunds.reverse()
+  statement
+}
+
+export query of_company(user: User, db: State, company_id: Text) -> Statement {
+  Statement(db, db.viewer(user), company_id)
+}
+
+// Gives none to someone who manages no company.
+export query own(user: User, db: State) -> Statement? {
+  viewer = db.viewer(user)
+  Statement(db, viewer, try viewer.company_id)
+}

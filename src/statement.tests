@@ -1,0 +1,67 @@
+import test_tabs { css }
+import server/scenarios { wait }
+import ./account { joined }
+import ./main { play }
+import ./managers { add_manager }
+import ./places { Archive }
+import ./requests { requester }
+import ./scores { add_score }
+
+with scenarios
+
+// Borealis joins Giselle second, for $24,000, and has $4,000 back from Cygnet. It paid $9,000 for
+// Raymonda, and has $3,000 back from Cygnet and then $3,000 from Aurora.
+pub fn busy_archive() -> Archive {
+  archive = Archive()
+  raymonda = add_score(archive.archivist, "Raymonda", "9,000", archive.borealis)
+  archive.join(archive.giselle, archive.borealis, date: "2026-02-01")
+  archive.join(raymonda, archive.cygnet, date: "2026-03-01")
+  archive.join(archive.giselle, archive.cygnet, date: "2026-04-01")
+  archive.join(raymonda, archive.aurora, date: "2026-05-01")
+  archive
+}
+
+test "a manager and an archivist both see a company's refunds so far" with test_tabs {
+  play(() => {
+    archive = busy_archive()
+    tab = match each(0, 1) {
+      0 => add_manager(archive.archivist, "bo", archive.borealis).open_tab("/")
+      else => archive.archivist.open_tab("/companies/{archive.borealis}")
+    }
+
+    expect tab.texts(css(".stats dd")) == ["$10,000.00", "$33,000.00", "$23,000.00"]
+    expect tab.texts(css(".holdings td")) == [
+      "Giselle", "Feb 1, 2026", "$24,000.00", "$4,000.00", "$20,000.00",
+      "Raymonda", "Jan 15, 2026", "$9,000.00", "$6,000.00", "$3,000.00",
+    ]
+    expect tab.texts(css(".refunds td")) == [
+      "Raymonda", "Aurora", "May 1, 2026", "$3,000.00",
+      "Giselle", "Cygnet", "Apr 1, 2026", "$4,000.00",
+      "Raymonda", "Cygnet", "Mar 1, 2026", "$3,000.00",
+    ]
+  })
+}
+
+test "a manager whose company holds nothing confirms a new price on their overview" with test_tabs {
+  play(() => {
+    archive = Archive()
+    tab = requester(archive, "cy", archive.cygnet).open_tab("/")
+    expect tab.texts(css(".stats dd")) == ["$0.00", "$0.00", "$0.00"]
+    expect tab.is_visible("This company holds no score yet.")
+    archive.join(archive.giselle, archive.borealis)
+    wait(15s)
+    tab.click("Confirm $10,000.00")
+    expect tab.is_visible("Requested")
+  })
+}
+
+test "nobody reads the books of a company that they don't manage" with test_tabs {
+  play(() => {
+    archive = Archive()
+    (bo, mal) = (add_manager(archive.archivist, "bo", archive.borealis), joined("mal"))
+    auroras = Server.statement.of_company(archive.aurora)
+    expect bo.send(auroras) fails e and e.kind is :not_found
+    expect mal.send(auroras) fails e and e.kind is :not_found
+    expect mal.open_tab("/").is_visible("Your account isn't linked to a company yet")
+  })
+}
