@@ -93,3 +93,9 @@ pub fn State.check_acts_for(self, tx: saved_state.Tx, company_id: Str) {
     fail calls.forbidden("Only a company's own manager can do that.")
   }
 }
+
+// ## Payouts
+
+pub fn State.payout(self, viewer: Viewer, key: RefundKey) -> Payout? {
+  if viewer.may_see_books_of(key.0) { @payouts.get(key) } else { none }
+}

@@ -115,3 +115,16 @@ pub fn State.add_place(edit self, score_id: Str, company_id: Str, date: time.Dat
   joined = ledger.with_newcomer(company_id, company.weight, date)
   @scores.put(score_id, Score { details, ledger: joined })
 }
+
+// ## Payouts
+
+pub fn State.add_payout(edit self, tx: saved_state.Tx, key: RefundKey) {
+  if not @has_refund(key) { fail calls.not_found("There's no such refund.") }
+  if @payouts.has(key) {
+    fail calls.invalid("Someone has already marked that as paid. Check that it isn't sent twice.")
+  }
+
+  @payouts.insert(key, Payout { marked_by: tx.user_id, marked_at: tx.now })
+}
+
+pub fn State.remove_payout(edit self, key: RefundKey) { @payouts.remove(key) }

@@ -6,6 +6,7 @@ import ./account_mail
 import ./catalog
 import ./companies
 import ./managers
+import ./payouts
 import ./people
 import ./places
 import ./requests
@@ -27,6 +28,7 @@ pub fn add(edit router: backend.Router) {
   catalog.add_routes(edit router)
   companies.add_routes(edit router)
   managers.add_routes(edit router)
+  payouts.add_routes(edit router)
   people.add_routes(edit router)
   places.add_routes(edit router)
   requests.add_routes(edit router)

@@ -68,3 +68,12 @@ pub data RequestIndexes { score: store.Index<Text> }
 pub RequestIndexes is store.Indexes<RequestKey, Request> {
   fn add_keys(edit self, key: RequestKey, _request: Request) { @score.add(key.1) }
 }
+
+// ## Payouts
+
+// The ids of the company that earned a refund, the score, and the latecomer whose payment it's
+// from.
+pub type RefundKey = (Text, Text, Text)
+
+// An archivist's word that a refund has been sent to its company.
+pub data Payout { marked_by: Text, marked_at: Moment }

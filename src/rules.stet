@@ -9,7 +9,7 @@ pub State is saved_state.Stored {
 
   fn rules(before: State, after: State, edit tx: saved_state.Tx) {
     // A new table won't compile until it's listed here.
-    State { names, companies, managers, scores, requests: _ } = after
+    State { names, companies, managers, scores, payouts, requests: _ } = after
     is_archivist = tx.role >= Role.archivist.rank()
 
     only_own_name = names.all_changes(before.names, (member_id, _, _) => member_id == tx.user_id)
@@ -18,9 +18,17 @@ pub State is saved_state.Stored {
     books_are_untouched = companies.all_changes(before.companies, (_, _, _) => false)
       and managers.all_changes(before.managers, (_, _, _) => false)
       and scores.all_changes(before.scores, (_, _, _) => false)
+      and payouts.all_changes(before.payouts, (_, _, _) => false)
     kept_books =
       tx.keeps_rule("only an archivist keeps the books", is_archivist or books_are_untouched)
     proved require kept_books
+
+    is_earned = payouts.all_changes(before.payouts, (key, old_payout, new_payout) => {
+      new_payout is none or (old_payout is none and after.has_refund(key))
+    })
+
+    kept_payouts = tx.keeps_rule("only a real refund is paid out, and only once", is_earned)
+    proved require kept_payouts
 
     check_ledgers(before, after, edit tx)
     check_requests(before, after, edit tx)

@@ -22,12 +22,15 @@ fn request_at(price: Int) -> Request {
   Request { quote, note: "", asked_by: "cy", asked_at: Moment.epoch() }
 }
 
+fn payout_by(user_id: Str) -> Payout { Payout { marked_by: user_id, marked_at: Moment.epoch() } }
+
 fn starting_state() -> State {
   var state = State {}
   state.companies.insert("aurora", aurora)
   state.companies.insert("cygnet", Company { name: "Cygnet", city: "", weight: 10 })
   state.managers.insert("cy", "cygnet")
   state.requests.insert(("cygnet", "giselle"), request_at(15_000_00))
+  state.payouts.insert(("aurora", "shared", "borealis"), payout_by("archivist"))
   state.scores.insert("giselle", giselle())
   state.scores.insert("shared", Score { ..giselle(), ledger: shared_ledger() })
   state
@@ -57,6 +60,7 @@ test "only an archivist keeps the books" {
   expect broken_rule("ann", db => db.companies.put("aurora", lighter)) == rule
   expect broken_rule("bo", db => db.managers.put("bo", "aurora")) == rule
   expect broken_rule("ann", db => db.scores.remove("giselle")) == rule
+  expect broken_rule("ann", db => db.payouts.remove(("aurora", "shared", "borealis"))) == rule
 }
 
 // Returns the rule that stops an archivist from saving this in place of `shared_ledger()`.
@@ -130,4 +134,14 @@ test "a request is only accepted for the place and price that were agreed" {
   expect rule_against_joining(10) == ""
   expect rule_against_joining(11)
     == "a request is only accepted for the place and price that were agreed"
+}
+
+test "only a real refund is paid out, and only once" {
+  key: RefundKey = each(
+    ("aurora", "shared", "borealis"),
+    ("borealis", "shared", "aurora"),
+    ("aurora", "giselle", "borealis"),
+  )
+  expect broken_rule("archivist", db => db.payouts.put(key, payout_by("another")))
+    == "only a real refund is paid out, and only once"
 }

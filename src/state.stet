@@ -15,8 +15,8 @@ import ../share/money { Cost }
 import ./ledger { Ledger, Place, Quote }
 import ./roles { Role }
 import ./rows {
-  Company, CompanyIndexes, ManagerIndexes, Note, Request, RequestIndexes, RequestKey, Score,
-  ScoreDetails,
+  Company, CompanyIndexes, ManagerIndexes, Note, Payout, RefundKey, Request, RequestIndexes,
+  RequestKey, Score, ScoreDetails,
 }
 
 pub type UserName = rows.Name
@@ -30,6 +30,7 @@ pub type State {
   managers: store.Table<Text, Text, store.InMemory, ManagerIndexes> = store.Table(),
   scores: store.Table<Text, Score> = store.Table(),  // by id
   requests: store.Table<RequestKey, Request, store.InMemory, RequestIndexes> = store.Table(),
+  payouts: store.Table<RefundKey, Payout> = store.Table(),
 }
 
 pub State is store.Tables
@@ -53,4 +54,12 @@ fn State.score(self, id: Str) -> Score {
 fn State.current_quote(self, company_id: Str, score_id: Str) -> Quote? {
   (weight, ledger) = ((try @companies.get(company_id)).weight, (try @scores.get(score_id)).ledger)
   if ledger.has(company_id) { none } else { ledger.quote_for(weight) }
+}
+
+fn State.has_refund(self, key: RefundKey) -> Bool {
+  (company_id, score_id, payer_id) = key
+  score = @scores.get(score_id) else return false
+  score.ledger.places.any(place => {
+    place.company_id == company_id and place.refunds.any(refund => refund.payer_id == payer_id)
+  })
 }

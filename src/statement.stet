@@ -3,6 +3,7 @@ import fields
 import time
 import server/backend { User }
 import ../share/money { Cents }
+import ./rows { RefundKey }
 import ./state { State, Viewer }
 
 pub data Holding {
@@ -21,7 +22,18 @@ pub data RefundId { company_id: Text, score_id: Text, payer_id: Text }
 
 pub RefundId is fields.Fields
 
-pub data RefundLine { key id: RefundId, date: time.Date, title: Text, payer: Text, amount: Cents }
+pub fn RefundId.key(self) -> RefundKey { (@company_id, @score_id, @payer_id) }
+
+// `paid_out` is none while the refund is still owed to the company.
+pub data RefundLine {
+  key id: RefundId,
+  date: time.Date,
+  company: Text,
+  title: Text,
+  payer: Text,
+  amount: Cents,
+  paid_out: Moment?,
+}
 
 pub RefundLine is fields.Fields
 
@@ -48,12 +60,15 @@ pub fn Statement.new(db: State, viewer: Viewer, company_id: Str) -> Statement {
 
     // A small company's payment can be too little to give everyone a cent.
     for refund in place.refunds.filter(it => it.amount > 0) {
+      id = RefundId { company_id, score_id, payer_id: refund.payer_id }
       statement.refunds.push(RefundLine {
-        id: RefundId { company_id, score_id, payer_id: refund.payer_id },
+        id,
         date: refund.date,
+        company: statement.company,
         title,
         payer: db.company_name(viewer, refund.payer_id),
         amount: refund.amount,
+        paid_out: db.payout(viewer, id.key())?.marked_at,
       })
     }
   }

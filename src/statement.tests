@@ -29,15 +29,16 @@ test "a manager and an archivist both see a company's refunds so far" with test_
       else => archive.archivist.open_tab("/companies/{archive.borealis}")
     }
 
-    expect tab.texts(css(".stats dd")) == ["$10,000.00", "$33,000.00", "$23,000.00"]
+    expect tab.texts(css(".stats dd"))
+      == ["$10,000.00", "$10,000.00 still to be paid out", "$33,000.00", "$23,000.00"]
     expect tab.texts(css(".holdings td")) == [
       "Giselle", "Feb 1, 2026", "$24,000.00", "$4,000.00", "$20,000.00",
       "Raymonda", "Jan 15, 2026", "$9,000.00", "$6,000.00", "$3,000.00",
     ]
     expect tab.texts(css(".refunds td")) == [
-      "Raymonda", "Aurora", "May 1, 2026", "$3,000.00",
-      "Giselle", "Cygnet", "Apr 1, 2026", "$4,000.00",
-      "Raymonda", "Cygnet", "Mar 1, 2026", "$3,000.00",
+      "Raymonda", "Aurora", "May 1, 2026", "Owed", "$3,000.00",
+      "Giselle", "Cygnet", "Apr 1, 2026", "Owed", "$4,000.00",
+      "Raymonda", "Cygnet", "Mar 1, 2026", "Owed", "$3,000.00",
     ]
   })
 }

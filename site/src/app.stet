@@ -8,6 +8,7 @@ import ./catalog_screen
 import ./companies_screen
 import ./joining_screen
 import ./new_score_screen
+import ./payouts_screen
 import ./people_screen
 import ./reset_screens
 import ./company_screen

@@ -5,10 +5,15 @@ import ../../share/money { dollars }
 import ../../src/statement { Holding, RefundLine, Statement }
 
 pub view Totals(books: Statement) {
+  live owed = books.refunds.filter(it => it.paid_out is none).sum(it => it.amount)
+
   <dl class="stats">
     <div>
       <dt>"Refunds so far"</dt>
       <dd>{dollars(books.holdings.sum(it => it.refunded))}</dd>
+      if @owed > 0 {
+        <dd class="warning">"{dollars(@owed)} still to be paid out"</dd>
+      }
     </div>
     <div>
       <dt>"Paid for {books.holdings.size.with_noun("score", "scores")}"</dt>
@@ -58,11 +63,16 @@ const refund_columns = [
   data_table.column("title", "Score"),
   data_table.column("payer", "Latecomer"),
   data_table.column("date", "Joined"),
+  data_table.column("paid_out", "Status"),
   data_table.column("amount", "Refund"),
 ]
 
+pub fn row_id(refund: RefundLine) -> Text {
+  "{refund.id.company_id} {refund.id.score_id} {refund.id.payer_id}"
+}
+
 view RefundTable(refunds: List<RefundLine>) {
-  live table = data_table.table(refunds, it => "{it.id.score_id} {it.id.payer_id}", refund_columns)
+  live table = data_table.table(refunds, row_id, refund_columns)
 
   <data_table.Table
     table={@table}
@@ -72,10 +82,18 @@ view RefundTable(refunds: List<RefundLine>) {
     view cell(refund, field) {
       match field {
         "date" => "{locale.date(refund.date)}"
+        "paid_out" => <PayoutStatus paid_out={refund.paid_out}/>
         "amount" => <strong class="success">{dollars(refund.amount)}</strong>
         else => "{@table.cell_text(refund, field)}"
       }
     }
   </data_table.Table>
   if @table.page_count > 1 { <data_table.Footer table={@table}/> }
+}
+
+view PayoutStatus(paid_out: Moment?) {
+  match paid_out {
+    some(moment) => <span class="status success">"Paid out {locale.moment_date(moment)}"</span>
+    none => <span class="status warning">"Owed"</span>
+  }
 }

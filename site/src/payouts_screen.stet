@@ -1,0 +1,98 @@
+// Where an archivist sees what's owed to each company, and marks it once it has been sent.
+import locale
+import extra/data_table
+import widgets/dialog
+import ../../share/money { dollars }
+import ../../src/payouts { Debt }
+import ../../src/statement { RefundLine }
+import ./books { row_id }
+import ./layout { Shell }
+
+view PayoutsScreen() at "/payouts" in Shell {
+  live payouts = await Server.payouts.list()
+
+  <title>"Payouts"</title>
+  <header>
+    <hgroup>
+      <h1>"Payouts"</h1>
+      <p>"Send each company its refunds, and then mark them here so that its managers know."</p>
+    </hgroup>
+  </header>
+  if @payouts.owed.is_empty() { <p class="empty">"No company is owed anything."</p> }
+  <div class="debts">
+    for debt in @payouts.owed { <DebtCard debt={debt}/> }
+  </div>
+  <section class="recent">
+    <h2>"Paid out recently"</h2>
+    <RecentTable refunds={@payouts.recent}/>
+  </section>
+}
+
+view DebtCard(debt: Debt) {
+  <article class="card">
+    <h2><a href="/companies/{debt.company_id}">{debt.company}</a></h2>
+    <ul class="list">
+      for refund in debt.refunds {
+        <li>
+          <div>{refund.title} <small>"{refund.payer}, {locale.date(refund.date)}"</small></div>
+          <span class="number">{dollars(refund.amount)}</span>
+        </li>
+      }
+    </ul>
+    <footer>
+      <span class="amount">{dollars(debt.refunds.sum(it => it.amount))}</span>
+      <button aria-label="Mark {debt.company} as paid" on.click={await ask_to_mark_paid(debt)}>
+        "Mark as paid"
+      </button>
+    </footer>
+  </article>
+}
+
+// This takes its own copy, so it marks just the refunds that the question adds up.
+fn ask_to_mark_paid(take debt: Debt) {
+  total = dollars(debt.refunds.sum(it => it.amount))
+  if await dialog.confirm("Have you sent {total} to {debt.company}?", accept: "Yes, it's sent") {
+    await Server.payouts.mark_paid(debt.refunds.map(it => it.id))
+  }
+}
+
+const columns = [
+  data_table.column("company", "Company"),
+  data_table.column("title", "Score"),
+  data_table.column("payer", "Latecomer"),
+  data_table.column("paid_out", "Paid out"),
+  data_table.column("amount", "Refund"),
+  data_table.actions_column("Undo", width: 96),
+]
+
+view RecentTable(refunds: List<RefundLine>) {
+  live table = data_table.table(refunds, row_id, columns)
+
+  <data_table.Table table={@table} label="Paid out recently" empty="Nothing has been paid out yet.">
+    view cell(refund, field) {
+      paid_out = refund.paid_out else return
+      match field {
+        "paid_out" => "{locale.moment_date(paid_out)}"
+        "amount" => "{dollars(refund.amount)}"
+        "actions" => {
+          <button
+            class="ghost small"
+            aria-label="Undo {dollars(refund.amount)} to {refund.company}"
+            on.click={await ask_to_mark_owed(refund, paid_out)}
+          >
+            "Undo"
+          </button>
+        }
+        else => "{@table.cell_text(refund, field)}"
+      }
+    }
+  </data_table.Table>
+  if @table.page_count > 1 { <data_table.Footer table={@table}/> }
+}
+
+fn ask_to_mark_owed(take refund: RefundLine, paid_out: Moment) {
+  question = "Is {refund.company} still owed this {dollars(refund.amount)}?"
+  if await dialog.confirm(question, accept: "Mark as owed") {
+    await Server.payouts.mark_owed(refund.id, paid_out)
+  }
+}

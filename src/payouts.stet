@@ -1,0 +1,48 @@
+// The refunds that the archivists still have to send. The app moves no money, so they send each one
+// by other means and mark it here.
+import calls
+import server/backend { Staff, Tx, User }
+import ./state { State }
+import ./statement { RefundId, RefundLine, Statement }
+
+pub data Debt { key company_id: Text, company: Text, refunds: List<RefundLine> }
+
+// Both lists are in the order that they're shown: by company, and with the latest payout first.
+pub data Payouts { owed: List<Debt> = [], recent: List<RefundLine> = [] }
+
+// Older payouts are in each company's own books.
+const recent_count = 100
+
+export query list(archivist: Staff, db: State) -> Payouts {
+  viewer = db.viewer(User.of_staff(archivist))
+  var payouts = Payouts {}
+  for company_id, company in db.all_companies(archivist) {
+    refunds = Statement(db, viewer, company_id).refunds
+    payouts.recent.append(refunds.filter(refund => refund.paid_out is not none))
+    owed = refunds.filter(refund => refund.paid_out is none)
+    if not owed.is_empty() {
+      payouts.owed.push(Debt { company_id, company: company.name, refunds: owed })
+    }
+  }
+
+  payouts.owed.sort_by(debt => debt.company)
+  payouts.recent.sort_by(refund => refund.paid_out else Moment.epoch())
+  payouts.recent.reverse()
+  payouts.recent.truncate(recent_count)
+  payouts
+}
+
+// This names each refund, so one that came after the screen was drawn stays owed.
+export mutation mark_paid(_: Staff, edit db: State, edit tx: Tx, refunds: List<RefundId>) {
+  for id in refunds { db.add_payout(tx, id.key()) }
+}
+
+// For a refund that was marked by mistake. `marked_at` keeps this from undoing a later payout.
+export mutation mark_owed(archivist: Staff, edit db: State, id: RefundId, marked_at: Moment) {
+  payout = db.payout(db.viewer(User.of_staff(archivist)), id.key()) else return
+  if payout.marked_at != marked_at {
+    fail calls.invalid("Someone has marked that refund as paid again since you saw it.")
+  }
+
+  db.remove_payout(id.key())
+}

@@ -1,0 +1,94 @@
+import tasks
+import test_tabs { css }
+import server/scenarios { wait }
+import ./main { play }
+import ./managers { add_manager }
+import ./places { Archive }
+import ./statement { busy_archive }
+
+with scenarios
+
+fn owed_to_aurora(archive: Archive) -> List<RefundId> {
+  refunds = archive.archivist.send(Server.statement.of_company(archive.aurora)).refunds
+  refunds.filter(refund => refund.paid_out is none).map(refund => refund.id)
+}
+
+test "an archivist marks a company as paid, its manager sees that, and a slip is undone"
+    with test_tabs {
+  play(() => {
+    archive = busy_archive()
+    tab = archive.archivist.open_tab("/payouts")
+    expect tab.texts(css(".debts h2")) == ["Aurora", "Borealis", "Cygnet"]
+    expect tab.texts(css(".debts .amount")) == ["$30,000.00", "$10,000.00", "$1,500.00"]
+    tab.click("Mark Borealis as paid")
+    expect tab.is_visible("Have you sent $10,000.00 to Borealis?")
+    tab.click("Yes, it's sent")
+    expect tab.texts(css(".debts h2")) == ["Aurora", "Cygnet"]
+    expect tab.count(css(".recent tbody tr")) == 3
+
+    tab.click("Undo $4,000.00 to Borealis")
+    tab.click("Mark as owed")
+    expect tab.texts(css(".debts .amount")) == ["$30,000.00", "$4,000.00", "$1,500.00"]
+    bo = add_manager(archive.archivist, "bo", archive.borealis).open_tab("/")
+    expect bo.is_visible("$4,000.00 still to be paid out")
+    expect bo.texts(css(".refunds .status"))
+      == ["Paid out Mar 1, 2027", "Owed", "Paid out Mar 1, 2027"]
+  })
+}
+
+test "a refund that comes while the question is open stays owed" with test_tabs {
+  play(() => {
+    archive = Archive()
+    tab = archive.archivist.open_tab("/payouts")
+    expect tab.is_visible("No company is owed anything.")
+    archive.join(archive.giselle, archive.borealis)
+    wait(15s)
+    tab.click("Mark Aurora as paid")
+    archive.join(archive.giselle, archive.cygnet)
+    wait(15s)
+    tab.click("Yes, it's sent")
+    expect tab.texts(css(".debts .amount")) == ["$6,000.00", "$4,000.00"]
+  })
+}
+
+test "if two archivists mark the same refund, the second is warned" {
+  play(() => {
+    simulate(only: [], () => {
+      archive = Archive()
+      archive.join(archive.giselle, archive.borealis)
+      owed = owed_to_aurora(archive)
+      replies = tasks.map_index(2, _ => archive.archivist.post_call(Server.payouts.mark_paid(owed)))
+      expect replies.count(reply => reply.status() == 200) == 1
+      expect replies.count(reply => reply.contains("already marked that as paid")) == 1
+    })
+  })
+}
+
+test "a refund that doesn't exist can't be marked, and nor can any by a manager" {
+  play(() => {
+    archive = Archive()
+    archive.join(archive.giselle, archive.borealis)
+    owed = owed_to_aurora(archive)
+    made_up = RefundId { ..owed[0], payer_id: archive.cygnet }
+    expect archive.archivist.send(Server.payouts.mark_paid(owed + [made_up])) fails e
+      and e.message == "There's no such refund."
+    ann = add_manager(archive.archivist, "ann", archive.aurora)
+    expect ann.send(Server.payouts.mark_paid(owed)) fails e and e.kind is :forbidden
+    expect owed_to_aurora(archive) == owed
+  })
+}
+
+test "a late undo leaves a newer payout alone" {
+  play(() => {
+    archive = Archive()
+    archive.join(archive.giselle, archive.borealis)
+    (archivist, owed) = (copy archive.archivist, owed_to_aurora(archive))
+    archivist.send(Server.payouts.mark_paid(owed))
+    marked_at = archivist.send(Server.payouts.list()).recent[0].paid_out else panic("it's marked")
+    archivist.send(Server.payouts.mark_owed(owed[0], marked_at))
+    wait(1m)
+    archivist.send(Server.payouts.mark_paid(owed))
+    expect archivist.send(Server.payouts.mark_owed(owed[0], marked_at)) fails _
+    expect owed_to_aurora(archive).is_empty()
+  })
+}
