@@ -21,3 +21,14 @@ fieldset[name=code] { display: contents }
 .prose { max-width: 44rem; white-space: pre-line; overflow-wrap: anywhere }
 tr:has(.own) { --row-background: color-mix(in srgb, var(--primary) 7%, var(--background)) }
 .amount { font-weight: 600; font-variant-numeric: tabular-nums }
+
+/* A company's color in a score, by its position. White text can be read on each. */
+.share-1 { --share: #8c1d40 }
+.share-2 { --share: #1f6f78 }
+.share-3 { --share: #a3620a }
+.share-4 { --share: #55489c }
+.share-5 { --share: #4d7030 }
+.share-6 { --share: #b04a35 }
+.share-7 { --share: #2f5f9e }
+.share-8 { --share: #6b5d57 }
+.swatch { display: inline-block; width: .7rem; height: .7rem; margin-inline-end: .5rem; border-radius: 3px; background: var(--share) }

@@ -2,7 +2,8 @@
 import fields
 import time
 import server/backend { User }
-import ../share/money { Cents }
+import ../share/money { Cents, Cost }
+import ../share/shares { Weight }
 import ./ledger { Ledger }
 import ./requests
 import ./requests { Offer, ShownRequest }
@@ -15,7 +16,7 @@ pub type Standing = onlooker | holding(net_cost: Cents) | offered(Offer) | reque
 pub data Entry {
   key id: Text,
   details: ScoreDetails,
-  cost: Cents,
+  cost: Cost,
   company_count: Int,
   standing: Standing,
 }
@@ -46,7 +47,7 @@ pub data Holder {
   position: Int,
   name: Text,
   is_own: Bool,
-  weight: Int,
+  weight: Weight,
   joined: time.Date,
   paid: Cents,
   refunded: Cents,
@@ -55,14 +56,15 @@ pub data Holder {
 
 pub Holder is fields.Fields
 
-// `holders` is empty for someone who may not read the ledger.
-pub data ScorePage { entry: Entry, holders: List<Holder> = [] }
+// `history` has the companies' net costs as they stood after each joining. It and `holders` are
+// empty for someone who may not read the ledger.
+pub data ScorePage { entry: Entry, holders: List<Holder> = [], history: List<List<Cents>> = [] }
 
 export query one(user: User, db: State, id: Text) -> ScorePage {
   viewer = db.viewer(user)
   entry = Entry(db, viewer, id)
   ledger = db.ledger(viewer, id) else return ScorePage { entry }
-  ScorePage { entry, holders: holders(db, viewer, ledger) }
+  ScorePage { entry, holders: holders(db, viewer, ledger), history: history(ledger) }
 }
 
 fn holders(db: State, viewer: Viewer, ledger: Ledger) -> List<Holder> {
@@ -82,4 +84,19 @@ fn holders(db: State, viewer: Viewer, ledger: Ledger) -> List<Holder> {
   }
 
   lines
+}
+
+fn history(ledger: Ledger) -> List<List<Cents>> {
+  var stages = List<List<Cents>>(), net_costs = List<Cents>()
+  for newest, newcomer in ledger.places {
+    // A company has a refund from each one after it, in the order that they joined.
+    for i in 0..newest {
+      net_costs[i] -= ledger.places[i].refunds[newest - i - 1].amount
+    }
+
+    net_costs.push(newcomer.paid)
+    stages.push(net_costs)
+  }
+
+  stages
 }

@@ -3,6 +3,7 @@ import locale
 import extra/data_table
 import ../../share/money { dollars }
 import ../../src/catalog { Holder }
+import ./share_chart { color_class }
 
 const columns = [
   data_table.column("position", "No.", width: 72, cell_class: "wide-only"),
@@ -20,7 +21,10 @@ pub view LedgerTable(holders: List<Holder>) {
   <data_table.Table table={@table} label="Ledger">
     view cell(holder, field) {
       match field {
-        "name" => <span class.own={holder.is_own}>{holder.name}</span>
+        "name" => {
+          <span class="swatch {color_class(holder.position)}"></span>
+          <span class.own={holder.is_own}>{holder.name}</span>
+        }
         "joined" => "{locale.date(holder.joined)}"
         "paid" => "{dollars(holder.paid)}"
         "refunded" => <span class.success={holder.refunded > 0}>{dollars(holder.refunded)}</span>

@@ -8,6 +8,7 @@ import ./layout { Shell }
 import ./ledger_table { LedgerTable }
 import ./request_list { RequestList }
 import ./request_card { OfferCard, RequestCard }
+import ./share_chart { ShareChart }
 import ./score_tools { ScoreTools }
 
 view ScoreScreen(id: Text) at "/scores/{id}" in Shell {
@@ -44,6 +45,10 @@ view ScoreScreen(id: Text) at "/scores/{id}" in Shell {
     <section>
       <h2>"Ledger"</h2>
       <LedgerTable holders={@page.holders}/>
+    </section>
+    <section>
+      <h2>"How the cost has been shared"</h2>
+      <ShareChart page={@page}/>
     </section>
   }
 }
