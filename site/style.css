@@ -32,3 +32,8 @@ tr:has(.own) { --row-background: color-mix(in srgb, var(--primary) 7%, var(--bac
 .share-7 { --share: #2f5f9e }
 .share-8 { --share: #6b5d57 }
 .swatch { display: inline-block; width: .7rem; height: .7rem; margin-inline-end: .5rem; border-radius: 3px; background: var(--share) }
+
+.stats { margin-block: 1.5rem }
+.card p, .card blockquote { margin-block: 0 }
+.list > li { align-items: center }
+blockquote { padding-inline-start: .9rem; border-inline-start: 3px solid var(--border); font-style: italic }

@@ -22,7 +22,7 @@ test "an archivist appoints a member, invites someone new, and removes one" with
     (archivist, ann, since) = (signed_in("admin"), joined("ann"), checkpoint())
     tab = archivist.open_tab("/companies/{add_company(archivist, "Aurora", 30)}")
     tab.click("Add a manager")
-    tab.type("Someone who has an account", "ann (ann@example.com)")
+    tab.type("Member", "ann (ann@example.com)")
     tab.click("Appoint")
     expect company_of(ann) == "Aurora"
 
@@ -38,6 +38,12 @@ test "an archivist appoints a member, invites someone new, and removes one" with
     tab.click("Remove ann")
     tab.click("Remove")
     expect company_of(ann) == ""
+    tab.click("People")
+    expect tab.texts(css(".people small")) == [
+      "Admin · admin@example.com",
+      "No company yet · ann@example.com",
+      "Manages Aurora · bo@example.com",
+    ]
   })
 }
 

@@ -31,6 +31,7 @@ pub data Person {
   name: Text,
   email: Text,
   role: Role,
+  company: Text?,  // the one that they manage
   is_invited: Bool,
   is_disabled: Bool,
   may_change: Bool,
@@ -42,6 +43,7 @@ export query list(staff: Staff) -> List<Person> {
     name: account.name_of(database.state(), member.id),
     email: member.name,
     role: roles.with_rank(member.role),
+    company: database.state().company_managed_by(staff, member.id)?.name,
     is_invited: member.invited,
     is_disabled: member.disabled,
     may_change: member.role < staff.role

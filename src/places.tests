@@ -68,11 +68,11 @@ test "an archivist sees who gets what, and records a latecomer" with test_tabs {
       "Borealis", "20", "$24,000.00", "$4,000.00", "$20,000.00",
     ]
 
-    tab.type("Paid on", "2026-05-31")
-    tab.click("Record payment of $10,000.00")
+    tab.type("Joined on", "2026-05-31")
+    tab.click("Record at $10,000.00")
     expect tab.is_visible("Companies join in order, and the last one joined on 2026-06-01.")
-    tab.type("Paid on", "2027-02-01")
-    tab.click("Record payment of $10,000.00")
+    tab.type("Joined on", "2027-02-01")
+    tab.click("Record at $10,000.00")
     expect tab.texts(css(".stats dd")) == ["$60,000.00", "3", "$34,000.00"]
     expect tab.texts(css("tbody td")) == [
       "1", "Aurora", "Jan 15, 2026", "30", "$60,000.00", "$30,000.00", "$30,000.00",
@@ -86,12 +86,12 @@ test "a price that changes on an open screen isn't recorded unseen" with test_ta
   play(() => {
     archive = Archive()
     tab = archive.archivist.open_tab("/scores/{archive.giselle}/join/{archive.cygnet}")
-    expect tab.is_visible("Record payment of $15,000.00")
+    expect tab.is_visible("Record at $15,000.00")
     archive.join(archive.giselle, archive.borealis)
     wait(15s)
-    tab.click("Record payment of $10,000.00")
+    tab.click("Record at $10,000.00")
     expect tab.has_text(css("body"), "has changed since") and archive.net_costs().size == 2
-    tab.click("Record payment of $10,000.00")
+    tab.click("Record at $10,000.00")
     expect archive.net_costs().size == 3
   })
 }
@@ -117,7 +117,7 @@ test "a company joins once, through a lost reply and a restart" with test_tabs {
     shown = archive.shown(archive.giselle, archive.borealis)
     tab = archive.archivist.open_tab("/scores/{archive.giselle}/join/{archive.borealis}")
     tab.set_network(each(:lost_request(1), :lost_reply(1), :repeat(5s)))
-    tab.click("Record payment of $24,000.00")
+    tab.click("Record at $24,000.00")
     wait(45s)
     expect tab.address() == "/scores/{archive.giselle}"
     kill()

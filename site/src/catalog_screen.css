@@ -1,4 +1,4 @@
-input[type=search] { max-width: 26rem }
+input[type=search] { width: min(26rem, 100%) }
 
 .catalog {
   display: grid;
@@ -13,7 +13,7 @@ input[type=search] { max-width: 26rem }
 .card:hover { border-color: var(--primary) }
 h2 a { color: inherit; text-decoration: none }
 h2 a::after { content: ""; position: absolute; inset: 0 }
-h2 { font-size: 1.45rem; overflow-wrap: anywhere }
+h2 { margin: 0; font-family: var(--font-heading); font-size: 1.5rem; overflow-wrap: anywhere }
 
 .cover { display: grid; gap: .15rem; flex: 1; align-content: start }
 .notation { color: var(--primary-text); font-size: .72rem; letter-spacing: .09em; text-transform: uppercase }
@@ -28,7 +28,7 @@ h2 { font-size: 1.45rem; overflow-wrap: anywhere }
 }
 
 dl { display: grid; gap: .3rem; margin: 0 }
-dl > div { display: flex; justify-content: space-between; gap: 1rem }
+dl > div { display: flex; align-items: baseline; justify-content: space-between; gap: 1rem }
 dt { color: var(--muted-foreground); font-weight: normal }
 dd { margin: 0; font-variant-numeric: tabular-nums }
 .standing { align-items: center; margin-top: .3rem; padding-top: .6rem; border-top: 1px solid var(--border) }

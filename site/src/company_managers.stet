@@ -1,6 +1,7 @@
 // The people who act for a company, and the two ways to add one.
 import avatar { Avatar }
 import widgets/dialog
+import widgets/tabs
 import ../../src/managers { Contact, Managers }
 import ./layout { Field }
 
@@ -20,21 +21,46 @@ pub view ManagersSection(company_id: Text, people: Managers) {
     </ul>
   </section>
   if @is_adding {
-    <dialog.Dialog aria-label="New manager" on.close={@is_adding = false}>
-      <div class="stack">
-        <h2>"New manager"</h2>
-        if not people.candidates.is_empty() {
-          <AppointForm
-            company_id={company_id}
-            candidates={people.candidates}
-            on.close={@is_adding = false}
-          />
-          <hr/>
-        }
-        <InviteForm company_id={company_id} on.close={@is_adding = false}/>
-      </div>
-    </dialog.Dialog>
+    <NewManagerDialog
+      company_id={company_id}
+      candidates={people.candidates}
+      on.close={@is_adding = false}
+    />
   }
+}
+
+table Way | label: Str {
+  appoint | "Has an account"
+  invite  | "Is new here"
+}
+
+view NewManagerDialog(company_id: Text, candidates: List<Contact>, on.close) {
+  var way = if candidates.is_empty() { Way.invite } else { Way.appoint }
+
+  <dialog.Dialog aria-label="New manager" on.close={on.close()}>
+    <h2>"New manager"</h2>
+    if not candidates.is_empty() {
+      <tabs.Tabs
+        id="ways"
+        aria-label="Who"
+        items={Way.all}
+        selected={@way}
+        on.select={@way = value}
+      >
+        view label(choice) { "{choice.label}" }
+      </tabs.Tabs>
+    }
+    <tabs.Panel id="ways">
+      match @way {
+        :appoint => <AppointForm
+          company_id={company_id}
+          candidates={candidates}
+          on.close={on.close()}
+        />
+        :invite => <InviteForm company_id={company_id} on.close={on.close()}/>
+      }
+    </tabs.Panel>
+  </dialog.Dialog>
 }
 
 view ManagerRow(company_id: Text, manager: Contact) {
@@ -65,7 +91,7 @@ view AppointForm(company_id: Text, candidates: List<Contact>, on.close) {
     }
   >
     <label>
-      "Someone who has an account"
+      "Member"
       <select name="user_id" required>
         <option value="">"Choose…"</option>
         for person in candidates {
@@ -73,7 +99,10 @@ view AppointForm(company_id: Text, candidates: List<Contact>, on.close) {
         }
       </select>
     </label>
-    <footer><button>"Appoint"</button></footer>
+    <footer>
+      <button type="button" on.click={on.close()}>"Cancel"</button>
+      <button class="primary">"Appoint"</button>
+    </footer>
   </form>
 }
 
@@ -84,7 +113,7 @@ view InviteForm(company_id: Text, on.close) {
       await on.close()
     }
   >
-    <p class="muted">"Someone new gets an email with a link to choose their password."</p>
+    <p class="muted">"They get an email with a link to choose their password."</p>
     <Field label="Their name" name="name" required autocomplete="off"/>
     <Field label="Their email" name="email" type="email" required autocomplete="off"/>
     <footer>

@@ -13,11 +13,11 @@ import ./request_card { why_requoted }
 pub view Decision(joining: Joining, company: Text) {
   live decision = calls.deciding_on(joining)
   live may_record = joining.request?.stage != some(:requoted)
-  live verb = if joining.request is none { "Record payment of" } else { "Accept at" }
+  live verb = if joining.request is none { "Record at" } else { "Accept at" }
   var is_declining = false
 
   <form
-    class="card form-width"
+    class="card"
     on.submit={
       await Server.places.record(@decision.seen, form)
       toasts.show("{company} has joined.", kind: :success)
@@ -26,9 +26,9 @@ pub view Decision(joining: Joining, company: Text) {
   >
     if joining.request is some(request) { <RequestSummary request={request}/> }
     if @may_record {
-      <DateField label="Paid on"/>
+      <DateField label="Joined on"/>
       <p class="muted">
-        "Record this once the payment has arrived. It can't be undone, since a refund is never taken back."
+        "This fixes its price and every refund. It can't be undone, since a refund is never taken back."
       </p>
     }
     <footer>

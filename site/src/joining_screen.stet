@@ -29,8 +29,10 @@ view JoiningScreen(id: Text, company_id: Text) at "/scores/{id}/join/{company_id
         </dd>
       </div>
     </dl>
-    <RepaymentTable repayments={@preview.repayments}/>
-    <Decision joining={joining} company={@preview.company}/>
+    <div class="table-and-form">
+      <div><RepaymentTable repayments={@preview.repayments}/></div>
+      <Decision joining={joining} company={@preview.company}/>
+    </div>
   } else {
     <p class="alert">"{@preview.company} already holds this score."</p>
   }

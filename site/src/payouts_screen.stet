@@ -15,7 +15,7 @@ view PayoutsScreen() at "/payouts" in Shell {
   <header>
     <hgroup>
       <h1>"Payouts"</h1>
-      <p>"Send each company its refunds, and then mark them here so that its managers know."</p>
+      <p>"Once a latecomer has paid, send each company its refunds and mark them here."</p>
     </hgroup>
   </header>
   if @payouts.owed.is_empty() { <p class="empty">"No company is owed anything."</p> }

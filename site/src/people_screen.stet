@@ -1,4 +1,5 @@
 // The staff's list of accounts. For anyone else the query is refused, and they get the error page.
+import avatar { Avatar }
 import ../../src/account
 import ../../src/people { Person }
 import ../../src/roles { Role }
@@ -9,8 +10,13 @@ view PeopleScreen() at "/people" in Shell {
   live is_admin = await Server.account.is_admin()
 
   <title>"People"</title>
-  <h1>"People"</h1>
-  <ul class="list">
+  <header>
+    <hgroup>
+      <h1>"People"</h1>
+      <p>"To make someone a manager, open " <a href="/companies">"their company"</a> "."</p>
+    </hgroup>
+  </header>
+  <ul class="list people">
     for person in @everyone { <PersonRow person={person} is_admin={@is_admin}/> }
   </ul>
   <h2>"Invite someone"</h2>
@@ -38,18 +44,30 @@ view PeopleScreen() at "/people" in Shell {
   </form>
 }
 
+fn position(person: Person) -> Text {
+  match (person.role, person.company) {
+    (:member, some(company)) => "Manages {company}"
+    (:member, none) => "No company yet"
+    (:archivist, _) => "Archivist"
+    (:admin, _) => "Admin"
+  }
+}
+
 view PersonRow(person: Person, is_admin: Bool) {
   <li tabindex="-1">
+    <Avatar name={person.name} class="wide-only"/>
     <div>
-      "{person.name} ({person.email})"
-      <small>
-        {person.role.name}
-        if person.is_invited { ", invited" }
-      </small>
+      <span>
+        "{person.name} "
+        if person.is_invited { <span class="badge">"Invited"</span> }
+        if person.is_disabled { <span class="badge danger">"Disabled"</span> }
+      </span>
+      <small>"{position(person)} · {person.email}"</small>
     </div>
     if person.may_change {
       for role in Role.all.filter(it => is_admin and it != person.role) key role {
         <button
+          class="ghost small"
           aria-label="Make {person.email} {role.name}"
           on.click={await Server.people.set_role(person.id, role)}
         >
@@ -58,6 +76,7 @@ view PersonRow(person: Person, is_admin: Bool) {
       }
       verb = if person.is_disabled { "Enable" } else { "Disable" }
       <button
+        class="ghost small"
         aria-label="{verb} {person.email}"
         on.click={await Server.people.set_disabled(person.id, not person.is_disabled)}
       >
@@ -65,6 +84,7 @@ view PersonRow(person: Person, is_admin: Bool) {
       </button>
       if person.is_invited {
         <button
+          class="ghost small"
           aria-label="Delete {person.email}"
           on.click={await Server.people.withdraw(person.id)}
         >

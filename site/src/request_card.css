@@ -5,5 +5,6 @@
 
 .terms { display: grid; flex: 2 1 20rem; gap: .35rem; align-self: start }
 .terms > .row { align-items: baseline }
-.terms h3 { font-size: 1.2rem }
-.price { font-size: 1.9rem; font-weight: 600; line-height: 1.2; font-variant-numeric: tabular-nums }
+.terms h2, .terms h3 { margin: 0 }
+.terms h3 { font-family: var(--font-heading); font-size: 1.25rem }
+.price { font-family: var(--font-heading); font-size: 1.9rem; font-weight: 600; line-height: 1.2; font-variant-numeric: tabular-nums }

@@ -64,7 +64,7 @@ view Explanation(request: ShownRequest) {
   match request.stage {
     :ready => {
       <p class="muted">
-        "{request.asked_by} asked on {locale.moment_date(request.id.asked_at)}. The archivist will accept it once your payment arrives. If another company joins first, you'll be quoted again."
+        "{request.asked_by} asked on {locale.moment_date(request.id.asked_at)}. Nothing is due until the archivist accepts. If another company joins first, you'll be quoted again."
       </p>
     }
     :requoted => <p>"{why_requoted(request)} Confirm the new price to keep your request going."</p>

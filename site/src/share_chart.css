@@ -1,6 +1,6 @@
-.stages { display: grid; gap: .6rem; margin: 0; padding: 0; list-style: none }
-.stages li, .what-if { display: grid; grid-template-columns: 17rem minmax(0, 1fr); gap: .3rem 1.5rem; align-items: center }
-.stages p { display: grid }
+.stages { display: grid; gap: .9rem; margin: 1rem 0; padding: 0; list-style: none }
+.stages li, .what-if { display: grid; grid-template-columns: 19rem minmax(0, 1fr); gap: .3rem 1.5rem; align-items: center }
+.stages p { display: grid; margin: 0 }
 .what-if { align-items: start; padding-top: 1rem; border-top: 1px dashed var(--border) }
 .what-if .stack { --gap: .4rem }
 
@@ -24,7 +24,7 @@
 }
 
 /* A narrow part has no room for its amount, which is still in its tooltip. */
-@container (max-width: 5.5rem) {
+@container (max-width: 4.6rem) {
   span { display: none }
 }
 
