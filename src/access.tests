@@ -48,8 +48,8 @@ fn set_up_users(name: Str) -> Customer {
     people: [user],
     staff: [copy admin, copy clerk],  // They may see every user's data.
     staff_only: [
-      "/_calls/people/*", "/_calls/companies/*", "/_calls/managers/*", "/_calls/payouts/*",
-      "/_calls/places/*", "/_calls/scores/*",
+      "/_calls/people/*", "/_calls/companies/*", "/_calls/desk/*", "/_calls/managers/*",
+      "/_calls/payouts/*", "/_calls/places/*", "/_calls/scores/*",
     ],
     refused: [(signed_out, "/_calls/account/me"), (clerk, only_for_admins)],
     leavers: [(leaver, admin.new_call(Server.people.set_disabled(leaver_id, true)))],

@@ -5,6 +5,7 @@ import ./account
 import ./account_mail
 import ./catalog
 import ./companies
+import ./desk
 import ./managers
 import ./payouts
 import ./people
@@ -27,6 +28,7 @@ pub fn add(edit router: backend.Router) {
   account.add_routes(edit router)
   catalog.add_routes(edit router)
   companies.add_routes(edit router)
+  desk.add_routes(edit router)
   managers.add_routes(edit router)
   payouts.add_routes(edit router)
   people.add_routes(edit router)

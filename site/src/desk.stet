@@ -1,8 +1,12 @@
 // The archivist's first screen, which has what's waiting for them.
+import locale
+import ../../share/money { dollars }
+import ../../src/desk { Arrival, Summary }
 import ../../src/requests { ShownRequest }
 import ./request_list { RequestList }
 
 pub view Desk(requests: List<ShownRequest>) {
+  live summary = Server.desk.summary()
   live ready = requests.filter(request => request.stage is :ready)
   live requoted = requests.filter(request => request.stage is :requoted)
 
@@ -13,6 +17,9 @@ pub view Desk(requests: List<ShownRequest>) {
       <p>"Companies join one at a time. When you accept one, the others are quoted again."</p>
     </hgroup>
   </header>
+  if @summary is some(figures) {
+    if figures.score_count == 0 { <FirstSteps/> } else { <Figures summary={figures}/> }
+  }
   <section class="ready">
     <h2>"Ready to accept"</h2>
     if @ready.is_empty() {
@@ -27,4 +34,52 @@ pub view Desk(requests: List<ShownRequest>) {
       <RequestList requests={@requoted}/>
     </section>
   }
+  if @summary is some(figures) and not figures.arrivals.is_empty() {
+    <Arrivals arrivals={figures.arrivals}/>
+  }
+}
+
+view FirstSteps() {
+  <div class="card form-width">
+    <h2>"To begin"</h2>
+    <ol>
+      <li><a href="/companies">"Add the companies"</a> ", each with a weight for its size."</li>
+      <li>
+        <a href="/scores/new">"Enter a score"</a> ", with its cost and the company that paid it."
+      </li>
+      <li>"Open each company to add its managers, who can then request places."</li>
+    </ol>
+  </div>
+}
+
+view Figures(summary: Summary) {
+  <dl class="stats">
+    <div><dt>"Scores"</dt><dd>"{summary.score_count}"</dd></div>
+    <div><dt>"Repaid by latecomers"</dt><dd>{dollars(summary.repaid)}</dd></div>
+    <div>
+      <dt>"Still to be paid out"</dt>
+      <dd>{dollars(summary.owed)}</dd>
+      if summary.owed > 0 { <dd><a href="/payouts">"See who is owed"</a></dd> }
+    </div>
+  </dl>
+}
+
+view Arrivals(arrivals: List<Arrival>) {
+  <section class="arrivals">
+    <h2>"The latest to join"</h2>
+    <ul class="list">
+      for i, arrival in arrivals key i {
+        <li>
+          <div>
+            <span>
+              "{arrival.company} joined "
+              <a href="/scores/{arrival.score_id}">{arrival.title}</a>
+            </span>
+            <small>{locale.date(arrival.date)}</small>
+          </div>
+          <span class="amount">{dollars(arrival.paid)}</span>
+        </li>
+      }
+    </ul>
+  </section>
 }
