@@ -15,6 +15,12 @@ fn Viewer.may_see_books_of(self, company_id: Str) -> Bool {
   @is_archivist or @company_id == company_id
 }
 
+// Mail can be late, so this is asked as it's sent.
+pub fn State.may_be_told_about(self, member: members.Member, company_id: Str) -> Bool {
+  not member.disabled
+    and (member.role >= Role.archivist.rank() or @managers.get(member.id) == company_id)
+}
+
 // ## Companies
 
 // A stranger gets the same answer as they would for a company that doesn't exist.

@@ -4,6 +4,7 @@ import fields
 import server/backend { Staff, Tx, User }
 import ../share/shares { Weight }
 import ./account
+import ./notices
 import ./rows { Company, Name, ShortText }
 import ./state { State }
 
@@ -43,10 +44,13 @@ export mutation add(_: Staff, edit db: State, edit tx: Tx, details: CompanyDetai
 export mutation update(
   archivist: Staff,
   edit db: State,
+  edit tx: Tx,
   id: Text,
   change: Edit<CompanyDetails>,
 ) -> CompanyDetails {
-  details = change.over(CompanyDetails(db.company(db.viewer(User.of_staff(archivist)), id)))
+  saved = CompanyDetails(db.company(db.viewer(User.of_staff(archivist)), id))
+  details = change.over(saved)
   db.put_company(id, details.to_row())
+  if details.weight != saved.weight { notices.of_new_weight(db, edit tx, archivist, id) }
   details
 }

@@ -6,6 +6,7 @@ import server/backend { Staff, Tx, User }
 import ../share/money { Cents }
 import ./dates
 import ./ledger { Ledger, Quote }
+import ./notices
 import ./requests
 import ./requests { Offer, ShownRequest }
 import ./state { State, Viewer }
@@ -82,4 +83,5 @@ export mutation record(
 
   dates.check_has_come(date, tx.now)
   db.add_place(score_id, company_id, date)
+  notices.of_joining(db, edit tx, archivist, score_id)
 }

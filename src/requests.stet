@@ -4,6 +4,7 @@ import server/backend { Staff, Tx, User }
 import ../share/money { dollars }
 import ./account
 import ./ledger { Quote }
+import ./notices
 import ./rows { Note }
 import ./state { State, Viewer }
 
@@ -60,12 +61,14 @@ export query list(user: User, db: State) -> List<ShownRequest> {
 export mutation ask(user: User, edit db: State, edit tx: Tx, seen: Seen<Offer>, note: Note) {
   check_still_offered(db, db.viewer(user), seen)
   db.open_request(tx, (seen.value.company_id, seen.value.score_id), note)
+  notices.of_request(db, edit tx, user, seen.value)
 }
 
 // Agrees to the new price of a request that has been quoted again.
 export mutation confirm(user: User, edit db: State, edit tx: Tx, seen: Seen<Offer>) {
   check_still_offered(db, db.viewer(user), seen)
   db.renew_request(tx, (seen.value.company_id, seen.value.score_id))
+  notices.of_request(db, edit tx, user, seen.value)
 }
 
 // If there's no offer at all, the change that follows refuses, and says why.
@@ -84,9 +87,16 @@ export mutation withdraw(user: User, edit db: State, edit tx: Tx, id: RequestId)
 
 pub type Reason = Note where not it.is_blank(), "Tell them why."
 
-export mutation decline(archivist: Staff, edit db: State, id: RequestId, reason: Reason) {
+export mutation decline(
+  archivist: Staff,
+  edit db: State,
+  edit tx: Tx,
+  id: RequestId,
+  reason: Reason,
+) {
   check_exists(db, db.viewer(User.of_staff(archivist)), id)
   db.decline_request((id.company_id, id.score_id), reason)
+  notices.of_refusal(db, edit tx, archivist, id, reason)
 }
 
 fn check_exists(db: State, viewer: Viewer, id: RequestId) {

@@ -7,6 +7,7 @@ import ./catalog
 import ./companies
 import ./desk
 import ./managers
+import ./notice_mail
 import ./payouts
 import ./people
 import ./places
@@ -40,6 +41,7 @@ pub fn add(edit router: backend.Router) {
   backend.add_sign_out(edit router, database)
   router.background(() => account_mail.send_codes(database))
   router.background(() => account_mail.send_links(database))
+  router.background(() => notice_mail.send_notices())
 }
 
 // Says who sent each request.

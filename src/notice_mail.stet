@@ -1,0 +1,53 @@
+// The queue that mails notices, and tries again if the relay is down.
+import error
+import json { Json }
+import smtp
+import server/backend { Tx }
+import server/jobs
+import server/mail
+import ./mail_settings { Mailer }
+import ./state { database }
+
+// `company_id` is the company whose business this is, and the mail links to the score.
+pub data Message { company_id: Text, score_id: Text, subject: Text, text: Text }
+
+pub Message is Json { is_saved = true }
+
+data Notice { user_id: Text, message: Message }
+
+Notice is Json { is_saved = true }
+
+data Notices {}
+
+Notices is jobs.Queue {
+  name = "notices"
+  Value = Notice
+}
+
+pub fn queue(edit tx: Tx, user_id: Str, message: Message) {
+  Notices {}.add(edit tx, user_id, Notice { user_id, message })
+}
+
+// Runs until the server stops. If the settings are wrong, account_mail.stet logs that.
+pub fn send_notices() {
+  (mailer, site_url) = (mail_settings.mailer(), mail_settings.site_url()) catch _ { return }
+  Notices {}.run_calls(database, :one_peer, job => send(mailer, site_url, job))
+}
+
+fn send(mailer: Mailer, site_url: Href, job: jobs.Job<Notice>) {
+  Notice { user_id, message } = job.value
+  member = database.members().get(user_id) else return
+  if not database.state().may_be_told_about(member, message.company_id) { return }
+
+  address = smtp.Address.parse_international(member.name)
+    else fail jobs.give_up(error.other("a member's address can't be mailed"))
+  link: Href = "{site_url}/scores/{message.score_id}"
+  email = smtp.Mail {
+    sender: smtp.Mailbox { name: "Latecomers", address: mailer.sender },
+    to: [smtp.Mailbox { name: "", address }],
+    subject: message.subject,
+    text: "{message.text}\n\n{link}\n",
+  }
+
+  jobs.require_sent(mail.try_send_smtp(mailer.relay, job.idempotency_key, email))
+}

@@ -1,0 +1,85 @@
+// Who is told about each change, and in what words. Months can pass between two joinings, so nobody
+// would see one without a mail. Each is queued in the change that it's about.
+import server/backend { Staff, Tx, User }
+import ../share/money { dollars }
+import ./notice_mail { Message }
+import ./requests
+import ./requests { Offer, RequestId }
+import ./roles { Role }
+import ./state { State }
+
+// Tells the archivists that a request can be accepted.
+pub fn of_request(db: State, edit tx: Tx, manager: User, offer: Offer) {
+  request = requests.find(db, db.viewer(manager), offer.company_id, offer.score_id) else return
+  price = dollars(request.agreed.price)
+  message = Message {
+    company_id: offer.company_id,
+    score_id: offer.score_id,
+    subject: "A request is ready to accept",
+    text: "{request.company} has requested a place in {request.title} at {price}.",
+  }
+
+  archivists = tx.members.list().items.filter(member => member.role >= Role.archivist.rank())
+  for archivist in archivists { notice_mail.queue(edit tx, archivist.id, message) }
+}
+
+pub fn of_refusal(db: State, edit tx: Tx, archivist: Staff, id: RequestId, reason: Str) {
+  title = db.listing(db.viewer(User.of_staff(archivist)), id.score_id).details.title
+  tell_managers(db, edit tx, archivist, Message {
+    company_id: id.company_id,
+    score_id: id.score_id,
+    subject: "Your request was declined",
+    text: "Your request for a place in {title} was declined.\n\n{reason}",
+  })
+}
+
+// Tells the newcomer its price, the earlier companies their refunds, and the rest their new quotes.
+pub fn of_joining(db: State, edit tx: Tx, archivist: Staff, score_id: Str) {
+  viewer = db.viewer(User.of_staff(archivist))
+  title = db.listing(viewer, score_id).details.title
+  ledger = db.ledger(viewer, score_id) else return
+  for place in ledger.places {
+    (subject, text): (Text, Text) = match place.refunds.last() {
+      none => ("Your company has joined", "You have joined {title} at {dollars(place.paid)}.")
+      some(refund) if refund.amount == 0 => continue
+      some(refund) => {
+        payer = db.company_name(viewer, refund.payer_id)
+        (
+          "You have a refund",
+          "{payer} has joined {title}, and you get back {dollars(refund.amount)}.",
+        )
+      }
+    }
+
+    message = Message { company_id: place.company_id, score_id, subject, text }
+    tell_managers(db, edit tx, archivist, message)
+  }
+
+  for key in db.request_keys(viewer).filter(it => it.1 == score_id) {
+    of_new_quote(db, edit tx, archivist, key.0, score_id)
+  }
+}
+
+pub fn of_new_weight(db: State, edit tx: Tx, archivist: Staff, company_id: Str) {
+  for key in db.request_keys(db.viewer(User.of_staff(archivist))).filter(it => it.0 == company_id) {
+    of_new_quote(db, edit tx, archivist, company_id, key.1)
+  }
+}
+
+fn of_new_quote(db: State, edit tx: Tx, archivist: Staff, company_id: Str, score_id: Str) {
+  request = requests.find(db, db.viewer(User.of_staff(archivist)), company_id, score_id) else return
+  if request.stage is not :requoted { return }
+  price = dollars(request.offer.quote.price)
+  tell_managers(db, edit tx, archivist, Message {
+    company_id,
+    score_id,
+    subject: "Please confirm your new price",
+    text: "Your price for {request.title} is now {price}. Your request waits until you confirm it.",
+  })
+}
+
+fn tell_managers(db: State, edit tx: Tx, archivist: Staff, message: Message) {
+  for id in db.manager_ids(archivist, message.company_id) {
+    notice_mail.queue(edit tx, id, message)
+  }
+}

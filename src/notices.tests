@@ -1,0 +1,62 @@
+import server/scenarios { Checkpoint, checkpoint, last_as_reply, set_peer, wait }
+import ./main { play }
+import ./managers { add_manager }
+import ./people { id_of }
+import ./places { Archive }
+import ./requests { requester }
+
+with scenarios
+
+// The first line of the one mail that they've had since, or "" if they've had none.
+fn mail_to(name: Str, since: Checkpoint) -> Text {
+  wait(1m)
+  mails = since.outgoing_calls("MAIL {name}@example.com")
+  expect mails.size <= 1
+  if mails.is_empty() { "" } else { copy last_as_reply(mails).body.lines()[0] }
+}
+
+test "a joining is mailed to the newcomer, the refunded and those who are quoted again" {
+  play(() => {
+    archive = Archive()
+    _ = add_manager(archive.archivist, "ann", archive.aurora)
+    _ = (requester(archive, "bo", archive.borealis), requester(archive, "cy", archive.cygnet))
+    since = checkpoint()
+    archive.join(archive.giselle, archive.borealis)
+    expect mail_to("bo", since) == "You have joined Giselle at $24,000.00."
+    expect mail_to("ann", since) == "Borealis has joined Giselle, and you get back $24,000.00."
+    expect mail_to("cy", since).starts_with("Your price for Giselle is now $10,000.00.")
+  })
+}
+
+test "a request is mailed to the archivists, and its new price or refusal to its manager" {
+  play(() => {
+    archive = Archive()
+    _ = add_manager(archive.archivist, "ann", archive.aurora)
+    start = checkpoint()
+    bo = requester(archive, "bo", archive.borealis)
+    expect mail_to("admin", start) == "Borealis has requested a place in Giselle at $24,000.00."
+
+    before_growing = checkpoint()
+    archive.set_weight(archive.borealis, 30)
+    expect mail_to("bo", before_growing).starts_with("Your price for Giselle is now $30,000.00.")
+
+    before_refusal = checkpoint()
+    archive.archivist.send(Server.requests.decline(bo.send(Server.requests.list())[0].id, "No."))
+    expect mail_to("bo", before_refusal) == "Your request for a place in Giselle was declined."
+    expect mail_to("ann", start) == ""
+  })
+}
+
+test "a mail waits out an outage, and isn't sent to someone who was removed meanwhile" {
+  play(() => {
+    archive = Archive()
+    for name in ["ann", "amy"] { _ = add_manager(archive.archivist, name, archive.aurora) }
+    set_peer("smtp", :down)
+    since = checkpoint()
+    archive.join(archive.giselle, archive.borealis)
+    archive.archivist.send(Server.managers.remove(archive.aurora, id_of(archive.archivist, "amy")))
+    set_peer("smtp", :ok)
+    wait(15m)
+    expect mail_to("ann", since).contains("$24,000.00") and mail_to("amy", since) == ""
+  })
+}
