@@ -3,6 +3,7 @@ import server/scenarios { wait }
 import ./account { joined }
 import ./main { play }
 import ./managers { add_manager }
+import ./payouts
 import ./places { Archive }
 import ./requests { requester }
 import ./scores { add_score }
@@ -64,5 +65,24 @@ test "nobody reads the books of a company that they don't manage" with test_tabs
     expect bo.send(auroras) fails e and e.kind is :not_found
     expect mal.send(auroras) fails e and e.kind is :not_found
     expect mal.open_tab("/").is_visible("Your account isn't linked to a company yet")
+  })
+}
+
+test "a manager downloads every payment and refund, oldest first" with test_tabs {
+  play(() => {
+    archive = busy_archive()
+    newest = copy archive.archivist.send(Server.statement.of_company(archive.borealis)).refunds[0]
+    archive.archivist.send(Server.payouts.mark_paid([newest.id]))
+    tab = add_manager(archive.archivist, "bo", archive.borealis).open_tab("/")
+    tab.click("Download statement")
+    file = copy tab.downloads()[0]
+    expect file.name == "Borealis statement.csv"
+    expect file.text().lines()[1..] == [
+      "2026-01-15,Raymonda,,9000.00,,",
+      "2026-02-01,Giselle,,24000.00,,",
+      "2026-03-01,Raymonda,Cygnet,,3000.00,Owed",
+      "2026-04-01,Giselle,Cygnet,,4000.00,Owed",
+      "2026-05-01,Raymonda,Aurora,,3000.00,2027-03-01",
+    ]
   })
 }

@@ -1,8 +1,10 @@
 // A company's books, which its managers and the archivists both see.
+import icons { Icon }
 import locale
 import extra/data_table
 import ../../share/money { dollars }
 import ../../src/statement { Holding, RefundLine, Statement }
+import ./books_sheet
 
 pub view Totals(books: Statement) {
   live owed = books.refunds.filter(it => it.paid_out is none).sum(it => it.amount)
@@ -25,7 +27,15 @@ pub view Totals(books: Statement) {
 
 pub view Books(books: Statement) {
   <section class="holdings">
-    <h2>"Scores held"</h2>
+    <header>
+      <h2>"Scores held"</h2>
+      if not books.holdings.is_empty() {
+        <button class="ghost" on.click={books_sheet.download(books)}>
+          <Icon name={icons.download}/>
+          "Download statement"
+        </button>
+      }
+    </header>
     <HoldingTable holdings={books.holdings}/>
   </section>
   <section class="refunds">
