@@ -1,9 +1,17 @@
+import calls { Seen }
 import server/access_test { Customer }
-import server/scenarios { anonymous }
+import server/scenarios { TestClient, anonymous }
 import server/two_worlds
 import ./account { joined, signed_in }
+import ./companies { add_company }
 import ./main { play }
-import ./people { invited }
+import ./managers { add_manager }
+import ./payouts
+import ./people { id_of, invited }
+import ./places { Archive }
+import ./requests { offer, requester, RequestId }
+import ./scores { add_score, day }
+import ./statement { RefundId }
 
 // This fails if a user can see or change what's another's, or use what's only for staff. It finds
 // each export by itself. If the app is meant to share something, list that here.
@@ -12,7 +20,8 @@ test "each route keeps users apart" with scenarios {
   access_test.run(play, set_up_users, [
     :shared("/_calls/account/join"),
     :shared("/_calls/reset/*"),
-    :shared_reply("/_calls/catalog/*"),
+    :shared("/_calls/catalog/*"),                     // The tests below check what it leaves out.
+    :shared_input("/_calls/requests/*", "score_id"),  // Any company may ask for any score.
   ])
 }
 
@@ -28,7 +37,72 @@ test "only staff can tell what a member's email address is" with scenarios {
       () => admin.post_call(Server.people.invite("Ann", "ann@example.com", :member)),
       () => admin.post_call(Server.people.invite("Ann", "amy@example.com", :member)),
     )
+    try_to_answer([bo], "a-company", "a-score")
   })
+}
+
+test "no other company can tell that one has requested a place" with scenarios {
+  set_time_limit(5m)
+  two_worlds.run(play, worlds => {
+    archive = Archive()
+    ann = add_manager(archive.archivist, "ann", archive.aurora)
+    bo = add_manager(archive.archivist, "bo", archive.borealis)
+    cy = requester(archive, "cy", archive.cygnet)
+    outsiders = [ann, cy, invited("mal").0]
+    asking = Server.requests.ask(offer(archive, archive.borealis), "For next spring.")
+    _ = worlds.secretly(owner: bo, outsiders: outsiders, () => bo.post_call(asking))
+    try_to_answer(outsiders, archive.borealis, archive.giselle)
+  })
+}
+
+test "a company that doesn't hold a score can't tell who does" with scenarios {
+  set_time_limit(5m)
+  two_worlds.run(play, worlds => {
+    archive = Archive()
+    (archivist, twin) = (copy archive.archivist, add_company(archive.archivist, "Delta", 20))
+    outsiders = [requester(archive, "cy", archive.cygnet), invited("mal").0]
+    joinings = [copy archive.borealis, twin].map(id => {
+      Server.places.record(archive.shown(archive.giselle, id), day("2027-03-01"))
+    })
+
+    _ = worlds.secretly_either(
+      owner: archivist,
+      outsiders: outsiders,
+      () => archivist.post_call(joinings[0]),
+      () => archivist.post_call(joinings[1]),
+    )
+    try_to_answer(outsiders, archive.borealis, archive.giselle)
+  })
+}
+
+test "not even a company that shares its score can tell that one has been paid out" with scenarios {
+  set_time_limit(5m)
+  two_worlds.run(play, worlds => {
+    archive = Archive()
+    archive.join(archive.giselle, archive.borealis)
+    outsiders = [add_manager(archive.archivist, "bo", archive.borealis), invited("mal").0]
+    refund = RefundId {
+      company_id: archive.aurora,
+      score_id: archive.giselle,
+      payer_id: archive.borealis,
+    }
+
+    _ = worlds.secretly(
+      owner: archive.archivist,
+      outsiders: outsiders,
+      () => archive.archivist.post_call(Server.payouts.mark_paid([refund])),
+    )
+    try_to_answer(outsiders, archive.aurora, archive.giselle)
+  })
+}
+
+// `two_worlds` can't make up a request's id, so a scene has its outsiders try one.
+fn try_to_answer(outsiders: [TestClient], company_id: Text, score_id: Text) {
+  id = RequestId { company_id, score_id, asked_at: Moment.epoch() }
+  for outsider in outsiders {
+    expect outsider.send(Server.requests.withdraw(id)) fails e and e.kind is :forbidden
+    expect outsider.send(Server.requests.decline(id, "No.")) fails e and e.kind is :forbidden
+  }
 }
 
 // List what a lower role may use after `except`, so that a route that's added later is refused too.
@@ -37,21 +111,57 @@ const only_for_admins = """
   /_calls/people/set_disabled
   """
 
+// Returns the manager and the id of a company that has had refunds, and has an open request.
+fn set_up_company(admin: TestClient, name: Str) -> (TestClient, Text) {
+  own = add_company(admin, "{name} ballet", 30)
+  archive = Archive {
+    archivist: admin,
+    aurora: own,
+    borealis: add_company(admin, "{name} partner", 20),
+    cygnet: add_company(admin, "{name} latecomer", 10),
+    giselle: add_score(admin, "Giselle", "60,000", own),
+  }
+
+  archive.join(archive.giselle, archive.borealis)
+  archive.join(archive.giselle, archive.cygnet)
+
+  manager = add_manager(admin, name, own)
+  for _ in 0..2 {
+    wanted = archive.shown(add_score(admin, "Raymonda", "9,000", archive.borealis), own).value.offer
+    manager.send(Server.requests.ask(Seen.of(wanted), "A note from {name}"))
+  }
+
+  manager.send(Server.requests.withdraw(manager.send(Server.requests.list())[0].id))
+  (manager, own)
+}
+
 // This is called for each of two users, on one server. If the test can't make an export work, it
 // prints a line to add here, and a release waits for that.
 fn set_up_users(name: Str) -> Customer {
-  (user, signed_out, admin) = (joined(name), joined("old-{name}"), signed_in("admin"))
+  (signed_out, admin) = (joined("old-{name}"), signed_in("admin"))
+  (user, company_id) = set_up_company(admin, name)
+  former_manager = add_manager(admin, "former-{name}", company_id)
+  removal = Server.managers.remove(company_id, id_of(admin, "former-{name}"))
   expect signed_out.post("/_calls/sign_out", "").status() == 204
+
+  // Archivists are mailed about every company, so their addresses don't have this user's name.
+  number = access_test.names.find(name) else panic("the test passes one of its names")
   ((clerk, _), (leaver, leaver_id)) =
-    (invited("clerk-{name}", :archivist), invited("left-{name}", :archivist))
+    (invited("clerk-{number}", :archivist), invited("left-{number}", :archivist))
+
+  refunds = admin.send(Server.statement.of_company(company_id)).refunds
+  admin.send(Server.payouts.mark_paid(refunds.map(refund => refund.id)))
   Customer {
     people: [user],
     staff: [copy admin, copy clerk],  // They may see every user's data.
     staff_only: [
       "/_calls/people/*", "/_calls/companies/*", "/_calls/desk/*", "/_calls/managers/*",
-      "/_calls/payouts/*", "/_calls/places/*", "/_calls/scores/*",
+      "/_calls/payouts/*", "/_calls/places/*", "/_calls/requests/decline", "/_calls/scores/*",
     ],
     refused: [(signed_out, "/_calls/account/me"), (clerk, only_for_admins)],
-    leavers: [(leaver, admin.new_call(Server.people.set_disabled(leaver_id, true)))],
+    leavers: [
+      (former_manager, admin.new_call(removal)),
+      (leaver, admin.new_call(Server.people.set_disabled(leaver_id, true))),
+    ],
   }
 }
