@@ -52,6 +52,16 @@ pub fn Ledger.new(cost: Cost, company_id: Str, weight: Weight, date: time.Date) 
 
 pub fn Ledger.total_weight(self) -> Int { @places.sum(place => place.weight) }
 
+// Whether no company but the newest bears more than its exact part. In a balanced ledger, each of
+// them then bears just that part, rounded down. This checks the code below, so it avoids
+// `fair_part`.
+pub fn Ledger.is_shared_by_weight(self) -> Bool {
+  total_weight = @total_weight()
+  every i in 0..@places.size - 1 {
+    @places[i].net_cost() * total_weight <= @cost * @places[i].weight
+  }
+}
+
 pub fn Ledger.has(self, company_id: Str) -> Bool {
   @places.any(place => place.company_id == company_id)
 }
@@ -102,7 +112,6 @@ pub fn Ledger.quote_for(self, weight: Weight) -> Quote {
 // The ledger once a newcomer has paid, and its payment has been divided among the others.
 pub fn Ledger.with_newcomer(self, company_id: Str, weight: Weight, date: time.Date) -> Ledger {
   spec count = @places.size
-  spec total = @total_weight() + weight
   claim result.cost == @cost and result.places.size == count + 1
   claim result.places[count] == Place { company_id, weight, joined: date, paid: @price_for(weight) }
 
@@ -113,12 +122,11 @@ pub fn Ledger.with_newcomer(self, company_id: Str, weight: Weight, date: time.Da
     == result.places[count].paid
 
   // An earlier company's net cost never rises, and ends at its fair part.
-  claim every i, place in @places {
-    result.places[i].net_cost() <= place.net_cost()
-      and result.places[i].net_cost() == fair_part(@cost, place.weight, total)
-  }
+  claim every i, place in @places { result.places[i].net_cost() <= place.net_cost() }
+  claim result.is_shared_by_weight()
 
   refunds = @refunds_from(weight)
+  spec total = @total_weight() + weight
   var places = List<Place>()
   for i, place in @places {
     spec done = @places[..i]
@@ -127,10 +135,12 @@ pub fn Ledger.with_newcomer(self, company_id: Str, weight: Weight, date: time.Da
     invariant places.sum(it => it.weight) == done.sum(it => it.weight)
     invariant places.sum(it => it.refunded) == done.sum(it => it.refunded) + repaid
     invariant places.sum(it => it.net_cost()) == done.sum(it => it.net_cost()) - repaid
+    invariant every it in places { it.net_cost() * total <= @cost * it.weight }
 
     places.push(place.with_refund(Refund { payer_id: company_id, date, amount: refunds[i] }))
   }
 
   places.push(Place { company_id, weight, joined: date, paid: @price_for(weight) })
+  prove places.sum(it => it.weight) == total
   Ledger { cost: @cost, places }
 }

@@ -151,3 +151,15 @@ test "a joining can't be recorded by a manager, dated ahead, or deleted" {
       and e.message == "A latecomer has paid for this score, so it can no longer be deleted."
   })
 }
+
+test "a joining is saved whole and once, even if the server crashes or its disk fails" {
+  play(() => {
+    archive = Archive()
+    same_call = archive.archivist.with_header("idempotency-key", "borealis-joins")
+    joining =
+      Server.places.record(archive.shown(archive.giselle, archive.borealis), day("2027-03-01"))
+    _ = simulate(() => same_call.post_call(joining))
+    same_call.send(joining)
+    expect archive.net_costs() == [36_000_00, 24_000_00]
+  })
+}

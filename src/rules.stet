@@ -33,6 +33,28 @@ pub State is saved_state.Stored {
     check_ledgers(before, after, edit tx)
     check_requests(before, after, edit tx)
   }
+
+  // These are also tested on the rows that a new release starts with.
+  fn invariants(before: State, after: State, edit checks: saved_state.Checks) {
+    State { companies, managers, scores, requests, .. } = after
+
+    companies_exist = companies.all_changes(before.companies, (id, _, _) => companies.has(id))
+      and managers.all_new_values(before.managers, id => id, id => companies.has(id))
+      and scores.all_changes(before.scores, (_, _, score) => {
+        score?.ledger.places.all(place => companies.has(place.company_id)) else true
+      })
+
+    checks.guard_rule("every manager's and place's company exists", companies_exist)
+
+    scores_exist = requests.all_changes(before.requests, (key, _, request) => {
+      request is none or scores.has(key.1)
+    })
+      and scores.all_changes(before.scores, (id, _, _) => {
+        scores.has(id) or requests.count_by(it => it.score, id) == 0
+      })
+
+    checks.guard_rule("every request's score exists", scores_exist)
+  }
 }
 
 // ## Ledgers
@@ -50,6 +72,14 @@ fn check_ledgers(before: State, after: State, edit tx: saved_state.Tx) {
   one_at_a_time = all_ledger_changes(before, after, has_one_newcomer_at_most)
   kept_order = tx.keeps_rule("companies join one at a time, and once each", one_at_a_time)
   proved require kept_order
+
+  by_weight = after.scores.all_changes(before.scores, (_, old_score, new_score) => {
+    ledger = new_score?.ledger else return true
+    ledger.places.size == old_score?.ledger.places.size or is_shared_fairly(ledger, after)
+  })
+
+  kept_fairness = tx.keeps_rule("a joining leaves each company with its fair part", by_weight)
+  proved require kept_fairness
 
   history_stays = all_ledger_changes(before, after, keeps_history)
     and after.scores.all_changes(before.scores, (_, old_score, new_score) => {
@@ -83,6 +113,12 @@ fn has_one_newcomer_at_most(was: Ledger, now: Ledger) -> Bool {
   newcomer = now.places.get(was.places.size) else return true
   now.places.size == was.places.size + 1
     and was.places.all(place => place.company_id != newcomer.company_id)
+}
+
+fn is_shared_fairly(ledger: Ledger, state: State) -> Bool {
+  ledger.is_shared_by_weight()
+    and ledger.places.last() is some(newest)
+    and state.companies.get(newest.company_id)?.weight == newest.weight
 }
 
 fn keeps_history(was: Ledger, now: Ledger) -> Bool {

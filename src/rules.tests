@@ -28,6 +28,7 @@ fn starting_state() -> State {
   var state = State {}
   state.companies.insert("aurora", aurora)
   state.companies.insert("cygnet", Company { name: "Cygnet", city: "", weight: 10 })
+  state.companies.insert("borealis", Company { name: "Borealis", city: "", weight: 20 })
   state.managers.insert("cy", "cygnet")
   state.requests.insert(("cygnet", "giselle"), request_at(15_000_00))
   state.payouts.insert(("aurora", "shared", "borealis"), payout_by("archivist"))
@@ -103,7 +104,7 @@ test "what has been paid is never rewritten" {
 
   expect rule_against(Ledger { cost: 60_000_00, places }) == rule
   expect broken_rule("archivist", db => db.scores.remove("shared")) == rule
-  expect broken_rule("archivist", db => db.scores.remove("giselle")) == ""
+  expect broken_rule("archivist", db => db.delete_score("giselle") catch _ {}) == ""
 }
 
 test "only its manager makes or withdraws a company's request" {
@@ -127,7 +128,10 @@ test "a place is requested at the current price" {
 
 fn rule_against_joining(weight: Weight) -> Text {
   ledger = giselle().ledger.with_newcomer("cygnet", weight, any_day())
-  broken_rule("archivist", db => db.scores.put("giselle", Score { ..giselle(), ledger }))
+  broken_rule("archivist", db => {
+    db.companies.put("cygnet", Company { name: "Cygnet", city: "", weight })
+    db.scores.put("giselle", Score { ..giselle(), ledger })
+  })
 }
 
 test "a request is only accepted for the place and price that were agreed" {
@@ -144,4 +148,25 @@ test "only a real refund is paid out, and only once" {
   )
   expect broken_rule("archivist", db => db.payouts.put(key, payout_by("another")))
     == "only a real refund is paid out, and only once"
+}
+
+test "a joining leaves each company with its fair part" {
+  rule = "a joining leaves each company with its fair part"
+  expect rule_against(shared_ledger().with_newcomer("cygnet", 9, any_day())) == rule
+
+  // Cygnet's fair part of $1 is 14 cents and Aurora's is 42, so Aurora mustn't keep the odd cent.
+  start = Ledger(1_00, "aurora", 30, any_day()).with_newcomer("borealis", 30, any_day())
+  var places = copy start.with_newcomer("cygnet", 10, any_day()).places
+  places[0] = Place { ..places[0], paid: 1_01 }
+  places[2] = Place { ..places[2], paid: 15 }
+  uneven = Score { ..giselle(), ledger: Ledger { cost: 1_00, places } }
+  expect broken_rule("archivist", db => db.scores.put("new", uneven)) == rule
+}
+
+test "no row is left pointing at a company or a score that has gone" {
+  rule = "every manager's and place's company exists"
+  expect broken_rule("archivist", db => db.companies.remove("aurora")) == rule
+  expect broken_rule("archivist", db => db.managers.put("bo", "nobody")) == rule
+  expect broken_rule("archivist", db => db.scores.remove("giselle"))
+    == "every request's score exists"
 }
