@@ -5,7 +5,7 @@ import ./account { joined }
 import ./main { play }
 import ./managers { add_manager }
 import ./places { Archive }
-import ./scores { day }
+import ./scores { add_score, day }
 
 with scenarios
 
@@ -43,6 +43,21 @@ test "a second request is quoted again, and is only accepted once its manager co
     expect own_request(cy).id == first.id
     archive.join(archive.giselle, archive.cygnet)
     expect archive.net_costs() == [25_714_28, 17_142_85, 17_142_87]
+  })
+}
+
+test "a request is quoted again even if the next price happens to be the same" {
+  play(() => {
+    var archive = Archive()
+    archive.set_weight(archive.aurora, 1_000)
+    archive.set_weight(archive.borealis, 1)
+    archive.set_weight(archive.cygnet, 1)
+    archive.giselle = add_score(archive.archivist, "Giselle", "1.00", archive.aurora)
+    cy = requester(archive, "cy", archive.cygnet)
+    archive.join(archive.giselle, archive.borealis)
+    expect own_request(cy).offer.quote.price == own_request(cy).agreed.price
+    expect own_request(cy).stage is :requoted
+    expect archive.join(archive.giselle, archive.cygnet) fails _
   })
 }
 

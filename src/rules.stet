@@ -81,6 +81,13 @@ fn check_ledgers(before: State, after: State, edit tx: saved_state.Tx) {
   kept_fairness = tx.keeps_rule("a joining leaves each company with its fair part", by_weight)
   proved require kept_fairness
 
+  begins_alone = after.scores.all_changes(before.scores, (_, old_score, new_score) => {
+    old_score is not none or (new_score?.ledger.places.size else 1) == 1
+  })
+
+  kept_beginnings = tx.keeps_rule("a score begins with one company", begins_alone)
+  proved require kept_beginnings
+
   history_stays = all_ledger_changes(before, after, keeps_history)
     and after.scores.all_changes(before.scores, (_, old_score, new_score) => {
       new_score is not none or (old_score?.ledger.places.size else 0) <= 1

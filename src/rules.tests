@@ -170,3 +170,10 @@ test "no row is left pointing at a company or a score that has gone" {
   expect broken_rule("archivist", db => db.scores.remove("giselle"))
     == "every request's score exists"
 }
+
+test "a score begins with one company" {
+  expect broken_rule("archivist", db => db.scores.put("new", giselle())) == ""
+  shared = Score { ..giselle(), ledger: shared_ledger() }
+  expect broken_rule("archivist", db => db.scores.put("new", shared))
+    == "a score begins with one company"
+}
