@@ -33,6 +33,16 @@ pub fn of_refusal(db: State, edit tx: Tx, archivist: Staff, id: RequestId, reaso
   })
 }
 
+// Call this while the score and its requests are still there.
+pub fn of_deletion(db: State, edit tx: Tx, archivist: Staff, score_id: Str) {
+  viewer = db.viewer(User.of_staff(archivist))
+  for key in db.request_keys(viewer).filter(it => it.1 == score_id) {
+    request = requests.find(db, viewer, key.0, score_id) else continue
+    if request.stage is :declined(_) { continue }
+    of_refusal(db, edit tx, archivist, request.id, "The score has been taken out of the catalog.")
+  }
+}
+
 // Tells the newcomer its price, the earlier companies their refunds, and the rest their new quotes.
 pub fn of_joining(db: State, edit tx: Tx, archivist: Staff, score_id: Str) {
   viewer = db.viewer(User.of_staff(archivist))

@@ -4,6 +4,7 @@ import ./managers { add_manager }
 import ./people { id_of }
 import ./places { Archive }
 import ./requests { requester }
+import ./scores
 
 with scenarios
 
@@ -58,5 +59,15 @@ test "a mail waits out an outage, and isn't sent to someone who was removed mean
     set_peer("smtp", :ok)
     wait(15m)
     expect mail_to("ann", since).contains("$24,000.00") and mail_to("amy", since) == ""
+  })
+}
+
+test "a company is told if the score that it asked for is deleted" {
+  play(() => {
+    archive = Archive()
+    _ = requester(archive, "bo", archive.borealis)
+    since = checkpoint()
+    archive.archivist.send(Server.scores.delete(archive.giselle))
+    expect mail_to("bo", since) == "Your request for a place in Giselle was declined."
   })
 }

@@ -4,6 +4,7 @@ import time
 import server/backend { Staff, Tx, User }
 import ../share/money
 import ./dates
+import ./notices
 import ./rows
 import ./state { State }
 
@@ -40,4 +41,7 @@ export mutation update(
 
 // For a score that was entered with the wrong cost or company. It needs no `Seen`, since it's
 // refused as soon as the ledger has changed at all.
-export mutation delete(_: Staff, edit db: State, id: Text) { db.delete_score(id) }
+export mutation delete(archivist: Staff, edit db: State, edit tx: Tx, id: Text) {
+  notices.of_deletion(db, edit tx, archivist, id)
+  db.delete_score(id)
+}
