@@ -37,3 +37,8 @@ tr:has(.own) { --row-background: color-mix(in srgb, var(--primary) 7%, var(--bac
 .card p, .card blockquote { margin-block: 0 }
 .list > li { align-items: center }
 blockquote { padding-inline-start: .9rem; border-inline-start: 3px solid var(--border); font-style: italic }
+
+/* Two amounts of over a million dollars have to fit side by side on a phone. */
+@media (max-width: 30rem) {
+  .stats dt + dd { font-size: 1.45rem }
+}

@@ -10,17 +10,15 @@ pub type UserName = state.UserName
 
 pub fn name_of(db: State, user_id: Str) -> Text { db.names.get(user_id) else "" }
 
-pub data OwnCompany { id: Text, name: Text }
-
-// `company` is the one that they manage, if any.
-pub data Me { name: Text, is_archivist: Bool, company: OwnCompany? }
+// `company` is the name of the one that they manage, if any.
+pub data Me { name: Text, is_archivist: Bool, company: Text? }
 
 export query me(user: User, db: State) -> Me {
   viewer = db.viewer(user)
   Me {
     name: name_of(db, user.id),
     is_archivist: viewer.is_archivist,
-    company: viewer.company_id.map(id => OwnCompany { id, name: db.company(viewer, id).name }),
+    company: viewer.company_id.map(id => db.company(viewer, id).name),
   }
 }
 

@@ -15,7 +15,7 @@ pub fn add_manager(archivist: TestClient, name: Str, company_id: Text) -> TestCl
   manager
 }
 
-fn company_of(member: TestClient) -> Text { member.send(Server.account.me()).company?.name else "" }
+fn company_of(member: TestClient) -> Text { member.send(Server.account.me()).company else "" }
 
 test "an archivist appoints a member, invites someone new, and removes one" with test_tabs {
   play(() => {

@@ -14,7 +14,9 @@ pub view Desk(requests: List<ShownRequest>) {
   <header>
     <hgroup>
       <h1>"The archivist's desk"</h1>
-      <p>"Companies join one at a time. When you accept one, the others are quoted again."</p>
+      <p>
+        "Companies join one at a time. When you accept one, the other requests for that score are quoted again."
+      </p>
     </hgroup>
   </header>
   if @summary is some(figures) {

@@ -12,9 +12,11 @@ pub view RequestList(requests: List<ShownRequest>) {
         <Avatar name={request.company} class="wide-only"/>
         <div>
           <span><strong>{request.company}</strong> " for {request.title}"</span>
-          <small>"{request.asked_by} asked on {locale.moment_date(request.id.asked_at)}"</small>
+          <small>
+            "{request.asked_by} asked on {locale.moment_date(request.id.asked_at)} "
+            if request.stage is :requoted { <StageBadge stage={request.stage}/> }
+          </small>
         </div>
-        if request.stage is :requoted { <StageBadge stage={request.stage}/> }
         <span class="amount">{dollars(request.offer.quote.price)}</span>
         <a
           class="button small"

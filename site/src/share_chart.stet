@@ -40,7 +40,7 @@ view Bar(net_costs: List<Cents>, holders: List<Holder>) {
         style.width="{percent.round_to(2)}%"
         role="img"
         aria-label={label}
-        title={label}
+        data-tip={label}
       >
         <span>{dollars(net_cost)}</span>
       </div>
