@@ -11,6 +11,8 @@ pub fn State.viewer(self, user: User) -> Viewer {
   Viewer { is_archivist, company_id: if is_archivist { none } else { @managers.get(user.id) } }
 }
 
+pub fn Viewer.new(_archivist: Staff) -> Viewer { Viewer { is_archivist: true, company_id: none } }
+
 fn Viewer.may_see_books_of(self, company_id: Str) -> Bool {
   @is_archivist or @company_id == company_id
 }

@@ -1,12 +1,12 @@
 // The archivist's register of companies.
 import calls { Edit }
 import fields
-import server/backend { Staff, Tx, User }
+import server/backend { Staff, Tx }
 import ../share/shares { Weight }
 import ./account
 import ./notices
 import ./rows { Company, Name, ShortText }
-import ./state { State }
+import ./state { State, Viewer }
 
 pub data CompanyDetails { name: Name, city: ShortText, weight: Weight }
 
@@ -31,7 +31,7 @@ export query list(archivist: Staff, db: State) -> List<ListedCompany> {
 }
 
 export query one(archivist: Staff, db: State, id: Text) -> CompanyDetails {
-  CompanyDetails(db.company(db.viewer(User.of_staff(archivist)), id))
+  CompanyDetails(db.company(Viewer(archivist), id))
 }
 
 export mutation add(_: Staff, edit db: State, edit tx: Tx, details: CompanyDetails) -> Text {
@@ -48,7 +48,7 @@ export mutation update(
   id: Text,
   change: Edit<CompanyDetails>,
 ) -> CompanyDetails {
-  saved = CompanyDetails(db.company(db.viewer(User.of_staff(archivist)), id))
+  saved = CompanyDetails(db.company(Viewer(archivist), id))
   details = change.over(saved)
   db.put_company(id, details.to_row())
   if details.weight != saved.weight { notices.of_new_weight(db, edit tx, archivist, id) }

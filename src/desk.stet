@@ -1,6 +1,6 @@
 // The whole archive at a glance, for the archivist's desk.
 import time
-import server/backend { Staff, User }
+import server/backend { Staff }
 import ../share/money { Cents }
 import ./state { State, Viewer }
 import ./statement { Statement }
@@ -14,7 +14,7 @@ pub data Summary { score_count: Int, repaid: Cents, owed: Cents, arrivals: List<
 const arrival_count = 5
 
 export query summary(archivist: Staff, db: State) -> Summary {
-  viewer = db.viewer(User.of_staff(archivist))
+  viewer = Viewer(archivist)
   company_ids = db.all_companies(archivist).keys()
   refunds = company_ids.flat_map(id => Statement(db, viewer, id).refunds)
   Summary {

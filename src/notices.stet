@@ -6,7 +6,7 @@ import ./notice_mail { Message }
 import ./requests
 import ./requests { Offer, RequestId }
 import ./roles { Role }
-import ./state { State }
+import ./state { State, Viewer }
 
 // Tells the archivists that a request can be accepted.
 pub fn of_request(db: State, edit tx: Tx, manager: User, offer: Offer) {
@@ -24,7 +24,7 @@ pub fn of_request(db: State, edit tx: Tx, manager: User, offer: Offer) {
 }
 
 pub fn of_refusal(db: State, edit tx: Tx, archivist: Staff, id: RequestId, reason: Str) {
-  title = db.listing(db.viewer(User.of_staff(archivist)), id.score_id).details.title
+  title = db.listing(Viewer(archivist), id.score_id).details.title
   tell_managers(db, edit tx, archivist, Message {
     company_id: id.company_id,
     score_id: id.score_id,
@@ -35,7 +35,7 @@ pub fn of_refusal(db: State, edit tx: Tx, archivist: Staff, id: RequestId, reaso
 
 // Call this while the score and its requests are still there.
 pub fn of_deletion(db: State, edit tx: Tx, archivist: Staff, score_id: Str) {
-  viewer = db.viewer(User.of_staff(archivist))
+  viewer = Viewer(archivist)
   for key in db.request_keys(viewer).filter(it => it.1 == score_id) {
     request = requests.find(db, viewer, key.0, score_id) else continue
     if request.stage is :declined(_) { continue }
@@ -45,7 +45,7 @@ pub fn of_deletion(db: State, edit tx: Tx, archivist: Staff, score_id: Str) {
 
 // Tells the newcomer its price, the earlier companies their refunds, and the rest their new quotes.
 pub fn of_joining(db: State, edit tx: Tx, archivist: Staff, score_id: Str) {
-  viewer = db.viewer(User.of_staff(archivist))
+  viewer = Viewer(archivist)
   title = db.listing(viewer, score_id).details.title
   ledger = db.ledger(viewer, score_id) else return
   for place in ledger.places {
@@ -71,13 +71,13 @@ pub fn of_joining(db: State, edit tx: Tx, archivist: Staff, score_id: Str) {
 }
 
 pub fn of_new_weight(db: State, edit tx: Tx, archivist: Staff, company_id: Str) {
-  for key in db.request_keys(db.viewer(User.of_staff(archivist))).filter(it => it.0 == company_id) {
+  for key in db.request_keys(Viewer(archivist)).filter(it => it.0 == company_id) {
     of_new_quote(db, edit tx, archivist, company_id, key.1)
   }
 }
 
 fn of_new_quote(db: State, edit tx: Tx, archivist: Staff, company_id: Str, score_id: Str) {
-  request = requests.find(db, db.viewer(User.of_staff(archivist)), company_id, score_id) else return
+  request = requests.find(db, Viewer(archivist), company_id, score_id) else return
   if request.stage is not :requoted { return }
   price = dollars(request.offer.quote.price)
   tell_managers(db, edit tx, archivist, Message {

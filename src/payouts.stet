@@ -1,8 +1,8 @@
 // The refunds that the archivists still have to send. The app moves no money, so they send each one
 // by other means and mark it here.
 import calls
-import server/backend { Staff, Tx, User }
-import ./state { State }
+import server/backend { Staff, Tx }
+import ./state { State, Viewer }
 import ./statement { RefundId, RefundLine, Statement }
 
 pub data Debt { key company_id: Text, company: Text, refunds: List<RefundLine> }
@@ -14,7 +14,7 @@ pub data Payouts { owed: List<Debt> = [], recent: List<RefundLine> = [] }
 const recent_count = 100
 
 export query list(archivist: Staff, db: State) -> Payouts {
-  viewer = db.viewer(User.of_staff(archivist))
+  viewer = Viewer(archivist)
   var payouts = Payouts {}
   for company_id, company in db.all_companies(archivist) {
     refunds = Statement(db, viewer, company_id).refunds
@@ -39,7 +39,7 @@ export mutation mark_paid(_: Staff, edit db: State, edit tx: Tx, refunds: List<R
 
 // For a refund that was marked by mistake. `marked_at` keeps this from undoing a later payout.
 export mutation mark_owed(archivist: Staff, edit db: State, id: RefundId, marked_at: Moment) {
-  payout = db.payout(db.viewer(User.of_staff(archivist)), id.key()) else return
+  payout = db.payout(Viewer(archivist), id.key()) else return
   if payout.marked_at != marked_at {
     fail calls.invalid("Someone has marked that refund as paid again since you saw it.")
   }

@@ -2,7 +2,7 @@
 import calls { Seen }
 import fields
 import time
-import server/backend { Staff, Tx, User }
+import server/backend { Staff, Tx }
 import ../share/money { Cents }
 import ./dates
 import ./ledger { Ledger, Quote }
@@ -37,7 +37,7 @@ fn current_joining(db: State, viewer: Viewer, score_id: Str, company_id: Str) ->
 }
 
 export query preview(archivist: Staff, db: State, score_id: Text, company_id: Text) -> Preview {
-  viewer = db.viewer(User.of_staff(archivist))
+  viewer = Viewer(archivist)
   var shown = Preview {
     title: db.listing(viewer, score_id).details.title,
     company: db.company(viewer, company_id).name,
@@ -76,7 +76,7 @@ export mutation record(
   date: time.Date,
 ) {
   Offer { score_id, company_id, .. } = seen.value.offer
-  viewer = db.viewer(User.of_staff(archivist))
+  viewer = Viewer(archivist)
   if current_joining(db, viewer, score_id, company_id) is some(joining) {
     seen.check_unchanged(joining, message: "This has changed since you saw it, so check it again.")
   }

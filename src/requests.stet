@@ -94,7 +94,7 @@ export mutation decline(
   id: RequestId,
   reason: Reason,
 ) {
-  check_exists(db, db.viewer(User.of_staff(archivist)), id)
+  check_exists(db, Viewer(archivist), id)
   db.decline_request((id.company_id, id.score_id), reason)
   notices.of_refusal(db, edit tx, archivist, id, reason)
 }

@@ -1,12 +1,12 @@
 // How an archivist enters a score, and corrects a mistake in one.
 import calls { Edit }
 import time
-import server/backend { Staff, Tx, User }
+import server/backend { Staff, Tx }
 import ../share/money
 import ./dates
 import ./notices
 import ./rows
-import ./state { State }
+import ./state { State, Viewer }
 
 pub type ScoreDetails = rows.ScoreDetails
 
@@ -34,7 +34,7 @@ export mutation update(
   id: Text,
   change: Edit<ScoreDetails>,
 ) -> ScoreDetails {
-  details = change.over(db.listing(db.viewer(User.of_staff(archivist)), id).details)
+  details = change.over(db.listing(Viewer(archivist), id).details)
   db.describe_score(id, details)
   details
 }
