@@ -73,7 +73,7 @@ test "companies join one at a time, and once each" {
   joined = shared_ledger().with_newcomer("cygnet", 10, any_day())
   expect rule_against(joined) == ""
   expect rule_against(joined.with_newcomer("delta", 10, any_day())) != ""
-  expect rule_against(shared_ledger().with_newcomer("aurora", 10, any_day()))
+  expect rule_against(shared_ledger().with_newcomer("aurora", 30, any_day()))
     == "companies join one at a time, and once each"
 }
 

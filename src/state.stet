@@ -3,6 +3,8 @@
 // the rules in rules.stet.
 part access
 part changes
+part ledger_rules
+part request_rules
 part rules
 
 import calls

@@ -1,0 +1,78 @@
+// How a score's ledger may change. That its net costs add up to its cost is a `where` on its type,
+// in ledger.stet.
+part of state
+
+fn check_amounts(before: State, after: State, edit tx: saved_state.Tx) {
+  refunds_match = all_ledger_changes(before, after, refunds_equal_payments)
+  kept_refunds = tx.keeps_rule("the refunds equal the newcomer's payment", refunds_match)
+  proved require kept_refunds
+
+  nobody_loses = all_ledger_changes(before, after, no_net_cost_rises)
+  kept_net_costs = tx.keeps_rule("an earlier company's net cost never rises", nobody_loses)
+  proved require kept_net_costs
+
+  by_weight = after.scores.all_changes(before.scores, (_, old_score, new_score) => {
+    ledger = new_score?.ledger else return true
+    ledger.places.size == old_score?.ledger.places.size or is_shared_fairly(ledger, after)
+  })
+
+  kept_fairness = tx.keeps_rule("a joining leaves each company with its fair part", by_weight)
+  proved require kept_fairness
+}
+
+fn check_history(before: State, after: State, edit tx: saved_state.Tx) {
+  one_at_a_time = all_ledger_changes(before, after, has_one_newcomer_at_most)
+  kept_order = tx.keeps_rule("companies join one at a time, and once each", one_at_a_time)
+  proved require kept_order
+
+  begins_alone = after.scores.all_changes(before.scores, (_, old_score, new_score) => {
+    old_score is not none or (new_score?.ledger.places.size else 1) == 1
+  })
+
+  kept_beginnings = tx.keeps_rule("a score begins with one company", begins_alone)
+  proved require kept_beginnings
+
+  history_stays = all_ledger_changes(before, after, keeps_history)
+    and after.scores.all_changes(before.scores, (_, old_score, new_score) => {
+      new_score is not none or (old_score?.ledger.places.size else 0) <= 1
+    })
+
+  kept_history = tx.keeps_rule("what has been paid is never rewritten", history_stays)
+  proved require kept_history
+}
+
+// Tests the ledger of each score that was edited, as it was and as it is now.
+fn all_ledger_changes(before: State, after: State, is_allowed: fn(Ledger, Ledger) -> Bool) -> Bool {
+  after.scores.all_changes(before.scores, (_, old_score, new_score) => {
+    (some(was), some(now)) = (old_score, new_score) else return true
+    is_allowed(was.ledger, now.ledger)
+  })
+}
+
+fn refunds_equal_payments(was: Ledger, now: Ledger) -> Bool {
+  payment = now.places.get(was.places.size)?.paid else 0
+  now.places.sum(it => it.refunded) == was.places.sum(it => it.refunded) + payment
+}
+
+fn no_net_cost_rises(was: Ledger, now: Ledger) -> Bool {
+  every i, place in was.places {
+    now.places.get(i) is some(later) and later.net_cost() <= place.net_cost()
+  }
+}
+
+fn has_one_newcomer_at_most(was: Ledger, now: Ledger) -> Bool {
+  newcomer = now.places.get(was.places.size) else return true
+  now.places.size == was.places.size + 1
+    and was.places.all(place => place.company_id != newcomer.company_id)
+}
+
+fn is_shared_fairly(ledger: Ledger, state: State) -> Bool {
+  ledger.is_shared_by_weight()
+    and ledger.places.last() is some(newest)
+    and state.companies.get(newest.company_id)?.weight == newest.weight
+}
+
+fn keeps_history(was: Ledger, now: Ledger) -> Bool {
+  now.cost == was.cost
+    and every i, place in was.places { now.places.get(i) is some(later) and later.continues(place) }
+}

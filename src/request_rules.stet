@@ -1,0 +1,49 @@
+// Who may change a request, and what accepting one has to honor.
+part of state
+
+fn check_requests(before: State, after: State, edit tx: saved_state.Tx) {
+  is_archivist = tx.role >= Role.archivist.rank()
+  own_company = if is_archivist { none } else { before.managers.get(tx.user_id) }
+
+  in_own_name = after.requests.all_changes(before.requests, (key, _, new_request) => {
+    match new_request {
+      some(request) if request.is_open() => own_company == key.0
+      some(_) => is_archivist
+      none => own_company == key.0 or (is_archivist and after.is_settled(key))
+    }
+  })
+
+  kept_names = tx.keeps_rule("only its manager makes or withdraws a company's request", in_own_name)
+  proved require kept_names
+
+  at_current_price = after.requests.all_changes(before.requests, (key, _, new_request) => {
+    request = new_request else return true
+    not request.is_open() or before.current_quote(key.0, key.1) == request.quote
+  })
+
+  kept_prices = tx.keeps_rule("a place is requested at the current price", at_current_price)
+  proved require kept_prices
+
+  as_agreed = after.scores.all_changes(before.scores, (score_id, old_score, new_score) => {
+    (some(was), some(now)) = (old_score, new_score) else return true
+    newcomer = now.ledger.places.get(was.ledger.places.size) else return true
+    request = before.requests.get((newcomer.company_id, score_id)) else return true
+    taken = Quote {
+      position: now.ledger.places.size,
+      weight: newcomer.weight,
+      price: newcomer.paid,
+    }
+
+    not request.is_open() or request.quote == taken
+  })
+
+  kept_agreements =
+    tx.keeps_rule("a request is only accepted for the place and price that were agreed", as_agreed)
+  proved require kept_agreements
+}
+
+// Whether there's nothing left to ask for, since the score has gone or the company has just joined.
+fn State.is_settled(self, key: RequestKey) -> Bool {
+  score = @scores.get(key.1) else return true
+  score.ledger.places.last()?.company_id == key.0
+}
