@@ -4,6 +4,7 @@ import server/scenarios { wait }
 import ./main { play }
 import ./managers { add_manager }
 import ./places { Archive }
+import ./scores { add_score }
 import ./statement { busy_archive }
 
 with scenarios
@@ -90,5 +91,33 @@ test "a late undo leaves a newer payout alone" {
     archivist.send(Server.payouts.mark_paid(owed))
     expect archivist.send(Server.payouts.mark_owed(owed[0], marked_at)) fails _
     expect owed_to_aurora(archive).is_empty()
+  })
+}
+
+test "the latest payout is listed first" with test_tabs {
+  play(() => {
+    archivist = copy busy_archive().archivist
+    for debt in archivist.send(Server.payouts.list()).owed {
+      archivist.send(Server.payouts.mark_paid([debt.refunds[0].id]))
+      wait(1h)
+    }
+
+    expect archivist.open_tab("/payouts").texts(css(".recent td")) == [
+      "Cygnet", "Raymonda", "Aurora", "Mar 1, 2027", "$1,500.00", "Undo",
+      "Borealis", "Raymonda", "Aurora", "Mar 1, 2027", "$3,000.00", "Undo",
+      "Aurora", "Giselle", "Cygnet", "Mar 1, 2027", "$6,000.00", "Undo",
+    ]
+  })
+}
+
+test "a refund of nothing isn't listed as owed" {
+  play(() => {
+    archive = Archive()
+    archive.set_weight(archive.aurora, 1)
+    archive.set_weight(archive.borealis, 1_000)
+    trifle = add_score(archive.archivist, "Trifle", "1.00", archive.aurora)
+    archive.join(trifle, archive.borealis)
+    archive.join(trifle, archive.cygnet)
+    expect owed_to_aurora(archive).map(id => id.payer_id) == [archive.borealis]
   })
 }

@@ -258,3 +258,33 @@ test "an archivist declines a request, and has to say why" with test_tabs {
     expect own_request(bo).stage == :declined("No rights yet.")
   })
 }
+
+test "a score lists only its own open requests" with test_tabs {
+  play(() => {
+    archive = Archive()
+    raymonda = add_score(archive.archivist, "Raymonda", "9,000", archive.aurora)
+    bo = requester(archive, "bo", archive.borealis)
+    archive.archivist.send(Server.requests.decline(own_request(bo).id, "No."))
+    bo.send(Server.requests.ask(Seen.of(archive.shown(raymonda, archive.borealis).value.offer), ""))
+    _ = requester(archive, "cy", archive.cygnet)
+    tab = archive.archivist.open_tab("/scores/{archive.giselle}")
+    expect tab.texts(css(".requests strong")) == ["Cygnet"]
+
+    // With its request declined, Borealis is like any company that has agreed by letter.
+    tab.visit("/scores/{archive.giselle}/join/{archive.borealis}")
+    expect not tab.is_visible("Decline")
+    tab.click("Record at $24,000.00")
+    expect bo.send(Server.requests.list()).map(request => request.title) == ["Raymonda"]
+  })
+}
+
+test "a manager is told when a new weight is why they're quoted again" with test_tabs {
+  play(() => {
+    archive = Archive()
+    bo = requester(archive, "bo", archive.borealis)
+    archive.set_weight(archive.borealis, 90)
+    tab = bo.open_tab("/")
+    expect tab.has_text(css(".request"), "The company's weight has changed from 20 to 90.")
+    expect tab.is_visible("Confirm $45,000.00")
+  })
+}
