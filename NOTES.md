@@ -5,6 +5,7 @@
 - **Can a joining be undone?** Taking refunds back would raise the earlier companies' net cost, so here it can't. The archivist sees every amount before confirming, and can delete a score and enter it again while only its first company holds it.
 - **What if a company grows or shrinks?** Its new weight applies to the scores that it joins afterward. Changing it on a score that it holds would raise someone's net cost.
 - **Who agrees to a second quote?** The company's manager does. The app works out the new price by itself, but the archivist can't accept the request until the manager has confirmed it.
+- **May a company see who else holds a score?** Only once it holds that score too, so that it can check its refunds. Its price does let it work out the holders' total weight.
 - **Which currency?** US dollars, for every score. The app keeps the books, and moves no money.
 
 ## Rules that must always hold
@@ -19,7 +20,7 @@ Money:
 Joining:
 
 7. Companies join one at a time. A request that was made before another company joined is quoted again before it can be accepted.
-8. A company that has asked for a place only joins at the price that its own manager agreed to.
+8. A company that has an open request only joins at the price that its own manager agreed to.
 9. Nobody agrees to or records a price other than the one on their screen.
 
 People:
@@ -37,3 +38,17 @@ People:
 | A company's manager | The catalog with their company's prices, its refunds and requests, and the ledger of each score that it holds | Requests a place, confirms a new price, withdraws a request |
 | An archivist | Everything | All that rule 10 lists, and invites or disables members |
 | An admin | Everything | What an archivist does, and gives roles |
+
+## Other rules
+- A weight is a whole number from 1 to 1,000, and a score costs from $1 to $10,000,000.
+- No two companies have the same name, and a company is never deleted.
+- A company may have several managers. A person manages one company at most, and stops if they're made an archivist.
+- An archivist can record a company that has no open request, as when it has agreed by letter.
+- A joining's date can be in the past, back to 1900, but not before the previous joining's. It can't be later than today is anywhere in the world.
+- A company has one request for a score at a time. Requests don't expire, and the archivist may accept them in any order, though the oldest is listed first.
+- A request is also quoted again if its company's weight changes.
+- Declining a request takes a reason, which its managers see until they dismiss it or ask again.
+- Deleting a score removes its requests, and their managers are told.
+- "Refunds so far" counts every refund that has been earned, and says how much of that is still to be paid out. A refund of $0.00 isn't listed.
+- An archivist marks all that a company is owed at once. Any of the latest 100 payouts can be marked as owed again.
+- Managers are mailed when their company joins, earns a refund, is quoted again or is declined. Archivists are mailed when a request is ready to accept.
