@@ -6,6 +6,7 @@
 - **What if a company grows or shrinks?** Its new weight applies to the scores that it joins afterward. Changing it on a score that it holds would raise someone's net cost.
 - **Who agrees to a second quote?** The company's manager does. The app works out the new price by itself, but the archivist can't accept the request until the manager has confirmed it.
 - **May a company see who else holds a score?** Only once it holds that score too, so that it can check its refunds. Its price does let it work out the holders' total weight.
+- **When does the newcomer pay?** After it's accepted, so that nobody pays a price which is then quoted again. The ledger counts it as paid from that moment, and the archivist collects the money outside the app.
 - **Which currency?** US dollars, for every score. The app keeps the books, and moves no money.
 
 ## Rules that must always hold

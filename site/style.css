@@ -35,7 +35,8 @@ tr:has(.own) { --row-background: color-mix(in srgb, var(--primary) 7%, var(--bac
 
 .stats { margin-block: 1.5rem }
 .card p, .card blockquote { margin-block: 0 }
-.list > li { align-items: center }
+.list > li { align-items: center; column-gap: .75rem }
+.list > li small { white-space: normal }
 blockquote { padding-inline-start: .9rem; border-inline-start: 3px solid var(--border); font-style: italic }
 
 /* Two amounts of over a million dollars have to fit side by side on a phone. */
