@@ -30,6 +30,7 @@ pub fn Place.continues(self, earlier: Place) -> Bool {
 
 fn Place.with_refund(self, refund: Refund) -> Place {
   claim result.continues(self) and result.refunded == @refunded + refund.amount
+  claim result.refunds == @refunds + [refund]
 
   Place { ..self, refunds: @refunds + [refund], refunded: @refunded + refund.amount }
 }
@@ -116,6 +117,13 @@ pub fn Ledger.with_newcomer(self, company_id: Str, weight: Weight, date: time.Da
   claim result.places[count] == Place { company_id, weight, joined: date, paid: @price_for(weight) }
 
   claim every i, place in @places { result.places[i].continues(place) }
+
+  // Each earlier company gains one refund, which names the newcomer and has its date.
+  claim every i, place in @places {
+    result.places[i].refunds.size == place.refunds.size + 1
+      and result.places[i].refunds[place.refunds.size].payer_id == company_id
+      and result.places[i].refunds[place.refunds.size].date == date
+  }
 
   // The refunds equal the newcomer's payment.
   claim result.places.sum(place => place.refunded) - @places.sum(place => place.refunded)

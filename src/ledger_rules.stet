@@ -39,6 +39,10 @@ fn check_history(before: State, after: State, edit tx: saved_state.Tx) {
 
   kept_history = tx.keeps_rule("what has been paid is never rewritten", history_stays)
   proved require kept_history
+
+  one_refund_each = all_ledger_changes(before, after, gives_one_refund_each)
+  kept_one_each = tx.keeps_rule("a joining gives each earlier company one refund", one_refund_each)
+  proved require kept_one_each
 }
 
 // Tests the ledger of each score that was edited, as it was and as it is now.
@@ -46,6 +50,14 @@ fn all_ledger_changes(before: State, after: State, is_allowed: fn(Ledger, Ledger
   after.scores.all_changes(before.scores, (_, old_score, new_score) => {
     (some(was), some(now)) = (old_score, new_score) else return true
     is_allowed(was.ledger, now.ledger)
+  })
+}
+
+// A release tests every ledger as it starts, so a change only has to keep a sound one sound.
+fn all_ledgers(before: State, after: State, is_sound: fn(Ledger) -> Bool) -> Bool {
+  after.scores.all_changes(before.scores, (_, old_score, new_score) => {
+    now = new_score else return true
+    is_sound(now.ledger) or (old_score is some(was) and not is_sound(was.ledger))
   })
 }
 
@@ -75,4 +87,31 @@ fn is_shared_fairly(ledger: Ledger, state: State) -> Bool {
 fn keeps_history(was: Ledger, now: Ledger) -> Bool {
   now.cost == was.cost
     and every i, place in was.places { now.places.get(i) is some(later) and later.continues(place) }
+}
+
+// A newcomer starts with no refunds. If there's no newcomer, nobody gains one, even of nothing.
+fn gives_one_refund_each(was: Ledger, now: Ledger) -> Bool {
+  newcomer = now.places.get(was.places.size) else return now.places == was.places
+  newcomer.refunds.is_empty() and every i, place in was.places {
+    now.places[i].refunds.size == place.refunds.size + 1
+      and is_paid_by(now.places[i].refunds[place.refunds.size], newcomer)
+  }
+}
+
+// A company's refunds are in the order that the later companies joined, and it has no others.
+fn has_refund_from_each_latecomer(ledger: Ledger) -> Bool {
+  every i, place in ledger.places {
+    place.refunds.size == ledger.places.size - i - 1
+      and every n, refund in place.refunds { is_paid_by(refund, ledger.places[i + 1 + n]) }
+  }
+}
+
+fn is_paid_by(refund: Refund, latecomer: Place) -> Bool {
+  refund.payer_id == latecomer.company_id and refund.date == latecomer.joined
+}
+
+fn has_no_company_twice(ledger: Ledger) -> Bool {
+  every i, place in ledger.places {
+    ledger.places[..i].all(earlier => earlier.company_id != place.company_id)
+  }
 }

@@ -56,5 +56,14 @@ pub State is saved_state.Stored {
       })
 
     checks.guard_rule("every request's score exists", scores_exist)
+
+    // The chart's history and the payouts' keys rely on these two.
+    refunds_line_up = all_ledgers(before, after, has_refund_from_each_latecomer)
+    kept_refunds = checks.keeps_rule("a company has a refund from each later one", refunds_line_up)
+    proved require kept_refunds
+
+    once_each = all_ledgers(before, after, has_no_company_twice)
+    kept_once_each = checks.keeps_rule("no company is in a ledger twice", once_each)
+    proved require kept_once_each
   }
 }

@@ -177,3 +177,45 @@ test "a score begins with one company" {
   expect broken_rule("archivist", db => db.scores.put("new", shared))
     == "a score begins with one company"
 }
+
+// Cygnet has joined Aurora and Borealis. The amounts are right, but the refunds are recorded badly.
+fn miswritten_joining(slip: Slip) -> Ledger {
+  var places = copy shared_ledger().with_newcomer("cygnet", 10, any_day()).places
+  nothing = Refund { payer_id: "cygnet", date: any_day(), amount: 0 }
+  match slip {
+    :wrong_payer => places[0].refunds[1].payer_id = "borealis"
+    :wrong_date => places[1].refunds[0].date = time.date(Moment.epoch() + 48h)
+    :second_refund => places[1].refunds.push(nothing)
+    :newcomers_refund => places[2].refunds.push(nothing)
+  }
+
+  Ledger { cost: 60_000_00, places }
+}
+
+type Slip = wrong_payer | wrong_date | second_refund | newcomers_refund
+
+test "a joining gives each earlier company one refund" {
+  rule = "a joining gives each earlier company one refund"
+  expect rule_against(miswritten_joining(each(Slip.all))) == rule
+
+  // A refund of nothing upsets no sum, but could be marked as paid out.
+  var places = copy shared_ledger().places
+  places[0].refunds.push(Refund { payer_id: "cygnet", date: any_day(), amount: 0 })
+  expect rule_against(Ledger { cost: 60_000_00, places }) == rule
+}
+
+test "a company has a refund from each later one" {
+  expect has_refund_from_each_latecomer(shared_ledger().with_newcomer("cygnet", 10, any_day()))
+  expect not has_refund_from_each_latecomer(miswritten_joining(each(Slip.all)))
+
+  var places = copy giselle().ledger.places
+  places[0].refunds.push(Refund { payer_id: "cygnet", date: any_day(), amount: 0 })
+  refunded_at_once = Score { ..giselle(), ledger: Ledger { cost: 60_000_00, places } }
+  expect broken_rule("archivist", db => db.scores.put("new", refunded_at_once))
+    == "a company has a refund from each later one"
+}
+
+test "no company is in a ledger twice" {
+  expect has_no_company_twice(shared_ledger())
+  expect not has_no_company_twice(shared_ledger().with_newcomer("aurora", 30, any_day()))
+}

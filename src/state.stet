@@ -14,7 +14,7 @@ import server/members
 import server/saved_state
 import server/store
 import ../share/money { Cost }
-import ./ledger { Ledger, Place, Quote }
+import ./ledger { Ledger, Place, Quote, Refund }
 import ./roles { Role }
 import ./rows {
   Company, CompanyIndexes, ManagerIndexes, Note, Payout, RefundKey, Request, RequestIndexes,
