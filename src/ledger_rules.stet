@@ -43,6 +43,15 @@ fn check_history(before: State, after: State, edit tx: saved_state.Tx) {
   one_refund_each = all_ledger_changes(before, after, gives_one_refund_each)
   kept_one_each = tx.keeps_rule("a joining gives each earlier company one refund", one_refund_each)
   proved require kept_one_each
+
+  // A date in the future would hold up every later joining, and can't be corrected.
+  has_come = after.scores.all_changes(before.scores, (_, old_score, new_score) => {
+    newcomer = new_score?.ledger.places.get(old_score?.ledger.places.size else 0) else return true
+    newcomer.joined.year >= 1900 and newcomer.joined <= time.date(tx.now + 14h)
+  })
+
+  kept_dates = tx.keeps_rule("a joining is dated from 1900 to today", has_come)
+  proved require kept_dates
 }
 
 // Tests the ledger of each score that was edited, as it was and as it is now.
@@ -114,4 +123,8 @@ fn has_no_company_twice(ledger: Ledger) -> Bool {
   every i, place in ledger.places {
     ledger.places[..i].all(earlier => earlier.company_id != place.company_id)
   }
+}
+
+fn has_dates_in_order(ledger: Ledger) -> Bool {
+  every i in 1..ledger.places.size { ledger.places[i - 1].joined <= ledger.places[i].joined }
 }

@@ -65,5 +65,9 @@ pub State is saved_state.Stored {
     once_each = all_ledgers(before, after, has_no_company_twice)
     kept_once_each = checks.keeps_rule("no company is in a ledger twice", once_each)
     proved require kept_once_each
+
+    in_order = all_ledgers(before, after, has_dates_in_order)
+    kept_order = checks.keeps_rule("a ledger's dates are in order", in_order)
+    proved require kept_order
   }
 }

@@ -219,3 +219,27 @@ test "no company is in a ledger twice" {
   expect has_no_company_twice(shared_ledger())
   expect not has_no_company_twice(shared_ledger().with_newcomer("aurora", 30, any_day()))
 }
+
+fn day(text: Str) -> time.Date { time.Date.parse(text) else panic("it's a date") }
+
+// The time is midnight UTC at the start of 1970, which is also when Borealis joined.
+fn rule_against_joining_on(date: Str) -> Text {
+  rule_against(shared_ledger().with_newcomer("cygnet", 10, day(date)))
+}
+
+fn rule_against_beginning_on(date: Str) -> Text {
+  score = Score { ..giselle(), ledger: Ledger(60_000_00, "aurora", 30, day(date)) }
+  broken_rule("archivist", db => db.scores.put("new", score))
+}
+
+test "a ledger's dates are in order" {
+  expect rule_against_joining_on("1970-01-01") == ""
+  expect rule_against_joining_on("1969-12-31") == "a ledger's dates are in order"
+}
+
+test "a joining is dated from 1900 to today" {
+  rule = "a joining is dated from 1900 to today"
+  expect rule_against_joining_on("1970-01-02") == rule
+  expect rule_against_beginning_on(each("1899-12-31", "1970-01-02")) == rule
+  expect rule_against_beginning_on("1900-01-01") == ""
+}
