@@ -16,6 +16,25 @@ fn check_requests(before: State, after: State, edit tx: saved_state.Tx) {
   kept_names = tx.keeps_rule("only its manager makes or withdraws a company's request", in_own_name)
   proved require kept_names
 
+  declined_as_made = after.requests.all_changes(before.requests, (_, old_request, new_request) => {
+    request = new_request else return true
+    request.refusal is none or old_request == Request { ..request, refusal: none }
+  })
+
+  kept_refusals = tx.keeps_rule("declining only adds a reason to an open request", declined_as_made)
+  proved require kept_refusals
+
+  // The date is the request's turn on the archivist's desk, and confirming a new price keeps it.
+  is_signed = after.requests.all_changes(before.requests, (_, old_request, new_request) => {
+    request = new_request else return true
+    request.refusal is not none
+      or (request.asked_by == tx.user_id and request.asked_at == tx.now)
+      or (old_request is some(earlier) and request == Request { ..earlier, quote: request.quote })
+  })
+
+  kept_signatures = tx.keeps_rule("a request says truly who asked, and when", is_signed)
+  proved require kept_signatures
+
   at_current_price = after.requests.all_changes(before.requests, (key, _, new_request) => {
     request = new_request else return true
     not request.is_open() or before.current_quote(key.0, key.1) == request.quote

@@ -40,8 +40,11 @@ fn starting_state() -> State {
 // Returns the name of the rule that stops `user_id` from making this edit, or "" if none does. The
 // user "archivist" has that role.
 fn broken_rule(user_id: Str, make_edit: fn(edit State)) -> Text {
+  broken_rule_from(starting_state(), user_id, make_edit)
+}
+
+fn broken_rule_from(before: State, user_id: Str, make_edit: fn(edit State)) -> Text {
   role = if user_id == "archivist" { Role.archivist } else { Role.member }
-  before = starting_state()
   var after = copy before, tx = saved_state.fake_tx(user_id, Moment.epoch(), role.rank())
   make_edit(edit after)
   saved_state.run_rules(before, after, edit tx)
@@ -119,6 +122,50 @@ test "only its manager makes or withdraws a company's request" {
   declined = Request { ..request_at(15_000_00), refusal: "No." }
   expect broken_rule("archivist", db => db.requests.put(key, declined)) == ""
   expect broken_rule("bo", db => db.requests.put(key, declined)) == rule
+}
+
+test "declining only adds a reason to an open request" {
+  rule = "declining only adds a reason to an open request"
+  declined = Request { ..request_at(15_000_00), refusal: "No." }
+  expect broken_rule("archivist", db => db.requests.put(("borealis", "giselle"), declined)) == rule
+
+  forged = each(
+    Request { ..request_at(14_999_99), refusal: "No." },
+    Request { ..declined, note: "We can't pay." },
+    Request { ..declined, asked_by: "bo" },
+    Request { ..declined, asked_at: Moment.epoch() + 1h },
+  )
+  expect broken_rule("archivist", db => db.requests.put(("cygnet", "giselle"), forged)) == rule
+}
+
+test "a reason isn't reworded once the request has been declined" {
+  key: RequestKey = ("cygnet", "giselle")
+  var before = starting_state()
+  before.requests.put(key, Request { ..request_at(15_000_00), refusal: "No." })
+  reworded = Request { ..request_at(15_000_00), refusal: "Never." }
+  expect broken_rule_from(before, "archivist", db => db.requests.put(key, reworded))
+    == "declining only adds a reason to an open request"
+}
+
+test "a request says truly who asked, and when" {
+  forged = each(
+    Request { ..request_at(15_000_00), asked_by: "bo" },
+    Request { ..request_at(15_000_00), asked_at: Moment.epoch() - 1h },
+  )
+  expect broken_rule("cy", db => db.requests.put(("cygnet", "giselle"), forged))
+    == "a request says truly who asked, and when"
+}
+
+test "a second manager may confirm a request's new price, but not reword it in the first's name" {
+  key: RequestKey = ("cygnet", "giselle")
+  var before = starting_state()
+  before.managers.insert("cleo", "cygnet")
+  before.requests.put(key, request_at(16_000_00))
+  confirmed = request_at(15_000_00)
+  expect broken_rule_from(before, "cleo", db => db.requests.put(key, confirmed)) == ""
+  reworded = Request { ..confirmed, note: "Please." }
+  expect broken_rule_from(before, "cleo", db => db.requests.put(key, reworded))
+    == "a request says truly who asked, and when"
 }
 
 test "a place is requested at the current price" {
