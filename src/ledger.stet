@@ -1,5 +1,6 @@
 // A score's ledger: who has joined, what each of them paid, and what they've had back.
 import time
+import server/store
 import ../share/money { Amount, Cents, Cost }
 import ../share/shares { fair_part, Weight }
 
@@ -35,16 +36,19 @@ fn Place.with_refund(self, refund: Refund) -> Place {
   Place { ..self, refunds: @refunds + [refund], refunded: @refunded + refund.amount }
 }
 
-// The places are in the order that their companies joined.
-pub data Ledger { cost: Cost, places: List<Place> } where is_balanced(cost, places)
+// The places are in the order that their companies joined. Only this module can make a ledger, and
+// it has to prove that each one balances. A saved one is tested again as it's read.
+pub type Ledger { pub readonly cost: Cost, pub readonly places: List<Place> }
+  claim not @places.is_empty()
+  // The net costs add up to the cost.
+  claim @places.sum(place => place.net_cost()) == @cost
+  // None is below its fair part.
+  // allow(slow-guard): a ledger already holds a refund for each pair of companies
+  claim every place in @places {
+    (place.net_cost() + 1) * @places.sum(it => it.weight) > @cost * place.weight
+  }
 
-// The net costs add up to the cost, and none is below its fair part.
-fn is_balanced(cost: Cost, places: [Place]) -> Bool {
-  total_weight = places.sum(place => place.weight)
-  not places.is_empty()
-    and places.sum(place => place.net_cost()) == cost
-    and places.all(place => (place.net_cost() + 1) * total_weight > cost * place.weight)
-}
+pub Ledger is store.Row
 
 // The first company pays for it all.
 pub fn Ledger.new(cost: Cost, company_id: Str, weight: Weight, date: time.Date) -> Ledger {
@@ -144,6 +148,7 @@ pub fn Ledger.with_newcomer(self, company_id: Str, weight: Weight, date: time.Da
     invariant places.sum(it => it.refunded) == done.sum(it => it.refunded) + repaid
     invariant places.sum(it => it.net_cost()) == done.sum(it => it.net_cost()) - repaid
     invariant every it in places { it.net_cost() * total <= @cost * it.weight }
+    invariant every it in places { (it.net_cost() + 1) * total > @cost * it.weight }
 
     places.push(place.with_refund(Refund { payer_id: company_id, date, amount: refunds[i] }))
   }

@@ -9,6 +9,9 @@ fn ledger_of(cost: Cost, first: Weight, later: [Weight]) -> Ledger {
   ledger
 }
 
+// For the rules' tests, which need ledgers that balance but that no joining would make.
+pub fn forge(cost: Cost, places: [Place]) -> Ledger { Ledger { cost, places: copy places } }
+
 fn net_costs(ledger: Ledger) -> List<Cents> { ledger.places.map(place => place.net_cost()) }
 
 test "three companies end up sharing the cost by weight" {

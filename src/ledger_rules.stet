@@ -1,5 +1,5 @@
-// How a score's ledger may change. That its net costs add up to its cost is a `where` on its type,
-// in ledger.stet.
+// How a score's ledger may change. That its net costs add up to its cost is a claim on its type, in
+// ledger.stet.
 part of state
 
 fn check_amounts(before: State, after: State, edit tx: saved_state.Tx) {

@@ -1,6 +1,7 @@
 // These tests break each rule on purpose. The mutations never do, so nothing else would notice if a
 // rule were weakened or removed.
 import ../share/shares { Weight }
+import ./ledger { forge }
 
 const aurora = Company { name: "Aurora", city: "", weight: 30 }
 
@@ -84,16 +85,14 @@ test "the refunds equal the newcomer's payment" {
   // The net costs still add up, since the newcomer's payment is made to look smaller.
   var places = copy shared_ledger().with_newcomer("cygnet", 10, any_day()).places
   places[1] = Place { ..places[1], paid: 20_000_00, refunds: [], refunded: 0 }
-  expect rule_against(Ledger { cost: 60_000_00, places })
-    == "the refunds equal the newcomer's payment"
+  expect rule_against(forge(60_000_00, places)) == "the refunds equal the newcomer's payment"
 }
 
 test "an earlier company's net cost never rises" {
   var places = copy shared_ledger().places
   places[1] = Place { ..places[1], weight: 19, paid: 22_800_00 }
   places[0] = Place { ..places[0], weight: 31, paid: 61_200_00 }
-  expect rule_against(Ledger { cost: 60_000_00, places })
-    == "an earlier company's net cost never rises"
+  expect rule_against(forge(60_000_00, places)) == "an earlier company's net cost never rises"
 }
 
 test "what has been paid is never rewritten" {
@@ -105,7 +104,7 @@ test "what has been paid is never rewritten" {
     else => places[0].refunds[0].payer_id = "cygnet"
   }
 
-  expect rule_against(Ledger { cost: 60_000_00, places }) == rule
+  expect rule_against(forge(60_000_00, places)) == rule
   expect broken_rule("archivist", db => db.scores.remove("shared")) == rule
   expect broken_rule("archivist", db => db.delete_score("giselle") catch _ {}) == ""
 }
@@ -206,7 +205,7 @@ test "a joining leaves each company with its fair part" {
   var places = copy start.with_newcomer("cygnet", 10, any_day()).places
   places[0] = Place { ..places[0], paid: 1_01 }
   places[2] = Place { ..places[2], paid: 15 }
-  uneven = Score { ..giselle(), ledger: Ledger { cost: 1_00, places } }
+  uneven = Score { ..giselle(), ledger: forge(1_00, places) }
   expect broken_rule("archivist", db => db.scores.put("new", uneven)) == rule
 }
 
@@ -236,7 +235,7 @@ fn miswritten_joining(slip: Slip) -> Ledger {
     :newcomers_refund => places[2].refunds.push(nothing)
   }
 
-  Ledger { cost: 60_000_00, places }
+  forge(60_000_00, places)
 }
 
 type Slip = wrong_payer | wrong_date | second_refund | newcomers_refund
@@ -248,7 +247,7 @@ test "a joining gives each earlier company one refund" {
   // A refund of nothing upsets no sum, but could be marked as paid out.
   var places = copy shared_ledger().places
   places[0].refunds.push(Refund { payer_id: "cygnet", date: any_day(), amount: 0 })
-  expect rule_against(Ledger { cost: 60_000_00, places }) == rule
+  expect rule_against(forge(60_000_00, places)) == rule
 }
 
 test "a company has a refund from each later one" {
@@ -257,7 +256,7 @@ test "a company has a refund from each later one" {
 
   var places = copy giselle().ledger.places
   places[0].refunds.push(Refund { payer_id: "cygnet", date: any_day(), amount: 0 })
-  refunded_at_once = Score { ..giselle(), ledger: Ledger { cost: 60_000_00, places } }
+  refunded_at_once = Score { ..giselle(), ledger: forge(60_000_00, places) }
   expect broken_rule("archivist", db => db.scores.put("new", refunded_at_once))
     == "a company has a refund from each later one"
 }
