@@ -46,8 +46,28 @@ pub fn State.delete_score(edit self, id: Str) {
     fail calls.invalid("A latecomer has paid for this score, so it can no longer be deleted.")
   }
 
-  for key in @requests.all_with_key(it => it.score, id).keys() { @requests.remove(key) }
+  @remove_requests_for(id)
   @scores.remove(id)
+}
+
+fn State.remove_requests_for(edit self, score_id: Str) {
+  claim every key: RequestKey {
+    @requests.row(key) == if key.1 == score_id { none } else { (old @requests).row(key) }
+  }
+
+  keys = @requests.all_with_key(it => it.score, score_id).keys()
+  prove every key: RequestKey {
+    keys.has(key) == (key.1 == score_id and @requests.row(key) is not none)
+  }
+
+  for done, key in keys {
+    invariant every other: RequestKey {
+      @requests.row(other)
+        == if keys[..done].has(other) { none } else { (old @requests).row(other) }
+    }
+
+    @requests.remove(key)
+  }
 }
 
 // ## Requests

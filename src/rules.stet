@@ -14,7 +14,9 @@ pub State is saved_state.Stored {
     is_archivist = tx.role >= Role.archivist.rank()
 
     only_own_name = names.all_changes(before.names, (member_id, _, _) => member_id == tx.user_id)
-    tx.guard_rule("only an archivist can set someone else's name", only_own_name or is_archivist)
+    kept_names =
+      tx.keeps_rule("only an archivist can set someone else's name", only_own_name or is_archivist)
+    proved require kept_names
 
     books_are_untouched = companies.all_changes(before.companies, (_, _, _) => false)
       and managers.all_changes(before.managers, (_, _, _) => false)
@@ -42,20 +44,23 @@ pub State is saved_state.Stored {
 
     companies_exist = companies.all_changes(before.companies, (id, _, _) => companies.has(id))
       and managers.all_new_values(before.managers, id => id, id => companies.has(id))
-      and scores.all_changes(before.scores, (_, _, score) => {
-        score?.ledger.places.all(place => companies.has(place.company_id)) else true
+      and all_ledgers(before, after, ledger => {
+        ledger.places.all(place => companies.has(place.company_id))
       })
 
-    checks.guard_rule("every manager's and place's company exists", companies_exist)
+    kept_companies =
+      checks.keeps_rule("every manager's and place's company exists", companies_exist)
+    proved require kept_companies
 
-    scores_exist = requests.all_changes(before.requests, (key, _, request) => {
-      request is none or scores.has(key.1)
+    scores_exist = requests.all_changes(before.requests, (key, old_request, request) => {
+      request is none or scores.has(key.1) or old_request is not none
     })
       and scores.all_changes(before.scores, (id, _, _) => {
         scores.has(id) or requests.count_by(it => it.score, id) == 0
       })
 
-    checks.guard_rule("every request's score exists", scores_exist)
+    kept_scores = checks.keeps_rule("every request's score exists", scores_exist)
+    proved require kept_scores
 
     // The chart's history and the payouts' keys rely on these two.
     refunds_line_up = all_ledgers(before, after, has_refund_from_each_latecomer)

@@ -59,6 +59,16 @@ fn State.current_quote(self, company_id: Str, score_id: Str) -> Quote? {
 }
 
 fn State.has_refund(self, key: RefundKey) -> Bool {
+  // A company has earned a refund from just those that joined after it. The rules and the code both
+  // call this, so only these claims would notice a mistake in it.
+  claim if result { @scores.row(key.1) is not none }
+  claim if @scores.row(key.1) is some(saved) and has_refund_from_each_latecomer(saved.ledger) {
+    result == any i, earner in saved.ledger.places {
+      earner.company_id == key.0
+        and any j, payer in saved.ledger.places { j > i and payer.company_id == key.2 }
+    }
+  }
+
   (company_id, score_id, payer_id) = key
   score = @scores.get(score_id) else return false
   score.ledger.places.any(place => {
