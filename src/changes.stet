@@ -74,19 +74,17 @@ fn State.remove_requests_for(edit self, score_id: Str) {
 
 // Makes a request at today's price, in place of any that was declined.
 pub fn State.open_request(edit self, tx: saved_state.Tx, key: RequestKey, note: Note) {
-  @check_acts_for(tx, key.0)
+  quote = @quote_to_agree_to(tx, key)
   if @requests.get(key) is some(earlier) and earlier.is_open() {
     fail calls.invalid("Your company has already requested a place in this score.")
   }
 
-  quote = @quote_to_agree_to(key)
   @requests.put(key, Request { quote, note, asked_by: tx.user_id, asked_at: tx.now })
 }
 
 // Agrees to today's price. The request keeps its date, and so its turn on the archivist's desk.
 pub fn State.renew_request(edit self, tx: saved_state.Tx, key: RequestKey) {
-  @check_acts_for(tx, key.0)
-  quote = @quote_to_agree_to(key)
+  quote = @quote_to_agree_to(tx, key)
   @requests.put(key, Request { ..@find_open_request(key), quote })
 }
 
@@ -99,7 +97,8 @@ pub fn State.decline_request(edit self, key: RequestKey, reason: Note) {
   @requests.put(key, Request { ..@find_open_request(key), refusal: reason })
 }
 
-fn State.quote_to_agree_to(self, key: RequestKey) -> Quote {
+pub fn State.quote_to_agree_to(self, tx: saved_state.Tx, key: RequestKey) -> Quote {
+  @check_acts_for(tx, key.0)
   _ = @score(key.1)
   @current_quote(key.0, key.1) else fail calls.invalid("Your company already holds this score.")
 }

@@ -104,7 +104,12 @@ pub fn Ledger.refunds_from(self, weight: Weight) -> List<Cents> {
 }
 
 // What a company of this weight would pay to join next.
-pub fn Ledger.price_for(self, weight: Weight) -> Cents { @refunds_from(weight).sum() }
+pub fn Ledger.price_for(self, weight: Weight) -> Cents {
+  spec total = @total_weight() + weight
+  claim result == @cost - @places.sum(place => @cost * place.weight / total)
+
+  @refunds_from(weight).sum()
+}
 
 // A price for one place in the order of joining, where the first company's `position` is 1. Once
 // that place is taken the quote is spent, even if the next price happens to be the same.

@@ -5,11 +5,13 @@ import ../share/money { dollars }
 import ./account
 import ./ledger { Quote }
 import ./notices
-import ./rows { Note }
+import ./rows { Note, Request, RequestKey }
 import ./state { State, Viewer }
 
 // A company's price as of now. A ledger only grows, so the quote's position stands for all of it.
 pub data Offer { company_id: Text, score_id: Text, quote: Quote }
+
+pub fn Offer.key(self) -> RequestKey { (@company_id, @score_id) }
 
 // Tells a request from any that the company makes for the same score later.
 pub data RequestId { company_id: Text, score_id: Text, asked_at: Moment }
@@ -59,21 +61,44 @@ export query list(user: User, db: State) -> List<ShownRequest> {
 }
 
 export mutation ask(user: User, edit db: State, edit tx: Tx, seen: Seen<Offer>, note: Note) {
-  check_still_offered(db, db.viewer(user), seen)
-  db.open_request(tx, (seen.value.company_id, seen.value.score_id), note)
+  spec key = seen.value.key()
+  spec quote = seen.value.quote
+  claim succeeds == old (may_agree(db, tx, seen.value) and not db.has_open_request(key))
+
+  // It's saved at the price that was on the screen.
+  claim if succeeds {
+    db.saved_request(key) == Request { quote, note, asked_by: old tx.user_id, asked_at: old tx.now }
+  }
+
+  check_still_offered(db, tx, seen)
+  db.open_request(tx, seen.value.key(), note)
   notices.of_request(db, edit tx, user, seen.value)
 }
 
 // Agrees to the new price of a request that has been quoted again.
 export mutation confirm(user: User, edit db: State, edit tx: Tx, seen: Seen<Offer>) {
-  check_still_offered(db, db.viewer(user), seen)
-  db.renew_request(tx, (seen.value.company_id, seen.value.score_id))
+  spec key = seen.value.key()
+  spec quote = seen.value.quote
+  claim succeeds == old (may_agree(db, tx, seen.value) and db.has_open_request(key))
+
+  // The request takes the price that was on the screen, and is otherwise as it was.
+  claim if succeeds {
+    (old db).saved_request(key) is some(earlier)
+      and db.saved_request(key) == Request { ..earlier, quote }
+  }
+
+  check_still_offered(db, tx, seen)
+  db.renew_request(tx, seen.value.key())
   notices.of_request(db, edit tx, user, seen.value)
 }
 
-// If there's no offer at all, the change that follows refuses, and says why.
-fn check_still_offered(db: State, viewer: Viewer, seen: Seen<Offer>) {
-  offer = find_offer(db, viewer, seen.value.company_id, seen.value.score_id) else return
+// Whether the caller manages the company, and the offer is still the current one.
+spec fn may_agree(db: State, tx: Tx, offer: Offer) -> Bool {
+  db.is_managed_by(offer.company_id, tx) and db.offers(offer.key(), offer.quote)
+}
+
+fn check_still_offered(db: State, tx: Tx, seen: Seen<Offer>) {
+  offer = Offer { ..seen.value, quote: db.quote_to_agree_to(tx, seen.value.key()) }
   message = "You've been quoted again, and the price is now {dollars(offer.quote.price)}."
   seen.check_unchanged(offer, message: message)
 }

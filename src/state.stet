@@ -6,6 +6,7 @@ part changes
 part ledger_rules
 part request_rules
 part rules
+part terms
 
 import calls
 import time
@@ -54,6 +55,9 @@ fn State.score(self, id: Str) -> Score {
 
 // The company's price for the next place. It's none if the company already holds the score.
 fn State.current_quote(self, company_id: Str, score_id: Str) -> Quote? {
+  claim (result is not none) == @may_join((company_id, score_id))
+  claim if result is some(quote) { @offers((company_id, score_id), quote) }
+
   (weight, ledger) = ((try @companies.get(company_id)).weight, (try @scores.get(score_id)).ledger)
   if ledger.has(company_id) { none } else { ledger.quote_for(weight) }
 }

@@ -1,0 +1,33 @@
+// What a fair request or joining is, and what it has to save. The rules would all hold if every
+// call were refused, so the mutations claim these too. Nothing here runs, or calls the code that it
+// judges.
+part of state
+
+// Whether this is the company's price for the next place: all that's left of the cost once each
+// earlier company bears its part by weight, rounded down.
+pub spec fn State.offers(self, key: RequestKey, quote: Quote) -> Bool {
+  (some(company), some(score)) = (@companies.row(key.0), @scores.row(key.1)) else return false
+  (cost, places) = (score.ledger.cost, score.ledger.places)
+  total_weight = places.sum(place => place.weight) + company.weight
+  @may_join(key)
+    and quote.position == places.size + 1
+    and quote.weight == company.weight
+    and quote.price == cost - places.sum(place => cost * place.weight / total_weight)
+}
+
+// Whether the company and the score exist, and the one doesn't yet hold the other.
+pub spec fn State.may_join(self, key: RequestKey) -> Bool {
+  @companies.row(key.0) is not none
+    and @scores.row(key.1) is some(score)
+    and every place in score.ledger.places { place.company_id != key.0 }
+}
+
+pub spec fn State.is_managed_by(self, company_id: Str, tx: saved_state.Tx) -> Bool {
+  tx.role < Role.archivist.rank() and @managers.row(tx.user_id) == company_id
+}
+
+pub spec fn State.saved_request(self, key: RequestKey) -> Request? { @requests.row(key) }
+
+pub spec fn State.has_open_request(self, key: RequestKey) -> Bool {
+  @requests.row(key) is some(request) and request.refusal is none
+}
