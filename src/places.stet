@@ -37,6 +37,15 @@ fn current_joining(db: State, viewer: Viewer, score_id: Str, company_id: Str) ->
 }
 
 export query preview(archivist: Staff, db: State, score_id: Text, company_id: Text) -> Preview {
+  // A company that may join is shown at its true price, in the form that `record` expects back.
+  claim if db.may_join((company_id, score_id)) {
+    succeeds
+      and result.joining is some(joining)
+      and joining == current_joining(db, Viewer(archivist), score_id, company_id)
+      and joining.offer.key() == (company_id, score_id)
+      and db.offers((company_id, score_id), joining.offer.quote)
+  }
+
   viewer = Viewer(archivist)
   var shown = Preview {
     title: db.listing(viewer, score_id).details.title,
@@ -75,6 +84,18 @@ export mutation record(
   seen: Seen<Joining>,
   date: time.Date,
 ) {
+  spec key = seen.value.offer.key()
+  spec quote = seen.value.offer.quote
+  claim succeeds
+    == old (current_joining(db, Viewer(archivist), key.1, key.0) == seen.value
+      and db.has_no_other_agreement(key, quote)
+      and db.may_join_on(key.1, date, tx.now))
+
+  // The company pays the price that was on the screen, and its request is over.
+  claim if succeeds {
+    db.has_just_joined(key, quote, date) and db.saved_request(key) is none
+  }
+
   Offer { score_id, company_id, .. } = seen.value.offer
   viewer = Viewer(archivist)
   if current_joining(db, viewer, score_id, company_id) is some(joining) {

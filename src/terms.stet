@@ -31,3 +31,28 @@ pub spec fn State.saved_request(self, key: RequestKey) -> Request? { @requests.r
 pub spec fn State.has_open_request(self, key: RequestKey) -> Bool {
   @requests.row(key) is some(request) and request.refusal is none
 }
+
+// Whether the company has no open request, or else has agreed to this quote.
+pub spec fn State.has_no_other_agreement(self, key: RequestKey, quote: Quote) -> Bool {
+  not @has_open_request(key) or @requests.row(key)?.quote == quote
+}
+
+// Whether the date is from 1900, has come somewhere in the world, and isn't before the last
+// joining.
+pub spec fn State.may_join_on(self, score_id: Str, date: time.Date, now: Moment) -> Bool {
+  date.year >= 1900
+    and date <= time.date(now + 14h)
+    and @scores.row(score_id)?.ledger.places.last() is some(newest)
+    and newest.joined <= date
+}
+
+// Whether the company is the score's newest, in the quote's place and at its price.
+pub spec fn State.has_just_joined(self, key: RequestKey, quote: Quote, date: time.Date) -> Bool {
+  ledger = @scores.row(key.1)?.ledger else return false
+  ledger.places.size == quote.position
+    and ledger.places.last() is some(newest)
+    and newest.company_id == key.0
+    and newest.weight == quote.weight
+    and newest.paid == quote.price
+    and newest.joined == date
+}
