@@ -122,6 +122,7 @@ pub fn Ledger.quote_for(self, weight: Weight) -> Quote {
 // The ledger once a newcomer has paid, and its payment has been divided among the others.
 pub fn Ledger.with_newcomer(self, company_id: Str, weight: Weight, date: time.Date) -> Ledger {
   spec count = @places.size
+  claim never panics  // So no refund is too large for its place, and no sum overflows.
   claim result.cost == @cost and result.places.size == count + 1
   claim result.places[count] == Place { company_id, weight, joined: date, paid: @price_for(weight) }
 
