@@ -17,6 +17,10 @@ fn Viewer.may_see_books_of(self, company_id: Str) -> Bool {
   @is_archivist or @company_id == company_id
 }
 
+fn Viewer.may_read(self, ledger: Ledger) -> Bool {
+  @is_archivist or (@company_id is some(company_id) and ledger.has(company_id))
+}
+
 // Mail can be late, so this is asked as it's sent.
 pub fn State.may_be_told_about(self, member: members.Member, company_id: Str) -> Bool {
   not member.disabled
@@ -29,6 +33,12 @@ pub fn State.may_be_told_about(self, member: members.Member, company_id: Str) ->
 pub fn State.company(self, viewer: Viewer, id: Str) -> Company {
   if viewer.may_see_books_of(id) and @companies.get(id) is some(company) { return company }
   fail calls.not_found("There's no such company.")
+}
+
+pub fn State.company_name(self, _archivist: Staff, id: Str) -> Text { @name_of_company(id) }
+
+fn State.name_of_company(self, id: Str) -> Text {
+  @companies.get(id)?.name else panic("a company is never removed")
 }
 
 pub fn State.all_companies(self, _archivist: Staff) -> Map<Text, Company> {
@@ -58,13 +68,18 @@ pub fn State.listing(self, _viewer: Viewer, score_id: Str) -> Listing {
 // Returns none unless the viewer is an archivist, or their company holds the score.
 pub fn State.ledger(self, viewer: Viewer, score_id: Str) -> Ledger? {
   ledger = (try @scores.get(score_id)).ledger
-  is_holder = viewer.company_id is some(company_id) and ledger.has(company_id)
-  if viewer.is_archivist or is_holder { ledger } else { none }
+  if viewer.may_read(ledger) { ledger } else { none }
 }
 
-// Any id will do, since the only ones that a viewer gets are from ledgers that they may read.
-pub fn State.company_name(self, _viewer: Viewer, id: Str) -> Text {
-  @companies.get(id)?.name else panic("a company is never removed")
+// The names of the companies that hold a score, by id. It's empty if the viewer may not read its
+// ledger, and is the only way for a manager to learn another company's name.
+pub fn State.holder_names(self, viewer: Viewer, score_id: Str) -> Map<Text, Text> {
+  // `read` saves copying the ledger, with all of its refunds.
+  ids = @scores.read(score_id, score => {
+    if viewer.may_read(score.ledger) { score.ledger.places.map(it => it.company_id) } else { [] }
+  })
+
+  Map.of(ids else [], id => (id, @name_of_company(id)))
 }
 
 // The company's place in each score that it holds, by the score's id.

@@ -3,7 +3,7 @@ import server/access_test { Customer }
 import server/scenarios { TestClient, anonymous }
 import server/two_worlds
 import ./account { joined, signed_in }
-import ./companies { add_company }
+import ./companies { add_company, CompanyDetails }
 import ./main { play }
 import ./managers { add_manager }
 import ./payouts
@@ -94,6 +94,41 @@ test "not even a company that shares its score can tell that one has been paid o
     )
     try_to_answer(outsiders, archive.aurora, archive.giselle)
   })
+}
+
+test "a company can't tell the name or the size of one that shares no score with it"
+    with scenarios {
+  set_time_limit(5m)
+  two_worlds.run(play, worlds => {
+    archive = Archive()
+    archive.join(archive.giselle, archive.borealis)
+    _ = add_score(archive.archivist, "Raymonda", "9,000", archive.cygnet)
+    outsiders = [add_manager(archive.archivist, "bo", archive.borealis), invited("mal").0]
+    saved = archive.archivist.send(Server.companies.one(archive.cygnet))
+    change = calls.Edit.of(saved, CompanyDetails { name: "Swan", city: "Oslo", weight: 11 })
+    _ = worlds.secretly(
+      owner: archive.archivist,
+      outsiders: outsiders,
+      () => archive.archivist.post_call(Server.companies.update(archive.cygnet, change)),
+    )
+    try_to_answer(outsiders, archive.cygnet, archive.giselle)
+  })
+}
+
+test "only an archivist or a company that holds a score gets its holders' names" {
+  var db = State {}
+  db.companies.insert("aurora", Company { name: "Aurora", city: "", weight: 30 })
+  details = ScoreDetails { title: "Giselle", choreographer: "", notator: "", about: "" }
+  db.add_score("giselle", details, 60_000_00, "aurora", day("2026-01-15"))
+
+  insider = each(manager_of("aurora"), Viewer { is_archivist: true, company_id: none })
+  expect db.holder_names(insider, "giselle").values() == ["Aurora"]
+  outsider = each(manager_of("cygnet"), Viewer { is_archivist: false, company_id: none })
+  expect db.holder_names(outsider, "giselle").is_empty()
+}
+
+fn manager_of(company_id: Str) -> Viewer {
+  Viewer { is_archivist: false, company_id: Text(company_id) }
 }
 
 // `two_worlds` can't make up a request's id, so a scene has its outsiders try one.

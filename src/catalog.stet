@@ -64,16 +64,17 @@ export query one(user: User, db: State, id: Text) -> ScorePage {
   viewer = db.viewer(user)
   entry = Entry(db, viewer, id)
   ledger = db.ledger(viewer, id) else return ScorePage { entry }
-  ScorePage { entry, holders: holders(db, viewer, ledger), history: history(ledger) }
+  names = db.holder_names(viewer, id)
+  ScorePage { entry, holders: holders(viewer, ledger, names), history: history(ledger) }
 }
 
-fn holders(db: State, viewer: Viewer, ledger: Ledger) -> List<Holder> {
+fn holders(viewer: Viewer, ledger: Ledger, names: Map<Text, Text>) -> List<Holder> {
   var lines = List<Holder>()
   for i, place in ledger.places {
     lines.push(Holder {
       company_id: place.company_id,
       position: i + 1,
-      name: db.company_name(viewer, place.company_id),
+      name: names[place.company_id],
       is_own: viewer.company_id == place.company_id,
       weight: place.weight,
       joined: place.joined,

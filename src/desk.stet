@@ -21,17 +21,18 @@ export query summary(archivist: Staff, db: State) -> Summary {
     score_count: db.score_ids(viewer).size,
     repaid: refunds.sum(refund => refund.amount),
     owed: refunds.filter(refund => refund.paid_out is none).sum(refund => refund.amount),
-    arrivals: latest_arrivals(db, viewer),
+    arrivals: latest_arrivals(db, archivist),
   }
 }
 
-fn latest_arrivals(db: State, viewer: Viewer) -> List<Arrival> {
+fn latest_arrivals(db: State, archivist: Staff) -> List<Arrival> {
+  viewer = Viewer(archivist)
   var arrivals = List<Arrival>()
   for score_id in db.score_ids(viewer) {
     ledger = db.ledger(viewer, score_id) else continue
     title = db.listing(viewer, score_id).details.title
     for place in ledger.places[1..] {
-      company = db.company_name(viewer, place.company_id)
+      company = db.company_name(archivist, place.company_id)
       arrivals.push(Arrival { score_id, title, company, date: place.joined, paid: place.paid })
     }
   }

@@ -53,7 +53,7 @@ pub fn of_joining(db: State, edit tx: Tx, archivist: Staff, score_id: Str) {
       none => ("Your company has joined", "You have joined {title} at {dollars(place.paid)}.")
       some(refund) if refund.amount == 0 => continue
       some(refund) => {
-        payer = db.company_name(viewer, refund.payer_id)
+        payer = db.company_name(archivist, refund.payer_id)
         (
           "You have a refund",
           "{payer} has joined {title}, and you get back {dollars(refund.amount)}.",

@@ -54,19 +54,19 @@ export query preview(archivist: Staff, db: State, score_id: Text, company_id: Te
   }
 
   if shown.joining?.offer.quote is some(quote) and db.ledger(viewer, score_id) is some(ledger) {
-    shown.repayments = repayments(db, viewer, ledger, quote)
+    shown.repayments = repayments(db, archivist, ledger, quote)
   }
 
   shown
 }
 
-fn repayments(db: State, viewer: Viewer, ledger: Ledger, quote: Quote) -> List<Repayment> {
+fn repayments(db: State, archivist: Staff, ledger: Ledger, quote: Quote) -> List<Repayment> {
   var lines = List<Repayment>()
   for i, refund in ledger.refunds_from(quote.weight) {
     place = ledger.places[i]
     lines.push(Repayment {
       company_id: place.company_id,
-      name: db.company_name(viewer, place.company_id),
+      name: db.company_name(archivist, place.company_id),
       weight: place.weight,
       net_before: place.net_cost(),
       refund,

@@ -2,6 +2,7 @@
 // rule were weakened or removed.
 import ../share/shares { Weight }
 import ./ledger { forge }
+import ./scores { day }
 
 const aurora = Company { name: "Aurora", city: "", weight: 30 }
 
@@ -265,8 +266,6 @@ test "no company is in a ledger twice" {
   expect has_no_company_twice(shared_ledger())
   expect not has_no_company_twice(shared_ledger().with_newcomer("aurora", 30, any_day()))
 }
-
-fn day(text: Str) -> time.Date { time.Date.parse(text) else panic("it's a date") }
 
 // The time is midnight UTC at the start of 1970, which is also when Borealis joined.
 fn rule_against_joining_on(date: Str) -> Text {

@@ -58,6 +58,8 @@ pub fn Statement.new(db: State, viewer: Viewer, company_id: Str) -> Statement {
       net_cost: place.net_cost(),
     })
 
+    names = db.holder_names(viewer, score_id)
+
     // A small company's payment can be too little to give everyone a cent.
     for refund in place.refunds.filter(it => it.amount > 0) {
       id = RefundId { company_id, score_id, payer_id: refund.payer_id }
@@ -66,7 +68,7 @@ pub fn Statement.new(db: State, viewer: Viewer, company_id: Str) -> Statement {
         date: refund.date,
         company: statement.company,
         title,
-        payer: db.company_name(viewer, refund.payer_id),
+        payer: names[refund.payer_id],
         amount: refund.amount,
         paid_out: db.payout(viewer, id.key())?.marked_at,
       })
