@@ -71,26 +71,30 @@ pub fn State.ledger(self, viewer: Viewer, score_id: Str) -> Ledger? {
   if viewer.may_read(ledger) { ledger } else { none }
 }
 
-// The names of the companies that hold a score, by id. It's empty if the viewer may not read its
+// The id and name of each company that holds a score. It's empty if the viewer may not read the
 // ledger, and is the only way for a manager to learn another company's name.
-pub fn State.holder_names(self, viewer: Viewer, score_id: Str) -> Map<Text, Text> {
+pub fn State.holder_names(self, viewer: Viewer, score_id: Str) -> List<(Text, Text)> {
   // `read` saves copying the ledger, with all of its refunds.
   ids = @scores.read(score_id, score => {
     if viewer.may_read(score.ledger) { score.ledger.places.map(it => it.company_id) } else { [] }
   })
 
-  Map.of(ids else [], id => (id, @name_of_company(id)))
+  (ids else []).map(id => (id, @name_of_company(id)))
 }
 
-// The company's place in each score that it holds, by the score's id.
-pub fn State.places_of(self, viewer: Viewer, company_id: Str) -> Map<Text, Place> {
-  _ = @company(viewer, company_id)
-  var places = Map<Text, Place>()
-  for row in @scores.all() {
-    if row.value().ledger.place_of(company_id) is some(place) { places[row.key()] = place }
-  }
+// The ids of the scores that the company holds.
+pub fn State.held_score_ids(self, viewer: Viewer, company_id: Str) -> List<Text> {
+  @score_ids(viewer).filter(id => @holds(viewer, company_id, id))
+}
 
-  places
+pub fn State.holds(self, viewer: Viewer, company_id: Str, score_id: Str) -> Bool {
+  viewer.may_see_books_of(company_id)
+    and @scores.read(score_id, score => score.ledger.has(company_id)) == true
+}
+
+pub fn State.place(self, viewer: Viewer, company_id: Str, score_id: Str) -> Place? {
+  if not viewer.may_see_books_of(company_id) { return none }
+  try @scores.read(score_id, score => copy score.ledger.place_of(company_id))
 }
 
 // ## Requests
@@ -105,9 +109,16 @@ pub fn State.request(self, viewer: Viewer, company_id: Str, score_id: Str) -> Re
 }
 
 pub fn State.request_keys(self, viewer: Viewer) -> List<RequestKey> {
+  // A manager gets just their own company's, in order.
+  claim if not viewer.is_archivist {
+    result.strictly_sorted((a, b) => a < b) and every key: RequestKey {
+      result.has(key) == (viewer.company_id == key.0 and @requests.row(key) is not none)
+    }
+  }
+
   if viewer.is_archivist { return @requests.all().keys() }
   company_id = viewer.company_id else return []
-  @requests.all().under(company_id).keys()
+  @requests.keys_in(:under(company_id))
 }
 
 // This goes by the change's own user, which is the one that the rules see.

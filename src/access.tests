@@ -122,7 +122,7 @@ test "only an archivist or a company that holds a score gets its holders' names"
   db.add_score("giselle", details, 60_000_00, "aurora", day("2026-01-15"))
 
   insider = each(manager_of("aurora"), Viewer { is_archivist: true, company_id: none })
-  expect db.holder_names(insider, "giselle").values() == ["Aurora"]
+  expect db.holder_names(insider, "giselle") == [("aurora", "Aurora")]
   outsider = each(manager_of("cygnet"), Viewer { is_archivist: false, company_id: none })
   expect db.holder_names(outsider, "giselle").is_empty()
 }

@@ -21,7 +21,7 @@ pub data Entry {
   standing: Standing,
 }
 
-fn Entry.new(db: State, viewer: Viewer, id: Str) -> Entry {
+pub fn Entry.new(db: State, viewer: Viewer, id: Str) -> Entry {
   Listing { details, cost, company_count } = db.listing(viewer, id)
   Entry { id, details, cost, company_count, standing: standing(db, viewer, id) }
 }
@@ -37,6 +37,8 @@ fn standing(db: State, viewer: Viewer, score_id: Str) -> Standing {
 }
 
 export query list(user: User, db: State) -> List<Entry> {
+  claim succeeds
+
   viewer = db.viewer(user)
   db.score_ids(viewer).map(id => Entry(db, viewer, id))
 }
@@ -68,13 +70,13 @@ export query one(user: User, db: State, id: Text) -> ScorePage {
   ScorePage { entry, holders: holders(viewer, ledger, names), history: history(ledger) }
 }
 
-fn holders(viewer: Viewer, ledger: Ledger, names: Map<Text, Text>) -> List<Holder> {
+fn holders(viewer: Viewer, ledger: Ledger, names: [(Text, Text)]) -> List<Holder> {
   var lines = List<Holder>()
   for i, place in ledger.places {
     lines.push(Holder {
       company_id: place.company_id,
       position: i + 1,
-      name: names[place.company_id],
+      name: names[i].1,
       is_own: viewer.company_id == place.company_id,
       weight: place.weight,
       joined: place.joined,

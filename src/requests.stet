@@ -36,6 +36,8 @@ pub fn find_offer(db: State, viewer: Viewer, company_id: Str, score_id: Str) -> 
 }
 
 pub fn find(db: State, viewer: Viewer, company_id: Str, score_id: Str) -> ShownRequest? {
+  claim succeeds
+
   request = try db.request(viewer, company_id, score_id)
   offer = try find_offer(db, viewer, company_id, score_id)
   ShownRequest {
@@ -55,9 +57,11 @@ pub fn find(db: State, viewer: Viewer, company_id: Str, score_id: Str) -> ShownR
 
 // A manager gets their own company's, and an archivist gets everyone's. The oldest comes first.
 export query list(user: User, db: State) -> List<ShownRequest> {
+  claim succeeds
+
   viewer = db.viewer(user)
-  shown = db.request_keys(viewer).filter_map(key => find(db, viewer, key.0, key.1))
-  shown.sorted_by(request => request.id.asked_at)
+  found = db.request_keys(viewer).map(key => find(db, viewer, key.0, key.1))
+  found.filter_map(request => request).sorted_by(request => request.id.asked_at)
 }
 
 export mutation ask(user: User, edit db: State, edit tx: Tx, seen: Seen<Offer>, note: Note) {

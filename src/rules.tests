@@ -1,6 +1,5 @@
 // These tests break each rule on purpose. The mutations never do, so nothing else would notice if a
 // rule were weakened or removed.
-import ../share/shares { Weight }
 import ./ledger { forge }
 import ./scores { day }
 

@@ -7,6 +7,7 @@ part ledger_rules
 part request_rules
 part rules
 part terms
+part visible
 
 import calls
 import time
@@ -15,6 +16,7 @@ import server/members
 import server/saved_state
 import server/store
 import ../share/money { Cost }
+import ../share/shares { Weight }
 import ./ledger { Ledger, Place, Quote, Refund }
 import ./roles { Role }
 import ./rows {

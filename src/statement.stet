@@ -3,6 +3,7 @@ import fields
 import time
 import server/backend { User }
 import ../share/money { Cents }
+import ./ledger { Place }
 import ./rows { RefundKey }
 import ./state { State, Viewer }
 
@@ -46,9 +47,37 @@ pub data Statement {
 }
 
 pub fn Statement.new(db: State, viewer: Viewer, company_id: Str) -> Statement {
-  var statement = Statement { company_id, company: db.company(viewer, company_id).name }
-  for score_id, place in db.places_of(viewer, company_id) {
-    title = db.listing(viewer, score_id).details.title
+  company = db.company(viewer, company_id).name
+  var statement = without_payouts(company_id, company, held_scores(db, viewer, company_id))
+  statement.refunds = statement.refunds.map(refund => {
+    RefundLine { ..refund, paid_out: db.payout(viewer, refund.id.key())?.marked_at }
+  })
+
+  statement
+}
+
+// All that a statement needs to know about one score.
+pub data HeldScore { id: Text, title: Text, place: Place, holder_names: List<(Text, Text)> }
+
+pub fn HeldScore.new(db: State, viewer: Viewer, company_id: Str, id: Str) -> HeldScore {
+  HeldScore {
+    id,
+    title: db.listing(viewer, id).details.title,
+    place: db.place(viewer, company_id, id) else panic("the company holds it"),
+    holder_names: db.holder_names(viewer, id),
+  }
+}
+
+pub fn held_scores(db: State, viewer: Viewer, company_id: Str) -> List<HeldScore> {
+  claim succeeds
+
+  db.held_score_ids(viewer, company_id).map(id => HeldScore(db, viewer, company_id, id))
+}
+
+fn without_payouts(company_id: Str, company: Str, held: [HeldScore]) -> Statement {
+  var statement = Statement { company_id, company }
+  for score in held {
+    HeldScore { id: score_id, title, place, holder_names } = score
     statement.holdings.push(Holding {
       score_id,
       title,
@@ -58,19 +87,17 @@ pub fn Statement.new(db: State, viewer: Viewer, company_id: Str) -> Statement {
       net_cost: place.net_cost(),
     })
 
-    names = db.holder_names(viewer, score_id)
-
     // A small company's payment can be too little to give everyone a cent.
+    names = Map.of(holder_names, pair => pair)
     for refund in place.refunds.filter(it => it.amount > 0) {
-      id = RefundId { company_id, score_id, payer_id: refund.payer_id }
       statement.refunds.push(RefundLine {
-        id,
+        id: RefundId { company_id, score_id, payer_id: refund.payer_id },
         date: refund.date,
-        company: statement.company,
+        company,
         title,
         payer: names[refund.payer_id],
         amount: refund.amount,
-        paid_out: db.payout(viewer, id.key())?.marked_at,
+        paid_out: none,
       })
     }
   }

@@ -3,23 +3,30 @@
 // judges.
 part of state
 
-// Whether this is the company's price for the next place: all that's left of the cost once each
-// earlier company bears its part by weight, rounded down.
+// Whether this is the company's price for the next place.
 pub spec fn State.offers(self, key: RequestKey, quote: Quote) -> Bool {
   (some(company), some(score)) = (@companies.row(key.0), @scores.row(key.1)) else return false
-  (cost, places) = (score.ledger.cost, score.ledger.places)
-  total_weight = places.sum(place => place.weight) + company.weight
-  @may_join(key)
-    and quote.position == places.size + 1
+  not is_in(score.ledger, key.0)
+    and quote.position == score.ledger.places.size + 1
     and quote.weight == company.weight
-    and quote.price == cost - places.sum(place => cost * place.weight / total_weight)
+    and quote.price == next_price(score.ledger, company.weight)
+}
+
+// All that's left of the cost once each earlier company bears its part by weight, rounded down.
+spec fn next_price(ledger: Ledger, weight: Weight) -> Int {
+  total_weight = ledger.places.sum(place => place.weight) + weight
+  ledger.cost - ledger.places.sum(place => ledger.cost * place.weight / total_weight)
+}
+
+spec fn is_in(ledger: Ledger, company_id: Str) -> Bool {
+  any place in ledger.places { place.company_id == company_id }
 }
 
 // Whether the company and the score exist, and the one doesn't yet hold the other.
 pub spec fn State.may_join(self, key: RequestKey) -> Bool {
   @companies.row(key.0) is not none
     and @scores.row(key.1) is some(score)
-    and every place in score.ledger.places { place.company_id != key.0 }
+    and not is_in(score.ledger, key.0)
 }
 
 pub spec fn State.is_managed_by(self, company_id: Str, tx: saved_state.Tx) -> Bool {
