@@ -2,14 +2,17 @@
 // of two archives, which may differ in anything but what visible.stet lists, and claims that the
 // replies or the refusals are identical. Nothing calls this code.
 //
-// Add a function here for each new query that takes a `User` and the State.
+// Add to this for each new query or mutation that takes a `User` and the State.
 part privacy_steps
 
-import server/backend { User }
+import calls { Seen }
+import server/backend { Tx, User }
 import ./account
 import ./catalog
 import ./catalog { Entry }
 import ./requests
+import ./requests { Offer, RequestId }
+import ./rows { Note }
 import ./state { State, Viewer }
 import ./statement
 import ./statement { HeldScore, Statement }
@@ -93,5 +96,35 @@ pub fn own_statement_keeps_secrets(a: State, b: State, user: User) -> ProofOnly<
   if viewer.company_id is some(own) { _ = same_statement(a, b, viewer, own) }
   from_a = outcome(() => statement.own(user, a))
   from_b = outcome(() => statement.own(user, b))
+  proof_only(identical(from_a, from_b))
+}
+
+// ## A manager's mutations
+
+pub type Action = ask(Seen<Offer>, Note) | confirm(Seen<Offer>) | withdraw(RequestId)
+
+fn act(user: User, edit db: State, edit tx: Tx, action: Action) {
+  match action {
+    :ask(seen, note) => requests.ask(user, edit db, edit tx, seen, note)
+    :confirm(seen) => requests.confirm(user, edit db, edit tx, seen)
+    :withdraw(id) => requests.withdraw(user, edit db, edit tx, id)
+  }
+}
+
+// Whether a call is refused, and in what words, tells no secret either.
+pub fn refusals_keep_secrets(
+  edit a: State,
+  edit b: State,
+  edit tx_a: Tx,
+  edit tx_b: Tx,
+  user: User,
+  action: Action,
+) -> ProofOnly<Bool> fails nothing {
+  proved require a.looks_like(b, user)
+  proved require tx_a.user_id == user.id and tx_b.user_id == user.id and tx_a.role == tx_b.role
+  claim result
+
+  from_a = outcome(() => act(user, edit a, edit tx_a, action))
+  from_b = outcome(() => act(user, edit b, edit tx_b, action))
   proof_only(identical(from_a, from_b))
 }
