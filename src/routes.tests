@@ -1,0 +1,196 @@
+// The whole server against a plain model, which is written from NOTES.md and shares no code with
+// it. The model has one score, whose cost leaves odd cents, and goes by a company's position in
+// `names`.
+import calls { Seen }
+import server/scenarios { TestClient, kill, start }
+import ./companies { add_company }
+import ./ledger { Quote }
+import ./main { play }
+import ./managers { add_manager }
+import ./places { Archive, Joining }
+import ./requests { Offer, RequestId, Stage }
+import ./scores { add_score, day }
+
+const names: List<Text> = ["Aurora", "Borealis", "Cygnet", "Delta"]
+const cost = 1_000_01
+
+type Who = Int where 0 <= it <= 3
+type NewWeight = Int where 1 <= it <= 1_000
+
+type Step =
+  | ask(Who)
+  | confirm(Who)
+  | withdraw(Who)
+  | decline(Who)
+  | join(Who)
+  | resize(Who, NewWeight)
+  | pay_out(Who)
+  | crash
+
+type Steps = List<Step> where it.size <= 16
+
+// A request is for the place after `holder_count` companies, at a weight.
+type Wish = nothing | open(holder_count: Int, weight: Int) | declined
+
+data Model {
+  weights: List<Int> = [30, 20, 10, 7],
+  wishes: List<Wish> = [:nothing, :nothing, :nothing, :nothing],
+  holders: List<(Who, Int)> = [(0, 30)],  // with the weight that each joined at
+  paid_out: List<Int> = [0, 0, 0, 0],
+}
+
+fn Model.position(self, who: Who) -> Int? { @holders.find_where(holder => holder.0 == who) }
+fn Model.current_wish(self, who: Who) -> Wish { :open(@holders.size, @weights[who]) }
+
+// The net costs once the first `count` had joined. The newest carries the odd cents.
+fn Model.net_costs(self, count: Int) -> List<Int> {
+  total_weight = @holders[..count].sum(holder => holder.1)
+  earlier = @holders[..count - 1].map(holder => cost * holder.1 / total_weight)
+  earlier + [cost - earlier.sum()]
+}
+
+// Each payer's name and amount, with the newest first.
+fn Model.refunds(self, who: Who) -> List<(Text, Int)> {
+  own = @position(who) else return []
+  var refunds = List<(Text, Int)>()
+  for payer in reverse own + 1..@holders.size {
+    amount = @net_costs(payer)[own] - @net_costs(payer + 1)[own]
+    if amount > 0 { refunds.push((names[@holders[payer].0], amount)) }
+  }
+
+  refunds
+}
+
+// Returns whether the step is allowed, and takes it if so.
+fn Model.apply(edit self, step: Step) -> Bool {
+  match step {
+    :ask(who) if @position(who) is none and @wishes[who] is not :open(_, _) =>
+      @wishes[who] = @current_wish(who)
+    :confirm(who) if @wishes[who] is :open(_, _) => @wishes[who] = @current_wish(who)
+    :withdraw(who) if @wishes[who] is not :nothing => @wishes[who] = :nothing
+    :decline(who) if @wishes[who] is :open(_, _) => @wishes[who] = :declined
+    :join(who) if @position(who) is none => {
+      if @wishes[who] is :open(_, _) and @wishes[who] != @current_wish(who) { return false }
+      @holders.push((who, @weights[who]))
+      @wishes[who] = :nothing
+    }
+    :resize(who, weight) => @weights[who] = weight
+    :pay_out(who) => @paid_out[who] = @refunds(who).sum(refund => refund.1)
+    :crash => {}
+    else => return false
+  }
+
+  true
+}
+
+data Site { archive: Archive, score_id: Text, company_ids: List<Text>, managers: List<TestClient> }
+
+fn Site.new() -> Site {
+  archive = Archive()
+  delta = add_company(archive.archivist, "Delta", 7)
+  company_ids: List<Text> = [archive.aurora, archive.borealis, archive.cygnet, delta]
+  Site {
+    score_id: add_score(archive.archivist, "Raymonda", "1,000.01", archive.aurora),
+    managers: List.filled_by(
+      4,
+      who => add_manager(archive.archivist, "manager{who}", company_ids[who]),
+    ),
+    company_ids,
+    archive,
+  }
+}
+
+// What's on the manager's screen. Where that has no offer or no request, they make one up.
+fn Site.shown_to(self, who: Who) -> (Seen<Offer>, RequestId) {
+  (company_id, score_id) = (@company_ids[who], @score_id)
+  no_request = RequestId { company_id, score_id, asked_at: Moment.epoch() }
+  match @managers[who].send(Server.catalog.one(score_id)).entry.standing {
+    :offered(offer) => (Seen.of(offer), no_request)
+    :requested(request) => (Seen.of(request.offer), request.id)
+    else => (
+      Seen.of(Offer { company_id, score_id, quote: Quote { position: 9, weight: 1, price: 1 } }),
+      no_request,
+    )
+  }
+}
+
+fn Site.apply(self, step: Step) {
+  archivist = @archive.archivist
+  match step {
+    :ask(who) => @managers[who].send(Server.requests.ask(@shown_to(who).0, ""))
+    :confirm(who) => @managers[who].send(Server.requests.confirm(@shown_to(who).0))
+    :withdraw(who) => @managers[who].send(Server.requests.withdraw(@shown_to(who).1))
+    :decline(who) => archivist.send(Server.requests.decline(@shown_to(who).1, "No."))
+    :join(who) => {
+      shown = archivist.send(Server.places.preview(@score_id, @company_ids[who])).joining
+        else Joining { offer: @shown_to(who).0.value, request: none }
+      archivist.send(Server.places.record(Seen.of(shown), day("2027-03-01")))
+    }
+    :resize(who, weight) => @archive.set_weight(@company_ids[who], weight)
+    :pay_out(who) => {
+      debts = archivist.send(Server.payouts.list()).owed.filter(it => it.company == names[who])
+      archivist.send(
+        Server.payouts.mark_paid(debts.flat_map(it => it.refunds.map(line => line.id)))
+      )
+    }
+    :crash => {
+      kill()
+      start([])
+    }
+  }
+}
+
+fn Site.expect_figures(self, model: Model, who: Who) {
+  page = @managers[who].send(Server.catalog.one(@score_id))
+  count = model.holders.size
+  if model.position(who) is some(own) {
+    expect page.entry.standing == :holding(model.net_costs(count)[own])
+    expect page.holders.map(it => (it.name, Int(it.weight)))
+      == model.holders.map(it => (names[it.0], it.1))
+    expect page.history == List.filled_by(count, i => model.net_costs(i + 1))
+  } else {
+    with_own = Model { ..model, holders: model.holders + [(who, model.weights[who])] }
+    expect @shown_to(who).0.value.quote.price == with_own.net_costs(count + 1)[count]
+    expect page.holders.is_empty() and page.history.is_empty()
+  }
+
+  stages: List<Stage> = match model.wishes[who] {
+    :nothing => []
+    :declined => [:declined("No.")]
+    wish => if wish == model.current_wish(who) { [:ready] } else { [:requoted] }
+  }
+
+  expect @managers[who].send(Server.requests.list()).map(it => it.stage) == stages
+
+  refunds = @managers[who].send(Server.statement.own())?.refunds else []
+  expect refunds.map(it => (it.payer, it.amount)) == model.refunds(who)
+  expect refunds.filter(it => it.paid_out is not none).sum(it => it.amount) == model.paid_out[who]
+}
+
+fn compare(steps: [Step]) {
+  play(() => {
+    site = Site()
+    var model = Model {}
+    for step in steps {
+      if model.apply(step) {
+        site.apply(step)
+      } else {
+        expect site.apply(step) fails e and e.kind is :invalid
+      }
+
+      for who in 0..4 { site.expect_figures(model, who) }
+    }
+  })
+}
+
+test "the server agrees with a plain model" (steps: Steps) with scenarios {
+  set_time_limit(2m)
+  compare(steps)
+}
+
+test "the server agrees with the model as every company is quoted again and joins" with scenarios {
+  compare([
+    :ask(1), :ask(2), :ask(3), :join(1), :join(2), :pay_out(0), :confirm(2), :resize(2, 1_000),
+    :join(2), :confirm(2), :join(2), :decline(3), :crash, :withdraw(3), :join(3), :pay_out(1),
+  ])
+}
