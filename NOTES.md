@@ -11,7 +11,7 @@
 
 ## Rules that must always hold
 Money:
-1. The refunds always add up to exactly the newcomer's payment.
+1. The refunds always add up to exactly the newcomer's payment. Each earlier company gains one, which names the newcomer and has its date.
 2. An earlier company's net cost never rises.
 3. The companies' net costs add up to what the score cost, and each is that company's fair part by weight, but for the odd cents.
 4. No company pays twice for the same score.
@@ -20,16 +20,16 @@ Money:
 
 Joining:
 
-7. Companies join one at a time. A request that was made before another company joined is quoted again before it can be accepted.
+7. Companies join one at a time, and in the order of their dates. A request that was made before another company joined is quoted again before it can be accepted.
 8. A company that has an open request only joins at the price that its own manager agreed to.
 9. Nobody agrees to or records a price other than the one on their screen.
 
 People:
 
 10. Only an archivist enters scores and companies, appoints managers, decides requests, records a joining or marks refunds as paid out.
-11. Only a company's own manager asks for a place in its name, or withdraws the request.
+11. Only a company's own manager asks for a place in its name, or withdraws the request. Declining one adds a reason, and changes nothing else in it.
 12. A company's requests and payouts are seen only by its managers and the archivists.
-13. Who holds a score, and what each of them paid, is seen only by the archivists and the companies that hold it.
+13. Who holds a score, and what each of them paid, is seen only by the archivists and the companies that hold it. A manager learns another company's name only by sharing a score with it.
 
 ## Who sees and does what
 | Person | Sees | Does |

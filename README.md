@@ -16,27 +16,42 @@ Open http://127.0.0.1:8081 and sign in with those. The admin is an archivist too
 Anyone can create an account, with a code that's mailed to them, and can then read the catalog. To allow only invitations, change share/joining.stet. Admins give roles, and can demote or disable each other.
 
 ## What's proved, and what's tested
-These are proved for every mutation, and are checked again before each change is saved:
-- The refunds equal the newcomer's payment.
+Each proof is about calls that don't panic, and takes Stet's store and sign-in at their word.
+
+**Proved for every mutation,** including any that's added later, and checked again before each change is saved:
+- The refunds equal the newcomer's payment. Each earlier company gains exactly one, which names the newcomer and has its date, and the newcomer starts with none.
 - An earlier company's net cost never rises.
 - After a joining, no earlier company bears more than its exact part by weight, and the newcomer has its registered weight.
 - A score begins with one company. The others join one at a time, and none joins twice.
+- A ledger's dates are in order, and a joining is dated from 1900 to today.
 - A score's cost and its recorded payments and refunds never change, and a score that has a latecomer is never deleted.
-- Only a company's own manager opens, renews or withdraws its request, and an open one is saved at the price of that moment.
+- Only a company's own manager opens, renews or withdraws its request. An open one is saved at the price of that moment, and says truly who asked and when.
+- Only an archivist declines a request, which adds a reason to an open one and changes nothing else in it. An archivist only removes one if its company is the score's newest, or the score has gone.
 - A company with an open request only joins in the place and at the price that were agreed. So once another has joined, it has to be quoted again.
 - Only an archivist changes companies, managers, scores or payouts.
-- A payout is only marked for a refund that's in a ledger, and is never marked over another. Finding that refund is only tested.
+- A payout is only marked for a company that holds the score and a payer that joined after it, and is never marked over another.
+- No place or manager is left without its company, or request without its score.
 
-It's also proved that a price is the newcomer's exact part, plus under a cent for each earlier company.
+A new release also tests the rows that it starts with, for the refunds' payers and dates, the order of dates, a company that's in a ledger twice, and missing companies or scores.
 
-These are checked on every change, but not proved: a ledger's net costs add up to the score's cost, none is below its fair part, and no place or manager is left without its company, or request without its score.
+**Proved of every ledger that any code can make:** the net costs add up to the score's cost, and none is below its fair part. A saved ledger is tested for that as it's read. A price is the newcomer's exact part, plus under a cent for each earlier company, and dividing it never panics.
 
-The rest is only tested. That includes that a fair request or joining goes through, that the price which is saved is the one that was on the screen, who can see what, the dates, the mail, and every figure on the page. The tests also cover people acting at once, old screens, lost replies and crashes.
+**Proved of requesting, confirming and recording a joining:**
+- A request or a confirmation goes through just when it's from the company's manager, at the current price. A request needs there to be no open one, and a confirmation needs one.
+- An archivist's preview gives the true price of any company that may join. Recording it goes through just when what was previewed hasn't changed, any open request has agreed to that quote, and the date is allowed.
+- Each saves the price that the page sent. That the page sends the price that it drew, and that a manager is shown the current one, are only tested.
+
+**Proved about who sees what:** someone who isn't an archivist learns nothing from their header, the catalog, a score's page, their requests or a statement, beyond what src/visible.stet lists. Nor do they when a request, a confirmation or a withdrawal is refused. So they can't tell another company's requests or payouts, who holds a score that they don't, or the name of a company that shares none with them. Their own price isn't a secret, and it hints at the holders' weights. This proof covers today's exports, and a new one has to be added to src/privacy.stet. It says nothing of timing, mail or the account screens.
+
+**Checked at run time:** the ranges of weights and amounts, the lengths of texts, that no two companies share a name, and that a place's refunds add up to its total and aren't more than it paid.
+
+**Only tested:** that the archivists' exports refuse everyone else, that people do see all that they may, that the other mutations go through, the mail, and every figure on the page. src/routes.tests compares the server with a plain model, over generated steps. The tests also cover people acting at once, old screens, lost replies and crashes.
 
 ## Reading the code
 - src/ledger.stet and share/shares.stet have the arithmetic.
 - src/state.stet has the tables, and src/rows.stet their rows. The rules are in src/rules.stet, src/ledger_rules.stet and src/request_rules.stet.
 - The tables are private to that module, so queries read through src/access.stet and mutations write through src/changes.stet. They don't use `Private` rows, which would leave a request's key readable, and the key is the secret.
+- Four files only serve the proofs. src/terms.stet says what a fair request or joining is, src/visible.stet what a member may know, and src/privacy.stet and src/privacy_steps.stet prove that they learn no more.
 - The other files in src/ export what the screens in site/src/ call.
 
 The page uses Stet's look, data tables, dialogs, tabs, toasts, tooltips and icons. It leaves out the combobox, since a plain select suits a few dozen companies. Stet has no part for charts, so the bars are drawn by hand.

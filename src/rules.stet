@@ -52,6 +52,7 @@ pub State is saved_state.Stored {
       checks.keeps_rule("every manager's and place's company exists", companies_exist)
     proved require kept_companies
 
+    // A request is tested when it's added, and after that when a score is removed.
     scores_exist = requests.all_changes(before.requests, (key, old_request, request) => {
       request is none or scores.has(key.1) or old_request is not none
     })
