@@ -288,3 +288,18 @@ test "a manager is told when a new weight is why they're quoted again" with test
     expect tab.is_visible("Confirm $45,000.00")
   })
 }
+
+test "a company that withdraws at its new price isn't joined by the archivist's next press"
+    with test_tabs {
+  play(() => {
+    archive = Archive()
+    cy = requester(archive, "cy", archive.cygnet)
+    archive.join(archive.giselle, archive.borealis)
+    tab = archive.archivist.open_tab("/scores/{archive.giselle}/join/{archive.cygnet}")
+    cy.send(Server.requests.withdraw(own_request(cy).id))
+    wait(15s)
+    tab.click("Record at $10,000.00")
+    expect archive.net_costs() == [36_000_00, 24_000_00]
+    expect tab.has_text(css(".alert"), "Cygnet has no open request")
+  })
+}
