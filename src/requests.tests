@@ -303,3 +303,33 @@ test "a company that withdraws at its new price isn't joined by the archivist's 
     expect tab.has_text(css(".alert"), "Cygnet has no open request")
   })
 }
+
+type Ending = withdrawn | declined
+
+test "however a request ends, no number of presses joins its company unawares" with test_tabs {
+  set_time_limit(2m)
+  play(() => {
+    archive = Archive()
+    cy = requester(archive, "cy", archive.cygnet)
+    if each(false, true) { archive.join(archive.giselle, archive.borealis) }
+    (id, net_costs) = (own_request(cy).id, archive.net_costs())
+
+    // The request ends either while its screen is open, or just before the link to it is followed.
+    address: Text = "/scores/{archive.giselle}/join/{archive.cygnet}"
+    is_open_already = each(true, false)
+    tab = archive.archivist.open_tab(if is_open_already { address } else { "/" })
+    match each(Ending.all) {
+      :withdrawn => cy.send(Server.requests.withdraw(id))
+      :declined => archive.archivist.send(Server.requests.decline(id, "No."))
+    }
+
+    if not is_open_already { tab.visit(address) }
+    for _ in 0..3 {
+      wait(15s)
+      tab.click(css("form .primary"))
+      expect archive.net_costs() == net_costs
+    }
+
+    expect tab.has_text(css(".alert"), "Cygnet has no open request")
+  })
+}
