@@ -24,7 +24,10 @@ pub view Decision(joining: Joining, company: Text) {
       router.push("/scores/{joining.offer.score_id}")
     }
   >
-    if joining.request is some(request) { <RequestSummary request={request}/> }
+    match joining.request {
+      some(request) => <RequestSummary request={request}/>
+      none => <OtherAgreement company={company}/>
+    }
     if @may_record {
       <DateField label="Joined on"/>
       <p class="muted">
@@ -53,6 +56,14 @@ view RequestSummary(request: ShownRequest) {
       "{why_requoted(request)} {request.company} agreed to {dollars(request.agreed.price)}, and has to confirm the new price before you can accept."
     </p>
   }
+}
+
+// The archivist may have come to accept a request that has since ended, so a press isn't enough.
+view OtherAgreement(company: Text) {
+  <p class="alert warning">
+    "{company} has no open request for this score. If it had one, that has been withdrawn or declined."
+  </p>
+  <label><input type="checkbox" required/> "It has agreed to join, outside this app"</label>
 }
 
 view DeclineDialog(request: ShownRequest, on.close) {
