@@ -1,5 +1,5 @@
 import tasks
-import test_tabs { css }
+import test_tabs { BrowserTab, css }
 import server/scenarios { TestClient, wait }
 import ./account { joined }
 import ./main { play }
@@ -332,5 +332,29 @@ test "however a request ends, no number of presses joins its company unawares" w
     }
 
     expect tab.has_text(css(".alert"), "Cygnet has no open request")
+  })
+}
+
+// Another of the company's managers replaces its request, while the tab has no connection.
+fn replace_request(archive: Archive, manager: TestClient, tab: BrowserTab) {
+  tab.set_network(:offline)
+  manager.send(Server.requests.withdraw(own_request(manager).id))
+  wait(1s)
+  manager.send(Server.requests.ask(offer(archive, archive.cygnet), "For the autumn."))
+  tab.set_network(:ok)
+  wait(45s)
+}
+
+test "a reason that's written for one request doesn't decline the next" with test_tabs {
+  play(() => {
+    archive = Archive()
+    cy = requester(archive, "cy", archive.cygnet)
+    tab = archive.archivist.open_tab("/scores/{archive.giselle}/join/{archive.cygnet}")
+    tab.click("Decline")
+    tab.type("Reason", "No rights for the spring.")
+    replace_request(archive, cy, tab)
+    tab.click("Decline request")
+    expect own_request(cy).stage is :ready
+    expect tab.is_visible("That request has already been accepted or withdrawn.")
   })
 }
