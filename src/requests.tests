@@ -358,3 +358,43 @@ test "a reason that's written for one request doesn't decline the next" with tes
     expect tab.is_visible("That request has already been accepted or withdrawn.")
   })
 }
+
+table Question           | opener: Str | answer: Str {
+  decline                | "Decline"   | "Decline request"
+  withdraw_from_score    | "Withdraw"  | "Withdraw request"
+  withdraw_from_overview | "Withdraw"  | "Withdraw request"
+}
+
+test "a question about one request never touches a later one" with test_tabs {
+  set_time_limit(2m)
+  play(() => {
+    archive = Archive()
+    cy = requester(archive, "cy", archive.cygnet)
+    question = each(Question.all)
+    tab = match question {
+      :decline => archive.archivist.open_tab("/scores/{archive.giselle}/join/{archive.cygnet}")
+      :withdraw_from_score => cy.open_tab("/scores/{archive.giselle}")
+      :withdraw_from_overview => cy.open_tab("/")
+    }
+
+    // The tab either sees the time when there's no request, or misses it.
+    tab.click(question.opener)
+    if each(true, false) {
+      cy.send(Server.requests.withdraw(own_request(cy).id))
+      wait(15s)
+      cy.send(Server.requests.ask(offer(archive, archive.cygnet), "For the autumn."))
+      wait(15s)
+    } else {
+      replace_request(archive, cy, tab)
+    }
+
+    // A question may close by itself, which is safe too.
+    later = own_request(cy)
+    if tab.is_visible(question.answer) {
+      if question is :decline { tab.type("Reason", "No rights for the spring.") }
+      tab.click(question.answer)
+    }
+
+    expect cy.send(Server.requests.list()) == [later]
+  })
+}
