@@ -14,7 +14,9 @@ pub view Decision(joining: Joining, company: Text) {
   live decision = calls.deciding_on(joining)
   live may_record = joining.request?.stage != some(:requoted)
   live verb = if joining.request is none { "Record at" } else { "Accept at" }
-  var is_declining = false
+
+  // This is a copy, so that the reason goes to the request that it was written for.
+  var declining: ShownRequest? = none
 
   <form
     class="card"
@@ -36,15 +38,15 @@ pub view Decision(joining: Joining, company: Text) {
     }
     <footer>
       if joining.request is not none {
-        <button type="button" on.click={@is_declining = true}>"Decline"</button>
+        <button type="button" on.click={@declining = joining.request}>"Decline"</button>
       }
       if @may_record {
         <button class="primary">"{@verb} {dollars(joining.offer.quote.price)}"</button>
       }
     </footer>
   </form>
-  if @is_declining and joining.request is some(request) {
-    <DeclineDialog request={request} on.close={@is_declining = false}/>
+  if @declining is some(request) {
+    <DeclineDialog request={request} on.close={@declining = none}/>
   }
 }
 
