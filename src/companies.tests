@@ -63,3 +63,12 @@ test "a member can't list or add companies" {
     expect add_company(ann, "Aurora", 1) fails e and e.kind is :forbidden
   })
 }
+
+test "a name that's pasted with a no-break space isn't a second company" {
+  play(() => {
+    archivist = signed_in("admin")
+    _ = add_company(archivist, "Ballet Nord", 30)
+    expect add_company(archivist, "Ballet\u{a0}Nord", 30) fails e
+      and e.message == "There's already a company with that name."
+  })
+}
