@@ -1,4 +1,5 @@
 import test_tabs { css }
+import unicode
 import server/scenarios { TestClient }
 import ./account { joined, signed_in }
 import ./main { play }
@@ -71,4 +72,20 @@ test "a name that's pasted with a no-break space isn't a second company" {
     expect add_company(archivist, "Ballet\u{a0}Nord", 30) fails e
       and e.message == "There's already a company with that name."
   })
+}
+
+fn key_of(name: Name) -> Text { Company { name, city: "", weight: 1 }.name_key() }
+
+test "no kind of space, and no invisible character, tells two names apart" {
+  for code in 0..0x20000 {
+    c = Char.of(code) else continue
+    if unicode.is_default_ignorable(c) {
+      expect key_of("{c}Ope{c}\u{301}ra {c} Nord{c}") == key_of("Opéra Nord")
+    } else if c.is_space() {
+      expect key_of("{c}Opéra{c}Nord{c}{c}") == key_of("Opéra Nord")
+    } else {
+      expect key_of("Opéra{c}Nord") != key_of("Opéra Nord")
+      expect key_of("Opéra{c}Nord") != key_of("OpéraNord")
+    }
+  }
 }
