@@ -42,7 +42,7 @@ People:
 
 ## Other rules
 - A weight is a whole number from 1 to 1,000, and a score costs from $1 to $10,000,000.
-- No two companies have the same name, and a company is never deleted.
+- No company can take another's name, even with other capitals, spacing or invisible characters. A company is never deleted.
 - A company may have several managers. A person manages one company at most, and stops if they're made an archivist.
 - An archivist can record a company that has no open request, as when it has agreed by letter. The screen warns that there's no request, and they have to tick that it has agreed.
 - A joining's date can be in the past, back to 1900, but not before the previous joining's. It can't be later than today is anywhere in the world.

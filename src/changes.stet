@@ -4,7 +4,8 @@ part of state
 // ## Companies
 
 pub fn State.put_company(edit self, id: Str, take company: Company) {
-  if @companies.find(it => it.name, company.name_key()) is some((other_id, _)) and other_id != id {
+  namesakes = @companies.all_with_key(it => it.name, company.name_key()).keys()
+  if namesakes.any(other_id => other_id != id) {
     fail calls.invalid("There's already a company with that name.", field: "name")
   }
 

@@ -20,12 +20,17 @@ pub data Company { name: Name, city: ShortText, weight: Weight }
 
 pub data CompanyIndexes { name: store.Index<Text> }
 
+// A rule keeps names apart. A unique index would stop the server from starting, if two saved names
+// were only told apart by an older `name_key`.
 pub CompanyIndexes is store.Indexes<Text, Company> {
-  fn add_keys(edit self, _id: Text, company: Company) { @name.add_unique(company.name_key()) }
+  fn add_keys(edit self, _id: Text, company: Company) { @name.add(company.name_key()) }
 }
 
-// Two names are the same if they differ only in capitals or spacing.
-pub fn Company.name_key(self) -> Text { unicode.name_key(@name.words().list().join(" ")) }
+// Two names are the same if they differ only in capitals, spacing or invisible characters.
+pub fn Company.name_key(self) -> Text {
+  visible = unicode.split_where(@name, unicode.is_default_ignorable).join("")
+  unicode.name_key(unicode.words(visible).join(" "))
+}
 
 pub data ManagerIndexes { company: store.Index<Text> }
 

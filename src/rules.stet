@@ -26,6 +26,13 @@ pub State is saved_state.Stored {
       tx.keeps_rule("only an archivist keeps the books", is_archivist or books_are_untouched)
     proved require kept_books
 
+    names_differ = companies.all_new_values(
+      before.companies,
+      company => company.name_key(),
+      name => companies.count_by(it => it.name, name) == 1,
+    )
+    tx.guard_rule("no company takes another's name", names_differ)
+
     is_earned = payouts.all_changes(before.payouts, (key, old_payout, new_payout) => {
       new_payout is none or (old_payout is none and after.has_refund(key))
     })

@@ -68,6 +68,14 @@ test "only an archivist keeps the books" {
   expect broken_rule("ann", db => db.payouts.remove(("aurora", "shared", "borealis"))) == rule
 }
 
+test "no company takes another's name" {
+  namesake = Company { ..aurora, name: "AURORA" }
+  expect broken_rule("archivist", db => db.companies.put("aurora", namesake)) == ""
+  id = each("cygnet", "new")
+  expect broken_rule("archivist", db => db.companies.put(id, namesake))
+    == "no company takes another's name"
+}
+
 // Returns the rule that stops an archivist from saving this in place of `shared_ledger()`.
 fn rule_against(ledger: Ledger) -> Text {
   broken_rule("archivist", db => db.scores.put("shared", Score { ..giselle(), ledger }))
