@@ -3,7 +3,7 @@ import ./main { play }
 import ./managers { add_manager }
 import ./people { id_of }
 import ./places { Archive }
-import ./requests { requester }
+import ./requests { offer, requester }
 import ./scores
 
 with scenarios
@@ -69,5 +69,29 @@ test "a company is told if the score that it asked for is deleted" {
     since = checkpoint()
     archive.archivist.send(Server.scores.delete(archive.giselle))
     expect mail_to("bo", since) == "Your request for a place in Giselle was declined."
+  })
+}
+
+test "both sides are told if a corrected weight makes a request ready again" {
+  play(() => {
+    archive = Archive()
+    _ = requester(archive, "bo", archive.borealis)
+    archive.set_weight(archive.borealis, 200)
+    wait(1m)
+    since = checkpoint()
+    archive.set_weight(archive.borealis, 20)
+    expect mail_to("bo", since).starts_with("Your price for Giselle is back at $24,000.00,")
+    expect mail_to("admin", since) == "Borealis has requested a place in Giselle at $24,000.00."
+  })
+}
+
+test "confirming a price that's already agreed mails nobody" {
+  play(() => {
+    archive = Archive()
+    bo = requester(archive, "bo", archive.borealis)
+    wait(1m)
+    since = checkpoint()
+    bo.send(Server.requests.confirm(offer(archive, archive.borealis)))
+    expect mail_to("admin", since) == ""
   })
 }
