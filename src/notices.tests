@@ -8,12 +8,18 @@ import ./scores
 
 with scenarios
 
+// The first line of each mail that they've had since, with the oldest first.
+pub fn mails_to(name: Str, since: Checkpoint) -> List<Text> {
+  mails = since.outgoing_calls("MAIL {name}@example.com")
+  mails.map(mail => copy last_as_reply([copy mail]).body.lines()[0])
+}
+
 // The first line of the one mail that they've had since, or "" if they've had none.
 fn mail_to(name: Str, since: Checkpoint) -> Text {
   wait(1m)
-  mails = since.outgoing_calls("MAIL {name}@example.com")
+  mails = mails_to(name, since)
   expect mails.size <= 1
-  if mails.is_empty() { "" } else { copy last_as_reply(mails).body.lines()[0] }
+  mails.first() else ""
 }
 
 test "a joining is mailed to the newcomer, the refunded and those who are quoted again" {

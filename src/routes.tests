@@ -2,11 +2,13 @@
 // it. The model has one score, whose cost leaves odd cents, and goes by a company's position in
 // `names`.
 import calls { Seen }
-import server/scenarios { TestClient, kill, start }
+import server/scenarios { Checkpoint, TestClient, checkpoint, kill, start, wait }
+import ../share/money { dollars }
 import ./companies { add_company }
 import ./ledger { Quote }
 import ./main { play }
 import ./managers { add_manager }
+import ./notices { mails_to }
 import ./places { Archive, Joining }
 import ./requests { Offer, RequestId, Stage }
 import ./scores { add_score, day }
@@ -48,6 +50,13 @@ fn Model.net_costs(self, count: Int) -> List<Int> {
   earlier = @holders[..count - 1].map(holder => cost * holder.1 / total_weight)
   earlier + [cost - earlier.sum()]
 }
+
+fn Model.price(self, who: Who) -> Int {
+  with_own = Model { ..self, holders: @holders + [(who, @weights[who])] }
+  with_own.net_costs(@holders.size + 1)[@holders.size]
+}
+
+fn Model.is_ready(self, who: Who) -> Bool { @wishes[who] == @current_wish(who) }
 
 // Each payer's name and amount, with the newest first.
 fn Model.refunds(self, who: Who) -> List<(Text, Int)> {
@@ -149,8 +158,7 @@ fn Site.expect_figures(self, model: Model, who: Who) {
       == model.holders.map(it => (names[it.0], it.1))
     expect page.history == List.filled_by(count, i => model.net_costs(i + 1))
   } else {
-    with_own = Model { ..model, holders: model.holders + [(who, model.weights[who])] }
-    expect @shown_to(who).0.value.quote.price == with_own.net_costs(count + 1)[count]
+    expect @shown_to(who).0.value.quote.price == model.price(who)
     expect page.holders.is_empty() and page.history.is_empty()
   }
 
@@ -167,11 +175,52 @@ fn Site.expect_figures(self, model: Model, who: Who) {
   expect refunds.filter(it => it.paid_out is not none).sum(it => it.amount) == model.paid_out[who]
 }
 
+// How the mail to the company's manager begins, if the step from `was` to `now` calls for one.
+fn managers_mail(was: Model, now: Model, who: Who) -> Text? {
+  if now.position(who) != was.position(who) {
+    return "You have joined Raymonda at {dollars(was.price(who))}."
+  }
+
+  if now.refunds(who) != was.refunds(who) {
+    (payer, amount) = now.refunds(who)[0]
+    return "{payer} has joined Raymonda, and you get back {dollars(amount)}."
+  }
+
+  match (was.wishes[who], now.wishes[who]) {
+    (:open(_, _), :declined) => "Your request for a place in Raymonda was declined."
+    (:open(_, _), :open(_, _)) if now.current_wish(who) != was.current_wish(who) => {
+      change = if now.is_ready(who) { "back at" } else { "now" }
+      "Your price for Raymonda is {change} {dollars(now.price(who))}"
+    }
+    else => none
+  }
+}
+
+fn expect_mail(was: Model, now: Model, since: Checkpoint) {
+  wait(2s)
+  var newly_ready = List<Text>()
+  for who in 0..4 {
+    mails = mails_to("manager{who}", since)
+    match managers_mail(was, now, who) {
+      some(opening) => expect mails.size == 1 and mails[0].starts_with(opening)
+      none => expect mails == []
+    }
+
+    if now.is_ready(who) and not was.is_ready(who) {
+      price = dollars(now.price(who))
+      newly_ready.push("{names[who]} has requested a place in Raymonda at {price}.")
+    }
+  }
+
+  expect mails_to("admin", since) == newly_ready
+}
+
 fn compare(steps: [Step]) {
   play(() => {
     site = Site()
     var model = Model {}
     for step in steps {
+      (was, since) = (copy model, checkpoint())
       if model.apply(step) {
         site.apply(step)
       } else {
@@ -179,6 +228,7 @@ fn compare(steps: [Step]) {
       }
 
       for who in 0..4 { site.expect_figures(model, who) }
+      expect_mail(was, model, since)
     }
   })
 }
@@ -192,5 +242,14 @@ test "the server agrees with the model as every company is quoted again and join
   compare([
     :ask(1), :ask(2), :ask(3), :join(1), :join(2), :pay_out(0), :confirm(2), :resize(2, 1_000),
     :join(2), :confirm(2), :join(2), :decline(3), :crash, :withdraw(3), :join(3), :pay_out(1),
+  ])
+}
+
+// Generated weights seldom repeat.
+test "the server agrees with the model as a weight changes and changes back" with scenarios {
+  compare([
+    :ask(1), :resize(1, 20), :resize(1, 200), :resize(1, 20), :confirm(1), :resize(1, 5),
+    :confirm(1), :resize(1, 20), :resize(1, 5), :join(2), :resize(1, 20), :resize(1, 5),
+    :decline(1), :resize(1, 20),
   ])
 }
