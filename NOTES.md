@@ -47,9 +47,9 @@ People:
 - An archivist can record a company that has no open request, as when it has agreed by letter. The screen warns that there's no request, and they have to tick that it has agreed.
 - A joining's date can be in the past, back to 1900, but not before the previous joining's. It can't be later than today is anywhere in the world.
 - A company has one request for a score at a time. Requests don't expire, and the archivist may accept them in any order, though the oldest is listed first.
-- A request is also quoted again if its company's weight changes.
+- A request is also quoted again if its company's weight changes. If the weight is put back before anyone else joins, the price that was agreed stands again, and both sides are mailed.
 - Declining a request takes a reason, which its managers see until they dismiss it or ask again.
 - Deleting a score removes its requests, and their managers are told.
 - "Refunds so far" counts every refund that has been earned, and says how much of that is still to be paid out. A refund of $0.00 isn't listed.
 - An archivist marks all that a company is owed at once. Any of the latest 100 payouts can be marked as owed again.
-- Managers are mailed when their company joins, earns a refund, is quoted again or is declined. Archivists are mailed when a request is ready to accept.
+- Managers are mailed when their company joins, earns a refund, is quoted again or is declined. Archivists are mailed when a request becomes ready to accept.

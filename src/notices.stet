@@ -4,17 +4,21 @@ import server/backend { Staff, Tx, User }
 import ../share/money { dollars }
 import ./notice_mail { Message }
 import ./requests
-import ./requests { Offer, RequestId }
+import ./requests { Offer, RequestId, ShownRequest }
 import ./roles { Role }
 import ./state { State, Viewer }
 
 // Tells the archivists that a request can be accepted.
 pub fn of_request(db: State, edit tx: Tx, manager: User, offer: Offer) {
   request = requests.find(db, db.viewer(manager), offer.company_id, offer.score_id) else return
+  of_ready_request(edit tx, request)
+}
+
+fn of_ready_request(edit tx: Tx, request: ShownRequest) {
   price = dollars(request.agreed.price)
   message = Message {
-    company_id: offer.company_id,
-    score_id: offer.score_id,
+    company_id: request.id.company_id,
+    score_id: request.id.score_id,
     subject: "A request is ready to accept",
     text: "{request.company} has requested a place in {request.title} at {price}.",
   }
@@ -78,14 +82,23 @@ pub fn of_new_weight(db: State, edit tx: Tx, archivist: Staff, company_id: Str) 
 
 fn of_new_quote(db: State, edit tx: Tx, archivist: Staff, company_id: Str, score_id: Str) {
   request = requests.find(db, Viewer(archivist), company_id, score_id) else return
-  if request.stage is not :requoted { return }
-  price = dollars(request.offer.quote.price)
-  tell_managers(db, edit tx, archivist, Message {
-    company_id,
-    score_id,
-    subject: "Please confirm your new price",
-    text: "Your price for {request.title} is now {price}. Your request waits until you confirm it.",
-  })
+  (title, price) = (request.title, dollars(request.offer.quote.price))
+  (subject, text): (Text, Text) = match request.stage {
+    :declined(_) => return
+    :requoted => (
+      "Please confirm your new price",
+      "Your price for {title} is now {price}. Your request waits until you confirm it.",
+    )
+
+    // The company's weight has been put back.
+    :ready => (
+      "Your price is as you agreed",
+      "Your price for {title} is back at {price}, so your request can be accepted as it stands.",
+    )
+  }
+
+  tell_managers(db, edit tx, archivist, Message { company_id, score_id, subject, text })
+  if request.stage is :ready { of_ready_request(edit tx, request) }
 }
 
 fn tell_managers(db: State, edit tx: Tx, archivist: Staff, message: Message) {

@@ -92,8 +92,10 @@ export mutation confirm(user: User, edit db: State, edit tx: Tx, seen: Seen<Offe
   }
 
   check_still_offered(db, tx, seen)
+  Offer { company_id, score_id, quote: offered } = seen.value
+  is_news = db.request(db.viewer(user), company_id, score_id)?.quote != offered
   db.renew_request(tx, seen.value.key())
-  notices.of_request(db, edit tx, user, seen.value)
+  if is_news { notices.of_request(db, edit tx, user, seen.value) }
 }
 
 // Whether the caller manages the company, and the offer is still the current one.
