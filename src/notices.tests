@@ -1,4 +1,5 @@
 import server/scenarios { Checkpoint, checkpoint, last_as_reply, set_peer, wait }
+import ./companies { add_company }
 import ./main { play }
 import ./managers { add_manager }
 import ./people { id_of }
@@ -99,5 +100,22 @@ test "confirming a price that's already agreed mails nobody" {
     since = checkpoint()
     bo.send(Server.requests.confirm(offer(archive, archive.borealis)))
     expect mail_to("admin", since) == ""
+  })
+}
+
+test "after an outage, a manager isn't mailed a price that has since changed" {
+  play(() => {
+    archive = Archive()
+    _ = requester(archive, "cy", archive.cygnet)
+    set_peer("smtp", :down)
+    archive.join(archive.giselle, archive.borealis)
+    wait(1h)
+    archive.join(archive.giselle, add_company(archive.archivist, "Delta", 40))
+    wait(20s)
+    set_peer("smtp", :ok)
+    since = checkpoint()
+    wait(15m)
+    expect mails_to("cy", since)
+      == ["Your price for Giselle is now $6,000.00. Your request waits until you confirm it."]
   })
 }
