@@ -2,7 +2,7 @@
 // it. The model has one score, whose cost leaves odd cents, and goes by a company's position in
 // `names`.
 import calls { Seen }
-import server/scenarios { Checkpoint, TestClient, checkpoint, kill, start, wait }
+import server/scenarios { Checkpoint, TestClient, checkpoint, kill, set_peer, start, wait }
 import ../share/money { dollars }
 import ./companies { add_company }
 import ./ledger { Quote }
@@ -251,5 +251,57 @@ test "the server agrees with the model as a weight changes and changes back" wit
     :ask(1), :resize(1, 20), :resize(1, 200), :resize(1, 20), :confirm(1), :resize(1, 5),
     :confirm(1), :resize(1, 20), :resize(1, 5), :join(2), :resize(1, 20), :resize(1, 5),
     :decline(1), :resize(1, 20),
+  ])
+}
+
+// ## Mail that's held up
+
+fn expect_late_mail(model: Model, since: Checkpoint) {
+  var ready = List<Text>()
+  for who in 0..4 {
+    (mails, price) = (mails_to("manager{who}", since), dollars(model.price(who)))
+    expect mails.count(mail => mail.contains("you get back")) == model.refunds(who).size
+
+    quotes = mails.filter(mail => mail.starts_with("Your price"))
+    if model.is_ready(who) {
+      expect quotes.all(mail => mail.contains("is back at {price}"))
+      ready.push("{names[who]} has requested a place in Raymonda at {price}.")
+    } else if model.wishes[who] is :open(_, _) {
+      expect not quotes.is_empty() and quotes.all(mail => mail.contains("is now {price}"))
+    } else {
+      expect quotes == []
+    }
+  }
+
+  archivists = mails_to("admin", since)
+  expect archivists.all(mail => ready.has(mail)) and ready.all(mail => archivists.has(mail))
+}
+
+fn compare_after_outage(steps: [Step]) {
+  play(() => {
+    site = Site()
+    var model = Model {}
+    set_peer("smtp", :down)
+    for step in steps {
+      if model.apply(step) { site.apply(step) }
+    }
+
+    set_peer("smtp", :ok)
+    since = checkpoint()
+    wait(15m)
+    expect_late_mail(model, since)
+  })
+}
+
+test "late mail says only what's still true, and leaves nobody waiting" (steps: Steps)
+    with scenarios {
+  set_time_limit(2m)
+  compare_after_outage(steps)
+}
+
+test "late mail is true of requests that have ended, wait, or are ready again" with scenarios {
+  compare_after_outage([
+    :ask(1), :ask(2), :ask(3), :resize(1, 9), :confirm(1), :join(1), :crash, :resize(2, 50),
+    :confirm(3), :resize(3, 70), :resize(3, 7),
   ])
 }
