@@ -52,4 +52,4 @@ People:
 - Deleting a score removes its requests, and their managers are told.
 - "Refunds so far" counts every refund that has been earned, and says how much of that is still to be paid out. A refund of $0.00 isn't listed.
 - An archivist marks all that a company is owed at once. Any of the latest 100 payouts can be marked as owed again.
-- Managers are mailed when their company joins, earns a refund, is quoted again or is declined. Archivists are mailed when a request becomes ready to accept.
+- Managers are mailed when their company joins, earns a refund, is quoted again or is declined. Archivists are mailed when a request becomes ready to accept. A mail about an open request is dropped if it's no longer true by the time that it can be sent.

@@ -9,6 +9,8 @@ limits src/main.stet
   may edit ($DATA or data) including $MORE_DATA
   // No mutation may excuse itself from the proofs of the rules.
   nobody may use saved_state.Tx.skip_proof
+  // This reads any company's request.
+  only src/notice_mail may use src/state.State.progress_of
 
 // The sites that the page may load from or send to. It checks each address against this as it runs (stet doc NEEDS, Pages).
 limits site

@@ -108,6 +108,13 @@ pub fn State.request(self, viewer: Viewer, company_id: Str, score_id: Str) -> Re
   if viewer.may_see_books_of(company_id) { @requests.get((company_id, score_id)) } else { none }
 }
 
+// This takes no viewer, so package.stet lets only the mail queue call it.
+pub fn State.progress_of(self, key: RequestKey) -> Progress? {
+  (request, quote) = (try @requests.get(key), try @current_quote(key.0, key.1))
+  if not request.is_open() { return none }
+  Progress { price: quote.price, is_ready: request.quote == quote }
+}
+
 pub fn State.request_keys(self, viewer: Viewer) -> List<RequestKey> {
   // A manager gets just their own company's, in order.
   claim if not viewer.is_archivist {

@@ -5,11 +5,20 @@ import smtp
 import server/backend { Tx }
 import server/jobs
 import server/mail
+import server/members
 import ./mail_settings { Mailer }
-import ./state { database }
+import ./rows { Progress }
+import ./state { database, State }
 
-// `company_id` is the company whose business this is, and the mail links to the score.
-pub data Message { company_id: Text, score_id: Text, subject: Text, text: Text }
+// `company_id` is the company whose business this is, and the mail links to the score. Mail can be
+// late and out of order, so one that says how an open request stands is only sent while that's so.
+pub data Message {
+  company_id: Text,
+  score_id: Text,
+  subject: Text,
+  text: Text,
+  only_while: Progress? = none,
+}
 
 pub Message is Json { is_saved = true }
 
@@ -37,7 +46,7 @@ pub fn send_notices() {
 fn send(mailer: Mailer, site_url: Href, job: jobs.Job<Notice>) {
   Notice { user_id, message } = job.value
   member = database.members().get(user_id) else return
-  if not database.state().may_be_told_about(member, message.company_id) { return }
+  if not is_still_due(database.state(), member, message) { return }
 
   address = smtp.Address.parse_international(member.name)
     else fail jobs.give_up(error.other("a member's address can't be mailed"))
@@ -50,4 +59,10 @@ fn send(mailer: Mailer, site_url: Href, job: jobs.Job<Notice>) {
   }
 
   jobs.require_sent(mail.try_send_smtp(mailer.relay, job.idempotency_key, email))
+}
+
+fn is_still_due(db: State, member: members.Member, message: Message) -> Bool {
+  if not db.may_be_told_about(member, message.company_id) { return false }
+  progress = message.only_while else return true
+  db.progress_of((message.company_id, message.score_id)) == progress
 }

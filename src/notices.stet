@@ -6,6 +6,7 @@ import ./notice_mail { Message }
 import ./requests
 import ./requests { Offer, RequestId, ShownRequest }
 import ./roles { Role }
+import ./rows { Progress }
 import ./state { State, Viewer }
 
 // Tells the archivists that a request can be accepted.
@@ -21,6 +22,7 @@ fn of_ready_request(edit tx: Tx, request: ShownRequest) {
     score_id: request.id.score_id,
     subject: "A request is ready to accept",
     text: "{request.company} has requested a place in {request.title} at {price}.",
+    only_while: progress(request),
   }
 
   archivists = tx.members.list().items.filter(member => member.role >= Role.archivist.rank())
@@ -97,8 +99,13 @@ fn of_new_quote(db: State, edit tx: Tx, archivist: Staff, company_id: Str, score
     )
   }
 
-  tell_managers(db, edit tx, archivist, Message { company_id, score_id, subject, text })
+  message = Message { company_id, score_id, subject, text, only_while: progress(request) }
+  tell_managers(db, edit tx, archivist, message)
   if request.stage is :ready { of_ready_request(edit tx, request) }
+}
+
+fn progress(request: ShownRequest) -> Progress {
+  Progress { price: request.offer.quote.price, is_ready: request.stage is :ready }
 }
 
 fn tell_managers(db: State, edit tx: Tx, archivist: Staff, message: Message) {

@@ -1,6 +1,8 @@
 // The rows that the server saves. A form shows the message that follows each `where`.
+import json { Json }
 import unicode
 import server/store
+import ../share/money { Cents }
 import ../share/notation { Notation }
 import ../share/shares { Weight }
 import ./ledger { Ledger, Quote }
@@ -67,6 +69,11 @@ pub data Request {
 }
 
 pub fn Request.is_open(self) -> Bool { @refusal is none }
+
+// An open request's current price, and whether its manager has agreed to that quote.
+pub data Progress { price: Cents, is_ready: Bool }
+
+pub Progress is Json
 
 pub data RequestIndexes { score: store.Index<Text> }
 

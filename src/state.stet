@@ -20,8 +20,8 @@ import ../share/shares { Weight }
 import ./ledger { Ledger, Place, Quote, Refund }
 import ./roles { Role }
 import ./rows {
-  Company, CompanyIndexes, ManagerIndexes, Note, Payout, RefundKey, Request, RequestIndexes,
-  RequestKey, Score, ScoreDetails,
+  Company, CompanyIndexes, ManagerIndexes, Note, Payout, Progress, RefundKey, Request,
+  RequestIndexes, RequestKey, Score, ScoreDetails,
 }
 
 pub type UserName = rows.Name
