@@ -1,12 +1,17 @@
 # Notes
 
 ## Open questions
+- **May an archivist record a company that hasn't agreed in the app?** Here they may, as when it has agreed by letter. So they can also decline a request that's waiting for its manager, and then record the company at a price that it never confirmed. Requiring a request would close that, but every company would then need a manager.
 - **Who carries the odd cents?** The brief doesn't say. The usual ways of rounding can raise a company's part by a cent when another joins, which it forbids. So each earlier company's fair part is rounded down, and the newest company carries what's left, which is under a cent for each earlier company, until the next one joins.
 - **Can a joining be undone?** Taking refunds back would raise the earlier companies' net cost, so here it can't. The archivist sees every amount before confirming, and can delete a score and enter it again while only its first company holds it.
 - **What if a company grows or shrinks?** Its new weight applies to the scores that it joins afterward. Changing it on a score that it holds would raise someone's net cost.
 - **Who agrees to a second quote?** The company's manager does. The app works out the new price by itself, but the archivist can't accept the request until the manager has confirmed it.
-- **May a company see who else holds a score?** Only once it holds that score too, so that it can check its refunds. Its price does let it work out the holders' total weight.
+- **May a company see who else holds a score?** Only once it holds that score too, so that it can check its refunds. But its price lets it work out the holders' total weight, and so each newcomer's, which often tells it who that is. A price of $15,000 at weight 10, on a $60,000 score with one holder, means a holder of weight 30. Only hiding prices would prevent that.
 - **When does the newcomer pay?** After it's accepted, so that nobody pays a price which is then quoted again. The ledger counts it as paid from that moment, and the archivist collects the money outside the app.
+- **Should a joining's date be held more tightly?** It can't be corrected. An accepted request can be dated before it was made, and a joining that's dated tomorrow by mistake holds up the next one until then.
+- **Does a request outlast the manager who made it?** Here it does, and can still be accepted after they've been removed or disabled.
+- **Should an invited manager get mail before they accept?** Here they do, even once the invitation has expired. So a mistyped address hears of the company's refunds until it's removed.
+- **Should a manager's requests be limited?** They aren't, and one who keeps withdrawing and asking again mails every archivist each time.
 - **Which currency?** US dollars, for every score. The app keeps the books, and moves no money.
 
 ## Rules that must always hold
@@ -51,5 +56,6 @@ People:
 - Declining a request takes a reason, which its managers see until they dismiss it or ask again.
 - Deleting a score removes its requests, and their managers are told.
 - "Refunds so far" counts every refund that has been earned, and says how much of that is still to be paid out. A refund of $0.00 isn't listed.
-- An archivist marks all that a company is owed at once. Any of the latest 100 payouts can be marked as owed again.
+- The desk's latest joinings go by date. On one date they're grouped by score, and not in the order that they were recorded.
+- An archivist marks all that a company is owed at once, which is refused beyond about 14,000 refunds. Any of the latest 100 payouts can be marked as owed again.
 - Managers are mailed when their company joins, earns a refund, is quoted again or is declined. Archivists are mailed when a request becomes ready to accept. A mail about an open request is dropped if it's no longer true by the time that it can be sent.

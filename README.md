@@ -27,25 +27,25 @@ Each proof is about calls that don't panic, and takes Stet's store and sign-in a
 - A score's cost and its recorded payments and refunds never change, and a score that has a latecomer is never deleted.
 - Only a company's own manager opens, renews or withdraws its request. An open one is saved at the price of that moment, and says truly who asked and when.
 - Only an archivist declines a request, which adds a reason to an open one and changes nothing else in it. An archivist only removes one if its company is the score's newest, or the score has gone.
-- A company with an open request only joins in the place and at the price that were agreed. So once another has joined, it has to be quoted again.
+- A company with an open request only joins in the place and at the price that were agreed. So once another has joined, it has to be quoted again. This doesn't bind an archivist once the request has been withdrawn or declined, even by them.
 - Only an archivist changes companies, managers, scores or payouts.
 - A payout is only marked for a company that holds the score and a payer that joined after it, and is never marked over another.
 - No place or manager is left without its company, or request without its score.
 
 A new release also tests the rows that it starts with, for the refunds' payers and dates, the order of dates, a company that's in a ledger twice, and missing companies or scores.
 
-**Proved of every ledger that any code can make:** the net costs add up to the score's cost, and none is below its fair part. A saved ledger is tested for that as it's read. A price is the newcomer's exact part, plus under a cent for each earlier company, and dividing it never panics.
+**Proved of every ledger that any code can make:** the net costs add up to the score's cost, and none is below its fair part, rounded down to the cent. A saved ledger is tested for that as it's read. A price is the newcomer's exact part, plus under a cent for each earlier company, and dividing it never panics.
 
 **Proved of requesting, confirming and recording a joining:**
 - A request or a confirmation goes through just when it's from the company's manager, at the current price. A request needs there to be no open one, and a confirmation needs one.
 - An archivist's preview gives the true price of any company that may join. Recording it goes through just when what was previewed hasn't changed, any open request has agreed to that quote, and the date is allowed.
 - Each saves the price that the page sent. That the page sends the price that it drew, and that a manager is shown the current one, are only tested.
 
-**Proved about who sees what:** someone who isn't an archivist learns nothing from their header, the catalog, a score's page, their requests or a statement, beyond what src/visible.stet lists. Nor do they when a request, a confirmation or a withdrawal is refused. So they can't tell another company's requests or payouts, who holds a score that they don't, or the name of a company that shares none with them. Their own price isn't a secret, and it hints at the holders' weights. This proof covers today's exports, and a new one has to be added to src/privacy.stet. It says nothing of timing, mail or the account screens.
+**Proved about who sees what:** someone who isn't an archivist learns nothing from their header, the catalog, a score's page, their requests or a statement, beyond what src/visible.stet lists. Nor do they when a request, a confirmation or a withdrawal is refused. So they're never told another company's requests or payouts, who holds a score that they don't, or the name of a company that shares none with them. But their own price gives away the holders' total weight, and so each newcomer's. A manager who knows a company's weight can often guess from that what it holds. This proof covers today's exports, and a new one has to be added to src/privacy.stet. It says nothing of timing, mail or the account screens.
 
-**Checked at run time:** the ranges of weights and amounts, the lengths of texts, that no two companies share a name, and that a place's refunds add up to its total and aren't more than it paid.
+**Checked at run time:** the ranges of weights and amounts, the lengths of texts, that no company takes another's name, and that a place's refunds add up to its total and aren't more than it paid.
 
-**Only tested:** that the archivists' exports refuse everyone else, that people do see all that they may, that the other mutations go through, the mail, and every figure on the page. src/routes.tests compares the server with a plain model, over generated steps. The tests also cover people acting at once, old screens, lost replies and crashes.
+**Only tested:** that the archivists' exports refuse everyone else, that people do see all that they may, that the other mutations go through, the mail, and every figure on the page. So is the page's asking before it records a company that has no open request. src/routes.tests compares the server and its mail with a plain model, over generated steps. The tests also cover people acting at once, old screens, lost replies and crashes.
 
 ## Reading the code
 - src/ledger.stet and share/shares.stet have the arithmetic.
