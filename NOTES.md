@@ -1,18 +1,8 @@
 # Notes
 
 ## Open questions
-- **May an archivist record a company that hasn't agreed in the app?** Here they may, as when it has agreed by letter. So they can also decline a request that's waiting for its manager, and then record the company at a price that it never confirmed. Requiring a request would close that, but every company would then need a manager.
-- **Who carries the odd cents?** The brief doesn't say. The usual ways of rounding can raise a company's part by a cent when another joins, which it forbids. So each earlier company's fair part is rounded down, and the newest company carries what's left, which is under a cent for each earlier company, until the next one joins.
-- **Can a joining be undone?** Taking refunds back would raise the earlier companies' net cost, so here it can't. The archivist sees every amount before confirming, and can delete a score and enter it again while only its first company holds it.
-- **What if a company grows or shrinks?** Its new weight applies to the scores that it joins afterward. Changing it on a score that it holds would raise someone's net cost.
-- **Who agrees to a second quote?** The company's manager does. The app works out the new price by itself, but the archivist can't accept the request until the manager has confirmed it.
-- **May a company see who else holds a score?** Only once it holds that score too, so that it can check its refunds. But its price lets it work out the holders' total weight, and so each newcomer's, which often tells it who that is. A price of $15,000 at weight 10, on a $60,000 score with one holder, means a holder of weight 30. Only hiding prices would prevent that.
-- **When does the newcomer pay?** After it's accepted, so that nobody pays a price which is then quoted again. The ledger counts it as paid from that moment, and the archivist collects the money outside the app.
 - **Should a joining's date be held more tightly?** It can't be corrected. An accepted request can be dated before it was made, and a joining that's dated tomorrow by mistake holds up the next one until then.
-- **Does a request outlast the manager who made it?** Here it does, and can still be accepted after they've been removed or disabled.
 - **Should an invited manager get mail before they accept?** Here they do, even once the invitation has expired. So a mistyped address hears of the company's refunds until it's removed.
-- **Should a manager's requests be limited?** They aren't, and one who keeps withdrawing and asking again mails every archivist each time.
-- **Which currency?** US dollars, for every score. The app keeps the books, and moves no money.
 
 ## Rules that must always hold
 Money:
@@ -46,12 +36,20 @@ People:
 | An admin | Everything | What an archivist does, and gives roles |
 
 ## Other rules
-- A weight is a whole number from 1 to 1,000, and a score costs from $1 to $10,000,000.
+- Every score is in US dollars, and costs from $1 to $10,000,000.
+- A weight is a whole number from 1 to 1,000. A company's new weight applies only to the scores that it joins afterward.
+- Each earlier company's fair part is rounded down to the cent. The newest company carries what's left, which is under a cent for each earlier company, until the next one joins.
+- A joining can't be undone. The archivist sees every amount before confirming, and can delete a score and enter it again while only its first company holds it.
+- The newcomer pays after it's accepted. The ledger counts it as paid from that moment, and the archivist collects the money outside the app.
+- A manager sees their company's price, though it gives away the holders' total weight, and so each newcomer's, which often tells them who that is.
 - No company can take another's name, even with other capitals, spacing or invisible characters. A company is never deleted.
 - A company may have several managers. A person manages one company at most, and stops if they're made an archivist.
-- An archivist can record a company that has no open request, as when it has agreed by letter. The screen warns that there's no request, and they have to tick that it has agreed.
+- An archivist can record a company that has no open request, as when it has agreed by letter, even after declining its request. The screen warns that there's no request, and they have to tick that it has agreed.
 - A joining's date can be in the past, back to 1900, but not before the previous joining's. It can't be later than today is anywhere in the world.
 - A company has one request for a score at a time. Requests don't expire, and the archivist may accept them in any order, though the oldest is listed first.
+- A request is the company's, and can still be accepted after the manager who made it has been removed or disabled.
+- There's no limit on withdrawing and asking again, which mails the archivists each time. They can disable a nuisance.
+- The app works out a second quote by itself, but the request can't be accepted until one of the company's managers has confirmed it.
 - A request is also quoted again if its company's weight changes. If the weight is put back before anyone else joins, the price that was agreed stands again, and both sides are mailed.
 - Declining a request takes a reason, which its managers see until they dismiss it or ask again.
 - Deleting a score removes its requests, and their managers are told.
