@@ -1,11 +1,14 @@
-import server/scenarios { Checkpoint, checkpoint, last_as_reply, set_peer, wait }
+import server/scenarios { Checkpoint, anonymous, checkpoint, last_as_reply, set_peer, wait }
+import ./account { mailed_code, signed_in }
 import ./companies { add_company }
 import ./main { play }
 import ./managers { add_manager }
 import ./people { id_of }
 import ./places { Archive }
 import ./requests { offer, requester }
+import ./reset
 import ./scores
+import ./statement
 
 with scenarios
 
@@ -117,5 +120,28 @@ test "after an outage, a manager isn't mailed a price that has since changed" {
     wait(15m)
     expect mails_to("cy", since)
       == ["Your price for Giselle is now $6,000.00. Your request waits until you confirm it."]
+  })
+}
+
+test "someone who is invited hears nothing of the archive until they accept" {
+  play(() => {
+    (archive, start) = (Archive(), checkpoint())
+    archive.archivist.send(Server.managers.invite(archive.aurora, "Ann", "ann@example.com"))
+    archive.archivist.send(Server.people.invite("Ida", "ida@example.com", :archivist))
+    _ = requester(archive, "cy", archive.cygnet)
+    wait(1m)
+    archive.join(archive.giselle, archive.cygnet)
+    for name in ["ann", "ida"] {
+      expect mail_to(name, start).starts_with("https://app.example/reset#")
+    }
+
+    anonymous().send(Server.reset.set_password(mailed_code("ann", start), "a-password"))
+    refunds = signed_in("ann").send(Server.statement.own())?.refunds else []
+    expect refunds.map(refund => refund.amount) == [15_000_00]
+
+    since = checkpoint()
+    archive.join(archive.giselle, archive.borealis)
+    expect mail_to("ann", since) == "Borealis has joined Giselle, and you get back $15,000.00."
+    expect archive.net_costs() == [30_000_00, 10_000_00, 20_000_00]
   })
 }
