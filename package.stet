@@ -11,6 +11,8 @@ limits src/main.stet
   nobody may use saved_state.Tx.skip_proof
   // This reads any company's request.
   only src/notice_mail may use src/state.State.progress_of
+  // Any mail that isn't about an account has to go through the queue, which checks who may read it.
+  only src/account_mail, src/mail_settings, src/notice_mail may use server/mail
 
 // The sites that the page may load from or send to. It checks each address against this as it runs (stet doc NEEDS, Pages).
 limits site

@@ -44,6 +44,16 @@ pub fn send_notices() {
 }
 
 fn send(mailer: Mailer, site_url: Href, job: jobs.Job<Notice>) {
+  // A notice goes to one address, which is that of the member who has just been found to be due it.
+  claim before mail.try_send_smtp(_, _, sent) {
+    last is_still_due(_, reader, due) returned true
+      and due.company_id == job.value.message.company_id
+      and last smtp.Address.parse_international(name) returned some(address)
+      and name == reader.name
+      and sent.to.size == 1
+      and sent.to[0].address == address
+  }
+
   Notice { user_id, message } = job.value
   member = database.members().get(user_id) else return
   if not is_still_due(database.state(), member, message) { return }
@@ -62,6 +72,8 @@ fn send(mailer: Mailer, site_url: Href, job: jobs.Job<Notice>) {
 }
 
 fn is_still_due(db: State, member: members.Member, message: Message) -> Bool {
+  claim if result { db.is_party_to(member, message.company_id) }
+
   if not db.may_be_told_about(member, message.company_id) { return false }
   progress = message.only_while else return true
   db.progress_of((message.company_id, message.score_id)) == progress

@@ -98,6 +98,7 @@ fn Site.new() -> Site {
   archive = Archive()
   delta = add_company(archive.archivist, "Delta", 7)
   company_ids: List<Text> = [archive.aurora, archive.borealis, archive.cygnet, delta]
+  invite_strangers(archive.archivist, company_ids)
   Site {
     score_id: add_score(archive.archivist, "Raymonda", "1,000.01", archive.aurora),
     managers: List.filled_by(
@@ -107,6 +108,21 @@ fn Site.new() -> Site {
     company_ids,
     archive,
   }
+}
+
+// Invites a second manager for each company, an archivist and an admin. None of them accepts.
+fn invite_strangers(admin: TestClient, company_ids: [Text]) {
+  for who, id in company_ids {
+    admin.send(Server.managers.invite(id, "Stranger", "stranger{who}@example.com"))
+  }
+
+  admin.send(Server.people.invite("Stranger", "stranger4@example.com", :archivist))
+  admin.send(Server.people.invite("Stranger", "stranger5@example.com", :admin))
+  wait(2s)
+}
+
+fn expect_no_stray_mail(since: Checkpoint) {
+  for number in 0..6 { expect mails_to("stranger{number}", since) == [] }
 }
 
 // What's on the manager's screen. Where that has no offer or no request, they make one up.
@@ -213,6 +229,7 @@ fn expect_mail(was: Model, now: Model, since: Checkpoint) {
   }
 
   expect mails_to("admin", since) == newly_ready
+  expect_no_stray_mail(since)
 }
 
 fn compare(steps: [Step]) {
@@ -275,6 +292,7 @@ fn expect_late_mail(model: Model, since: Checkpoint) {
 
   archivists = mails_to("admin", since)
   expect archivists.all(mail => ready.has(mail)) and ready.all(mail => archivists.has(mail))
+  expect_no_stray_mail(since)
 }
 
 fn compare_after_outage(steps: [Step]) {

@@ -1,6 +1,14 @@
-// All that a member who isn't an archivist may know, for the proofs in privacy.stet. Whatever isn't
-// listed here is a secret. Nothing here runs, or calls access.stet, whose mistakes it has to catch.
+// All that a member who isn't an archivist may know, for the proofs in privacy.stet, and who may be
+// mailed. Whatever isn't listed here is a secret. Nothing here runs, or calls access.stet, whose
+// mistakes it has to catch.
 part of state
+
+// A company's business is for its managers and the archivists. Until an invitation is accepted, its
+// address may be a stranger's.
+pub spec fn State.is_party_to(self, member: members.Member, company_id: Str) -> Bool {
+  if member.invited or member.disabled { return false }
+  @managers.row(member.id) == company_id or member.role >= Role.archivist.rank()
+}
 
 // Whether the user is such a member, and two archives agree in all that they may know.
 pub spec fn State.looks_like(self, other: State, user: User) -> Bool {
