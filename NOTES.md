@@ -2,7 +2,6 @@
 
 ## Open questions
 - **Should a joining's date be held more tightly?** It can't be corrected. An accepted request can be dated before it was made, and a joining that's dated tomorrow by mistake holds up the next one until then.
-- **Should an invited manager get mail before they accept?** Here they do, even once the invitation has expired. So a mistyped address hears of the company's refunds until it's removed.
 
 ## Rules that must always hold
 Money:
@@ -25,6 +24,7 @@ People:
 11. Only a company's own manager asks for a place in its name, or withdraws the request. Declining one adds a reason, and changes nothing else in it.
 12. A company's requests and payouts are seen only by its managers and the archivists.
 13. Who holds a score, and what each of them paid, is seen only by the archivists and the companies that hold it. A manager learns another company's name only by sharing a score with it.
+14. Mail about a company's business goes only to its managers and the archivists, and only once they've accepted their invitation.
 
 ## Who sees and does what
 | Person | Sees | Does |
@@ -56,4 +56,4 @@ People:
 - "Refunds so far" counts every refund that has been earned, and says how much of that is still to be paid out. A refund of $0.00 isn't listed.
 - The desk's latest joinings go by date. On one date they're grouped by score, and not in the order that they were recorded.
 - An archivist marks all that a company is owed at once, which is refused beyond about 14,000 refunds. Any of the latest 100 payouts can be marked as owed again.
-- Managers are mailed when their company joins, earns a refund, is quoted again or is declined. Archivists are mailed when a request becomes ready to accept. A mail about an open request is dropped if it's no longer true by the time that it can be sent.
+- Managers are mailed when their company joins, earns a refund, is quoted again or is declined. Archivists are mailed when a request becomes ready to accept. A mail about an open request is dropped if it's no longer true by the time that it can be sent. So is one to an invitee who hasn't accepted by then.

@@ -43,9 +43,11 @@ A new release also tests the rows that it starts with, for the refunds' payers a
 
 **Proved about who sees what:** someone who isn't an archivist learns nothing from their header, the catalog, a score's page, their requests or a statement, beyond what src/visible.stet lists. Nor do they when a request, a confirmation or a withdrawal is refused. So they're never told another company's requests or payouts, who holds a score that they don't, or the name of a company that shares none with them. But their own price gives away the holders' total weight, and so each newcomer's. A manager who knows a company's weight can often guess from that what it holds. This proof covers today's exports, and a new one has to be added to src/privacy.stet. It says nothing of timing, mail or the account screens.
 
+**Proved about mail:** a notice is sent only to the address of an archivist, or of a manager of the company that it's filed under, who has accepted any invitation and isn't disabled. That it's filed under the right company, what it says, and that it's sent at all are only tested.
+
 **Checked at run time:** the ranges of weights and amounts, the lengths of texts, that no company takes another's name, and that a place's refunds add up to its total and aren't more than it paid.
 
-**Only tested:** that the archivists' exports refuse everyone else, that people do see all that they may, that the other mutations go through, the mail, and every figure on the page. So is the page's asking before it records a company that has no open request. src/routes.tests compares the server and its mail with a plain model, over generated steps. The tests also cover people acting at once, old screens, lost replies and crashes.
+**Only tested:** that the archivists' exports refuse everyone else, that people do see all that they may, that the other mutations go through, and every figure on the page. So is the page's asking before it records a company that has no open request. src/routes.tests compares the server and its mail with a plain model, over generated steps. The tests also cover people acting at once, old screens, lost replies and crashes.
 
 ## Reading the code
 - src/ledger.stet and share/shares.stet have the arithmetic.

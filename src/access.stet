@@ -23,7 +23,8 @@ fn Viewer.may_read(self, ledger: Ledger) -> Bool {
 
 // Mail can be late, so this is asked as it's sent.
 pub fn State.may_be_told_about(self, member: members.Member, company_id: Str) -> Bool {
-  not member.disabled
+  not member.invited
+    and not member.disabled
     and (member.role >= Role.archivist.rank() or @managers.get(member.id) == company_id)
 }
 
