@@ -20,13 +20,13 @@ pub data Archive {
   giselle: Text,
 }
 
-pub fn Archive.new() -> Archive {
+pub fn Archive.new(paid_on: Str = "2026-01-15") -> Archive {
   archivist = signed_in("admin")
   aurora = add_company(archivist, "Aurora", 30)
   Archive {
     borealis: add_company(archivist, "Borealis", 20),
     cygnet: add_company(archivist, "Cygnet", 10),
-    giselle: add_score(archivist, "Giselle", "60,000", aurora),
+    giselle: add_score(archivist, "Giselle", "60,000", aurora, paid_on: paid_on),
     archivist,
     aurora,
   }

@@ -15,8 +15,14 @@ pub fn titled(title: Title) -> ScoreDetails {
   ScoreDetails { title, choreographer: "", notator: "", about: "" }
 }
 
-pub fn add_score(archivist: TestClient, title: Title, cost: Text, company_id: Text) -> Text {
-  archivist.send(Server.scores.add(titled(title), cost, company_id, day("2026-01-15")))
+pub fn add_score(
+  archivist: TestClient,
+  title: Title,
+  cost: Text,
+  company_id: Text,
+  paid_on: Str = "2026-01-15",
+) -> Text {
+  archivist.send(Server.scores.add(titled(title), cost, company_id, day(paid_on)))
 }
 
 test "an archivist enters a score, and is told about a mistake" with test_tabs {

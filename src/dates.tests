@@ -1,0 +1,74 @@
+import test_tabs { css }
+import server/scenarios { checkpoint, wait }
+import ./main { play }
+import ./managers { add_manager }
+import ./notices { mails_to }
+import ./places { Archive }
+import ./requests { offer, requester }
+
+with scenarios
+
+fn wait_until(moment: Str) {
+  end = time.parse(moment) else panic("that isn't a time")
+  wait(Duration.from_ms(end.ms() - checkpoint().at))
+}
+
+// Expects Cygnet's joining to be refused at its date, and the refusal to name the earliest one.
+fn expect_too_early(archive: Archive, date: Str, earliest: Str) {
+  expect archive.join(archive.giselle, archive.cygnet, date: date) fails e
+    and e.field == "date"
+    and e.message.ends_with(" {earliest}.")
+}
+
+test "a request isn't accepted as of a day before it was made" {
+  play(() => {
+    (asked_at, too_early, earliest) = each(
+      ("2027-03-10T15:00:00Z", "2027-03-09", "2027-03-10"),
+      ("2027-03-10T05:00:00Z", "2027-03-08", "2027-03-09"),
+    )
+
+    archive = Archive(paid_on: "2020-01-01")
+    _ = add_manager(archive.archivist, "ann", archive.aurora)
+    wait_until(asked_at)
+    cy = requester(archive, "cy", archive.cygnet)
+    wait(1m)
+
+    (request, since) = (cy.send(Server.requests.list()), checkpoint())
+    expect_too_early(archive, too_early, earliest)
+    wait(1m)
+    expect archive.net_costs() == [60_000_00] and cy.send(Server.requests.list()) == request
+    for name in ["ann", "cy", "admin"] { expect mails_to(name, since) == [] }
+
+    archive.join(archive.giselle, archive.cygnet, date: earliest)
+    expect archive.net_costs() == [45_000_00, 15_000_00]
+  })
+}
+
+test "confirming a new price doesn't move a request's day, which binds no other company" {
+  play(() => {
+    archive = Archive(paid_on: "2020-01-01")
+    wait_until("2027-03-10T15:00:00Z")
+    cy = requester(archive, "cy", archive.cygnet)
+    archive.join(archive.giselle, archive.borealis, date: "2021-06-01")
+    expect archive.net_costs() == [36_000_00, 24_000_00]
+
+    wait_until("2027-03-20T15:00:00Z")
+    cy.send(Server.requests.confirm(offer(archive, archive.cygnet)))
+    expect_too_early(archive, "2027-03-09", "2027-03-10")
+    archive.join(archive.giselle, archive.cygnet, date: "2027-03-10")
+    expect archive.net_costs() == [30_000_00, 20_000_00, 10_000_00]
+  })
+}
+
+test "the archivist is told the earliest date at its field" with test_tabs {
+  play(() => {
+    archive = Archive(paid_on: "2020-01-01")
+    wait_until("2027-03-10T15:00:00Z")
+    _ = requester(archive, "cy", archive.cygnet)
+    tab = archive.archivist.open_tab("/scores/{archive.giselle}/join/{archive.cygnet}")
+    tab.type("Joined on", "2021-03-10")
+    tab.click("Accept at $15,000.00")
+    expect tab.texts(css(".field .field-error"))
+      == ["That's before the request was made. The earliest date allowed is 2027-03-10."]
+  })
+}
