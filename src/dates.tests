@@ -60,6 +60,43 @@ test "confirming a new price doesn't move a request's day, which binds no other 
   })
 }
 
+test "however early a date is, the one that its refusal names goes through" {
+  play(() => {
+    (asked_at, other_joined, earliest) = each(
+      ("2027-03-10T11:59:00Z", "2021-06-01", "2027-03-09"),
+      ("2027-03-10T12:00:00Z", "2021-06-01", "2027-03-10"),
+      ("2027-03-10T12:00:00Z", "2027-03-12", "2027-03-12"),
+    )
+
+    archive = Archive(paid_on: "2020-01-01")
+    wait_until(asked_at)
+    cy = requester(archive, "cy", archive.cygnet)
+    wait_until("2027-03-13T09:00:00Z")
+    archive.join(archive.giselle, archive.borealis, date: other_joined)
+    cy.send(Server.requests.confirm(offer(archive, archive.cygnet)))
+
+    dates: [Str] = ["0027-03-10", "2019-12-31", "2027-03-08", "2027-03-09", "2027-03-11"]
+    for date in dates.filter(it => it < earliest) { expect_too_early(archive, date, earliest) }
+    archive.join(archive.giselle, archive.cygnet, date: earliest)
+  })
+}
+
+test "a company whose request has ended can be recorded as of 1900" {
+  play(() => {
+    archive = Archive(paid_on: "1900-01-01")
+    cy = requester(archive, "cy", archive.cygnet)
+    id = cy.send(Server.requests.list())[0].id
+    if each(true, false) {
+      cy.send(Server.requests.withdraw(id))
+    } else {
+      archive.archivist.send(Server.requests.decline(id, "No."))
+    }
+
+    archive.join(archive.giselle, archive.cygnet, date: "1900-01-01")
+    expect archive.net_costs() == [45_000_00, 15_000_00]
+  })
+}
+
 test "the archivist is told the earliest date at its field" with test_tabs {
   play(() => {
     archive = Archive(paid_on: "2020-01-01")

@@ -89,7 +89,7 @@ export mutation record(
   claim succeeds
     == old (current_joining(db, Viewer(archivist), key.1, key.0) == seen.value
       and db.has_no_other_agreement(key, quote)
-      and db.may_join_on(key.1, date, tx.now))
+      and db.may_join_on(key, date, tx.now))
 
   // The company pays the price that was on the screen, and its request is over.
   claim if succeeds {

@@ -59,6 +59,18 @@ fn check_requests(before: State, after: State, edit tx: saved_state.Tx) {
   kept_agreements =
     tx.keeps_rule("a request is only accepted for the place and price that were agreed", as_agreed)
   proved require kept_agreements
+
+  // The last time zone is 12 hours behind UTC. This isn't an invariant, since an older release may
+  // have saved such a joining.
+  after_asking = after.scores.all_changes(before.scores, (score_id, old_score, new_score) => {
+    (some(was), some(now)) = (old_score, new_score) else return true
+    newcomer = now.ledger.places.get(was.ledger.places.size) else return true
+    request = before.requests.get((newcomer.company_id, score_id)) else return true
+    not request.is_open() or newcomer.joined >= time.date(request.asked_at - 12h)
+  })
+
+  kept_dates = tx.keeps_rule("no request is accepted with a date before it was made", after_asking)
+  proved require kept_dates
 }
 
 // Whether there's nothing left to ask for, since the score has gone or the company has just joined.

@@ -295,3 +295,20 @@ test "a joining is dated from 1900 to today" {
   expect rule_against_beginning_on(each("1899-12-31", "1970-01-02")) == rule
   expect rule_against_beginning_on("1900-01-01") == ""
 }
+
+// Cygnet asked at midnight UTC at the start of 1970, when it was still 1969 further west.
+fn rule_against_accepting_on(date: Str, refusal: Note? = none) -> Text {
+  var before = starting_state()
+  ledger = Ledger(60_000_00, "aurora", 30, day("1950-01-01"))
+  before.scores.put("giselle", Score { ..giselle(), ledger })
+  before.requests.put(("cygnet", "giselle"), Request { ..request_at(15_000_00), refusal })
+  joined = Score { ..giselle(), ledger: ledger.with_newcomer("cygnet", 10, day(date)) }
+  broken_rule_from(before, "archivist", db => db.scores.put("giselle", joined))
+}
+
+test "no request is accepted with a date before it was made" {
+  expect rule_against_accepting_on("1969-12-31") == ""
+  expect rule_against_accepting_on("1969-12-30")
+    == "no request is accepted with a date before it was made"
+  expect rule_against_accepting_on("1969-12-30", refusal: "No.") == ""
+}

@@ -45,12 +45,15 @@ pub spec fn State.has_no_other_agreement(self, key: RequestKey, quote: Quote) ->
 }
 
 // Whether the date is from 1900, has come somewhere in the world, and isn't before the last
-// joining.
-pub spec fn State.may_join_on(self, score_id: Str, date: time.Date, now: Moment) -> Bool {
+// joining. Nor may it have been over everywhere when the company's open request was made.
+pub spec fn State.may_join_on(self, key: RequestKey, date: time.Date, now: Moment) -> Bool {
   date.year >= 1900
     and date <= time.date(now + 14h)
-    and @scores.row(score_id)?.ledger.places.last() is some(newest)
+    and @scores.row(key.1)?.ledger.places.last() is some(newest)
     and newest.joined <= date
+    and if @requests.row(key) is some(request) and request.refusal is none {
+      time.date(request.asked_at - 12h) <= date
+    }
 }
 
 // Whether the company is the score's newest, in the quote's place and at its price.
