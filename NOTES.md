@@ -1,7 +1,7 @@
 # Notes
 
 ## Open questions
-- **Should a joining's date be held more tightly?** It can't be corrected. An accepted request can be dated before it was made, and a joining that's dated tomorrow by mistake holds up the next one until then.
+None.
 
 ## Rules that must always hold
 Money:
@@ -14,7 +14,7 @@ Money:
 
 Joining:
 
-7. Companies join one at a time, and in the order of their dates. A request that was made before another company joined is quoted again before it can be accepted.
+7. Companies join one at a time, and in the order of their dates. A request that was made before another company joined is quoted again before it can be accepted. No request is accepted with a date before it was made.
 8. A company that has an open request only joins at the price that its own manager agreed to.
 9. Nobody agrees to or records a price other than the one on their screen.
 
@@ -46,6 +46,7 @@ People:
 - A company may have several managers. A person manages one company at most, and stops if they're made an archivist.
 - An archivist can record a company that has no open request, as when it has agreed by letter, even after declining its request. The screen warns that there's no request, and they have to tick that it has agreed.
 - A joining's date can be in the past, back to 1900, but not before the previous joining's. It can't be later than today is anywhere in the world.
+- A company with an open request can't join before the day that it asked, as that day was 12 hours behind UTC. Confirming a new price doesn't move it. The refusal names the earliest date allowed. A joining that was saved with an earlier date stays as it is.
 - A company has one request for a score at a time. Requests don't expire, and the archivist may accept them in any order, though the oldest is listed first.
 - A request is the company's, and can still be accepted after the manager who made it has been removed or disabled.
 - There's no limit on withdrawing and asking again, which mails the archivists each time. They can disable a nuisance.

@@ -111,6 +111,18 @@ fn State.find_open_request(self, key: RequestKey) -> Request {
 
 // ## Joining
 
+// The server doesn't know the manager's time zone, and the latest is 12 hours behind UTC.
+pub fn State.check_not_before_request(self, key: RequestKey, date: time.Date) {
+  request = @requests.get(key) else return
+  asked_on = time.date(request.asked_at - 12h)
+  if request.is_open() and date < asked_on {
+    last_joined = @score(key.1).ledger.places.last()?.joined else panic("a ledger is never empty")
+    earliest = max(asked_on, last_joined)
+    message = "That's before the request was made. The earliest date allowed is {earliest}."
+    fail calls.invalid(message, field: "date")
+  }
+}
+
 // If the company has asked for a place, this accepts its request.
 pub fn State.add_place(edit self, score_id: Str, company_id: Str, date: time.Date) {
   Score { details, ledger } = @score(score_id)

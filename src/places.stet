@@ -102,6 +102,8 @@ export mutation record(
     seen.check_unchanged(joining, message: "This has changed since you saw it, so check it again.")
   }
 
+  // This comes first, since its refusal names the earliest date that passes the others too.
+  db.check_not_before_request((company_id, score_id), date)
   dates.check_has_come(date, tx.now)
   db.add_place(score_id, company_id, date)
   notices.of_joining(db, edit tx, archivist, score_id)
