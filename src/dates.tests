@@ -1,5 +1,6 @@
-import test_tabs { css }
+import test_tabs { BrowserTab, css }
 import server/scenarios { checkpoint, wait }
+import ./catalog
 import ./main { play }
 import ./managers { add_manager }
 import ./notices { mails_to }
@@ -107,5 +108,52 @@ test "the archivist is told the earliest date at its field" with test_tabs {
     tab.click("Accept at $15,000.00")
     expect tab.texts(css(".field .field-error"))
       == ["That's before the request was made. The earliest date allowed is 2027-03-10."]
+  })
+}
+
+// ## The archivist's own today
+
+table DatedForm | field: Str {
+  accepting     | "Joined on"
+  by_letter     | "Joined on"
+  new_score     | "Paid on"
+}
+
+// Opens the form, and fills in all but its date.
+fn DatedForm.fill_in(self, archive: Archive, tab: BrowserTab) {
+  if self is :accepting { _ = requester(archive, "cy", archive.cygnet) }
+  if self is :new_score {
+    tab.visit("/scores/new")
+    tab.type("Title", "Raymonda")
+    tab.type("First company", "Aurora (weight 30)")
+    tab.type("Cost in dollars", "9,000")
+  } else {
+    tab.visit("/scores/{archive.giselle}/join/{archive.cygnet}")
+    if self is :by_letter { tab.click(css("[type=checkbox]")) }
+  }
+}
+
+fn place_count(archive: Archive) -> Int {
+  archive.archivist.send(Server.catalog.list()).sum(entry => entry.company_count)
+}
+
+fn DatedForm.expect_latest(self, archive: Archive, tab: BrowserTab, today: Str, tomorrow: Str) {
+  tab.type(@field, tomorrow)
+  tab.click(css("form .primary"))
+  expect place_count(archive) == 1
+  expect tab.texts(css(".field .field-error")) == ["That date hasn't come yet."]
+
+  tab.type(@field, today)
+  tab.click(css("form .primary"))
+  expect place_count(archive) == 2
+}
+
+test "the page refuses tomorrow, though that has come further east" with test_tabs {
+  play(() => {
+    (archive, form) = (Archive(paid_on: "2020-01-01"), each(DatedForm.all))
+    wait_until("2027-03-10T15:00:00Z")
+    tab = archive.archivist.open_tab("/")
+    form.fill_in(archive, tab)
+    form.expect_latest(archive, tab, "2027-03-10", "2027-03-11")
   })
 }
