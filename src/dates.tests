@@ -1,11 +1,13 @@
-import test_tabs { BrowserTab, css }
+import test_tabs { BrowserTab, css, open_blank_tab }
 import server/scenarios { checkpoint, wait }
+import ./account { sign_in_by_form }
 import ./catalog
 import ./main { play }
 import ./managers { add_manager }
 import ./notices { mails_to }
 import ./places { Archive }
 import ./requests { offer, requester }
+import ./scores { day, titled }
 
 with scenarios
 
@@ -155,5 +157,38 @@ test "the page refuses tomorrow, though that has come further east" with test_ta
     tab = archive.archivist.open_tab("/")
     form.fill_in(archive, tab)
     form.expect_latest(archive, tab, "2027-03-10", "2027-03-11")
+  })
+}
+
+test "each form goes by the archivist's today at the press, in any time zone" with test_tabs {
+  set_time_limit(2m)
+  play(() => {
+    (archive, form) = (Archive(), each(DatedForm.all))
+    (zone, opened_at, today, tomorrow) = each(
+      ("America/Los_Angeles", "2027-03-02T03:00:00Z", "2027-03-01", "2027-03-02"),
+      ("Pacific/Kiritimati", "2027-03-01T11:00:00Z", "2027-03-02", "2027-03-03"),
+      ("America/Los_Angeles", "2027-03-02T07:59:00Z", "2027-03-02", "2027-03-03"),  // at 23:59
+    )
+
+    wait_until(opened_at)
+    tab = open_blank_tab()
+    tab.set_time_zone(zone)
+    tab.visit("/")
+    sign_in_by_form(tab, "admin", "a-password")
+    form.fill_in(archive, tab)
+    wait(61s)
+    form.expect_latest(archive, tab, today, tomorrow)
+  })
+}
+
+test "the server takes a date as soon as it has come anywhere, and no sooner" {
+  play(() => {
+    archive = Archive()
+    add = Server.scores.add(titled("Raymonda"), "9,000", archive.aurora, day("2027-03-02"))
+    wait_until("2027-03-01T09:59:00Z")
+    expect archive.archivist.send(add) fails e and e.message == "That date hasn't come yet."
+    wait(1m)
+    _ = archive.archivist.send(add)
+    archive.join(archive.giselle, archive.cygnet, date: "2027-03-02")
   })
 }
