@@ -23,7 +23,7 @@ Each proof is about calls that don't panic, and takes Stet's store and sign-in a
 - An earlier company's net cost never rises.
 - After a joining, no earlier company bears more than its exact part by weight, and the newcomer has its registered weight.
 - A score begins with one company. The others join one at a time, and none joins twice.
-- A ledger's dates are in order, and a joining is dated from 1900 to today.
+- A ledger's dates are in order, and a joining is dated from 1900 to what's today somewhere in the world.
 - A score's cost and its recorded payments and refunds never change, and a score that has a latecomer is never deleted.
 - Only a company's own manager opens, renews or withdraws its request. An open one is saved at the price of that moment, and says truly who asked and when.
 - Only an archivist declines a request, which adds a reason to an open one and changes nothing else in it. An archivist only removes one if its company is the score's newest, or the score has gone.
@@ -48,7 +48,7 @@ A new release also tests the rows that it starts with, for the refunds' payers a
 
 **Checked at run time:** the ranges of weights and amounts, the lengths of texts, that no company takes another's name, and that a place's refunds add up to its total and aren't more than it paid.
 
-**Only tested:** that the archivists' exports refuse everyone else, that people do see all that they may, that the other mutations go through, and every figure on the page. So is the page's asking before it records a company that has no open request. src/routes.tests compares the server and its mail with a plain model, over generated steps. The tests also cover people acting at once, old screens, lost replies and crashes.
+**Only tested:** that the archivists' exports refuse everyone else, that people do see all that they may, that the other mutations go through, and every figure on the page. So are the page's refusing a date after the archivist's own today, and its asking before it records a company that has no open request. src/routes.tests compares the server and its mail with a plain model, over generated steps. The tests also cover people acting at once, old screens, lost replies and crashes.
 
 ## Reading the code
 - src/ledger.stet and share/shares.stet have the arithmetic.

@@ -40,7 +40,8 @@ test "an archivist enters a score, and is told about a mistake" with test_tabs {
     tab.type("First company", "Aurora (weight 30)")
     tab.type("Cost in dollars", "60.000")
     tab.click("Add score")
-    expect tab.is_visible("Enter from $1 to $10,000,000, as in 48,000.00.")
+    expect tab.texts(css(".field .field-error"))
+      == ["Enter from $1 to $10,000,000, as in 48,000.00."]
     tab.type("Cost in dollars", "60,000")
     tab.type("Paid on", "2027-03-02")
     tab.click("Add score")

@@ -1,4 +1,5 @@
 // The fields that several forms have.
+import calls
 import editing { Draft }
 import locale
 import time
@@ -38,9 +39,17 @@ pub view CompanySelect(label: Str, companies: List<ListedCompany>, ...select) {
   </label>
 }
 
-// Starts at the reader's today.
-pub view DateField(label: Str) {
-  var today = locale.local_date(Clock.now()) else time.date(Clock.now())
+fn today() -> time.Date { locale.local_date(Clock.now()) else time.date(Clock.now()) }
 
-  <Field label={label} name="date" type="date" value="{@today}" required/>
+// Starts at the reader's today. Pass its date to `check_has_come` before saving it.
+pub view DateField(label: Str) {
+  var opened_on = today()
+
+  <Field label={label} name="date" type="date" value="{@opened_on}" required/>
+}
+
+// The server allows any date that has come somewhere, which may be the reader's tomorrow. A `max`
+// on the field would refuse their today, once its form had been open past midnight.
+pub fn check_has_come(date: time.Date) {
+  if date > today() { fail calls.invalid("That date hasn't come yet.", field: "date") }
 }

@@ -7,7 +7,7 @@ import widgets/toasts
 import ../../share/money { dollars }
 import ../../src/places { Joining }
 import ../../src/requests { ShownRequest }
-import ./fields { DateField }
+import ./fields { check_has_come, DateField }
 import ./request_card { why_requoted }
 
 pub view Decision(joining: Joining, company: Text) {
@@ -21,6 +21,7 @@ pub view Decision(joining: Joining, company: Text) {
   <form
     class="card"
     on.submit={
+      check_has_come(form)
       await Server.places.record(@decision.seen, form)
       toasts.show("{company} has joined.", kind: :success)
       router.push("/scores/{joining.offer.score_id}")

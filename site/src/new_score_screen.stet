@@ -1,9 +1,10 @@
 // Where an archivist enters a score, its cost, and the company that paid it.
 import editing { Draft }
 import router
+import time
 import ../../src/companies
 import ../../src/scores { ScoreDetails }
-import ./fields { CompanySelect, DateField, ScoreFields }
+import ./fields { check_has_come, CompanySelect, DateField, ScoreFields }
 import ./layout { Field, Shell }
 
 view NewScoreScreen() at "/scores/new" in Shell {
@@ -24,7 +25,7 @@ view NewScoreScreen() at "/scores/new" in Shell {
       edits={edit @draft}
       key={1}
       on.submit={
-        id = await Server.scores.add(form)
+        id = await add_score(form)
         router.push("/scores/{id}")
       }
     >
@@ -42,4 +43,9 @@ view NewScoreScreen() at "/scores/new" in Shell {
       </footer>
     </form>
   }
+}
+
+fn add_score(details: ScoreDetails, cost: Text, company_id: Text, date: time.Date) -> Text {
+  check_has_come(date)
+  await Server.scores.add(details, cost, company_id, date)
 }
