@@ -7,6 +7,8 @@ import ./catalog
 import ./companies { add_company, CompanyDetails }
 import ./main { play }
 import ./managers { add_manager }
+import ./people { invited }
+import ./requests { requester }
 import ./scores { add_score, day }
 
 with scenarios
@@ -164,5 +166,29 @@ test "a joining is saved whole and once, even if the server crashes or its disk 
     _ = simulate(() => same_call.post_call(joining))
     same_call.send(joining)
     expect archive.net_costs() == [36_000_00, 24_000_00]
+  })
+}
+
+// ## Agreeing by letter
+
+test "the tick names the price, and is cleared when that changes" with test_tabs {
+  play(() => {
+    archive = Archive()
+    cy = requester(archive, "cy", archive.cygnet)
+    archive.archivist.send(Server.requests.decline(cy.send(Server.requests.list())[0].id, "No."))
+    tab = archive.archivist.open_tab("/scores/{archive.giselle}/join/{archive.cygnet}")
+    tab.click("It has agreed to join at $15,000.00, outside this app")
+
+    Archive { ..archive, archivist: invited("ida", :archivist).0 }.set_weight(archive.cygnet, 900)
+    wait(15s)
+    expect not tab.is_checked("It has agreed to join at $58,064.52, outside this app")
+    for _ in 0..3 { tab.click("Record at $58,064.52") }
+    expect archive.net_costs() == [60_000_00]
+
+    tab.click("It has agreed to join at $58,064.52, outside this app")
+    tab.click("Record at $58,064.52")
+    expect tab.has_text(css("body"), "has changed since")
+    tab.click("Record at $58,064.52")
+    expect archive.net_costs() == [1_935_48, 58_064_52]
   })
 }
