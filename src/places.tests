@@ -192,3 +192,57 @@ test "the tick names the price, and is cleared when that changes" with test_tabs
     expect archive.net_costs() == [1_935_48, 58_064_52]
   })
 }
+
+type PriceChange = new_weight | other_joins
+type Absence = watching | offline | back | reloaded
+
+test "however a price changes, a tick for the old one records nothing" with test_tabs {
+  set_time_limit(2m)
+  play(() => {
+    (archive, tick) = (Archive(), css("[type=checkbox]"))
+    tab = archive.archivist.open_tab("/scores/{archive.giselle}/join/{archive.cygnet}")
+    tab.click(tick)
+    absence = each(Absence.all)
+    match absence {
+      :watching => {}
+      :offline | :reloaded => tab.set_network(:offline)
+      :back => tab.click("Companies")
+    }
+
+    match each(PriceChange.all) {
+      :new_weight => archive.set_weight(archive.cygnet, 6)
+      :other_joins => archive.join(archive.giselle, archive.borealis)
+    }
+
+    net_costs = archive.net_costs()
+    tab.set_network(:ok)
+    if absence is :back { tab.back() }
+    if absence is :reloaded { tab.reload() }
+    for _ in 0..3 {
+      tab.click(css("form .primary"))
+      wait(15s)
+      expect archive.net_costs() == net_costs
+    }
+
+    expect tab.name_of(tick).contains("$10,000.00") and not tab.is_checked(tick)
+  })
+}
+
+test "a tick is cleared by a price that comes back, but not by other news" with test_tabs {
+  play(() => {
+    (archive, tick) = (Archive(), css("[type=checkbox]"))
+    tab = archive.archivist.open_tab("/scores/{archive.giselle}/join/{archive.cygnet}")
+    tab.type("Joined on", "2027-02-01")
+    tab.click(tick)
+    archive.set_weight(archive.borealis, 5)
+    wait(15s)
+    expect tab.is_checked(tick)
+
+    for weight in [900, 10] {
+      archive.set_weight(archive.cygnet, weight)
+      wait(15s)
+    }
+
+    expect not tab.is_checked(tick) and tab.value("Joined on") == "2027-02-01"
+  })
+}
