@@ -48,7 +48,7 @@ A new release also tests the rows that it starts with, for the refunds' payers a
 
 **Checked at run time:** the ranges of weights and amounts, the lengths of texts, that no company takes another's name, and that a place's refunds add up to its total and aren't more than it paid.
 
-**Only tested:** that the archivists' exports refuse everyone else, that people do see all that they may, that the other mutations go through, and every figure on the page. So are the page's refusing a date after the archivist's own today, and its asking before it records a company that has no open request. src/routes.tests compares the server and its mail with a plain model, over generated steps. The tests also cover people acting at once, old screens, lost replies and crashes.
+**Only tested:** that the archivists' exports refuse everyone else, that people do see all that they may, that the other mutations go through, and every figure on the page. So are the page's refusing a date after the archivist's own today, and its asking for a tick at the current price before it records a company that has no open request. src/routes.tests compares the server and its mail with a plain model, over generated steps. The tests also cover people acting at once, old screens, lost replies and crashes.
 
 ## Reading the code
 - src/ledger.stet and share/shares.stet have the arithmetic.

@@ -70,7 +70,7 @@ test "an archivist sees who gets what, and records a latecomer" with test_tabs {
       "Borealis", "20", "$24,000.00", "$4,000.00", "$20,000.00",
     ]
 
-    tab.click("It has agreed to join, outside this app")
+    tab.click("It has agreed to join at $10,000.00, outside this app")
     tab.type("Joined on", "2026-05-31")
     tab.click("Record at $10,000.00")
     expect tab.is_visible("Companies join in order, and the last one joined on 2026-06-01.")
@@ -90,9 +90,10 @@ test "a price that changes on an open screen isn't recorded unseen" with test_ta
     archive = Archive()
     tab = archive.archivist.open_tab("/scores/{archive.giselle}/join/{archive.cygnet}")
     expect tab.is_visible("Record at $15,000.00")
-    tab.click("It has agreed to join, outside this app")
+    tab.click("It has agreed to join at $15,000.00, outside this app")
     archive.join(archive.giselle, archive.borealis)
     wait(15s)
+    tab.click("It has agreed to join at $10,000.00, outside this app")
     tab.click("Record at $10,000.00")
     expect tab.has_text(css("body"), "has changed since") and archive.net_costs().size == 2
     tab.click("Record at $10,000.00")
@@ -120,7 +121,7 @@ test "a company joins once, through a lost reply and a restart" with test_tabs {
     archive = Archive()
     shown = archive.shown(archive.giselle, archive.borealis)
     tab = archive.archivist.open_tab("/scores/{archive.giselle}/join/{archive.borealis}")
-    tab.click("It has agreed to join, outside this app")
+    tab.click("It has agreed to join at $24,000.00, outside this app")
     tab.set_network(each(:lost_request(1), :lost_reply(1), :repeat(5s)))
     tab.click("Record at $24,000.00")
     wait(45s)

@@ -273,7 +273,7 @@ test "a score lists only its own open requests" with test_tabs {
     // With its request declined, Borealis is like any company that has agreed by letter.
     tab.visit("/scores/{archive.giselle}/join/{archive.borealis}")
     expect not tab.is_visible("Decline")
-    tab.click("It has agreed to join, outside this app")
+    tab.click("It has agreed to join at $24,000.00, outside this app")
     tab.click("Record at $24,000.00")
     expect bo.send(Server.requests.list()).map(request => request.title) == ["Raymonda"]
   })

@@ -4,7 +4,7 @@ import locale
 import router
 import widgets/dialog
 import widgets/toasts
-import ../../share/money { dollars }
+import ../../share/money { Cents, dollars }
 import ../../src/places { Joining }
 import ../../src/requests { ShownRequest }
 import ./fields { check_has_come, DateField }
@@ -29,7 +29,7 @@ pub view Decision(joining: Joining, company: Text) {
   >
     match joining.request {
       some(request) => <RequestSummary request={request}/>
-      none => <OtherAgreement company={company}/>
+      none => <OtherAgreement company={company} price={joining.offer.quote.price}/>
     }
     if @may_record {
       <DateField label="Joined on"/>
@@ -62,11 +62,15 @@ view RequestSummary(request: ShownRequest) {
 }
 
 // The archivist may have come to accept a request that has since ended, so a press isn't enough.
-view OtherAgreement(company: Text) {
+view OtherAgreement(company: Text, price: Cents) {
   <p class="alert warning">
     "{company} has no open request for this score. If it had one, that has been withdrawn or declined."
   </p>
-  <label><input type="checkbox" required/> "It has agreed to join, outside this app"</label>
+  // The key clears the tick whenever the price changes.
+  <label key={price}>
+    <input type="checkbox" required/>
+    "It has agreed to join at {dollars(price)}, outside this app"
+  </label>
 }
 
 view DeclineDialog(request: ShownRequest, on.close) {
