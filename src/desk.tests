@@ -1,8 +1,10 @@
 import test_tabs { css }
-import server/scenarios
+import server/scenarios { kill, start }
 import ./account { signed_in }
 import ./main { play }
 import ./payouts
+import ./places { Archive }
+import ./scores { add_score }
 import ./statement { busy_archive }
 
 with scenarios
@@ -30,5 +32,20 @@ test "the desk adds up the archive, and lists the latest to join" with test_tabs
     ]
     expect tab.texts(css(".arrivals .amount"))
       == ["$4,500.00", "$10,000.00", "$3,000.00", "$24,000.00"]
+  })
+}
+
+test "of one day's joinings, the last recorded is listed first" with test_tabs {
+  play(() => {
+    archive = Archive()
+    ids = List.filled_by(6, i => add_score(archive.archivist, "S{i + 1}", "100", archive.aurora))
+    for id in reverse ids { archive.join(id, archive.cygnet, date: "2027-03-01") }
+    archive.join(archive.giselle, archive.borealis, date: "2027-02-28")
+    for _ in 0..2 {
+      tab = archive.archivist.open_tab("/")
+      expect tab.texts(css(".arrivals a")) == ["S1", "S2", "S3", "S4", "S5"]
+      kill()
+      start([])
+    }
   })
 }
