@@ -1,5 +1,5 @@
 import test_tabs { css }
-import server/scenarios { kill, start }
+import server/scenarios { kill, move_clock, start }
 import ./account { signed_in }
 import ./main { play }
 import ./payouts
@@ -48,4 +48,62 @@ test "of one day's joinings, the last recorded is listed first" with test_tabs {
       start([])
     }
   })
+}
+
+type Few = Int where 0 <= it <= 3
+
+// The server's clock may be set back between two joinings, so their times can't order them.
+data Attempt { score: Few, is_cygnet: Bool, is_today: Bool, then: Pause }
+type Pause = nothing | restart | clock_set_back
+type Attempts = List<Attempt> where it.size <= 12
+
+fn compare_arrivals(attempts: [Attempt]) {
+  play(() => {
+    archive = Archive()
+    ids = List.filled_by(4, i => add_score(archive.archivist, "S{i}", "100", archive.aurora))
+    var todays = List<(Text, Text)>(), earlier = List<(Text, Text)>()
+    for attempt in attempts {
+      (id, name): (Text, Text) = if attempt.is_cygnet {
+        (archive.cygnet, "Cygnet")
+      } else {
+        (archive.borealis, "Borealis")
+      }
+
+      line: (Text, Text) = ("S{attempt.score}", name)
+      is_out_of_order = not attempt.is_today and todays.any(it => it.0 == line.0)
+      if todays.has(line) or earlier.has(line) or is_out_of_order { continue }
+
+      date = if attempt.is_today { "2027-03-01" } else { "2027-02-28" }
+      archive.join(ids[attempt.score], id, date: date)
+      if attempt.is_today { todays.insert(0, line) } else { earlier.insert(0, line) }
+      match attempt.then {
+        :nothing => {}
+        :clock_set_back => move_clock(-1m)
+        :restart => {
+          kill()
+          start([])
+        }
+      }
+
+      newest_first = todays + earlier
+      expect archive.archivist.send(Server.desk.summary()).arrivals
+          .map(it => (it.title, it.company))
+        == newest_first[..min(5, newest_first.size)]
+    }
+  })
+}
+
+test "the desk goes by date, and then by the order of recording" (attempts: Attempts) {
+  set_time_limit(2m)
+  compare_arrivals(attempts)
+}
+
+test "the desk keeps that order through a restart and a clock that's set back" {
+  compare_arrivals([
+    Attempt { score: 2, is_cygnet: true, is_today: true, then: :clock_set_back },
+    Attempt { score: 0, is_cygnet: true, is_today: true, then: :restart },
+    Attempt { score: 3, is_cygnet: true, is_today: false, then: :nothing },
+    Attempt { score: 2, is_cygnet: false, is_today: true, then: :clock_set_back },
+    Attempt { score: 1, is_cygnet: false, is_today: false, then: :nothing },
+  ])
 }
