@@ -55,6 +55,6 @@ People:
 - Declining a request takes a reason, which its managers see until they dismiss it or ask again.
 - Deleting a score removes its requests, and their managers are told.
 - "Refunds so far" counts every refund that has been earned, and says how much of that is still to be paid out. A refund of $0.00 isn't listed.
-- The desk's latest joinings go by date. On one date they're grouped by score, and not in the order that they were recorded.
+- The desk's latest joinings go by date. Within a date the last recorded comes first. Those that were saved before that order was kept follow the others of their date, with the newest score first, and its last joining first.
 - An archivist marks all that a company is owed at once, which is refused beyond about 14,000 refunds. Any of the latest 100 payouts can be marked as owed again.
 - Managers are mailed when their company joins, earns a refund, is quoted again or is declined. Archivists are mailed when a request becomes ready to accept. A mail about an open request is dropped if it's no longer true by the time that it can be sent. So is one to an invitee who hasn't accepted by then.

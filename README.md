@@ -29,6 +29,7 @@ Each proof is about calls that don't panic, and takes Stet's store and sign-in a
 - Only an archivist declines a request, which adds a reason to an open one and changes nothing else in it. An archivist only removes one if its company is the score's newest, or the score has gone.
 - A company with an open request only joins in the place and at the price that were agreed. So once another has joined, it has to be quoted again. This doesn't bind an archivist once the request has been withdrawn or declined, even by them.
 - A company with an open request never joins with a date before the day that it asked, 12 hours behind UTC.
+- Each latecomer is given the next number in the order of recording, and keeps it. That the desk sorts by it is only tested.
 - Only an archivist changes companies, managers, scores or payouts.
 - A payout is only marked for a company that holds the score and a payer that joined after it, and is never marked over another.
 - No place or manager is left without its company, or request without its score.

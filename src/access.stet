@@ -98,6 +98,11 @@ pub fn State.place(self, viewer: Viewer, company_id: Str, score_id: Str) -> Plac
   try @scores.read(score_id, score => copy score.ledger.place_of(company_id))
 }
 
+// Counts up as latecomers are recorded, on any score. Those that an older release saved have none.
+pub fn State.joining_number(self, viewer: Viewer, company_id: Str, score_id: Str) -> Int? {
+  if viewer.is_archivist { @joining_numbers.get((company_id, score_id)) } else { none }
+}
+
 // ## Requests
 // A request tells what a company plans to stage, so no other company learns of it.
 

@@ -146,6 +146,7 @@ pub fn State.add_place(edit self, score_id: Str, company_id: Str, date: time.Dat
   @requests.remove(key)
   joined = ledger.with_newcomer(company_id, company.weight, date)
   @scores.put(score_id, Score { details, ledger: joined })
+  @joining_numbers.insert(key, @joining_numbers.size() + 1)
 }
 
 // ## Payouts

@@ -21,24 +21,27 @@ export query summary(archivist: Staff, db: State) -> Summary {
     score_count: db.score_ids(viewer).size,
     repaid: refunds.sum(refund => refund.amount),
     owed: refunds.filter(refund => refund.paid_out is none).sum(refund => refund.amount),
-    arrivals: latest_arrivals(db, archivist),
+    arrivals: latest_arrivals(db, viewer),
   }
 }
 
-fn latest_arrivals(db: State, archivist: Staff) -> List<Arrival> {
-  viewer = Viewer(archivist)
-  var arrivals = List<Arrival>()
+fn latest_arrivals(db: State, viewer: Viewer) -> List<Arrival> {
+  var numbered = List<(Int, Arrival)>()
   for score_id in db.score_ids(viewer) {
     ledger = db.ledger(viewer, score_id) else continue
     title = db.listing(viewer, score_id).details.title
     for place in ledger.places[1..] {
-      company = db.company_name(archivist, place.company_id)
-      arrivals.push(Arrival { score_id, title, company, date: place.joined, paid: place.paid })
+      company = db.company(viewer, place.company_id).name
+
+      // A joining that has no number was recorded before all those that do.
+      number = db.joining_number(viewer, place.company_id, score_id) else 0
+      arrival = Arrival { score_id, title, company, date: place.joined, paid: place.paid }
+      numbered.push((number, arrival))
     }
   }
 
-  arrivals.sort_by(arrival => arrival.date)
-  arrivals.reverse()
-  arrivals.truncate(arrival_count)
-  arrivals
+  numbered.sort_by(((number, arrival)) => (arrival.date, number))
+  numbered.reverse()
+  numbered.truncate(arrival_count)
+  numbered.map(((_, arrival)) => arrival)
 }

@@ -4,7 +4,9 @@ import ./account { signed_in }
 import ./main { play }
 import ./payouts
 import ./places { Archive }
-import ./scores { add_score }
+import ./rows { Company }
+import ./scores { add_score, day, titled }
+import ./state { archivists_view, empty_state, forget_joining_numbers }
 import ./statement { busy_archive }
 
 with scenarios
@@ -48,6 +50,21 @@ test "of one day's joinings, the last recorded is listed first" with test_tabs {
       start([])
     }
   })
+}
+
+test "joinings that an older release saved follow the others of their date, by score" {
+  var db = empty_state()
+  for name in ["A", "B", "C"] { db.put_company(name, Company { name, city: "", weight: 1 }) }
+  for id in ["1", "2", "3", "4"] { db.add_score(id, titled(id), 100_00, "A", day("2020-01-01")) }
+  db.add_place("4", "B", day("2027-03-02"))
+  db.add_place("3", "C", day("2027-03-01"))
+  db.add_place("3", "B", day("2027-03-01"))
+  db.add_place("2", "B", day("2027-03-01"))
+  forget_joining_numbers(edit db)
+
+  db.add_place("1", "B", day("2027-03-01"))
+  expect latest_arrivals(db, archivists_view()).map(it => "{it.company} in {it.title}")
+    == ["B in 4", "B in 1", "B in 3", "C in 3", "B in 2"]
 }
 
 type Few = Int where 0 <= it <= 3

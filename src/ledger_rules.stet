@@ -52,6 +52,17 @@ fn check_history(before: State, after: State, edit tx: saved_state.Tx) {
 
   kept_dates = tx.keeps_rule("a joining is dated from 1900 to today", has_come)
   proved require kept_dates
+
+  is_numbered = after.joining_numbers.all_old_rows(before.joining_numbers, _ => false)
+    and after.scores.all_changes(before.scores, (score_id, old_score, new_score) => {
+      (some(was), some(now)) = (old_score, new_score) else return true
+      newcomer = now.ledger.places.get(was.ledger.places.size) else return true
+      after.joining_numbers.get((newcomer.company_id, score_id))
+        == before.joining_numbers.size() + 1
+    })
+
+  kept_numbers = tx.keeps_rule("a latecomer takes the next number, and keeps it", is_numbered)
+  proved require kept_numbers
 }
 
 // Tests the ledger of each score that was edited, as it was and as it is now.

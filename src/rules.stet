@@ -10,7 +10,7 @@ pub State is saved_state.Stored {
   fn rules(before: State, after: State, edit tx: saved_state.Tx) {
     // A new table won't compile until it's listed here.
     // See check_requests.
-    State { names, companies, managers, scores, payouts, requests: _ } = after
+    State { names, companies, managers, scores, payouts, joining_numbers, requests: _ } = after
     is_archivist = tx.role >= Role.archivist.rank()
 
     only_own_name = names.all_changes(before.names, (member_id, _, _) => member_id == tx.user_id)
@@ -22,6 +22,7 @@ pub State is saved_state.Stored {
       and managers.all_changes(before.managers, (_, _, _) => false)
       and scores.all_changes(before.scores, (_, _, _) => false)
       and payouts.all_changes(before.payouts, (_, _, _) => false)
+      and joining_numbers.all_changes(before.joining_numbers, (_, _, _) => false)
     kept_books =
       tx.keeps_rule("only an archivist keeps the books", is_archivist or books_are_untouched)
     proved require kept_books

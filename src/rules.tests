@@ -35,6 +35,7 @@ fn starting_state() -> State {
   state.payouts.insert(("aurora", "shared", "borealis"), payout_by("archivist"))
   state.scores.insert("giselle", giselle())
   state.scores.insert("shared", Score { ..giselle(), ledger: shared_ledger() })
+  state.joining_numbers.insert(("borealis", "shared"), 1)
   state
 }
 
@@ -66,6 +67,7 @@ test "only an archivist keeps the books" {
   expect broken_rule("bo", db => db.managers.put("bo", "aurora")) == rule
   expect broken_rule("ann", db => db.scores.remove("giselle")) == rule
   expect broken_rule("ann", db => db.payouts.remove(("aurora", "shared", "borealis"))) == rule
+  expect broken_rule("ann", db => db.joining_numbers.put(("cygnet", "shared"), 2)) == rule
 }
 
 test "no company takes another's name" {
@@ -76,9 +78,15 @@ test "no company takes another's name" {
     == "no company takes another's name"
 }
 
+// Saves a ledger as Cygnet's joining would, whatever is in it.
+fn save_joining(edit db: State, score_id: Text, ledger: Ledger) {
+  db.scores.put(score_id, Score { ..giselle(), ledger })
+  db.joining_numbers.put(("cygnet", score_id), 2)
+}
+
 // Returns the rule that stops an archivist from saving this in place of `shared_ledger()`.
 fn rule_against(ledger: Ledger) -> Text {
-  broken_rule("archivist", db => db.scores.put("shared", Score { ..giselle(), ledger }))
+  broken_rule("archivist", db => save_joining(edit db, "shared", ledger))
 }
 
 test "companies join one at a time, and once each" {
@@ -184,7 +192,7 @@ fn rule_against_joining(weight: Weight) -> Text {
   ledger = giselle().ledger.with_newcomer("cygnet", weight, any_day())
   broken_rule("archivist", db => {
     db.companies.put("cygnet", Company { name: "Cygnet", city: "", weight })
-    db.scores.put("giselle", Score { ..giselle(), ledger })
+    save_joining(edit db, "giselle", ledger)
   })
 }
 
@@ -302,8 +310,8 @@ fn rule_against_accepting_on(date: Str, refusal: Note? = none) -> Text {
   ledger = Ledger(60_000_00, "aurora", 30, day("1950-01-01"))
   before.scores.put("giselle", Score { ..giselle(), ledger })
   before.requests.put(("cygnet", "giselle"), Request { ..request_at(15_000_00), refusal })
-  joined = Score { ..giselle(), ledger: ledger.with_newcomer("cygnet", 10, day(date)) }
-  broken_rule_from(before, "archivist", db => db.scores.put("giselle", joined))
+  joined = ledger.with_newcomer("cygnet", 10, day(date))
+  broken_rule_from(before, "archivist", db => save_joining(edit db, "giselle", joined))
 }
 
 test "no request is accepted with a date before it was made" {
@@ -311,4 +319,19 @@ test "no request is accepted with a date before it was made" {
   expect rule_against_accepting_on("1969-12-30")
     == "no request is accepted with a date before it was made"
   expect rule_against_accepting_on("1969-12-30", refusal: "No.") == ""
+}
+
+test "a latecomer takes the next number, and keeps it" {
+  rule = "a latecomer takes the next number, and keeps it"
+  expect broken_rule("archivist", db => db.joining_numbers.put(("borealis", "shared"), 2)) == rule
+  expect broken_rule("archivist", db => db.joining_numbers.remove(("borealis", "shared"))) == rule
+
+  joined = Score { ..giselle(), ledger: shared_ledger().with_newcomer("cygnet", 10, any_day()) }
+  wrong_number: Int? = each(none, some(1), some(3))
+  broken = broken_rule("archivist", db => {
+    db.scores.put("shared", joined)
+    if wrong_number is some(number) { db.joining_numbers.put(("cygnet", "shared"), number) }
+  })
+
+  expect broken == rule
 }

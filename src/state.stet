@@ -36,6 +36,10 @@ pub type State {
   scores: store.Table<Text, Score> = store.Table(),  // by id
   requests: store.Table<RequestKey, Request, store.InMemory, RequestIndexes> = store.Table(),
   payouts: store.Table<RefundKey, Payout> = store.Table(),
+
+  // The order in which latecomers were recorded, from 1, by the company's id and the score's. A
+  // joining has no number if it was saved before this table was added.
+  joining_numbers: store.Table<(Text, Text), Int> = store.Table(),
 }
 
 pub State is store.Tables
