@@ -1,9 +1,11 @@
-import test_tabs { css }
-import server/scenarios { TestClient, anonymous, checkpoint }
+import test_tabs { css, in_row }
+import server/scenarios { TestClient, anonymous, checkpoint, wait }
 import ./account { joined, mailed_code, signed_in }
 import ./companies { add_company }
 import ./main { play }
 import ./people { id_of, invited }
+import ./places { Archive }
+import ./requests { requester }
 import ./reset
 
 with scenarios
@@ -71,5 +73,25 @@ test "an archivist can't be a manager too" {
     archivist.send(Server.people.set_role(id_of(archivist, "ann"), :archivist))
     expect company_of(ann) == ""
     expect archivist.send(Server.managers.of_company(aurora)).current.is_empty()
+  })
+}
+
+test "a disabled manager is marked until she's enabled, and her request stands" with test_tabs {
+  play(() => {
+    archive = Archive()
+    _ = requester(archive, "bea", archive.cygnet)
+    (archivist, bea) = (archive.archivist, id_of(archive.archivist, "bea"))
+    archivist.send(Server.people.set_disabled(bea, true))
+    (company, list) =
+      (archivist.open_tab("/companies/{archive.cygnet}"), archivist.open_tab("/companies"))
+    expect company.is_visible(in_row("bea@example.com", "Disabled"))
+    expect list.is_visible(in_row("Cygnet", "Disabled"))
+
+    archive.join(archive.giselle, archive.cygnet)
+    expect archive.net_costs() == [45_000_00, 15_000_00]
+
+    archivist.send(Server.people.set_disabled(bea, false))
+    wait(15s)
+    expect not company.is_visible("Disabled") and not list.is_visible("Disabled")
   })
 }
