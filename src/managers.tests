@@ -95,3 +95,30 @@ test "a disabled manager is marked until she's enabled, and her request stands" 
     expect not company.is_visible("Disabled") and not list.is_visible("Disabled")
   })
 }
+
+// Each of a company's managers is either active or invited, and may be disabled too.
+test "every screen that lists managers marks just those who are disabled" with test_tabs {
+  set_time_limit(2m)
+  play(() => {
+    archivist = signed_in("admin")
+    aurora = add_company(archivist, "Aurora", 30)
+    _ = add_manager(archivist, "ann", aurora)
+    archivist.send(Server.managers.invite(aurora, "bo", "bo@example.com"))
+    tabs = [Text("/people"), "/companies/{aurora}"].map(address => archivist.open_tab(address))
+    list = archivist.open_tab("/companies")
+
+    var lines = List<Text>()
+    for name in ["ann", "bo"] {
+      is_disabled = each(false, true)
+      archivist.send(Server.people.set_disabled(id_of(archivist, name), is_disabled))
+      wait(15s)
+      for tab in tabs {
+        expect tab.has_text(css("li", showing: "{name}@example.com"), "Disabled") == is_disabled
+      }
+
+      lines.push(if is_disabled { "{name} Disabled" } else { name })
+    }
+
+    expect list.texts(css("tbody td")) == ["Aurora", "", lines.join(", "), "30"]
+  })
+}
