@@ -3,10 +3,10 @@ import calls { Edit }
 import fields
 import server/backend { Staff, Tx }
 import ../share/shares { Weight }
-import ./account
+import ./managers { Contact }
 import ./notices
 import ./rows { Company, Name, ShortText }
-import ./state { State, Viewer }
+import ./state { database, State, Viewer }
 
 pub data CompanyDetails { name: Name, city: ShortText, weight: Weight }
 
@@ -16,17 +16,31 @@ fn CompanyDetails.new(company: Company) -> CompanyDetails {
 
 fn CompanyDetails.to_row(self) -> Company { Company { name: @name, city: @city, weight: @weight } }
 
-pub data ListedCompany { key id: Text, name: Text, city: Text, weight: Int, managers: Text }
+// The table sorts and searches its managers by `manager_names`.
+pub data ListedCompany {
+  key id: Text,
+  name: Text,
+  city: Text,
+  weight: Int,
+  managers: List<Contact>,
+  manager_names: Text,
+}
 
 pub ListedCompany is fields.Fields
 
-export query list(archivist: Staff, db: State) -> List<ListedCompany> {
-  db.all_companies(archivist).map((id, company) => ListedCompany {
-    id,
-    name: company.name,
-    city: company.city,
-    weight: company.weight,
-    managers: db.manager_ids(archivist, id).map(it => account.name_of(db, it)).join(", "),
+export query list(archivist: Staff) -> List<ListedCompany> {
+  (db, accounts) = (database.state(), database.members())
+  db.all_companies(archivist).map((id, company) => {
+    members = db.manager_ids(archivist, id).filter_map(user_id => accounts.get(user_id))
+    managers = members.map(member => Contact(db, member))
+    ListedCompany {
+      id,
+      name: company.name,
+      city: company.city,
+      weight: company.weight,
+      manager_names: managers.map(manager => manager.name).join(", "),
+      managers,
+    }
   })
 }
 

@@ -1,5 +1,6 @@
 // Appointing the people who act for a company.
 import calls
+import fields
 import server/backend { After, Staff, Tx }
 import server/members
 import server/password_reset
@@ -9,7 +10,9 @@ import ./account_mail
 import ./roles { Role }
 import ./state { database, State }
 
-pub data Contact { key id: Text, name: Text, email: Text, is_invited: Bool }
+pub data Contact { key id: Text, name: Text, email: Text, is_invited: Bool, is_disabled: Bool }
+
+pub Contact is fields.Fields
 
 // `candidates` are the members who have no company yet.
 pub data Managers { current: List<Contact>, candidates: List<Contact> }
@@ -25,9 +28,15 @@ export query of_company(archivist: Staff, company_id: Text) -> Managers {
   }
 }
 
-fn Contact.new(db: State, member: members.Member) -> Contact {
+pub fn Contact.new(db: State, member: members.Member) -> Contact {
   name = account.name_of(db, member.id)
-  Contact { id: member.id, name, email: member.name, is_invited: member.invited }
+  Contact {
+    id: member.id,
+    name,
+    email: member.name,
+    is_invited: member.invited,
+    is_disabled: member.disabled,
+  }
 }
 
 fn may_manage(member: members.Member) -> Bool {

@@ -1,4 +1,4 @@
-import test_tabs { css, in_row }
+import test_tabs { css }
 import server/scenarios { TestClient, anonymous, checkpoint, wait }
 import ./account { joined, mailed_code, signed_in }
 import ./companies { add_company }
@@ -84,8 +84,8 @@ test "a disabled manager is marked until she's enabled, and her request stands" 
     archivist.send(Server.people.set_disabled(bea, true))
     (company, list) =
       (archivist.open_tab("/companies/{archive.cygnet}"), archivist.open_tab("/companies"))
-    expect company.is_visible(in_row("bea@example.com", "Disabled"))
-    expect list.is_visible(in_row("Cygnet", "Disabled"))
+    expect company.texts(css(".managers .badge")) == ["Disabled"]
+    expect list.has_text(css("tr", showing: "Cygnet"), "bea Disabled")
 
     archive.join(archive.giselle, archive.cygnet)
     expect archive.net_costs() == [45_000_00, 15_000_00]

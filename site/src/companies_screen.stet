@@ -2,13 +2,14 @@
 import icons { Icon }
 import extra/data_table { DataTable }
 import ../../src/companies
+import ../../src/managers { Contact }
 import ./company_forms { NewCompanyDialog }
 import ./layout { Shell }
 
 const columns = [
   data_table.column("name", "Company"),
   data_table.column("city", "City"),
-  data_table.column("managers", "Managers"),
+  data_table.column("manager_names", "Managers"),
   data_table.column("weight", "Weight"),
 ]
 
@@ -32,10 +33,19 @@ view CompaniesScreen() at "/companies" in Shell {
     view cell(company, field) {
       match field {
         "name" => <a class="row-link" href="/companies/{company.id}">{company.name}</a>
-        "managers" if company.managers.is_empty() => <span class="muted">"None yet"</span>
+        "manager_names" => <ManagerNames managers={company.managers}/>
         else => "{@table.cell_text(company, field)}"
       }
     }
   </DataTable>
   if @is_adding { <NewCompanyDialog on.close={@is_adding = false}/> }
+}
+
+view ManagerNames(managers: List<Contact>) {
+  if managers.is_empty() { <span class="muted">"None yet"</span> }
+  for i, manager in managers {
+    if i > 0 { ", " }
+    {manager.name}
+    if manager.is_disabled { " " <span class="badge danger">"Disabled"</span> }
+  }
 }

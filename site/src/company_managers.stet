@@ -68,6 +68,7 @@ view ManagerRow(company_id: Text, manager: Contact) {
     <Avatar name={manager.name}/>
     <div>{manager.name} <small>{manager.email}</small></div>
     if manager.is_invited { <span class="badge">"Invited"</span> }
+    if manager.is_disabled { <span class="badge danger">"Disabled"</span> }
     <button
       class="ghost small"
       aria-label="Remove {manager.name}"
