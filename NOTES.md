@@ -22,7 +22,7 @@ People:
 
 10. Only an archivist enters scores and companies, appoints managers, decides requests, records a joining or marks refunds as paid out.
 11. Only a company's own manager asks for a place in its name, or withdraws the request. Declining one adds a reason, and changes nothing else in it.
-12. A company's requests and payouts are seen only by its managers and the archivists.
+12. A company's requests, why they were declined, and its payouts are seen only by its managers and the archivists.
 13. Who holds a score, and what each of them paid, is seen only by the archivists and the companies that hold it. A manager learns another company's name only by sharing a score with it.
 14. Mail about a company's business goes only to its managers and the archivists, and only once they've accepted their invitation.
 

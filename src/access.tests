@@ -20,7 +20,8 @@ test "each route keeps users apart" with scenarios {
   access_test.run(play, set_up_users, [
     :shared("/_calls/account/join"),
     :shared("/_calls/reset/*"),
-    :shared("/_calls/catalog/*"),                     // The tests below check what it leaves out.
+    :shared("/_calls/catalog/list"),  // The tests below check what these leave out.
+    :shared("/_calls/catalog/one"),
     :shared_input("/_calls/requests/*", "score_id"),  // Any company may ask for any score.
   ])
 }
@@ -52,6 +53,25 @@ test "no other company can tell that one has requested a place" with scenarios {
     asking = Server.requests.ask(offer(archive, archive.borealis), "For next spring.")
     _ = worlds.secretly(owner: bo, outsiders: outsiders, () => bo.post_call(asking))
     try_to_answer(outsiders, archive.borealis, archive.giselle)
+  })
+}
+
+test "no other company can tell that a request was declined, or why" with scenarios {
+  set_time_limit(5m)
+  two_worlds.run(play, worlds => {
+    archive = Archive()
+    ann = add_manager(archive.archivist, "ann", archive.aurora)
+    bo = requester(archive, "bo", archive.borealis)
+    cy = requester(archive, "cy", archive.cygnet)
+    outsiders = [ann, bo, invited("mal").0]
+    id = cy.send(Server.requests.list())[0].id
+    declining = Server.requests.decline(id, "Cygnet still owes us for last season.")
+    _ = worlds.secretly(
+      owner: archive.archivist,
+      outsiders: outsiders,
+      () => archive.archivist.post_call(declining),
+    )
+    try_to_answer(outsiders, archive.cygnet, archive.giselle)
   })
 }
 
