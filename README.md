@@ -43,7 +43,14 @@ A new release also tests the rows that it starts with, for the refunds' payers a
 - An archivist's preview gives the true price of any company that may join. Recording it goes through just when what was previewed hasn't changed, any open request has agreed to that quote, and the date is allowed.
 - Each saves the price that the page sent. That the page sends the price that it drew, and that a manager is shown the current one, are only tested.
 
-**Proved about who sees what:** someone who isn't an archivist learns nothing from their header, the catalog, a score's page, their requests or a statement, beyond what src/visible.stet lists. Nor do they when a request, a confirmation or a withdrawal is refused. So they're never told another company's requests or payouts, who holds a score that they don't, or the name of a company that shares none with them. But their own price gives away the holders' total weight, and so each newcomer's. A manager who knows a company's weight can often guess from that what it holds. This proof covers today's exports, and a new one has to be added to src/privacy.stet. It says nothing of timing, mail or the account screens.
+**Proved about who sees what:** someone who isn't an archivist learns nothing from their header, the catalog, a score's page, their requests or a statement, beyond what src/visible.stet lists. Nor do they when a request, a confirmation or a withdrawal is refused. So they're never told another company's requests or payouts, who holds a score that they don't, or the name of a company that shares none with them. But their own price gives away the holders' total weight, and so each newcomer's. A manager who knows a company's weight can often guess from that what it holds. This proof covers the exports that are in src/privacy.stet. It says nothing of timing, mail or the account screens.
+
+**Tested of every route,** including any that's added later: src/privacy.tests fails unless it takes `Staff`, is called in src/privacy.stet, or is on a short list of routes that have nothing to do with the archive. And src/access.tests plays scenes with and without a secret, such as why a request was declined, and fails if any reply to an outsider differs. These can't see:
+- Whether a call in src/privacy.stet is part of a sound proof. The test only finds the export's name there, outside a comment.
+- That a listed route has begun to read the archive, unless a scene's outsider gets a secret from it. The list has joining, signing in and out, passwords, the page's files, the health check, and the signal that something has changed.
+- A secret that src/visible.stet wrongly allows, or that a mutation copies into a row which others may read, unless a scene has that secret.
+- A secret that no scene has, or that takes arguments which the scenes don't try, if its export gets past the first test.
+- What leaks by mail or by timing.
 
 **Proved about mail:** a notice is sent only to the address of an archivist, or of a manager of the company that it's filed under, who has accepted any invitation and isn't disabled. That it's filed under the right company, what it says, and that it's sent at all are only tested.
 

@@ -2,7 +2,7 @@
 // of two archives, which may differ in anything but what visible.stet lists, and claims that the
 // replies or the refusals are identical. Nothing calls this code.
 //
-// Add to this for each new query or mutation that takes a `User` and the State.
+// privacy.tests fails for an export that a member can call, until it's added here.
 part privacy_steps
 
 import calls { Seen }
@@ -30,6 +30,15 @@ pub fn header_keeps_secrets(a: State, b: State, user: User) -> ProofOnly<Bool> f
   from_a = outcome(() => account.me(user, a))
   from_b = outcome(() => account.me(user, b))
   proof_only(identical(from_a, from_b))
+}
+
+// This query takes no State, and is here so that it can't begin to read one unnoticed.
+pub fn own_role_keeps_secrets(user: User) -> ProofOnly<Bool> fails nothing {
+  claim result
+
+  first = outcome(() => account.is_admin(user))
+  second = outcome(() => account.is_admin(user))
+  proof_only(identical(first, second))
 }
 
 pub fn catalog_keeps_secrets(a: State, b: State, user: User) -> ProofOnly<Bool> fails nothing {
