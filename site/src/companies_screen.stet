@@ -45,7 +45,7 @@ view ManagerNames(managers: List<Contact>) {
   if managers.is_empty() { <span class="muted">"None yet"</span> }
   for i, manager in managers {
     if i > 0 { ", " }
-    {manager.name}
+    <span>{manager.name}</span>
     if manager.is_disabled { " " <span class="badge danger">"Disabled"</span> }
   }
 }
