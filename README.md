@@ -52,7 +52,7 @@ A new release also tests the rows that it starts with, for the refunds' payers a
 - A secret that no scene has, or that takes arguments which the scenes don't try, if its export gets past the first test.
 - What leaks by mail or by timing.
 
-**Proved about mail:** a notice is sent only to the address of an archivist, or of a manager of the company that it's filed under, who has accepted any invitation and isn't disabled. That it's filed under the right company, what it says, and that it's sent at all are only tested.
+**Proved about mail:** a notice is sent only to the address of an archivist, or of a manager of the company that it's filed under, who has accepted any invitation and isn't disabled. Looking up their account as it then stands, that it's filed under the right company, what it says, and that it's sent at all are only tested.
 
 **Checked at run time:** the ranges of weights and amounts, the lengths of texts, that no company takes another's name, and that a place's refunds add up to its total and aren't more than it paid.
 
