@@ -51,5 +51,7 @@ pub view DateField(label: Str) {
 // The server allows any date that has come somewhere, which may be the reader's tomorrow. A `max`
 // on the field would refuse their today, once its form had been open past midnight.
 pub fn check_has_come(date: time.Date) {
-  if date > today() { fail calls.invalid("That date hasn't come yet.", field: "date") }
+  if date > today() {
+    fail calls.invalid("That date hasn't come yet.", field: "date")
+  }
 }

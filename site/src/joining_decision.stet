@@ -66,6 +66,7 @@ view OtherAgreement(company: Text, price: Cents) {
   <p class="alert warning">
     "{company} has no open request for this score. If it had one, that has been withdrawn or declined."
   </p>
+
   // The key clears the tick whenever the price changes.
   <label key={price}>
     <input type="checkbox" required/>
