@@ -19,7 +19,7 @@ pub fn dollars(amount: Cents) -> Text {
 
 // Reads an amount as people type it, such as "48000" or "$48,000.50". A comma or a point that could
 // mean something else, as in "48,50" or "48.000", is refused and not guessed at.
-pub fn read_cost(typed: Str) -> Cost? {
+pub fn read_amount(typed: Str) -> Amount? {
   text = typed.trim()
   (grouped, decimals) = (text.strip_prefix("$") else text).cut('.')
   whole = try grouped.replace(",", "").parse_digits(10)
@@ -28,5 +28,7 @@ pub fn read_cost(typed: Str) -> Cost? {
   fraction = decimals else "0"
   if fraction.size is not 1 | 2 { return none }
   cents = try fraction.pad_end(2, fill: '0').parse_digits(10)
-  Cost.of(whole * 100 + cents)
+  Amount.of(whole * 100 + cents)
 }
+
+pub fn read_cost(typed: Str) -> Cost? { Cost.of(try read_amount(typed)) }

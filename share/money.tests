@@ -12,3 +12,7 @@ test "a cost that's unclear, too small or too large is refused" {
 }
 
 test "a cost reads back as it's shown" (cost: Cost) { expect read_cost(dollars(cost)) == cost }
+
+test "so does any amount, down to a cent" (amount: Amount) {
+  expect read_amount(dollars(amount)) == amount and read_amount("0.01") == 1
+}

@@ -94,8 +94,7 @@ pub fn State.holds(self, viewer: Viewer, company_id: Str, score_id: Str) -> Bool
 }
 
 pub fn State.place(self, viewer: Viewer, company_id: Str, score_id: Str) -> Place? {
-  if not viewer.may_see_books_of(company_id) { return none }
-  try @scores.read(score_id, score => copy score.ledger.place_of(company_id))
+  if viewer.may_see_books_of(company_id) { @find_place((company_id, score_id)) } else { none }
 }
 
 // Counts up as latecomers are recorded, on any score. Those that an older release saved have none.
@@ -139,6 +138,12 @@ pub fn State.check_acts_for(self, tx: saved_state.Tx, company_id: Str) {
   if tx.role >= Role.archivist.rank() or @managers.get(tx.user_id) != company_id {
     fail calls.forbidden("Only a company's own manager can do that.")
   }
+}
+
+// ## Receipts
+
+pub fn State.bill(self, viewer: Viewer, key: PlaceKey) -> Bill? {
+  if viewer.may_see_books_of(key.0) { @bills.get(key) } else { none }
 }
 
 // ## Payouts

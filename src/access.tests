@@ -211,7 +211,8 @@ fn set_up_users(name: Str) -> Customer {
     staff: [copy admin, copy clerk],  // They may see every user's data.
     staff_only: [
       "/_calls/people/*", "/_calls/companies/*", "/_calls/desk/*", "/_calls/managers/*",
-      "/_calls/payouts/*", "/_calls/places/*", "/_calls/requests/decline", "/_calls/scores/*",
+      "/_calls/payouts/*", "/_calls/places/*", "/_calls/receipts/*", "/_calls/requests/decline",
+      "/_calls/scores/*",
     ],
     refused: [(signed_out, "/_calls/account/me"), (clerk, only_for_admins)],
     leavers: [

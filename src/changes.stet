@@ -147,6 +147,33 @@ pub fn State.add_place(edit self, score_id: Str, company_id: Str, date: time.Dat
   joined = ledger.with_newcomer(company_id, company.weight, date)
   @scores.put(score_id, Score { details, ledger: joined })
   @joining_numbers.insert(key, @joining_numbers.size() + 1)
+  @bills.insert(key, Bill { price: joined.places[ledger.places.size].paid })
+}
+
+// ## Receipts
+
+pub fn State.add_receipt(
+  edit self,
+  tx: saved_state.Tx,
+  key: PlaceKey,
+  amount: Amount,
+  date: time.Date,
+  reference: ShortText,
+) {
+  place = @find_place(key) else fail calls.not_found("That company doesn't hold that score.")
+  bill = @bills.get(key) else Bill { price: 0 }
+  if bill.owed() == 0 { fail calls.invalid("Nothing is owed for that score.") }
+  if amount == 0 or amount > bill.owed() {
+    message = "Enter from $0.01 to the {dollars(bill.owed())} that's still owed."
+    fail calls.invalid(message, field: "amount")
+  }
+
+  if date < place.joined {
+    fail calls.invalid("That's before the company joined, on {place.joined}.", field: "date")
+  }
+
+  receipt = Receipt { amount, date, reference, recorded_by: tx.user_id, recorded_at: tx.now }
+  @bills.put(key, Bill { ..bill, receipts: bill.receipts + [receipt] })
 }
 
 // ## Payouts

@@ -11,7 +11,7 @@ import ./scores { day, titled }
 
 with scenarios
 
-fn wait_until(moment: Str) {
+pub fn wait_until(moment: Str) {
   end = time.parse(moment) else panic("that isn't a time")
   wait(Duration.from_ms(end.ms() - checkpoint().at))
 }

@@ -6,7 +6,7 @@ import ./notice_mail { Message }
 import ./requests
 import ./requests { Offer, RequestId, ShownRequest }
 import ./roles { Role }
-import ./rows { Progress }
+import ./rows { PlaceKey, Progress }
 import ./state { State, Viewer }
 
 // Tells the archivists that a request can be accepted.
@@ -102,6 +102,21 @@ fn of_new_quote(db: State, edit tx: Tx, archivist: Staff, company_id: Str, score
   message = Message { company_id, score_id, subject, text, only_while: progress(request) }
   tell_managers(db, edit tx, archivist, message)
   if request.stage is :ready { of_ready_request(edit tx, request) }
+}
+
+// Tells a company of its newest receipt for this score.
+pub fn of_receipt(db: State, edit tx: Tx, archivist: Staff, key: PlaceKey) {
+  viewer = Viewer(archivist)
+  bill = db.bill(viewer, key) else panic("it has a receipt")
+  receipt = bill.receipts.last() else panic("it has a receipt")
+  title = db.listing(viewer, key.1).details.title
+  news = "We received {dollars(receipt.amount)} for {title} on {receipt.date}."
+  tell_managers(db, edit tx, archivist, Message {
+    company_id: key.0,
+    score_id: key.1,
+    subject: "Your payment has been received",
+    text: "{news} After that, you owe {dollars(bill.owed())} for it.",
+  })
 }
 
 fn progress(request: ShownRequest) -> Progress {

@@ -11,6 +11,7 @@ import ./notice_mail
 import ./payouts
 import ./people
 import ./places
+import ./receipts
 import ./requests
 import ./reset
 import ./scores
@@ -34,6 +35,7 @@ pub fn add(edit router: backend.Router) {
   payouts.add_routes(edit router)
   people.add_routes(edit router)
   places.add_routes(edit router)
+  receipts.add_routes(edit router)
   requests.add_routes(edit router)
   reset.add_routes(edit router)
   scores.add_routes(edit router)

@@ -1,8 +1,9 @@
 // The rows that the server saves. A form shows the message that follows each `where`.
 import json { Json }
+import time
 import unicode
 import server/store
-import ../share/money { Cents }
+import ../share/money { Amount, Cents }
 import ../share/notation { Notation }
 import ../share/shares { Weight }
 import ./ledger { Ledger, Quote }
@@ -80,6 +81,29 @@ pub data RequestIndexes { score: store.Index<Text> }
 pub RequestIndexes is store.Indexes<RequestKey, Request> {
   fn add_keys(edit self, key: RequestKey, _request: Request) { @score.add(key.1) }
 }
+
+// ## Receipts
+
+// A company's id, and then a score's.
+pub type PlaceKey = (Text, Text)
+
+// An archivist's word that money has come from a latecomer.
+pub data Receipt {
+  amount: Amount,
+  date: time.Date,
+  reference: ShortText,
+  recorded_by: Text,
+  recorded_at: Moment,
+} where amount > 0
+
+// A latecomer's price, and its receipts in the order that they were recorded.
+pub data Bill { price: Amount, receipts: List<Receipt> = [] }
+  where receipts.sum(receipt => receipt.amount) <= price
+
+pub fn Bill.owed(self) -> Cents { @price - @receipts.sum(receipt => receipt.amount) }
+
+// Goes up with each change, so it tells a bill from one that has changed and changed back.
+pub fn Bill.revision(self) -> Int { @receipts.size }
 
 // ## Payouts
 

@@ -10,7 +10,8 @@ pub State is saved_state.Stored {
   fn rules(before: State, after: State, edit tx: saved_state.Tx) {
     // A new table won't compile until it's listed here.
     // See check_requests.
-    State { names, companies, managers, scores, payouts, joining_numbers, requests: _ } = after
+    State { names, companies, managers, scores, payouts, joining_numbers, bills, requests: _ } =
+      after
     is_archivist = tx.role >= Role.archivist.rank()
 
     only_own_name = names.all_changes(before.names, (member_id, _, _) => member_id == tx.user_id)
@@ -23,6 +24,7 @@ pub State is saved_state.Stored {
       and scores.all_changes(before.scores, (_, _, _) => false)
       and payouts.all_changes(before.payouts, (_, _, _) => false)
       and joining_numbers.all_changes(before.joining_numbers, (_, _, _) => false)
+      and bills.all_changes(before.bills, (_, _, _) => false)
     kept_books =
       tx.keeps_rule("only an archivist keeps the books", is_archivist or books_are_untouched)
     proved require kept_books
@@ -44,6 +46,7 @@ pub State is saved_state.Stored {
     check_amounts(before, after, edit tx)
     check_history(before, after, edit tx)
     check_requests(before, after, edit tx)
+    check_receipts(before, after, edit tx)
   }
 
   // These are also tested on the rows that a new release starts with.

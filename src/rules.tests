@@ -82,6 +82,7 @@ test "no company takes another's name" {
 fn save_joining(edit db: State, score_id: Text, ledger: Ledger) {
   db.scores.put(score_id, Score { ..giselle(), ledger })
   db.joining_numbers.put(("cygnet", score_id), 2)
+  db.bills.put(("cygnet", score_id), Bill { price: ledger.places[ledger.places.size - 1].paid })
 }
 
 // Returns the rule that stops an archivist from saving this in place of `shared_ledger()`.
@@ -334,4 +335,82 @@ test "a latecomer takes the next number, and keeps it" {
   })
 
   expect broken == rule
+}
+
+// ## Receipts
+
+const borealis_place: PlaceKey = ("borealis", "shared")
+
+fn receipt_of(amount: Amount, date: Str = "1970-01-01") -> Receipt {
+  require amount > 0
+
+  Receipt {
+    amount,
+    date: day(date),
+    reference: "",
+    recorded_by: "archivist",
+    recorded_at: Moment.epoch(),
+  }
+}
+
+fn bill_with(take receipts: List<Receipt>) -> Bill { Bill { price: 24_000_00, receipts } }
+
+// Borealis has these receipts, and Aurora's refund from it isn't paid out.
+fn billed_state(take receipts: List<Receipt>) -> State {
+  var state = starting_state()
+  state.payouts.remove(("aurora", "shared", "borealis"))
+  state.bills.insert(borealis_place, bill_with(receipts))
+  state
+}
+
+// Returns the rule that stops this from replacing a bill that has one receipt, of $6,000.
+fn rule_against_bill(bill: Bill, user_id: Str = "archivist") -> Text {
+  before = billed_state([receipt_of(6_000_00)])
+  broken_rule_from(before, user_id, db => db.bills.put(borealis_place, bill))
+}
+
+test "only an archivist records a receipt" {
+  bill = bill_with([receipt_of(6_000_00), receipt_of(1)])
+  expect rule_against_bill(bill) == ""
+  expect rule_against_bill(bill, user_id: "bo") == "only an archivist keeps the books"
+}
+
+test "a latecomer owes its price as it joins, and no other does" {
+  rule = "a latecomer owes its price as it joins, and no other does"
+  key: PlaceKey = each(("aurora", "giselle"), ("cygnet", "giselle"))
+  expect broken_rule("archivist", db => db.bills.put(key, Bill { price: 1 })) == rule
+
+  wrong_bill: Bill? = each(
+    none,
+    some(Bill { price: 9_999_99 }),
+    some(Bill { price: 10_000_00, receipts: [receipt_of(1)] }),
+  )
+
+  broken = broken_rule("archivist", db => {
+    save_joining(edit db, "shared", shared_ledger().with_newcomer("cygnet", 10, any_day()))
+    db.bills.remove(("cygnet", "shared"))
+    if wrong_bill is some(bill) { db.bills.put(("cygnet", "shared"), bill) }
+  })
+
+  expect broken == rule
+}
+
+test "a bill or a receipt is never edited or deleted" {
+  rule = "a bill or a receipt is never edited or deleted"
+  expect broken_rule_from(billed_state([]), "archivist", db => db.bills.remove(borealis_place))
+    == rule
+
+  edited = each(
+    bill_with([]),
+    bill_with([receipt_of(6_000_01)]),
+    bill_with([Receipt { ..receipt_of(6_000_00), reference: "Check 101" }]),
+    Bill { price: 6_000_00, receipts: [receipt_of(6_000_00)] },
+  )
+  expect rule_against_bill(edited) == rule
+}
+
+test "a receipt is dated from its joining to today" {
+  receipt = receipt_of(1, date: each("1969-12-31", "1970-01-02"))
+  expect rule_against_bill(bill_with([receipt_of(6_000_00), receipt]))
+    == "a receipt is dated from its joining to today"
 }

@@ -4,6 +4,7 @@
 part access
 part changes
 part ledger_rules
+part receipt_rules
 part request_rules
 part rules
 part terms
@@ -15,13 +16,13 @@ import server/backend { Staff, User }
 import server/members
 import server/saved_state
 import server/store
-import ../share/money { Cost }
+import ../share/money { Amount, Cents, Cost, dollars }
 import ../share/shares { Weight }
 import ./ledger { Ledger, Place, Quote, Refund }
 import ./roles { Role }
 import ./rows {
-  Company, CompanyIndexes, ManagerIndexes, Note, Payout, Progress, RefundKey, Request,
-  RequestIndexes, RequestKey, Score, ScoreDetails,
+  Bill, Company, CompanyIndexes, ManagerIndexes, Note, Payout, PlaceKey, Progress, Receipt,
+  RefundKey, Request, RequestIndexes, RequestKey, Score, ScoreDetails, ShortText,
 }
 
 pub type UserName = rows.Name
@@ -40,6 +41,10 @@ pub type State {
   // The order in which latecomers were recorded, from 1, by the company's id and the score's. A
   // joining has no number if it was saved before this table was added.
   joining_numbers: store.Table<(Text, Text), Int> = store.Table(),
+
+  // A place that has no bill owes nothing. It's a score's first, or else it was saved before this
+  // table was added, and counts as received in full.
+  bills: store.Table<PlaceKey, Bill> = store.Table(),
 }
 
 pub State is store.Tables
@@ -66,6 +71,10 @@ fn State.current_quote(self, company_id: Str, score_id: Str) -> Quote? {
 
   (weight, ledger) = ((try @companies.get(company_id)).weight, (try @scores.get(score_id)).ledger)
   if ledger.has(company_id) { none } else { ledger.quote_for(weight) }
+}
+
+fn State.find_place(self, key: PlaceKey) -> Place? {
+  try @scores.read(key.1, score => copy score.ledger.place_of(key.0))
 }
 
 fn State.has_refund(self, key: RefundKey) -> Bool {
