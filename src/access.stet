@@ -146,6 +146,11 @@ pub fn State.bill(self, viewer: Viewer, key: PlaceKey) -> Bill? {
   if viewer.may_see_books_of(key.0) { @bills.get(key) } else { none }
 }
 
+// The places that aren't fully paid.
+pub fn State.open_bills(self, _archivist: Staff) -> List<(PlaceKey, Bill)> {
+  @bills.all().to_list().filter(((_, bill)) => bill.owed() > 0)
+}
+
 // ## Payouts
 
 pub fn State.payout(self, viewer: Viewer, key: RefundKey) -> Payout? {

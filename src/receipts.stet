@@ -1,6 +1,9 @@
 // The money that comes from latecomers. The app moves none, so an archivist records what has come.
 import calls { Seen }
+import fields
+import text_search
 import time
+import extra/data_table { Query, ServerPage }
 import server/backend { Staff, Tx }
 import ../share/money
 import ../share/money { Cents }
@@ -22,6 +25,52 @@ fn Balance.new(db: State, viewer: Viewer, key: PlaceKey) -> Balance {
     owed: bill?.owed() else 0,
     revision: bill?.revision() else 0,
   }
+}
+
+// A place that isn't fully paid.
+pub data OpenPlace {
+  company_id: Text,
+  score_id: Text,
+  company: Text,
+  title: Text,
+  joined: time.Date,
+  price: Cents,
+  received: Cents,
+  owed: Cents,
+}
+
+pub OpenPlace is fields.Fields
+
+// The oldest joining comes first, and within a date, the first that was recorded.
+export query list(archivist: Staff, db: State, query: Query) -> ServerPage<OpenPlace> {
+  (viewer, words) = (Viewer(archivist), query.search_words())
+  var numbered = List<(Int, OpenPlace)>()
+  for ((company_id, score_id), bill) in db.open_bills(archivist) {
+    company = db.company_name(archivist, company_id)
+    title = db.listing(viewer, score_id).details.title
+    if not words.all(word => text_search.contains("{company} {title}", word)) { continue }
+
+    place = db.place(viewer, company_id, score_id) else panic("a bill is for a place")
+    number = db.joining_number(viewer, company_id, score_id) else panic("it came with the bill")
+    numbered.push(
+      (
+        number,
+        OpenPlace {
+          company_id,
+          score_id,
+          company,
+          title,
+          joined: place.joined,
+          price: bill.price,
+          received: bill.price - bill.owed(),
+          owed: bill.owed(),
+        },
+      )
+    )
+  }
+
+  numbered.sort_by(((number, place)) => (place.joined, number))
+  query.page_of(numbered.map(((_, place)) => place))
 }
 
 pub data PlacePage { company: Text, title: Text, joined: time.Date, price: Cents, balance: Balance }

@@ -1,12 +1,13 @@
 import tasks
+import test_tabs { BrowserTab, css }
 import server/scenarios { TestClient, checkpoint, wait }
-import ../share/money { dollars }
 import ./account { signed_in }
 import ./companies { add_company }
 import ./dates { wait_until }
 import ./main { play }
 import ./managers { add_manager }
 import ./notices { mails_to }
+import ./people { invited }
 import ./places { Archive }
 import ./scores { add_score, day }
 
@@ -128,5 +129,106 @@ test "a receipt is saved once, even if the server crashes or its disk fails" {
     _ = simulate(() => same_call.post_call(receipt))
     same_call.send(receipt)
     expect grove.owed(grove.birch) == 9_000_00
+  })
+}
+
+// ## The screens
+
+pub fn Grove.open_place(self, company_id: Text) -> BrowserTab {
+  @archivist.open_tab("/receipts/{company_id}/{@giselle}")
+}
+
+test "an archivist sees who owes, and records a part and then the rest" with test_tabs {
+  play(() => {
+    grove = Grove()
+    tab = grove.archivist.open_tab("/")
+    tab.click("Receipts")
+    expect tab.texts(css("tbody td")) == [
+      "Birch", "Giselle", "Feb 1, 2027", "$15,000.00", "$0.00", "$15,000.00",
+      "Cedar", "Giselle", "Feb 10, 2027", "$20,000.00", "$0.00", "$20,000.00",
+    ]
+
+    tab.click("Birch in Giselle")
+    expect tab.value("Amount") == "$15,000.00" and tab.value("Received on") == "2027-03-10"
+    tab.type("Amount", "6000")
+    tab.type("Received on", "2027-02-15")
+    tab.type("Reference", "é".repeat(101))
+    tab.click("Record receipt")
+    expect tab.texts(css(".field .field-error")) == ["Keep this to 100 characters."]
+    tab.type("Reference", "é".repeat(100))
+    tab.click("Record receipt")
+    expect tab.texts(css("tbody td"))[3..6] == ["$15,000.00", "$6,000.00", "$9,000.00"]
+
+    tab.click("Birch in Giselle")
+    expect tab.texts(css(".stats dd")) == ["$15,000.00", "$6,000.00", "$9,000.00"]
+    expect tab.value("Amount") == "$9,000.00" and tab.value("Reference") == ""
+    tab.type("Received on", "2027-03-11")
+    tab.click("Record receipt")
+    expect tab.texts(css(".field .field-error")) == ["That date hasn't come yet."]
+    tab.type("Received on", "2027-03-10")
+    tab.click("Record receipt")
+    expect tab.texts(css("tbody a")) == ["Cedar"]
+
+    tab.back()
+    expect tab.is_visible("Birch owes nothing for this score.")
+  })
+}
+
+test "a check that a colleague has just entered isn't entered again" with test_tabs {
+  play(() => {
+    grove = Grove()
+    first = grove.open_place(grove.birch)
+    second = invited("ida", :archivist).0.open_tab(first.address(), browser: "ida's")
+    for tab in [copy first, copy second] { tab.type("Amount", "6,000.00") }
+
+    // The second screen may or may not have heard by the time of its press.
+    has_heard = each(true, false)
+    if not has_heard { second.set_network(:late_request(10s)) }
+    if not has_heard { second.click("Record receipt") }
+    first.click("Record receipt")
+    wait(15s)
+    if has_heard { second.click("Record receipt") }
+    expect second.has_text(css("form"), "has changed since") and grove.owed(grove.birch) == 9_000_00
+  })
+}
+
+test "a receipt that the page sends again is recorded once" with test_tabs {
+  play(() => {
+    grove = Grove()
+    tab = grove.open_place(grove.birch)
+    tab.type("Amount", "6,000.00")
+    tab.set_network(each(:lost_request(1), :lost_reply(1), :repeat(5s)))
+    tab.click("Record receipt")
+    wait(45s)
+    expect tab.address() == "/receipts" and grove.owed(grove.birch) == 9_000_00
+  })
+}
+
+test "the list is paged with the oldest joining first, and searched by company or score"
+    with test_tabs {
+  set_time_limit(2m)
+  play(() => {
+    grove = Grove()
+    ids = List.filled_by(25, i => add_score(grove.archivist, "Étude {i}", "100", grove.alder))
+    for id in reverse ids { grove.archive().join(id, grove.cedar, date: "2027-02-05") }
+
+    tab = grove.archivist.open_tab("/receipts")
+    titles = css("tbody td:nth-child(2)")
+    expect tab.texts(titles) == ["Giselle"] + List.filled_by(24, i => "Étude {24 - i}")
+    tab.click("Next page")
+    expect tab.texts(titles) == ["Étude 0", "Giselle"]
+
+    searches: [(Str, List<Text>)] = [
+      ("birch", ["Birch"]),
+      ("GISELLE", ["Birch", "Cedar"]),
+      ("cedar etude 17", ["Cedar"]),
+      ("alder", []),
+    ]
+
+    for (search, companies) in searches {
+      tab.type(css("[type=search]"), search)
+      wait(2s)
+      expect tab.texts(css("tbody a")) == companies
+    }
   })
 }

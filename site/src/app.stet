@@ -10,6 +10,8 @@ import ./joining_screen
 import ./new_score_screen
 import ./payouts_screen
 import ./people_screen
+import ./place_screen
+import ./receipts_screen
 import ./reset_screens
 import ./company_screen
 import ./home_screen

@@ -47,6 +47,7 @@ pub view Shell(children: view()) in Layout {
         <NavLink href="/scores"><Icon name={icons.library_big}/>"Scores"</NavLink>
         if @me.is_archivist {
           <NavLink href="/companies"><Icon name={icons.drama}/>"Companies"</NavLink>
+          <NavLink href="/receipts"><Icon name={icons.receipt}/>"Receipts"</NavLink>
           <NavLink href="/payouts"><Icon name={icons.hand_coins}/>"Payouts"</NavLink>
           <NavLink href="/people"><Icon name={icons.users}/>"People"</NavLink>
         }
