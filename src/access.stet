@@ -153,6 +153,15 @@ pub fn State.open_bills(self, _archivist: Staff) -> List<(PlaceKey, Bill)> {
 
 // ## Payouts
 
+// The latecomers that the company's refunds from this score are waiting for. It's all that the
+// company may know of what they owe.
+pub fn State.awaited_payers(self, viewer: Viewer, company_id: Str, score_id: Str) -> List<Text> {
+  place = @place(viewer, company_id, score_id) else return []
+  place.refunds
+    .filter(refund => refund.amount > 0 and not @is_paid_in_full((refund.payer_id, score_id)))
+    .map(refund => refund.payer_id)
+}
+
 pub fn State.payout(self, viewer: Viewer, key: RefundKey) -> Payout? {
   if viewer.may_see_books_of(key.0) { @payouts.get(key) } else { none }
 }

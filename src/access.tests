@@ -99,7 +99,7 @@ test "not even a company that shares its score can tell that one has been paid o
   set_time_limit(5m)
   two_worlds.run(play, worlds => {
     archive = Archive()
-    archive.join(archive.giselle, archive.borealis)
+    archive.join_and_pay(archive.giselle, archive.borealis)
     outsiders = [add_manager(archive.archivist, "bo", archive.borealis), invited("mal").0]
     refund = RefundId {
       company_id: archive.aurora,
@@ -177,8 +177,8 @@ fn set_up_company(admin: TestClient, name: Str) -> (TestClient, Text) {
     giselle: add_score(admin, "Giselle", "60,000", own),
   }
 
-  archive.join(archive.giselle, archive.borealis)
-  archive.join(archive.giselle, archive.cygnet)
+  archive.join_and_pay(archive.giselle, archive.borealis)
+  archive.join_and_pay(archive.giselle, archive.cygnet)
 
   manager = add_manager(admin, name, own)
   for _ in 0..2 {

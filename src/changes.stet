@@ -147,6 +147,7 @@ pub fn State.add_place(edit self, score_id: Str, company_id: Str, date: time.Dat
   joined = ledger.with_newcomer(company_id, company.weight, date)
   @scores.put(score_id, Score { details, ledger: joined })
   @joining_numbers.insert(key, @joining_numbers.size() + 1)
+  if @payouts.count_by(it => it.payer, key) > 0 { panic("a newcomer's refunds are all new") }
   @bills.insert(key, Bill { price: joined.places[ledger.places.size].paid })
 }
 
@@ -179,9 +180,18 @@ pub fn State.add_receipt(
 // ## Payouts
 
 pub fn State.add_payout(edit self, tx: saved_state.Tx, key: RefundKey) {
-  if not @has_refund(key) { fail calls.not_found("There's no such refund.") }
+  // A refund of nothing isn't listed, so its payout couldn't be undone to let a receipt be voided.
+  if not @has_refund(key) or @refund_amount(key) == 0 {
+    fail calls.not_found("There's no such refund.")
+  }
+
   if @payouts.has(key) {
     fail calls.invalid("Someone has already marked that as paid. Check that it isn't sent twice.")
+  }
+
+  if not @is_paid_in_full((key.2, key.1)) {
+    payer = @name_of_company(key.2)
+    fail calls.invalid("Nothing was marked, since a refund is waiting for {payer} to pay in full.")
   }
 
   @payouts.insert(key, Payout { marked_by: tx.user_id, marked_at: tx.now })

@@ -8,19 +8,33 @@ import ./statement { Statement }
 // A latecomer's joining.
 pub data Arrival { score_id: Text, title: Text, company: Text, date: time.Date, paid: Cents }
 
-// `arrivals` has only the latest few, with the newest first.
-pub data Summary { score_count: Int, repaid: Cents, owed: Cents, arrivals: List<Arrival> }
+// `held` is what has been received, less what has been paid out. `arrivals` has only the latest
+// few, with the newest first.
+pub data Summary {
+  score_count: Int,
+  to_come: Cents,
+  held: Cents,
+  ready: Cents,
+  arrivals: List<Arrival>,
+}
 
 const arrival_count = 5
 
 export query summary(archivist: Staff, db: State) -> Summary {
-  viewer = Viewer(archivist)
-  company_ids = db.all_companies(archivist).keys()
-  refunds = company_ids.flat_map(id => Statement(db, viewer, id).refunds)
+  summarize(db, Viewer(archivist), db.all_companies(archivist).keys())
+}
+
+fn summarize(db: State, viewer: Viewer, company_ids: [Text]) -> Summary {
+  statements = company_ids.map(id => Statement(db, viewer, id))
+  to_come = statements.sum(books => books.owed())
+  ready = statements.sum(books => books.total_of(:ready))
   Summary {
     score_count: db.score_ids(viewer).size,
-    repaid: refunds.sum(refund => refund.amount),
-    owed: refunds.filter(refund => refund.paid_out is none).sum(refund => refund.amount),
+    to_come,
+
+    // The refunds add up to the latecomers' prices, so those that haven't gone are held or to come.
+    held: ready + statements.sum(books => books.total_of(:waiting)) - to_come,
+    ready,
     arrivals: latest_arrivals(db, viewer),
   }
 }

@@ -1,12 +1,15 @@
 import test_tabs { css }
+import server/saved_state
 import server/scenarios { kill, move_clock, start }
+import ../share/shares { Weight }
 import ./account { signed_in }
 import ./main { play }
 import ./payouts
 import ./places { Archive }
-import ./rows { Company }
+import ./receipts { Grove }
+import ./rows { Company, Name }
 import ./scores { add_score, day, titled }
-import ./state { archivists_view, empty_state, forget_joining_numbers }
+import ./state { archivists_view, empty_state, forget_bills, forget_joining_numbers }
 import ./statement { busy_archive }
 
 with scenarios
@@ -25,7 +28,9 @@ test "the desk adds up the archive, and lists the latest to join" with test_tabs
     archivist.send(Server.payouts.mark_paid(auroras))
 
     tab = archivist.open_tab("/")
-    expect tab.texts(css(".stats dd")) == ["2", "$41,500.00", "$11,500.00", "See who is owed"]
+    expect tab.texts(css(".stats dt")) == ["Scores", "Still to come in", "Held", "Ready to pay out"]
+    expect tab.texts(css(".stats dd"))
+      == ["2", "$0.00", "$11,500.00", "$11,500.00", "See who is owed"]
     expect tab.texts(css(".arrivals div span")) == [
       "Aurora joined Raymonda",
       "Cygnet joined Giselle",
@@ -35,6 +40,39 @@ test "the desk adds up the archive, and lists the latest to join" with test_tabs
     expect tab.texts(css(".arrivals .amount"))
       == ["$4,500.00", "$10,000.00", "$3,000.00", "$24,000.00"]
   })
+}
+
+test "the desk tells what's to come from what's held and what's ready" with test_tabs {
+  play(() => {
+    grove = Grove()
+    grove.receive(grove.cedar, "20,000")
+    grove.receive(grove.birch, "10,000")
+    expect grove.archivist.open_tab("/").texts(css(".stats dd"))
+      == ["1", "$5,000.00", "See who owes", "$30,000.00", "$20,000.00", "See who is owed"]
+  })
+}
+
+test "a joining that an older release saved counts as received in full, with no receipts" {
+  var db = empty_state(), tx = saved_state.fake_tx("archivist", Moment.epoch(), 1)
+  companies: [(Name, Weight)] = [("Alder", 30), ("Birch", 10), ("Cedar", 20)]
+  for (name, weight) in companies { db.put_company(name, Company { name, city: "", weight }) }
+  db.add_score("giselle", titled("Giselle"), 60_000_00, "Alder", day("2020-01-01"))
+  db.add_place("giselle", "Birch", day("2027-02-01"))
+  forget_bills(edit db)
+  was_paid_out = each(false, true)
+  if was_paid_out { db.add_payout(tx, ("Alder", "giselle", "Birch")) }
+  db.add_place("giselle", "Cedar", day("2027-02-10"))
+
+  viewer = archivists_view()
+  expect Statement(db, viewer, "Birch").owed() == 0
+  expect db.add_receipt(tx, ("Birch", "giselle"), 1, day("2027-03-10"), "") fails e
+    and e.message == "Nothing is owed for that score."
+  expect Statement(db, viewer, "Alder").refunds.map(it => "{it.payer}: {it.status.label}")
+    == ["Cedar: Waiting", if was_paid_out { "Birch: Paid out" } else { "Birch: Ready" }]
+
+  Summary { to_come, held, ready, .. } = summarize(db, viewer, ["Alder", "Birch", "Cedar"])
+  left = if was_paid_out { 0 } else { 15_000_00 }
+  expect (to_come, held, ready) == (20_000_00, left, left)
 }
 
 test "of one day's joinings, the last recorded is listed first" with test_tabs {

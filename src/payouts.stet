@@ -1,5 +1,5 @@
-// The refunds that the archivists still have to send. The app moves no money, so they send each one
-// by other means and mark it here.
+// The refunds that are ready for the archivists to send. The app moves no money, so they send each
+// one by other means and mark it here.
 import calls
 import server/backend { Staff, Tx }
 import ./state { State, Viewer }
@@ -19,7 +19,7 @@ export query list(archivist: Staff, db: State) -> Payouts {
   for company_id, company in db.all_companies(archivist) {
     refunds = Statement(db, viewer, company_id).refunds
     payouts.recent.append(refunds.filter(refund => refund.paid_out is not none))
-    owed = refunds.filter(refund => refund.paid_out is none)
+    owed = refunds.filter(refund => refund.status is :ready)
     if not owed.is_empty() {
       payouts.owed.push(Debt { company_id, company: company.name, refunds: owed })
     }

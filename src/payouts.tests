@@ -1,9 +1,10 @@
 import tasks
 import test_tabs { css }
-import server/scenarios { wait }
+import server/scenarios { kill, start, wait }
 import ./main { play }
 import ./managers { add_manager }
 import ./places { Archive }
+import ./receipts { Grove }
 import ./scores { add_score }
 import ./statement { busy_archive }
 
@@ -33,7 +34,7 @@ test "an archivist marks a company as paid, its manager sees that, and a slip is
     bo = add_manager(archive.archivist, "bo", archive.borealis).open_tab("/")
     expect bo.is_visible("$4,000.00 still to be paid out")
     expect bo.texts(css(".refunds .status"))
-      == ["Paid out Mar 1, 2027", "Owed", "Paid out Mar 1, 2027"]
+      == ["Paid out Mar 1, 2027", "Ready", "Paid out Mar 1, 2027"]
   })
 }
 
@@ -41,11 +42,11 @@ test "a refund that comes while the question is open stays owed" with test_tabs 
   play(() => {
     archive = Archive()
     tab = archive.archivist.open_tab("/payouts")
-    expect tab.is_visible("No company is owed anything.")
-    archive.join(archive.giselle, archive.borealis)
+    expect tab.is_visible("No refund is ready to pay out.")
+    archive.join_and_pay(archive.giselle, archive.borealis)
     wait(15s)
     tab.click("Mark Aurora as paid")
-    archive.join(archive.giselle, archive.cygnet)
+    archive.join_and_pay(archive.giselle, archive.cygnet)
     wait(15s)
     tab.click("Yes, it's sent")
     expect tab.texts(css(".debts .amount")) == ["$6,000.00", "$4,000.00"]
@@ -56,7 +57,7 @@ test "if two archivists mark the same refund, the second is warned" {
   play(() => {
     simulate(only: [], () => {
       archive = Archive()
-      archive.join(archive.giselle, archive.borealis)
+      archive.join_and_pay(archive.giselle, archive.borealis)
       owed = owed_to_aurora(archive)
       replies = tasks.map_index(2, _ => archive.archivist.post_call(Server.payouts.mark_paid(owed)))
       expect replies.count(reply => reply.status() == 200) == 1
@@ -68,7 +69,7 @@ test "if two archivists mark the same refund, the second is warned" {
 test "a refund that doesn't exist can't be marked, and nor can any by a manager" {
   play(() => {
     archive = Archive()
-    archive.join(archive.giselle, archive.borealis)
+    archive.join_and_pay(archive.giselle, archive.borealis)
     owed = owed_to_aurora(archive)
     made_up = RefundId { ..owed[0], payer_id: archive.cygnet }
     expect archive.archivist.send(Server.payouts.mark_paid(owed + [made_up])) fails e
@@ -82,7 +83,7 @@ test "a refund that doesn't exist can't be marked, and nor can any by a manager"
 test "a late undo leaves a newer payout alone" {
   play(() => {
     archive = Archive()
-    archive.join(archive.giselle, archive.borealis)
+    archive.join_and_pay(archive.giselle, archive.borealis)
     (archivist, owed) = (copy archive.archivist, owed_to_aurora(archive))
     archivist.send(Server.payouts.mark_paid(owed))
     marked_at = archivist.send(Server.payouts.list()).recent[0].paid_out else panic("it's marked")
@@ -110,14 +111,59 @@ test "the latest payout is listed first" with test_tabs {
   })
 }
 
-test "a refund of nothing isn't listed as owed" {
+test "a refund of nothing isn't listed as owed, and can't be marked" {
   play(() => {
     archive = Archive()
     archive.set_weight(archive.aurora, 1)
     archive.set_weight(archive.borealis, 1_000)
     trifle = add_score(archive.archivist, "Trifle", "1.00", archive.aurora)
-    archive.join(trifle, archive.borealis)
-    archive.join(trifle, archive.cygnet)
+    archive.join_and_pay(trifle, archive.borealis)
+    archive.join_and_pay(trifle, archive.cygnet)
     expect owed_to_aurora(archive).map(id => id.payer_id) == [archive.borealis]
+
+    nothing = RefundId { company_id: archive.aurora, score_id: trifle, payer_id: archive.cygnet }
+    expect archive.archivist.send(Server.payouts.mark_paid([nothing])) fails e
+      and e.message == "There's no such refund."
+  })
+}
+
+// ## Waiting for the latecomer
+
+test "while nothing has come, every refund waits and none can be marked" with test_tabs {
+  play(() => {
+    grove = Grove()
+    expect grove.desk() == (35_000, 0, 0)
+    al = add_manager(grove.archivist, "al", grove.alder).open_tab("/", browser: "al's")
+    expect al.texts(css(".stats dd"))[0] == "$30,000.00"
+    expect al.texts(css(".refunds .status")) == ["Waiting", "Waiting"]
+    expect grove.archivist.open_tab("/payouts").is_visible("No refund is ready to pay out.")
+    for payer in [copy grove.birch, copy grove.cedar] {
+      expect grove.mark_paid(grove.alder, payer) fails e and e.message.ends_with("to pay in full.")
+    }
+  })
+}
+
+test "a refund is offered once the last of its latecomer's price has come" with test_tabs {
+  play(() => {
+    grove = Grove()
+    grove.receive(grove.birch, "6,000", date: "2027-02-15")
+    expect grove.desk() == (29_000, 6_000, 0)
+    expect grove.mark_paid(grove.alder, grove.birch) fails e and e.kind is :invalid
+    grove.receive(grove.birch, "9,000")
+    expect grove.desk() == (20_000, 15_000, 15_000)
+
+    // One that's waiting stops the others too.
+    both = [grove.refund(grove.alder, grove.birch), grove.refund(grove.alder, grove.cedar)]
+    expect grove.archivist.send(Server.payouts.mark_paid(both)) fails e
+      and e.message == "Nothing was marked, since a refund is waiting for Cedar to pay in full."
+
+    tab = grove.archivist.open_tab("/payouts")
+    expect tab.texts(css(".debts .amount")) == ["$15,000.00"]
+    tab.click("Mark Alder as paid")
+    tab.click("Yes, it's sent")
+    expect grove.desk() == (20_000, 0, 0)
+    kill()
+    start([])
+    expect grove.desk() == (20_000, 0, 0)
   })
 }

@@ -2,12 +2,14 @@ import tasks
 import test_tabs { css }
 import server/scenarios { TestClient, kill, start, wait }
 import ../share/shares { Weight }
+import ../share/money { dollars }
 import ./account { signed_in }
 import ./catalog
 import ./companies { add_company, CompanyDetails }
 import ./main { play }
 import ./managers { add_manager }
 import ./people { invited }
+import ./receipts
 import ./requests { requester }
 import ./scores { add_score, day }
 
@@ -42,6 +44,18 @@ pub fn Archive.shown(self, score_id: Text, company_id: Text) -> Seen<Joining> {
 
 pub fn Archive.join(self, score_id: Text, company_id: Text, date: Str = "2027-03-01") {
   @archivist.send(Server.places.record(@shown(score_id, company_id), day(date)))
+}
+
+// Records all that the company still owes for the score.
+pub fn Archive.collect(self, score_id: Text, company_id: Text) {
+  balance = @archivist.send(Server.receipts.of_place(company_id, score_id)).balance
+  amount = dollars(balance.owed)
+  @archivist.send(Server.receipts.record(Seen.of(balance), amount, day("2027-03-01"), ""))
+}
+
+pub fn Archive.join_and_pay(self, score_id: Text, company_id: Text, date: Str = "2027-03-01") {
+  @join(score_id, company_id, date: date)
+  @collect(score_id, company_id)
 }
 
 pub fn Archive.net_costs(self) -> List<Cents> {

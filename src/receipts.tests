@@ -4,12 +4,15 @@ import server/scenarios { TestClient, checkpoint, wait }
 import ./account { signed_in }
 import ./companies { add_company }
 import ./dates { wait_until }
+import ./desk
 import ./main { play }
 import ./managers { add_manager }
 import ./notices { mails_to }
+import ./payouts
 import ./people { invited }
 import ./places { Archive }
 import ./scores { add_score, day }
+import ./statement { RefundId }
 
 with scenarios
 
@@ -59,6 +62,21 @@ pub fn Grove.receive(
   reference: ShortText = "",
 ) {
   @archivist.send(Server.receipts.record(@shown(company_id), amount, day(date), reference))
+}
+
+pub fn Grove.refund(self, company_id: Text, payer_id: Text) -> RefundId {
+  RefundId { company_id, score_id: @giselle, payer_id }
+}
+
+pub fn Grove.mark_paid(self, company_id: Text, payer_id: Text) {
+  @archivist.send(Server.payouts.mark_paid([@refund(company_id, payer_id)]))
+}
+
+// What's still to come in, held, and ready to pay out, in whole dollars.
+pub fn Grove.desk(self) -> (Int, Int, Int) {
+  summary = @archivist.send(Server.desk.summary())
+  expect [summary.to_come, summary.held, summary.ready].all(cents => cents % 100 == 0)
+  (summary.to_come / 100, summary.held / 100, summary.ready / 100)
 }
 
 test "a latecomer owes its price, and a score's first company can't be given a receipt" {

@@ -26,6 +26,7 @@ type Step =
   | decline(Who)
   | join(Who)
   | resize(Who, NewWeight)
+  | collect(Who)
   | pay_out(Who)
   | crash
 
@@ -38,6 +39,7 @@ data Model {
   weights: List<Int> = [30, 20, 10, 7],
   wishes: List<Wish> = [:nothing, :nothing, :nothing, :nothing],
   holders: List<(Who, Int)> = [(0, 30)],  // with the weight that each joined at
+  paid_in_full: List<Text> = ["Aurora"],
   paid_out: List<Int> = [0, 0, 0, 0],
 }
 
@@ -84,7 +86,10 @@ fn Model.apply(edit self, step: Step) -> Bool {
       @wishes[who] = :nothing
     }
     :resize(who, weight) => @weights[who] = weight
-    :pay_out(who) => @paid_out[who] = @refunds(who).sum(refund => refund.1)
+    :collect(who) if @position(who) is not none and not @paid_in_full.has(names[who]) =>
+      @paid_in_full.push(names[who])
+    :pay_out(who) =>
+      @paid_out[who] = @refunds(who).filter(it => @paid_in_full.has(it.0)).sum(it => it.1)
     :crash => {}
     else => return false
   }
@@ -152,6 +157,7 @@ fn Site.apply(self, step: Step) {
       archivist.send(Server.places.record(Seen.of(shown), day("2027-03-01")))
     }
     :resize(who, weight) => @archive.set_weight(@company_ids[who], weight)
+    :collect(who) => @archive.collect(@score_id, @company_ids[who])
     :pay_out(who) => {
       debts = archivist.send(Server.payouts.list()).owed.filter(it => it.company == names[who])
       archivist.send(
@@ -202,6 +208,11 @@ fn managers_mail(was: Model, now: Model, who: Who) -> Text? {
     return "{payer} has joined Raymonda, and you get back {dollars(amount)}."
   }
 
+  if now.paid_in_full.has(names[who]) != was.paid_in_full.has(names[who]) {
+    own = now.position(who) else panic("it has joined")
+    return "We received {dollars(now.net_costs(own + 1)[own])} for Raymonda"
+  }
+
   match (was.wishes[who], now.wishes[who]) {
     (:open(_, _), :declined) => "Your request for a place in Raymonda was declined."
     (:open(_, _), :open(_, _)) if now.current_wish(who) != was.current_wish(who) => {
@@ -241,7 +252,9 @@ fn compare(steps: [Step]) {
       if model.apply(step) {
         site.apply(step)
       } else {
-        expect site.apply(step) fails e and e.kind is :invalid
+        has_no_place = step is :collect(who) and model.position(who) is none
+        expect site.apply(step) fails e
+          and e.kind == if has_no_place { :not_found } else { :invalid }
       }
 
       for who in 0..4 { site.expect_figures(model, who) }
@@ -257,8 +270,9 @@ test "the server agrees with a plain model" (steps: Steps) with scenarios {
 
 test "the server agrees with the model as every company is quoted again and joins" with scenarios {
   compare([
-    :ask(1), :ask(2), :ask(3), :join(1), :join(2), :pay_out(0), :confirm(2), :resize(2, 1_000),
-    :join(2), :confirm(2), :join(2), :decline(3), :crash, :withdraw(3), :join(3), :pay_out(1),
+    :ask(1), :ask(2), :ask(3), :join(1), :join(2), :pay_out(0), :collect(1), :pay_out(0),
+    :confirm(2), :resize(2, 1_000), :join(2), :confirm(2), :join(2), :decline(3), :crash,
+    :withdraw(3), :join(3), :collect(3), :pay_out(1), :collect(2), :pay_out(1),
   ])
 }
 

@@ -113,3 +113,10 @@ pub type RefundKey = (Text, Text, Text)
 
 // An archivist's word that a refund has been sent to its company.
 pub data Payout { marked_by: Text, marked_at: Moment }
+
+// `payer` is the latecomer's place that a refund comes from.
+pub data PayoutIndexes { payer: store.Index<PlaceKey> }
+
+pub PayoutIndexes is store.Indexes<RefundKey, Payout> {
+  fn add_keys(edit self, key: RefundKey, _payout: Payout) { @payer.add((key.2, key.1)) }
+}

@@ -86,5 +86,16 @@ pub State is saved_state.Stored {
     in_order = all_ledgers(before, after, has_dates_in_order)
     kept_order = checks.keeps_rule("a ledger's dates are in order", in_order)
     proved require kept_order
+
+    // This can be broken by paying a refund out, or by making its latecomer owe.
+    is_funded = after.payouts.all_changes(before.payouts, (key, _, payout) => {
+      payout is none or after.is_paid_in_full((key.2, key.1))
+    })
+      and after.bills.all_changes(before.bills, (key, _, _) => {
+        after.is_paid_in_full(key) or after.payouts.count_by(it => it.payer, key) == 0
+      })
+
+    kept_funds = checks.keeps_rule("a refund is only paid out of a price that has come", is_funded)
+    proved require kept_funds
   }
 }

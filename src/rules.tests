@@ -414,3 +414,11 @@ test "a receipt is dated from its joining to today" {
   expect rule_against_bill(bill_with([receipt_of(6_000_00), receipt]))
     == "a receipt is dated from its joining to today"
 }
+
+test "a refund is only paid out of a price that has come" {
+  rule = "a refund is only paid out of a price that has come"
+  (amount, broken): (Amount, Str) = each((24_000_00, ""), (23_999_99, rule))
+  expect broken_rule_from(billed_state([receipt_of(amount)]), "archivist", db => {
+    db.payouts.put(("aurora", "shared", "borealis"), payout_by("archivist"))
+  }) == broken
+}

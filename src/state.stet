@@ -21,8 +21,8 @@ import ../share/shares { Weight }
 import ./ledger { Ledger, Place, Quote, Refund }
 import ./roles { Role }
 import ./rows {
-  Bill, Company, CompanyIndexes, ManagerIndexes, Note, Payout, PlaceKey, Progress, Receipt,
-  RefundKey, Request, RequestIndexes, RequestKey, Score, ScoreDetails, ShortText,
+  Bill, Company, CompanyIndexes, ManagerIndexes, Note, Payout, PayoutIndexes, PlaceKey, Progress,
+  Receipt, RefundKey, Request, RequestIndexes, RequestKey, Score, ScoreDetails, ShortText,
 }
 
 pub type UserName = rows.Name
@@ -36,7 +36,7 @@ pub type State {
   managers: store.Table<Text, Text, store.InMemory, ManagerIndexes> = store.Table(),
   scores: store.Table<Text, Score> = store.Table(),  // by id
   requests: store.Table<RequestKey, Request, store.InMemory, RequestIndexes> = store.Table(),
-  payouts: store.Table<RefundKey, Payout> = store.Table(),
+  payouts: store.Table<RefundKey, Payout, store.InMemory, PayoutIndexes> = store.Table(),
 
   // The order in which latecomers were recorded, from 1, by the company's id and the score's. A
   // joining has no number if it was saved before this table was added.
@@ -75,6 +75,16 @@ fn State.current_quote(self, company_id: Str, score_id: Str) -> Quote? {
 
 fn State.find_place(self, key: PlaceKey) -> Place? {
   try @scores.read(key.1, score => copy score.ledger.place_of(key.0))
+}
+
+fn State.is_paid_in_full(self, key: PlaceKey) -> Bool {
+  bill = @bills.get(key) else return true
+  bill.owed() == 0
+}
+
+fn State.refund_amount(self, key: RefundKey) -> Amount? {
+  place = try @find_place((key.0, key.1))
+  place.refunds.first_where(refund => refund.payer_id == key.2)?.amount
 }
 
 fn State.has_refund(self, key: RefundKey) -> Bool {

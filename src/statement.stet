@@ -4,7 +4,7 @@ import time
 import server/backend { User }
 import ../share/money { Cents }
 import ./ledger { Place }
-import ./rows { RefundKey }
+import ./rows { Bill, Payout, RefundKey }
 import ./state { State, Viewer }
 
 pub data Holding {
@@ -14,6 +14,7 @@ pub data Holding {
   paid: Cents,
   refunded: Cents,
   net_cost: Cents,
+  owed: Cents,
 }
 
 pub Holding is fields.Fields
@@ -25,6 +26,13 @@ pub RefundId is fields.Fields
 
 pub fn RefundId.key(self) -> RefundKey { (@company_id, @score_id, @payer_id) }
 
+// A refund waits until its latecomer has paid for that score in full.
+pub table RefundStatus | label: Str {
+  waiting              | "Waiting"
+  ready                | "Ready"
+  paid_out             | "Paid out"
+}
+
 // `paid_out` is none while the refund is still owed to the company.
 pub data RefundLine {
   key id: RefundId,
@@ -33,6 +41,7 @@ pub data RefundLine {
   title: Text,
   payer: Text,
   amount: Cents,
+  status: RefundStatus,
   paid_out: Moment?,
 }
 
@@ -49,15 +58,32 @@ pub data Statement {
 pub fn Statement.new(db: State, viewer: Viewer, company_id: Str) -> Statement {
   company = db.company(viewer, company_id).name
   var statement = without_payouts(company_id, company, held_scores(db, viewer, company_id))
-  statement.refunds = statement.refunds.map(refund => {
-    RefundLine { ..refund, paid_out: db.payout(viewer, refund.id.key())?.marked_at }
-  })
+  statement.refunds =
+    statement.refunds.map(refund => { refund.with_payout(db.payout(viewer, refund.id.key())) })
 
   statement
 }
 
+pub fn Statement.owed(self) -> Cents { @holdings.sum(holding => holding.owed) }
+
+pub fn Statement.total_of(self, status: RefundStatus) -> Cents {
+  @refunds.sum(refund => if refund.status == status { refund.amount } else { 0 })
+}
+
+fn RefundLine.with_payout(self, saved: Payout?) -> RefundLine {
+  payout = saved else return self
+  RefundLine { ..self, status: :paid_out, paid_out: payout.marked_at }
+}
+
 // All that a statement needs to know about one score.
-pub data HeldScore { id: Text, title: Text, place: Place, holder_names: List<(Text, Text)> }
+pub data HeldScore {
+  id: Text,
+  title: Text,
+  place: Place,
+  holder_names: List<(Text, Text)>,
+  bill: Bill?,
+  awaited_payers: List<Text>,
+}
 
 pub fn HeldScore.new(db: State, viewer: Viewer, company_id: Str, id: Str) -> HeldScore {
   HeldScore {
@@ -65,6 +91,8 @@ pub fn HeldScore.new(db: State, viewer: Viewer, company_id: Str, id: Str) -> Hel
     title: db.listing(viewer, id).details.title,
     place: db.place(viewer, company_id, id) else panic("the company holds it"),
     holder_names: db.holder_names(viewer, id),
+    bill: db.bill(viewer, (company_id, id)),
+    awaited_payers: db.awaited_payers(viewer, company_id, id),
   }
 }
 
@@ -77,7 +105,7 @@ pub fn held_scores(db: State, viewer: Viewer, company_id: Str) -> List<HeldScore
 fn without_payouts(company_id: Str, company: Str, held: [HeldScore]) -> Statement {
   var statement = Statement { company_id, company }
   for score in held {
-    HeldScore { id: score_id, title, place, holder_names } = score
+    HeldScore { id: score_id, title, place, holder_names, bill, awaited_payers } = score
     statement.holdings.push(Holding {
       score_id,
       title,
@@ -85,10 +113,11 @@ fn without_payouts(company_id: Str, company: Str, held: [HeldScore]) -> Statemen
       paid: place.paid,
       refunded: place.refunded,
       net_cost: place.net_cost(),
+      owed: bill?.owed() else 0,
     })
 
     // A small company's payment can be too little to give everyone a cent.
-    names = Map.of(holder_names, pair => pair)
+    (names, awaited) = (Map.of(holder_names, pair => pair), Set.of(awaited_payers))
     for refund in place.refunds.filter(it => it.amount > 0) {
       statement.refunds.push(RefundLine {
         id: RefundId { company_id, score_id, payer_id: refund.payer_id },
@@ -97,6 +126,7 @@ fn without_payouts(company_id: Str, company: Str, held: [HeldScore]) -> Statemen
         title,
         payer: names[refund.payer_id],
         amount: refund.amount,
+        status: if awaited.has(refund.payer_id) { :waiting } else { :ready },
         paid_out: none,
       })
     }

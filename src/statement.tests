@@ -11,14 +11,14 @@ import ./scores { add_score }
 with scenarios
 
 // Borealis joins Giselle second, for $24,000, and has $4,000 back from Cygnet. It paid $9,000 for
-// Raymonda, and has $3,000 back from Cygnet and then $3,000 from Aurora.
+// Raymonda, and has $3,000 back from Cygnet and then $3,000 from Aurora. Every price has come.
 pub fn busy_archive() -> Archive {
   archive = Archive()
   raymonda = add_score(archive.archivist, "Raymonda", "9,000", archive.borealis)
-  archive.join(archive.giselle, archive.borealis, date: "2026-02-01")
-  archive.join(raymonda, archive.cygnet, date: "2026-03-01")
-  archive.join(archive.giselle, archive.cygnet, date: "2026-04-01")
-  archive.join(raymonda, archive.aurora, date: "2026-05-01")
+  archive.join_and_pay(archive.giselle, archive.borealis, date: "2026-02-01")
+  archive.join_and_pay(raymonda, archive.cygnet, date: "2026-03-01")
+  archive.join_and_pay(archive.giselle, archive.cygnet, date: "2026-04-01")
+  archive.join_and_pay(raymonda, archive.aurora, date: "2026-05-01")
   archive
 }
 
@@ -37,9 +37,9 @@ test "a manager and an archivist both see a company's refunds so far" with test_
       "Raymonda", "Jan 15, 2026", "$9,000.00", "$6,000.00", "$3,000.00",
     ]
     expect tab.texts(css(".refunds td")) == [
-      "Raymonda", "Aurora", "May 1, 2026", "Owed", "$3,000.00",
-      "Giselle", "Cygnet", "Apr 1, 2026", "Owed", "$4,000.00",
-      "Raymonda", "Cygnet", "Mar 1, 2026", "Owed", "$3,000.00",
+      "Raymonda", "Aurora", "May 1, 2026", "Ready", "$3,000.00",
+      "Giselle", "Cygnet", "Apr 1, 2026", "Ready", "$4,000.00",
+      "Raymonda", "Cygnet", "Mar 1, 2026", "Ready", "$3,000.00",
     ]
   })
 }
@@ -80,8 +80,8 @@ test "a manager downloads every payment and refund, oldest first" with test_tabs
     expect file.text().lines()[1..] == [
       "2026-01-15,Raymonda,,9000.00,,",
       "2026-02-01,Giselle,,24000.00,,",
-      "2026-03-01,Raymonda,Cygnet,,3000.00,Owed",
-      "2026-04-01,Giselle,Cygnet,,4000.00,Owed",
+      "2026-03-01,Raymonda,Cygnet,,3000.00,Ready",
+      "2026-04-01,Giselle,Cygnet,,4000.00,Ready",
       "2026-05-01,Raymonda,Aurora,,3000.00,2027-03-01",
     ]
   })

@@ -73,7 +73,7 @@ const refund_columns = [
   data_table.column("title", "Score"),
   data_table.column("payer", "Latecomer"),
   data_table.column("date", "Joined"),
-  data_table.column("paid_out", "Status"),
+  data_table.column("status", "Status"),
   data_table.column("amount", "Refund"),
 ]
 
@@ -92,7 +92,7 @@ view RefundTable(refunds: List<RefundLine>) {
     view cell(refund, field) {
       match field {
         "date" => "{locale.date(refund.date)}"
-        "paid_out" => <PayoutStatus paid_out={refund.paid_out}/>
+        "status" => <PayoutStatus refund={refund}/>
         "amount" => <strong class="success">{dollars(refund.amount)}</strong>
         else => "{@table.cell_text(refund, field)}"
       }
@@ -101,9 +101,13 @@ view RefundTable(refunds: List<RefundLine>) {
   if @table.page_count > 1 { <data_table.Footer table={@table}/> }
 }
 
-view PayoutStatus(paid_out: Moment?) {
-  match paid_out {
-    some(moment) => <span class="status success">"Paid out {locale.moment_date(moment)}"</span>
-    none => <span class="status warning">"Owed"</span>
-  }
+view PayoutStatus(refund: RefundLine) {
+  <span
+    class="status"
+    class.warning={refund.status is :ready}
+    class.success={refund.paid_out is not none}
+  >
+    {refund.status.label}
+    if refund.paid_out is some(moment) { " {locale.moment_date(moment)}" }
+  </span>
 }

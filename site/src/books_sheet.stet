@@ -13,7 +13,7 @@ pub fn download(books: Statement) {
 
   for refund in reverse books.refunds {
     paid_out = if refund.paid_out is some(moment) { locale.local_date(moment) } else { none }
-    status: Text = paid_out.map(day => "{day}") else "Owed"
+    status: Text = paid_out.map(day => "{day}") else refund.status.label
     rows.push(["{refund.date}", refund.title, refund.payer, "", plain(refund.amount), status])
   }
 

@@ -57,11 +57,16 @@ view FirstSteps() {
 view Figures(summary: Summary) {
   <dl class="stats">
     <div><dt>"Scores"</dt><dd>"{summary.score_count}"</dd></div>
-    <div><dt>"Repaid by latecomers"</dt><dd>{dollars(summary.repaid)}</dd></div>
     <div>
-      <dt>"Still to be paid out"</dt>
-      <dd>{dollars(summary.owed)}</dd>
-      if summary.owed > 0 { <dd><a href="/payouts">"See who is owed"</a></dd> }
+      <dt>"Still to come in"</dt>
+      <dd>{dollars(summary.to_come)}</dd>
+      if summary.to_come > 0 { <dd><a href="/receipts">"See who owes"</a></dd> }
+    </div>
+    <div><dt>"Held"</dt><dd>{dollars(summary.held)}</dd></div>
+    <div>
+      <dt>"Ready to pay out"</dt>
+      <dd>{dollars(summary.ready)}</dd>
+      if summary.ready > 0 { <dd><a href="/payouts">"See who is owed"</a></dd> }
     </div>
   </dl>
 }

@@ -15,10 +15,10 @@ view PayoutsScreen() at "/payouts" in Shell {
   <header>
     <hgroup>
       <h1>"Payouts"</h1>
-      <p>"Once a latecomer has paid, send each company its refunds and mark them here."</p>
+      <p>"A refund is listed once its latecomer has paid in full. Send it, and mark it here."</p>
     </hgroup>
   </header>
-  if @payouts.owed.is_empty() { <p class="empty">"No company is owed anything."</p> }
+  if @payouts.owed.is_empty() { <p class="empty">"No refund is ready to pay out."</p> }
   <div class="debts">
     for debt in @payouts.owed { <DebtCard debt={debt}/> }
   </div>

@@ -57,7 +57,12 @@ view ReceiptForm(balance: Balance) {
       />
       <DateField label="Received on"/>
     </div>
-    <Field label="Reference" hint="Optional, such as a check's number" name="reference" autocomplete="off"/>
+    <Field
+      label="Reference"
+      hint="Optional, such as a check's number"
+      name="reference"
+      autocomplete="off"
+    />
     <footer><button class="primary">"Record receipt"</button></footer>
   </form>
 }

@@ -16,8 +16,11 @@ const columns = [
 
 fn row_id(place: OpenPlace) -> Text { "{place.company_id} {place.score_id}" }
 
-view ReceiptsScreen(edit search: Text = "", edit page: Int = 1, edit page_size: Int = 25)
-    at "/receipts" in Shell {
+view ReceiptsScreen(
+  edit search: Text = "",
+  edit page: Int = 1,
+  edit page_size: Int = 25,
+) at "/receipts" in Shell {
   live query = Query { search: @search, page: @page, page_size: @page_size }
   live found =
     await Server.receipts.list(Query { search: @search, page: @page, page_size: @page_size })
