@@ -146,6 +146,10 @@ pub fn State.bill(self, viewer: Viewer, key: PlaceKey) -> Bill? {
   if viewer.may_see_books_of(key.0) { @bills.get(key) } else { none }
 }
 
+pub fn State.owed_in_all(self, _archivist: Staff, company_id: Str) -> Cents {
+  @bills.all().under(company_id).values().sum(bill => bill.owed())
+}
+
 // The places that aren't fully paid.
 pub fn State.open_bills(self, _archivist: Staff) -> List<(PlaceKey, Bill)> {
   @bills.all().to_list().filter(((_, bill)) => bill.owed() > 0)

@@ -28,7 +28,13 @@ pub data Repayment {
 pub Repayment is fields.Fields
 
 // `joining` is none if the company already holds the score.
-pub data Preview { title: Text, company: Text, joining: Joining?, repayments: List<Repayment> = [] }
+pub data Preview {
+  title: Text,
+  company: Text,
+  already_owed: Cents,
+  joining: Joining?,
+  repayments: List<Repayment> = [],
+}
 
 fn current_joining(db: State, viewer: Viewer, score_id: Str, company_id: Str) -> Joining? {
   offer = try requests.find_offer(db, viewer, company_id, score_id)
@@ -50,6 +56,7 @@ export query preview(archivist: Staff, db: State, score_id: Text, company_id: Te
   var shown = Preview {
     title: db.listing(viewer, score_id).details.title,
     company: db.company(viewer, company_id).name,
+    already_owed: db.owed_in_all(archivist, company_id),
     joining: current_joining(db, viewer, score_id, company_id),
   }
 

@@ -9,7 +9,7 @@ import ./companies { add_company, CompanyDetails }
 import ./main { play }
 import ./managers { add_manager }
 import ./people { invited }
-import ./receipts
+import ./receipts { Grove }
 import ./requests { requester }
 import ./scores { add_score, day }
 
@@ -181,6 +181,27 @@ test "a joining is saved whole and once, even if the server crashes or its disk 
     _ = simulate(() => same_call.post_call(joining))
     same_call.send(joining)
     expect archive.net_costs() == [36_000_00, 24_000_00]
+  })
+}
+
+test "the archivist is told what a company already owes, which doesn't stop it" with test_tabs {
+  play(() => {
+    grove = Grove()
+    (archive, notice) = (grove.archive(), css(".owing"))
+    ids = List.filled_by(2, i => add_score(grove.archivist, "S{i}", "9,000", grove.cedar))
+    tab = grove.archivist.open_tab("/scores/{ids[0]}/join/{grove.alder}")
+    expect tab.texts(notice) == ["Alder owes nothing so far."]
+
+    bi = add_manager(grove.archivist, "bi", grove.birch)
+    bi.send(Server.requests.ask(Seen.of(archive.shown(ids[0], grove.birch).value.offer), ""))
+    tab.visit("/scores/{ids[0]}/join/{grove.birch}")
+    expect tab.texts(notice) == ["Birch already owes $15,000.00 in all."]
+    grove.receive(grove.birch, "1,000")
+    wait(15s)
+    tab.click("Accept at $3,000.00")
+
+    tab.visit("/scores/{ids[1]}/join/{grove.birch}")
+    expect tab.texts(notice) == ["Birch already owes $17,000.00 in all."]
   })
 }
 

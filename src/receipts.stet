@@ -11,6 +11,7 @@ import ./dates
 import ./notices
 import ./rows { PlaceKey, ShortText }
 import ./state { State, Viewer }
+import ./statement { ReceiptLine, Statement }
 
 // What a company still owes for one score, which is what a receipt is entered against.
 pub data Balance { company_id: Text, score_id: Text, owed: Cents, revision: Int }
@@ -73,18 +74,27 @@ export query list(archivist: Staff, db: State, query: Query) -> ServerPage<OpenP
   query.page_of(numbered.map(((_, place)) => place))
 }
 
-pub data PlacePage { company: Text, title: Text, joined: time.Date, price: Cents, balance: Balance }
+pub data PlacePage {
+  company: Text,
+  title: Text,
+  joined: time.Date,
+  price: Cents,
+  balance: Balance,
+  receipts: List<ReceiptLine>,
+}
 
 export query of_place(archivist: Staff, db: State, company_id: Text, score_id: Text) -> PlacePage {
   viewer = Viewer(archivist)
   place = db.place(viewer, company_id, score_id)
     else fail calls.not_found("That company doesn't hold that score.")
+  books = Statement(db, viewer, company_id)
   PlacePage {
-    company: db.company_name(archivist, company_id),
+    company: books.company,
     title: db.listing(viewer, score_id).details.title,
     joined: place.joined,
     price: place.paid,
     balance: Balance(db, viewer, (company_id, score_id)),
+    receipts: books.receipts.filter(receipt => receipt.id.score_id == score_id),
   }
 }
 

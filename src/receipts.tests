@@ -167,19 +167,19 @@ test "an archivist sees who owes, and records a part and then the rest" with tes
     ]
 
     tab.click("Birch in Giselle")
-    expect tab.value("Amount") == "$15,000.00" and tab.value("Received on") == "2027-03-10"
-    tab.type("Amount", "6000")
+    expect tab.value("Amount received") == "$15,000.00" and tab.value("Received on") == "2027-03-10"
+    tab.type("Amount received", "6000")
     tab.type("Received on", "2027-02-15")
-    tab.type("Reference", "é".repeat(101))
+    tab.type("Reference (optional)", "é".repeat(101))
     tab.click("Record receipt")
     expect tab.texts(css(".field .field-error")) == ["Keep this to 100 characters."]
-    tab.type("Reference", "é".repeat(100))
+    tab.type("Reference (optional)", "é".repeat(100))
     tab.click("Record receipt")
     expect tab.texts(css("tbody td"))[3..6] == ["$15,000.00", "$6,000.00", "$9,000.00"]
 
     tab.click("Birch in Giselle")
     expect tab.texts(css(".stats dd")) == ["$15,000.00", "$6,000.00", "$9,000.00"]
-    expect tab.value("Amount") == "$9,000.00" and tab.value("Reference") == ""
+    expect tab.value("Amount received") == "$9,000.00" and tab.value("Reference (optional)") == ""
     tab.type("Received on", "2027-03-11")
     tab.click("Record receipt")
     expect tab.texts(css(".field .field-error")) == ["That date hasn't come yet."]
@@ -197,7 +197,7 @@ test "a check that a colleague has just entered isn't entered again" with test_t
     grove = Grove()
     first = grove.open_place(grove.birch)
     second = invited("ida", :archivist).0.open_tab(first.address(), browser: "ida's")
-    for tab in [copy first, copy second] { tab.type("Amount", "6,000.00") }
+    for tab in [copy first, copy second] { tab.type("Amount received", "6,000.00") }
 
     // The second screen may or may not have heard by the time of its press.
     has_heard = each(true, false)
@@ -214,7 +214,7 @@ test "a receipt that the page sends again is recorded once" with test_tabs {
   play(() => {
     grove = Grove()
     tab = grove.open_place(grove.birch)
-    tab.type("Amount", "6,000.00")
+    tab.type("Amount received", "6,000.00")
     tab.set_network(each(:lost_request(1), :lost_reply(1), :repeat(5s)))
     tab.click("Record receipt")
     wait(45s)

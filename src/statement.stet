@@ -1,10 +1,10 @@
-// A company's books: the scores that it holds, and each refund that it has earned.
+// A company's books: the scores that it holds, its receipts, and each refund that it has earned.
 import fields
 import time
 import server/backend { User }
 import ../share/money { Cents }
 import ./ledger { Place }
-import ./rows { Bill, Payout, RefundKey }
+import ./rows { Bill, Payout, PlaceKey, RefundKey }
 import ./state { State, Viewer }
 
 pub data Holding {
@@ -47,12 +47,28 @@ pub data RefundLine {
 
 pub RefundLine is fields.Fields
 
-// The newest refund comes first.
+// `position` counts a place's receipts from 0, in the order that they were recorded.
+pub data ReceiptId { company_id: Text, score_id: Text, position: Size }
+
+pub ReceiptId is fields.Fields
+
+pub data ReceiptLine {
+  key id: ReceiptId,
+  date: time.Date,
+  title: Text,
+  reference: Text,
+  amount: Cents,
+}
+
+pub ReceiptLine is fields.Fields
+
+// The newest refund comes first, and so does the newest receipt.
 pub data Statement {
   company_id: Text,
   company: Text,
   holdings: List<Holding> = [],
   refunds: List<RefundLine> = [],
+  receipts: List<ReceiptLine> = [],
 }
 
 pub fn Statement.new(db: State, viewer: Viewer, company_id: Str) -> Statement {
@@ -116,6 +132,8 @@ fn without_payouts(company_id: Str, company: Str, held: [HeldScore]) -> Statemen
       owed: bill?.owed() else 0,
     })
 
+    statement.receipts.append(receipt_lines((company_id, score_id), title, bill))
+
     // A small company's payment can be too little to give everyone a cent.
     (names, awaited) = (Map.of(holder_names, pair => pair), Set.of(awaited_payers))
     for refund in place.refunds.filter(it => it.amount > 0) {
@@ -134,7 +152,25 @@ fn without_payouts(company_id: Str, company: Str, held: [HeldScore]) -> Statemen
 
   statement.refunds.sort_by(refund => refund.date)
   statement.refunds.reverse()
+  statement.receipts.sort_by(receipt => receipt.date)
+  statement.receipts.reverse()
   statement
+}
+
+fn receipt_lines(key: PlaceKey, title: Str, saved: Bill?) -> List<ReceiptLine> {
+  bill = saved else return []
+  var lines = List<ReceiptLine>()
+  for position, receipt in bill.receipts {
+    lines.push(ReceiptLine {
+      id: ReceiptId { company_id: key.0, score_id: key.1, position },
+      date: receipt.date,
+      title,
+      reference: receipt.reference,
+      amount: receipt.amount,
+    })
+  }
+
+  lines
 }
 
 export query of_company(user: User, db: State, company_id: Text) -> Statement {

@@ -5,6 +5,7 @@ import ./main { play }
 import ./managers { add_manager }
 import ./payouts
 import ./places { Archive }
+import ./receipts { Grove }
 import ./requests { requester }
 import ./scores { add_score }
 
@@ -33,8 +34,8 @@ test "a manager and an archivist both see a company's refunds so far" with test_
     expect tab.texts(css(".stats dd"))
       == ["$10,000.00", "$10,000.00 still to be paid out", "$33,000.00", "$23,000.00"]
     expect tab.texts(css(".holdings td")) == [
-      "Giselle", "Feb 1, 2026", "$24,000.00", "$4,000.00", "$20,000.00",
-      "Raymonda", "Jan 15, 2026", "$9,000.00", "$6,000.00", "$3,000.00",
+      "Giselle", "Feb 1, 2026", "$24,000.00", "$0.00", "$4,000.00", "$20,000.00",
+      "Raymonda", "Jan 15, 2026", "$9,000.00", "$0.00", "$6,000.00", "$3,000.00",
     ]
     expect tab.texts(css(".refunds td")) == [
       "Raymonda", "Aurora", "May 1, 2026", "Ready", "$3,000.00",
@@ -78,11 +79,57 @@ test "a manager downloads every payment and refund, oldest first" with test_tabs
     file = copy tab.downloads()[0]
     expect file.name == "Borealis statement.csv"
     expect file.text().lines()[1..] == [
-      "2026-01-15,Raymonda,,9000.00,,",
-      "2026-02-01,Giselle,,24000.00,,",
-      "2026-03-01,Raymonda,Cygnet,,3000.00,Ready",
-      "2026-04-01,Giselle,Cygnet,,4000.00,Ready",
-      "2026-05-01,Raymonda,Aurora,,3000.00,2027-03-01",
+      "2026-01-15,Raymonda,,9000.00,,,,,,0.00",
+      "2026-02-01,Giselle,,24000.00,,,,,,0.00",
+      "2026-03-01,Raymonda,Cygnet,,3000.00,,Ready,,,",
+      "2026-04-01,Giselle,Cygnet,,4000.00,,Ready,,,",
+      "2026-05-01,Raymonda,Aurora,,3000.00,2027-03-01,Paid out,,,",
+      "2027-03-01,Giselle,,,,,Received,,24000.00,",
     ]
+  })
+}
+
+test "a company's receipts and what it owes are on its screens and in its download" with test_tabs {
+  play(() => {
+    grove = Grove()
+    grove.receive(grove.birch, "6,000", date: "2027-02-15", reference: "Check 101")
+    is_archivist = each(false, true)
+    tab = if is_archivist {
+      grove.archivist.open_tab("/companies/{grove.birch}")
+    } else {
+      add_manager(grove.archivist, "bi", grove.birch).open_tab("/")
+    }
+
+    expect tab.texts(css(".stats dt")) == ["Refunds so far", "Price of 1 score", "Net cost"]
+    expect tab.texts(css(".stats dd")) == [
+      "$5,000.00",
+      "$5,000.00 still to be paid out",
+      "$15,000.00",
+      "$9,000.00 still owed",
+      "$10,000.00",
+    ]
+    expect tab.texts(css(".holdings th"))
+      == ["Score", "Joined", "Price", "Still owed", "Refunded", "Net cost"]
+    expect tab.texts(css(".holdings td"))
+      == ["Giselle", "Feb 1, 2027", "$15,000.00", "$9,000.00", "$5,000.00", "$10,000.00"]
+    expect tab.texts(css(".receipts td")) == ["Giselle", "Feb 15, 2027", "Check 101", "$6,000.00"]
+
+    tab.click("Download statement")
+    lines = tab.downloads()[0].text().lines()
+    expect lines[0].ends_with(
+      "Price (USD),Refund (USD),Paid out,Status,Reference,Received (USD),Still owed (USD)"
+    )
+    expect lines[1..] == [
+      "2027-02-01,Giselle,,15000.00,,,,,,9000.00",
+      "2027-02-10,Giselle,Cedar,,5000.00,,Waiting,,,",
+      "2027-02-15,Giselle,,,,,Received,Check 101,6000.00,",
+    ]
+
+    link = "Record a receipt for Giselle, $9,000.00 owed"
+    expect tab.is_visible(link) == is_archivist
+    if is_archivist {
+      tab.click(link)
+      expect tab.value("Amount received") == "$9,000.00" and tab.is_visible("Check 101")
+    }
   })
 }

@@ -3,11 +3,13 @@ import icons { Icon }
 import locale
 import extra/data_table
 import ../../share/money { dollars }
-import ../../src/statement { Holding, RefundLine, Statement }
+import ../../src/statement { RefundLine, Statement }
 import ./books_sheet
+import ./receipt_table { ReceiptTable }
 
 pub view Totals(books: Statement) {
   live owed = books.refunds.filter(it => it.paid_out is none).sum(it => it.amount)
+  live to_pay = books.holdings.sum(it => it.owed)
 
   <dl class="stats">
     <div>
@@ -18,14 +20,17 @@ pub view Totals(books: Statement) {
       }
     </div>
     <div>
-      <dt>"Paid for {books.holdings.size.with_noun("score", "scores")}"</dt>
+      <dt>"Price of {books.holdings.size.with_noun("score", "scores")}"</dt>
       <dd>{dollars(books.holdings.sum(it => it.paid))}</dd>
+      if @to_pay > 0 {
+        <dd class="warning">"{dollars(@to_pay)} still owed"</dd>
+      }
     </div>
     <div><dt>"Net cost"</dt><dd>{dollars(books.holdings.sum(it => it.net_cost))}</dd></div>
   </dl>
 }
 
-pub view Books(books: Statement) {
+pub view Books(books: Statement, is_archivist: Bool = false) {
   <section class="holdings">
     <header>
       <h2>"Scores held"</h2>
@@ -36,24 +41,27 @@ pub view Books(books: Statement) {
         </button>
       }
     </header>
-    <HoldingTable holdings={books.holdings}/>
+    <HoldingTable books={books} is_archivist={is_archivist}/>
   </section>
   <section class="refunds">
     <h2>"Refunds"</h2>
     <RefundTable refunds={books.refunds}/>
   </section>
+  <ReceiptTable receipts={books.receipts}/>
 }
 
 const holding_columns = [
   data_table.column("title", "Score"),
   data_table.column("joined", "Joined"),
-  data_table.column("paid", "Paid"),
+  data_table.column("paid", "Price"),
+  data_table.column("owed", "Still owed"),
   data_table.column("refunded", "Refunded"),
   data_table.column("net_cost", "Net cost"),
 ]
 
-view HoldingTable(holdings: List<Holding>) {
-  live table = data_table.table(holdings, it => it.score_id, holding_columns, default_sort: "title")
+view HoldingTable(books: Statement, is_archivist: Bool) {
+  live table =
+    data_table.table(books.holdings, it => it.score_id, holding_columns, default_sort: "title")
 
   <data_table.Table table={@table} label="Scores held" empty="This company holds no score yet.">
     view cell(holding, field) {
@@ -61,6 +69,15 @@ view HoldingTable(holdings: List<Holding>) {
         "title" => <a class="row-link" href="/scores/{holding.score_id}">{holding.title}</a>
         "joined" => "{locale.date(holding.joined)}"
         "paid" => "{dollars(holding.paid)}"
+        "owed" if is_archivist and holding.owed > 0 => {
+          <a
+            href="/receipts/{books.company_id}/{holding.score_id}"
+            aria-label="Record a receipt for {holding.title}, {dollars(holding.owed)} owed"
+          >
+            {dollars(holding.owed)}
+          </a>
+        }
+        "owed" => <span class.warning={holding.owed > 0}>{dollars(holding.owed)}</span>
         "refunded" => <span class.success={holding.refunded > 0}>{dollars(holding.refunded)}</span>
         else => <strong>{dollars(holding.net_cost)}</strong>
       }

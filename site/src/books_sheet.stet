@@ -2,28 +2,73 @@
 import browser
 import csv
 import locale
+import time
 import ../../share/money { Cents }
 import ../../src/statement { Statement }
 
+// A place, a refund or a receipt, which each fill some of the columns.
+data Line {
+  date: time.Date,
+  title: Text,
+  latecomer: Text = "",
+  price: Cents? = none,
+  refund: Cents? = none,
+  paid_out: time.Date? = none,
+  status: Text = "",
+  reference: Text = "",
+  received: Cents? = none,
+  owed: Cents? = none,
+}
+
+const headings: List<Text> = [
+  "Date", "Score", "Latecomer", "Price (USD)", "Refund (USD)", "Paid out", "Status", "Reference",
+  "Received (USD)", "Still owed (USD)",
+]
+
+fn Line.cells(self) -> List<Text> {
+  [
+    "{@date}", @title, @latecomer, plain(@price), plain(@refund),
+    @paid_out.map(day => "{day}") else "", @status, @reference, plain(@received), plain(@owed),
+  ]
+}
+
+fn lines(books: Statement) -> List<Line> {
+  places = books.holdings.map(it => {
+    Line { date: it.joined, title: it.title, price: it.paid, owed: it.owed }
+  })
+
+  refunds = books.refunds.reversed().map(it => Line {
+    date: it.date,
+    title: it.title,
+    latecomer: it.payer,
+    refund: it.amount,
+    paid_out: if it.paid_out is some(moment) { locale.local_date(moment) } else { none },
+    status: it.status.label,
+  })
+
+  receipts = books.receipts.reversed().map(it => Line {
+    date: it.date,
+    title: it.title,
+    status: "Received",
+    reference: it.reference,
+    received: it.amount,
+  })
+
+  (places + refunds + receipts).sorted_by(line => line.date)
+}
+
 pub fn download(books: Statement) {
-  var rows = List<List<Text>>()
-  for holding in books.holdings {
-    rows.push(["{holding.joined}", holding.title, "", plain(holding.paid), "", ""])
-  }
-
-  for refund in reverse books.refunds {
-    paid_out = if refund.paid_out is some(moment) { locale.local_date(moment) } else { none }
-    status: Text = paid_out.map(day => "{day}") else refund.status.label
-    rows.push(["{refund.date}", refund.title, refund.payer, "", plain(refund.amount), status])
-  }
-
-  rows.sort_by(row => row[0])
-  var sheet = csv.Writer.for_people(',', [:general, :words, :words])
-  sheet.write_row(["Date", "Score", "Latecomer", "Paid (USD)", "Refund (USD)", "Paid out"])
-  for row in rows { sheet.write_row(row) }
+  var sheet = csv.Writer.for_people(',', [
+    :general, :words, :words, :general, :general, :general, :words, :words,
+  ])
+  sheet.write_row(headings)
+  for line in lines(books) { sheet.write_row(line.cells()) }
 
   // Excel needs the byte-order mark to read accents.
   Files.download(File(["\u{feff}{sheet.take_text()}"], "{books.company} statement.csv"))
 }
 
-fn plain(amount: Cents) -> Text { "{amount / 100}.{(amount % 100).zero_pad(2)}" }
+fn plain(cents: Cents?) -> Text {
+  amount = cents else return ""
+  "{amount / 100}.{(amount % 100).zero_pad(2)}"
+}

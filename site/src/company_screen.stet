@@ -27,7 +27,7 @@ view CompanyScreen(id: Text) at "/companies/{id}" in Shell {
   </header>
   <Totals books={@books}/>
   <ManagersSection company_id={id} people={@people}/>
-  <Books books={@books}/>
+  <Books books={@books} is_archivist={true}/>
   if @is_editing {
     <EditCompanyDialog id={id} company={@company} on.close={@is_editing = false}/>
   }

@@ -29,6 +29,16 @@ view JoiningScreen(id: Text, company_id: Text) at "/scores/{id}/join/{company_id
         </dd>
       </div>
     </dl>
+    if @preview.already_owed > 0 {
+      <p class="alert warning owing">
+        <span>
+          <a href="/companies/{company_id}">{@preview.company}</a>
+          " already owes {dollars(@preview.already_owed)} in all."
+        </span>
+      </p>
+    } else {
+      <p class="muted owing">"{@preview.company} owes nothing so far."</p>
+    }
     <div class="table-and-form">
       <div><RepaymentTable repayments={@preview.repayments}/></div>
       <Decision joining={joining} company={@preview.company}/>

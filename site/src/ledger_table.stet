@@ -1,4 +1,4 @@
-// What each company that holds a score has paid and had back.
+// Each holder's price and refunds, whether or not that money has moved yet.
 import locale
 import extra/data_table
 import ../../share/money { dollars }
@@ -10,7 +10,7 @@ const columns = [
   data_table.column("name", "Company"),
   data_table.column("joined", "Joined"),
   data_table.column("weight", "Weight"),
-  data_table.column("paid", "Paid"),
+  data_table.column("paid", "Price"),
   data_table.column("refunded", "Refunded"),
   data_table.column("net_cost", "Net cost"),
 ]

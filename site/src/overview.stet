@@ -9,7 +9,7 @@ pub view Overview(books: Statement, requests: List<ShownRequest>) {
   <header>
     <hgroup>
       <h1>{books.company}</h1>
-      <p>"What your company has paid for scores, and what latecomers have repaid."</p>
+      <p>"Your company's scores, what it still owes for them, and its refunds from latecomers."</p>
     </hgroup>
     <a class="button" href="/scores">"Find a score"</a>
   </header>

@@ -7,6 +7,7 @@ import ../../share/money { dollars }
 import ../../src/receipts { Balance }
 import ./fields { check_has_come, DateField }
 import ./layout { Field, Shell }
+import ./receipt_table { ReceiptTable }
 
 view PlaceScreen(company_id: Text, score_id: Text) at "/receipts/{company_id}/{score_id}" in Shell {
   live place = await Server.receipts.of_place(company_id, score_id)
@@ -32,11 +33,13 @@ view PlaceScreen(company_id: Text, score_id: Text) at "/receipts/{company_id}/{s
   } else {
     <ReceiptForm balance={@place.balance}/>
   }
+  <ReceiptTable receipts={@place.receipts}/>
 }
 
 view ReceiptForm(balance: Balance) {
   live decision = calls.deciding_on(balance)
 
+  // allow(unchecked-edit): this adds a receipt, and what's owed is only the suggested amount
   <form
     class="card form-width receipt"
     on.submit={
@@ -48,7 +51,7 @@ view ReceiptForm(balance: Balance) {
     <h2>"Record a receipt"</h2>
     <div class="pair">
       <Field
-        label="Amount"
+        label="Amount received"
         name="amount"
         value={dollars(balance.owed)}
         inputmode="decimal"
@@ -58,8 +61,8 @@ view ReceiptForm(balance: Balance) {
       <DateField label="Received on"/>
     </div>
     <Field
-      label="Reference"
-      hint="Optional, such as a check's number"
+      label="Reference (optional)"
+      hint="Such as a check's number"
       name="reference"
       autocomplete="off"
     />

@@ -67,7 +67,7 @@ view Figures(page: ScorePage) {
     <div><dt>"Companies"</dt><dd>"{page.entry.company_count}"</dd></div>
     if not page.holders.is_empty() {
       <div>
-        <dt>"Repaid by latecomers"</dt>
+        <dt>"Refunds so far"</dt>
         <dd>{dollars(page.holders.sum(holder => holder.refunded))}</dd>
       </div>
     }
