@@ -177,6 +177,27 @@ pub fn State.add_receipt(
   @bills.put(key, Bill { ..bill, receipts: bill.receipts + [receipt] })
 }
 
+pub fn State.void_receipt(edit self, tx: saved_state.Tx, key: ReceiptKey, reason: Note) {
+  (company_id, score_id, position) = key
+  place: PlaceKey = (company_id, score_id)
+  var bill = @bills.get(place) else fail calls.not_found("There's no such receipt.")
+  receipt = copy bill.receipts.get(position) else fail calls.not_found("There's no such receipt.")
+  if receipt.voiding is not none { fail calls.invalid("That receipt is already void.") }
+  @check_none_paid_out(place)
+
+  voiding = Voiding { reason, voided_by: tx.user_id, voided_at: tx.now }
+  bill.receipts[position] = Receipt { ..receipt, voiding }
+  @bills.put(place, bill)
+}
+
+fn State.check_none_paid_out(self, payer: PlaceKey) {
+  if @payouts.count_by(it => it.payer, payer) == 0 { return }
+  keys = @payouts.all_with_key(it => it.payer, payer).keys()
+  earners = keys.map(key => @name_of_company(key.0)).join(", ")
+  joining = "{@name_of_company(payer.0)}'s joining {@score(payer.1).details.title}"
+  fail calls.invalid("First undo the refunds from {joining} that are paid out, to {earners}.")
+}
+
 // ## Payouts
 
 pub fn State.add_payout(edit self, tx: saved_state.Tx, key: RefundKey) {

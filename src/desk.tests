@@ -64,7 +64,8 @@ test "a joining that an older release saved counts as received in full, with no 
   db.add_place("giselle", "Cedar", day("2027-02-10"))
 
   viewer = archivists_view()
-  expect Statement(db, viewer, "Birch").owed() == 0
+  books = Statement(db, viewer, "Birch")
+  expect books.owed() == 0 and books.receipts.is_empty()
   expect db.add_receipt(tx, ("Birch", "giselle"), 1, day("2027-03-10"), "") fails e
     and e.message == "Nothing is owed for that score."
   expect Statement(db, viewer, "Alder").refunds.map(it => "{it.payer}: {it.status.label}")

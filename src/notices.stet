@@ -6,7 +6,7 @@ import ./notice_mail { Message }
 import ./requests
 import ./requests { Offer, RequestId, ShownRequest }
 import ./roles { Role }
-import ./rows { PlaceKey, Progress }
+import ./rows { Bill, PlaceKey, Progress, ReceiptKey }
 import ./state { State, Viewer }
 
 // Tells the archivists that a request can be accepted.
@@ -106,17 +106,37 @@ fn of_new_quote(db: State, edit tx: Tx, archivist: Staff, company_id: Str, score
 
 // Tells a company of its newest receipt for this score.
 pub fn of_receipt(db: State, edit tx: Tx, archivist: Staff, key: PlaceKey) {
-  viewer = Viewer(archivist)
-  bill = db.bill(viewer, key) else panic("it has a receipt")
-  receipt = bill.receipts.last() else panic("it has a receipt")
-  title = db.listing(viewer, key.1).details.title
-  news = "We received {dollars(receipt.amount)} for {title} on {receipt.date}."
-  tell_managers(db, edit tx, archivist, Message {
-    company_id: key.0,
-    score_id: key.1,
-    subject: "Your payment has been received",
-    text: "{news} After that, you owe {dollars(bill.owed())} for it.",
-  })
+  bill = db.bill(Viewer(archivist), key) else panic("it has a receipt")
+  tell_of_receipt(db, edit tx, archivist, key, bill, bill.receipts.size - 1)
+}
+
+pub fn of_voiding(db: State, edit tx: Tx, archivist: Staff, key: ReceiptKey) {
+  bill = db.bill(Viewer(archivist), (key.0, key.1)) else panic("it has a receipt")
+  tell_of_receipt(db, edit tx, archivist, (key.0, key.1), bill, key.2)
+}
+
+// This mail is sent however late it is, so it says what was owed just after its news.
+fn tell_of_receipt(
+  db: State,
+  edit tx: Tx,
+  archivist: Staff,
+  key: PlaceKey,
+  bill: Bill,
+  position: Int,
+) {
+  (receipt, title) = (bill.receipts[position], db.listing(Viewer(archivist), key.1).details.title)
+  payment = "{dollars(receipt.amount)} for {title} on {receipt.date}"
+  balance = "After that, you owe {dollars(bill.owed())} for it."
+  (subject, text): (Text, Text) = match receipt.voiding {
+    none => ("Your payment has been received", "We received {payment}. {balance}")
+    some(voiding) => (
+      "A receipt has been voided",
+      "The receipt of {payment} is void. {balance}\n\n{voiding.reason}",
+    )
+  }
+
+  message = Message { company_id: key.0, score_id: key.1, subject, text }
+  tell_managers(db, edit tx, archivist, message)
 }
 
 fn progress(request: ShownRequest) -> Progress {

@@ -40,6 +40,10 @@ fn is_newcomer(before: State, after: State, key: PlaceKey) -> Bool {
   now.ledger.places.get(was.ledger.places.size)?.company_id == key.0
 }
 
+// All that can happen to a receipt is that it's voided, once.
 fn keeps_receipts(was: Bill, now: Bill) -> Bool {
-  now.price == was.price and every i, receipt in was.receipts { now.receipts.get(i) == receipt }
+  now.price == was.price and every i, receipt in was.receipts {
+    now.receipts.get(i) is some(later)
+      and (later == receipt or Receipt { ..later, voiding: none } == receipt)
+  }
 }

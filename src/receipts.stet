@@ -9,9 +9,10 @@ import ../share/money
 import ../share/money { Cents }
 import ./dates
 import ./notices
+import ./requests { Reason }
 import ./rows { PlaceKey, ShortText }
 import ./state { State, Viewer }
-import ./statement { ReceiptLine, Statement }
+import ./statement { ReceiptId, ReceiptLine, Statement }
 
 // What a company still owes for one score, which is what a receipt is entered against.
 pub data Balance { company_id: Text, score_id: Text, owed: Cents, revision: Int }
@@ -113,6 +114,12 @@ export mutation record(
   dates.check_has_come(date, tx.now)
   db.add_receipt(tx, seen.value.key(), cents, date, reference)
   notices.of_receipt(db, edit tx, archivist, seen.value.key())
+}
+
+// A receipt never changes but by being voided, so this needs no `Seen`.
+export mutation void(archivist: Staff, edit db: State, edit tx: Tx, id: ReceiptId, reason: Reason) {
+  db.void_receipt(tx, id.key(), reason)
+  notices.of_voiding(db, edit tx, archivist, id.key())
 }
 
 // This keeps two people from entering one check twice.

@@ -12,7 +12,7 @@ import ./payouts
 import ./people { invited }
 import ./places { Archive }
 import ./scores { add_score, day }
-import ./statement { RefundId }
+import ./statement { RefundId, RefundLine }
 
 with scenarios
 
@@ -70,6 +70,25 @@ pub fn Grove.refund(self, company_id: Text, payer_id: Text) -> RefundId {
 
 pub fn Grove.mark_paid(self, company_id: Text, payer_id: Text) {
   @archivist.send(Server.payouts.mark_paid([@refund(company_id, payer_id)]))
+}
+
+pub fn Grove.void(self, company_id: Text, position: Size) {
+  id = ReceiptId { company_id, score_id: @giselle, position }
+  @archivist.send(Server.receipts.void(id, "Check bounced"))
+}
+
+pub fn Grove.books(self, company_id: Text) -> Statement {
+  @archivist.send(Server.statement.of_company(company_id))
+}
+
+pub fn Grove.line(self, company_id: Text, payer_id: Text) -> RefundLine {
+  id = @refund(company_id, payer_id)
+  copy @books(company_id).refunds.first_where(it => it.id == id) else panic("it isn't listed")
+}
+
+pub fn Grove.undo(self, company_id: Text, payer_id: Text) {
+  line = @line(company_id, payer_id)
+  @archivist.send(Server.payouts.mark_owed(line.id, line.paid_out else panic("it's still owed")))
 }
 
 // What's still to come in, held, and ready to pay out, in whole dollars.
@@ -248,5 +267,102 @@ test "the list is paged with the oldest joining first, and searched by company o
       wait(2s)
       expect tab.texts(css("tbody a")) == companies
     }
+  })
+}
+
+// ## Voiding
+
+test "a bounced check is voided once its refund's payout is undone, however old" with test_tabs {
+  set_time_limit(2m)
+  play(() => {
+    grove = Grove()
+    bi = add_manager(grove.archivist, "bi", grove.birch)
+    grove.receive(grove.birch, "15,000")
+    grove.mark_paid(grove.alder, grove.birch)
+    expect grove.void(grove.birch, 0) fails e
+      and e.message
+        == "First undo the refunds from Birch's joining Giselle that are paid out, to Alder."
+
+    wait(1m)
+    pay_out_100_more(grove)
+    recent = grove.archivist.send(Server.payouts.list()).recent
+    expect recent.size == 100 and not recent.any(refund => refund.title == "Giselle")
+
+    tab = grove.archivist.open_tab("/companies/{grove.alder}")
+    tab.click("Undo $15,000.00 from Birch for Giselle")
+    tab.click("Mark as owed")
+    payouts = grove.archivist.open_tab("/payouts")
+    payouts.click("Mark Alder as paid")
+
+    since = checkpoint()
+    tab.visit("/companies/{grove.birch}")
+    tab.click("Void $15,000.00 for Giselle on Mar 10, 2027")
+    tab.type("Reason", " ")
+    tab.click("Void receipt")
+    expect grove.owed(grove.birch) == 0
+    tab.type("Reason", "Check bounced")
+    tab.click("Void receipt")
+    expect tab.texts(css(".receipts td"))
+      == ["Giselle", "Mar 10, 2027", "", "Void: Check bounced", "$15,000.00", ""]
+    expect grove.void(grove.birch, 0) fails e and e.message == "That receipt is already void."
+    expect grove.owed(grove.birch) == 15_000_00
+
+    payouts.click("Yes, it's sent")
+    expect payouts.has_text(css("body"), "Nothing was marked")
+    expect grove.line(grove.alder, grove.birch).status is :waiting
+    wait(1m)
+    expect mails_to("bi", since) == [
+      "The receipt of $15,000.00 for Giselle on 2027-03-10 is void. After that, you owe $15,000.00 for it.",
+    ]
+
+    overview = bi.open_tab("/", browser: "bi's")
+    overview.click("Download statement")
+    expect overview.downloads()[0].text().lines().last()
+      == "2027-03-10,Giselle,,,,,Void: Check bounced,,,,15000.00"
+  })
+}
+
+// Each of ten scores has five holders, and so ten refunds.
+fn pay_out_100_more(grove: Grove) {
+  ids = List.filled_by(5, i => add_company(grove.archivist, "Troupe {i}", 10))
+  for i in 0..10 {
+    score_id = add_score(grove.archivist, "Suite {i}", "1,000", ids[0])
+    for id in ids[1..] { grove.archive().join_and_pay(score_id, id) }
+  }
+
+  debts = grove.archivist.send(Server.payouts.list()).owed
+  grove.archivist.send(Server.payouts.mark_paid(debts.flat_map(it => it.refunds.map(r => r.id))))
+}
+
+test "a receipt is refused if what's owed has changed and changed back" {
+  play(() => {
+    grove = Grove()
+    grove.receive(grove.birch, "6,000", reference: "Check 101")
+    shown = grove.shown(grove.birch)
+    grove.void(grove.birch, 0)
+    grove.receive(grove.birch, "6,000", reference: "Check 102")
+    again = Server.receipts.record(shown, "6,000", day("2027-03-10"), "Check 102")
+    expect grove.archivist.send(again) fails e and e.message.contains("has changed since")
+    expect grove.owed(grove.birch) == 9_000_00
+    expect grove.void(grove.birch, 2) fails e and e.kind is :not_found
+  })
+}
+
+test "of a voiding and a payout at the same moment, only one goes through" {
+  play(() => {
+    simulate(only: [], () => {
+      grove = Grove()
+      grove.receive(grove.birch, "15,000")
+      id = grove.books(grove.birch).receipts[0].id
+      changes = [
+        grove.archivist.new_call(Server.receipts.void(id, "Check bounced")),
+        grove.archivist.new_call(Server.payouts.mark_paid([
+          grove.refund(grove.alder, grove.birch),
+        ])),
+      ]
+
+      expect tasks.map_index(2, i => changes[i].send()).count(it => it.status() == 200) == 1
+      expect grove.desk() is (35_000, 0, 0) | (20_000, 0, 0)
+    })
   })
 }

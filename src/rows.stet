@@ -87,6 +87,9 @@ pub RequestIndexes is store.Indexes<RequestKey, Request> {
 // A company's id, and then a score's.
 pub type PlaceKey = (Text, Text)
 
+// A place, and a position among its receipts.
+pub type ReceiptKey = (Text, Text, Size)
+
 // An archivist's word that money has come from a latecomer.
 pub data Receipt {
   amount: Amount,
@@ -94,16 +97,26 @@ pub data Receipt {
   reference: ShortText,
   recorded_by: Text,
   recorded_at: Moment,
+  voiding: Voiding? = none,
 } where amount > 0
+
+pub data Voiding { reason: Note, voided_by: Text, voided_at: Moment }
+
+// What the receipt counts for against its bill.
+pub fn Receipt.worth(self) -> Amount {
+  if @voiding is none { @amount } else { 0 }
+}
 
 // A latecomer's price, and its receipts in the order that they were recorded.
 pub data Bill { price: Amount, receipts: List<Receipt> = [] }
-  where receipts.sum(receipt => receipt.amount) <= price
+  where receipts.sum(receipt => receipt.worth()) <= price
 
-pub fn Bill.owed(self) -> Cents { @price - @receipts.sum(receipt => receipt.amount) }
+pub fn Bill.owed(self) -> Cents { @price - @receipts.sum(receipt => receipt.worth()) }
 
 // Goes up with each change, so it tells a bill from one that has changed and changed back.
-pub fn Bill.revision(self) -> Int { @receipts.size }
+pub fn Bill.revision(self) -> Int {
+  @receipts.size + @receipts.count(receipt => receipt.voiding is not none)
+}
 
 // ## Payouts
 

@@ -422,3 +422,30 @@ test "a refund is only paid out of a price that has come" {
     db.payouts.put(("aurora", "shared", "borealis"), payout_by("archivist"))
   }) == broken
 }
+
+fn voided(receipt: Receipt, reason: Note = "Bounced") -> Receipt {
+  Receipt {
+    ..receipt,
+    voiding: Voiding { reason, voided_by: "archivist", voided_at: Moment.epoch() },
+  }
+}
+
+test "a receipt is voided by an archivist, once, and for good" {
+  receipt = receipt_of(6_000_00)
+  expect rule_against_bill(bill_with([voided(receipt)])) == ""
+  expect rule_against_bill(bill_with([voided(receipt)]), user_id: "bo")
+    == "only an archivist keeps the books"
+
+  bill = bill_with([each(copy receipt, voided(receipt, reason: "Lost"), voided(receipt_of(1)))])
+  before = billed_state([voided(receipt)])
+  expect broken_rule_from(before, "archivist", db => db.bills.put(borealis_place, bill))
+    == "a bill or a receipt is never edited or deleted"
+}
+
+test "a receipt isn't voided while a refund that it paid for is paid out" {
+  var before = billed_state([receipt_of(24_000_00)])
+  before.payouts.insert(("aurora", "shared", "borealis"), payout_by("archivist"))
+  bill = bill_with([voided(receipt_of(24_000_00))])
+  expect broken_rule_from(before, "archivist", db => db.bills.put(borealis_place, bill))
+    == "a refund is only paid out of a price that has come"
+}

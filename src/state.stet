@@ -22,7 +22,8 @@ import ./ledger { Ledger, Place, Quote, Refund }
 import ./roles { Role }
 import ./rows {
   Bill, Company, CompanyIndexes, ManagerIndexes, Note, Payout, PayoutIndexes, PlaceKey, Progress,
-  Receipt, RefundKey, Request, RequestIndexes, RequestKey, Score, ScoreDetails, ShortText,
+  Receipt, ReceiptKey, RefundKey, Request, RequestIndexes, RequestKey, Score, ScoreDetails,
+  ShortText, Voiding,
 }
 
 pub type UserName = rows.Name

@@ -4,7 +4,7 @@ import time
 import server/backend { User }
 import ../share/money { Cents }
 import ./ledger { Place }
-import ./rows { Bill, Payout, PlaceKey, RefundKey }
+import ./rows { Bill, Payout, PlaceKey, ReceiptKey, RefundKey }
 import ./state { State, Viewer }
 
 pub data Holding {
@@ -52,12 +52,15 @@ pub data ReceiptId { company_id: Text, score_id: Text, position: Size }
 
 pub ReceiptId is fields.Fields
 
+pub fn ReceiptId.key(self) -> ReceiptKey { (@company_id, @score_id, @position) }
+
 pub data ReceiptLine {
   key id: ReceiptId,
   date: time.Date,
   title: Text,
   reference: Text,
   amount: Cents,
+  void_reason: Text?,
 }
 
 pub ReceiptLine is fields.Fields
@@ -167,6 +170,7 @@ fn receipt_lines(key: PlaceKey, title: Str, saved: Bill?) -> List<ReceiptLine> {
       title,
       reference: receipt.reference,
       amount: receipt.amount,
+      void_reason: receipt.voiding?.reason,
     })
   }
 

@@ -37,7 +37,7 @@ test "a manager and an archivist both see a company's refunds so far" with test_
       "Giselle", "Feb 1, 2026", "$24,000.00", "$0.00", "$4,000.00", "$20,000.00",
       "Raymonda", "Jan 15, 2026", "$9,000.00", "$0.00", "$6,000.00", "$3,000.00",
     ]
-    expect tab.texts(css(".refunds td")) == [
+    expect tab.texts(css(".refunds td:nth-child(-n+5)")) == [
       "Raymonda", "Aurora", "May 1, 2026", "Ready", "$3,000.00",
       "Giselle", "Cygnet", "Apr 1, 2026", "Ready", "$4,000.00",
       "Raymonda", "Cygnet", "Mar 1, 2026", "Ready", "$3,000.00",
@@ -79,12 +79,12 @@ test "a manager downloads every payment and refund, oldest first" with test_tabs
     file = copy tab.downloads()[0]
     expect file.name == "Borealis statement.csv"
     expect file.text().lines()[1..] == [
-      "2026-01-15,Raymonda,,9000.00,,,,,,0.00",
-      "2026-02-01,Giselle,,24000.00,,,,,,0.00",
-      "2026-03-01,Raymonda,Cygnet,,3000.00,,Ready,,,",
-      "2026-04-01,Giselle,Cygnet,,4000.00,,Ready,,,",
-      "2026-05-01,Raymonda,Aurora,,3000.00,2027-03-01,Paid out,,,",
-      "2027-03-01,Giselle,,,,,Received,,24000.00,",
+      "2026-01-15,Raymonda,,9000.00,,,,,,0.00,",
+      "2026-02-01,Giselle,,24000.00,,,,,,0.00,",
+      "2026-03-01,Raymonda,Cygnet,,3000.00,,Ready,,,,",
+      "2026-04-01,Giselle,Cygnet,,4000.00,,Ready,,,,",
+      "2026-05-01,Raymonda,Aurora,,3000.00,2027-03-01,Paid out,,,,",
+      "2027-03-01,Giselle,,,,,Received,,24000.00,,",
     ]
   })
 }
@@ -112,17 +112,19 @@ test "a company's receipts and what it owes are on its screens and in its downlo
       == ["Score", "Joined", "Price", "Still owed", "Refunded", "Net cost"]
     expect tab.texts(css(".holdings td"))
       == ["Giselle", "Feb 1, 2027", "$15,000.00", "$9,000.00", "$5,000.00", "$10,000.00"]
-    expect tab.texts(css(".receipts td")) == ["Giselle", "Feb 15, 2027", "Check 101", "$6,000.00"]
+    expect tab.texts(css(".receipts td"))[..5]
+      == ["Giselle", "Feb 15, 2027", "Check 101", "Received", "$6,000.00"]
+    expect tab.texts(css(".receipts tbody button")) == if is_archivist { ["Void…"] } else { [] }
 
     tab.click("Download statement")
     lines = tab.downloads()[0].text().lines()
     expect lines[0].ends_with(
-      "Price (USD),Refund (USD),Paid out,Status,Reference,Received (USD),Still owed (USD)"
+      "Price (USD),Refund (USD),Paid out,Status,Reference,Received (USD),Still owed (USD),Void (USD)"
     )
     expect lines[1..] == [
-      "2027-02-01,Giselle,,15000.00,,,,,,9000.00",
-      "2027-02-10,Giselle,Cedar,,5000.00,,Waiting,,,",
-      "2027-02-15,Giselle,,,,,Received,Check 101,6000.00,",
+      "2027-02-01,Giselle,,15000.00,,,,,,9000.00,",
+      "2027-02-10,Giselle,Cedar,,5000.00,,Waiting,,,,",
+      "2027-02-15,Giselle,,,,,Received,Check 101,6000.00,,",
     ]
 
     link = "Record a receipt for Giselle, $9,000.00 owed"

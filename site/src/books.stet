@@ -2,7 +2,9 @@
 import icons { Icon }
 import locale
 import extra/data_table
+import widgets/dialog
 import ../../share/money { dollars }
+import ../../src/payouts
 import ../../src/statement { RefundLine, Statement }
 import ./books_sheet
 import ./receipt_table { ReceiptTable }
@@ -45,9 +47,9 @@ pub view Books(books: Statement, is_archivist: Bool = false) {
   </section>
   <section class="refunds">
     <h2>"Refunds"</h2>
-    <RefundTable refunds={books.refunds}/>
+    <RefundTable refunds={books.refunds} is_archivist={is_archivist}/>
   </section>
-  <ReceiptTable receipts={books.receipts}/>
+  <ReceiptTable lines={books.receipts} is_archivist={is_archivist}/>
 }
 
 const holding_columns = [
@@ -94,12 +96,16 @@ const refund_columns = [
   data_table.column("amount", "Refund"),
 ]
 
+const archivists_refund_columns =
+  refund_columns[..] + [data_table.actions_column("Undo", width: 96)]
+
 pub fn row_id(refund: RefundLine) -> Text {
   "{refund.id.company_id} {refund.id.score_id} {refund.id.payer_id}"
 }
 
-view RefundTable(refunds: List<RefundLine>) {
-  live table = data_table.table(refunds, row_id, refund_columns)
+view RefundTable(refunds: List<RefundLine>, is_archivist: Bool) {
+  live columns = if is_archivist { archivists_refund_columns } else { refund_columns }
+  live table = data_table.table(refunds, row_id, @columns)
 
   <data_table.Table
     table={@table}
@@ -111,6 +117,7 @@ view RefundTable(refunds: List<RefundLine>) {
         "date" => "{locale.date(refund.date)}"
         "status" => <PayoutStatus refund={refund}/>
         "amount" => <strong class="success">{dollars(refund.amount)}</strong>
+        "actions" => <UndoButton refund={refund} label="from {refund.payer} for {refund.title}"/>
         else => "{@table.cell_text(refund, field)}"
       }
     }
@@ -127,4 +134,24 @@ view PayoutStatus(refund: RefundLine) {
     {refund.status.label}
     if refund.paid_out is some(moment) { " {locale.moment_date(moment)}" }
   </span>
+}
+
+// `label` tells this refund from the others in its table.
+pub view UndoButton(refund: RefundLine, label: Str) {
+  if refund.paid_out is some(paid_out) {
+    <button
+      class="ghost small"
+      aria-label="Undo {dollars(refund.amount)} {label}"
+      on.click={await ask_to_mark_owed(refund, paid_out)}
+    >
+      "Undo"
+    </button>
+  }
+}
+
+fn ask_to_mark_owed(take refund: RefundLine, paid_out: Moment) {
+  question = "Is {refund.company} still owed this {dollars(refund.amount)}?"
+  if await dialog.confirm(question, accept: "Mark as owed") {
+    await Server.payouts.mark_owed(refund.id, paid_out)
+  }
 }

@@ -18,17 +18,27 @@ data Line {
   reference: Text = "",
   received: Cents? = none,
   owed: Cents? = none,
+  voided: Cents? = none,
 }
 
 const headings: List<Text> = [
   "Date", "Score", "Latecomer", "Price (USD)", "Refund (USD)", "Paid out", "Status", "Reference",
-  "Received (USD)", "Still owed (USD)",
+  "Received (USD)", "Still owed (USD)", "Void (USD)",
 ]
 
 fn Line.cells(self) -> List<Text> {
   [
-    "{@date}", @title, @latecomer, plain(@price), plain(@refund),
-    @paid_out.map(day => "{day}") else "", @status, @reference, plain(@received), plain(@owed),
+    "{@date}",
+    @title,
+    @latecomer,
+    plain(@price),
+    plain(@refund),
+    @paid_out.map(day => "{day}") else "",
+    @status,
+    @reference,
+    plain(@received),
+    plain(@owed),
+    plain(@voided),
   ]
 }
 
@@ -49,9 +59,10 @@ fn lines(books: Statement) -> List<Line> {
   receipts = books.receipts.reversed().map(it => Line {
     date: it.date,
     title: it.title,
-    status: "Received",
+    status: it.void_reason.map(reason => "Void: {reason}") else "Received",
     reference: it.reference,
-    received: it.amount,
+    received: if it.void_reason is none { it.amount } else { none },
+    voided: if it.void_reason is none { none } else { it.amount },
   })
 
   (places + refunds + receipts).sorted_by(line => line.date)

@@ -5,7 +5,7 @@ import widgets/dialog
 import ../../share/money { dollars }
 import ../../src/payouts { Debt }
 import ../../src/statement { RefundLine }
-import ./books { row_id }
+import ./books { row_id, UndoButton }
 import ./layout { Shell }
 
 view PayoutsScreen() at "/payouts" in Shell {
@@ -74,25 +74,10 @@ view RecentTable(refunds: List<RefundLine>) {
       match field {
         "paid_out" => "{locale.moment_date(paid_out)}"
         "amount" => "{dollars(refund.amount)}"
-        "actions" => {
-          <button
-            class="ghost small"
-            aria-label="Undo {dollars(refund.amount)} to {refund.company}"
-            on.click={await ask_to_mark_owed(refund, paid_out)}
-          >
-            "Undo"
-          </button>
-        }
+        "actions" => <UndoButton refund={refund} label="to {refund.company}"/>
         else => "{@table.cell_text(refund, field)}"
       }
     }
   </data_table.Table>
   if @table.page_count > 1 { <data_table.Footer table={@table}/> }
-}
-
-fn ask_to_mark_owed(take refund: RefundLine, paid_out: Moment) {
-  question = "Is {refund.company} still owed this {dollars(refund.amount)}?"
-  if await dialog.confirm(question, accept: "Mark as owed") {
-    await Server.payouts.mark_owed(refund.id, paid_out)
-  }
 }

@@ -33,7 +33,7 @@ view PlaceScreen(company_id: Text, score_id: Text) at "/receipts/{company_id}/{s
   } else {
     <ReceiptForm balance={@place.balance}/>
   }
-  <ReceiptTable receipts={@place.receipts}/>
+  <ReceiptTable lines={@place.receipts} is_archivist={true}/>
 }
 
 view ReceiptForm(balance: Balance) {

@@ -1,20 +1,31 @@
-// What has come from a company.
+// What has come from a company. An archivist can void a receipt here.
 import locale
 import extra/data_table
+import widgets/dialog
 import ../../share/money { dollars }
+import ../../src/receipts
 import ../../src/statement { ReceiptLine }
 
 const columns = [
   data_table.column("title", "Score"),
   data_table.column("date", "Date"),
   data_table.column("reference", "Reference"),
+  data_table.column("void_reason", "Status"),
   data_table.column("amount", "Amount"),
 ]
 
+const archivists_columns = columns[..] + [data_table.actions_column("Actions", width: 96)]
+
 fn row_id(receipt: ReceiptLine) -> Text { "{receipt.id.score_id} {receipt.id.position}" }
 
-pub view ReceiptTable(receipts: List<ReceiptLine>) {
-  live table = data_table.table(receipts, row_id, columns)
+fn describe(receipt: ReceiptLine) -> Text {
+  "{dollars(receipt.amount)} for {receipt.title} on {locale.date(receipt.date)}"
+}
+
+pub view ReceiptTable(lines: List<ReceiptLine>, is_archivist: Bool) {
+  live table =
+    data_table.table(lines, row_id, if is_archivist { archivists_columns } else { columns })
+  var voiding: ReceiptLine? = none
 
   <section class="receipts">
     <h2>"Receipts"</h2>
@@ -23,11 +34,53 @@ pub view ReceiptTable(receipts: List<ReceiptLine>) {
         match field {
           "date" => "{locale.date(receipt.date)}"
           "reference" => <span class="prose">{receipt.reference}</span>
-          "amount" => <strong>{dollars(receipt.amount)}</strong>
+          "void_reason" => <ReceiptStatus receipt={receipt}/>
+          "amount" if receipt.void_reason is none => <strong>{dollars(receipt.amount)}</strong>
+          "amount" => <del class="muted">{dollars(receipt.amount)}</del>
+          "actions" => {
+            if receipt.void_reason is none {
+              <button
+                class="ghost small"
+                aria-label="Void {describe(receipt)}"
+                on.click={@voiding = receipt}
+              >
+                "Void…"
+              </button>
+            }
+          }
           else => "{@table.cell_text(receipt, field)}"
         }
       }
     </data_table.Table>
     if @table.page_count > 1 { <data_table.Footer table={@table}/> }
   </section>
+  if @voiding is some(receipt) {
+    <VoidDialog receipt={receipt} on.close={@voiding = none}/>
+  }
+}
+
+view ReceiptStatus(receipt: ReceiptLine) {
+  match receipt.void_reason {
+    some(reason) => <span class="status danger prose">"Void: {reason}"</span>
+    none => <span class="status success">"Received"</span>
+  }
+}
+
+view VoidDialog(receipt: ReceiptLine, on.close) {
+  <dialog.Dialog aria-label="Void this receipt" on.close={on.close()}>
+    <form
+      on.submit={
+        await Server.receipts.void(receipt.id, form)
+        await on.close()
+      }
+    >
+      <h2>"Void the receipt of {describe(receipt)}?"</h2>
+      <label>"Reason" <textarea name="reason" required></textarea></label>
+      <p class="muted">"Its amount will be owed again. The company's managers will read this."</p>
+      <footer>
+        <button type="button" on.click={on.close()}>"Cancel"</button>
+        <button class="danger">"Void receipt"</button>
+      </footer>
+    </form>
+  </dialog.Dialog>
 }
