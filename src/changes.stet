@@ -160,6 +160,7 @@ pub fn State.add_receipt(
   amount: Amount,
   date: time.Date,
   reference: ShortText,
+  set_off: RefundKey? = none,
 ) {
   place = @find_place(key) else fail calls.not_found("That company doesn't hold that score.")
   bill = @bills.get(key) else Bill { price: 0 }
@@ -173,10 +174,19 @@ pub fn State.add_receipt(
     fail calls.invalid("That's before the company joined, on {place.joined}.", field: "date")
   }
 
-  receipt = Receipt { amount, date, reference, recorded_by: tx.user_id, recorded_at: tx.now }
+  receipt = Receipt {
+    amount,
+    date,
+    reference,
+    recorded_by: tx.user_id,
+    recorded_at: tx.now,
+    set_off,
+  }
+
   @bills.put(key, Bill { ..bill, receipts: bill.receipts + [receipt] })
 }
 
+// If it set a refund off, that refund is owed again.
 pub fn State.void_receipt(edit self, tx: saved_state.Tx, key: ReceiptKey, reason: Note) {
   (company_id, score_id, position) = key
   place: PlaceKey = (company_id, score_id)
@@ -188,6 +198,10 @@ pub fn State.void_receipt(edit self, tx: saved_state.Tx, key: ReceiptKey, reason
   voiding = Voiding { reason, voided_by: tx.user_id, voided_at: tx.now }
   bill.receipts[position] = Receipt { ..receipt, voiding }
   @bills.put(place, bill)
+  if receipt.set_off is some(refund) {
+    if @payouts.get(refund)?.receipt != key { panic("a setting off has both of its halves") }
+    @payouts.remove(refund)
+  }
 }
 
 fn State.check_none_paid_out(self, payer: PlaceKey) {
@@ -201,12 +215,38 @@ fn State.check_none_paid_out(self, payer: PlaceKey) {
 // ## Payouts
 
 pub fn State.add_payout(edit self, tx: saved_state.Tx, key: RefundKey) {
-  // A refund of nothing isn't listed, so its payout couldn't be undone to let a receipt be voided.
-  if not @has_refund(key) or @refund_amount(key) == 0 {
-    fail calls.not_found("There's no such refund.")
+  _ = @ready_amount(key)
+  @payouts.insert(key, Payout { marked_by: tx.user_id, marked_at: tx.now })
+}
+
+// Pays a refund out by taking it off what its company owes for a place.
+pub fn State.set_off(
+  edit self,
+  tx: saved_state.Tx,
+  key: RefundKey,
+  place: PlaceKey,
+  date: time.Date,
+  reference: ShortText,
+) {
+  if key.0 != place.0 { fail calls.invalid("That refund is another company's.") }
+  amount = @ready_amount(key)
+  bill = @bills.get(place) else Bill { price: 0 }
+  if amount > bill.owed() {
+    fail calls.invalid("That refund is more than the {dollars(bill.owed())} that's still owed.")
   }
 
-  if @payouts.has(key) {
+  @add_receipt(tx, place, amount, date, reference, set_off: key)
+  receipt: ReceiptKey = (place.0, place.1, bill.receipts.size)
+  @payouts.insert(key, Payout { marked_by: tx.user_id, marked_at: tx.now, receipt })
+}
+
+// Fails unless the refund is ready.
+fn State.ready_amount(self, key: RefundKey) -> Amount {
+  // A refund of nothing isn't listed, so its payout couldn't be undone to let a receipt be voided.
+  amount = @refund_amount(key) else 0
+  if not @has_refund(key) or amount == 0 { fail calls.not_found("There's no such refund.") }
+  if @payouts.get(key) is some(payout) {
+    if payout.receipt is not none { fail calls.invalid("That refund has already been set off.") }
     fail calls.invalid("Someone has already marked that as paid. Check that it isn't sent twice.")
   }
 
@@ -215,7 +255,14 @@ pub fn State.add_payout(edit self, tx: saved_state.Tx, key: RefundKey) {
     fail calls.invalid("Nothing was marked, since a refund is waiting for {payer} to pay in full.")
   }
 
-  @payouts.insert(key, Payout { marked_by: tx.user_id, marked_at: tx.now })
+  amount
 }
 
-pub fn State.remove_payout(edit self, key: RefundKey) { @payouts.remove(key) }
+// If the refund was set off, this voids its receipt too.
+pub fn State.remove_payout(edit self, tx: saved_state.Tx, key: RefundKey) {
+  if @payouts.get(key)?.receipt is some(receipt) {
+    @void_receipt(tx, receipt, "The setting off was undone.")
+  }
+
+  @payouts.remove(key)
+}

@@ -128,6 +128,8 @@ fn tell_of_receipt(
   payment = "{dollars(receipt.amount)} for {title} on {receipt.date}"
   balance = "After that, you owe {dollars(bill.owed())} for it."
   (subject, text): (Text, Text) = match receipt.voiding {
+    none if receipt.set_off is not none =>
+      ("A refund has been set off", "A refund of yours was set off, and paid {payment}. {balance}")
     none => ("Your payment has been received", "We received {payment}. {balance}")
     some(voiding) => (
       "A receipt has been voided",

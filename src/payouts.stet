@@ -2,10 +2,13 @@
 // one by other means and mark it here.
 import calls
 import server/backend { Staff, Tx }
+import ../share/money { Cents }
+import ./notices
 import ./state { State, Viewer }
 import ./statement { RefundId, RefundLine, Statement }
 
-pub data Debt { key company_id: Text, company: Text, refunds: List<RefundLine> }
+// `owes` is what the company itself still owes, which its refunds could be set against.
+pub data Debt { key company_id: Text, company: Text, owes: Cents, refunds: List<RefundLine> }
 
 // Both lists are in the order that they're shown: by company, and with the latest payout first.
 pub data Payouts { owed: List<Debt> = [], recent: List<RefundLine> = [] }
@@ -17,11 +20,16 @@ export query list(archivist: Staff, db: State) -> Payouts {
   viewer = Viewer(archivist)
   var payouts = Payouts {}
   for company_id, company in db.all_companies(archivist) {
-    refunds = Statement(db, viewer, company_id).refunds
-    payouts.recent.append(refunds.filter(refund => refund.paid_out is not none))
-    owed = refunds.filter(refund => refund.status is :ready)
+    books = Statement(db, viewer, company_id)
+    payouts.recent.append(books.refunds.filter(refund => refund.paid_out is not none))
+    owed = books.refunds.filter(refund => refund.status is :ready)
     if not owed.is_empty() {
-      payouts.owed.push(Debt { company_id, company: company.name, refunds: owed })
+      payouts.owed.push(Debt {
+        company_id,
+        company: company.name,
+        owes: books.owed(),
+        refunds: owed,
+      })
     }
   }
 
@@ -38,11 +46,18 @@ export mutation mark_paid(_: Staff, edit db: State, edit tx: Tx, refunds: List<R
 }
 
 // For a refund that was marked by mistake. `marked_at` keeps this from undoing a later payout.
-export mutation mark_owed(archivist: Staff, edit db: State, id: RefundId, marked_at: Moment) {
+export mutation mark_owed(
+  archivist: Staff,
+  edit db: State,
+  edit tx: Tx,
+  id: RefundId,
+  marked_at: Moment,
+) {
   payout = db.payout(Viewer(archivist), id.key()) else return
   if payout.marked_at != marked_at {
     fail calls.invalid("Someone has marked that refund as paid again since you saw it.")
   }
 
-  db.remove_payout(id.key())
+  db.remove_payout(tx, id.key())
+  if payout.receipt is some(receipt) { notices.of_voiding(db, edit tx, archivist, receipt) }
 }

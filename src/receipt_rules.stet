@@ -35,6 +35,37 @@ fn check_receipts(before: State, after: State, edit tx: saved_state.Tx) {
   proved require kept_dates
 }
 
+// A setting off is a payout and a receipt, which name each other, and begin and end together.
+fn check_set_offs(before: State, after: State, edit tx: saved_state.Tx) {
+  has_receipt = after.payouts.all_changes(before.payouts, (key, old_payout, new_payout) => {
+    if new_payout?.receipt is some(id) {
+      receipt = after.find_receipt(id) else return false
+      receipt.set_off == key and id.0 == key.0 and after.refund_amount(key) == receipt.worth()
+    } else {
+      id = old_payout?.receipt else return true
+      after.find_receipt(id)?.voiding is not none
+    }
+  })
+
+  kept_receipts = tx.keeps_rule("a refund is set off just while its receipt stands", has_receipt)
+  proved require kept_receipts
+
+  has_payout = after.bills.all_changes(before.bills, (key, old_bill, new_bill) => {
+    (some(was), some(now)) = (old_bill, new_bill) else return true
+    every i, receipt in now.receipts {
+      was.receipts.get(i) == receipt or matches_payout(after, (key.0, key.1, i), receipt)
+    }
+  })
+
+  kept_payouts = tx.keeps_rule("such a receipt stands just while its refund is set off", has_payout)
+  proved require kept_payouts
+}
+
+fn matches_payout(state: State, key: ReceiptKey, receipt: Receipt) -> Bool {
+  refund = receipt.set_off else return true
+  (state.payouts.get(refund)?.receipt == key) == (receipt.voiding is none)
+}
+
 fn is_newcomer(before: State, after: State, key: PlaceKey) -> Bool {
   (some(was), some(now)) = (before.scores.get(key.1), after.scores.get(key.1)) else return false
   now.ledger.places.get(was.ledger.places.size)?.company_id == key.0

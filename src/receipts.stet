@@ -12,7 +12,7 @@ import ./notices
 import ./requests { Reason }
 import ./rows { PlaceKey, ShortText }
 import ./state { State, Viewer }
-import ./statement { ReceiptId, ReceiptLine, Statement }
+import ./statement { ReceiptId, ReceiptLine, RefundId, RefundLine, Statement }
 
 // What a company still owes for one score, which is what a receipt is entered against.
 pub data Balance { company_id: Text, score_id: Text, owed: Cents, revision: Int }
@@ -82,6 +82,7 @@ pub data PlacePage {
   price: Cents,
   balance: Balance,
   receipts: List<ReceiptLine>,
+  ready_refunds: List<RefundLine>,
 }
 
 export query of_place(archivist: Staff, db: State, company_id: Text, score_id: Text) -> PlacePage {
@@ -96,6 +97,7 @@ export query of_place(archivist: Staff, db: State, company_id: Text, score_id: T
     price: place.paid,
     balance: Balance(db, viewer, (company_id, score_id)),
     receipts: books.receipts.filter(receipt => receipt.id.score_id == score_id),
+    ready_refunds: books.refunds.filter(refund => refund.status is :ready),
   }
 }
 
@@ -113,6 +115,22 @@ export mutation record(
     else fail calls.invalid("Enter up to what's still owed, as in 6,000.00.", field: "amount")
   dates.check_has_come(date, tx.now)
   db.add_receipt(tx, seen.value.key(), cents, date, reference)
+  notices.of_receipt(db, edit tx, archivist, seen.value.key())
+}
+
+// Sets one of the company's ready refunds, from any score, against the place that was seen.
+export mutation set_off(
+  archivist: Staff,
+  edit db: State,
+  edit tx: Tx,
+  seen: Seen<Balance>,
+  refund: RefundId,
+  date: time.Date,
+  reference: ShortText,
+) {
+  check_still_owed(db, archivist, seen)
+  dates.check_has_come(date, tx.now)
+  db.set_off(tx, refund.key(), seen.value.key(), date, reference)
   notices.of_receipt(db, edit tx, archivist, seen.value.key())
 }
 

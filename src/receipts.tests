@@ -72,6 +72,12 @@ pub fn Grove.mark_paid(self, company_id: Text, payer_id: Text) {
   @archivist.send(Server.payouts.mark_paid([@refund(company_id, payer_id)]))
 }
 
+// Sets the company's refund against its own place in Giselle.
+pub fn Grove.set_off(self, company_id: Text, payer_id: Text, date: Str = "2027-03-10") {
+  refund = @refund(company_id, payer_id)
+  @archivist.send(Server.receipts.set_off(@shown(company_id), refund, day(date), ""))
+}
+
 pub fn Grove.void(self, company_id: Text, position: Size) {
   id = ReceiptId { company_id, score_id: @giselle, position }
   @archivist.send(Server.receipts.void(id, "Check bounced"))
@@ -364,5 +370,140 @@ test "of a voiding and a payout at the same moment, only one goes through" {
       expect tasks.map_index(2, i => changes[i].send()).count(it => it.status() == 200) == 1
       expect grove.desk() is (35_000, 0, 0) | (20_000, 0, 0)
     })
+  })
+}
+
+// ## Setting off
+
+// Birch still owes $5,000, and its refund of $5,000 from Cedar is ready.
+fn grove_to_set_off() -> Grove {
+  grove = Grove()
+  grove.receive(grove.cedar, "20,000")
+  grove.receive(grove.birch, "10,000")
+  grove
+}
+
+test "a ready refund is set against what its company owes" with test_tabs {
+  play(() => {
+    grove = grove_to_set_off()
+    bi = add_manager(grove.archivist, "bi", grove.birch)
+    expect grove.desk() == (5_000, 30_000, 20_000)
+    tab = grove.archivist.open_tab("/payouts")
+    expect tab.texts(css(".debts .warning")) == ["It still owes $5,000.00 itself."]
+
+    wait(1m)
+    since = checkpoint()
+    tab.visit("/receipts/{grove.birch}/{grove.giselle}")
+    tab.click("Set off the refund from Cedar for Giselle")
+    tab.type("Set off on", "2027-03-11")
+    tab.click("Set it off")
+    expect tab.texts(css(".field .field-error")) == ["That date hasn't come yet."]
+    tab.type("Set off on", "2027-03-10")
+    tab.type(css("dialog [name=reference]"), "As agreed")
+    tab.set_network(each(:ok, :lost_reply(1)))
+    tab.click("Set it off")
+    wait(1m)
+    expect tab.is_visible("No company owes anything.") and grove.desk() == (0, 30_000, 30_000)
+    expect grove.mark_paid(grove.birch, grove.cedar) fails e
+      and e.message == "That refund has already been set off."
+
+    tab.click("Payouts")
+    expect tab.texts(css(".debts h2, .debts .amount")) == ["Alder", "$30,000.00"]
+    expect tab.texts(css(".recent td"))
+      == ["Birch", "Giselle", "Cedar", "Set off", "$5,000.00", "Undo"]
+    expect mails_to("bi", since) == [
+      "A refund of yours was set off, and paid $5,000.00 for Giselle on 2027-03-10. After that, you owe $0.00 for it.",
+    ]
+
+    overview = bi.open_tab("/", browser: "bi's")
+    expect overview.texts(css("td .status")) == ["Set off", "Refund set off", "Received"]
+    expect overview.count(css("tbody button")) == 0
+    overview.click("Download statement")
+    expect overview.downloads()[0].text().lines()[2..] == [
+      "2027-02-10,Giselle,Cedar,,5000.00,2027-03-10,Set off,,,,",
+      "2027-03-10,Giselle,,,,,Received,,10000.00,,",
+      "2027-03-10,Giselle,,,,,Refund set off,As agreed,5000.00,,",
+    ]
+  })
+}
+
+test "a refund isn't set off if it's waiting, or is more than is owed" with test_tabs {
+  play(() => {
+    grove = Grove()
+    (from_birch, from_cedar, refusal, offered) = each(
+      ("10,000.01", "20,000", "more than the $4,999.99", "More than is owed"),
+      ("10,000", "19,999.99", "waiting for Cedar", ""),
+    )
+
+    grove.receive(grove.birch, from_birch)
+    grove.receive(grove.cedar, from_cedar)
+    books = grove.books(grove.birch)
+    expect grove.set_off(grove.birch, grove.cedar) fails e and e.message.contains(refusal)
+    expect grove.books(grove.birch) == books
+    expect grove.open_place(grove.birch).texts(css(".set-offs li > :last-child")).join("")
+      == offered
+  })
+}
+
+test "a setting off follows a receipt's rules, and takes only its company's own unpaid refund" {
+  play(() => {
+    grove = grove_to_set_off()
+    for date in ["2027-01-31", "2027-03-12"] {
+      expect grove.set_off(grove.birch, grove.cedar, date: date) fails e and e.field == "date"
+    }
+
+    (shown, today) = (grove.shown(grove.birch), day("2027-03-10"))
+    alders = Server.receipts.set_off(shown, grove.refund(grove.alder, grove.cedar), today, "")
+    expect grove.archivist.send(alders) fails e and e.message == "That refund is another company's."
+    expect grove.set_off(grove.alder, grove.cedar) fails e and e.kind is :invalid
+
+    grove.void(grove.birch, 0)
+    late = Server.receipts.set_off(shown, grove.refund(grove.birch, grove.cedar), today, "")
+    expect grove.archivist.send(late) fails e and e.message.contains("has changed since")
+
+    grove.mark_paid(grove.birch, grove.cedar)
+    expect grove.set_off(grove.birch, grove.cedar) fails e and e.message.contains("already marked")
+    expect grove.owed(grove.birch) == 15_000_00
+  })
+}
+
+test "undoing a setting off, from either side, does both halves or neither" with test_tabs {
+  play(() => {
+    grove = grove_to_set_off()
+    grove.set_off(grove.birch, grove.cedar)
+    grove.mark_paid(grove.alder, grove.birch)
+    grove.mark_paid(grove.alder, grove.cedar)
+    wait(1m)
+    _ = add_manager(grove.archivist, "bi", grove.birch)
+
+    (books, since) = (grove.books(grove.birch), checkpoint())
+    expect grove.undo(grove.birch, grove.cedar) fails e and e.message.ends_with("to Alder.")
+    expect grove.void(grove.birch, 1) fails e and e.message.ends_with("to Alder.")
+    expect grove.books(grove.birch) == books and grove.desk() == (0, 0, 0)
+
+    grove.undo(grove.alder, grove.birch)
+    expect grove.void(grove.cedar, 0) fails e
+      and e.message.contains("Alder")
+      and e.message.contains("Birch")
+    tab = grove.archivist.open_tab("/companies/{grove.birch}")
+    reason = each("The setting off was undone.", "Agreed by mistake")
+    if reason == "Agreed by mistake" {
+      tab.click("Void $5,000.00 for Giselle on Mar 10, 2027")
+      tab.type("Reason", reason)
+      tab.click("Void receipt")
+    } else {
+      tab.click("Undo $5,000.00 from Cedar for Giselle")
+      expect tab.is_visible("It was set off, so its receipt will be voided.")
+      tab.click("Mark as owed")
+    }
+
+    expect tab.texts(css("td .status")) == ["Ready", "Void: {reason}", "Received"]
+    expect grove.owed(grove.birch) == 5_000_00 and grove.desk() == (5_000, 15_000, 5_000)
+    expect grove.line(grove.alder, grove.birch).status is :waiting
+    expect grove.archive().net_costs() == [30_000_00, 10_000_00, 20_000_00]
+    wait(1m)
+    expect mails_to("bi", since) == [
+      "The receipt of $5,000.00 for Giselle on 2027-03-10 is void. After that, you owe $5,000.00 for it.",
+    ]
   })
 }

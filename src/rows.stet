@@ -90,13 +90,15 @@ pub type PlaceKey = (Text, Text)
 // A place, and a position among its receipts.
 pub type ReceiptKey = (Text, Text, Size)
 
-// An archivist's word that money has come from a latecomer.
+// An archivist's word that money has come from a latecomer, or that one of its own refunds, which
+// `set_off` then names, has been kept in place of that.
 pub data Receipt {
   amount: Amount,
   date: time.Date,
   reference: ShortText,
   recorded_by: Text,
   recorded_at: Moment,
+  set_off: RefundKey? = none,
   voiding: Voiding? = none,
 } where amount > 0
 
@@ -124,8 +126,8 @@ pub fn Bill.revision(self) -> Int {
 // from.
 pub type RefundKey = (Text, Text, Text)
 
-// An archivist's word that a refund has been sent to its company.
-pub data Payout { marked_by: Text, marked_at: Moment }
+// An archivist's word that a refund has been sent to its company, or set off by this `receipt`.
+pub data Payout { marked_by: Text, marked_at: Moment, receipt: ReceiptKey? = none }
 
 // `payer` is the latecomer's place that a refund comes from.
 pub data PayoutIndexes { payer: store.Index<PlaceKey> }

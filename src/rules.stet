@@ -47,6 +47,7 @@ pub State is saved_state.Stored {
     check_history(before, after, edit tx)
     check_requests(before, after, edit tx)
     check_receipts(before, after, edit tx)
+    check_set_offs(before, after, edit tx)
   }
 
   // These are also tested on the rows that a new release starts with.

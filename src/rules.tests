@@ -449,3 +449,67 @@ test "a receipt isn't voided while a refund that it paid for is paid out" {
   expect broken_rule_from(before, "archivist", db => db.bills.put(borealis_place, bill))
     == "a refund is only paid out of a price that has come"
 }
+
+// ## Setting off
+
+const auroras_refund: RefundKey = ("aurora", "shared", "borealis")
+const auroras_place: PlaceKey = ("aurora", "other")
+
+// Aurora's refund of $24,000 is ready. It and Cygnet each have a bill for another score.
+fn state_to_set_off() -> State {
+  var state = billed_state([receipt_of(24_000_00)])
+  ledger = Ledger(100_000_00, "borealis", 20, any_day()).with_newcomer("aurora", 30, any_day())
+  state.scores.insert("other", Score {
+    ..giselle(),
+    ledger: ledger.with_newcomer("cygnet", 10, any_day()),
+  })
+
+  state.bills.insert(auroras_place, Bill { price: 60_000_00 })
+  state.bills.insert(("cygnet", "other"), Bill { price: 60_000_00 })
+  state
+}
+
+fn save_receipt(edit db: State, place: PlaceKey, receipt: Receipt) {
+  db.bills.put(place, Bill {
+    price: 60_000_00,
+    receipts: [Receipt { ..receipt, set_off: auroras_refund }],
+  })
+}
+
+fn save_set_off(edit db: State, place: PlaceKey, receipt: Receipt) {
+  save_receipt(edit db, place, receipt)
+  db.payouts.put(auroras_refund, Payout {
+    ..payout_by("archivist"),
+    receipt: (place.0, place.1, 0),
+  })
+}
+
+test "a refund is set off just while its receipt stands" {
+  rule = "a refund is set off just while its receipt stands"
+  (place, receipt, broken): (PlaceKey, Receipt, Str) = each(
+    (auroras_place, receipt_of(24_000_00), ""),
+    (auroras_place, receipt_of(24_000_01), rule),
+    (auroras_place, voided(receipt_of(24_000_00)), rule),
+    (("cygnet", "other"), receipt_of(24_000_00), rule),
+  )
+
+  var before = state_to_set_off()
+  expect broken_rule_from(before, "archivist", db => save_set_off(edit db, place, receipt))
+    == broken
+
+  save_set_off(edit before, auroras_place, receipt_of(24_000_00))
+  expect broken_rule_from(before, "archivist", db => db.payouts.remove(auroras_refund)) == rule
+}
+
+test "such a receipt stands just while its refund is set off" {
+  rule = "such a receipt stands just while its refund is set off"
+  receipt = receipt_of(24_000_00)
+  var before = state_to_set_off()
+  expect broken_rule_from(before, "archivist", db => save_receipt(edit db, auroras_place, receipt))
+    == rule
+
+  save_set_off(edit before, auroras_place, receipt)
+  expect broken_rule_from(before, "archivist", db => {
+    save_receipt(edit db, auroras_place, voided(receipt))
+  }) == rule
+}

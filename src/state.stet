@@ -83,6 +83,10 @@ fn State.is_paid_in_full(self, key: PlaceKey) -> Bool {
   bill.owed() == 0
 }
 
+fn State.find_receipt(self, key: ReceiptKey) -> Receipt? {
+  copy (try @bills.get((key.0, key.1))).receipts.get(key.2)
+}
+
 fn State.refund_amount(self, key: RefundKey) -> Amount? {
   place = try @find_place((key.0, key.1))
   place.refunds.first_where(refund => refund.payer_id == key.2)?.amount

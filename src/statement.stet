@@ -31,6 +31,7 @@ pub table RefundStatus | label: Str {
   waiting              | "Waiting"
   ready                | "Ready"
   paid_out             | "Paid out"
+  set_off              | "Set off"
 }
 
 // `paid_out` is none while the refund is still owed to the company.
@@ -60,6 +61,7 @@ pub data ReceiptLine {
   title: Text,
   reference: Text,
   amount: Cents,
+  is_set_off: Bool,
   void_reason: Text?,
 }
 
@@ -91,7 +93,8 @@ pub fn Statement.total_of(self, status: RefundStatus) -> Cents {
 
 fn RefundLine.with_payout(self, saved: Payout?) -> RefundLine {
   payout = saved else return self
-  RefundLine { ..self, status: :paid_out, paid_out: payout.marked_at }
+  status: RefundStatus = if payout.receipt is none { :paid_out } else { :set_off }
+  RefundLine { ..self, status, paid_out: payout.marked_at }
 }
 
 // All that a statement needs to know about one score.
@@ -170,6 +173,7 @@ fn receipt_lines(key: PlaceKey, title: Str, saved: Bill?) -> List<ReceiptLine> {
       title,
       reference: receipt.reference,
       amount: receipt.amount,
+      is_set_off: receipt.set_off is not none,
       void_reason: receipt.voiding?.reason,
     })
   }

@@ -132,7 +132,9 @@ view PayoutStatus(refund: RefundLine) {
     class.success={refund.paid_out is not none}
   >
     {refund.status.label}
-    if refund.paid_out is some(moment) { " {locale.moment_date(moment)}" }
+    if refund.status is :paid_out and refund.paid_out is some(moment) {
+      " {locale.moment_date(moment)}"
+    }
   </span>
 }
 
@@ -151,7 +153,13 @@ pub view UndoButton(refund: RefundLine, label: Str) {
 
 fn ask_to_mark_owed(take refund: RefundLine, paid_out: Moment) {
   question = "Is {refund.company} still owed this {dollars(refund.amount)}?"
-  if await dialog.confirm(question, accept: "Mark as owed") {
+  detail = if refund.status is :set_off {
+    "It was set off, so its receipt will be voided."
+  } else {
+    ""
+  }
+
+  if await dialog.confirm(question, detail: detail, accept: "Mark as owed") {
     await Server.payouts.mark_owed(refund.id, paid_out)
   }
 }

@@ -59,7 +59,10 @@ fn lines(books: Statement) -> List<Line> {
   receipts = books.receipts.reversed().map(it => Line {
     date: it.date,
     title: it.title,
-    status: it.void_reason.map(reason => "Void: {reason}") else "Received",
+    status: match it.void_reason {
+      some(reason) => "Void: {reason}"
+      none => if it.is_set_off { "Refund set off" } else { "Received" }
+    },
     reference: it.reference,
     received: if it.void_reason is none { it.amount } else { none },
     voided: if it.void_reason is none { none } else { it.amount },

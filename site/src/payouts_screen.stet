@@ -39,6 +39,9 @@ view DebtCard(debt: Debt) {
         </li>
       }
     </ul>
+    if debt.owes > 0 {
+      <p class="warning"><small>"It still owes {dollars(debt.owes)} itself."</small></p>
+    }
     <footer>
       <span class="amount">{dollars(debt.refunds.sum(it => it.amount))}</span>
       <button aria-label="Mark {debt.company} as paid" on.click={await ask_to_mark_paid(debt)}>
@@ -72,6 +75,7 @@ view RecentTable(refunds: List<RefundLine>) {
     view cell(refund, field) {
       paid_out = refund.paid_out else return
       match field {
+        "paid_out" if refund.status is :set_off => "Set off"
         "paid_out" => "{locale.moment_date(paid_out)}"
         "amount" => "{dollars(refund.amount)}"
         "actions" => <UndoButton refund={refund} label="to {refund.company}"/>

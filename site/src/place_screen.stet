@@ -2,9 +2,11 @@
 import calls
 import locale
 import router
+import widgets/dialog
 import widgets/toasts
 import ../../share/money { dollars }
 import ../../src/receipts { Balance }
+import ../../src/statement { RefundLine }
 import ./fields { check_has_come, DateField }
 import ./layout { Field, Shell }
 import ./receipt_table { ReceiptTable }
@@ -32,6 +34,9 @@ view PlaceScreen(company_id: Text, score_id: Text) at "/receipts/{company_id}/{s
     <p class="alert">"{@place.company} owes nothing for this score."</p>
   } else {
     <ReceiptForm balance={@place.balance}/>
+    if not @place.ready_refunds.is_empty() {
+      <SetOffs balance={@place.balance} refunds={@place.ready_refunds}/>
+    }
   }
   <ReceiptTable lines={@place.receipts} is_archivist={true}/>
 }
@@ -68,6 +73,55 @@ view ReceiptForm(balance: Balance) {
     />
     <footer><button class="primary">"Record receipt"</button></footer>
   </form>
+}
+
+view SetOffs(balance: Balance, refunds: List<RefundLine>) {
+  live decision = calls.deciding_on(balance)
+  var chosen: RefundLine? = none
+
+  <section class="set-offs">
+    <h2>"Or set off one of its ready refunds"</h2>
+    <ul class="list form-width">
+      for refund in refunds {
+        <li>
+          <div>{refund.title} <small>"{refund.payer}, {locale.date(refund.date)}"</small></div>
+          <span class="amount">{dollars(refund.amount)}</span>
+          if refund.amount > balance.owed {
+            <span class="muted">"More than is owed"</span>
+          } else {
+            <button
+              aria-label="Set off the refund from {refund.payer} for {refund.title}"
+              on.click={@chosen = refund}
+            >
+              "Set off…"
+            </button>
+          }
+        </li>
+      }
+    </ul>
+  </section>
+  if @chosen is some(refund) {
+    <dialog.Dialog aria-label="Set off this refund" on.close={@chosen = none}>
+      <form
+        on.submit={
+          check_has_come(form)
+          await Server.receipts.set_off(@decision.seen, refund.id, form)
+          finish("The refund is set off.")
+        }
+      >
+        <h2>"Set {dollars(refund.amount)} against the {dollars(balance.owed)} that's owed?"</h2>
+        <p class="muted">
+          "The refund from {refund.payer} for {refund.title} will count as paid out, so don't send it."
+        </p>
+        <DateField label="Set off on"/>
+        <Field label="Reference (optional)" name="reference" autocomplete="off"/>
+        <footer>
+          <button type="button" on.click={@chosen = none}>"Cancel"</button>
+          <button class="primary">"Set it off"</button>
+        </footer>
+      </form>
+    </dialog.Dialog>
+  }
 }
 
 // If the form stayed, it would start at the rest, and a second press would record that as received.

@@ -62,6 +62,7 @@ pub view ReceiptTable(lines: List<ReceiptLine>, is_archivist: Bool) {
 view ReceiptStatus(receipt: ReceiptLine) {
   match receipt.void_reason {
     some(reason) => <span class="status danger prose">"Void: {reason}"</span>
+    none if receipt.is_set_off => <span class="status success">"Refund set off"</span>
     none => <span class="status success">"Received"</span>
   }
 }
@@ -76,7 +77,11 @@ view VoidDialog(receipt: ReceiptLine, on.close) {
     >
       <h2>"Void the receipt of {describe(receipt)}?"</h2>
       <label>"Reason" <textarea name="reason" required></textarea></label>
-      <p class="muted">"Its amount will be owed again. The company's managers will read this."</p>
+      <p class="muted">
+        "Its amount will be owed again"
+        if receipt.is_set_off { ", and so will the refund that was set off" }
+        ". The company's managers will read the reason."
+      </p>
       <footer>
         <button type="button" on.click={on.close()}>"Cancel"</button>
         <button class="danger">"Void receipt"</button>
