@@ -1,0 +1,264 @@
+// Receipts, payouts and setting off against a plain model, which is written from NOTES.md and
+// shares no code with the server. Alder is company 0, Birch 1 and Cedar 2.
+import calls { Seen }
+import extra/data_table { Query }
+import server/scenarios { TestClient, checkpoint, kill, start, wait }
+import ../share/money { dollars }
+import ./desk
+import ./main { play }
+import ./managers { add_manager }
+import ./notices { mails_to }
+import ./payouts
+import ./receipts { Grove }
+import ./scores { add_score, day }
+import ./statement { ReceiptId, RefundId, Statement }
+
+const titles: List<Text> = ["Giselle", "Raymonda"]
+
+data Joining { who: Int, score: Int, price: Int }
+data Earning { who: Int, joining: Int, amount: Int }
+
+// Cedar paid $12,000 for Raymonda, so each company both owes and earns.
+const joinings = [
+  Joining { who: 1, score: 0, price: 15_000_00 },
+  Joining { who: 2, score: 0, price: 20_000_00 },
+  Joining { who: 1, score: 1, price: 4_000_00 },
+  Joining { who: 0, score: 1, price: 6_000_00 },
+]
+
+const earnings = [
+  Earning { who: 0, joining: 0, amount: 15_000_00 },
+  Earning { who: 0, joining: 1, amount: 15_000_00 },
+  Earning { who: 1, joining: 1, amount: 5_000_00 },
+  Earning { who: 2, joining: 2, amount: 4_000_00 },
+  Earning { who: 2, joining: 3, amount: 4_000_00 },
+  Earning { who: 1, joining: 3, amount: 2_000_00 },
+]
+
+type Place = Int where 0 <= it <= 3
+type Refund = Int where 0 <= it <= 5
+type Position = Int where 0 <= it <= 2
+type Portion = rest | half | all_but_a_cent | a_cent_too_much
+
+type Step =
+  | receive(Place, Portion)
+  | void(Place, Position)
+  | pay_out(Refund)
+  | set_off(Refund, Place)
+  | undo(Refund)
+  | crash
+
+type Steps = List<Step> where it.size <= 24
+
+data Entry { amount: Int, set_off: Refund? = none, is_void: Bool = false }
+
+data Model { entries: List<List<Entry>> = [[], [], [], []], sent: Set<Int> = Set() }
+
+fn Model.owed(self, place: Int) -> Int {
+  joinings[place].price - @entries[place].filter(it => not it.is_void).sum(it => it.amount)
+}
+
+fn Model.amount(self, place: Int, portion: Portion) -> Int {
+  match portion {
+    :rest => @owed(place)
+    :half => @owed(place) / 2
+    :all_but_a_cent => max(@owed(place) - 1, 0)
+    :a_cent_too_much => @owed(place) + 1
+  }
+}
+
+fn Model.set_off_by(self, refund: Int) -> (Int, Int)? {
+  for place, entries in @entries {
+    found = entries.find_where(it => it.set_off == refund and not it.is_void)
+    if found is some(position) { return (place, position) }
+  }
+
+  none
+}
+
+fn Model.status(self, refund: Int) -> Text {
+  if @sent.has(refund) { return "Paid out" }
+  if @set_off_by(refund) is not none { return "Set off" }
+  if @owed(earnings[refund].joining) == 0 { "Ready" } else { "Waiting" }
+}
+
+fn Model.refunds(self, status: Str) -> List<Earning> {
+  List.filled_by(6, i => i).filter(i => @status(i) == status).map(i => earnings[i])
+}
+
+fn Model.gone(self) -> List<Earning> { @refunds("Paid out") + @refunds("Set off") }
+
+fn Model.void(edit self, place: Int, position: Int) -> Bool {
+  if @entries[place].get(position)?.is_void != false { return false }
+  if @gone().any(it => it.joining == place) { return false }
+  @entries[place][position].is_void = true
+  true
+}
+
+// Returns whether the step is allowed, and takes it if so.
+fn Model.apply(edit self, step: Step) -> Bool {
+  match step {
+    :receive(place, portion) => {
+      amount = @amount(place, portion)
+      if amount < 1 or amount > @owed(place) { return false }
+      @entries[place].push(Entry { amount })
+    }
+    :void(place, position) => return @void(place, position)
+    :pay_out(refund) if @status(refund) == "Ready" => _ = @sent.add(refund)
+    :set_off(refund, place) if @status(refund) == "Ready" => {
+      Earning { who, amount, .. } = earnings[refund]
+      if who != joinings[place].who or amount > @owed(place) { return false }
+      @entries[place].push(Entry { amount, set_off: refund })
+    }
+    :undo(refund) => {
+      if @set_off_by(refund) is some((place, position)) { return @void(place, position) }
+      _ = @sent.swap_remove(refund)
+    }
+    :crash => {}
+    else => return false
+  }
+
+  true
+}
+
+data Site {
+  archivist: TestClient,
+  company_ids: List<Text>,
+  score_ids: List<Text>,
+  managers: List<TestClient>,
+}
+
+fn Site.new() -> Site {
+  grove = Grove()
+  raymonda = add_score(grove.archivist, "Raymonda", "12,000", grove.cedar)
+  grove.archive().join(raymonda, grove.birch)
+  grove.archive().join(raymonda, grove.alder)
+  company_ids: List<Text> = [grove.alder, grove.birch, grove.cedar]
+  Site {
+    managers: List.filled_by(3, i => add_manager(grove.archivist, "manager{i}", company_ids[i])),
+    archivist: grove.archivist,
+    company_ids,
+    score_ids: [grove.giselle, raymonda],
+  }
+}
+
+fn Site.place_ids(self, place: Int) -> (Text, Text) {
+  (@company_ids[joinings[place].who], @score_ids[joinings[place].score])
+}
+
+fn Site.refund_id(self, refund: Int) -> RefundId {
+  (payer_id, score_id) = @place_ids(earnings[refund].joining)
+  RefundId { company_id: @company_ids[earnings[refund].who], score_id, payer_id }
+}
+
+fn Site.shown(self, place: Int) -> Seen<receipts.Balance> {
+  (company_id, score_id) = @place_ids(place)
+  Seen.of(@archivist.send(Server.receipts.of_place(company_id, score_id)).balance)
+}
+
+fn Site.books(self, who: Int) -> Statement {
+  @managers[who].send(Server.statement.own()) else panic("they manage a company")
+}
+
+fn Site.apply(self, model: Model, step: Step) {
+  today = day("2027-03-10")
+  match step {
+    :receive(place, portion) => {
+      amount = dollars(model.amount(place, portion))
+      @archivist.send(Server.receipts.record(@shown(place), amount, today, ""))
+    }
+    :void(place, position) => {
+      (company_id, score_id) = @place_ids(place)
+      @archivist.send(Server.receipts.void(ReceiptId { company_id, score_id, position }, "No."))
+    }
+    :pay_out(refund) => @archivist.send(Server.payouts.mark_paid([@refund_id(refund)]))
+    :set_off(refund, place) =>
+      @archivist.send(Server.receipts.set_off(@shown(place), @refund_id(refund), today, ""))
+    :undo(refund) => {
+      id = @refund_id(refund)
+      marked_at = @books(earnings[refund].who).refunds.first_where(it => it.id == id)?.paid_out
+      @archivist.send(Server.payouts.mark_owed(id, marked_at else Moment.epoch()))
+    }
+    :crash => {
+      kill()
+      start([])
+    }
+  }
+}
+
+fn Site.expect_books(self, model: Model) {
+  books = List.filled_by(3, who => @books(who))
+  for refund, earning in earnings {
+    line = books[earning.who].refunds.first_where(it => it.id == @refund_id(refund))
+    expect line?.amount == earning.amount and line?.status.label == model.status(refund)
+  }
+
+  for place, joining in joinings {
+    (own, title) = (books[joining.who], titles[joining.score])
+    expect own.holdings.first_where(it => it.title == title)?.owed == model.owed(place)
+    lines = own.receipts.filter(it => it.title == title).reversed()
+    expect lines.map(it => (it.amount, it.is_set_off, it.void_reason is not none))
+      == model.entries[place].map(it => (it.amount, it.set_off is not none, it.is_void))
+  }
+
+  // Whatever the model says, no more cash has gone than has come.
+  cash_in =
+    books.flat_map(it => it.receipts).filter(it => not it.is_set_off and it.void_reason is none)
+  cash_out = books.flat_map(it => it.refunds).filter(it => it.status is :paid_out)
+  held = @archivist.send(Server.desk.summary()).held
+  expect held == cash_in.sum(it => it.amount) - cash_out.sum(it => it.amount) and held >= 0
+}
+
+fn Site.expect_lists(self, model: Model) {
+  owed = List.filled_by(4, place => model.owed(place))
+  ready = model.refunds("Ready").sum(it => it.amount)
+  summary = @archivist.send(Server.desk.summary())
+  expect (summary.to_come, summary.ready) == (owed.sum(), ready)
+  expect @archivist.send(Server.receipts.list(Query {})).rows.map(it => it.owed)
+    == owed.filter(it => it > 0)
+  expect @archivist.send(Server.payouts.list()).owed.flat_map(it => it.refunds).sum(it => it.amount)
+    == ready
+}
+
+fn compare(steps: [Step]) {
+  play(() => {
+    site = Site()
+    var model = Model {}
+    for step in steps {
+      (was, since) = (copy model, checkpoint())
+      if model.apply(step) {
+        site.apply(was, step)
+      } else {
+        expect site.apply(was, step) fails e and e.kind is :invalid | :not_found
+      }
+
+      wait(2s)
+      site.expect_books(model)
+      site.expect_lists(model)
+      for who in 0..3 {
+        changed = List
+          .filled_by(4, i => i)
+          .filter(i => joinings[i].who == who and model.owed(i) != was.owed(i))
+        expect mails_to("manager{who}", since)
+            .map(mail => Text(mail.cut_text("After that, ").1 else ""))
+          == changed.map(i => "you owe {dollars(model.owed(i))} for it.")
+      }
+    }
+  })
+}
+
+// Random steps seldom pay a price in full, so two places begin that way.
+test "the money agrees with a plain model" (paid: (Place, Place), steps: Steps) with scenarios {
+  set_time_limit(2m)
+  opening: List<Step> = [:receive(paid.0, :rest), :receive(paid.1, :rest)]
+  compare(opening + steps)
+}
+
+test "a chain of settings off across scores is only undone from its end" with scenarios {
+  compare([
+    :receive(3, :rest), :set_off(5, 2), :receive(2, :all_but_a_cent), :set_off(3, 1),
+    :receive(2, :rest), :set_off(3, 1), :set_off(4, 1), :receive(1, :rest), :set_off(2, 0),
+    :pay_out(1), :crash, :undo(5), :void(3, 0), :undo(3), :undo(2), :void(1, 0), :undo(1),
+    :void(1, 0), :void(2, 0), :set_off(5, 0), :void(2, 0), :undo(5), :undo(4), :void(3, 0),
+  ])
+}
