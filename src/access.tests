@@ -9,9 +9,10 @@ import ./managers { add_manager }
 import ./payouts
 import ./people { id_of, invited }
 import ./places { Archive }
+import ./receipts { Balance, Grove }
 import ./requests { offer, requester, RequestId }
 import ./scores { add_score, day }
-import ./statement { RefundId }
+import ./statement { ReceiptId, RefundId }
 
 // This fails if a user can see or change what's another's, or use what's only for staff. It finds
 // each export by itself. If the app is meant to share something, list that here.
@@ -116,6 +117,58 @@ test "not even a company that shares its score can tell that one has been paid o
   })
 }
 
+test "neither an earlier nor a later company can tell that part of a price has come"
+    with scenarios {
+  set_time_limit(5m)
+  two_worlds.run(play, worlds => {
+    grove = Grove()
+    outsiders = [
+      add_manager(grove.archivist, "al", grove.alder),
+      add_manager(grove.archivist, "ce", grove.cedar),
+    ]
+
+    shown = grove.shown(grove.birch)
+    receipt = Server.receipts.record(shown, "6,000", day("2027-02-15"), "Check 101")
+    _ = worlds.secretly(
+      owner: grove.archivist,
+      outsiders: outsiders,
+      () => grove.archivist.post_call(receipt),
+    )
+    try_to_answer(outsiders, grove.birch, grove.giselle)
+  })
+}
+
+test "an earlier company can't tell how or when a price was paid in full" with scenarios {
+  set_time_limit(5m)
+  two_worlds.run(play, worlds => {
+    grove = Grove()
+    grove.receive(grove.cedar, "20,000")
+    grove.receive(grove.birch, "10,000")
+    outsiders = [add_manager(grove.archivist, "al", grove.alder)]
+    (shown, refund) = (grove.shown(grove.birch), grove.refund(grove.birch, grove.cedar))
+    by_check = Server.receipts.record(shown, "5,000", day("2027-02-15"), "Check 101")
+    by_refund = Server.receipts.set_off(shown, refund, day("2027-03-10"), "")
+    _ = worlds.secretly_either(
+      owner: grove.archivist,
+      outsiders: outsiders,
+      () => grove.archivist.post_call(by_check),
+      () => grove.archivist.post_call(by_refund),
+    )
+    try_to_answer(outsiders, grove.birch, grove.giselle)
+  })
+}
+
+test "a manager can't record, void or set off their own company's receipts" with scenarios {
+  play(() => {
+    grove = Grove()
+    grove.receive(grove.cedar, "20,000")
+    grove.receive(grove.birch, "6,000", reference: "Check 101")
+    bi = add_manager(grove.archivist, "bi", grove.birch)
+    try_to_keep_books(bi, grove.shown(grove.birch).value, grove.cedar)
+    expect grove.owed(grove.birch) == 9_000_00
+  })
+}
+
 test "a company can't tell the name or the size of one that shares no score with it"
     with scenarios {
   set_time_limit(5m)
@@ -151,12 +204,27 @@ fn manager_of(company_id: Str) -> Viewer {
   Viewer { is_archivist: false, company_id: Text(company_id) }
 }
 
-// `two_worlds` can't make up a request's id, so a scene has its outsiders try one.
+// `two_worlds` can't make up a request's id or a balance, so a scene has its outsiders try one.
 fn try_to_answer(outsiders: [TestClient], company_id: Text, score_id: Text) {
   id = RequestId { company_id, score_id, asked_at: Moment.epoch() }
   for outsider in outsiders {
     expect outsider.send(Server.requests.withdraw(id)) fails e and e.kind is :forbidden
     expect outsider.send(Server.requests.decline(id, "No.")) fails e and e.kind is :forbidden
+    try_to_keep_books(outsider, Balance { company_id, score_id, owed: 1, revision: 0 }, company_id)
+  }
+}
+
+fn try_to_keep_books(member: TestClient, balance: Balance, payer_id: Text) {
+  Balance { company_id, score_id, .. } = balance
+  (seen, date) = (Seen.of(balance), day("2027-03-01"))
+  refund = RefundId { company_id, score_id, payer_id }
+  for call in [
+    Server.receipts.record(seen, "0.01", date, ""),
+    Server.receipts.void(ReceiptId { company_id, score_id, position: 0 }, "No."),
+    Server.receipts.set_off(seen, refund, date, ""),
+    Server.payouts.mark_paid([refund]),
+  ] {
+    expect member.send(call) fails e and e.kind is :forbidden
   }
 }
 

@@ -111,6 +111,7 @@ pub fn Receipt.worth(self) -> Amount {
 
 // A latecomer's price, and its receipts in the order that they were recorded.
 pub data Bill { price: Amount, receipts: List<Receipt> = [] }
+  // allow(slow-guard): a place has few receipts, and they're all saved again with each change
   where receipts.sum(receipt => receipt.worth()) <= price
 
 pub fn Bill.owed(self) -> Cents { @price - @receipts.sum(receipt => receipt.worth()) }

@@ -66,3 +66,9 @@ pub spec fn State.has_just_joined(self, key: RequestKey, quote: Quote, date: tim
     and newest.paid == quote.price
     and newest.joined == date
 }
+
+// A place's price, less its receipts that aren't void. One that has no bill owes nothing.
+pub spec fn State.still_owed(self, key: PlaceKey) -> Int {
+  bill = @bills.row(key) else return 0
+  bill.price - bill.receipts.sum(it => if it.voiding is none { it.amount } else { 0 })
+}

@@ -36,9 +36,13 @@ spec fn State.has_same_listing(self, other: State, score_id: Text) -> Bool {
     and score.ledger.places.size == twin.ledger.places.size
 }
 
-// A company knows its own details, its payouts, and its requests with the names of who made them.
+// A company knows its own details, its bills and payouts, and its requests with the names of who
+// made them.
 spec fn State.has_same_books(self, other: State, own: Text) -> Bool {
   identical(@companies.row(own), other.companies.row(own))
+    and (every key: PlaceKey {
+      if key.0 == own { identical(@bills.row(key), other.bills.row(key)) }
+    })
     and (every key: RefundKey {
       if key.0 == own { identical(@payouts.row(key), other.payouts.row(key)) }
     })
@@ -52,15 +56,27 @@ spec fn State.has_same_books(self, other: State, own: Text) -> Bool {
     }
 }
 
-// If it holds a score, it knows the ledger and the holders' names. If not, it knows its own price.
+// If it holds a score, it knows the ledger, the holders' names, and which of its own refunds are
+// waiting. If not, it knows its own price.
 spec fn State.has_same_standing(self, other: State, own: Text, score_id: Text) -> Bool {
   (some(score), some(twin)) = (@scores.row(score_id), other.scores.row(score_id)) else return true
   if is_in(score.ledger, own) or is_in(twin.ledger, own) {
     identical(score.ledger, twin.ledger) and every place in score.ledger.places {
       @companies.row(place.company_id)?.name == other.companies.row(place.company_id)?.name
+        and if place.company_id == own { @has_same_waits(other, score_id, place) }
     }
   } else {
     company = @companies.row(own) else return true
     next_price(score.ledger, company.weight) == next_price(twin.ledger, company.weight)
+  }
+}
+
+// A refund of nothing isn't listed, so it gives no right to know of its latecomer.
+spec fn State.has_same_waits(self, other: State, score_id: Text, place: Place) -> Bool {
+  every refund in place.refunds {
+    if refund.amount > 0 {
+      (@still_owed((refund.payer_id, score_id)) == 0)
+        == (other.still_owed((refund.payer_id, score_id)) == 0)
+    }
   }
 }
