@@ -160,6 +160,13 @@ pub fn State.open_bills(self, _archivist: Staff) -> List<(PlaceKey, Bill)> {
 // The latecomers that the company's refunds from this score are waiting for. It's all that the
 // company may know of what they owe.
 pub fn State.awaited_payers(self, viewer: Viewer, company_id: Str, score_id: Str) -> List<Text> {
+  claim if @place(viewer, company_id, score_id) is some(own) {
+    result
+      == own.refunds
+        .filter(refund => refund.amount > 0 and @still_owed((refund.payer_id, score_id)) != 0)
+        .map(refund => refund.payer_id)
+  }
+
   place = @place(viewer, company_id, score_id) else return []
   place.refunds
     .filter(refund => refund.amount > 0 and not @is_paid_in_full((refund.payer_id, score_id)))

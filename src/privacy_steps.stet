@@ -106,6 +106,24 @@ proof fn same_held_ids(a: State, b: State, viewer: Viewer, company_id: Str) {
   )
 }
 
+proof fn same_waits(a: State, b: State, viewer: Viewer, company_id: Str, id: Str) {
+  require look_alike(a, b, viewer)
+  claim identical(
+    a.awaited_payers(viewer, company_id, id),
+    b.awaited_payers(viewer, company_id, id),
+  )
+
+  prove identical(a.place(viewer, company_id, id), b.place(viewer, company_id, id))
+
+  if a.place(viewer, company_id, id) is some(place) {
+    filter_same(
+      place.refunds,
+      refund => refund.amount > 0 and a.still_owed((refund.payer_id, id)) != 0,
+      refund => refund.amount > 0 and b.still_owed((refund.payer_id, id)) != 0,
+    )
+  }
+}
+
 proof fn same_held_score(a: State, b: State, viewer: Viewer, company_id: Str, id: Str) {
   require look_alike(a, b, viewer)
   claim if HeldScore(a, viewer, company_id, id) returns x
@@ -114,6 +132,7 @@ proof fn same_held_score(a: State, b: State, viewer: Viewer, company_id: Str, id
   }
 
   same_names(a, b, viewer, id)
+  same_waits(a, b, viewer, company_id, id)
 }
 
 fn same_statement(a: State, b: State, viewer: Viewer, company_id: Text) -> ProofOnly<Bool>

@@ -78,3 +78,9 @@ fn keeps_receipts(was: Bill, now: Bill) -> Bool {
       and (later == receipt or Receipt { ..later, voiding: none } == receipt)
   }
 }
+
+fn State.has_funded_payouts(self) -> Bool {
+  claim if result { @is_valid() }
+
+  @payouts.all().keys().all(key => @is_paid_in_full((key.2, key.1)))
+}

@@ -110,6 +110,18 @@ export mutation record(
   date: time.Date,
   reference: ShortText,
 ) {
+  spec key = seen.value.key()
+  spec typed = money.read_amount(amount) else 0
+  claim succeeds
+    == old (Balance(db, Viewer(archivist), key) == seen.value
+      and 0 < typed <= db.still_owed(key)
+      and db.may_receive_on(key, date, tx.now))
+
+  // The screen showed what was owed, and that has fallen by just the amount.
+  claim if succeeds {
+    (old db).still_owed(key) == seen.value.owed and db.still_owed(key) == seen.value.owed - typed
+  }
+
   check_still_owed(db, archivist, seen)
   cents = money.read_amount(amount)
     else fail calls.invalid("Enter up to what's still owed, as in 6,000.00.", field: "amount")
@@ -128,6 +140,8 @@ export mutation set_off(
   date: time.Date,
   reference: ShortText,
 ) {
+  claim if succeeds { (old db).still_owed(seen.value.key()) == seen.value.owed }
+
   check_still_owed(db, archivist, seen)
   dates.check_has_come(date, tx.now)
   db.set_off(tx, refund.key(), seen.value.key(), date, reference)

@@ -93,10 +93,16 @@ pub State is saved_state.Stored {
       payout is none or after.is_paid_in_full((key.2, key.1))
     })
       and after.bills.all_changes(before.bills, (key, _, _) => {
-        after.is_paid_in_full(key) or after.payouts.count_by(it => it.payer, key) == 0
+        has_begun_to_owe = before.is_paid_in_full(key) and not after.is_paid_in_full(key)
+        not has_begun_to_owe or after.payouts.count_by(it => it.payer, key) == 0
       })
 
     kept_funds = checks.keeps_rule("a refund is only paid out of a price that has come", is_funded)
     proved require kept_funds
+
+    // This says the same of the rows that a release starts with, in a form that the prover follows.
+    starts_funded = before.payouts.size() > 0 or after.has_funded_payouts()
+    checks.guard_rule("every saved payout's price has come", starts_funded)
+    proved require if before.is_valid() and checks.have_passed() { after.is_valid() }
   }
 }

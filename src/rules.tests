@@ -442,6 +442,13 @@ test "a receipt is voided by an archivist, once, and for good" {
     == "a bill or a receipt is never edited or deleted"
 }
 
+test "every saved payout's price has come" {
+  (amount, is_funded): (Amount, Bool) = each((24_000_00, true), (23_999_99, false))
+  var state = billed_state([receipt_of(amount)])
+  state.payouts.insert(("aurora", "shared", "borealis"), payout_by("archivist"))
+  expect state.has_funded_payouts() == is_funded and starting_state().has_funded_payouts()
+}
+
 test "a receipt isn't voided while a refund that it paid for is paid out" {
   var before = billed_state([receipt_of(24_000_00)])
   before.payouts.insert(("aurora", "shared", "borealis"), payout_by("archivist"))

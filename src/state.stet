@@ -79,6 +79,8 @@ fn State.find_place(self, key: PlaceKey) -> Place? {
 }
 
 fn State.is_paid_in_full(self, key: PlaceKey) -> Bool {
+  claim result == (@still_owed(key) == 0)
+
   bill = @bills.get(key) else return true
   bill.owed() == 0
 }

@@ -1,6 +1,6 @@
-// What a fair request or joining is, and what it has to save. The rules would all hold if every
-// call were refused, so the mutations claim these too. Nothing here runs, or calls the code that it
-// judges.
+// What a fair request, joining or receipt is, and what it has to save. The rules would all hold if
+// every call were refused, so the mutations claim these too. Nothing here runs, or calls the code
+// that it judges.
 part of state
 
 // Whether this is the company's price for the next place.
@@ -71,4 +71,22 @@ pub spec fn State.has_just_joined(self, key: RequestKey, quote: Quote, date: tim
 pub spec fn State.still_owed(self, key: PlaceKey) -> Int {
   bill = @bills.row(key) else return 0
   bill.price - bill.receipts.sum(it => if it.voiding is none { it.amount } else { 0 })
+}
+
+// Whether no refund has gone out, or been set off, while its latecomer owes for that score.
+spec fn State.is_valid(self) -> Bool {
+  every key: RefundKey {
+    if @payouts.row(key) is not none { @still_owed((key.2, key.1)) == 0 }
+  }
+}
+
+pub proof fn new_state_is_valid() { claim State {}.is_valid() }
+
+// Whether the date is from the place's joining to today, as that's judged for a joining.
+pub spec fn State.may_receive_on(self, key: PlaceKey, date: time.Date, now: Moment) -> Bool {
+  date.year >= 1900
+    and date <= time.date(now + 14h)
+    and @scores.row(key.1) is some(score)
+    and score.ledger.places.first_where(it => it.company_id == key.0) is some(place)
+    and place.joined <= date
 }
