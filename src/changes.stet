@@ -44,7 +44,7 @@ pub fn State.describe_score(edit self, id: Str, details: ScoreDetails) {
 
 pub fn State.delete_score(edit self, id: Str) {
   if @score(id).ledger.places.size > 1 {
-    fail calls.invalid("A latecomer has paid for this score, so it can no longer be deleted.")
+    fail calls.invalid("A latecomer has joined this score, so it can no longer be deleted.")
   }
 
   @remove_requests_for(id)

@@ -1,4 +1,4 @@
-// A score's ledger: who has joined, what each of them paid, and what they've had back.
+// A score's ledger: who has joined, at what price, and the refunds that they've earned.
 import time
 import server/store
 import ../share/money { Amount, Cents, Cost }
@@ -8,6 +8,7 @@ import ../share/shares { fair_part, Weight }
 pub data Refund { payer_id: Text, date: time.Date, amount: Amount }
 
 // One company's place in a score. Its weight is the one that it had on the day it joined.
+// `paid` is its price, whether or not that has come, which its bill says.
 pub data Place {
   company_id: Text,
   weight: Weight,

@@ -168,7 +168,7 @@ test "a joining can't be recorded by a manager, dated ahead, or deleted" {
 
     archive.join(archive.giselle, archive.borealis)
     expect archive.archivist.send(Server.scores.delete(archive.giselle)) fails e
-      and e.message == "A latecomer has paid for this score, so it can no longer be deleted."
+      and e.message == "A latecomer has joined this score, so it can no longer be deleted."
   })
 }
 
