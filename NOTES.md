@@ -9,7 +9,7 @@ Money:
 2. An earlier company's net cost never rises.
 3. The companies' net costs add up to what the score cost, and each is that company's fair part by weight, but for the odd cents.
 4. No company pays twice for the same score.
-5. A score's cost, and a payment or refund that has been recorded, never change. Once a latecomer has joined, the score can't be deleted.
+5. A score's cost, and a price or refund that has been recorded, never change. Once a latecomer has joined, the score can't be deleted.
 6. Only a refund that was really earned is marked as paid out, and only once.
 7. A refund is never paid out or set off unless its latecomer has paid for that score in full, so the archive never sends more than it has received.
 8. A place's receipts that aren't void never add up to more than its price. A receipt is never edited or deleted, and is voided once at most.
@@ -44,13 +44,14 @@ People:
 - Each earlier company's fair part is rounded down to the cent. The newest company carries what's left, which is under a cent for each earlier company, until the next one joins.
 - A joining can't be undone. The archivist sees every amount before confirming, and can delete a score and enter it again while only its first company holds it.
 - A latecomer owes its price from the day that it joins, and a score's first company owes nothing. Owing doesn't stop a company from asking or joining, and the joining screen says what it already owes in all.
-- Prices, ledgers, net costs and "Refunds so far" don't depend on receipts. No screen calls a price "Paid".
+- Prices, ledgers, net costs and "Refunds so far" don't depend on receipts.
 - A receipt is for one company's place in one score. It's from $0.01 to what's still owed, is dated from the joining's day to today, judged as for a joining, and may have a reference of up to 100 characters.
 - A receipt or a setting off is refused if what's owed for that place has changed since the screen showed it, even if it has changed back.
 - Voiding a receipt takes a reason of up to 1,000 characters, which the company's managers see. It stays listed, and its amount is owed again. It's refused while any refund from that joining is paid out or set off.
 - A refund that isn't paid out is "Waiting" until its latecomer has paid for that score in full, and then "Ready".
 - A ready refund can be set, whole, against any of its company's places that owes at least as much. The archivist gives its receipt a date and a reference, as for any other. Undoing the payout or voiding the receipt does both, or neither. Undoing gives the reason "The setting off was undone."
-- Receipts lists the places that aren't fully paid, by the date of joining and then in the order that they were recorded.
+- Receipts lists the places that aren't fully paid, and a search finds each of its words in the company or the score. They go by the date of joining and then in the order that they were recorded.
+- Payouts says if a company that it offers still owes money itself.
 - The desk shows what's still to come in, what's held and what's ready to pay out. Held is what has been received, less what has been paid out, and a setting off counts as both.
 - The downloaded statement has a void receipt's amount in a column of its own, so that the receipts add up to what was received.
 - A manager sees their company's price, though it gives away the holders' total weight, and so each newcomer's, which often tells them who that is.

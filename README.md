@@ -2,7 +2,9 @@
 
 Dance companies share the cost of writing down a ballet. The first company pays for the notation. Each later one pays its fair part by weight, and that payment is divided among the companies before it.
 
-An archivist enters scores and companies, accepts requests, and marks refunds as paid out. A company's manager sees its refunds so far, and requests a place at the current price. Both are mailed when something needs them. The app keeps the books, and moves no money. NOTES.md has the rules, and the choices that the brief left open.
+An archivist enters scores and companies, accepts requests, and records each latecomer's money as it comes. Once a latecomer has paid in full, they mark its refunds as paid out, or set one off against what its company owes. A company's manager sees its refunds so far and what it owes, and requests a place at the current price. Both are mailed when something needs them. The app keeps the books, and moves no money. NOTES.md has the rules, and the choices that the brief left open.
+
+**Joinings that were saved before the app kept receipts count as received in full, with no receipts.** They owe nothing and take no receipt, and their refunds are ready or stay paid out. So if one of them hasn't really paid, keep track of that by hand. Back up before upgrading, since an older release can't open the data once a joining has been recorded.
 
 ## Starting it
     ADMIN_EMAIL=you@example.com ADMIN_PASSWORD=choose-a-password stet run --watch
@@ -24,17 +26,21 @@ Each proof is about calls that don't panic, and takes Stet's store and sign-in a
 - After a joining, no earlier company bears more than its exact part by weight, and the newcomer has its registered weight.
 - A score begins with one company. The others join one at a time, and none joins twice.
 - A ledger's dates are in order, and a joining is dated from 1900 to what's today somewhere in the world.
-- A score's cost and its recorded payments and refunds never change, and a score that has a latecomer is never deleted.
+- A score's cost and its recorded prices and refunds never change, and a score that has a latecomer is never deleted.
 - Only a company's own manager opens, renews or withdraws its request. An open one is saved at the price of that moment, and says truly who asked and when.
 - Only an archivist declines a request, which adds a reason to an open one and changes nothing else in it. An archivist only removes one if its company is the score's newest, or the score has gone.
 - A company with an open request only joins in the place and at the price that were agreed. So once another has joined, it has to be quoted again. This doesn't bind an archivist once the request has been withdrawn or declined, even by them.
 - A company with an open request never joins with a date before the day that it asked, 12 hours behind UTC.
 - Each latecomer is given the next number in the order of recording, and keeps it. That the desk sorts by it is only tested.
-- Only an archivist changes companies, managers, scores or payouts.
+- Only an archivist changes companies, managers, scores, receipts or payouts.
 - A payout is only marked for a company that holds the score and a payer that joined after it, and is never marked over another.
+- No refund is paid out or set off while its latecomer owes anything for that score, so no receipt is voided from under one. That the archive's cash never falls below zero follows from this and the first rule, and is itself only tested.
+- A latecomer is billed its price as it joins, with no receipts, and nobody else is billed. A bill's price never changes.
+- A receipt is never edited or deleted, and is voided once at most. It's dated from its joining to what's today somewhere in the world.
+- A setting off's payout and receipt begin and end together. The receipt is for the refund's own company and amount.
 - No place or manager is left without its company, or request without its score.
 
-A new release also tests the rows that it starts with, for the refunds' payers and dates, the order of dates, a company that's in a ledger twice, and missing companies or scores.
+A new release also tests the rows that it starts with, for the refunds' payers and dates, the order of dates, a company that's in a ledger twice, payouts whose price hasn't come, and missing companies or scores.
 
 **Proved of every ledger that any code can make:** the net costs add up to the score's cost, and none is below its fair part, rounded down to the cent. A saved ledger is tested for that as it's read. A price is the newcomer's exact part, plus under a cent for each earlier company, and dividing it never panics.
 
@@ -43,7 +49,9 @@ A new release also tests the rows that it starts with, for the refunds' payers a
 - An archivist's preview gives the true price of any company that may join. Recording it goes through just when what was previewed hasn't changed, any open request has agreed to that quote, and the date is allowed.
 - Each saves the price that the page sent. That the page sends the price that it drew, and that a manager is shown the current one, are only tested.
 
-**Proved about who sees what:** someone who isn't an archivist learns nothing from their header, the catalog, a score's page, their requests or a statement, beyond what src/visible.stet lists. Nor do they when a request, a confirmation or a withdrawal is refused. So they're never told another company's requests or payouts, who holds a score that they don't, or the name of a company that shares none with them. But their own price gives away the holders' total weight, and so each newcomer's. A manager who knows a company's weight can often guess from that what it holds. This proof covers the exports that are in src/privacy.stet. It says nothing of timing, mail or the account screens.
+**Proved of recording a receipt:** it goes through just when the balance that the page sent is the current one, the amount is from a cent to what's owed, and the date is allowed. What's owed then falls by that amount. A setting off, too, only goes through if the page sent what's owed. Reading the typed amount is only tested.
+
+**Proved about who sees what:** someone who isn't an archivist learns nothing from their header, the catalog, a score's page, their requests or a statement, beyond what src/visible.stet lists. Nor do they when a request, a confirmation or a withdrawal is refused. So they're never told another company's requests, payouts or receipts, how much it owes, who holds a score that they don't, or the name of a company that shares none with them. They do learn whether each of their own refunds is waiting, and so whether its latecomer has paid in full. And their own price gives away the holders' total weight, and so each newcomer's. A manager who knows a company's weight can often guess from that what it holds. This proof covers the exports that are in src/privacy.stet. It says nothing of timing, mail or the account screens.
 
 **Tested of every route,** including any that's added later: src/privacy.tests fails unless it takes `Staff`, is called in src/privacy.stet, or is on a short list of routes that have nothing to do with the archive. And src/access.tests plays scenes with and without a secret, such as why a request was declined, and fails if any reply to an outsider differs. These can't see:
 - Whether a call in src/privacy.stet is part of a sound proof. The test only finds the export's name there, outside a comment.
@@ -54,15 +62,15 @@ A new release also tests the rows that it starts with, for the refunds' payers a
 
 **Proved about mail:** a notice is sent only to the address of an archivist, or of a manager of the company that it's filed under, who has accepted any invitation and isn't disabled. Looking up their account as it then stands, that it's filed under the right company, what it says, and that it's sent at all are only tested.
 
-**Checked at run time:** the ranges of weights and amounts, the lengths of texts, that no company takes another's name, and that a place's refunds add up to its total and aren't more than it paid.
+**Checked at run time:** the ranges of weights and amounts, the lengths of texts, that no company takes another's name, that a place's refunds add up to its total and aren't more than its price, and that its receipts which aren't void add up to no more than its price. Two of the proofs above also rest on a check that panics if saved rows disagree: that a newcomer has no payouts yet, and that a setting off has both its halves as it's voided.
 
-**Only tested:** that the archivists' exports refuse everyone else, that people do see all that they may, that the other mutations go through, and every figure on the page. So are the page's refusing a date after the archivist's own today, and its asking for a tick at the current price before it records a company that has no open request. src/routes.tests compares the server and its mail with a plain model, over generated steps. The tests also cover people acting at once, old screens, lost replies and crashes.
+**Only tested:** that the archivists' exports refuse everyone else, that people do see all that they may, that the other mutations go through, and every figure on the page. So are the page's refusing a date after the archivist's own today, and its asking for a tick at the current price before it records a company that has no open request. src/routes.tests compares the server and its mail with a plain model, over generated steps, and src/cash.tests does that for receipts, payouts and setting off. The tests also cover people acting at once, old screens, lost replies and crashes.
 
 ## Reading the code
 - src/ledger.stet and share/shares.stet have the arithmetic.
-- src/state.stet has the tables, and src/rows.stet their rows. The rules are in src/rules.stet, src/ledger_rules.stet and src/request_rules.stet.
+- src/state.stet has the tables, and src/rows.stet their rows. The rules are in src/rules.stet, src/ledger_rules.stet, src/request_rules.stet and src/receipt_rules.stet.
 - The tables are private to that module, so queries read through src/access.stet and mutations write through src/changes.stet. They don't use `Private` rows, which would leave a request's key readable, and the key is the secret.
-- Four files only serve the proofs. src/terms.stet says what a fair request or joining is, src/visible.stet what a member may know, and src/privacy.stet and src/privacy_steps.stet prove that they learn no more.
+- Four files only serve the proofs. src/terms.stet says what a fair request, joining or receipt is, src/visible.stet what a member may know, and src/privacy.stet and src/privacy_steps.stet prove that they learn no more.
 - The other files in src/ export what the screens in site/src/ call.
 
 The page uses Stet's look, data tables, dialogs, tabs, toasts, tooltips and icons. It leaves out the combobox, since a plain select suits a few dozen companies. Stet has no part for charts, so the bars are drawn by hand.
