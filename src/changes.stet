@@ -56,6 +56,8 @@ fn State.remove_requests_for(edit self, score_id: Str) {
     @requests.row(key) == if key.1 == score_id { none } else { (old @requests).row(key) }
   }
 
+  claim @requests.count_by(it => it.score, Text(score_id)) == 0
+
   keys = @requests.all_with_key(it => it.score, score_id).keys()
   prove every key: RequestKey {
     keys.has(key) == (key.1 == score_id and @requests.row(key) is not none)
