@@ -4,7 +4,7 @@ Dance companies share the cost of writing down a ballet. The first company pays 
 
 An archivist enters scores and companies, accepts requests, and records each latecomer's money as it comes. Once a latecomer has paid in full, they mark its refunds as paid out, or set one off against what its company owes. A company's manager sees its refunds so far and what it owes, and requests a place at the current price. Both are mailed when something needs them. The app keeps the books, and moves no money. NOTES.md has the rules, and the choices that the brief left open.
 
-**Joinings that were saved before the app kept receipts count as received in full, with no receipts.** They owe nothing and take no receipt, and their refunds are ready or stay paid out. So if one of them hasn't really paid, keep track of that by hand. Back up before upgrading, since an older release can't open the data once a joining has been recorded.
+**Joinings that were saved before the app kept receipts count as received in full, with no receipts.** They owe nothing and take no receipt, and their refunds are ready or stay paid out. So if one of them hasn't really paid, keep track of that by hand. Back up before upgrading, since an older release refuses the data once this one has recorded a joining or a payout.
 
 ## Starting it
     ADMIN_EMAIL=you@example.com ADMIN_PASSWORD=choose-a-password stet run --watch
