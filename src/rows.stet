@@ -109,9 +109,9 @@ pub fn Receipt.worth(self) -> Amount {
   if @voiding is none { @amount } else { 0 }
 }
 
-// A latecomer's price, and its receipts in the order that they were recorded.
+// A latecomer's price, and its receipts in the order that they were recorded. They're added up with
+// each change, which is cheap since a place has few.
 pub data Bill { price: Amount, receipts: List<Receipt> = [] }
-  // allow(slow-guard): a place has few receipts, and they're all saved again with each change
   where receipts.sum(receipt => receipt.worth()) <= price
 
 pub fn Bill.owed(self) -> Cents { @price - @receipts.sum(receipt => receipt.worth()) }
