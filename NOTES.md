@@ -1,7 +1,7 @@
 # Notes
 
 ## Open questions
-None.
+- **Should the companies that share a score see what each other still owes for it?** The ticket for "Still owed" and "Still to come in" doesn't limit them to archivists, but managers read a score's page too, and rule 15 keeps a company's debt from the others. The total would give it away as well: with two latecomers, each could subtract its own. The ticket doesn't name rule 15, so the rule stands, and a manager gets only the amounts that it allows (see "Other rules"). To show them all, rule 15 and src/visible.stet have to change.
 
 ## Rules that must always hold
 Money:
@@ -29,6 +29,10 @@ People:
 16. Who holds a score, and each one's price, is seen only by the archivists and the companies that hold it. A manager learns another company's name only by sharing a score with it.
 17. Mail about a company's business goes only to its managers and the archivists, and only once they've accepted their invitation.
 
+Screens:
+
+18. What a score's page says that a place owes is what Receipts and that company's screen say.
+
 ## Who sees and does what
 | Person | Sees | Does |
 |-|-|-|
@@ -51,6 +55,8 @@ People:
 - A refund that isn't paid out is "Waiting" until its latecomer has paid for that score in full, and then "Ready".
 - A ready refund can be set, whole, against any of its company's places that owes at least as much. The archivist gives its receipt a date and a reference, as for any other. Undoing the payout or voiding the receipt does both, or neither. Undoing gives the reason "The setting off was undone."
 - Receipts lists the places that aren't fully paid, and a search finds each of its words in the company or the score. They go by the date of joining and then in the order that they were recorded.
+- A score's ledger has what each place still owes, and "Still to come in" adds that up over all its pages. For an archivist, an amount above $0.00 opens that place's receipt form.
+- In that column a manager reads their own company's amount, and $0.00 where they already know it: for the score's first company, and for a latecomer whose refund to them is no longer waiting. Every other row says "Private", paid or not, and sorts last. They get "Still to come in" only while no row is private.
 - Payouts says if a company that it offers still owes money itself.
 - The desk shows what's still to come in, what's held and what's ready to pay out. Held is what has been received, less what has been paid out, and a setting off counts as both.
 - The downloaded statement has a void receipt's amount in a column of its own, so that the receipts add up to what was received.
