@@ -109,7 +109,7 @@ test "a company's receipts and what it owes are on its screens and in its downlo
       "$10,000.00",
     ]
     expect tab.texts(css(".holdings th"))
-      == ["Score", "Joined", "Price", "Still owed", "Refunded", "Net cost"]
+      == ["Score", "Joined", "Price", "Still owed", "Refunds", "Net cost"]
     expect tab.texts(css(".holdings td"))
       == ["Giselle", "Feb 1, 2027", "$15,000.00", "$9,000.00", "$5,000.00", "$10,000.00"]
     expect tab.texts(css(".receipts td"))[..5]

@@ -57,7 +57,7 @@ const holding_columns = [
   data_table.column("joined", "Joined"),
   data_table.column("paid", "Price"),
   data_table.column("owed", "Still owed"),
-  data_table.column("refunded", "Refunded"),
+  data_table.column("refunded", "Refunds"),
   data_table.column("net_cost", "Net cost"),
 ]
 

@@ -11,7 +11,7 @@ const columns = [
   data_table.column("joined", "Joined"),
   data_table.column("weight", "Weight"),
   data_table.column("paid", "Price"),
-  data_table.column("refunded", "Refunded"),
+  data_table.column("refunded", "Refunds"),
   data_table.column("net_cost", "Net cost"),
 ]
 
