@@ -146,6 +146,22 @@ pub fn State.bill(self, viewer: Viewer, key: PlaceKey) -> Bill? {
   if viewer.may_see_books_of(key.0) { @bills.get(key) } else { none }
 }
 
+// What a place still owes, or none if that's a secret from the viewer. Another holder of the score
+// learns only what it knows already: that the first company owes nothing, and nor does a latecomer
+// whose refund to it has stopped waiting.
+pub fn State.owed_by(self, viewer: Viewer, key: PlaceKey) -> Cents? {
+  if viewer.may_see_books_of(key.0) { return some(@bills.get(key)?.owed() else 0) }
+
+  own_id = try viewer.company_id
+  is_known_clear = try @scores.read(key.1, score => {
+    own = score.ledger.place_of(own_id) else return false
+    has_refund = own.refunds.any(refund => refund.payer_id == key.0 and refund.amount > 0)
+    score.ledger.places[0].company_id == key.0 or (has_refund and @is_paid_in_full(key))
+  })
+
+  if is_known_clear { 0 } else { none }
+}
+
 pub fn State.owed_in_all(self, _archivist: Staff, company_id: Str) -> Cents {
   @bills.all().under(company_id).values().sum(bill => bill.owed())
 }

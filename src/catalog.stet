@@ -43,7 +43,8 @@ export query list(user: User, db: State) -> List<Entry> {
   db.score_ids(viewer).map(id => Entry(db, viewer, id))
 }
 
-// One line of a ledger. The first company's `position` is 1.
+// One line of a ledger. The first company's `position` is 1. `owed` is none if the viewer may not
+// know it.
 pub data Holder {
   key company_id: Text,
   position: Int,
@@ -52,6 +53,7 @@ pub data Holder {
   weight: Weight,
   joined: time.Date,
   paid: Cents,
+  owed: Cents?,
   refunded: Cents,
   net_cost: Cents,
 }
@@ -67,10 +69,11 @@ export query one(user: User, db: State, id: Text) -> ScorePage {
   entry = Entry(db, viewer, id)
   ledger = db.ledger(viewer, id) else return ScorePage { entry }
   names = db.holder_names(viewer, id)
-  ScorePage { entry, holders: holders(viewer, ledger, names), history: history(ledger) }
+  owed = ledger.places.map(place => db.owed_by(viewer, (place.company_id, id)))
+  ScorePage { entry, holders: holders(viewer, ledger, names, owed), history: history(ledger) }
 }
 
-fn holders(viewer: Viewer, ledger: Ledger, names: [(Text, Text)]) -> List<Holder> {
+fn holders(viewer: Viewer, ledger: Ledger, names: [(Text, Text)], owed: [Cents?]) -> List<Holder> {
   var lines = List<Holder>()
   for i, place in ledger.places {
     lines.push(Holder {
@@ -81,6 +84,7 @@ fn holders(viewer: Viewer, ledger: Ledger, names: [(Text, Text)]) -> List<Holder
       weight: place.weight,
       joined: place.joined,
       paid: place.paid,
+      owed: owed[i],
       refunded: place.refunded,
       net_cost: place.net_cost(),
     })

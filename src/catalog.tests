@@ -1,7 +1,13 @@
-import test_tabs { css }
-import server/scenarios
+import test_tabs { BrowserTab, css }
+import server/scenarios { checkpoint, last_as_reply, wait }
+import ./companies { add_company }
 import ./main { play }
 import ./managers { add_manager }
+import ./people { invited }
+import ./receipts { Grove }
+import ./rows { Company, Name }
+import ./scores { add_score, day, titled }
+import ./state { archivists_view, empty_state, forget_bills }
 import ./statement { busy_archive }
 
 with scenarios
@@ -32,5 +38,157 @@ test "a manager sees what the next company would pay, and what they'd get back" 
     expect tab.is_visible("It would pay $8,571.45, and you would get back $2,857.15.")
     expect tab.texts(css(".what-if .bar span"))
       == ["$25,714.28", "$17,142.85", "$8,571.42", "$8,571.45"]
+  })
+}
+
+// ## What's still owed
+
+fn column(tab: BrowserTab, heading: Text) -> List<Text> {
+  headings = tab.texts(css("th"))
+  at = headings.find(heading) else panic("the ledger has no such column")
+  tab.texts(css("tbody td")).chunks(headings.size).map(row => copy row[at])
+}
+
+fn expect_groves_shares(tab: BrowserTab) {
+  expect column(tab, "Price") == ["$60,000.00", "$15,000.00", "$20,000.00"]
+  expect column(tab, "Refunds") == ["$30,000.00", "$5,000.00", "$0.00"]
+  expect column(tab, "Net cost") == ["$30,000.00", "$10,000.00", "$20,000.00"]
+}
+
+test "the ledger says what each company still owes, and sorts by it" with test_tabs {
+  play(() => {
+    grove = Grove()
+    tab = grove.archivist.open_tab("/scores/{grove.giselle}")
+    expect column(tab, "Still owed") == ["$0.00", "$15,000.00", "$20,000.00"]
+    expect_groves_shares(tab)
+
+    for _ in 0..2 { tab.click(css("th button", text: "Still owed")) }
+    expect column(tab, "Company") == ["Cedar", "Birch", "Alder"]
+
+    // As text, $9,000.00 would come first.
+    grove.receive(grove.cedar, "11,000")
+    wait(15s)
+    expect column(tab, "Company") == ["Birch", "Cedar", "Alder"]
+  })
+}
+
+test "an open ledger follows a receipt and its voiding, and opens the form" with test_tabs {
+  play(() => {
+    grove = Grove()
+    tab = grove.archivist.open_tab("/scores/{grove.giselle}")
+    ida = invited("ida", :archivist).0
+    ida.send(Server.receipts.record(grove.shown(grove.birch), "6,000", day("2027-03-10"), ""))
+    wait(15s)
+    expect column(tab, "Still owed") == ["$0.00", "$9,000.00", "$20,000.00"]
+    expect tab.texts(css("tbody a")) == ["$9,000.00", "$20,000.00"]
+
+    tab.click("Record a receipt from Birch, $9,000.00 owed")
+    expect tab.texts(css("h1")) == ["Birch in Giselle"]
+    expect tab.value("Amount received") == "$9,000.00"
+
+    tab.back()
+    grove.void(grove.birch, 0)
+    wait(15s)
+    expect column(tab, "Still owed") == ["$0.00", "$15,000.00", "$20,000.00"]
+  })
+}
+
+test "a setting off counts as a receipt, and a payout changes nothing in the ledger"
+    with test_tabs {
+  play(() => {
+    grove = Grove()
+    tab = grove.archivist.open_tab("/scores/{grove.giselle}")
+    grove.receive(grove.cedar, "20,000")
+    grove.receive(grove.birch, "10,000")
+    wait(15s)
+    expect column(tab, "Still owed") == ["$0.00", "$5,000.00", "$0.00"]
+
+    grove.set_off(grove.birch, grove.cedar)
+    if each(false, true) {
+      grove.mark_paid(grove.alder, grove.birch)
+      grove.mark_paid(grove.alder, grove.cedar)
+    }
+
+    wait(15s)
+    expect column(tab, "Still owed") == ["$0.00", "$0.00", "$0.00"]
+    expect tab.count(css("tbody a")) == 0
+    expect_groves_shares(tab)
+  })
+}
+
+test "a receipt's mail leads a manager to what they owe for that score alone" with test_tabs {
+  play(() => {
+    grove = Grove()
+    bi = add_manager(grove.archivist, "bi", grove.birch)
+    raymonda = add_score(grove.archivist, "Raymonda", "9,000", grove.cedar, paid_on: "2020-01-01")
+    tab = grove.archivist.open_tab("/scores/{raymonda}")
+    expect column(tab, "Still owed") == ["$0.00"]
+    grove.archive().join(raymonda, grove.birch)
+    wait(1m)
+    expect column(tab, "Still owed") == ["$0.00", "$3,000.00"]
+
+    since = checkpoint()
+    Grove { ..grove, giselle: raymonda }.receive(grove.birch, "1,000")
+    wait(1m)
+    expect column(tab, "Still owed") == ["$0.00", "$2,000.00"]
+
+    mail = last_as_reply(since.outgoing_calls("MAIL bi@example.com")).body
+    link = mail.trim().cut_text("https://app.example").1 else panic("the mail has no link")
+    managers_tab = bi.open_tab(link, browser: "bi's")
+    expect column(managers_tab, "Still owed") == ["$0.00", "$2,000.00"]
+    expect managers_tab.count(css("tbody a")) == 0
+    managers_tab.visit("/")
+    expect managers_tab.texts(css(".holdings td:nth-child(4)")) == ["$15,000.00", "$2,000.00"]
+  })
+}
+
+test "a joining that an older release saved owes nothing in the ledger" {
+  var db = empty_state()
+  companies: [(Name, Weight)] = [("Alder", 30), ("Birch", 10), ("Cedar", 20)]
+  for (name, weight) in companies { db.put_company(name, Company { name, city: "", weight }) }
+  db.add_score("giselle", titled("Giselle"), 60_000_00, "Alder", day("2020-01-01"))
+  db.add_place("giselle", "Birch", day("2027-02-01"))
+  forget_bills(edit db)
+  db.add_place("giselle", "Cedar", day("2027-02-10"))
+  expect companies.map(it => db.owed_by(archivists_view(), (it.0, "giselle")))
+    == [some(0), some(0), some(20_000_00)]
+}
+
+test "a manager reads what their own company owes, and no other's debt" with test_tabs {
+  play(() => {
+    grove = Grove()
+    (company_id, before, after): (Text, List<Text>, List<Text>) = each(
+      (grove.alder, ["$0.00", "Private", "Private"], ["$0.00", "$0.00", "Private"]),
+      (grove.birch, ["$0.00", "$15,000.00", "Private"], ["$0.00", "$0.00", "Private"]),
+      (grove.cedar, ["$0.00", "Private", "$20,000.00"], ["$0.00", "Private", "$0.01"]),
+    )
+
+    tab = add_manager(grove.archivist, "mo", company_id).open_tab("/scores/{grove.giselle}")
+    expect column(tab, "Still owed") == before
+    grove.receive(grove.birch, "15,000")
+    grove.receive(grove.cedar, "19,999.99")
+    wait(15s)
+    expect column(tab, "Still owed") == after and tab.count(css("tbody a")) == 0
+    expect_groves_shares(tab)
+
+    for _ in 0..2 {
+      tab.click(css("th button", text: "Still owed"))
+      expect column(tab, "Still owed").last() == "Private"
+    }
+  })
+}
+
+test "a refund of nothing doesn't tell a company that its latecomer has paid" {
+  play(() => {
+    grove = Grove()
+    tiny = add_company(grove.archivist, "Tiny", 1)
+    etude = add_score(grove.archivist, "Étude", "1", tiny)
+    grove.archive().join(etude, add_company(grove.archivist, "Large", 60))
+    grove.archive().join_and_pay(etude, grove.birch)
+
+    // Tiny's part was already down to a cent, which Birch's joining left as it was.
+    holders = add_manager(grove.archivist, "ti", tiny).send(Server.catalog.one(etude)).holders
+    expect holders.map(it => it.paid) == [1_00, 99, 15] and holders[0].refunded == 99
+    expect holders.map(it => it.owed) == [some(0), none, none]
   })
 }

@@ -92,11 +92,11 @@ test "an archivist sees who gets what, and records a latecomer" with test_tabs {
     tab.click("Record at $10,000.00")
     expect tab.texts(css(".stats dd")) == ["$60,000.00", "3", "$34,000.00"]
     expect tab.texts(css("th"))
-      == ["No.", "Company", "Joined", "Weight", "Price", "Refunds", "Net cost"]
+      == ["No.", "Company", "Joined", "Weight", "Price", "Still owed", "Refunds", "Net cost"]
     expect tab.texts(css("tbody td")) == [
-      "1", "Aurora", "Jan 15, 2026", "30", "$60,000.00", "$30,000.00", "$30,000.00",
-      "2", "Borealis", "Jun 1, 2026", "20", "$24,000.00", "$4,000.00", "$20,000.00",
-      "3", "Cygnet", "Feb 1, 2027", "10", "$10,000.00", "$0.00", "$10,000.00",
+      "1", "Aurora", "Jan 15, 2026", "30", "$60,000.00", "$0.00", "$30,000.00", "$30,000.00",
+      "2", "Borealis", "Jun 1, 2026", "20", "$24,000.00", "$24,000.00", "$4,000.00", "$20,000.00",
+      "3", "Cygnet", "Feb 1, 2027", "10", "$10,000.00", "$10,000.00", "$0.00", "$10,000.00",
     ]
   })
 }

@@ -1,4 +1,4 @@
-// Each holder's price and refunds, whether or not that money has moved yet.
+// Each holder's price and refunds, whether or not that money has moved yet, and what it still owes.
 import locale
 import extra/data_table
 import ../../share/money { dollars }
@@ -11,11 +11,12 @@ const columns = [
   data_table.column("joined", "Joined"),
   data_table.column("weight", "Weight"),
   data_table.column("paid", "Price"),
+  data_table.column("owed", "Still owed"),
   data_table.column("refunded", "Refunds"),
   data_table.column("net_cost", "Net cost"),
 ]
 
-pub view LedgerTable(holders: List<Holder>) {
+pub view LedgerTable(score_id: Text, holders: List<Holder>, is_archivist: Bool) {
   live table = data_table.table(holders, it => it.company_id, columns, default_sort: "position")
 
   <data_table.Table table={@table} label="Ledger">
@@ -27,6 +28,7 @@ pub view LedgerTable(holders: List<Holder>) {
         }
         "joined" => "{locale.date(holder.joined)}"
         "paid" => "{dollars(holder.paid)}"
+        "owed" => <Owed score_id={score_id} holder={holder} is_archivist={is_archivist}/>
         "refunded" => <span class.success={holder.refunded > 0}>{dollars(holder.refunded)}</span>
         "net_cost" => <strong>{dollars(holder.net_cost)}</strong>
         else => "{@table.cell_text(holder, field)}"
@@ -39,4 +41,19 @@ pub view LedgerTable(holders: List<Holder>) {
       "Each net cost is the company's part by weight, rounded down to the cent. The newest company carries the odd cents until the next one joins."
     </small>
   </p>
+}
+
+view Owed(score_id: Text, holder: Holder, is_archivist: Bool) {
+  match holder.owed {
+    some(owed) if is_archivist and owed > 0 => {
+      <a
+        href="/receipts/{holder.company_id}/{score_id}"
+        aria-label="Record a receipt from {holder.name}, {dollars(owed)} owed"
+      >
+        {dollars(owed)}
+      </a>
+    }
+    some(owed) => <span class.warning={owed > 0}>{dollars(owed)}</span>
+    none => <span class="muted">"Private"</span>
+  }
 }

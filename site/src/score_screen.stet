@@ -44,7 +44,7 @@ view ScoreScreen(id: Text) at "/scores/{id}" in Shell {
   } else {
     <section>
       <h2>"Ledger"</h2>
-      <LedgerTable holders={@page.holders}/>
+      <LedgerTable score_id={id} holders={@page.holders} is_archivist={@me.is_archivist}/>
     </section>
     <section>
       <h2>"How the cost has been shared"</h2>
