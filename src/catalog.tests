@@ -49,6 +49,12 @@ fn column(tab: BrowserTab, heading: Text) -> List<Text> {
   tab.texts(css("tbody td")).chunks(headings.size).map(row => copy row[at])
 }
 
+fn figure(tab: BrowserTab, name: Text) -> Text? {
+  tab.texts(css(".stats dt + dd"))[try tab.texts(css(".stats dt")).find(name)]
+}
+
+fn to_come(tab: BrowserTab) -> Text? { figure(tab, "Still to come in") }
+
 fn expect_groves_shares(tab: BrowserTab) {
   expect column(tab, "Price") == ["$60,000.00", "$15,000.00", "$20,000.00"]
   expect column(tab, "Refunds") == ["$30,000.00", "$5,000.00", "$0.00"]
@@ -60,6 +66,7 @@ test "the ledger says what each company still owes, and sorts by it" with test_t
     grove = Grove()
     tab = grove.archivist.open_tab("/scores/{grove.giselle}")
     expect column(tab, "Still owed") == ["$0.00", "$15,000.00", "$20,000.00"]
+    expect to_come(tab) == "$35,000.00"
     expect_groves_shares(tab)
 
     for _ in 0..2 { tab.click(css("th button", text: "Still owed")) }
@@ -80,6 +87,7 @@ test "an open ledger follows a receipt and its voiding, and opens the form" with
     ida.send(Server.receipts.record(grove.shown(grove.birch), "6,000", day("2027-03-10"), ""))
     wait(15s)
     expect column(tab, "Still owed") == ["$0.00", "$9,000.00", "$20,000.00"]
+    expect to_come(tab) == "$29,000.00"
     expect tab.texts(css("tbody a")) == ["$9,000.00", "$20,000.00"]
 
     tab.click("Record a receipt from Birch, $9,000.00 owed")
@@ -90,6 +98,7 @@ test "an open ledger follows a receipt and its voiding, and opens the form" with
     grove.void(grove.birch, 0)
     wait(15s)
     expect column(tab, "Still owed") == ["$0.00", "$15,000.00", "$20,000.00"]
+    expect to_come(tab) == "$35,000.00"
   })
 }
 
@@ -102,6 +111,7 @@ test "a setting off counts as a receipt, and a payout changes nothing in the led
     grove.receive(grove.birch, "10,000")
     wait(15s)
     expect column(tab, "Still owed") == ["$0.00", "$5,000.00", "$0.00"]
+    expect to_come(tab) == "$5,000.00"
 
     grove.set_off(grove.birch, grove.cedar)
     if each(false, true) {
@@ -111,7 +121,7 @@ test "a setting off counts as a receipt, and a payout changes nothing in the led
 
     wait(15s)
     expect column(tab, "Still owed") == ["$0.00", "$0.00", "$0.00"]
-    expect tab.count(css("tbody a")) == 0
+    expect to_come(tab) == "$0.00" and tab.count(css("tbody a")) == 0
     expect_groves_shares(tab)
   })
 }
@@ -122,23 +132,43 @@ test "a receipt's mail leads a manager to what they owe for that score alone" wi
     bi = add_manager(grove.archivist, "bi", grove.birch)
     raymonda = add_score(grove.archivist, "Raymonda", "9,000", grove.cedar, paid_on: "2020-01-01")
     tab = grove.archivist.open_tab("/scores/{raymonda}")
-    expect column(tab, "Still owed") == ["$0.00"]
+    expect column(tab, "Still owed") == ["$0.00"] and to_come(tab) == "$0.00"
     grove.archive().join(raymonda, grove.birch)
     wait(1m)
-    expect column(tab, "Still owed") == ["$0.00", "$3,000.00"]
+    expect column(tab, "Still owed") == ["$0.00", "$3,000.00"] and to_come(tab) == "$3,000.00"
 
     since = checkpoint()
     Grove { ..grove, giselle: raymonda }.receive(grove.birch, "1,000")
     wait(1m)
-    expect column(tab, "Still owed") == ["$0.00", "$2,000.00"]
+    expect column(tab, "Still owed") == ["$0.00", "$2,000.00"] and to_come(tab) == "$2,000.00"
+    tab.visit("/scores/{grove.giselle}")
+    expect to_come(tab) == "$35,000.00"
+    tab.visit("/")
+    expect to_come(tab) == "$37,000.00"
 
     mail = last_as_reply(since.outgoing_calls("MAIL bi@example.com")).body
     link = mail.trim().cut_text("https://app.example").1 else panic("the mail has no link")
     managers_tab = bi.open_tab(link, browser: "bi's")
     expect column(managers_tab, "Still owed") == ["$0.00", "$2,000.00"]
-    expect managers_tab.count(css("tbody a")) == 0
+    expect to_come(managers_tab) == "$2,000.00" and managers_tab.count(css("tbody a")) == 0
     managers_tab.visit("/")
     expect managers_tab.texts(css(".holdings td:nth-child(4)")) == ["$15,000.00", "$2,000.00"]
+  })
+}
+
+test "what's still to come in covers every page of the ledger" with test_tabs {
+  set_time_limit(2m)
+  play(() => {
+    grove = Grove()
+    for i in 0..28 {
+      grove.archive().join(grove.giselle, add_company(grove.archivist, "Troupe {i}", i + 1))
+    }
+
+    tab = grove.archivist.open_tab("/scores/{grove.giselle}")
+    refunds = figure(tab, "Refunds so far") else panic("it's shown")
+    expect column(tab, "Still owed").size == 25 and to_come(tab) == refunds
+    tab.click("Next page")
+    expect column(tab, "Still owed").size == 6 and to_come(tab) == refunds
   })
 }
 
@@ -164,17 +194,32 @@ test "a manager reads what their own company owes, and no other's debt" with tes
     )
 
     tab = add_manager(grove.archivist, "mo", company_id).open_tab("/scores/{grove.giselle}")
-    expect column(tab, "Still owed") == before
+    expect column(tab, "Still owed") == before and to_come(tab) is none
     grove.receive(grove.birch, "15,000")
     grove.receive(grove.cedar, "19,999.99")
     wait(15s)
-    expect column(tab, "Still owed") == after and tab.count(css("tbody a")) == 0
+    expect column(tab, "Still owed") == after and to_come(tab) is none
+    expect tab.count(css("tbody a")) == 0
     expect_groves_shares(tab)
 
     for _ in 0..2 {
       tab.click(css("th button", text: "Still owed"))
       expect column(tab, "Still owed").last() == "Private"
     }
+  })
+}
+
+test "a manager gets the total only while it tells no other company's debt" with test_tabs {
+  play(() => {
+    grove = Grove()
+    dogwood = add_company(grove.archivist, "Dogwood", 5)
+    (company_id, total): (Text, Text?) =
+      each((grove.alder, none), (grove.birch, "$15,000.00"), (grove.cedar, none), (dogwood, none))
+    tab = add_manager(grove.archivist, "mo", company_id).open_tab("/scores/{grove.giselle}")
+    expect tab.is_visible("Cost to notate") and to_come(tab) is none
+    grove.receive(grove.cedar, "20,000")
+    wait(15s)
+    expect to_come(tab) == total
   })
 }
 

@@ -90,7 +90,7 @@ test "an archivist sees who gets what, and records a latecomer" with test_tabs {
     expect tab.is_visible("Companies join in order, and the last one joined on 2026-06-01.")
     tab.type("Joined on", "2027-02-01")
     tab.click("Record at $10,000.00")
-    expect tab.texts(css(".stats dd")) == ["$60,000.00", "3", "$34,000.00"]
+    expect tab.texts(css(".stats dd")) == ["$60,000.00", "3", "$34,000.00", "$34,000.00"]
     expect tab.texts(css("th"))
       == ["No.", "Company", "Joined", "Weight", "Price", "Still owed", "Refunds", "Net cost"]
     expect tab.texts(css("tbody td")) == [

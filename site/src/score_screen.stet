@@ -70,6 +70,13 @@ view Figures(page: ScorePage) {
         <dt>"Refunds so far"</dt>
         <dd>{dollars(page.holders.sum(holder => holder.refunded))}</dd>
       </div>
+      // A sum of only the rows that a manager may read would pass for the whole.
+      if page.holders.all(holder => holder.owed is not none) {
+        <div>
+          <dt>"Still to come in"</dt>
+          <dd>{dollars(page.holders.filter_map(holder => holder.owed).sum())}</dd>
+        </div>
+      }
     }
     if page.entry.standing is :holding(net_cost) {
       <div><dt>"Your net cost"</dt><dd>{dollars(net_cost)}</dd></div>
