@@ -39,6 +39,11 @@ tr:has(.own) { --row-background: color-mix(in srgb, var(--primary) 7%, var(--bac
 .list > li small { white-space: normal }
 blockquote { padding-inline-start: .9rem; border-inline-start: 3px solid var(--border); font-style: italic }
 
+/* The ledger's eight columns need less room between them on a tablet. */
+@media (48rem < width <= 60rem) {
+  .ledger :is(th, td):not(:last-child) { padding-inline-end: 0 }
+}
+
 /* Two amounts of over a million dollars have to fit side by side on a phone. */
 @media (max-width: 30rem) {
   .stats dt + dd { font-size: 1.45rem }

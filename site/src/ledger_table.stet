@@ -19,7 +19,7 @@ const columns = [
 pub view LedgerTable(score_id: Text, holders: List<Holder>, is_archivist: Bool) {
   live table = data_table.table(holders, it => it.company_id, columns, default_sort: "position")
 
-  <data_table.Table table={@table} label="Ledger">
+  <data_table.Table table={@table} label="Ledger" class="ledger">
     view cell(holder, field) {
       match field {
         "name" => {
