@@ -138,6 +138,21 @@ test "neither an earlier nor a later company can tell that part of a price has c
   })
 }
 
+test "a later company can't tell that an earlier one has paid in full" with scenarios {
+  set_time_limit(5m)
+  two_worlds.run(play, worlds => {
+    grove = Grove()
+    outsiders = [add_manager(grove.archivist, "ce", grove.cedar)]
+    receipt = Server.receipts.record(grove.shown(grove.birch), "15,000", day("2027-02-15"), "")
+    _ = worlds.secretly(
+      owner: grove.archivist,
+      outsiders: outsiders,
+      () => grove.archivist.post_call(receipt),
+    )
+    try_to_answer(outsiders, grove.birch, grove.giselle)
+  })
+}
+
 test "an earlier company can't tell how or when a price was paid in full" with scenarios {
   set_time_limit(5m)
   two_worlds.run(play, worlds => {

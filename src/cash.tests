@@ -4,6 +4,7 @@ import calls { Seen }
 import extra/data_table { Query }
 import server/scenarios { TestClient, checkpoint, kill, start, wait }
 import ../share/money { dollars }
+import ./catalog
 import ./desk
 import ./main { play }
 import ./managers { add_manager }
@@ -84,6 +85,12 @@ fn Model.status(self, refund: Int) -> Text {
 
 fn Model.refunds(self, status: Str) -> List<Earning> {
   List.filled_by(6, i => i).filter(i => @status(i) == status).map(i => earnings[i])
+}
+
+// What a company's manager may read of what a place owes.
+fn Model.owed_as_told(self, place: Int, who: Int) -> Int? {
+  is_earner = earnings.any(it => it.who == who and it.joining == place)
+  if joinings[place].who == who or (is_earner and @owed(place) == 0) { @owed(place) } else { none }
 }
 
 fn Model.gone(self) -> List<Earning> { @refunds("Paid out") + @refunds("Set off") }
@@ -220,6 +227,27 @@ fn Site.expect_lists(self, model: Model) {
     == ready
 }
 
+// Each score has its first company, and then two of the joinings.
+fn Site.expect_ledgers(self, model: Model) {
+  for score, id in @score_ids {
+    places: List<Int> = [2 * score, 2 * score + 1]
+    holders = @archivist.send(Server.catalog.one(id)).holders
+    expect holders.map(it => it.owed) == [some(0)] + places.map(place => some(model.owed(place)))
+    expect holders[1..].map(it => it.paid) == places.map(place => joinings[place].price)
+    for holder in holders {
+      earned =
+        earnings.filter(it => @company_ids[it.who] == holder.company_id and places.has(it.joining))
+      expect holder.refunded == earned.sum(it => it.amount)
+      expect holder.net_cost == holder.paid - holder.refunded
+    }
+
+    for who, manager in @managers {
+      expect manager.send(Server.catalog.one(id)).holders.map(it => it.owed)
+        == [some(0)] + places.map(place => model.owed_as_told(place, who))
+    }
+  }
+}
+
 fn compare(steps: [Step]) {
   play(() => {
     site = Site()
@@ -235,6 +263,7 @@ fn compare(steps: [Step]) {
       wait(2s)
       site.expect_books(model)
       site.expect_lists(model)
+      site.expect_ledgers(model)
       for who in 0..3 {
         changed = List
           .filled_by(4, i => i)
