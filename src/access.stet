@@ -150,6 +150,11 @@ pub fn State.bill(self, viewer: Viewer, key: PlaceKey) -> Bill? {
 // learns only what it knows already: that the first company owes nothing, and nor does a latecomer
 // whose refund to it has stopped waiting.
 pub fn State.owed_by(self, viewer: Viewer, key: PlaceKey) -> Cents? {
+  // No latecomer is said to owe anything but what it does.
+  claim if result is some(owed) and @scores.row(key.1)?.ledger.places.first()?.company_id != key.0 {
+    owed == @still_owed(key)
+  }
+
   if viewer.may_see_books_of(key.0) { return some(@bills.get(key)?.owed() else 0) }
 
   own_id = try viewer.company_id

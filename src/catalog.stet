@@ -4,7 +4,7 @@ import time
 import server/backend { User }
 import ../share/money { Cents, Cost }
 import ../share/shares { Weight }
-import ./ledger { Ledger }
+import ./ledger { Ledger, Place }
 import ./requests
 import ./requests { Offer, ShownRequest }
 import ./rows { ScoreDetails }
@@ -65,12 +65,43 @@ pub Holder is fields.Fields
 pub data ScorePage { entry: Entry, holders: List<Holder> = [], history: List<List<Cents>> = [] }
 
 export query one(user: User, db: State, id: Text) -> ScorePage {
+  claim if succeeds and db.ledger(db.viewer(user), id) is some(saved) {
+    result.holders.size == saved.places.size and every i, place in saved.places {
+      is_true_line(db, db.viewer(user), id, place, result.holders[i])
+    }
+  }
+
   viewer = db.viewer(user)
   entry = Entry(db, viewer, id)
   ledger = db.ledger(viewer, id) else return ScorePage { entry }
   names = db.holder_names(viewer, id)
-  owed = ledger.places.map(place => db.owed_by(viewer, (place.company_id, id)))
+  owed = debts(db, viewer, id, ledger)
   ScorePage { entry, holders: holders(viewer, ledger, names, owed), history: history(ledger) }
+}
+
+// A line's price, refunds and net cost come from its place alone, whatever has been received. An
+// archivist and the company's own manager are told just what it owes, and nobody else of any debt.
+spec fn is_true_line(
+  db: State,
+  viewer: Viewer,
+  score_id: Text,
+  place: Place,
+  line: Holder,
+) -> Bool {
+  owed = db.still_owed((place.company_id, score_id))
+  line.company_id == place.company_id
+    and line.paid == place.paid
+    and line.refunded == place.refunded
+    and line.net_cost == place.paid - place.refunded
+    and if viewer.is_archivist or viewer.company_id == place.company_id {
+      line.owed == owed
+    } else {
+      line.owed is none or line.owed == 0
+    }
+}
+
+pub fn debts(db: State, viewer: Viewer, score_id: Text, ledger: Ledger) -> List<Cents?> {
+  ledger.places.map(place => db.owed_by(viewer, (place.company_id, score_id)))
 }
 
 fn holders(viewer: Viewer, ledger: Ledger, names: [(Text, Text)], owed: [Cents?]) -> List<Holder> {

@@ -28,6 +28,29 @@ proof fn same_names(a: State, b: State, viewer: Viewer, id: Str) {
   }
 }
 
+proof fn same_debt(a: State, b: State, viewer: Viewer, key: (Text, Text)) {
+  require look_alike(a, b, viewer)
+  claim identical(a.owed_by(viewer, key), b.owed_by(viewer, key))
+}
+
+proof fn same_debts(a: State, b: State, viewer: Viewer, id: Text) {
+  require look_alike(a, b, viewer)
+  claim if a.ledger(viewer, id) is some(ledger) {
+    identical(catalog.debts(a, viewer, id, ledger), catalog.debts(b, viewer, id, ledger))
+  }
+
+  if a.ledger(viewer, id) is some(ledger) {
+    prove every place in ledger.places {
+      identical(
+        a.owed_by(viewer, (place.company_id, id)),
+        b.owed_by(viewer, (place.company_id, id)),
+      )
+    } by {
+      same_debt(a, b, viewer, (place.company_id, id))
+    }
+  }
+}
+
 proof fn same_entry(a: State, b: State, viewer: Viewer, id: Str) {
   require look_alike(a, b, viewer)
   claim if Entry(a, viewer, id) returns x and Entry(b, viewer, id) returns y { identical(x, y) }
