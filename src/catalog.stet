@@ -67,7 +67,7 @@ pub data ScorePage { entry: Entry, holders: List<Holder> = [], history: List<Lis
 export query one(user: User, db: State, id: Text) -> ScorePage {
   claim if succeeds and db.ledger(db.viewer(user), id) is some(saved) {
     result.holders.size == saved.places.size and every i, place in saved.places {
-      is_true_line(db, db.viewer(user), id, place, result.holders[i])
+      is_true_line(db, db.viewer(user), id, saved.places[0].company_id, place, result.holders[i])
     }
   }
 
@@ -81,10 +81,12 @@ export query one(user: User, db: State, id: Text) -> ScorePage {
 
 // A line's price, refunds and net cost come from its place alone, whatever has been received. An
 // archivist and the company's own manager are told just what it owes, and nobody else of any debt.
+// Nor is anyone told that a latecomer has paid when it hasn't.
 spec fn is_true_line(
   db: State,
   viewer: Viewer,
   score_id: Text,
+  first_id: Text,
   place: Place,
   line: Holder,
 ) -> Bool {
@@ -96,7 +98,7 @@ spec fn is_true_line(
     and if viewer.is_archivist or viewer.company_id == place.company_id {
       line.owed == owed
     } else {
-      line.owed is none or line.owed == 0
+      line.owed is none or (line.owed == 0 and (owed == 0 or place.company_id == first_id))
     }
 }
 
