@@ -2,7 +2,7 @@
 
 Dance companies share the cost of writing down a ballet. The first company pays for the notation. Each later one pays its fair part by weight, and that payment is divided among the companies before it.
 
-An archivist enters scores and companies, accepts requests, and records each latecomer's money as it comes. Once a latecomer has paid in full, they mark its refunds as paid out, or set one off against what its company owes. A company's manager sees its refunds so far and what it owes, and requests a place at the current price. Both are mailed when something needs them. The app keeps the books, and moves no money. NOTES.md has the rules, and the choices that the brief left open.
+An archivist enters scores and companies, accepts requests, and records each latecomer's money as it comes. Once a latecomer has paid in full, they mark its refunds as paid out, or set one off against what its company owes. A score's page tells them what each latecomer still owes for it. A company's manager sees its refunds so far and what it owes itself, and requests a place at the current price. Both are mailed when something needs them. The app keeps the books, and moves no money. NOTES.md has the rules, and the choices that the brief left open.
 
 **Joinings that were saved before the app kept receipts count as received in full, with no receipts.** They owe nothing and take no receipt, and their refunds are ready or stay paid out. So if one of them hasn't really paid, keep track of that by hand. Back up before upgrading, since an older release refuses the data once this one has recorded a joining or a payout.
 
@@ -51,6 +51,8 @@ A new release also tests the rows that it starts with, for the refunds' payers a
 
 **Proved of recording a receipt:** it goes through just when the balance that the page sent is the current one, the amount is from a cent to what's owed, and the date is allowed. What's owed then falls by that amount. A setting off, too, only goes through if the page sent what's owed. Reading the typed amount is only tested.
 
+**Proved of the ledger that a score's page is sent:** it has a line for each place, whose price, refunds and net cost are the saved ones, whatever has been received. An archivist and the company's own manager are sent its price as billed, less its receipts that aren't void, or $0.00 if it has no bill. Another holder is sent $0.00 or no amount, and never $0.00 for a latecomer that still owes. That Receipts and the company's screen say the same, and adding up "Still to come in", are only tested.
+
 **Proved about who sees what:** someone who isn't an archivist learns nothing from their header, the catalog, a score's page, their requests or a statement, beyond what src/visible.stet lists. Nor do they when a request, a confirmation or a withdrawal is refused. So they're never told another company's requests, payouts or receipts, how much it owes, who holds a score that they don't, or the name of a company that shares none with them. They do learn whether each of their own refunds is waiting, and so whether its latecomer has paid in full. And their own price gives away the holders' total weight, and so each newcomer's. A manager who knows a company's weight can often guess from that what it holds. This proof covers the exports that are in src/privacy.stet. It says nothing of timing, mail or the account screens.
 
 **Tested of every route,** including any that's added later: src/privacy.tests fails unless it takes `Staff`, is called in src/privacy.stet, or is on a short list of routes that have nothing to do with the archive. And src/access.tests plays scenes with and without a secret, such as why a request was declined, and fails if any reply to an outsider differs. These can't see:
@@ -64,7 +66,7 @@ A new release also tests the rows that it starts with, for the refunds' payers a
 
 **Checked at run time:** the ranges of weights and amounts, the lengths of texts, that no company takes another's name, that a place's refunds add up to its total and aren't more than its price, and that its receipts which aren't void add up to no more than its price. Two of the proofs above also rest on a check that panics if saved rows disagree: that a newcomer has no payouts yet, and that a setting off has both its halves as it's voided.
 
-**Only tested:** that the archivists' exports refuse everyone else, that people do see all that they may, that the other mutations go through, and every figure on the page. So are the page's refusing a date after the archivist's own today, and its asking for a tick at the current price before it records a company that has no open request. src/routes.tests compares the server and its mail with a plain model, over generated steps, and src/cash.tests does that for receipts, payouts and setting off. The tests also cover people acting at once, old screens, lost replies and crashes.
+**Only tested:** that the archivists' exports refuse everyone else, that people do see all that they may, that the other mutations go through, and every figure on the page. So are the page's refusing a date after the archivist's own today, and its asking for a tick at the current price before it records a company that has no open request. src/routes.tests compares the server and its mail with a plain model, over generated steps, and src/cash.tests does that for receipts, payouts, setting off and what each reader's ledger says is owed. The tests also cover people acting at once, old screens, lost replies and crashes.
 
 ## Reading the code
 - src/ledger.stet and share/shares.stet have the arithmetic.
