@@ -50,7 +50,7 @@ test "an archivist enters a score, and is told about a mistake" with test_tabs {
     tab.click("Add score")
 
     expect tab.texts(css("tbody td"))
-      == ["1", "Aurora", "Mar 1, 2027", "30", "$60,000.00", "$0.00", "$60,000.00"]
+      == ["1", "Aurora", "Mar 1, 2027", "30", "$60,000.00", "$0.00", "$0.00", "$60,000.00"]
     tab.visit("/scores")
     expect tab.texts(css(".catalog h2")) == ["Giselle"] and tab.is_visible("Labanotation")
     expect tab.texts(css(".catalog dd")) == ["$60,000.00", "1 company"]
