@@ -18,26 +18,34 @@ Open http://127.0.0.1:8081 and sign in with those. The admin is an archivist too
 Anyone can create an account, with a code that's mailed to them, and can then read the catalog. To allow only invitations, change share/joining.stet. Admins give roles, and can demote or disable each other.
 
 ## What's proved, and what's tested
-Each proof is about calls that don't panic, and takes Stet's store and sign-in at their word.
+Each proof is about calls that don't panic, and takes Stet's store and sign-in at their word. The proofs are about the server's books, and not about money that has really moved, or what the page draws. "Today" in them is the latest date that has come anywhere in the world.
 
-**Proved for every mutation,** including any that's added later, and checked again before each change is saved:
+**Proved of every change,** including any kind that's added later, and checked again before it's saved.
+
+Joining:
 - The refunds equal the newcomer's payment. Each earlier company gains exactly one, which names the newcomer and has its date, and the newcomer starts with none.
 - An earlier company's net cost never rises.
 - After a joining, no earlier company bears more than its exact part by weight, and the newcomer has its registered weight.
 - A score begins with one company. The others join one at a time, and none joins twice.
-- A ledger's dates are in order, and a joining is dated from 1900 to what's today somewhere in the world.
+- A ledger's dates are in order, and a joining is dated from 1900 to today.
 - A score's cost and its recorded prices and refunds never change, and a score that has a latecomer is never deleted.
+- Latecomers are numbered in the order that they're recorded, and keep their numbers. That the desk sorts by those is only tested.
+
+Requests:
 - Only a company's own manager opens, renews or withdraws its request. An open one is saved at the price of that moment, and says truly who asked and when.
-- Only an archivist declines a request, which adds a reason to an open one and changes nothing else in it. An archivist only removes one if its company is the score's newest, or the score has gone.
-- A company with an open request only joins in the place and at the price that were agreed. So once another has joined, it has to be quoted again. This doesn't bind an archivist once the request has been withdrawn or declined, even by them.
-- A company with an open request never joins with a date before the day that it asked, 12 hours behind UTC.
-- Each latecomer is given the next number in the order of recording, and keeps it. That the desk sorts by it is only tested.
-- Only an archivist changes companies, managers, scores, receipts or payouts.
-- A payout is only marked for a company that holds the score and a payer that joined after it, and is never marked over another.
-- No refund is paid out or set off while its latecomer owes anything for that score, so no receipt is voided from under one. That the archive's cash never falls below zero follows from this and the first rule, and is itself only tested.
+- Only an archivist declines a request, which adds a reason and changes nothing else in it. They can't remove one, unless its company is the latest to join the score, or the score has gone.
+- A company with an open request only joins in the place and at the price that were agreed. So once another has joined, it has to be quoted again. An archivist who declines the request can then record the company at the current price, as they can any that has no open request.
+- A company with an open request never joins with a date before the day that it asked. That day is taken in the last time zone, 12 hours behind UTC.
+
+Receipts and payouts:
 - A latecomer is billed its price as it joins, with no receipts, and nobody else is billed. A bill's price never changes.
-- A receipt is never edited or deleted, and is voided once at most. It's dated from its joining to what's today somewhere in the world.
-- A setting off's payout and receipt begin and end together. The receipt is for the refund's own company and amount.
+- A receipt is never edited or deleted, and is voided once at most. It's dated from its joining to today.
+- A refund is only marked as paid out if its company holds the score and its latecomer joined afterward. It can't be marked again unless that's first undone.
+- No refund is paid out or set off while its latecomer owes anything for that score. So once a refund has gone out, the receipts that paid for it can't be voided until that's undone. That the desk's "Held" never falls below zero is only tested.
+- Setting a refund off marks it as paid out and gives its own company a receipt, and undoing either undoes both. The receipt is for the amount that was looked up for that refund. Looking up the right amount is only tested.
+
+People and records:
+- Only an archivist changes companies, managers, scores, receipts or payouts.
 - No place or manager is left without its company, or request without its score.
 
 A new release also tests the rows that it starts with, for the refunds' payers and dates, the order of dates, a company that's in a ledger twice, payouts whose price hasn't come, and missing companies or scores.
@@ -46,27 +54,45 @@ A new release also tests the rows that it starts with, for the refunds' payers a
 
 **Proved of requesting, confirming and recording a joining:**
 - A request or a confirmation goes through just when it's from the company's manager, at the current price. A request needs there to be no open one, and a confirmation needs one.
-- An archivist's preview gives the true price of any company that may join. Recording it goes through just when what was previewed hasn't changed, any open request has agreed to that quote, and the date is allowed.
+- An archivist's preview gives the true price of any company that may join. The refunds in that preview are only tested.
+- Recording a joining goes through just when the previewed price and request haven't changed, any open request is for that place and price, and the date is allowed.
 - Each saves the price that the page sent. That the page sends the price that it drew, and that a manager is shown the current one, are only tested.
 
-**Proved of recording a receipt:** it goes through just when the balance that the page sent is the current one, the amount is from a cent to what's owed, and the date is allowed. What's owed then falls by that amount. A setting off, too, only goes through if the page sent what's owed. Reading the typed amount is only tested.
+**Proved of recording a receipt:** it goes through just when the page sent the current balance, the amount is from a cent to what's owed, and the date is allowed. What's owed then falls by that amount. A setting off, too, only goes through if the page sent what's owed. Reading the typed amount is only tested, and so is refusing a balance that has changed and changed back.
 
-**Proved of the ledger that a score's page is sent:** it has a line for each place, whose price, refunds and net cost are the saved ones, whatever has been received. An archivist and the company's own manager are sent its price as billed, less its receipts that aren't void, or $0.00 if it has no bill. Another holder is sent $0.00 or no amount, and never $0.00 for a latecomer that still owes. That Receipts and the company's screen say the same, and adding up "Still to come in", are only tested.
+**Proved of the ledger that a score's page is sent:**
+- It has a line for each place, with the saved price, refunds and net cost, whatever has been received. The line's name, weight and date are only tested.
+- An archivist and the company's own manager are sent what it still owes: its price, less its receipts that aren't void, or $0.00 if it was never billed.
+- Another holder is sent $0.00 or no amount, and never $0.00 for a latecomer that still owes.
 
-**Proved about who sees what:** someone who isn't an archivist learns nothing from their header, the catalog, a score's page, their requests or a statement, beyond what src/visible.stet lists. Nor do they when a request, a confirmation or a withdrawal is refused. So they're never told another company's requests, payouts or receipts, how much it owes, who holds a score that they don't, or the name of a company that shares none with them. They do learn whether each of their own refunds is waiting, and so whether its latecomer has paid in full. And their own price gives away the holders' total weight, and so each newcomer's. A manager who knows a company's weight can often guess from that what it holds. This proof covers the exports that are in src/privacy.stet. It says nothing of timing, mail or the account screens.
+**Proved about who sees what:** someone who isn't an archivist learns only what src/visible.stet lists.
+- They're never told another company's requests, payouts or receipts, how much it owes, who holds a score that they don't, or the name of a company that shares none with them.
+- They may read the catalog, their own company's books, and the ledger of each score that it holds, with every holder's name, weight, price and refunds.
+- They learn whether each of their own refunds is waiting, and so whether its latecomer has paid in full.
+- Their own price gives away the holders' total weight, and so each newcomer's. A manager who knows a company's weight can often guess from that what it holds.
 
-**Tested of every route,** including any that's added later: src/privacy.tests fails unless it takes `Staff`, is called in src/privacy.stet, or is on a short list of routes that have nothing to do with the archive. And src/access.tests plays scenes with and without a secret, such as why a request was declined, and fails if any reply to an outsider differs. These can't see:
-- Whether a call in src/privacy.stet is part of a sound proof. The test only finds the export's name there, outside a comment.
-- That a listed route has begun to read the archive, unless a scene's outsider gets a secret from it. The list has joining, signing in and out, passwords, the page's files, the health check, and the signal that something has changed.
-- A secret that src/visible.stet wrongly allows, or that a mutation copies into a row which others may read, unless a scene has that secret.
-- A secret that no scene has, or that takes arguments which the scenes don't try, if its export gets past the first test.
-- What leaks by mail or by timing.
+That proof covers the calls in src/privacy.stet: the header, the catalog, a score's page, the list of requests, a statement, and the answer to a request, a confirmation or a withdrawal. It says nothing of timing, mail or the account screens.
 
-**Proved about mail:** a notice is sent only to the address of an archivist, or of a manager of the company that it's filed under, who has accepted any invitation and isn't disabled. Looking up their account as it then stands, that it's filed under the right company, what it says, and that it's sent at all are only tested.
+Two tests look for leaks in every route, including any that's added later. src/privacy.tests fails unless a route is for archivists alone, is called in src/privacy.stet, or is on a short list that has nothing to do with the archive. And src/access.tests plays scenes with and without a secret, such as why a request was declined, and fails if any reply to an outsider differs. Unless one of those scenes happens to show it, they miss:
+- A call that's named in src/privacy.stet, but that no sound proof there covers.
+- A route on the short list that has begun to read the archive. The list has creating an account, signing in and out, passwords, the page's files, the health check, and the signal that something has changed.
+- A secret that src/visible.stet wrongly allows, or that a change copies into a row which others may read.
 
-**Checked at run time:** the ranges of weights and amounts, the lengths of texts, that no company takes another's name, that a place's refunds add up to its total and aren't more than its price, and that its receipts which aren't void add up to no more than its price. Two of the proofs above also rest on a check that panics if saved rows disagree: that a newcomer has no payouts yet, and that a setting off has both its halves as it's voided.
+Neither test sees what leaks by mail or by timing.
 
-**Only tested:** that the archivists' exports refuse everyone else, that people do see all that they may, that the other mutations go through, and every figure on the page. So are the page's refusing a date after the archivist's own today, and its asking for a tick at the current price before it records a company that has no open request. src/routes.tests compares the server and its mail with a plain model, over generated steps, and src/cash.tests does that for receipts, payouts, setting off and what each reader's ledger says is owed. The tests also cover people acting at once, old screens, lost replies and crashes.
+**Proved about mail:** a notice about a company is sent only to the address of an archivist or one of its managers, who has accepted any invitation and isn't disabled. It's only tested that their account is looked up afresh, that the notice is filed under the right company, what it says, and that it's sent at all.
+
+**Checked at run time:**
+- The ranges of weights and amounts, the lengths of texts, and that no company takes another's name.
+- That a place's refunds add up to its total, and that neither they nor its receipts which aren't void come to more than its price.
+- That a newcomer has no payouts yet, and that a setting off has both its payout and its receipt as it's voided. Two of the proofs above rest on these checks, which panic if the saved rows disagree.
+
+**Only tested:**
+- The amounts on the desk, Receipts, Payouts, a company's screen, a manager's overview and the downloaded statement, and that they agree with a score's page. So is adding up "Still to come in".
+- That the archivists' calls refuse everyone else, that people do see all that they may, and that the changes not named above go through.
+- All that the page does. That includes refusing a date after the archivist's own today, and asking for a tick at the current price before it records a company that has no open request.
+
+src/routes.tests compares the server and its mail with a plain model, over generated steps. src/cash.tests does that for receipts, payouts, setting off and what each reader's ledger says is owed. The tests also cover people acting at once, old screens, lost replies and crashes.
 
 ## Reading the code
 - src/ledger.stet and share/shares.stet have the arithmetic.
