@@ -1,6 +1,7 @@
 import tasks
-import test_tabs { css }
+import test_tabs { BrowserTab, css }
 import server/scenarios { kill, start, wait }
+import ./dates { wait_until }
 import ./main { play }
 import ./managers { add_manager }
 import ./places { Archive }
@@ -165,5 +166,89 @@ test "a refund is offered once the last of its latecomer's price has come" with 
     kill()
     start([])
     expect grove.desk() == (20_000, 0, 0)
+  })
+}
+
+// ## After a payout is undone
+
+fn warnings(tab: BrowserTab) -> List<Text> { tab.texts(css("main .marked-before")) }
+
+test "a refund that was sent, and undone for a bounced check, is offered with a warning"
+    with test_tabs {
+  play(() => {
+    grove = Grove()
+    grove.receive(grove.birch, "15,000")
+    grove.mark_paid(grove.alder, grove.birch)
+    wait_until("2027-03-12T15:00:00Z")
+    grove.undo(grove.alder, grove.birch)
+    grove.void(grove.birch, 0)
+    kill()
+    start([])
+    wait_until("2027-03-15T15:00:00Z")
+    grove.receive(grove.birch, "15,000", date: "2027-03-15")
+    grove.receive(grove.cedar, "20,000", date: "2027-03-15")
+    expect grove.desk() == (0, 35_000, 35_000)
+
+    tab = grove.archivist.open_tab("/payouts")
+    expect tab.texts(css(".debts h2, .debts .amount"))
+      == ["Alder", "$30,000.00", "Birch", "$5,000.00"]
+    expect warnings(tab) == ["Marked as paid on Mar 10, 2027, then undone"]
+    expect tab.has_text(css(".debts li", showing: "Birch, Feb 1, 2027"), "then undone")
+
+    tab.click("Mark Birch as paid")
+    expect not tab.has_text(css("dialog"), "before")
+    tab.click("Cancel")
+    tab.click("Mark Alder as paid")
+    expect tab.is_visible("$15,000.00 of the $30,000.00 was marked as paid before, then undone.")
+    tab.click("Yes, it's sent")
+    grove.undo(grove.alder, grove.birch)
+    wait(15s)
+    expect warnings(tab) == ["Marked as paid on Mar 15, 2027, then undone"]
+  })
+}
+
+test "an undone setting off leaves no warning, and takes none away" with test_tabs {
+  play(() => {
+    grove = Grove()
+    grove.receive(grove.cedar, "20,000")
+    grove.set_off(grove.birch, grove.cedar)
+    grove.undo(grove.birch, grove.cedar)
+    (payouts, place) = (grove.archivist.open_tab("/payouts"), grove.open_place(grove.birch))
+    expect payouts.is_visible("Mark Birch as paid") and warnings(payouts) == []
+    expect place.count(css(".set-offs li")) == 1 and warnings(place) == []
+
+    warning: Text = "Marked as paid on Mar 10, 2027, then undone"
+    grove.mark_paid(grove.birch, grove.cedar)
+    grove.undo(grove.birch, grove.cedar)
+    wait(15s)
+    expect warnings(payouts) == [warning] and warnings(place) == [warning]
+
+    grove.set_off(grove.birch, grove.cedar)
+    if each(true, false) {
+      grove.undo(grove.birch, grove.cedar)
+    } else {
+      grove.void(grove.birch, 1)
+    }
+
+    wait(15s)
+    expect warnings(payouts) == [warning] and warnings(place) == [warning]
+    place.click("Set off the refund from Cedar for Giselle")
+    expect place.has_text(css("dialog"), warning)
+  })
+}
+
+test "a question that's open while a colleague marks and undoes gains the warning" with test_tabs {
+  play(() => {
+    grove = Grove()
+    grove.receive(grove.cedar, "20,000")
+    (payouts, place) = (grove.archivist.open_tab("/payouts"), grove.open_place(grove.birch))
+    payouts.click("Mark Birch as paid")
+    place.click("Set off the refund from Cedar for Giselle")
+    grove.mark_paid(grove.birch, grove.cedar)
+    wait(each(0s, 15s))
+    grove.undo(grove.birch, grove.cedar)
+    wait(15s)
+    expect payouts.has_text(css("dialog"), "$5,000.00 of the $5,000.00 was marked as paid before")
+    expect place.has_text(css("dialog"), "Marked as paid on Mar 10, 2027, then undone")
   })
 }
