@@ -197,3 +197,7 @@ pub fn State.awaited_payers(self, viewer: Viewer, company_id: Str, score_id: Str
 pub fn State.payout(self, viewer: Viewer, key: RefundKey) -> Payout? {
   if viewer.may_see_books_of(key.0) { @payouts.get(key) } else { none }
 }
+
+pub fn State.undone_marking(self, _archivist: Staff, key: RefundKey) -> Moment? {
+  @undone_markings.get(key)
+}

@@ -53,7 +53,12 @@ type Steps = List<Step> where it.size <= 24
 
 data Entry { amount: Int, set_off: Refund? = none, is_void: Bool = false }
 
-data Model { entries: List<List<Entry>> = [[], [], [], []], sent: Set<Int> = Set() }
+// `sent` and `undone` give the number of the step that marked a refund as paid.
+data Model {
+  entries: List<List<Entry>> = [[], [], [], []],
+  sent: Map<Int, Int> = Map(),
+  undone: Map<Int, Int> = Map(),
+}
 
 fn Model.owed(self, place: Int) -> Int {
   joinings[place].price - @entries[place].filter(it => not it.is_void).sum(it => it.amount)
@@ -103,7 +108,7 @@ fn Model.void(edit self, place: Int, position: Int) -> Bool {
 }
 
 // Returns whether the step is allowed, and takes it if so.
-fn Model.apply(edit self, step: Step) -> Bool {
+fn Model.apply(edit self, step: Step, number: Int) -> Bool {
   match step {
     :receive(place, portion) => {
       amount = @amount(place, portion)
@@ -111,7 +116,7 @@ fn Model.apply(edit self, step: Step) -> Bool {
       @entries[place].push(Entry { amount })
     }
     :void(place, position) => return @void(place, position)
-    :pay_out(refund) if @status(refund) == "Ready" => _ = @sent.add(refund)
+    :pay_out(refund) if @status(refund) == "Ready" => @sent[refund] = number
     :set_off(refund, place) if @status(refund) == "Ready" => {
       Earning { who, amount, .. } = earnings[refund]
       if who != joinings[place].who or amount > @owed(place) { return false }
@@ -119,7 +124,7 @@ fn Model.apply(edit self, step: Step) -> Bool {
     }
     :undo(refund) => {
       if @set_off_by(refund) is some((place, position)) { return @void(place, position) }
-      _ = @sent.swap_remove(refund)
+      if @sent.swap_remove(refund) is some(marking) { @undone[refund] = marking }
     }
     :crash => {}
     else => return false
@@ -227,6 +232,22 @@ fn Site.expect_lists(self, model: Model) {
     == ready
 }
 
+// `starts` has the time at which each step began.
+fn Site.expect_warnings(self, model: Model, starts: [Int]) {
+  var offers = @archivist.send(Server.payouts.list()).owed.flat_map(it => it.refunds)
+  for place in 0..4 {
+    (company_id, score_id) = @place_ids(place)
+    offers.append(@archivist.send(Server.receipts.of_place(company_id, score_id)).ready_refunds)
+  }
+
+  for refund in 0..6 {
+    for offer in offers.filter(it => it.id == @refund_id(refund)) {
+      marking = offer.marked_before.map(moment => starts.count(start => start <= moment.ms()) - 1)
+      expect marking == model.undone.get(refund)
+    }
+  }
+}
+
 // Each score has its first company, and then two of the joinings.
 fn Site.expect_ledgers(self, model: Model) {
   for score, id in @score_ids {
@@ -251,10 +272,11 @@ fn Site.expect_ledgers(self, model: Model) {
 fn compare(steps: [Step]) {
   play(() => {
     site = Site()
-    var model = Model {}
-    for step in steps {
+    var model = Model {}, starts = List<Int>()
+    for number, step in steps {
       (was, since) = (copy model, checkpoint())
-      if model.apply(step) {
+      starts.push(since.at)
+      if model.apply(step, number) {
         site.apply(was, step)
       } else {
         expect site.apply(was, step) fails e and e.kind is :invalid | :not_found
@@ -263,6 +285,7 @@ fn compare(steps: [Step]) {
       wait(2s)
       site.expect_books(model)
       site.expect_lists(model)
+      site.expect_warnings(model, starts)
       site.expect_ledgers(model)
       for who in 0..3 {
         changed = List
@@ -290,4 +313,25 @@ test "a chain of settings off across scores is only undone from its end" with sc
     :pay_out(1), :crash, :undo(5), :void(3, 0), :undo(3), :undo(2), :void(1, 0), :undo(1),
     :void(1, 0), :void(2, 0), :set_off(5, 0), :void(2, 0), :undo(5), :undo(4), :void(3, 0),
   ])
+}
+
+// Random steps seldom undo a payout, so these are all about Birch's two refunds.
+type Turn = pay_out(Bool) | set_off(Bool) | undo(Bool) | crash
+type Turns = List<Turn> where it.size <= 12
+
+fn birchs_refund(is_from_cedar: Bool) -> Refund {
+  if is_from_cedar { 2 } else { 5 }
+}
+
+test "each offer warns of its refund's latest undone marking" (turns: Turns) with scenarios {
+  set_time_limit(2m)
+  opening: List<Step> = [:receive(1, :rest), :receive(3, :rest), :pay_out(2)]
+  compare(
+    opening + turns.map(turn => match turn {
+      :pay_out(which) => Step.pay_out(birchs_refund(which))
+      :set_off(which) => Step.set_off(birchs_refund(which), 0)
+      :undo(which) => Step.undo(birchs_refund(which))
+      :crash => Step.crash
+    })
+  )
 }

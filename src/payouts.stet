@@ -1,14 +1,40 @@
 // The refunds that are ready for the archivists to send. The app moves no money, so they send each
 // one by other means and mark it here.
 import calls
+import time
 import server/backend { Staff, Tx }
 import ../share/money { Cents }
 import ./notices
 import ./state { State, Viewer }
 import ./statement { RefundId, RefundLine, Statement }
 
+// A ready refund, as an archivist is offered it to mark or to set off. `marked_before` is when it
+// was last marked as paid, if that was then undone, in which case it may already have been sent.
+pub data OfferedRefund {
+  key id: RefundId,
+  date: time.Date,
+  title: Text,
+  payer: Text,
+  amount: Cents,
+  marked_before: Moment?,
+}
+
+pub spec fn has_true_warnings(db: State, offered: [OfferedRefund]) -> Bool {
+  every refund in offered { refund.marked_before == db.marked_before(refund.id.key()) }
+}
+
+pub fn offered_refunds(db: State, archivist: Staff, books: Statement) -> List<OfferedRefund> {
+  claim has_true_warnings(db, result)
+
+  books.refunds.filter(refund => refund.status is :ready).map(refund => {
+    RefundLine { id, date, title, payer, amount, .. } = refund
+    marked_before = db.undone_marking(archivist, id.key())
+    OfferedRefund { id, date, title, payer, amount, marked_before }
+  })
+}
+
 // `owes` is what the company itself still owes, which its refunds could be set against.
-pub data Debt { key company_id: Text, company: Text, owes: Cents, refunds: List<RefundLine> }
+pub data Debt { key company_id: Text, company: Text, owes: Cents, refunds: List<OfferedRefund> }
 
 // Both lists are in the order that they're shown: by company, and with the latest payout first.
 pub data Payouts { owed: List<Debt> = [], recent: List<RefundLine> = [] }
@@ -17,12 +43,16 @@ pub data Payouts { owed: List<Debt> = [], recent: List<RefundLine> = [] }
 const recent_count = 100
 
 export query list(archivist: Staff, db: State) -> Payouts {
+  claim if succeeds {
+    every debt in result.owed { has_true_warnings(db, debt.refunds) }
+  }
+
   viewer = Viewer(archivist)
   var payouts = Payouts {}
   for company_id, company in db.all_companies(archivist) {
     books = Statement(db, viewer, company_id)
     payouts.recent.append(books.refunds.filter(refund => refund.paid_out is not none))
-    owed = books.refunds.filter(refund => refund.status is :ready)
+    owed = offered_refunds(db, archivist, books)
     if not owed.is_empty() {
       payouts.owed.push(Debt {
         company_id,

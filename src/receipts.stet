@@ -9,10 +9,11 @@ import ../share/money
 import ../share/money { Cents }
 import ./dates
 import ./notices
+import ./payouts { has_true_warnings, offered_refunds, OfferedRefund }
 import ./requests { Reason }
 import ./rows { PlaceKey, ShortText }
 import ./state { State, Viewer }
-import ./statement { ReceiptId, ReceiptLine, RefundId, RefundLine, Statement }
+import ./statement { ReceiptId, ReceiptLine, RefundId, Statement }
 
 // What a company still owes for one score, which is what a receipt is entered against.
 pub data Balance { company_id: Text, score_id: Text, owed: Cents, revision: Int }
@@ -82,10 +83,12 @@ pub data PlacePage {
   price: Cents,
   balance: Balance,
   receipts: List<ReceiptLine>,
-  ready_refunds: List<RefundLine>,
+  ready_refunds: List<OfferedRefund>,
 }
 
 export query of_place(archivist: Staff, db: State, company_id: Text, score_id: Text) -> PlacePage {
+  claim if succeeds { has_true_warnings(db, result.ready_refunds) }
+
   viewer = Viewer(archivist)
   place = db.place(viewer, company_id, score_id)
     else fail calls.not_found("That company doesn't hold that score.")
@@ -97,7 +100,7 @@ export query of_place(archivist: Staff, db: State, company_id: Text, score_id: T
     price: place.paid,
     balance: Balance(db, viewer, (company_id, score_id)),
     receipts: books.receipts.filter(receipt => receipt.id.score_id == score_id),
-    ready_refunds: books.refunds.filter(refund => refund.status is :ready),
+    ready_refunds: offered_refunds(db, archivist, books),
   }
 }
 

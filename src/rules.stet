@@ -10,8 +10,18 @@ pub State is saved_state.Stored {
   fn rules(before: State, after: State, edit tx: saved_state.Tx) {
     // A new table won't compile until it's listed here.
     // See check_requests.
-    State { names, companies, managers, scores, payouts, joining_numbers, bills, requests: _ } =
-      after
+    State {
+      names,
+      companies,
+      managers,
+      scores,
+      payouts,
+      undone_markings,
+      joining_numbers,
+      bills,
+      requests: _,
+    } = after
+
     is_archivist = tx.role >= Role.archivist.rank()
 
     only_own_name = names.all_changes(before.names, (member_id, _, _) => member_id == tx.user_id)
@@ -42,6 +52,19 @@ pub State is saved_state.Stored {
 
     kept_payouts = tx.keeps_rule("only a real refund is paid out, and only once", is_earned)
     proved require kept_payouts
+
+    is_remembered = payouts.all_changes(before.payouts, (key, old_payout, _) => {
+      marked_at = undone_marking(old_payout, payouts.get(key)) else return true
+      undone_markings.get(key) == marked_at
+    })
+      and undone_markings.all_changes(before.undone_markings, (key, _, marked_at) => {
+        marked_at is not none
+          and marked_at == undone_marking(before.payouts.get(key), payouts.get(key))
+      })
+
+    kept_markings =
+      tx.keeps_rule("just the undone markings are remembered, for good", is_remembered)
+    proved require kept_markings
 
     check_amounts(before, after, edit tx)
     check_history(before, after, edit tx)
@@ -105,4 +128,10 @@ pub State is saved_state.Stored {
     checks.guard_rule("every saved payout's price has come", starts_funded)
     proved require if before.is_valid() and checks.have_passed() { after.is_valid() }
   }
+}
+
+// When a refund was marked as paid, if this change undoes that. A setting off sent no money.
+fn undone_marking(was: Payout?, now: Payout?) -> Moment? {
+  payout = try was
+  if now is none and payout.receipt is none { payout.marked_at } else { none }
 }

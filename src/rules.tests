@@ -213,6 +213,23 @@ test "only a real refund is paid out, and only once" {
     == "only a real refund is paid out, and only once"
 }
 
+test "just the undone markings are remembered, for good" {
+  rule = "just the undone markings are remembered, for good"
+  (marked_at, other_time) = (Moment.epoch(), Moment.epoch() - 1h)
+  var before = starting_state()
+  before.undone_markings.put(auroras_refund, other_time)
+  (remembered, broken): (Moment, Str) = each((marked_at, ""), (other_time, rule))
+  expect broken_rule_from(before, "archivist", db => {
+    db.payouts.remove(auroras_refund)
+    db.undone_markings.put(auroras_refund, remembered)
+  }) == broken
+
+  expect broken_rule("archivist", db => db.payouts.remove(auroras_refund)) == rule
+  expect broken_rule("archivist", db => db.undone_markings.put(auroras_refund, marked_at)) == rule
+  expect broken_rule_from(before, "archivist", db => db.undone_markings.remove(auroras_refund))
+    == rule
+}
+
 test "a joining leaves each company with its fair part" {
   rule = "a joining leaves each company with its fair part"
   expect rule_against(shared_ledger().with_newcomer("cygnet", 9, any_day())) == rule

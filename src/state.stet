@@ -39,6 +39,10 @@ pub type State {
   requests: store.Table<RequestKey, Request, store.InMemory, RequestIndexes> = store.Table(),
   payouts: store.Table<RefundKey, Payout, store.InMemory, PayoutIndexes> = store.Table(),
 
+  // When a refund was last marked as paid, of the markings that have been undone. The money may
+  // have gone all the same, so these are kept for good.
+  undone_markings: store.Table<RefundKey, Moment> = store.Table(),
+
   // The order in which latecomers were recorded, from 1, by the company's id and the score's. A
   // joining has no number if it was saved before this table was added.
   joining_numbers: store.Table<(Text, Text), Int> = store.Table(),

@@ -73,6 +73,9 @@ pub spec fn State.still_owed(self, key: PlaceKey) -> Int {
   bill.price - bill.receipts.sum(it => if it.voiding is none { it.amount } else { 0 })
 }
 
+// When the refund was last marked as paid and then undone, if it ever was.
+pub spec fn State.marked_before(self, key: RefundKey) -> Moment? { @undone_markings.row(key) }
+
 // Whether no refund has gone out, or been set off, while its latecomer owes for that score.
 spec fn State.is_valid(self) -> Bool {
   every key: RefundKey {

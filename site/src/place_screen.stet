@@ -5,8 +5,8 @@ import router
 import widgets/dialog
 import widgets/toasts
 import ../../share/money { dollars }
+import ../../src/payouts { OfferedRefund }
 import ../../src/receipts { Balance }
-import ../../src/statement { RefundLine }
 import ./fields { check_has_come, DateField }
 import ./layout { Field, Shell }
 import ./receipt_table { ReceiptTable }
@@ -75,9 +75,9 @@ view ReceiptForm(balance: Balance) {
   </form>
 }
 
-view SetOffs(balance: Balance, refunds: List<RefundLine>) {
+view SetOffs(balance: Balance, refunds: List<OfferedRefund>) {
   live decision = calls.deciding_on(balance)
-  var chosen: RefundLine? = none
+  var chosen: OfferedRefund? = none
 
   <section class="set-offs">
     <h2>"Or set off one of its ready refunds"</h2>
