@@ -1,7 +1,7 @@
 # Notes
 
 ## Open questions
-- **Should the companies that share a score see what each other still owes for it?** The ticket for "Still owed" and "Still to come in" doesn't limit them to archivists, but managers read a score's page too, and rule 15 keeps a company's debt from the others. The total would give it away as well: with two latecomers, each could subtract its own. The ticket doesn't name rule 15, so the rule stands, and a manager gets only the amounts that it allows (see "Other rules"). To show them all, rule 15 and src/visible.stet have to change.
+None.
 
 ## Rules that must always hold
 Money:
@@ -25,7 +25,7 @@ People:
 
 13. Only an archivist enters scores and companies, appoints managers, decides requests, records a joining, records or voids a receipt, or marks refunds as paid out or set off.
 14. Only a company's own manager asks for a place in its name, or withdraws the request. Declining one adds a reason, and changes nothing else in it.
-15. A company's requests, why they were declined, its payouts, its receipts and how much it still owes are seen only by its managers and the archivists. An earlier company learns only whether its own refund is waiting or ready.
+15. A company's requests, why they were declined, its payouts, its receipts and how much it still owes are seen only by its managers and the archivists, and not by the companies that share a score with it. An earlier company learns only whether its own refund is waiting or ready.
 16. Who holds a score, and each one's price, is seen only by the archivists and the companies that hold it. A manager learns another company's name only by sharing a score with it.
 17. Mail about a company's business goes only to its managers and the archivists, and only once they've accepted their invitation.
 
