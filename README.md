@@ -6,6 +6,8 @@ An archivist enters scores and companies, accepts requests, and records each lat
 
 **Joinings that were saved before the app kept receipts count as received in full, with no receipts.** They owe nothing and take no receipt, and their refunds are ready or stay paid out. So if one of them hasn't really paid, keep track of that by hand. Back up before upgrading, since an older release refuses the data once this one has recorded a joining or a payout.
 
+**The desk's "Held" ignores money that was sent and then undone.** The app can't know whether an undone payout really went, so it counts that money as still held, and warns wherever it offers the refund again. Payouts that were undone before it kept those warnings have none.
+
 ## Starting it
     ADMIN_EMAIL=you@example.com ADMIN_PASSWORD=choose-a-password stet run --watch
 

@@ -260,10 +260,12 @@ fn State.ready_amount(self, key: RefundKey) -> Amount {
   amount
 }
 
-// If the refund was set off, this voids its receipt too.
+// If the refund was set off, this voids its receipt too. Otherwise it may really have been sent.
 pub fn State.remove_payout(edit self, tx: saved_state.Tx, key: RefundKey) {
-  if @payouts.get(key)?.receipt is some(receipt) {
-    @void_receipt(tx, receipt, "The setting off was undone.")
+  payout = @payouts.get(key) else return
+  match payout.receipt {
+    some(receipt) => @void_receipt(tx, receipt, "The setting off was undone.")
+    none => @undone_markings.put(key, payout.marked_at)
   }
 
   @payouts.remove(key)

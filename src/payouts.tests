@@ -241,6 +241,8 @@ test "a question that's open while a colleague marks and undoes gains the warnin
   play(() => {
     grove = Grove()
     grove.receive(grove.cedar, "20,000")
+    raymonda = add_score(grove.archivist, "Raymonda", "3,000", grove.birch)
+    grove.archive().join_and_pay(raymonda, grove.cedar)
     (payouts, place) = (grove.archivist.open_tab("/payouts"), grove.open_place(grove.birch))
     payouts.click("Mark Birch as paid")
     place.click("Set off the refund from Cedar for Giselle")
@@ -248,7 +250,7 @@ test "a question that's open while a colleague marks and undoes gains the warnin
     wait(each(0s, 15s))
     grove.undo(grove.birch, grove.cedar)
     wait(15s)
-    expect payouts.has_text(css("dialog"), "$5,000.00 of the $5,000.00 was marked as paid before")
+    expect payouts.has_text(css("dialog"), "$5,000.00 of the $7,000.00 was marked as paid before")
     expect place.has_text(css("dialog"), "Marked as paid on Mar 10, 2027, then undone")
   })
 }

@@ -7,9 +7,13 @@ import ../../src/payouts { Debt }
 import ../../src/statement { RefundLine }
 import ./books { row_id, UndoButton }
 import ./layout { Shell }
+import ./offered_refund { OfferedRow }
 
 view PayoutsScreen() at "/payouts" in Shell {
   live payouts = await Server.payouts.list()
+
+  // This is a copy, so that just the refunds that the question adds up are marked.
+  var marking: Debt? = none
 
   <title>"Payouts"</title>
   <header>
@@ -20,23 +24,26 @@ view PayoutsScreen() at "/payouts" in Shell {
   </header>
   if @payouts.owed.is_empty() { <p class="empty">"No refund is ready to pay out."</p> }
   <div class="debts">
-    for debt in @payouts.owed { <DebtCard debt={debt}/> }
+    for debt in @payouts.owed { <DebtCard debt={debt} on.mark={@marking = debt}/> }
   </div>
   <section class="recent">
     <h2>"Paid out recently"</h2>
     <RecentTable refunds={@payouts.recent}/>
   </section>
+  if @marking is some(debt) {
+    current = @payouts.owed.first_where(it => it.company_id == debt.company_id) else debt
+    <MarkDialog debt={debt} current={current} on.close={@marking = none}/>
+  }
 }
 
-view DebtCard(debt: Debt) {
+view DebtCard(debt: Debt, on.mark) {
   <article class="card">
     <h2><a href="/companies/{debt.company_id}">{debt.company}</a></h2>
     <ul class="list">
       for refund in debt.refunds {
-        <li>
-          <div>{refund.title} <small>"{refund.payer}, {locale.date(refund.date)}"</small></div>
+        <OfferedRow refund={refund}>
           <span class="number">{dollars(refund.amount)}</span>
-        </li>
+        </OfferedRow>
       }
     </ul>
     if debt.owes > 0 {
@@ -44,19 +51,36 @@ view DebtCard(debt: Debt) {
     }
     <footer>
       <span class="amount">{dollars(debt.refunds.sum(it => it.amount))}</span>
-      <button aria-label="Mark {debt.company} as paid" on.click={await ask_to_mark_paid(debt)}>
-        "Mark as paid"
-      </button>
+      <button aria-label="Mark {debt.company} as paid" on.click={on.mark()}>"Mark as paid"</button>
     </footer>
   </article>
 }
 
-// This takes its own copy, so it marks just the refunds that the question adds up.
-fn ask_to_mark_paid(take debt: Debt) {
-  total = dollars(debt.refunds.sum(it => it.amount))
-  if await dialog.confirm("Have you sent {total} to {debt.company}?", accept: "Yes, it's sent") {
-    await Server.payouts.mark_paid(debt.refunds.map(it => it.id))
-  }
+// `current` has the latest warnings, since a colleague may mark and undo while this is open.
+view MarkDialog(debt: Debt, current: Debt, on.close) {
+  live total = dollars(debt.refunds.sum(it => it.amount))
+  live warned = Set.of(current.refunds.filter(it => it.marked_before is not none).map(it => it.id))
+  live marked_before = debt.refunds.filter(it => @warned.has(it.id)).sum(it => it.amount)
+
+  <dialog.Dialog aria-label="Mark as paid" on.close={on.close()}>
+    <form
+      on.submit={
+        await Server.payouts.mark_paid(debt.refunds.map(it => it.id))
+        await on.close()
+      }
+    >
+      <h2>"Have you sent {@total} to {debt.company}?"</h2>
+      if @marked_before > 0 {
+        <p class="alert warning">
+          "{dollars(@marked_before)} of the {@total} was marked as paid before, then undone."
+        </p>
+      }
+      <footer>
+        <button type="button" on.click={on.close()}>"Cancel"</button>
+        <button class="primary">"Yes, it's sent"</button>
+      </footer>
+    </form>
+  </dialog.Dialog>
 }
 
 const columns = [

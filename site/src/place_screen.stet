@@ -9,6 +9,7 @@ import ../../src/payouts { OfferedRefund }
 import ../../src/receipts { Balance }
 import ./fields { check_has_come, DateField }
 import ./layout { Field, Shell }
+import ./offered_refund { MarkedBefore, OfferedRow }
 import ./receipt_table { ReceiptTable }
 
 view PlaceScreen(company_id: Text, score_id: Text) at "/receipts/{company_id}/{score_id}" in Shell {
@@ -83,8 +84,7 @@ view SetOffs(balance: Balance, refunds: List<OfferedRefund>) {
     <h2>"Or set off one of its ready refunds"</h2>
     <ul class="list form-width">
       for refund in refunds {
-        <li>
-          <div>{refund.title} <small>"{refund.payer}, {locale.date(refund.date)}"</small></div>
+        <OfferedRow refund={refund}>
           <span class="amount">{dollars(refund.amount)}</span>
           if refund.amount > balance.owed {
             <span class="muted">"More than is owed"</span>
@@ -96,7 +96,7 @@ view SetOffs(balance: Balance, refunds: List<OfferedRefund>) {
               "Set off…"
             </button>
           }
-        </li>
+        </OfferedRow>
       }
     </ul>
   </section>
@@ -113,6 +113,9 @@ view SetOffs(balance: Balance, refunds: List<OfferedRefund>) {
         <p class="muted">
           "The refund from {refund.payer} for {refund.title} will count as paid out, so don't send it."
         </p>
+
+        // A colleague may mark it and undo that while this is open.
+        <MarkedBefore refund={refunds.first_where(it => it.id == refund.id) else refund}/>
         <DateField label="Set off on"/>
         <Field label="Reference (optional)" name="reference" autocomplete="off"/>
         <footer>
