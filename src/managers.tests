@@ -1,6 +1,6 @@
 import test_tabs { css }
 import server/scenarios { TestClient, anonymous, checkpoint, wait }
-import ./account { joined, mailed_code, signed_in }
+import ./account { joined, joined_as, mailed_code, signed_in }
 import ./companies { add_company }
 import ./main { play }
 import ./people { id_of, invited }
@@ -120,5 +120,27 @@ test "every screen that lists managers marks just those who are disabled" with t
     }
 
     expect list.texts(css("tbody td")) == ["Aurora", "", lines.join(", "), "30"]
+  })
+}
+
+// ## Telling who is who
+
+test "a stranger whose name has Bo's address in it isn't listed as Bo" with test_tabs {
+  play(() => {
+    archivist = signed_in("admin")
+    _ = joined_as("Bo Lind", "bo@birch.org")
+    _ = joined_as("Bo Lind (bo@birch.org){"\u{2003}".repeat(78)}", "eve@example.com")
+    tab = archivist.open_tab("/companies/{add_company(archivist, "Birch", 10)}")
+    tab.click("Add a manager")
+    entries = tab.texts(css("option"))
+    expect entries[1] == "bo@birch.org (Bo Lind)" and entries[2].starts_with("eve@example.com (")
+
+    expect tab.texts(css(".chosen-address")) == []
+    tab.type("Member", entries[2])
+    expect tab.texts(css(".chosen-address")) == ["eve@example.com"]
+    tab.type("Member", entries[1])
+    expect tab.texts(css(".chosen-address")) == ["bo@birch.org"]
+    tab.click("Appoint")
+    expect tab.texts(css(".managers small")) == ["bo@birch.org"]
   })
 }
