@@ -1,4 +1,4 @@
-import test_tabs { css }
+import test_tabs { BrowserTab, css }
 import server/scenarios { TestClient, anonymous, checkpoint, wait }
 import ./account { joined, joined_as, mailed_code, signed_in }
 import ./companies { add_company }
@@ -7,6 +7,7 @@ import ./people { id_of, invited }
 import ./places { Archive }
 import ./requests { requester }
 import ./reset
+import ./widths { expect_inside }
 
 with scenarios
 
@@ -143,4 +144,48 @@ test "a stranger whose name has Bo's address in it isn't listed as Bo" with test
     tab.click("Appoint")
     expect tab.texts(css(".managers small")) == ["bo@birch.org"]
   })
+}
+
+fn expect_whole_address(tab: BrowserTab, target: Str, email: Str, frame: Str) {
+  for width in [320, 820, 1_280] {
+    tab.resize(width, 800)
+    expect tab.has_text(css(target), email) and not tab.overflows_horizontally(css(target))
+    expect not tab.overflows_horizontally(css(frame))
+    expect_inside(tab, target, frame: frame)
+    expect_inside(tab, frame)
+  }
+}
+
+// Only an account's address has been confirmed, so nothing in its name may hide that.
+fn expect_known_by_address(name: UserName, email: Text) {
+  play(() => {
+    archivist = signed_in("admin")
+    _ = joined_as(name, email)
+    tab = archivist.open_tab("/companies/{add_company(archivist, "Birch", 10)}")
+    tab.click("Add a manager")
+    expect tab.texts(css("option"))[1].starts_with("{email} (")
+    tab.type("Member", archivist.send(Server.people.list())[1].id)
+    expect tab.texts(css(".chosen-address")) == [email]
+    expect_whole_address(tab, ".chosen-address", email, "dialog")
+
+    tab.click("Appoint")
+    expect_whole_address(tab, ".managers small", email, ".managers")
+    tab.click("People")
+    expect_whole_address(tab, ".people li:last-child small", email, ".people")
+  })
+}
+
+test "an account's whole address can be read, whatever its name" (name: UserName) with test_tabs {
+  set_time_limit(2m)
+  expect_known_by_address(name, "eve@example.com")
+}
+
+test "and so it can with the most awkward names and addresses" with test_tabs {
+  set_time_limit(2m)
+  name: UserName = each(
+    "Bo Lind (bo@birch.org){"\u{2003}".repeat(78)}",
+    "W".repeat(100),
+    "\u{202e}(gro.hcrib@ob) dniL oB",
+  )
+  expect_known_by_address(name, each("eve@example.com", "{"w".repeat(60)}@{"w".repeat(35)}.com"))
 }
