@@ -65,6 +65,7 @@ Screens:
 - A manager sees their company's price, though it gives away the holders' total weight, and so each newcomer's, which often tells them who that is.
 - No company can take another's name, even with other capitals, spacing or invisible characters. A company is never deleted.
 - A company may have several managers. A person manages one company at most, and stops if they're made an archivist.
+- In "Add a manager", each entry begins with the account's address, which is shown whole by itself once it's chosen. A name isn't confirmed, and may be anyone's.
 - A manager who has been disabled is marked "Disabled" on their company's screen and in the list of companies.
 - An archivist can record a company that has no open request, as when it has agreed by letter, even after declining its request. The screen warns that there's no request, and they have to tick that it has agreed to the price, which the tick names. It's cleared whenever that price changes.
 - A joining's date can be in the past, back to 1900, but not before the previous joining's. The page refuses one after the archivist's own today, as it does for a new score. The server refuses one that's later than today is anywhere in the world.

@@ -8,6 +8,7 @@
 .account-link { color: inherit; text-decoration: none; --gap: .5rem }
 .field { display: grid; gap: .25rem; align-content: start }
 .form-width { max-width: 36rem }
+.chosen-address { display: block; overflow-wrap: anywhere }
 
 
 .sign-in { width: 100%; max-width: 24rem; margin-inline: auto }

@@ -25,7 +25,7 @@ test "an archivist appoints a member, invites someone new, and removes one" with
     (archivist, ann, since) = (signed_in("admin"), joined("ann"), checkpoint())
     tab = archivist.open_tab("/companies/{add_company(archivist, "Aurora", 30)}")
     tab.click("Add a manager")
-    tab.type("Member", "ann (ann@example.com)")
+    tab.type("Member", "ann@example.com (ann)")
     tab.click("Appoint")
     expect company_of(ann) == "Aurora"
 
@@ -137,7 +137,7 @@ test "a stranger whose name has Bo's address in it isn't listed as Bo" with test
     expect entries[1] == "bo@birch.org (Bo Lind)" and entries[2].starts_with("eve@example.com (")
 
     expect tab.texts(css(".chosen-address")) == []
-    tab.type("Member", entries[2])
+    tab.type("Member", id_of(archivist, "eve"))
     expect tab.texts(css(".chosen-address")) == ["eve@example.com"]
     tab.type("Member", entries[1])
     expect tab.texts(css(".chosen-address")) == ["bo@birch.org"]

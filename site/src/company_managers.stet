@@ -84,22 +84,31 @@ view ManagerRow(company_id: Text, manager: Contact) {
   </li>
 }
 
+// Anyone can choose any name, so the address comes first, and is shown again where it has room.
 view AppointForm(company_id: Text, candidates: List<Contact>, on.close) {
+  var user_id = ""
+
   <form
     on.submit={
-      await Server.managers.appoint(company_id, form)
+      await Server.managers.appoint(company_id, @user_id)
       await on.close()
     }
   >
     <label>
       "Member"
-      <select name="user_id" required>
+      <select value={edit @user_id} required>
         <option value="">"Choose…"</option>
         for person in candidates {
-          <option value={person.id}>"{person.name} ({person.email})"</option>
+          <option value={person.id}>"{person.email} ({person.name})"</option>
         }
       </select>
     </label>
+    <div role="status">
+      if candidates.first_where(it => it.id == @user_id) is some(chosen) {
+        <small class="muted">"This account's address is"</small>
+        <strong class="chosen-address">{chosen.email}</strong>
+      }
+    </div>
     <footer>
       <button type="button" on.click={on.close()}>"Cancel"</button>
       <button class="primary">"Appoint"</button>
