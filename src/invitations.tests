@@ -1,3 +1,4 @@
+import calls
 import test_tabs { css }
 import server/scenarios { TestClient, anonymous, checkpoint, kill, start }
 import ./account { mailed_code, signed_in }
@@ -75,4 +76,115 @@ test "People names the last sender of each open invitation" with test_tabs {
       "No company yet · joe@example.com", "Invited by admin@example.com (Admin)",
     ]
   })
+}
+
+// ## Against a plain model
+
+// The first admin is sender 0, and changes the other two, who begin as admins.
+const senders: List<Text> = ["admin", "ida", "ben"]
+const guests: List<Text> = ["eve", "max", "joe"]
+
+type Sender = Int where 0 <= it <= 2
+type Colleague = Int where 1 <= it <= 2
+type Guest = Int where 0 <= it <= 2
+
+type Step =
+  | invite(Sender, Guest, Role)
+  | invite_manager(Sender, Guest)
+  | accept(Guest)
+  | set_role(Colleague, Role)
+  | set_disabled(Colleague, Bool)
+  | crash
+
+type Steps = List<Step> where it.size <= 16
+
+// `open` has the sender of each invitation that should still work, and `links` the newest codes.
+data Model {
+  roles: List<Role> = [:admin, :admin, :admin],
+  open: Map<Int, Int> = Map(),
+  accepted: Set<Int> = Set(),
+  links: Map<Int, Text> = Map(),
+}
+
+// Who may invite whom is tested elsewhere, so a refusal just leaves the model as it was.
+fn Model.try_to_invite(
+  edit self,
+  sender: Int,
+  guest: Int,
+  send: fn(TestClient, Str) -> Text fails calls.CallError,
+) {
+  signing_in = Server.account.sign_in("{senders[sender]}@example.com", "a-password")
+  anonymous().send(signing_in) catch _ { return }
+  @links[guest] = send(signed_in(senders[sender]), guests[guest]) catch _ { return }
+  @open[guest] = sender
+}
+
+fn Model.accept(edit self, guest: Int) {
+  link = copy @links.get(guest) else return
+  if @accepted.has(guest) { return }
+  expect open_link(link) == @open.has(guest)
+  if @open.swap_remove(guest) is not none { _ = @accepted.add(guest) }
+}
+
+fn Model.apply(edit self, admin: TestClient, company_id: Text, step: Step) {
+  match step {
+    :invite(sender, guest, role) =>
+      @try_to_invite(sender, guest, (client, name) => invite(client, name, role))
+    :invite_manager(sender, guest) =>
+      @try_to_invite(sender, guest, (client, name) => invite_manager(client, name, company_id))
+    :accept(guest) => @accept(guest)
+    :set_role(who, role) => {
+      admin.send(Server.people.set_role(id_of(admin, senders[who]), role))
+      if Int(role) < Int(@roles[who]) { @open.retain((_, sender) => sender != who) }
+      @roles[who] = role
+    }
+    :set_disabled(who, is_disabled) => {
+      admin.send(Server.people.set_disabled(id_of(admin, senders[who]), is_disabled))
+      if is_disabled { @open.retain((_, sender) => sender != who) }
+    }
+    :crash => {
+      kill()
+      start([])
+    }
+  }
+}
+
+fn compare(steps: [Step]) {
+  play(() => {
+    admin = signed_in("admin")
+    _ = (invited("ida", :admin), invited("ben", :admin))
+    company_id = add_company(admin, "Birch", 10)
+    var model = Model {}
+    for step in steps {
+      model.apply(admin, company_id, step)
+      everyone = admin.send(Server.people.list())
+      for guest, name in guests {
+        expect everyone.first_where(it => it.name == name)?.is_invited
+          == if model.open.has(guest) {
+            true
+          } else if model.accepted.has(guest) {
+            false
+          } else {
+            none
+          }
+      }
+    }
+
+    for guest in 0..3 { model.accept(guest) }
+  })
+}
+
+test "a link works just while its last sender hasn't been disabled or demoted" (steps: Steps) {
+  set_time_limit(2m)
+  opening: List<Step> = [:invite(1, 0, :admin), :invite_manager(2, 1)]
+  compare(opening + steps)
+}
+
+test "only a lower role ends invitations, even if it's the role that they were sent with" {
+  compare([
+    :set_role(1, :archivist), :invite_manager(1, 0), :invite(1, 1, :member),
+    :set_role(1, :archivist), :set_disabled(1, false), :set_role(1, :admin), :accept(1),
+    :invite(1, 2, :member), :invite(2, 2, :admin), :set_role(1, :archivist), :invite(1, 0, :member),
+    :set_role(1, :member),
+  ])
 }
