@@ -28,11 +28,12 @@ People:
 15. A company's requests, why they were declined, its payouts, its receipts and how much it still owes are seen only by its managers and the archivists, and not by the companies that share a score with it. An earlier company learns only whether its own refund is waiting or ready.
 16. Who holds a score, and each one's price, is seen only by the archivists and the companies that hold it. A manager learns another company's name only by sharing a score with it.
 17. Mail about a company's business goes only to its managers and the archivists, and only once they've accepted their invitation.
+18. Nobody gets in by an invitation whose recorded sender has since been disabled or demoted.
 
 Screens:
 
-18. What a score's page says that a place owes is what Receipts and that company's screen say.
-19. A refund that was marked as paid, and then undone, is never offered again without a warning.
+19. What a score's page says that a place owes is what Receipts and that company's screen say.
+20. A refund that was marked as paid, and then undone, is never offered again without a warning.
 
 ## Who sees and does what
 | Person | Sees | Does |
@@ -66,6 +67,7 @@ Screens:
 - No company can take another's name, even with other capitals, spacing or invisible characters. A company is never deleted.
 - A company may have several managers. A person manages one company at most, and stops if they're made an archivist.
 - In "Add a manager", each entry begins with the account's address, which is shown whole by itself once it's chosen. A name isn't confirmed, and may be anyone's.
+- Disabling someone, or lowering their role, deletes every invitation of theirs that hasn't been accepted, a manager's too. Restoring them brings none back. An invitation is its last sender's, whom People names, even if someone else has since given the invitee a role or a company.
 - A manager who has been disabled is marked "Disabled" on their company's screen and in the list of companies.
 - An archivist can record a company that has no open request, as when it has agreed by letter, even after declining its request. The screen warns that there's no request, and they have to tick that it has agreed to the price, which the tick names. It's cleared whenever that price changes.
 - A joining's date can be in the past, back to 1900, but not before the previous joining's. The page refuses one after the archivist's own today, as it does for a new score. The server refuses one that's later than today is anywhere in the world.

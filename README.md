@@ -19,6 +19,8 @@ Open http://127.0.0.1:8081 and sign in with those. The admin is an archivist too
 
 Anyone can create an account, with a code that's mailed to them, and can then read the catalog. To allow only invitations, change share/joining.stet. Admins give roles, and can demote or disable each other.
 
+Disabling or demoting someone deletes their open invitations. **Invitations that were saved before the app kept their senders stay,** whoever is disabled or demoted. People names no sender for those, so delete any that you don't trust, or send them again to make them yours.
+
 ## What's proved, and what's tested
 Each proof is about calls that don't panic, and takes Stet's store and sign-in at their word. The proofs are about the server's books, and not about money that has really moved, or what the page draws. "Today" in them is the latest date that has come anywhere in the world.
 

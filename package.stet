@@ -9,6 +9,8 @@ limits src/main.stet
   may edit ($DATA or data) including $MORE_DATA
   // No mutation may excuse itself from the proofs of the rules.
   nobody may use saved_state.Tx.skip_proof
+  // This saves who sent each invitation.
+  only src/invitations may use password_reset.invite
   // This reads any company's request.
   only src/notice_mail may use src/state.State.progress_of
   // Any mail that isn't about an account has to go through the queue, which checks who may read it.

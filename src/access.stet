@@ -28,6 +28,17 @@ pub fn State.may_be_told_about(self, member: members.Member, company_id: Str) ->
     and (member.role >= Role.archivist.rank() or @managers.get(member.id) == company_id)
 }
 
+// ## Invitations
+
+pub fn State.sender_id(self, _archivist: Staff, invitee_id: Str) -> Text? {
+  @senders.get(invitee_id)?.id
+}
+
+// Those whose open invitation was last sent by this person.
+pub fn State.invitee_ids(self, _archivist: Staff, sender_id: Str) -> List<Text> {
+  @senders.all_with_key(it => it.sender, sender_id).keys()
+}
+
 // ## Companies
 
 // A stranger gets the same answer as they would for a company that doesn't exist.

@@ -1,6 +1,15 @@
 // The ways to change State's tables. Each refuses, in a person's words, what would break a rule.
 part of state
 
+// ## Invitations
+
+pub fn State.record_sender(edit self, tx: saved_state.Tx, invitee_id: Str) {
+  @senders.put(invitee_id, Sender { id: tx.user_id, role: tx.role })
+}
+
+// For an invitation that has been accepted or deleted.
+pub fn State.forget_sender(edit self, invitee_id: Str) { @senders.remove(invitee_id) }
+
 // ## Companies
 
 pub fn State.put_company(edit self, id: Str, take company: Company) {

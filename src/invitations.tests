@@ -1,4 +1,5 @@
 import calls
+import tasks
 import test_tabs { css }
 import server/scenarios { TestClient, anonymous, checkpoint, kill, start }
 import ./account { mailed_code, signed_in }
@@ -75,6 +76,42 @@ test "People names the last sender of each open invitation" with test_tabs {
       "Archivist · ann@example.com",
       "No company yet · joe@example.com", "Invited by admin@example.com (Admin)",
     ]
+  })
+}
+
+test "an invitation that has been disabled goes with its sender too, and frees its address" {
+  play(() => {
+    (admin, (ida, ida_id)) = (signed_in("admin"), invited("ida", :admin))
+    _ = invite(ida, "eve", :admin)
+    admin.send(Server.people.set_disabled(id_of(admin, "eve"), true))
+    admin.send(Server.people.set_disabled(ida_id, true))
+    expect admin.send(Server.people.list()).size == 2
+    expect open_link(invite(admin, "eve", :member))
+  })
+}
+
+test "an invitation that's sent or opened just as its sender is removed is never left open" {
+  play(() => {
+    is_disabled = each(true, false)
+    simulate(only: [], () => {
+      (admin, (ida, ida_id)) = (signed_in("admin"), invited("ida", :admin))
+      removal = if is_disabled {
+        Server.people.set_disabled(ida_id, true)
+      } else {
+        Server.people.set_role(ida_id, :archivist)
+      }
+
+      changes = [
+        anonymous().new_call(Server.reset.set_password(invite(ida, "eve", :admin), "a-password")),
+        ida.new_call(Server.people.invite("max", "max@example.com", :admin)),
+        admin.new_call(removal),
+      ]
+
+      statuses = tasks.map_index(3, i => changes[i].send().status())
+      everyone = admin.send(Server.people.list())
+      expect statuses[2] == 200 and not statuses.has(500) and not everyone.any(it => it.is_invited)
+      expect everyone.any(it => it.name == "eve") == (statuses[0] == 200)
+    })
   })
 }
 

@@ -3,10 +3,10 @@ import calls
 import fields
 import server/backend { After, Staff, Tx }
 import server/members
-import server/password_reset
 import ./account
 import ./account { UserName }
 import ./account_mail
+import ./invitations
 import ./roles { Role }
 import ./state { database, State }
 
@@ -73,9 +73,8 @@ data Invitation { company_id: Text, name: UserName, email: Text }
 
 Invitation is backend.Change {
   fn save(self, archivist: Staff, edit db: State, edit tx: Tx) {
-    member = password_reset.invite(edit tx, @email, members.as_staff(archivist), database)
+    member = invitations.send(edit db, edit tx, archivist, @name, @email)
     if not may_manage(member) { fail calls.invalid("They've been invited as an archivist.") }
-    db.names.put(member.id, @name)
     db.appoint_manager(member.id, @company_id)
   }
 }

@@ -6,10 +6,11 @@
 // read what's private to them. People choose their own passwords, by a link that's mailed to them.
 import server/backend { After, Staff, Tx }
 import server/members
-import server/password_reset
 import ./account
 import ./account { UserName }
 import ./account_mail
+import ./invitations
+import ./managers { Contact }
 import ./roles
 import ./roles { Role }
 import ./state { database, State }
@@ -33,6 +34,7 @@ pub data Person {
   role: Role,
   company: Text?,  // the one that they manage
   is_invited: Bool,
+  invited_by: Contact?,  // while their invitation is open
   is_disabled: Bool,
   may_change: Bool,
 }
@@ -45,13 +47,18 @@ export query list(staff: Staff) -> List<Person> {
     role: roles.with_rank(member.role),
     company: database.state().company_managed_by(staff, member.id)?.name,
     is_invited: member.invited,
+    invited_by: sender_of(staff, member.id),
     is_disabled: member.disabled,
     may_change: member.role < staff.role
       or (member.role == staff.role and staff.role >= Role.admin.rank() and member.id != staff.id),
   })
 }
 
-// Adds a member, and mails them a link. Until they've used it, inviting them again sends a new one.
+fn sender_of(staff: Staff, invitee_id: Str) -> Contact? {
+  sender_id = try database.state().sender_id(staff, invitee_id)
+  Contact(database.state(), try database.members().get(sender_id))
+}
+
 // Checking the mail settings needs a port, which a transaction can't use. So this returns `After`,
 // and Invitation's `save` is the transaction.
 export mutation invite(_: Staff, name: UserName, email: Text, role: Role) -> After<Invitation, ()> {
@@ -64,36 +71,36 @@ data Invitation { name: UserName, email: Text, role: Role }
 Invitation is backend.Change {
   fn save(self, staff: Staff, edit db: State, edit tx: Tx) {
     if @role is not :member { roles.check_at_least(staff.role, :admin) }
-    member = password_reset.invite(edit tx, @email, members.as_staff(staff), database)
+    member = invitations.send(edit db, edit tx, staff, @name, @email)
     members.set_role(edit tx, member.id, @role.rank(), members.as_staff(staff), database)
-    db.names.put(member.id, @name)
     if @role is not :member { db.remove_manager(member.id) }
   }
 }
 
-// Removes someone who hasn't accepted, which ends their link and frees their address.
 export mutation withdraw(staff: Staff, edit db: State, edit tx: Tx, id: Text) {
-  members.withdraw_invitation(edit tx, id, members.as_staff(staff), database)
-  db.names.remove(id)
-  db.remove_manager(id)
+  invitations.delete(edit db, edit tx, staff, id)
 }
 
 export mutation set_role(staff: Staff, edit db: State, edit tx: Tx, id: Text, role: Role) {
   roles.check_at_least(staff.role, :admin)
+  is_lowered = tx.members.get(id) is some(member) and role.rank() < member.role
   members.set_role(edit tx, id, role.rank(), members.as_staff(staff), database)
+  if is_lowered { invitations.delete_all_from(edit db, edit tx, staff, id) }
   if role is not :member { db.remove_manager(id) }
 }
 
-// For someone who has left. They're signed out and can't sign in, and their rows stay.
+// For someone who has left. They're signed out and can't sign in. Their rows stay, but their open
+// invitations go.
 export mutation set_disabled(
   staff: Staff,
-  edit _db: State,
+  edit db: State,
   edit tx: Tx,
   id: Text,
   is_disabled: Bool,
 ) {
   if is_disabled {
     members.disable(edit tx, id, members.as_staff(staff), database)
+    invitations.delete_all_from(edit db, edit tx, staff, id)
   } else {
     members.enable(edit tx, id, members.as_staff(staff), database)
   }

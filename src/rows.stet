@@ -17,6 +17,17 @@ pub type Note = Text where it.char_count() <= 1_000, "Keep this to 1,000 charact
 pub type Title = Text
   where not it.is_blank() and it.char_count() <= 100, "Enter a title of up to 100 characters."
 
+// ## Invitations
+
+// Who last sent an invitation, and their role's rank as they did.
+pub data Sender { id: Text, role: Int }
+
+pub data SenderIndexes { sender: store.Index<Text> }
+
+pub SenderIndexes is store.Indexes<Text, Sender> {
+  fn add_keys(edit self, _invitee_id: Text, sender: Sender) { @sender.add(sender.id) }
+}
+
 // ## Companies
 
 pub data Company { name: Name, city: ShortText, weight: Weight }

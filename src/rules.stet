@@ -12,6 +12,7 @@ pub State is saved_state.Stored {
     // See check_requests.
     State {
       names,
+      senders,
       companies,
       managers,
       scores,
@@ -28,6 +29,22 @@ pub State is saved_state.Stored {
     kept_names =
       tx.keeps_rule("only an archivist can set someone else's name", only_own_name or is_archivist)
     proved require kept_names
+
+    senders_are_true = senders.all_changes(before.senders, (invitee_id, _, sender) => {
+      is_open = tx.members.get(invitee_id)?.invited == true
+      sender == if is_open { Sender { id: tx.user_id, role: tx.role } } else { none }
+    })
+
+    tx.guard_rule("an invitation names its last sender while it's open", senders_are_true)
+
+    // A rule can't tell which accounts have changed, so this looks at every open invitation.
+    senders_stand = senders.all().values().all(sender => {
+      tx.members.get(sender.id) is some(member)
+        and not member.disabled
+        and member.role >= sender.role
+    })
+
+    tx.guard_rule("no invitation outlasts its sender's role or account", senders_stand)
 
     books_are_untouched = companies.all_changes(before.companies, (_, _, _) => false)
       and managers.all_changes(before.managers, (_, _, _) => false)

@@ -59,6 +59,42 @@ test "only an archivist can set someone else's name" {
     == "only an archivist can set someone else's name"
 }
 
+test "no invitation outlasts its sender's role or account" {
+  var tx = saved_state.fake_tx("archivist", Moment.epoch(), 1), state = starting_state()
+  ida = members.add_account(edit tx, "ida@example.com", members.no_password(), database)
+  (sender, is_disabled, is_kept) = each(
+    (Sender { id: ida.id, role: 0 }, false, true),
+    (Sender { id: ida.id, role: 0 }, true, false),
+    (Sender { id: ida.id, role: 1 }, false, false),
+    (Sender { id: "nobody", role: 0 }, false, false),
+  )
+
+  if is_disabled {
+    members.disable(edit tx, ida.id, members.allowed_by_app(), database)
+  }
+
+  state.senders.insert("eve", sender)
+  saved_state.run_rules(state, state, edit tx)
+  expect tx.broken_rule.map(rule => Text(rule.text()))
+    == if is_kept { none } else { "no invitation outlasts its sender's role or account" }
+}
+
+test "an invitation names its last sender while it's open" {
+  var tx = saved_state.fake_tx("archivist", Moment.epoch(), 1), before = starting_state()
+  eve = members.add_account(edit tx, "eve@example.com", members.no_password(), database)
+  before.senders.insert(eve.id, Sender { id: "ida", role: 5 })
+  var after = copy before
+  match each(0, 1, 2) {
+    0 => after.forget_sender(eve.id)
+    1 => after.senders.put(eve.id, Sender { id: "ben", role: 1 })
+    else => after.record_sender(tx, "nobody")
+  }
+
+  saved_state.run_rules(before, after, edit tx)
+  expect tx.broken_rule.map(rule => Text(rule.text()))
+    == "an invitation names its last sender while it's open"
+}
+
 test "only an archivist keeps the books" {
   rule = "only an archivist keeps the books"
   lighter = Company { ..aurora, weight: 1 }

@@ -22,8 +22,8 @@ import ./ledger { Ledger, Place, Quote, Refund }
 import ./roles { Role }
 import ./rows {
   Bill, Company, CompanyIndexes, ManagerIndexes, Note, Payout, PayoutIndexes, PlaceKey, Progress,
-  Receipt, ReceiptKey, RefundKey, Request, RequestIndexes, RequestKey, Score, ScoreDetails,
-  ShortText, Voiding,
+  Receipt, ReceiptKey, RefundKey, Request, RequestIndexes, RequestKey, Score, ScoreDetails, Sender,
+  SenderIndexes, ShortText, Voiding,
 }
 
 pub type UserName = rows.Name
@@ -31,6 +31,10 @@ pub type UserName = rows.Name
 pub type State {
   // By user id. Show these to others, and not email addresses.
   pub names: store.Table<Text, UserName> = store.Table(),
+
+  // Each open invitation's sender, by the invitee's user id. An invitation has none if it was saved
+  // before this table was added.
+  senders: store.Table<Text, Sender, store.InMemory, SenderIndexes> = store.Table(),
   companies: store.Table<Text, Company, store.InMemory, CompanyIndexes> = store.Table(),  // by id
 
   // Each manager's company, by their user id.

@@ -63,6 +63,9 @@ view PersonRow(person: Person, is_admin: Bool) {
         if person.is_disabled { <span class="badge danger">"Disabled"</span> }
       </span>
       <small>"{position(person)} · {person.email}"</small>
+      if person.invited_by is some(sender) {
+        <small>"Invited by {sender.email} ({sender.name})"</small>
+      }
     </div>
     if person.may_change {
       for role in Role.all.filter(it => is_admin and it != person.role) key role {
