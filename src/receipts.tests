@@ -507,3 +507,62 @@ test "undoing a setting off, from either side, does both halves or neither" with
     ]
   })
 }
+
+// ## A setting off's date
+
+// The rows of Birch's downloaded statement for its refund, and for the receipt that set it off.
+pub fn set_off_rows(archivist: TestClient, birch: Str) -> List<Text> {
+  tab = archivist.open_tab("/companies/{birch}")
+  tab.click("Download statement")
+  tab.downloads()[0].text().lines().filter(line => line.contains("et off,")).map(line => Text(line))
+}
+
+test "a refund isn't set off as of a day before its latecomer had paid in full" {
+  play(() => {
+    grove = Grove()
+    grove.receive(grove.cedar, "1", date: "2027-03-08")
+    grove.void(grove.cedar, 0)
+    grove.receive(grove.cedar, "12,000", date: "2027-03-05")
+    grove.receive(grove.cedar, "8,000", date: "2027-02-15")
+    for date in ["2027-02-01", "2027-01-15", "2027-03-04", "1899-12-31"] {
+      expect grove.set_off(grove.birch, grove.cedar, date: date) fails e
+        and e.field == "date"
+        and e.message.ends_with("The earliest date allowed is 2027-03-05.")
+    }
+
+    grove.set_off(grove.birch, grove.cedar, date: "2027-03-05")
+    expect grove.owed(grove.birch) == 10_000_00
+  })
+}
+
+test "nor before its company joined, and the refusal names the later of the two" with test_tabs {
+  play(() => {
+    grove = Grove()
+    grove.receive(grove.cedar, "20,000", date: "2027-03-05")
+    raymonda = add_score(grove.archivist, "Raymonda", "60,000", grove.alder, paid_on: "2020-01-01")
+    grove.archive().join(raymonda, grove.birch, date: "2027-03-07")
+    tab = grove.archivist.open_tab("/receipts/{grove.birch}/{raymonda}")
+    tab.click("Set off the refund from Cedar for Giselle")
+    for date in ["2027-02-01", "2027-03-06"] {
+      tab.type("Set off on", date)
+      tab.click("Set it off")
+      expect tab.has_text(css(".field .field-error"), "The earliest date allowed is 2027-03-07.")
+    }
+
+    tab.type("Set off on", "2027-03-07")
+    tab.click("Set it off")
+    expect tab.is_visible("The refund is set off.") and grove.books(grove.birch).owed() == 25_000_00
+  })
+}
+
+test "a statement gives a setting off one date, on both of its rows" with test_tabs {
+  play(() => {
+    grove = Grove()
+    grove.receive(grove.cedar, "20,000", date: "2027-03-05")
+    grove.set_off(grove.birch, grove.cedar, date: "2027-03-05")
+    expect set_off_rows(grove.archivist, grove.birch) == [
+      "2027-02-10,Giselle,Cedar,,5000.00,2027-03-05,Set off,,,,",
+      "2027-03-05,Giselle,,,,,Refund set off,,5000.00,,",
+    ]
+  })
+}
