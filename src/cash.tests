@@ -16,15 +16,15 @@ import ./statement { ReceiptId, RefundId, Statement }
 
 const titles: List<Text> = ["Giselle", "Raymonda"]
 
-data Joining { who: Int, score: Int, price: Int }
+data Joining { who: Int, score: Int, price: Int, date: Str }
 data Earning { who: Int, joining: Int, amount: Int }
 
 // Cedar paid $12,000 for Raymonda, so each company both owes and earns.
 const joinings = [
-  Joining { who: 1, score: 0, price: 15_000_00 },
-  Joining { who: 2, score: 0, price: 20_000_00 },
-  Joining { who: 1, score: 1, price: 4_000_00 },
-  Joining { who: 0, score: 1, price: 6_000_00 },
+  Joining { who: 1, score: 0, price: 15_000_00, date: "2027-02-01" },
+  Joining { who: 2, score: 0, price: 20_000_00, date: "2027-02-10" },
+  Joining { who: 1, score: 1, price: 4_000_00, date: "2027-03-01" },
+  Joining { who: 0, score: 1, price: 6_000_00, date: "2027-03-01" },
 ]
 
 const earnings = [
@@ -36,6 +36,12 @@ const earnings = [
   Earning { who: 1, joining: 3, amount: 2_000_00 },
 ]
 
+// The dates that an archivist may enter, of which the last is today.
+const dates: List<Text> = [
+  "2027-02-15", "2027-03-05", "2027-02-10", "2027-03-01", "2027-02-01", "2027-01-15", "2027-03-10",
+]
+
+type Day = Int where 0 <= it <= 6
 type Place = Int where 0 <= it <= 3
 type Refund = Int where 0 <= it <= 5
 type Position = Int where 0 <= it <= 2
@@ -47,17 +53,19 @@ type Step =
   | pay_out(Refund)
   | set_off(Refund, Place)
   | undo(Refund)
+  | use_date(Day)  // for the receipts and settings off that follow
   | crash
 
 type Steps = List<Step> where it.size <= 24
 
-data Entry { amount: Int, set_off: Refund? = none, is_void: Bool = false }
+data Entry { amount: Int, date: Text, set_off: Refund? = none, is_void: Bool = false }
 
 // `sent` and `undone` give the number of the step that marked a refund as paid.
 data Model {
   entries: List<List<Entry>> = [[], [], [], []],
   sent: Map<Int, Int> = Map(),
   undone: Map<Int, Int> = Map(),
+  date: Text = "2027-03-10",
 }
 
 fn Model.owed(self, place: Int) -> Int {
@@ -98,6 +106,18 @@ fn Model.owed_as_told(self, place: Int, who: Int) -> Int? {
   if joinings[place].who == who or (is_earner and @owed(place) == 0) { @owed(place) } else { none }
 }
 
+// The first date on which a refund could be set against a place.
+fn Model.earliest(self, refund: Int, place: Int) -> Text {
+  payer = earnings[refund].joining
+  limits = @entries[payer].filter(it => not it.is_void).map(it => it.date)
+  (limits + [Text(joinings[place].date)]).max() else panic("it has one")
+}
+
+fn Model.may_set_off(self, refund: Int, place: Int) -> Bool {
+  Earning { who, amount, .. } = earnings[refund]
+  @status(refund) == "Ready" and who == joinings[place].who and amount <= @owed(place)
+}
+
 fn Model.gone(self) -> List<Earning> { @refunds("Paid out") + @refunds("Set off") }
 
 fn Model.void(edit self, place: Int, position: Int) -> Bool {
@@ -112,20 +132,20 @@ fn Model.apply(edit self, step: Step, number: Int) -> Bool {
   match step {
     :receive(place, portion) => {
       amount = @amount(place, portion)
-      if amount < 1 or amount > @owed(place) { return false }
-      @entries[place].push(Entry { amount })
+      if amount < 1 or amount > @owed(place) or @date < joinings[place].date { return false }
+      @entries[place].push(Entry { amount, date: @date })
     }
     :void(place, position) => return @void(place, position)
     :pay_out(refund) if @status(refund) == "Ready" => @sent[refund] = number
-    :set_off(refund, place) if @status(refund) == "Ready" => {
-      Earning { who, amount, .. } = earnings[refund]
-      if who != joinings[place].who or amount > @owed(place) { return false }
-      @entries[place].push(Entry { amount, set_off: refund })
+    :set_off(refund, place) if @may_set_off(refund, place) => {
+      if @date < @earliest(refund, place) { return false }
+      @entries[place].push(Entry { amount: earnings[refund].amount, date: @date, set_off: refund })
     }
     :undo(refund) => {
       if @set_off_by(refund) is some((place, position)) { return @void(place, position) }
       if @sent.swap_remove(refund) is some(marking) { @undone[refund] = marking }
     }
+    :use_date(which) => @date = dates[which]
     :crash => {}
     else => return false
   }
@@ -173,11 +193,11 @@ fn Site.books(self, who: Int) -> Statement {
 }
 
 fn Site.apply(self, model: Model, step: Step) {
-  today = day("2027-03-10")
+  date = day(model.date)
   match step {
     :receive(place, portion) => {
       amount = dollars(model.amount(place, portion))
-      @archivist.send(Server.receipts.record(@shown(place), amount, today, ""))
+      @archivist.send(Server.receipts.record(@shown(place), amount, date, ""))
     }
     :void(place, position) => {
       (company_id, score_id) = @place_ids(place)
@@ -185,12 +205,13 @@ fn Site.apply(self, model: Model, step: Step) {
     }
     :pay_out(refund) => @archivist.send(Server.payouts.mark_paid([@refund_id(refund)]))
     :set_off(refund, place) =>
-      @archivist.send(Server.receipts.set_off(@shown(place), @refund_id(refund), today, ""))
+      @archivist.send(Server.receipts.set_off(@shown(place), @refund_id(refund), date, ""))
     :undo(refund) => {
       id = @refund_id(refund)
       marked_at = @books(earnings[refund].who).refunds.first_where(it => it.id == id)?.paid_out
       @archivist.send(Server.payouts.mark_owed(id, marked_at else Moment.epoch()))
     }
+    :use_date(_) => {}
     :crash => {
       kill()
       start([])
@@ -210,7 +231,9 @@ fn Site.expect_books(self, model: Model) {
     expect own.holdings.first_where(it => it.title == title)?.owed == model.owed(place)
     lines = own.receipts.filter(it => it.title == title).reversed()
     expect lines.map(it => (it.amount, it.is_set_off, it.void_reason is not none))
-      == model.entries[place].map(it => (it.amount, it.set_off is not none, it.is_void))
+      == model.entries[place]
+        .sorted_by(it => it.date)
+        .map(it => (it.amount, it.set_off is not none, it.is_void))
   }
 
   // Whatever the model says, no more cash has gone than has come.
@@ -280,6 +303,10 @@ fn compare(steps: [Step]) {
         site.apply(was, step)
       } else {
         expect site.apply(was, step) fails e and e.kind is :invalid | :not_found
+        if step is :set_off(refund, place) and was.may_set_off(refund, place) {
+          expect site.apply(was, step) fails e
+            and e.message.ends_with(" {was.earliest(refund, place)}.")
+        }
       }
 
       wait(2s)
@@ -334,4 +361,15 @@ test "each offer warns of its refund's latest undone marking" (turns: Turns) wit
       :crash => Step.crash
     })
   )
+}
+
+// Cedar pays for Giselle in two parts, after one that's voided, and Birch tries each date in turn.
+test "a refund is set off from just the earliest date" (paid: (Day, Day, Day)) with scenarios {
+  set_time_limit(2m)
+  var steps: List<Step> = [
+    :use_date(paid.0), :receive(1, :half), :void(1, 0), :use_date(paid.1),
+    :receive(1, :half), :use_date(paid.2), :receive(1, :rest),
+  ]
+  for which in 0..=6 { steps.append([:use_date(which), :set_off(2, 0), :undo(2)]) }
+  compare(steps)
 }

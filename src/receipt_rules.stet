@@ -59,6 +59,26 @@ fn check_set_offs(before: State, after: State, edit tx: saved_state.Tx) {
 
   kept_payouts = tx.keeps_rule("such a receipt stands just while its refund is set off", has_payout)
   proved require kept_payouts
+
+  in_time = after.payouts.all_changes(before.payouts, (key, _, payout) => {
+    id = payout?.receipt else return true
+    after.find_receipt(id) is some(receipt)
+      and has_nothing_after(after, (key.2, key.1), receipt.date)
+  })
+
+  kept_dates = tx.keeps_rule("no setting off is dated before its latecomer had paid", in_time)
+  proved require kept_dates
+}
+
+// Whether the place's joining, and all the money that has come for it, are from that day or before.
+fn has_nothing_after(state: State, key: PlaceKey, date: time.Date) -> Bool {
+  state.find_place(key) is some(place)
+    and place.joined <= date
+    and if state.bills.get(key) is some(bill) {
+      bill.receipts.all(receipt => receipt.voiding is not none or receipt.date <= date)
+    } else {
+      true
+    }
 }
 
 fn matches_payout(state: State, key: ReceiptKey, receipt: Receipt) -> Bool {

@@ -573,3 +573,19 @@ test "such a receipt stands just while its refund is set off" {
     save_receipt(edit db, auroras_place, voided(receipt))
   }) == rule
 }
+
+test "no setting off is dated before its latecomer had paid" {
+  rule = "no setting off is dated before its latecomer had paid"
+  later = receipt_of(12_000_00, date: "1970-01-02")
+  (receipts, broken): (List<Receipt>, Str) = each(
+    ([later, receipt_of(12_000_00)], rule),
+    ([receipt_of(12_000_00), later], rule),
+    ([receipt_of(24_000_00), voided(later)], ""),
+  )
+
+  var before = state_to_set_off()
+  before.bills.put(borealis_place, bill_with(receipts))
+  expect broken_rule_from(before, "archivist", db => {
+    save_set_off(edit db, auroras_place, receipt_of(24_000_00))
+  }) == broken
+}
