@@ -13,7 +13,7 @@ Money:
 6. Only a refund that was really earned is marked as paid out, and only once.
 7. A refund is never paid out or set off unless its latecomer has paid for that score in full, so the archive never sends more than it has received.
 8. A place's receipts that aren't void never add up to more than its price. A receipt is never edited or deleted, and is voided once at most.
-9. A refund is set off just while its receipt isn't void. That receipt is its own company's, and has the same amount.
+9. A refund is set off just while its receipt isn't void. That receipt is its own company's, and has the same amount. No new setting off is dated before its refund's latecomer had paid in full.
 
 Joining:
 
@@ -56,6 +56,8 @@ Screens:
 - Voiding a receipt takes a reason of up to 1,000 characters, which the company's managers see. It stays listed, and its amount is owed again. It's refused while any refund from that joining is paid out or set off.
 - A refund that isn't paid out is "Waiting" until its latecomer has paid for that score in full, and then "Ready".
 - A ready refund can be set, whole, against any of its company's places that owes at least as much. The archivist gives its receipt a date and a reference, as for any other. Undoing the payout or voiding the receipt does both, or neither. Undoing gives the reason "The setting off was undone."
+- A latecomer had paid in full on the latest date among its receipts for that score that aren't void, or on its joining's date if that was saved before receipts were kept. A setting off that's dated too early is refused, and the refusal names the earliest date that passes every limit. One that was saved with an earlier date stays as it is.
+- The downloaded statement gives a setting off's receipt's date as its refund's "Paid out".
 - Receipts lists the places that aren't fully paid, and a search finds each of its words in the company or the score. They go by the date of joining and then in the order that they were recorded.
 - A score's ledger has what each place still owes, and "Still to come in" adds that up over all its pages. For an archivist, an amount above $0.00 opens that place's receipt form.
 - In that column a manager reads their own company's amount, and $0.00 where they already know it: for the score's first company, and for a latecomer whose refund to them is no longer waiting. Every other row says "Private", paid or not, and sorts last. They get "Still to come in" only while no row is private.

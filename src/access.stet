@@ -157,6 +157,10 @@ pub fn State.bill(self, viewer: Viewer, key: PlaceKey) -> Bill? {
   if viewer.may_see_books_of(key.0) { @bills.get(key) } else { none }
 }
 
+pub fn State.receipt(self, viewer: Viewer, key: ReceiptKey) -> Receipt? {
+  if viewer.may_see_books_of(key.0) { @find_receipt(key) } else { none }
+}
+
 // What a place still owes, or none if that's a secret from the viewer. Another holder of the score
 // learns only what it knows already: that the first company owes nothing, and nor does a latecomer
 // whose refund to it has stopped waiting.

@@ -224,6 +224,8 @@ fn Site.expect_books(self, model: Model) {
   for refund, earning in earnings {
     line = books[earning.who].refunds.first_where(it => it.id == @refund_id(refund))
     expect line?.amount == earning.amount and line?.status.label == model.status(refund)
+    expect line?.set_off_on == model.set_off_by(refund)
+      .map(((place, position)) => day(model.entries[place][position].date))
   }
 
   for place, joining in joinings {

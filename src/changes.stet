@@ -246,9 +246,27 @@ pub fn State.set_off(
     fail calls.invalid("That refund is more than the {dollars(bill.owed())} that's still owed.")
   }
 
+  @check_not_before_paid(key, place, date)
   @add_receipt(tx, place, amount, date, reference, set_off: key)
   receipt: ReceiptKey = (place.0, place.1, bill.receipts.size)
   @payouts.insert(key, Payout { marked_by: tx.user_id, marked_at: tx.now, receipt })
+}
+
+// A refund only exists once its latecomer has paid in full. The refusal names the earliest date
+// that a receipt for the place could have too.
+fn State.check_not_before_paid(self, key: RefundKey, place: PlaceKey, date: time.Date) {
+  paid_on = @last_paid_on((key.2, key.1))
+  joined = @find_place(place)?.joined else panic("a bill is for a place")
+  if date < max(paid_on, joined) {
+    event: Text = if paid_on < joined {
+      "the company joined"
+    } else {
+      "{@name_of_company(key.2)} had paid in full"
+    }
+
+    message = "That's before {event}. The earliest date allowed is {max(paid_on, joined)}."
+    fail calls.invalid(message, field: "date")
+  }
 }
 
 // Fails unless the refund is ready.

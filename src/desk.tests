@@ -76,6 +76,21 @@ test "a joining that an older release saved counts as received in full, with no 
   expect (to_come, held, ready) == (20_000_00, left, left)
 }
 
+test "a refund from such a joining can be set off from the day of that joining" {
+  var db = empty_state(), tx = saved_state.fake_tx("archivist", Moment.epoch(), 1)
+  for name in ["A", "B"] { db.put_company(name, Company { name, city: "", weight: 1 }) }
+  db.add_score("giselle", titled("Giselle"), 100_00, "A", day("2020-01-01"))
+  db.add_place("giselle", "B", day("2027-02-10"))
+  forget_bills(edit db)
+  db.add_score("raymonda", titled("Raymonda"), 100_00, "B", day("2020-01-01"))
+  db.add_place("raymonda", "A", day("2027-02-01"))
+
+  expect db.set_off(tx, ("A", "giselle", "B"), ("A", "raymonda"), day("2027-02-09"), "") fails e
+    and e.message == "That's before B had paid in full. The earliest date allowed is 2027-02-10."
+  db.set_off(tx, ("A", "giselle", "B"), ("A", "raymonda"), day("2027-02-10"), "")
+  expect Statement(db, archivists_view(), "A").owed() == 0
+}
+
 test "of one day's joinings, the last recorded is listed first" with test_tabs {
   play(() => {
     archive = Archive()

@@ -60,25 +60,26 @@ fn check_set_offs(before: State, after: State, edit tx: saved_state.Tx) {
   kept_payouts = tx.keeps_rule("such a receipt stands just while its refund is set off", has_payout)
   proved require kept_payouts
 
-  in_time = after.payouts.all_changes(before.payouts, (key, _, payout) => {
-    id = payout?.receipt else return true
-    after.find_receipt(id) is some(receipt)
-      and has_nothing_after(after, (key.2, key.1), receipt.date)
+  in_time = after.bills.all_changes(before.bills, (_, old_bill, new_bill) => {
+    (some(was), some(now)) = (old_bill, new_bill) else return true
+    every i in was.receipts.size..now.receipts.size { follows_payment(after, now.receipts[i]) }
   })
 
   kept_dates = tx.keeps_rule("no setting off is dated before its latecomer had paid", in_time)
   proved require kept_dates
 }
 
+fn follows_payment(state: State, receipt: Receipt) -> Bool {
+  refund = receipt.set_off else return true
+  has_nothing_after(state, (refund.2, refund.1), receipt.date)
+}
+
 // Whether the place's joining, and all the money that has come for it, are from that day or before.
 fn has_nothing_after(state: State, key: PlaceKey, date: time.Date) -> Bool {
-  state.find_place(key) is some(place)
-    and place.joined <= date
-    and if state.bills.get(key) is some(bill) {
-      bill.receipts.all(receipt => receipt.voiding is not none or receipt.date <= date)
-    } else {
-      true
-    }
+  place = state.find_place(key) else return false
+  receipts = state.bills.get(key)?.receipts else []
+  place.joined <= date
+    and receipts.all(receipt => receipt.voiding is not none or receipt.date <= date)
 }
 
 fn matches_payout(state: State, key: ReceiptKey, receipt: Receipt) -> Bool {

@@ -146,8 +146,10 @@ export mutation set_off(
   claim if succeeds { (old db).still_owed(seen.value.key()) == seen.value.owed }
 
   check_still_owed(db, archivist, seen)
-  dates.check_has_come(date, tx.now)
+
+  // This comes first, since its refusal of too early a date names the earliest that's allowed.
   db.set_off(tx, refund.key(), seen.value.key(), date, reference)
+  dates.check_has_come(date, tx.now)
   notices.of_receipt(db, edit tx, archivist, seen.value.key())
 }
 

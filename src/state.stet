@@ -93,6 +93,19 @@ fn State.is_paid_in_full(self, key: PlaceKey) -> Bool {
   bill.owed() == 0
 }
 
+// The latest date among a place's receipts that aren't void, or its joining's if it has none.
+fn State.last_paid_on(self, key: PlaceKey) -> time.Date {
+  claim has_nothing_after(self, key, result)
+
+  var latest = @find_place(key)?.joined else panic("a refund's latecomer has a place")
+  bill = @bills.get(key) else return latest
+  for receipt in bill.receipts {
+    if receipt.voiding is none { latest = max(latest, receipt.date) }
+  }
+
+  latest
+}
+
 fn State.find_receipt(self, key: ReceiptKey) -> Receipt? {
   copy (try @bills.get((key.0, key.1))).receipts.get(key.2)
 }

@@ -4,7 +4,7 @@ import time
 import server/backend { User }
 import ../share/money { Cents }
 import ./ledger { Place }
-import ./rows { Bill, Payout, PlaceKey, ReceiptKey, RefundKey }
+import ./rows { Bill, PlaceKey, ReceiptKey, RefundKey }
 import ./state { State, Viewer }
 
 pub data Holding {
@@ -34,7 +34,8 @@ pub table RefundStatus | label: Str {
   set_off              | "Set off"
 }
 
-// `paid_out` is none while the refund is still owed to the company.
+// `paid_out` is when the refund was marked or set off, and is none while it's still owed to the
+// company. `set_off_on` is the date of the receipt that set it off.
 pub data RefundLine {
   key id: RefundId,
   date: time.Date,
@@ -44,6 +45,7 @@ pub data RefundLine {
   amount: Cents,
   status: RefundStatus,
   paid_out: Moment?,
+  set_off_on: time.Date?,
 }
 
 pub RefundLine is fields.Fields
@@ -79,9 +81,7 @@ pub data Statement {
 pub fn Statement.new(db: State, viewer: Viewer, company_id: Str) -> Statement {
   company = db.company(viewer, company_id).name
   var statement = without_payouts(company_id, company, held_scores(db, viewer, company_id))
-  statement.refunds =
-    statement.refunds.map(refund => { refund.with_payout(db.payout(viewer, refund.id.key())) })
-
+  statement.refunds = statement.refunds.map(refund => refund.with_payout(db, viewer))
   statement
 }
 
@@ -91,10 +91,11 @@ pub fn Statement.total_of(self, status: RefundStatus) -> Cents {
   @refunds.sum(refund => if refund.status == status { refund.amount } else { 0 })
 }
 
-fn RefundLine.with_payout(self, saved: Payout?) -> RefundLine {
-  payout = saved else return self
-  status: RefundStatus = if payout.receipt is none { :paid_out } else { :set_off }
-  RefundLine { ..self, status, paid_out: payout.marked_at }
+fn RefundLine.with_payout(self, db: State, viewer: Viewer) -> RefundLine {
+  payout = db.payout(viewer, @id.key()) else return self
+  line = RefundLine { ..self, status: :paid_out, paid_out: payout.marked_at }
+  receipt = payout.receipt else return line
+  RefundLine { ..line, status: :set_off, set_off_on: db.receipt(viewer, receipt)?.date }
 }
 
 // All that a statement needs to know about one score.
@@ -152,6 +153,7 @@ fn without_payouts(company_id: Str, company: Str, held: [HeldScore]) -> Statemen
         amount: refund.amount,
         status: if awaited.has(refund.payer_id) { :waiting } else { :ready },
         paid_out: none,
+        set_off_on: none,
       })
     }
   }

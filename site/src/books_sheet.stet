@@ -4,7 +4,7 @@ import csv
 import locale
 import time
 import ../../share/money { Cents }
-import ../../src/statement { Statement }
+import ../../src/statement { RefundLine, Statement }
 
 // A place, a refund or a receipt, which each fill some of the columns.
 data Line {
@@ -42,6 +42,11 @@ fn Line.cells(self) -> List<Text> {
   ]
 }
 
+// Both rows of a setting off have its receipt's date, so they fall in one accounting period.
+fn paid_out_on(refund: RefundLine) -> time.Date? {
+  if refund.status is :set_off { refund.set_off_on } else { locale.local_date(try refund.paid_out) }
+}
+
 fn lines(books: Statement) -> List<Line> {
   places = books.holdings.map(it => {
     Line { date: it.joined, title: it.title, price: it.paid, owed: it.owed }
@@ -52,7 +57,7 @@ fn lines(books: Statement) -> List<Line> {
     title: it.title,
     latecomer: it.payer,
     refund: it.amount,
-    paid_out: if it.paid_out is some(moment) { locale.local_date(moment) } else { none },
+    paid_out: paid_out_on(it),
     status: it.status.label,
   })
 

@@ -1,0 +1,2 @@
+
+2229800230 15728 23 3 5927
