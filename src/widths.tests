@@ -1,13 +1,16 @@
 // What can be seen in a window of each width. These run in Chromium, since they need a layout.
+import calls { Seen }
 import test_tabs { BrowserTab, css }
-import server/scenarios
-import ./account { joined_as }
-import ./companies { add_company }
+import server/scenarios { TestClient }
+import ./account { joined_as, signed_in }
+import ./companies { add_company, CompanyDetails }
 import ./main { play }
 import ./managers
 import ./people { id_of }
 import ./receipts { Grove }
-import ./scores { add_score }
+import ./requests { offer }
+import ./rows { Name, ScoreDetails }
+import ./scores { add_score, day }
 
 with scenarios, test_tabs
 
@@ -62,6 +65,94 @@ test "a long company name leaves the top bar and the amounts in view" {
       tab.resize(width, 800)
       expect tab.texts(css("td:last-child")) == ["$15,000.00", "$15,000.00"]
       expect_tables_fit(tab)
+    }
+  })
+}
+
+// ## Every screen
+
+// Someone's screen, and any button that they then press to open a dialog.
+data Visit { reader: TestClient, address: Text, button: Text? = none }
+
+// Returns a visit to each screen of an archive whose every text is 100 characters of `pattern`.
+fn fill_archive(pattern: Str) -> List<Visit> {
+  long = pattern.repeat(99).chars.list()[..99].map(c => "{c}").join("")
+  names = List.filled_by(5, i => Name("{long}{i}"))
+  admin = signed_in("admin")
+  ids = names.map(name => {
+    admin.send(Server.companies.add(CompanyDetails { name, city: name, weight: 1_000 }))
+  })
+
+  details = ScoreDetails { title: names[0], choreographer: long, notator: long, about: long }
+  score = admin.send(Server.scores.add(details, "1,000,000", ids[0], day("2020-11-28")))
+  grove = Grove { archivist: admin, alder: ids[0], birch: ids[1], cedar: ids[2], giselle: score }
+  people = ["ida", "bi", "cy", "mal"].map(name => joined_as(names[0], "{name}@example.com"))
+  [ida, bi, cy, mal] = people else panic("there are four")
+  admin.send(Server.people.set_role(id_of(admin, "ida"), :admin))
+  admin.send(Server.managers.appoint(ids[1], id_of(admin, "bi")))
+  admin.send(Server.managers.appoint(ids[3], id_of(admin, "cy")))
+  ida.send(Server.managers.invite(ids[1], names[0], "{"w".repeat(60)}@{"w".repeat(35)}.com"))
+
+  // Birch owes, and has a void receipt and an undone payout. One request is to be quoted again.
+  grove.archive().join(score, grove.birch)
+  cy.send(Server.requests.ask(offer(grove.archive(), ids[3]), long))
+  grove.archive().join_and_pay(score, grove.cedar)
+  grove.receive(grove.birch, "100,000", date: "2027-03-01", reference: names[0])
+  admin.send(Server.receipts.void(grove.books(grove.birch).receipts[0].id, long))
+  grove.receive(grove.birch, "100,000", date: "2027-03-01", reference: names[0])
+  grove.mark_paid(grove.alder, grove.cedar)
+  grove.mark_paid(grove.birch, grove.cedar)
+  grove.undo(grove.birch, grove.cedar)
+
+  (birch, place): (Text, Text) = ("/companies/{ids[1]}", "/receipts/{ids[1]}/{score}")
+  screens: List<Text> = [
+    "/", "/scores", "/scores/new", "/scores/{score}", "/scores/{score}/join/{ids[3]}",
+    "/scores/{score}/join/{ids[4]}", "/scores/{score}/join/{ids[0]}", "/companies",
+    "/companies/{ids[0]}", birch, "/receipts", place, "/payouts", "/people", "/account",
+  ]
+
+  dialogs: List<(Text, Text)> = [
+    (birch, "Add a manager"),
+    (birch, css(".managers li:first-child button")),
+    ("/scores/{score}", "Record a latecomer"),
+    ("/scores/{score}/join/{ids[3]}", "Decline"),
+    (place, css(".set-offs button")),
+    (place, css(".receipts tbody button")),
+    ("/payouts", css(".debts button")),
+    ("/payouts", css(".recent tbody button")),
+  ]
+
+  var visits = screens.map(address => Visit { reader: ida, address })
+  visits.append(dialogs.map(((address, button)) => Visit { reader: ida, address, button }))
+  for reader in [bi, cy, mal] {
+    for address in [Text("/"), "/scores", "/scores/{score}"] {
+      visits.push(Visit { reader, address })
+    }
+  }
+
+  visits
+}
+
+// These include both sides of each width at which the layout changes.
+const widths = [320, 481, 640, 641, 705, 768, 769, 820, 960, 961, 1_024, 1_088, 1_280, 1_920]
+
+test "every screen fits every window, whatever the names" {
+  set_time_limit(10m)
+  play(() => {
+    for visit in fill_archive(each("W", "Grand Ballet ")) {
+      tab = visit.reader.open_tab(visit.address)
+      if visit.button is some(button) { tab.click(button) }
+      for width in widths {
+        tab.resize(width, 800)
+        expect_window_fits(tab)
+        expect_tables_fit(tab)
+        if visit.button is not none {
+          expect_inside(tab, "dialog[open]")
+          expect not tab.overflows_horizontally(css("dialog[open]"))
+        }
+      }
+
+      tab.close()
     }
   })
 }
