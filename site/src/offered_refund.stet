@@ -16,8 +16,8 @@ pub view OfferedRow(refund: OfferedRefund, children: view()) {
 
 pub view MarkedBefore(refund: OfferedRefund) {
   if refund.marked_before is some(moment) {
-    <small class="warning marked-before">
-      "Marked as paid on {locale.moment_date(moment)}, then undone"
+    <small class="marked-before">
+      <strong class="warning">"Marked as paid on {locale.moment_date(moment)}, then undone"</strong>
     </small>
   }
 }
