@@ -62,6 +62,7 @@ Screens:
 - A score's ledger has what each place still owes, and "Still to come in" adds that up over all its pages. For an archivist, an amount above $0.00 opens that place's receipt form.
 - In that column a manager reads their own company's amount, and $0.00 where they already know it: for the score's first company, and for a latecomer whose refund to them is no longer waiting. Every other row says "Private", paid or not, and sorts last. They get "Still to come in" only while no row is private.
 - Wherever an archivist is offered a refund whose marking was undone, to mark or to set off, it says "Marked as paid on DATE, then undone", with the latest such marking's date in their own time zone. The question before marking says how much of its total that applies to, and keeps that up to date while it's open. An undone setting off neither leaves a warning nor takes one away. Managers aren't told of any of this.
+- From 320 to 1,920 px, the top bar fits and the page doesn't scroll sideways, whatever the names. The bar shortens them, and on a tablet it leaves out an archivist's icons. In a table, a long name wraps before an amount goes out of view.
 - Payouts says if a company that it offers still owes money itself.
 - The desk shows what's still to come in, what's held and what's ready to pay out. Held is what has been received, less what has been paid out, and a setting off counts as both.
 - The downloaded statement has a void receipt's amount in a column of its own, so that the receipts add up to what was received.

@@ -5,7 +5,19 @@
 
 :root { --font-heading: "Iowan Old Style", "Palatino Linotype", Palatino, Georgia, serif }
 
-.account-link { color: inherit; text-decoration: none; --gap: .5rem }
+/* A name may be one word of 100 letters, so whatever can have one in it may break anywhere. */
+h1, h2, h3, p, td.wrap, .field-error, .toast, .floating-panel { overflow-wrap: anywhere }
+
+@media (width > 48rem) {
+  td.wrap { min-width: 6rem; padding-block: .4rem }
+}
+
+/* In the top bar, only the names give way. */
+.shell > header > .row { flex: 0 1 auto; min-width: 0; flex-wrap: nowrap }
+.shell > header > .row > button { flex: none }
+.account-link { color: inherit; text-decoration: none; --gap: .5rem; flex-wrap: nowrap; min-width: 2rem }
+.account-link > .wide-only { overflow: hidden; text-overflow: ellipsis; white-space: nowrap }
+
 .field { display: grid; gap: .25rem; align-content: start }
 .form-width { max-width: 36rem }
 .chosen-address { display: block; overflow-wrap: anywhere }
@@ -40,9 +52,17 @@ tr:has(.own) { --row-background: color-mix(in srgb, var(--primary) 7%, var(--bac
 .list > li small { white-space: normal }
 blockquote { padding-inline-start: .9rem; border-inline-start: 3px solid var(--border); font-style: italic }
 
-/* The ledger's eight columns need less room between them on a tablet. */
+/* A tablet has little room for an archivist's six links, or for the ledger's eight columns. */
 @media (48rem < width <= 60rem) {
+  .archivists-nav a { padding-inline: .5rem }
+  .archivists-nav svg { display: none }
+  .ledger td { font-size: .8rem }
   .ledger :is(th, td):not(:last-child) { padding-inline-end: 0 }
+}
+
+/* On the smallest, four amounts of over a million dollars need this too. */
+@media (48rem < width <= 51rem) {
+  .ledger :is(th, td):not(:first-child) { padding-inline-start: .5rem }
 }
 
 /* Two amounts of over a million dollars have to fit side by side on a phone. */

@@ -84,7 +84,7 @@ fn fill_archive(pattern: Str) -> List<Visit> {
   })
 
   details = ScoreDetails { title: names[0], choreographer: long, notator: long, about: long }
-  score = admin.send(Server.scores.add(details, "1,000,000", ids[0], day("2020-11-28")))
+  score = admin.send(Server.scores.add(details, "10,000,000", ids[0], day("2020-11-28")))
   grove = Grove { archivist: admin, alder: ids[0], birch: ids[1], cedar: ids[2], giselle: score }
   people = ["ida", "bi", "cy", "mal"].map(name => joined_as(names[0], "{name}@example.com"))
   [ida, bi, cy, mal] = people else panic("there are four")
@@ -133,13 +133,12 @@ fn fill_archive(pattern: Str) -> List<Visit> {
   visits
 }
 
-// These include both sides of each width at which the layout changes.
-const widths = [320, 481, 640, 641, 705, 768, 769, 820, 960, 961, 1_024, 1_088, 1_280, 1_920]
+// These include the narrowest window of each layout.
+const widths = [320, 481, 705, 769, 817, 820, 960, 961, 1_088, 1_280, 1_920]
 
-test "every screen fits every window, whatever the names" {
-  set_time_limit(10m)
+fn expect_every_screen_fits(pattern: Str) {
   play(() => {
-    for visit in fill_archive(each("W", "Grand Ballet ")) {
+    for visit in fill_archive(pattern) {
       tab = visit.reader.open_tab(visit.address)
       if visit.button is some(button) { tab.click(button) }
       for width in widths {
@@ -155,4 +154,14 @@ test "every screen fits every window, whatever the names" {
       tab.close()
     }
   })
+}
+
+test "every screen fits every window, with names that are one long word" {
+  set_time_limit(10m)
+  expect_every_screen_fits("W")
+}
+
+test "every screen fits every window, with names of many words" {
+  set_time_limit(10m)
+  expect_every_screen_fits("Grand Ballet ")
 }

@@ -53,7 +53,7 @@ pub view Books(books: Statement, is_archivist: Bool = false) {
 }
 
 const holding_columns = [
-  data_table.column("title", "Score"),
+  data_table.column("title", "Score", cell_class: "wrap"),
   data_table.column("joined", "Joined"),
   data_table.column("paid", "Price"),
   data_table.column("owed", "Still owed"),
@@ -89,8 +89,8 @@ view HoldingTable(books: Statement, is_archivist: Bool) {
 }
 
 const refund_columns = [
-  data_table.column("title", "Score"),
-  data_table.column("payer", "Latecomer"),
+  data_table.column("title", "Score", cell_class: "wrap"),
+  data_table.column("payer", "Latecomer", cell_class: "wrap"),
   data_table.column("date", "Joined"),
   data_table.column("status", "Status"),
   data_table.column("amount", "Refund"),

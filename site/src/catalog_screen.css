@@ -13,7 +13,7 @@ input[type=search] { width: min(26rem, 100%) }
 .card:hover { border-color: var(--primary) }
 h2 a { color: inherit; text-decoration: none }
 h2 a::after { content: ""; position: absolute; inset: 0 }
-h2 { margin: 0; font-family: var(--font-heading); font-size: 1.5rem; overflow-wrap: anywhere }
+h2 { margin: 0; font-family: var(--font-heading); font-size: 1.5rem }
 
 .cover { display: grid; gap: .15rem; flex: 1; align-content: start }
 .notation { color: var(--primary-text); font-size: .72rem; letter-spacing: .09em; text-transform: uppercase }

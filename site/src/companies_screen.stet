@@ -7,9 +7,9 @@ import ./company_forms { NewCompanyDialog }
 import ./layout { Shell }
 
 const columns = [
-  data_table.column("name", "Company"),
-  data_table.column("city", "City"),
-  data_table.column("manager_names", "Managers"),
+  data_table.column("name", "Company", cell_class: "wrap"),
+  data_table.column("city", "City", cell_class: "wrap"),
+  data_table.column("manager_names", "Managers", cell_class: "wrap"),
   data_table.column("weight", "Weight"),
 ]
 

@@ -49,7 +49,7 @@ view JoiningScreen(id: Text, company_id: Text) at "/scores/{id}/join/{company_id
 }
 
 const columns = [
-  data_table.column("name", "Company"),
+  data_table.column("name", "Company", cell_class: "wrap"),
   data_table.column("weight", "Weight"),
   data_table.column("net_before", "Net cost now"),
   data_table.column("refund", "Refund"),

@@ -38,7 +38,7 @@ pub view Shell(children: view()) in Layout {
   <div class="shell">
     <header>
       <a class="brand" href="/"><Icon name={icons.scroll_text}/>"Latecomers"</a>
-      <nav>
+      <nav class.archivists-nav={@me.is_archivist}>
         if @me.is_archivist {
           <NavLink href="/"><Icon name={icons.inbox}/>"Desk"</NavLink>
         } else {

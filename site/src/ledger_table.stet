@@ -6,8 +6,8 @@ import ../../src/catalog { Holder }
 import ./share_chart { color_class }
 
 const columns = [
-  data_table.column("position", "No.", width: 72, cell_class: "wide-only"),
-  data_table.column("name", "Company"),
+  data_table.column("position", "No.", width: 60, cell_class: "wide-only"),
+  data_table.column("name", "Company", cell_class: "wrap"),
   data_table.column("joined", "Joined"),
   data_table.column("weight", "Weight"),
   data_table.column("paid", "Price"),

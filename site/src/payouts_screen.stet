@@ -84,9 +84,9 @@ view MarkDialog(debt: Debt, current: Debt, on.close) {
 }
 
 const columns = [
-  data_table.column("company", "Company"),
-  data_table.column("title", "Score"),
-  data_table.column("payer", "Latecomer"),
+  data_table.column("company", "Company", cell_class: "wrap"),
+  data_table.column("title", "Score", cell_class: "wrap"),
+  data_table.column("payer", "Latecomer", cell_class: "wrap"),
   data_table.column("paid_out", "Paid out"),
   data_table.column("amount", "Refund"),
   data_table.actions_column("Undo", width: 96),

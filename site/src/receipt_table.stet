@@ -7,10 +7,10 @@ import ../../src/receipts
 import ../../src/statement { ReceiptLine }
 
 const columns = [
-  data_table.column("title", "Score"),
+  data_table.column("title", "Score", cell_class: "wrap"),
   data_table.column("date", "Date"),
-  data_table.column("reference", "Reference"),
-  data_table.column("void_reason", "Status"),
+  data_table.column("reference", "Reference", cell_class: "wrap"),
+  data_table.column("void_reason", "Status", cell_class: "wrap"),
   data_table.column("amount", "Amount"),
 ]
 

@@ -6,8 +6,8 @@ import ../../src/receipts { OpenPlace }
 import ./layout { Shell }
 
 const columns = [
-  data_table.column("company", "Company", sortable: false),
-  data_table.column("title", "Score", sortable: false),
+  data_table.column("company", "Company", sortable: false, cell_class: "wrap"),
+  data_table.column("title", "Score", sortable: false, cell_class: "wrap"),
   data_table.column("joined", "Joined", sortable: false),
   data_table.column("price", "Price", sortable: false),
   data_table.column("received", "Received", sortable: false),
