@@ -4,7 +4,7 @@ Dance companies share the cost of writing down a ballet. The first company pays 
 
 An archivist enters scores and companies, accepts requests, and records each latecomer's money as it comes. Once a latecomer has paid in full, they mark its refunds as paid out, or set one off against what its company owes. A score's page tells them what each latecomer still owes for it. A company's manager sees its refunds so far and what it owes itself, and requests a place at the current price. Both are mailed when something needs them. The app keeps the books, and moves no money. NOTES.md has the rules, and the choices that the brief left open.
 
-**Joinings that were saved before the app kept receipts count as received in full, with no receipts.** They owe nothing and take no receipt, and their refunds are ready or stay paid out. So if one of them hasn't really paid, keep track of that by hand. Back up before upgrading, since an older release refuses the data once this one has recorded a joining or a payout.
+**Joinings that were saved before the app kept receipts count as received in full, with no receipts.** They owe nothing and take no receipt, and their refunds are ready or stay paid out. So if one of them hasn't really paid, keep track of that by hand. Back up before upgrading, since an older release refuses the data once this one has recorded a joining, a payout, an undoing or an invitation.
 
 **The desk's "Held" ignores money that was sent and then undone.** The app can't know whether an undone payout really went, so it counts that money as still held, and warns wherever it offers the refund again. Payouts that were undone before it kept those warnings have none.
 
@@ -47,6 +47,8 @@ Receipts and payouts:
 - A refund is only marked as paid out if its company holds the score and its latecomer joined afterward. It can't be marked again unless that's first undone.
 - No refund is paid out or set off while its latecomer owes anything for that score. So once a refund has gone out, the receipts that paid for it can't be voided until that's undone. That the desk's "Held" never falls below zero is only tested.
 - Setting a refund off marks it as paid out and gives its own company a receipt, and undoing either undoes both. The receipt is for the amount that was looked up for that refund. Looking up the right amount is only tested.
+- No new setting off is dated before its latecomer joined, or before any of that latecomer's receipts for the score that isn't void. That the earliest such date is accepted, and is the one that a refusal names, is only tested.
+- Undoing a payout that was marked as paid saves when it was marked. Nothing else adds or changes such a date, not even undoing a setting off, and none is removed.
 
 People and records:
 - Only an archivist changes companies, managers, scores, receipts or payouts.
@@ -63,6 +65,8 @@ A new release also tests the rows that it starts with, for the refunds' payers a
 - Each saves the price that the page sent. That the page sends the price that it drew, and that a manager is shown the current one, are only tested.
 
 **Proved of recording a receipt:** it goes through just when the page sent the current balance, the amount is from a cent to what's owed, and the date is allowed. What's owed then falls by that amount. A setting off, too, only goes through if the page sent what's owed. Reading the typed amount is only tested, and so is refusing a balance that has changed and changed back.
+
+**Proved of the refunds that an archivist is offered,** on Payouts and to set off: each is sent with the saved date of its last undone marking, if it has one. Drawing the warning, and adding it up in the question, are only tested.
 
 **Proved of the ledger that a score's page is sent:**
 - It has a line for each place, with the saved price, refunds and net cost, whatever has been received. The line's name, weight and date are only tested.
@@ -88,15 +92,16 @@ Neither test sees what leaks by mail or by timing.
 
 **Checked at run time:**
 - The ranges of weights and amounts, the lengths of texts, and that no company takes another's name.
+- After every change, that no open invitation's recorded sender is disabled, or has a lower role than when they sent it, and that its sender is only replaced by whoever sends it again. Recording the sender at all, and deleting the invitations of someone who was promoted and then demoted again, are only tested.
 - That a place's refunds add up to its total, and that neither they nor its receipts which aren't void come to more than its price.
 - That a newcomer has no payouts yet, and that a setting off has both its payout and its receipt as it's voided. Two of the proofs above rest on these checks, which panic if the saved rows disagree.
 
 **Only tested:**
 - The amounts on the desk, Receipts, Payouts, a company's screen, a manager's overview and the downloaded statement, and that they agree with a score's page. So is adding up "Still to come in".
 - That the archivists' calls refuse everyone else, that people do see all that they may, and that the changes not named above go through.
-- All that the page does. That includes refusing a date after the archivist's own today, and asking for a tick at the current price before it records a company that has no open request.
+- All that the page does. That includes refusing a date after the archivist's own today, and asking for a tick at the current price before it records a company that has no open request. src/widths.tests measures the screens in Chromium at 11 widths from 320 to 1,920 px, with names of 100 characters.
 
-src/routes.tests compares the server and its mail with a plain model, over generated steps. src/cash.tests does that for receipts, payouts, setting off and what each reader's ledger says is owed. The tests also cover people acting at once, old screens, lost replies and crashes.
+src/routes.tests compares the server and its mail with a plain model, over generated steps. src/cash.tests does that for receipts, payouts, setting off, their dates and warnings, and what each reader's ledger says is owed, and src/invitations.tests for invitations. src/older_data.tests opens a data folder that an earlier release saved. The tests also cover people acting at once, old screens, lost replies and crashes.
 
 ## Reading the code
 - src/ledger.stet and share/shares.stet have the arithmetic.
