@@ -117,6 +117,23 @@ test "not even a company that shares its score can tell that one has been paid o
   })
 }
 
+test "not even its own manager can tell that a company's payout was undone" with scenarios {
+  set_time_limit(5m)
+  two_worlds.run(play, worlds => {
+    grove = Grove()
+    grove.receive(grove.birch, "15,000")
+    outsiders = [add_manager(grove.archivist, "al", grove.alder)]
+    _ = worlds.secretly(owner: grove.archivist, outsiders: outsiders, () => {
+      grove.mark_paid(grove.alder, grove.birch)
+      line = grove.line(grove.alder, grove.birch)
+      marked_at = line.paid_out else panic("it's marked")
+      grove.archivist.post_call(Server.payouts.mark_owed(line.id, marked_at))
+    })
+
+    try_to_answer(outsiders, grove.birch, grove.giselle)
+  })
+}
+
 test "neither an earlier nor a later company can tell that part of a price has come"
     with scenarios {
   set_time_limit(5m)
