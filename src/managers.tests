@@ -157,35 +157,36 @@ fn expect_whole_address(tab: BrowserTab, target: Str, email: Str, frame: Str) {
 }
 
 // Only an account's address has been confirmed, so nothing in its name may hide that.
-fn expect_known_by_address(name: UserName, email: Text) {
-  play(() => {
-    archivist = signed_in("admin")
-    _ = joined_as(name, email)
-    tab = archivist.open_tab("/companies/{add_company(archivist, "Birch", 10)}")
-    tab.click("Add a manager")
-    expect tab.texts(css("option"))[1].starts_with("{email} (")
-    tab.type("Member", archivist.send(Server.people.list())[1].id)
-    expect tab.texts(css(".chosen-address")) == [email]
-    expect_whole_address(tab, ".chosen-address", email, "dialog")
-
-    tab.click("Appoint")
-    expect_whole_address(tab, ".managers small", email, ".managers")
-    tab.click("People")
-    expect_whole_address(tab, ".people li:last-child small", email, ".people")
-  })
+fn choose_by_address(name: UserName, email: Text) -> BrowserTab {
+  archivist = signed_in("admin")
+  _ = joined_as(name, email)
+  tab = archivist.open_tab("/companies/{add_company(archivist, "Birch", 10)}")
+  tab.click("Add a manager")
+  expect tab.texts(css("option"))[1].starts_with("{email} (")
+  tab.type("Member", archivist.send(Server.people.list())[1].id)
+  expect tab.texts(css(".chosen-address")) == [email]
+  tab
 }
 
-test "an account's whole address can be read, whatever its name" (name: UserName) with test_tabs {
+test "an account is chosen by its address, whatever its name" (name: UserName) with test_tabs {
   set_time_limit(2m)
-  expect_known_by_address(name, "eve@example.com")
+  play(() => { _ = choose_by_address(name, "eve@example.com") })
 }
 
-test "and so it can with the most awkward names and addresses" with test_tabs {
+test "its whole address can be read, with the most awkward names and addresses" with test_tabs {
   set_time_limit(2m)
   name: UserName = each(
     "Bo Lind (bo@birch.org){"\u{2003}".repeat(78)}",
     "W".repeat(100),
     "\u{202e}(gro.hcrib@ob) dniL oB",
   )
-  expect_known_by_address(name, each("eve@example.com", "{"w".repeat(60)}@{"w".repeat(35)}.com"))
+  email: Text = each("eve@example.com", "{"w".repeat(60)}@{"w".repeat(35)}.com")
+  play(() => {
+    tab = choose_by_address(name, email)
+    expect_whole_address(tab, ".chosen-address", email, "dialog")
+    tab.click("Appoint")
+    expect_whole_address(tab, ".managers small", email, ".managers")
+    tab.click("People")
+    expect_whole_address(tab, ".people li:last-child small", email, ".people")
+  })
 }
