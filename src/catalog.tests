@@ -79,6 +79,17 @@ test "the ledger says what each company still owes, and sorts by it" with test_t
   })
 }
 
+test "the ledger sorts by price" with test_tabs {
+  play(() => {
+    grove = Grove()
+    tab = grove.archivist.open_tab("/scores/{grove.giselle}")
+    tab.click(css("th button", text: "Price"))
+    expect column(tab, "Company") == ["Birch", "Cedar", "Alder"]
+    tab.click(css("th button", text: "Price"))
+    expect column(tab, "Company") == ["Alder", "Cedar", "Birch"]
+  })
+}
+
 test "an open ledger follows a receipt and its voiding, and opens the form" with test_tabs {
   play(() => {
     grove = Grove()

@@ -1,3 +1,4 @@
+import calls { Seen }
 import test_tabs { BrowserTab, css, open_blank_tab }
 import server/scenarios { checkpoint, wait }
 import ./account { sign_in_by_form }
@@ -5,7 +6,7 @@ import ./catalog
 import ./main { play }
 import ./managers { add_manager }
 import ./notices { mails_to }
-import ./places { Archive }
+import ./places { Archive, Joining }
 import ./requests { offer, requester }
 import ./scores { day, titled }
 
@@ -81,6 +82,30 @@ test "however early a date is, the one that its refusal names goes through" {
     dates: [Str] = ["0027-03-10", "2019-12-31", "2027-03-08", "2027-03-09", "2027-03-11"]
     for date in dates.filter(it => it < earliest) { expect_too_early(archive, date, earliest) }
     archive.join(archive.giselle, archive.cygnet, date: earliest)
+  })
+}
+
+test "a joining that's wrong in two ways is refused for the first" {
+  play(() => {
+    archive = Archive(paid_on: "2020-01-01")
+    _ = requester(archive, "cy", archive.cygnet)
+    joined = archive.shown(archive.giselle, archive.borealis)
+    archive.join(archive.giselle, archive.borealis)
+    requoted = archive.shown(archive.giselle, archive.cygnet)
+    refusals: [(Seen<Joining>, Str, Str)] = [
+      (joined, "2027-03-03", "That date hasn't come yet."),
+      (joined, "1899-12-31", "Check the year of that date."),
+      (joined, "2019-12-31", "Borealis already holds this score."),
+      (requoted, "2027-03-03", "That date hasn't come yet."),
+      (requoted, "1899-12-31", "That's before the request was made."),
+      (requoted, "2027-02-28", "Companies join in order"),
+      (requoted, "2027-03-01", "Cygnet has been quoted again"),
+    ]
+
+    for (shown, date, refusal) in refusals {
+      expect archive.archivist.send(Server.places.record(shown, day(date))) fails e
+        and e.message.starts_with(refusal)
+    }
   })
 }
 

@@ -1,11 +1,12 @@
 import calls
 import tasks
 import test_tabs { css }
-import server/scenarios { TestClient, anonymous, checkpoint, kill, start }
+import server/scenarios { TestClient, anonymous, checkpoint, kill, start, wait }
 import ./account { mailed_code, signed_in }
 import ./companies { add_company }
 import ./main { play }
 import ./managers
+import ./notices { mails_to }
 import ./people { id_of, invited }
 import ./reset
 import ./roles { Role }
@@ -76,6 +77,21 @@ test "People names the last sender of each open invitation" with test_tabs {
       "Archivist · ann@example.com",
       "No company yet · joe@example.com", "Invited by admin@example.com (Admin)",
     ]
+  })
+}
+
+test "inviting an invited archivist as a manager is refused, and changes nothing" {
+  play(() => {
+    (admin, (ida, _)) = (signed_in("admin"), invited("ida", :admin))
+    (link, birch) = (invite(ida, "ann", :archivist), add_company(admin, "Birch", 10))
+    since = checkpoint()
+    expect admin.send(Server.managers.invite(birch, "Annie", "ann@example.com")) fails e
+      and e.message == "They've been invited as an archivist."
+
+    wait(1m)
+    expect admin.send(Server.people.list())[2..].map(it => (it.name, it.role, it.invited_by?.name))
+      == [("ann", :archivist, some("ida"))]
+    expect mails_to("ann", since) == [] and open_link(link)
   })
 }
 

@@ -4,6 +4,7 @@ import server/scenarios { kill, start, wait }
 import ./dates { wait_until }
 import ./main { play }
 import ./managers { add_manager }
+import ./people { invited }
 import ./places { Archive }
 import ./receipts { Grove }
 import ./scores { add_score }
@@ -204,6 +205,23 @@ test "a refund that was sent, and undone for a bounced check, is offered with a 
     grove.undo(grove.alder, grove.birch)
     wait(15s)
     expect warnings(tab) == ["Marked as paid on Mar 15, 2027, then undone"]
+  })
+}
+
+test "if two archivists undo one payout, neither is refused, and it's offered once" with test_tabs {
+  play(() => {
+    grove = Grove()
+    grove.receive(grove.cedar, "20,000")
+    grove.set_off(grove.birch, grove.cedar)
+    grove.mark_paid(grove.alder, grove.cedar)
+
+    // Each screen still shows the payout as it sends this.
+    line = grove.line(grove.alder, grove.cedar)
+    undoing = Server.payouts.mark_owed(line.id, line.paid_out else panic("it's marked"))
+    archivists = [copy grove.archivist, invited("ida", :archivist).0]
+    expect tasks.map_index(2, i => archivists[i].post_call(undoing).status()) == [200, 200]
+    expect grove.archivist.open_tab("/payouts").texts(css(".debts :is(h2, .number, .warning)"))
+      == ["Alder", "Marked as paid on Mar 10, 2027, then undone", "$15,000.00"]
   })
 }
 

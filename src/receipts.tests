@@ -2,7 +2,7 @@ import tasks
 import test_tabs { BrowserTab, css }
 import server/scenarios { TestClient, checkpoint, wait }
 import ./account { signed_in }
-import ./companies { add_company }
+import ./companies { add_company, CompanyDetails }
 import ./dates { wait_until }
 import ./desk
 import ./main { play }
@@ -132,6 +132,26 @@ test "a receipt is from a cent to what's owed, and from the joining's day to tod
     grove.receive(grove.birch, "8,999.99", date: "2027-03-11")
     expect grove.owed(grove.birch) == 0 and grove.owed(grove.cedar) == 20_000_00
     expect grove.receive(grove.birch, "0.01") fails e and e.kind is :invalid
+  })
+}
+
+test "a receipt that's wrong in two ways is refused for the first" {
+  play(() => {
+    grove = Grove()
+    too_much = "Enter from $0.01 to the $15,000.00 that's still owed."
+    refusals: [(Text, Str, Str)] = [
+      ("15.000", "2027-03-10", "Enter up to what's still owed, as in 6,000.00."),
+      ("15.000", "2027-03-12", "Enter up to what's still owed, as in 6,000.00."),
+      ("15,000.01", "2027-03-12", "That date hasn't come yet."),
+      ("15,000.01", "1899-12-31", "Check the year of that date."),
+      ("15,000.01", "2027-03-10", too_much),
+      ("15,000.01", "2027-01-31", too_much),
+      ("100.00", "2027-01-31", "That's before the company joined, on 2027-02-01."),
+    ]
+
+    for (amount, date, refusal) in refusals {
+      expect grove.receive(grove.birch, amount, date: date) fails e and e.message == refusal
+    }
   })
 }
 
@@ -325,6 +345,22 @@ test "a bounced check is voided once its refund's payout is undone, however old"
     overview.click("Download statement")
     expect overview.downloads()[0].text().lines().last()
       == "2027-03-10,Giselle,,,,,Void: Check bounced,,,,15000.00"
+  })
+}
+
+test "a voiding's refusal names each company that's been paid, as it's now called" {
+  play(() => {
+    grove = Grove()
+    grove.receive(grove.cedar, "20,000")
+    grove.set_off(grove.birch, grove.cedar)
+    grove.mark_paid(grove.alder, grove.cedar)
+    refusal = "First undo the refunds from Cedar's joining Giselle that are paid out"
+    expect grove.void(grove.cedar, 0) fails e and e.message == "{refusal}, to Alder, Birch."
+
+    saved = grove.archivist.send(Server.companies.one(grove.alder))
+    renaming = calls.Edit.of(saved, CompanyDetails { ..saved, name: "Aspen" })
+    _ = grove.archivist.send(Server.companies.update(grove.alder, renaming))
+    expect grove.void(grove.cedar, 0) fails e and e.message == "{refusal}, to Aspen, Birch."
   })
 }
 
@@ -552,6 +588,32 @@ test "nor before its company joined, and the refusal names the later of the two"
     tab.type("Set off on", "2027-03-07")
     tab.click("Set it off")
     expect tab.is_visible("The refund is set off.") and grove.books(grove.birch).owed() == 25_000_00
+  })
+}
+
+test "a setting off whose date hasn't come saves and mails nothing" {
+  play(() => {
+    grove = Grove()
+    _ = add_manager(grove.archivist, "bi", grove.birch)
+    grove.receive(grove.cedar, "20,000")
+    since = checkpoint()
+    expect grove.set_off(grove.birch, grove.cedar, date: "2027-03-12") fails e
+      and e.message == "That date hasn't come yet."
+    wait(1m)
+    expect grove.books(grove.birch).receipts.is_empty() and grove.owed(grove.birch) == 15_000_00
+    expect grove.line(grove.birch, grove.cedar).status is :ready and mails_to("bi", since) == []
+  })
+}
+
+test "a refund that can't be set off on any day is refused for that, whatever the date" {
+  play(() => {
+    (grove, date) = (Grove(), each("1899-12-31", "2027-03-12"))
+    expect grove.set_off(grove.birch, grove.cedar, date: date) fails e
+      and e.message.contains("waiting for Cedar")
+    grove.receive(grove.cedar, "20,000")
+    grove.receive(grove.birch, "14,000")
+    expect grove.set_off(grove.birch, grove.cedar, date: date) fails e
+      and e.message == "That refund is more than the $1,000.00 that's still owed."
   })
 }
 

@@ -7,7 +7,8 @@ import ./payouts
 import ./places { Archive }
 import ./receipts { Grove }
 import ./requests { requester }
-import ./scores { add_score }
+import ./rows { Title }
+import ./scores { add_score, day }
 
 with scenarios
 
@@ -133,5 +134,67 @@ test "a company's receipts and what it owes are on its screens and in its downlo
       tab.click(link)
       expect tab.value("Amount received") == "$9,000.00" and tab.is_visible("Check 101")
     }
+  })
+}
+
+test "a download quotes what has to be, and keeps a title from being a formula" with test_tabs {
+  play(() => {
+    grove = Grove()
+    formula = add_score(grove.archivist, "=1+1", "9,000", grove.alder, paid_on: "2020-01-01")
+    grove.archive().join(formula, grove.birch, date: "2027-02-10")
+    grove.receive(grove.birch, "100", date: "2027-02-10", reference: `Check "7", late`)
+    grove.receive(grove.birch, "1", date: "2027-02-10")
+    grove.void(grove.birch, 1)
+
+    tab = add_manager(grove.archivist, "bi", grove.birch).open_tab("/")
+    tab.click("Download statement")
+    expect tab.downloads()[0].text().lines()[1..] == [
+      "2027-02-01,Giselle,,15000.00,,,,,,14900.00,",
+      `"2027-02-10","'=1+1","","2250.00","","","","","","2250.00",""`,
+      "2027-02-10,Giselle,Cedar,,5000.00,,Waiting,,,,",
+      `2027-02-10,Giselle,,,,,Received,"Check ""7"", late",100.00,,`,
+      "2027-02-10,Giselle,,,,,Void: Check bounced,,,,1.00",
+    ]
+  })
+}
+
+test "a company's scores sort by price" with test_tabs {
+  play(() => {
+    grove = Grove()
+    _ = add_score(grove.archivist, "Raymonda", "9,000", grove.birch, paid_on: "2020-01-01")
+    tab = grove.archivist.open_tab("/companies/{grove.birch}")
+    tab.click(css(".holdings th button", text: "Price"))
+    expect tab.texts(css(".holdings td:first-child")) == ["Raymonda", "Giselle"]
+    tab.click(css(".holdings th button", text: "Price"))
+    expect tab.texts(css(".holdings td:first-child")) == ["Giselle", "Raymonda"]
+  })
+}
+
+test "refunds sort by status, and payouts by when they were marked or set off" with test_tabs {
+  play(() => {
+    grove = Grove()
+    var refunds = List<RefundId>()
+    for title in [Title("A"), "B", "C", "D"] {
+      score_id = add_score(grove.archivist, title, "300", grove.birch)
+      grove.archive().join(score_id, grove.cedar)
+      if title != "B" { grove.archive().collect(score_id, grove.cedar) }
+      refunds.push(RefundId { company_id: grove.birch, score_id, payer_id: grove.cedar })
+    }
+
+    // A's is set off second, though its receipt has an earlier date than either marking.
+    grove.archivist.send(Server.payouts.mark_paid([refunds[2]]))
+    wait(1h)
+    shown = grove.shown(grove.birch)
+    grove.archivist.send(Server.receipts.set_off(shown, refunds[0], day("2027-03-01"), ""))
+    wait(1h)
+    grove.receive(grove.cedar, "20,000")
+    grove.mark_paid(grove.birch, grove.cedar)
+
+    tab = grove.archivist.open_tab("/companies/{grove.birch}")
+    tab.click(css(".refunds th button", text: "Status"))
+    expect tab.texts(css(".refunds td:first-child")) == ["B", "D", "C", "Giselle", "A"]
+    tab.click("Payouts")
+    tab.click(css(".recent th button", text: "Paid out"))
+    expect tab.texts(css(".recent td:nth-child(2)")) == ["C", "A", "Giselle"]
   })
 }

@@ -1,0 +1,2 @@
+
+2049563498 22072 35 3 6178
