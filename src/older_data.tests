@@ -6,7 +6,7 @@ import ./account { signed_in }
 import ./companies
 import ./dates { wait_until }
 import ./invitations { open_link }
-import ./main { play }
+import ./main { play_with_data }
 import ./people { id_of }
 import ./receipts { set_off_rows }
 import ./statement
@@ -14,7 +14,7 @@ import ./statement
 with scenarios
 
 fn play_after_upgrade(folder: [(Str, [u8])], scene: fn()) {
-  play(files: folder.map(((name, bytes)) => (Text("data/{name}"), bytes)), () => {
+  play_with_data(folder, () => {
     wait_until("2027-03-11T15:00:00Z")
     scene()
   })
