@@ -279,12 +279,12 @@ fn Site.expect_ledgers(self, model: Model) {
     places: List<Int> = [2 * score, 2 * score + 1]
     holders = @archivist.send(Server.catalog.one(id)).holders
     expect holders.map(it => it.owed) == [some(0)] + places.map(place => some(model.owed(place)))
-    expect holders[1..].map(it => it.paid) == places.map(place => joinings[place].price)
+    expect holders[1..].map(it => it.price) == places.map(place => joinings[place].price)
     for holder in holders {
       earned =
         earnings.filter(it => @company_ids[it.who] == holder.company_id and places.has(it.joining))
       expect holder.refunded == earned.sum(it => it.amount)
-      expect holder.net_cost == holder.paid - holder.refunded
+      expect holder.net_cost == holder.price - holder.refunded
     }
 
     for who, manager in @managers {

@@ -52,7 +52,7 @@ pub data Holder {
   is_own: Bool,
   weight: Weight,
   joined: time.Date,
-  paid: Cents,
+  price: Cents,
   owed: Cents?,
   refunded: Cents,
   net_cost: Cents,
@@ -92,9 +92,9 @@ spec fn is_true_line(
 ) -> Bool {
   owed = db.still_owed((place.company_id, score_id))
   line.company_id == place.company_id
-    and line.paid == place.paid
+    and line.price == place.price
     and line.refunded == place.refunded
-    and line.net_cost == place.paid - place.refunded
+    and line.net_cost == place.price - place.refunded
     and if viewer.is_archivist or viewer.company_id == place.company_id {
       line.owed == owed
     } else {
@@ -116,7 +116,7 @@ fn holders(viewer: Viewer, ledger: Ledger, names: [(Text, Text)], owed: [Cents?]
       is_own: viewer.company_id == place.company_id,
       weight: place.weight,
       joined: place.joined,
-      paid: place.paid,
+      price: place.price,
       owed: owed[i],
       refunded: place.refunded,
       net_cost: place.net_cost(),
@@ -134,7 +134,7 @@ fn history(ledger: Ledger) -> List<List<Cents>> {
       net_costs[i] -= ledger.places[i].refunds[newest - i - 1].amount
     }
 
-    net_costs.push(newcomer.paid)
+    net_costs.push(newcomer.price)
     stages.push(net_costs)
   }
 

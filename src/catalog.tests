@@ -244,7 +244,7 @@ test "a refund of nothing doesn't tell a company that its latecomer has paid" {
 
     // Tiny's part was already down to a cent, which Birch's joining left as it was.
     holders = add_manager(grove.archivist, "ti", tiny).send(Server.catalog.one(etude)).holders
-    expect holders.map(it => it.paid) == [1_00, 99, 15] and holders[0].refunded == 99
+    expect holders.map(it => it.price) == [1_00, 99, 15] and holders[0].refunded == 99
     expect holders.map(it => it.owed) == [some(0), none, none]
   })
 }

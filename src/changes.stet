@@ -159,7 +159,7 @@ pub fn State.add_place(edit self, score_id: Str, company_id: Str, date: time.Dat
   @scores.put(score_id, Score { details, ledger: joined })
   @joining_numbers.insert(key, @joining_numbers.size() + 1)
   if @payouts.count_by(it => it.payer, key) > 0 { panic("a newcomer's refunds are all new") }
-  @bills.insert(key, Bill { price: joined.places[ledger.places.size].paid })
+  @bills.insert(key, Bill { price: joined.places[ledger.places.size].price })
 }
 
 // ## Receipts

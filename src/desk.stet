@@ -6,7 +6,7 @@ import ./state { State, Viewer }
 import ./statement { Statement }
 
 // A latecomer's joining.
-pub data Arrival { score_id: Text, title: Text, company: Text, date: time.Date, paid: Cents }
+pub data Arrival { score_id: Text, title: Text, company: Text, date: time.Date, price: Cents }
 
 // `held` is what has been received, less what has been paid out. `arrivals` has only the latest
 // few, with the newest first.
@@ -49,7 +49,7 @@ fn latest_arrivals(db: State, viewer: Viewer) -> List<Arrival> {
 
       // A joining that has no number was recorded before all those that do.
       number = db.joining_number(viewer, place.company_id, score_id) else 0
-      arrival = Arrival { score_id, title, company, date: place.joined, paid: place.paid }
+      arrival = Arrival { score_id, title, company, date: place.joined, price: place.price }
       numbered.push((number, arrival))
     }
   }

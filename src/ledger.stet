@@ -8,24 +8,28 @@ import ../share/shares { fair_part, Weight }
 pub data Refund { payer_id: Text, date: time.Date, amount: Amount }
 
 // One company's place in a score. Its weight is the one that it had on the day it joined.
-// `paid` is its price, whether or not that has come, which its bill says.
+// Its bill says how much of the price has come.
 pub data Place {
   company_id: Text,
   weight: Weight,
   joined: time.Date,
-  paid: Amount,
+  price: Amount,
   refunds: List<Refund> = [],
   refunded: Amount = 0,
-} where refunded == refunds.sum(refund => refund.amount) and refunded <= paid
+} where refunded == refunds.sum(refund => refund.amount) and refunded <= price
 
-pub fn Place.net_cost(self) -> Cents { @paid - @refunded }
+// Saved places call the price "paid", from before the app kept receipts. That name has to stay for
+// them to be read.
+pub Place is store.Row { price as "paid" }
+
+pub fn Place.net_cost(self) -> Cents { @price - @refunded }
 
 // Whether this is the earlier place, changed only by gaining refunds.
 pub fn Place.continues(self, earlier: Place) -> Bool {
   @company_id == earlier.company_id
     and @weight == earlier.weight
     and @joined == earlier.joined
-    and @paid == earlier.paid
+    and @price == earlier.price
     and @refunds.size >= earlier.refunds.size
     and @refunds[..earlier.refunds.size] == earlier.refunds
 }
@@ -53,7 +57,7 @@ pub Ledger is store.Row
 
 // The first company pays for it all.
 pub fn Ledger.new(cost: Cost, company_id: Str, weight: Weight, date: time.Date) -> Ledger {
-  Ledger { cost, places: [Place { company_id, weight, joined: date, paid: cost }] }
+  Ledger { cost, places: [Place { company_id, weight, joined: date, price: cost }] }
 }
 
 pub fn Ledger.total_weight(self) -> Int { @places.sum(place => place.weight) }
@@ -120,12 +124,13 @@ pub fn Ledger.quote_for(self, weight: Weight) -> Quote {
   Quote { position: @places.size + 1, weight, price: @price_for(weight) }
 }
 
-// The ledger once a newcomer has paid, and its payment has been divided among the others.
+// The ledger once a newcomer has joined, and its price has been divided among the others.
 pub fn Ledger.with_newcomer(self, company_id: Str, weight: Weight, date: time.Date) -> Ledger {
   spec count = @places.size
   claim never panics  // So no refund is too large for its place, and no sum overflows.
   claim result.cost == @cost and result.places.size == count + 1
-  claim result.places[count] == Place { company_id, weight, joined: date, paid: @price_for(weight) }
+  claim result.places[count]
+    == Place { company_id, weight, joined: date, price: @price_for(weight) }
 
   claim every i, place in @places { result.places[i].continues(place) }
 
@@ -138,7 +143,7 @@ pub fn Ledger.with_newcomer(self, company_id: Str, weight: Weight, date: time.Da
 
   // The refunds equal the newcomer's payment.
   claim result.places.sum(place => place.refunded) - @places.sum(place => place.refunded)
-    == result.places[count].paid
+    == result.places[count].price
 
   // An earlier company's net cost never rises, and ends at its fair part.
   claim every i, place in @places { result.places[i].net_cost() <= place.net_cost() }
@@ -160,7 +165,7 @@ pub fn Ledger.with_newcomer(self, company_id: Str, weight: Weight, date: time.Da
     places.push(place.with_refund(Refund { payer_id: company_id, date, amount: refunds[i] }))
   }
 
-  places.push(Place { company_id, weight, joined: date, paid: @price_for(weight) })
+  places.push(Place { company_id, weight, joined: date, price: @price_for(weight) })
   prove places.sum(it => it.weight) == total
   Ledger { cost: @cost, places }
 }

@@ -16,7 +16,7 @@ fn net_costs(ledger: Ledger) -> List<Cents> { ledger.places.map(place => place.n
 
 test "three companies end up sharing the cost by weight" {
   ledger = ledger_of(60_000_00, 30, [20, 10])
-  expect ledger.places.map(place => place.paid) == [60_000_00, 24_000_00, 10_000_00]
+  expect ledger.places.map(place => place.price) == [60_000_00, 24_000_00, 10_000_00]
   expect ledger.places[0].refunds.map(refund => refund.amount) == [24_000_00, 6_000_00]
   expect ledger.places[1].refunds.map(refund => refund.amount) == [4_000_00]
   expect net_costs(ledger) == [30_000_00, 20_000_00, 10_000_00]
@@ -29,7 +29,7 @@ test "the newest company carries the odd cent until the next one joins" {
 
 test "a tiny company still pays something, and a refund can be nothing" {
   ledger = ledger_of(1_00, 1, [1_000, 1])
-  expect ledger.places.map(place => place.paid) == [1_00, 1_00, 1]
+  expect ledger.places.map(place => place.price) == [1_00, 1_00, 1]
   expect ledger.places[0].refunds.map(refund => refund.amount) == [1_00, 0]
 }
 
@@ -47,7 +47,7 @@ test "every joining is paid out in full, and leaves nobody worse off" (
   var ledger = ledger_of(cost, first, []), spent: List<Int> = [cost]
   for n, weight in later {
     ledger = ledger.with_newcomer("later {n}", weight, any_day())
-    payment = ledger.places[n + 1].paid
+    payment = ledger.places[n + 1].price
     refunds = ledger.places[..=n].map(place => place.refunds.last()?.amount else -1)
     expect payment > 0 and refunds.sum() == payment and refunds.all(refund => refund >= 0)
     for i, refund in refunds { spent[i] -= refund }

@@ -37,7 +37,7 @@ fn check_history(before: State, after: State, edit tx: saved_state.Tx) {
       new_score is not none or (old_score?.ledger.places.size else 0) <= 1
     })
 
-  kept_history = tx.keeps_rule("what has been paid is never rewritten", history_stays)
+  kept_history = tx.keeps_rule("a cost, a price or a refund is never rewritten", history_stays)
   proved require kept_history
 
   one_refund_each = all_ledger_changes(before, after, gives_one_refund_each)
@@ -82,7 +82,7 @@ fn all_ledgers(before: State, after: State, is_sound: fn(Ledger) -> Bool) -> Boo
 }
 
 fn refunds_equal_payments(was: Ledger, now: Ledger) -> Bool {
-  payment = now.places.get(was.places.size)?.paid else 0
+  payment = now.places.get(was.places.size)?.price else 0
   now.places.sum(it => it.refunded) == was.places.sum(it => it.refunded) + payment
 }
 
@@ -114,7 +114,7 @@ fn gives_one_refund_each(was: Ledger, now: Ledger) -> Bool {
   newcomer = now.places.get(was.places.size) else return now.places == was.places
   newcomer.refunds.is_empty() and every i, place in was.places {
     now.places[i].refunds.size == place.refunds.size + 1
-      and is_paid_by(now.places[i].refunds[place.refunds.size], newcomer)
+      and is_from(now.places[i].refunds[place.refunds.size], newcomer)
   }
 }
 
@@ -122,11 +122,11 @@ fn gives_one_refund_each(was: Ledger, now: Ledger) -> Bool {
 fn has_refund_from_each_latecomer(ledger: Ledger) -> Bool {
   every i, place in ledger.places {
     place.refunds.size == ledger.places.size - i - 1
-      and every n, refund in place.refunds { is_paid_by(refund, ledger.places[i + 1 + n]) }
+      and every n, refund in place.refunds { is_from(refund, ledger.places[i + 1 + n]) }
   }
 }
 
-fn is_paid_by(refund: Refund, latecomer: Place) -> Bool {
+fn is_from(refund: Refund, latecomer: Place) -> Bool {
   refund.payer_id == latecomer.company_id and refund.date == latecomer.joined
 }
 

@@ -56,7 +56,7 @@ pub fn of_joining(db: State, edit tx: Tx, archivist: Staff, score_id: Str) {
   ledger = db.ledger(viewer, score_id) else return
   for place in ledger.places {
     (subject, text): (Text, Text) = match place.refunds.last() {
-      none => ("Your company has joined", "You have joined {title} at {dollars(place.paid)}.")
+      none => ("Your company has joined", "You have joined {title} at {dollars(place.price)}.")
       some(refund) if refund.amount == 0 => continue
       some(refund) => {
         payer = db.company_name(archivist, refund.payer_id)

@@ -6,7 +6,7 @@ fn check_receipts(before: State, after: State, edit tx: saved_state.Tx) {
   is_billed = after.scores.all_changes(before.scores, (score_id, old_score, new_score) => {
     (some(was), some(now)) = (old_score, new_score) else return true
     newcomer = now.ledger.places.get(was.ledger.places.size) else return true
-    after.bills.get((newcomer.company_id, score_id)) == Bill { price: newcomer.paid }
+    after.bills.get((newcomer.company_id, score_id)) == Bill { price: newcomer.price }
   })
     and after.bills.all_changes(before.bills, (key, old_bill, _) => {
       old_bill is not none or is_newcomer(before, after, key)

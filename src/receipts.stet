@@ -97,7 +97,7 @@ export query of_place(archivist: Staff, db: State, company_id: Text, score_id: T
     company: books.company,
     title: db.listing(viewer, score_id).details.title,
     joined: place.joined,
-    price: place.paid,
+    price: place.price,
     balance: Balance(db, viewer, (company_id, score_id)),
     receipts: books.receipts.filter(receipt => receipt.id.score_id == score_id),
     ready_refunds: offered_refunds(db, archivist, books),

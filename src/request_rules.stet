@@ -50,7 +50,7 @@ fn check_requests(before: State, after: State, edit tx: saved_state.Tx) {
     taken = Quote {
       position: now.ledger.places.size,
       weight: newcomer.weight,
-      price: newcomer.paid,
+      price: newcomer.price,
     }
 
     not request.is_open() or request.quote == taken

@@ -118,7 +118,7 @@ test "no company takes another's name" {
 fn save_joining(edit db: State, score_id: Text, ledger: Ledger) {
   db.scores.put(score_id, Score { ..giselle(), ledger })
   db.joining_numbers.put(("cygnet", score_id), 2)
-  db.bills.put(("cygnet", score_id), Bill { price: ledger.places[ledger.places.size - 1].paid })
+  db.bills.put(("cygnet", score_id), Bill { price: ledger.places[ledger.places.size - 1].price })
 }
 
 // Returns the rule that stops an archivist from saving this in place of `shared_ledger()`.
@@ -137,19 +137,19 @@ test "companies join one at a time, and once each" {
 test "the refunds equal the newcomer's payment" {
   // The net costs still add up, since the newcomer's payment is made to look smaller.
   var places = copy shared_ledger().with_newcomer("cygnet", 10, any_day()).places
-  places[1] = Place { ..places[1], paid: 20_000_00, refunds: [], refunded: 0 }
+  places[1] = Place { ..places[1], price: 20_000_00, refunds: [], refunded: 0 }
   expect rule_against(forge(60_000_00, places)) == "the refunds equal the newcomer's payment"
 }
 
 test "an earlier company's net cost never rises" {
   var places = copy shared_ledger().places
-  places[1] = Place { ..places[1], weight: 19, paid: 22_800_00 }
-  places[0] = Place { ..places[0], weight: 31, paid: 61_200_00 }
+  places[1] = Place { ..places[1], weight: 19, price: 22_800_00 }
+  places[0] = Place { ..places[0], weight: 31, price: 61_200_00 }
   expect rule_against(forge(60_000_00, places)) == "an earlier company's net cost never rises"
 }
 
-test "what has been paid is never rewritten" {
-  rule = "what has been paid is never rewritten"
+test "a cost, a price or a refund is never rewritten" {
+  rule = "a cost, a price or a refund is never rewritten"
   var places = copy shared_ledger().places
   match each(0, 1, 2) {
     0 => places[1].company_id = "cygnet"
@@ -273,8 +273,8 @@ test "a joining leaves each company with its fair part" {
   // Cygnet's fair part of $1 is 14 cents and Aurora's is 42, so Aurora mustn't keep the odd cent.
   start = Ledger(1_00, "aurora", 30, any_day()).with_newcomer("borealis", 30, any_day())
   var places = copy start.with_newcomer("cygnet", 10, any_day()).places
-  places[0] = Place { ..places[0], paid: 1_01 }
-  places[2] = Place { ..places[2], paid: 15 }
+  places[0] = Place { ..places[0], price: 1_01 }
+  places[2] = Place { ..places[2], price: 15 }
   uneven = Score { ..giselle(), ledger: forge(1_00, places) }
   expect broken_rule("archivist", db => db.scores.put("new", uneven)) == rule
 }

@@ -11,7 +11,7 @@ pub data Holding {
   key score_id: Text,
   title: Text,
   joined: time.Date,
-  paid: Cents,
+  price: Cents,
   refunded: Cents,
   net_cost: Cents,
   owed: Cents,
@@ -133,7 +133,7 @@ fn without_payouts(company_id: Str, company: Str, held: [HeldScore]) -> Statemen
       score_id,
       title,
       joined: place.joined,
-      paid: place.paid,
+      price: place.price,
       refunded: place.refunded,
       net_cost: place.net_cost(),
       owed: bill?.owed() else 0,

@@ -63,7 +63,7 @@ pub spec fn State.has_just_joined(self, key: RequestKey, quote: Quote, date: tim
     and ledger.places.last() is some(newest)
     and newest.company_id == key.0
     and newest.weight == quote.weight
-    and newest.paid == quote.price
+    and newest.price == quote.price
     and newest.joined == date
 }
 

@@ -23,7 +23,7 @@ pub view Totals(books: Statement) {
     </div>
     <div>
       <dt>"Price of {books.holdings.size.with_noun("score", "scores")}"</dt>
-      <dd>{dollars(books.holdings.sum(it => it.paid))}</dd>
+      <dd>{dollars(books.holdings.sum(it => it.price))}</dd>
       if @to_pay > 0 {
         <dd class="warning">"{dollars(@to_pay)} still owed"</dd>
       }
@@ -55,7 +55,7 @@ pub view Books(books: Statement, is_archivist: Bool = false) {
 const holding_columns = [
   data_table.column("title", "Score", cell_class: "wrap"),
   data_table.column("joined", "Joined"),
-  data_table.column("paid", "Price"),
+  data_table.column("price", "Price"),
   data_table.column("owed", "Still owed"),
   data_table.column("refunded", "Refunds"),
   data_table.column("net_cost", "Net cost"),
@@ -70,7 +70,7 @@ view HoldingTable(books: Statement, is_archivist: Bool) {
       match field {
         "title" => <a class="row-link" href="/scores/{holding.score_id}">{holding.title}</a>
         "joined" => "{locale.date(holding.joined)}"
-        "paid" => "{dollars(holding.paid)}"
+        "price" => "{dollars(holding.price)}"
         "owed" if is_archivist and holding.owed > 0 => {
           <a
             href="/receipts/{books.company_id}/{holding.score_id}"

@@ -49,7 +49,7 @@ fn paid_out_on(refund: RefundLine) -> time.Date? {
 
 fn lines(books: Statement) -> List<Line> {
   places = books.holdings.map(it => {
-    Line { date: it.joined, title: it.title, price: it.paid, owed: it.owed }
+    Line { date: it.joined, title: it.title, price: it.price, owed: it.owed }
   })
 
   refunds = books.refunds.reversed().map(it => Line {

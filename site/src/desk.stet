@@ -84,7 +84,7 @@ view Arrivals(arrivals: List<Arrival>) {
             </span>
             <small>{locale.date(arrival.date)}</small>
           </div>
-          <span class="amount">{dollars(arrival.paid)}</span>
+          <span class="amount">{dollars(arrival.price)}</span>
         </li>
       }
     </ul>

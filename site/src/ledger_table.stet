@@ -10,7 +10,7 @@ const columns = [
   data_table.column("name", "Company", cell_class: "wrap"),
   data_table.column("joined", "Joined"),
   data_table.column("weight", "Weight"),
-  data_table.column("paid", "Price"),
+  data_table.column("price", "Price"),
   data_table.column("owed", "Still owed"),
   data_table.column("refunded", "Refunds"),
   data_table.column("net_cost", "Net cost"),
@@ -27,7 +27,7 @@ pub view LedgerTable(score_id: Text, holders: List<Holder>, is_archivist: Bool) 
           <span class.own={holder.is_own}>{holder.name}</span>
         }
         "joined" => "{locale.date(holder.joined)}"
-        "paid" => "{dollars(holder.paid)}"
+        "price" => "{dollars(holder.price)}"
         "owed" => <Owed score_id={score_id} holder={holder} is_archivist={is_archivist}/>
         "refunded" => <span class.success={holder.refunded > 0}>{dollars(holder.refunded)}</span>
         "net_cost" => <strong>{dollars(holder.net_cost)}</strong>

@@ -17,7 +17,9 @@ pub view ShareChart(page: ScorePage) {
       <li>
         <p>
           <strong>{holder.name}</strong>
-          <small class="muted">"{locale.date(holder.joined)} · price {dollars(holder.paid)}"</small>
+          <small class="muted">
+            "{locale.date(holder.joined)} · price {dollars(holder.price)}"
+          </small>
         </p>
         <Bar net_costs={page.history[i]} holders={page.holders}/>
       </li>
