@@ -1,4 +1,9 @@
-// Amounts are counted in whole cents, so that they add up exactly.
+// Amounts are counted in whole cents, so that they add up exactly. The code has one word for each:
+// - A `price` is what a place costs, whether or not any of it has come.
+// - What has come of it is `received`, and the rest is `owed`. That's only said of what a company
+//   owes the archive.
+// - A `refund` goes the other way, and its `payout` is either money that's sent or a setting off.
+// - `paid` is only said of money that has moved.
 
 pub type Cents = Int
 

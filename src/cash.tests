@@ -250,16 +250,16 @@ fn Site.expect_lists(self, model: Model) {
   owed = List.filled_by(4, place => model.owed(place))
   ready = model.refunds("Ready").sum(it => it.amount)
   summary = @archivist.send(Server.desk.summary())
-  expect (summary.to_come, summary.ready) == (owed.sum(), ready)
+  expect (summary.owed, summary.ready) == (owed.sum(), ready)
   expect @archivist.send(Server.receipts.list(Query {})).rows.map(it => it.owed)
     == owed.filter(it => it > 0)
-  expect @archivist.send(Server.payouts.list()).owed.flat_map(it => it.refunds).sum(it => it.amount)
+  expect @archivist.send(Server.payouts.list()).payees.flat_map(it => it.refunds).sum(it => it.amount)
     == ready
 }
 
 // `starts` has the time at which each step began.
 fn Site.expect_warnings(self, model: Model, starts: [Int]) {
-  var offers = @archivist.send(Server.payouts.list()).owed.flat_map(it => it.refunds)
+  var offers = @archivist.send(Server.payouts.list()).payees.flat_map(it => it.refunds)
   for place in 0..4 {
     (company_id, score_id) = @place_ids(place)
     offers.append(@archivist.send(Server.receipts.of_place(company_id, score_id)).ready_refunds)

@@ -75,7 +75,7 @@ export query one(user: User, db: State, id: Text) -> ScorePage {
   entry = Entry(db, viewer, id)
   ledger = db.ledger(viewer, id) else return ScorePage { entry }
   names = db.holder_names(viewer, id)
-  owed = debts(db, viewer, id, ledger)
+  owed = owed_by_holders(db, viewer, id, ledger)
   ScorePage { entry, holders: holders(viewer, ledger, names, owed), history: history(ledger) }
 }
 
@@ -102,7 +102,7 @@ spec fn is_true_line(
     }
 }
 
-pub fn debts(db: State, viewer: Viewer, score_id: Text, ledger: Ledger) -> List<Cents?> {
+pub fn owed_by_holders(db: State, viewer: Viewer, score_id: Text, ledger: Ledger) -> List<Cents?> {
   ledger.places.map(place => db.owed_by(viewer, (place.company_id, score_id)))
 }
 

@@ -197,7 +197,7 @@ pub fn State.add_receipt(
   @bills.put(key, Bill { ..bill, receipts: bill.receipts + [receipt] })
 }
 
-// If it set a refund off, that refund is owed again.
+// If it set a refund off, that refund is ready again.
 pub fn State.void_receipt(edit self, tx: saved_state.Tx, key: ReceiptKey, reason: Note) {
   (company_id, score_id, position) = key
   place: PlaceKey = (company_id, score_id)

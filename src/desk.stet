@@ -8,11 +8,11 @@ import ./statement { Statement }
 // A latecomer's joining.
 pub data Arrival { score_id: Text, title: Text, company: Text, date: time.Date, price: Cents }
 
-// `held` is what has been received, less what has been paid out. `arrivals` has only the latest
-// few, with the newest first.
+// `owed` is what's still to come in, and `held` is what has been received, less what has been paid
+// out. `arrivals` has only the latest few, with the newest first.
 pub data Summary {
   score_count: Int,
-  to_come: Cents,
+  owed: Cents,
   held: Cents,
   ready: Cents,
   arrivals: List<Arrival>,
@@ -26,14 +26,14 @@ export query summary(archivist: Staff, db: State) -> Summary {
 
 fn summarize(db: State, viewer: Viewer, company_ids: [Text]) -> Summary {
   statements = company_ids.map(id => Statement(db, viewer, id))
-  to_come = statements.sum(books => books.owed())
+  owed = statements.sum(books => books.owed())
   ready = statements.sum(books => books.total_of(:ready))
   Summary {
     score_count: db.score_ids(viewer).size,
-    to_come,
+    owed,
 
     // The refunds add up to the latecomers' prices, so those that haven't gone are held or to come.
-    held: ready + statements.sum(books => books.total_of(:waiting)) - to_come,
+    held: ready + statements.sum(books => books.total_of(:waiting)) - owed,
     ready,
     arrivals: latest_arrivals(db, viewer),
   }

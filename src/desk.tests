@@ -24,7 +24,7 @@ test "a new archive's desk says how to begin" with test_tabs {
 test "the desk adds up the archive, and lists the latest to join" with test_tabs {
   play(() => {
     archivist = copy busy_archive().archivist
-    auroras = archivist.send(Server.payouts.list()).owed[0].refunds.map(refund => refund.id)
+    auroras = archivist.send(Server.payouts.list()).payees[0].refunds.map(refund => refund.id)
     archivist.send(Server.payouts.mark_paid(auroras))
 
     tab = archivist.open_tab("/")
@@ -71,9 +71,9 @@ test "a joining that an older release saved counts as received in full, with no 
   expect Statement(db, viewer, "Alder").refunds.map(it => "{it.payer}: {it.status.label}")
     == ["Cedar: Waiting", if was_paid_out { "Birch: Paid out" } else { "Birch: Ready" }]
 
-  Summary { to_come, held, ready, .. } = summarize(db, viewer, ["Alder", "Birch", "Cedar"])
+  Summary { owed, held, ready, .. } = summarize(db, viewer, ["Alder", "Birch", "Cedar"])
   left = if was_paid_out { 0 } else { 15_000_00 }
-  expect (to_come, held, ready) == (20_000_00, left, left)
+  expect (owed, held, ready) == (20_000_00, left, left)
 }
 
 test "a refund from such a joining can be set off from the day of that joining" {

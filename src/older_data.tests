@@ -67,7 +67,7 @@ test "saved prices, receipts, payouts and requests are read as they were" with t
     expect tab.texts(prices) == ["$60,000.00", "$15,000.00", "$20,000.00"]
 
     tab.click("Payouts")
-    expect tab.texts(css(".debts h2, .marked-before"))
+    expect tab.texts(css(".payees h2, .marked-before"))
       == ["Alder", "Marked as paid on Mar 10, 2027, then undone"]
     tab.click("Companies")
     tab.click("Birch")

@@ -33,18 +33,18 @@ pub fn offered_refunds(db: State, archivist: Staff, books: Statement) -> List<Of
   })
 }
 
-// `owes` is what the company itself still owes, which its refunds could be set against.
-pub data Debt { key company_id: Text, company: Text, owes: Cents, refunds: List<OfferedRefund> }
+// A company that has refunds ready. They could also be set against what it still owes itself.
+pub data Payee { key company_id: Text, company: Text, owed: Cents, refunds: List<OfferedRefund> }
 
 // Both lists are in the order that they're shown: by company, and with the latest payout first.
-pub data Payouts { owed: List<Debt> = [], recent: List<RefundLine> = [] }
+pub data Payouts { payees: List<Payee> = [], recent: List<RefundLine> = [] }
 
 // Older payouts are in each company's own books.
 const recent_count = 100
 
 export query list(archivist: Staff, db: State) -> Payouts {
   claim if succeeds {
-    every debt in result.owed { has_true_warnings(db, debt.refunds) }
+    every payee in result.payees { has_true_warnings(db, payee.refunds) }
   }
 
   viewer = Viewer(archivist)
@@ -52,30 +52,26 @@ export query list(archivist: Staff, db: State) -> Payouts {
   for company_id, company in db.all_companies(archivist) {
     books = Statement(db, viewer, company_id)
     payouts.recent.append(books.refunds.filter(refund => refund.paid_out is not none))
-    owed = offered_refunds(db, archivist, books)
-    if not owed.is_empty() {
-      payouts.owed.push(Debt {
-        company_id,
-        company: company.name,
-        owes: books.owed(),
-        refunds: owed,
-      })
+    refunds = offered_refunds(db, archivist, books)
+    if not refunds.is_empty() {
+      payouts.payees.push(Payee { company_id, company: company.name, owed: books.owed(), refunds })
     }
   }
 
-  payouts.owed.sort_by(debt => debt.company)
+  payouts.payees.sort_by(payee => payee.company)
   payouts.recent.sort_by(refund => refund.paid_out else Moment.epoch())
   payouts.recent.reverse()
   payouts.recent.truncate(recent_count)
   payouts
 }
 
-// This names each refund, so one that came after the screen was drawn stays owed.
+// This names each refund, so one that came after the screen was drawn stays ready.
 export mutation mark_paid(_: Staff, edit db: State, edit tx: Tx, refunds: List<RefundId>) {
   for id in refunds { db.add_payout(tx, id.key()) }
 }
 
-// For a refund that was marked by mistake. `marked_at` keeps this from undoing a later payout.
+// Undoes a payout, and is named after the button that does so. `marked_at` keeps it from undoing a
+// later one.
 export mutation mark_owed(
   archivist: Staff,
   edit db: State,

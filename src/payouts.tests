@@ -12,7 +12,7 @@ import ./statement { busy_archive }
 
 with scenarios
 
-fn owed_to_aurora(archive: Archive) -> List<RefundId> {
+fn auroras_unpaid(archive: Archive) -> List<RefundId> {
   refunds = archive.archivist.send(Server.statement.of_company(archive.aurora)).refunds
   refunds.filter(refund => refund.paid_out is none).map(refund => refund.id)
 }
@@ -22,17 +22,17 @@ test "an archivist marks a company as paid, its manager sees that, and a slip is
   play(() => {
     archive = busy_archive()
     tab = archive.archivist.open_tab("/payouts")
-    expect tab.texts(css(".debts h2")) == ["Aurora", "Borealis", "Cygnet"]
-    expect tab.texts(css(".debts .amount")) == ["$30,000.00", "$10,000.00", "$1,500.00"]
+    expect tab.texts(css(".payees h2")) == ["Aurora", "Borealis", "Cygnet"]
+    expect tab.texts(css(".payees .amount")) == ["$30,000.00", "$10,000.00", "$1,500.00"]
     tab.click("Mark Borealis as paid")
     expect tab.is_visible("Have you sent $10,000.00 to Borealis?")
     tab.click("Yes, it's sent")
-    expect tab.texts(css(".debts h2")) == ["Aurora", "Cygnet"]
+    expect tab.texts(css(".payees h2")) == ["Aurora", "Cygnet"]
     expect tab.count(css(".recent tbody tr")) == 3
 
     tab.click("Undo $4,000.00 to Borealis")
     tab.click("Mark as owed")
-    expect tab.texts(css(".debts .amount")) == ["$30,000.00", "$4,000.00", "$1,500.00"]
+    expect tab.texts(css(".payees .amount")) == ["$30,000.00", "$4,000.00", "$1,500.00"]
     bo = add_manager(archive.archivist, "bo", archive.borealis).open_tab("/")
     expect bo.is_visible("$4,000.00 still to be paid out")
     expect bo.texts(css(".refunds .status"))
@@ -40,7 +40,7 @@ test "an archivist marks a company as paid, its manager sees that, and a slip is
   })
 }
 
-test "a refund that comes while the question is open stays owed" with test_tabs {
+test "a refund that comes while the question is open stays ready" with test_tabs {
   play(() => {
     archive = Archive()
     tab = archive.archivist.open_tab("/payouts")
@@ -51,7 +51,7 @@ test "a refund that comes while the question is open stays owed" with test_tabs 
     archive.join_and_pay(archive.giselle, archive.cygnet)
     wait(15s)
     tab.click("Yes, it's sent")
-    expect tab.texts(css(".debts .amount")) == ["$6,000.00", "$4,000.00"]
+    expect tab.texts(css(".payees .amount")) == ["$6,000.00", "$4,000.00"]
   })
 }
 
@@ -60,8 +60,9 @@ test "if two archivists mark the same refund, the second is warned" {
     simulate(only: [], () => {
       archive = Archive()
       archive.join_and_pay(archive.giselle, archive.borealis)
-      owed = owed_to_aurora(archive)
-      replies = tasks.map_index(2, _ => archive.archivist.post_call(Server.payouts.mark_paid(owed)))
+      unpaid = auroras_unpaid(archive)
+      replies =
+        tasks.map_index(2, _ => archive.archivist.post_call(Server.payouts.mark_paid(unpaid)))
       expect replies.count(reply => reply.status() == 200) == 1
       expect replies.count(reply => reply.contains("already marked that as paid")) == 1
     })
@@ -72,13 +73,13 @@ test "a refund that doesn't exist can't be marked, and nor can any by a manager"
   play(() => {
     archive = Archive()
     archive.join_and_pay(archive.giselle, archive.borealis)
-    owed = owed_to_aurora(archive)
-    made_up = RefundId { ..owed[0], payer_id: archive.cygnet }
-    expect archive.archivist.send(Server.payouts.mark_paid(owed + [made_up])) fails e
+    unpaid = auroras_unpaid(archive)
+    made_up = RefundId { ..unpaid[0], payer_id: archive.cygnet }
+    expect archive.archivist.send(Server.payouts.mark_paid(unpaid + [made_up])) fails e
       and e.message == "There's no such refund."
     ann = add_manager(archive.archivist, "ann", archive.aurora)
-    expect ann.send(Server.payouts.mark_paid(owed)) fails e and e.kind is :forbidden
-    expect owed_to_aurora(archive) == owed
+    expect ann.send(Server.payouts.mark_paid(unpaid)) fails e and e.kind is :forbidden
+    expect auroras_unpaid(archive) == unpaid
   })
 }
 
@@ -86,22 +87,22 @@ test "a late undo leaves a newer payout alone" {
   play(() => {
     archive = Archive()
     archive.join_and_pay(archive.giselle, archive.borealis)
-    (archivist, owed) = (copy archive.archivist, owed_to_aurora(archive))
-    archivist.send(Server.payouts.mark_paid(owed))
+    (archivist, unpaid) = (copy archive.archivist, auroras_unpaid(archive))
+    archivist.send(Server.payouts.mark_paid(unpaid))
     marked_at = archivist.send(Server.payouts.list()).recent[0].paid_out else panic("it's marked")
-    archivist.send(Server.payouts.mark_owed(owed[0], marked_at))
+    archivist.send(Server.payouts.mark_owed(unpaid[0], marked_at))
     wait(1m)
-    archivist.send(Server.payouts.mark_paid(owed))
-    expect archivist.send(Server.payouts.mark_owed(owed[0], marked_at)) fails _
-    expect owed_to_aurora(archive).is_empty()
+    archivist.send(Server.payouts.mark_paid(unpaid))
+    expect archivist.send(Server.payouts.mark_owed(unpaid[0], marked_at)) fails _
+    expect auroras_unpaid(archive).is_empty()
   })
 }
 
 test "the latest payout is listed first" with test_tabs {
   play(() => {
     archivist = copy busy_archive().archivist
-    for debt in archivist.send(Server.payouts.list()).owed {
-      archivist.send(Server.payouts.mark_paid([debt.refunds[0].id]))
+    for payee in archivist.send(Server.payouts.list()).payees {
+      archivist.send(Server.payouts.mark_paid([payee.refunds[0].id]))
       wait(1h)
     }
 
@@ -113,7 +114,7 @@ test "the latest payout is listed first" with test_tabs {
   })
 }
 
-test "a refund of nothing isn't listed as owed, and can't be marked" {
+test "a refund of nothing isn't listed, and can't be marked" {
   play(() => {
     archive = Archive()
     archive.set_weight(archive.aurora, 1)
@@ -121,7 +122,7 @@ test "a refund of nothing isn't listed as owed, and can't be marked" {
     trifle = add_score(archive.archivist, "Trifle", "1.00", archive.aurora)
     archive.join_and_pay(trifle, archive.borealis)
     archive.join_and_pay(trifle, archive.cygnet)
-    expect owed_to_aurora(archive).map(id => id.payer_id) == [archive.borealis]
+    expect auroras_unpaid(archive).map(id => id.payer_id) == [archive.borealis]
 
     nothing = RefundId { company_id: archive.aurora, score_id: trifle, payer_id: archive.cygnet }
     expect archive.archivist.send(Server.payouts.mark_paid([nothing])) fails e
@@ -160,7 +161,7 @@ test "a refund is offered once the last of its latecomer's price has come" with 
       and e.message == "Nothing was marked, since a refund is waiting for Cedar to pay in full."
 
     tab = grove.archivist.open_tab("/payouts")
-    expect tab.texts(css(".debts .amount")) == ["$15,000.00"]
+    expect tab.texts(css(".payees .amount")) == ["$15,000.00"]
     tab.click("Mark Alder as paid")
     tab.click("Yes, it's sent")
     expect grove.desk() == (20_000, 0, 0)
@@ -191,10 +192,10 @@ test "a refund that was sent, and undone for a bounced check, is offered with a 
     expect grove.desk() == (0, 35_000, 35_000)
 
     tab = grove.archivist.open_tab("/payouts")
-    expect tab.texts(css(".debts h2, .debts .amount"))
+    expect tab.texts(css(".payees h2, .payees .amount"))
       == ["Alder", "$30,000.00", "Birch", "$5,000.00"]
     expect warnings(tab) == ["Marked as paid on Mar 10, 2027, then undone"]
-    expect tab.has_text(css(".debts li", showing: "Birch, Feb 1, 2027"), "then undone")
+    expect tab.has_text(css(".payees li", showing: "Birch, Feb 1, 2027"), "then undone")
 
     tab.click("Mark Birch as paid")
     expect not tab.has_text(css("dialog"), "before")
@@ -220,7 +221,7 @@ test "if two archivists undo one payout, neither is refused, and it's offered on
     undoing = Server.payouts.mark_owed(line.id, line.paid_out else panic("it's marked"))
     archivists = [copy grove.archivist, invited("ida", :archivist).0]
     expect tasks.map_index(2, i => archivists[i].post_call(undoing).status()) == [200, 200]
-    expect grove.archivist.open_tab("/payouts").texts(css(".debts :is(h2, .number, .warning)"))
+    expect grove.archivist.open_tab("/payouts").texts(css(".payees :is(h2, .number, .warning)"))
       == ["Alder", "Marked as paid on Mar 10, 2027, then undone", "$15,000.00"]
   })
 }

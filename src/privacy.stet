@@ -68,7 +68,7 @@ pub fn score_page_keeps_secrets(a: State, b: State, user: User, id: Text) -> Pro
   proof same_entry(a, b, viewer, id)
   proof same_ledger(a, b, viewer, id)
   proof same_names(a, b, viewer, id)
-  proof same_debts(a, b, viewer, id)
+  proof same_owed_by_holders(a, b, viewer, id)
   from_a = outcome(() => catalog.one(user, a, id))
   from_b = outcome(() => catalog.one(user, b, id))
   proof_only(identical(from_a, from_b))

@@ -28,15 +28,15 @@ proof fn same_names(a: State, b: State, viewer: Viewer, id: Str) {
   }
 }
 
-proof fn same_debt(a: State, b: State, viewer: Viewer, key: (Text, Text)) {
+proof fn same_owed_by(a: State, b: State, viewer: Viewer, key: (Text, Text)) {
   require look_alike(a, b, viewer)
   claim identical(a.owed_by(viewer, key), b.owed_by(viewer, key))
 }
 
-proof fn same_debts(a: State, b: State, viewer: Viewer, id: Text) {
+proof fn same_owed_by_holders(a: State, b: State, viewer: Viewer, id: Text) {
   require look_alike(a, b, viewer)
   claim if a.ledger(viewer, id) is some(ledger) {
-    identical(catalog.debts(a, viewer, id, ledger), catalog.debts(b, viewer, id, ledger))
+    identical(catalog.owed_by_holders(a, viewer, id, ledger), catalog.owed_by_holders(b, viewer, id, ledger))
   }
 
   if a.ledger(viewer, id) is some(ledger) {
@@ -46,7 +46,7 @@ proof fn same_debts(a: State, b: State, viewer: Viewer, id: Text) {
         b.owed_by(viewer, (place.company_id, id)),
       )
     } by {
-      same_debt(a, b, viewer, (place.company_id, id))
+      same_owed_by(a, b, viewer, (place.company_id, id))
     }
   }
 }

@@ -100,8 +100,8 @@ pub fn Grove.undo(self, company_id: Text, payer_id: Text) {
 // What's still to come in, held, and ready to pay out, in whole dollars.
 pub fn Grove.desk(self) -> (Int, Int, Int) {
   summary = @archivist.send(Server.desk.summary())
-  expect [summary.to_come, summary.held, summary.ready].all(cents => cents % 100 == 0)
-  (summary.to_come / 100, summary.held / 100, summary.ready / 100)
+  expect [summary.owed, summary.held, summary.ready].all(cents => cents % 100 == 0)
+  (summary.owed / 100, summary.held / 100, summary.ready / 100)
 }
 
 test "a latecomer owes its price, and a score's first company can't be given a receipt" {
@@ -372,8 +372,8 @@ fn pay_out_100_more(grove: Grove) {
     for id in ids[1..] { grove.archive().join_and_pay(score_id, id) }
   }
 
-  debts = grove.archivist.send(Server.payouts.list()).owed
-  grove.archivist.send(Server.payouts.mark_paid(debts.flat_map(it => it.refunds.map(r => r.id))))
+  payees = grove.archivist.send(Server.payouts.list()).payees
+  grove.archivist.send(Server.payouts.mark_paid(payees.flat_map(it => it.refunds.map(r => r.id))))
 }
 
 test "a receipt is refused if what's owed has changed and changed back" {
@@ -425,7 +425,7 @@ test "a ready refund is set against what its company owes" with test_tabs {
     bi = add_manager(grove.archivist, "bi", grove.birch)
     expect grove.desk() == (5_000, 30_000, 20_000)
     tab = grove.archivist.open_tab("/payouts")
-    expect tab.texts(css(".debts .warning")) == ["It still owes $5,000.00 itself."]
+    expect tab.texts(css(".payees .warning")) == ["It still owes $5,000.00 itself."]
 
     wait(1m)
     since = checkpoint()
@@ -444,7 +444,7 @@ test "a ready refund is set against what its company owes" with test_tabs {
       and e.message == "That refund has already been set off."
 
     tab.click("Payouts")
-    expect tab.texts(css(".debts h2, .debts .amount")) == ["Alder", "$30,000.00"]
+    expect tab.texts(css(".payees h2, .payees .amount")) == ["Alder", "$30,000.00"]
     expect tab.texts(css(".recent td"))
       == ["Birch", "Giselle", "Cedar", "Set off", "$5,000.00", "Undo"]
     expect mails_to("bi", since) == [

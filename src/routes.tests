@@ -159,9 +159,9 @@ fn Site.apply(self, step: Step) {
     :resize(who, weight) => @archive.set_weight(@company_ids[who], weight)
     :collect(who) => @archive.collect(@score_id, @company_ids[who])
     :pay_out(who) => {
-      debts = archivist.send(Server.payouts.list()).owed.filter(it => it.company == names[who])
+      payees = archivist.send(Server.payouts.list()).payees.filter(it => it.company == names[who])
       archivist.send(
-        Server.payouts.mark_paid(debts.flat_map(it => it.refunds.map(line => line.id)))
+        Server.payouts.mark_paid(payees.flat_map(it => it.refunds.map(line => line.id)))
       )
     }
     :crash => {

@@ -118,7 +118,7 @@ fn fill_archive(pattern: Str) -> List<Visit> {
     ("/scores/{score}/join/{ids[3]}", "Decline"),
     (place, css(".set-offs button")),
     (place, css(".receipts tbody button")),
-    ("/payouts", css(".debts button")),
+    ("/payouts", css(".payees button")),
     ("/payouts", css(".recent tbody button")),
   ]
 

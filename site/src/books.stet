@@ -10,22 +10,22 @@ import ./books_sheet
 import ./receipt_table { ReceiptTable }
 
 pub view Totals(books: Statement) {
-  live owed = books.refunds.filter(it => it.paid_out is none).sum(it => it.amount)
-  live to_pay = books.holdings.sum(it => it.owed)
+  live to_pay_out = books.refunds.filter(it => it.paid_out is none).sum(it => it.amount)
+  live owed = books.holdings.sum(it => it.owed)
 
   <dl class="stats">
     <div>
       <dt>"Refunds so far"</dt>
       <dd>{dollars(books.holdings.sum(it => it.refunded))}</dd>
-      if @owed > 0 {
-        <dd class="warning">"{dollars(@owed)} still to be paid out"</dd>
+      if @to_pay_out > 0 {
+        <dd class="warning">"{dollars(@to_pay_out)} still to be paid out"</dd>
       }
     </div>
     <div>
       <dt>"Price of {books.holdings.size.with_noun("score", "scores")}"</dt>
       <dd>{dollars(books.holdings.sum(it => it.price))}</dd>
-      if @to_pay > 0 {
-        <dd class="warning">"{dollars(@to_pay)} still owed"</dd>
+      if @owed > 0 {
+        <dd class="warning">"{dollars(@owed)} still owed"</dd>
       }
     </div>
     <div><dt>"Net cost"</dt><dd>{dollars(books.holdings.sum(it => it.net_cost))}</dd></div>
@@ -144,14 +144,14 @@ pub view UndoButton(refund: RefundLine, label: Str) {
     <button
       class="ghost small"
       aria-label="Undo {dollars(refund.amount)} {label}"
-      on.click={await ask_to_mark_owed(refund, paid_out)}
+      on.click={await ask_to_undo(refund, paid_out)}
     >
       "Undo"
     </button>
   }
 }
 
-fn ask_to_mark_owed(take refund: RefundLine, paid_out: Moment) {
+fn ask_to_undo(take refund: RefundLine, paid_out: Moment) {
   question = "Is {refund.company} still owed this {dollars(refund.amount)}?"
   detail = if refund.status is :set_off {
     "It was set off, so its receipt will be voided."

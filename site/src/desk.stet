@@ -59,8 +59,8 @@ view Figures(summary: Summary) {
     <div><dt>"Scores"</dt><dd>"{summary.score_count}"</dd></div>
     <div>
       <dt>"Still to come in"</dt>
-      <dd>{dollars(summary.to_come)}</dd>
-      if summary.to_come > 0 { <dd><a href="/receipts">"See who owes"</a></dd> }
+      <dd>{dollars(summary.owed)}</dd>
+      if summary.owed > 0 { <dd><a href="/receipts">"See who owes"</a></dd> }
     </div>
     <div><dt>"Held"</dt><dd>{dollars(summary.held)}</dd></div>
     <div>

@@ -1,5 +1,5 @@
-.debts { display: grid; grid-template-columns: repeat(auto-fill, minmax(min(22rem, 100%), 1fr)); gap: 1.25rem }
-.debts:empty { display: none }
+.payees { display: grid; grid-template-columns: repeat(auto-fill, minmax(min(22rem, 100%), 1fr)); gap: 1.25rem }
+.payees:empty { display: none }
 .card { display: flex; flex-direction: column; gap: .5rem }
 .card h2 { margin: 0; font-family: var(--font-heading); font-size: 1.25rem }
 .card h2 a { color: inherit; text-decoration: none }

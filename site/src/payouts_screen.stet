@@ -1,9 +1,9 @@
-// Where an archivist sees what's owed to each company, and marks it once it has been sent.
+// Where an archivist sees each company's ready refunds, and marks them once they have been sent.
 import locale
 import extra/data_table
 import widgets/dialog
 import ../../share/money { dollars }
-import ../../src/payouts { Debt }
+import ../../src/payouts { Payee }
 import ../../src/statement { RefundLine }
 import ./books { row_id, UndoButton }
 import ./layout { Shell }
@@ -13,7 +13,7 @@ view PayoutsScreen() at "/payouts" in Shell {
   live payouts = await Server.payouts.list()
 
   // This is a copy, so that just the refunds that the question adds up are marked.
-  var marking: Debt? = none
+  var marking: Payee? = none
 
   <title>"Payouts"</title>
   <header>
@@ -22,54 +22,54 @@ view PayoutsScreen() at "/payouts" in Shell {
       <p>"A refund is listed once its latecomer has paid in full. Send it, and mark it here."</p>
     </hgroup>
   </header>
-  if @payouts.owed.is_empty() { <p class="empty">"No refund is ready to pay out."</p> }
-  <div class="debts">
-    for debt in @payouts.owed { <DebtCard debt={debt} on.mark={@marking = debt}/> }
+  if @payouts.payees.is_empty() { <p class="empty">"No refund is ready to pay out."</p> }
+  <div class="payees">
+    for payee in @payouts.payees { <PayeeCard payee={payee} on.mark={@marking = payee}/> }
   </div>
   <section class="recent">
     <h2>"Paid out recently"</h2>
     <RecentTable refunds={@payouts.recent}/>
   </section>
-  if @marking is some(debt) {
-    current = @payouts.owed.first_where(it => it.company_id == debt.company_id) else debt
-    <MarkDialog debt={debt} current={current} on.close={@marking = none}/>
+  if @marking is some(payee) {
+    current = @payouts.payees.first_where(it => it.company_id == payee.company_id) else payee
+    <MarkDialog payee={payee} current={current} on.close={@marking = none}/>
   }
 }
 
-view DebtCard(debt: Debt, on.mark) {
+view PayeeCard(payee: Payee, on.mark) {
   <article class="card">
-    <h2><a href="/companies/{debt.company_id}">{debt.company}</a></h2>
+    <h2><a href="/companies/{payee.company_id}">{payee.company}</a></h2>
     <ul class="list">
-      for refund in debt.refunds {
+      for refund in payee.refunds {
         <OfferedRow refund={refund}>
           <span class="number">{dollars(refund.amount)}</span>
         </OfferedRow>
       }
     </ul>
-    if debt.owes > 0 {
-      <p class="warning"><small>"It still owes {dollars(debt.owes)} itself."</small></p>
+    if payee.owed > 0 {
+      <p class="warning"><small>"It still owes {dollars(payee.owed)} itself."</small></p>
     }
     <footer>
-      <span class="amount">{dollars(debt.refunds.sum(it => it.amount))}</span>
-      <button aria-label="Mark {debt.company} as paid" on.click={on.mark()}>"Mark as paid"</button>
+      <span class="amount">{dollars(payee.refunds.sum(it => it.amount))}</span>
+      <button aria-label="Mark {payee.company} as paid" on.click={on.mark()}>"Mark as paid"</button>
     </footer>
   </article>
 }
 
 // `current` has the latest warnings, since a colleague may mark and undo while this is open.
-view MarkDialog(debt: Debt, current: Debt, on.close) {
-  live total = dollars(debt.refunds.sum(it => it.amount))
+view MarkDialog(payee: Payee, current: Payee, on.close) {
+  live total = dollars(payee.refunds.sum(it => it.amount))
   live warned = Set.of(current.refunds.filter(it => it.marked_before is not none).map(it => it.id))
-  live marked_before = debt.refunds.filter(it => @warned.has(it.id)).sum(it => it.amount)
+  live marked_before = payee.refunds.filter(it => @warned.has(it.id)).sum(it => it.amount)
 
   <dialog.Dialog aria-label="Mark as paid" on.close={on.close()}>
     <form
       on.submit={
-        await Server.payouts.mark_paid(debt.refunds.map(it => it.id))
+        await Server.payouts.mark_paid(payee.refunds.map(it => it.id))
         await on.close()
       }
     >
-      <h2>"Have you sent {@total} to {debt.company}?"</h2>
+      <h2>"Have you sent {@total} to {payee.company}?"</h2>
       if @marked_before > 0 {
         <p class="alert warning">
           "{dollars(@marked_before)} of the {@total} was marked as paid before, then undone."
