@@ -126,7 +126,7 @@ test "not even its own manager can tell that a company's payout was undone" with
     _ = worlds.secretly(owner: grove.archivist, outsiders: outsiders, () => {
       grove.mark_paid(grove.alder, grove.birch)
       line = grove.line(grove.alder, grove.birch)
-      marked_at = line.paid_out else panic("it's marked")
+      marked_at = line.status.marked_at() else panic("it's marked")
       grove.archivist.post_call(Server.payouts.mark_owed(line.id, marked_at))
     })
 

@@ -1,6 +1,7 @@
 // Receipts, payouts and setting off against a plain model, which is written from NOTES.md and
 // shares no code with the server. Alder is company 0, Birch 1 and Cedar 2.
 import calls { Seen }
+import time
 import extra/data_table { Query }
 import server/scenarios { TestClient, checkpoint, kill, start, wait }
 import ../share/money { dollars }
@@ -208,7 +209,8 @@ fn Site.apply(self, model: Model, step: Step) {
       @archivist.send(Server.receipts.set_off(@shown(place), @refund_id(refund), date, ""))
     :undo(refund) => {
       id = @refund_id(refund)
-      marked_at = @books(earnings[refund].who).refunds.first_where(it => it.id == id)?.paid_out
+      marked_at =
+        @books(earnings[refund].who).refunds.first_where(it => it.id == id)?.status.marked_at()
       @archivist.send(Server.payouts.mark_owed(id, marked_at else Moment.epoch()))
     }
     :use_date(_) => {}
@@ -223,8 +225,9 @@ fn Site.expect_books(self, model: Model) {
   books = List.filled_by(3, who => @books(who))
   for refund, earning in earnings {
     line = books[earning.who].refunds.first_where(it => it.id == @refund_id(refund))
-    expect line?.amount == earning.amount and line?.status.label == model.status(refund)
-    expect line?.set_off_on == model.set_off_by(refund)
+    expect line?.amount == earning.amount and line?.status.label() == model.status(refund)
+    set_off_on: time.Date? = if line?.status is some(:set_off(_, date)) { date } else { none }
+    expect set_off_on == model.set_off_by(refund)
       .map(((place, position)) => day(model.entries[place][position].date))
   }
 
@@ -241,7 +244,7 @@ fn Site.expect_books(self, model: Model) {
   // Whatever the model says, no more cash has gone than has come.
   cash_in =
     books.flat_map(it => it.receipts).filter(it => not it.is_set_off and it.void_reason is none)
-  cash_out = books.flat_map(it => it.refunds).filter(it => it.status is :paid_out)
+  cash_out = books.flat_map(it => it.refunds).filter(it => it.status is :paid_out(_))
   held = @archivist.send(Server.desk.summary()).held
   expect held == cash_in.sum(it => it.amount) - cash_out.sum(it => it.amount) and held >= 0
 }
@@ -253,7 +256,9 @@ fn Site.expect_lists(self, model: Model) {
   expect (summary.owed, summary.ready) == (owed.sum(), ready)
   expect @archivist.send(Server.receipts.list(Query {})).rows.map(it => it.owed)
     == owed.filter(it => it > 0)
-  expect @archivist.send(Server.payouts.list()).payees.flat_map(it => it.refunds).sum(it => it.amount)
+  expect @archivist.send(Server.payouts.list()).payees
+      .flat_map(it => it.refunds)
+      .sum(it => it.amount)
     == ready
 }
 

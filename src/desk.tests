@@ -68,7 +68,7 @@ test "a joining that an older release saved counts as received in full, with no 
   expect books.owed() == 0 and books.receipts.is_empty()
   expect db.add_receipt(tx, ("Birch", "giselle"), 1, day("2027-03-10"), "") fails e
     and e.message == "Nothing is owed for that score."
-  expect Statement(db, viewer, "Alder").refunds.map(it => "{it.payer}: {it.status.label}")
+  expect Statement(db, viewer, "Alder").refunds.map(it => "{it.payer}: {it.status.label()}")
     == ["Cedar: Waiting", if was_paid_out { "Birch: Paid out" } else { "Birch: Ready" }]
 
   Summary { owed, held, ready, .. } = summarize(db, viewer, ["Alder", "Birch", "Cedar"])

@@ -51,7 +51,7 @@ export query list(archivist: Staff, db: State) -> Payouts {
   var payouts = Payouts {}
   for company_id, company in db.all_companies(archivist) {
     books = Statement(db, viewer, company_id)
-    payouts.recent.append(books.refunds.filter(refund => refund.paid_out is not none))
+    payouts.recent.append(books.refunds.filter(refund => refund.status.marked_at() is not none))
     refunds = offered_refunds(db, archivist, books)
     if not refunds.is_empty() {
       payouts.payees.push(Payee { company_id, company: company.name, owed: books.owed(), refunds })
@@ -59,7 +59,7 @@ export query list(archivist: Staff, db: State) -> Payouts {
   }
 
   payouts.payees.sort_by(payee => payee.company)
-  payouts.recent.sort_by(refund => refund.paid_out else Moment.epoch())
+  payouts.recent.sort_by(refund => refund.status.marked_at() else Moment.epoch())
   payouts.recent.reverse()
   payouts.recent.truncate(recent_count)
   payouts

@@ -14,7 +14,7 @@ with scenarios
 
 fn auroras_unpaid(archive: Archive) -> List<RefundId> {
   refunds = archive.archivist.send(Server.statement.of_company(archive.aurora)).refunds
-  refunds.filter(refund => refund.paid_out is none).map(refund => refund.id)
+  refunds.filter(refund => refund.status.marked_at() is none).map(refund => refund.id)
 }
 
 test "an archivist marks a company as paid, its manager sees that, and a slip is undone"
@@ -89,7 +89,8 @@ test "a late undo leaves a newer payout alone" {
     archive.join_and_pay(archive.giselle, archive.borealis)
     (archivist, unpaid) = (copy archive.archivist, auroras_unpaid(archive))
     archivist.send(Server.payouts.mark_paid(unpaid))
-    marked_at = archivist.send(Server.payouts.list()).recent[0].paid_out else panic("it's marked")
+    marked_at =
+      archivist.send(Server.payouts.list()).recent[0].status.marked_at() else panic("it's marked")
     archivist.send(Server.payouts.mark_owed(unpaid[0], marked_at))
     wait(1m)
     archivist.send(Server.payouts.mark_paid(unpaid))
@@ -218,7 +219,7 @@ test "if two archivists undo one payout, neither is refused, and it's offered on
 
     // Each screen still shows the payout as it sends this.
     line = grove.line(grove.alder, grove.cedar)
-    undoing = Server.payouts.mark_owed(line.id, line.paid_out else panic("it's marked"))
+    undoing = Server.payouts.mark_owed(line.id, line.status.marked_at() else panic("it's marked"))
     archivists = [copy grove.archivist, invited("ida", :archivist).0]
     expect tasks.map_index(2, i => archivists[i].post_call(undoing).status()) == [200, 200]
     expect grove.archivist.open_tab("/payouts").texts(css(".payees :is(h2, .number, .warning)"))

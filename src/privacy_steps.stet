@@ -36,7 +36,10 @@ proof fn same_owed_by(a: State, b: State, viewer: Viewer, key: (Text, Text)) {
 proof fn same_owed_by_holders(a: State, b: State, viewer: Viewer, id: Text) {
   require look_alike(a, b, viewer)
   claim if a.ledger(viewer, id) is some(ledger) {
-    identical(catalog.owed_by_holders(a, viewer, id, ledger), catalog.owed_by_holders(b, viewer, id, ledger))
+    identical(
+      catalog.owed_by_holders(a, viewer, id, ledger),
+      catalog.owed_by_holders(b, viewer, id, ledger),
+    )
   }
 
   if a.ledger(viewer, id) is some(ledger) {

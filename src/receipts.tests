@@ -94,7 +94,9 @@ pub fn Grove.line(self, company_id: Text, payer_id: Text) -> RefundLine {
 
 pub fn Grove.undo(self, company_id: Text, payer_id: Text) {
   line = @line(company_id, payer_id)
-  @archivist.send(Server.payouts.mark_owed(line.id, line.paid_out else panic("it's still owed")))
+  @archivist.send(
+    Server.payouts.mark_owed(line.id, line.status.marked_at() else panic("it's still owed"))
+  )
 }
 
 // What's still to come in, held, and ready to pay out, in whole dollars.

@@ -194,7 +194,8 @@ fn Site.expect_figures(self, model: Model, who: Who) {
 
   refunds = @managers[who].send(Server.statement.own())?.refunds else []
   expect refunds.map(it => (it.payer, it.amount)) == model.refunds(who)
-  expect refunds.filter(it => it.paid_out is not none).sum(it => it.amount) == model.paid_out[who]
+  expect refunds.filter(it => it.status.marked_at() is not none).sum(it => it.amount)
+    == model.paid_out[who]
 }
 
 // How the mail to the company's manager begins, if the step from `was` to `now` calls for one.

@@ -3,6 +3,7 @@ import fields
 import time
 import server/backend { User }
 import ../share/money { Cents }
+import ../share/refund_status { RefundStatus }
 import ./ledger { Place }
 import ./rows { Bill, PlaceKey, ReceiptKey, RefundKey }
 import ./state { State, Viewer }
@@ -26,16 +27,6 @@ pub RefundId is fields.Fields
 
 pub fn RefundId.key(self) -> RefundKey { (@company_id, @score_id, @payer_id) }
 
-// A refund waits until its latecomer has paid for that score in full.
-pub table RefundStatus | label: Str {
-  waiting              | "Waiting"
-  ready                | "Ready"
-  paid_out             | "Paid out"
-  set_off              | "Set off"
-}
-
-// `paid_out` is when the refund was marked or set off, and is none while it's still owed to the
-// company. `set_off_on` is the date of the receipt that set it off.
 pub data RefundLine {
   key id: RefundId,
   date: time.Date,
@@ -44,8 +35,6 @@ pub data RefundLine {
   payer: Text,
   amount: Cents,
   status: RefundStatus,
-  paid_out: Moment?,
-  set_off_on: time.Date?,
 }
 
 pub RefundLine is fields.Fields
@@ -93,9 +82,15 @@ pub fn Statement.total_of(self, status: RefundStatus) -> Cents {
 
 fn RefundLine.with_payout(self, db: State, viewer: Viewer) -> RefundLine {
   payout = db.payout(viewer, @id.key()) else return self
-  line = RefundLine { ..self, status: :paid_out, paid_out: payout.marked_at }
-  receipt = payout.receipt else return line
-  RefundLine { ..line, status: :set_off, set_off_on: db.receipt(viewer, receipt)?.date }
+  status: RefundStatus = match payout.receipt {
+    none => :paid_out(payout.marked_at)
+    some(key) => {
+      receipt = db.receipt(viewer, key) else panic("a setting off has its receipt")
+      :set_off(payout.marked_at, receipt.date)
+    }
+  }
+
+  RefundLine { ..self, status }
 }
 
 // All that a statement needs to know about one score.
@@ -152,8 +147,6 @@ fn without_payouts(company_id: Str, company: Str, held: [HeldScore]) -> Statemen
         payer: names[refund.payer_id],
         amount: refund.amount,
         status: if awaited.has(refund.payer_id) { :waiting } else { :ready },
-        paid_out: none,
-        set_off_on: none,
       })
     }
   }

@@ -182,19 +182,19 @@ test "refunds sort by status, and payouts by when they were marked or set off" w
     }
 
     // A's is set off second, though its receipt has an earlier date than either marking.
-    grove.archivist.send(Server.payouts.mark_paid([refunds[2]]))
+    grove.receive(grove.cedar, "20,000")
+    grove.mark_paid(grove.birch, grove.cedar)
     wait(1h)
     shown = grove.shown(grove.birch)
     grove.archivist.send(Server.receipts.set_off(shown, refunds[0], day("2027-03-01"), ""))
     wait(1h)
-    grove.receive(grove.cedar, "20,000")
-    grove.mark_paid(grove.birch, grove.cedar)
+    grove.archivist.send(Server.payouts.mark_paid([refunds[2]]))
 
     tab = grove.archivist.open_tab("/companies/{grove.birch}")
     tab.click(css(".refunds th button", text: "Status"))
     expect tab.texts(css(".refunds td:first-child")) == ["B", "D", "C", "Giselle", "A"]
     tab.click("Payouts")
     tab.click(css(".recent th button", text: "Paid out"))
-    expect tab.texts(css(".recent td:nth-child(2)")) == ["C", "A", "Giselle"]
+    expect tab.texts(css(".recent td:nth-child(2)")) == ["Giselle", "A", "C"]
   })
 }

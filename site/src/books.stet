@@ -10,7 +10,7 @@ import ./books_sheet
 import ./receipt_table { ReceiptTable }
 
 pub view Totals(books: Statement) {
-  live to_pay_out = books.refunds.filter(it => it.paid_out is none).sum(it => it.amount)
+  live to_pay_out = books.refunds.filter(it => it.status.marked_at() is none).sum(it => it.amount)
   live owed = books.holdings.sum(it => it.owed)
 
   <dl class="stats">
@@ -129,37 +129,35 @@ view PayoutStatus(refund: RefundLine) {
   <span
     class="status"
     class.warning={refund.status is :ready}
-    class.success={refund.paid_out is not none}
+    class.success={refund.status.marked_at() is not none}
   >
-    {refund.status.label}
-    if refund.status is :paid_out and refund.paid_out is some(moment) {
-      " {locale.moment_date(moment)}"
-    }
+    {refund.status.label()}
+    if refund.status is :paid_out(marked_at) { " {locale.moment_date(marked_at)}" }
   </span>
 }
 
 // `label` tells this refund from the others in its table.
 pub view UndoButton(refund: RefundLine, label: Str) {
-  if refund.paid_out is some(paid_out) {
+  if refund.status.marked_at() is some(marked_at) {
     <button
       class="ghost small"
       aria-label="Undo {dollars(refund.amount)} {label}"
-      on.click={await ask_to_undo(refund, paid_out)}
+      on.click={await ask_to_undo(refund, marked_at)}
     >
       "Undo"
     </button>
   }
 }
 
-fn ask_to_undo(take refund: RefundLine, paid_out: Moment) {
+fn ask_to_undo(take refund: RefundLine, marked_at: Moment) {
   question = "Is {refund.company} still owed this {dollars(refund.amount)}?"
-  detail = if refund.status is :set_off {
+  detail = if refund.status is :set_off(_, _) {
     "It was set off, so its receipt will be voided."
   } else {
     ""
   }
 
   if await dialog.confirm(question, detail: detail, accept: "Mark as owed") {
-    await Server.payouts.mark_owed(refund.id, paid_out)
+    await Server.payouts.mark_owed(refund.id, marked_at)
   }
 }

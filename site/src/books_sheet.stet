@@ -4,7 +4,8 @@ import csv
 import locale
 import time
 import ../../share/money { Cents }
-import ../../src/statement { RefundLine, Statement }
+import ../../share/refund_status { RefundStatus }
+import ../../src/statement { Statement }
 
 // A place, a refund or a receipt, which each fill some of the columns.
 data Line {
@@ -13,7 +14,7 @@ data Line {
   latecomer: Text = "",
   price: Cents? = none,
   refund: Cents? = none,
-  paid_out: time.Date? = none,
+  payout_date: time.Date? = none,
   status: Text = "",
   reference: Text = "",
   received: Cents? = none,
@@ -33,7 +34,7 @@ fn Line.cells(self) -> List<Text> {
     @latecomer,
     plain(@price),
     plain(@refund),
-    @paid_out.map(day => "{day}") else "",
+    @payout_date.map(day => "{day}") else "",
     @status,
     @reference,
     plain(@received),
@@ -43,8 +44,12 @@ fn Line.cells(self) -> List<Text> {
 }
 
 // Both rows of a setting off have its receipt's date, so they fall in one accounting period.
-fn paid_out_on(refund: RefundLine) -> time.Date? {
-  if refund.status is :set_off { refund.set_off_on } else { locale.local_date(try refund.paid_out) }
+fn payout_date(status: RefundStatus) -> time.Date? {
+  match status {
+    :waiting | :ready => none
+    :paid_out(marked_at) => locale.local_date(marked_at)
+    :set_off(_, date) => date
+  }
 }
 
 fn lines(books: Statement) -> List<Line> {
@@ -57,8 +62,8 @@ fn lines(books: Statement) -> List<Line> {
     title: it.title,
     latecomer: it.payer,
     refund: it.amount,
-    paid_out: paid_out_on(it),
-    status: it.status.label,
+    payout_date: payout_date(it.status),
+    status: it.status.label(),
   })
 
   receipts = books.receipts.reversed().map(it => Line {

@@ -1,4 +1,5 @@
 // Where an archivist sees each company's ready refunds, and marks them once they have been sent.
+import fields
 import locale
 import extra/data_table
 import widgets/dialog
@@ -83,27 +84,34 @@ view MarkDialog(payee: Payee, current: Payee, on.close) {
   </dialog.Dialog>
 }
 
+// A column sorts by a field, so this puts both kinds of payout's time in one.
+data RecentRow { refund: RefundLine, marked_at: Moment }
+
+RecentRow is fields.Fields
+
 const columns = [
-  data_table.column("company", "Company", cell_class: "wrap"),
-  data_table.column("title", "Score", cell_class: "wrap"),
-  data_table.column("payer", "Latecomer", cell_class: "wrap"),
-  data_table.column("paid_out", "Paid out"),
-  data_table.column("amount", "Refund"),
+  data_table.column("refund.company", "Company", cell_class: "wrap"),
+  data_table.column("refund.title", "Score", cell_class: "wrap"),
+  data_table.column("refund.payer", "Latecomer", cell_class: "wrap"),
+  data_table.column("marked_at", "Paid out"),
+  data_table.column("refund.amount", "Refund"),
   data_table.actions_column("Undo", width: 96),
 ]
 
 view RecentTable(refunds: List<RefundLine>) {
-  live table = data_table.table(refunds, row_id, columns)
+  live rows =
+    refunds.filter_map(refund => RecentRow { refund, marked_at: try refund.status.marked_at() })
+  live table = data_table.table(@rows, row => row_id(row.refund), columns)
 
   <data_table.Table table={@table} label="Paid out recently" empty="Nothing has been paid out yet.">
-    view cell(refund, field) {
-      paid_out = refund.paid_out else return
+    view cell(row, field) {
+      RecentRow { refund, marked_at } = row
       match field {
-        "paid_out" if refund.status is :set_off => "Set off"
-        "paid_out" => "{locale.moment_date(paid_out)}"
-        "amount" => "{dollars(refund.amount)}"
+        "marked_at" if refund.status is :set_off(_, _) => "{refund.status.label()}"
+        "marked_at" => "{locale.moment_date(marked_at)}"
+        "refund.amount" => "{dollars(refund.amount)}"
         "actions" => <UndoButton refund={refund} label="to {refund.company}"/>
-        else => "{@table.cell_text(refund, field)}"
+        else => "{@table.cell_text(row, field)}"
       }
     }
   </data_table.Table>
