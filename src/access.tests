@@ -3,16 +3,16 @@ import server/access_test { Customer }
 import server/scenarios { TestClient, anonymous }
 import server/two_worlds
 import ./account { joined, signed_in }
-import ./companies { add_company, CompanyDetails }
+import ./companies { CompanyDetails }
+import ./helpers { add_company, add_manager, add_score, day }
 import ./main { play }
-import ./managers { add_manager }
 import ./payouts
 import ./people { id_of, invited }
 import ./places { Archive }
 import ./receipts { Balance, Grove }
 import ./requests { offer, requester, RequestId }
-import ./scores { add_score, day }
 import ./statement { ReceiptId, RefundId }
+import ./managers
 
 // This fails if a user can see or change what's another's, or use what's only for staff. It finds
 // each export by itself. If the app is meant to share something, list that here.

@@ -7,12 +7,10 @@ import server/scenarios { TestClient, checkpoint, kill, start, wait }
 import ../share/money { dollars }
 import ./catalog
 import ./desk
+import ./helpers { add_manager, add_score, day, mails_to }
 import ./main { play }
-import ./managers { add_manager }
-import ./notices { mails_to }
 import ./payouts
 import ./receipts { Grove }
-import ./scores { add_score, day }
 import ./statement { ReceiptId, RefundId, Statement }
 
 const titles: List<Text> = ["Giselle", "Raymonda"]

@@ -1,13 +1,10 @@
 import test_tabs { BrowserTab, css }
 import server/scenarios { checkpoint, last_as_reply, wait }
-import ./companies { add_company }
+import ./helpers { add_company, add_manager, add_score, day }
 import ./main { play }
-import ./managers { add_manager }
 import ./people { invited }
 import ./receipts { Grove }
-import ./rows { Company, Name }
-import ./scores { add_score, day, titled }
-import ./state { archivists_view, empty_state, forget_bills }
+import ./state { archivists_view, older_archive }
 import ./statement { busy_archive }
 
 with scenarios
@@ -184,14 +181,9 @@ test "what's still to come in covers every page of the ledger" with test_tabs {
 }
 
 test "a joining that an older release saved owes nothing in the ledger" {
-  var db = empty_state()
-  companies: [(Name, Weight)] = [("Alder", 30), ("Birch", 10), ("Cedar", 20)]
-  for (name, weight) in companies { db.put_company(name, Company { name, city: "", weight }) }
-  db.add_score("giselle", titled("Giselle"), 60_000_00, "Alder", day("2020-01-01"))
-  db.add_place("giselle", "Birch", day("2027-02-01"))
-  forget_bills(edit db)
+  var db = older_archive()
   db.add_place("giselle", "Cedar", day("2027-02-10"))
-  expect companies.map(it => db.owed_by(archivists_view(), (it.0, "giselle")))
+  expect [Text("Alder"), "Birch", "Cedar"].map(id => db.owed_by(archivists_view(), (id, "giselle")))
     == [some(0), some(0), some(20_000_00)]
 }
 

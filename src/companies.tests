@@ -1,14 +1,11 @@
 import test_tabs { css }
 import unicode
-import server/scenarios { TestClient }
+import server/scenarios
 import ./account { joined, signed_in }
+import ./helpers { add_company }
 import ./main { play }
 
 with scenarios
-
-pub fn add_company(archivist: TestClient, name: Name, weight: Weight) -> Text {
-  archivist.send(Server.companies.add(CompanyDetails { name, city: "", weight }))
-}
 
 test "an archivist adds companies, which are listed by name" with test_tabs {
   play(() => {

@@ -3,19 +3,13 @@ import test_tabs { BrowserTab, css, open_blank_tab }
 import server/scenarios { checkpoint, wait }
 import ./account { sign_in_by_form }
 import ./catalog
+import ./helpers { add_manager, day, mails_to, titled, wait_until }
 import ./main { play }
-import ./managers { add_manager }
-import ./notices { mails_to }
 import ./places { Archive, Joining }
 import ./requests { offer, requester }
-import ./scores { day, titled }
+import ./scores
 
 with scenarios
-
-pub fn wait_until(moment: Str) {
-  end = time.parse(moment) else panic("that isn't a time")
-  wait(Duration.from_ms(end.ms() - checkpoint().at))
-}
 
 // Expects Cygnet's joining to be refused at its date, and the refusal to name the earliest one.
 fn expect_too_early(archive: Archive, date: Str, earliest: Str) {

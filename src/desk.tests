@@ -1,15 +1,14 @@
 import test_tabs { css }
 import server/saved_state
 import server/scenarios { kill, move_clock, start }
-import ../share/shares { Weight }
 import ./account { signed_in }
+import ./helpers { add_score, day, titled }
 import ./main { play }
 import ./payouts
 import ./places { Archive }
 import ./receipts { Grove }
-import ./rows { Company, Name }
-import ./scores { add_score, day, titled }
-import ./state { archivists_view, empty_state, forget_bills, forget_joining_numbers }
+import ./rows { Company }
+import ./state { archivists_view, empty_state, forget_bills, forget_joining_numbers, older_archive }
 import ./statement { busy_archive }
 
 with scenarios
@@ -53,12 +52,7 @@ test "the desk tells what's to come from what's held and what's ready" with test
 }
 
 test "a joining that an older release saved counts as received in full, with no receipts" {
-  var db = empty_state(), tx = saved_state.fake_tx("archivist", Moment.epoch(), 1)
-  companies: [(Name, Weight)] = [("Alder", 30), ("Birch", 10), ("Cedar", 20)]
-  for (name, weight) in companies { db.put_company(name, Company { name, city: "", weight }) }
-  db.add_score("giselle", titled("Giselle"), 60_000_00, "Alder", day("2020-01-01"))
-  db.add_place("giselle", "Birch", day("2027-02-01"))
-  forget_bills(edit db)
+  var db = older_archive(), tx = saved_state.fake_tx("archivist", Moment.epoch(), 1)
   was_paid_out = each(false, true)
   if was_paid_out { db.add_payout(tx, ("Alder", "giselle", "Birch")) }
   db.add_place("giselle", "Cedar", day("2027-02-10"))

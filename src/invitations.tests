@@ -3,10 +3,9 @@ import tasks
 import test_tabs { css }
 import server/scenarios { TestClient, anonymous, checkpoint, kill, start, wait }
 import ./account { mailed_code, signed_in }
-import ./companies { add_company }
+import ./helpers { add_company, mails_to, open_link }
 import ./main { play }
 import ./managers
-import ./notices { mails_to }
 import ./people { id_of, invited }
 import ./reset
 import ./roles { Role }
@@ -24,16 +23,6 @@ fn invite_manager(sender: TestClient, name: Str, company_id: Text) -> Text {
   since = checkpoint()
   sender.send(Server.managers.invite(company_id, name, "{name}@example.com"))
   mailed_code(name, since)
-}
-
-// Returns whether the link was accepted.
-pub fn open_link(code: Text) -> Bool {
-  anonymous().send(Server.reset.set_password(code, "a-password")) catch e {
-    expect e.code == "bad-link"
-    return false
-  }
-
-  true
 }
 
 test "a disabled or demoted admin's invitations are deleted, for good" with test_tabs {

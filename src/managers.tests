@@ -1,22 +1,14 @@
 import test_tabs { BrowserTab, css }
 import server/scenarios { TestClient, anonymous, checkpoint, wait }
 import ./account { joined, joined_as, mailed_code, signed_in }
-import ./companies { add_company }
+import ./helpers { add_company, add_manager, expect_inside }
 import ./main { play }
 import ./people { id_of, invited }
 import ./places { Archive }
 import ./requests { requester }
 import ./reset
-import ./widths { expect_inside }
 
 with scenarios
-
-// Returns a new member whom the archivist has appointed to this company.
-pub fn add_manager(archivist: TestClient, name: Str, company_id: Text) -> TestClient {
-  manager = joined(name)
-  archivist.send(Server.managers.appoint(company_id, id_of(archivist, name)))
-  manager
-}
 
 fn company_of(member: TestClient) -> Text { member.send(Server.account.me()).company else "" }
 

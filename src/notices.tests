@@ -1,22 +1,16 @@
-import server/scenarios { Checkpoint, anonymous, checkpoint, last_as_reply, set_peer, wait }
+import server/scenarios { Checkpoint, anonymous, checkpoint, set_peer, wait }
 import ./account { mailed_code, signed_in }
-import ./companies { add_company }
+import ./helpers { add_company, add_manager, mails_to }
 import ./main { play }
-import ./managers { add_manager }
 import ./people { id_of }
 import ./places { Archive }
 import ./requests { offer, requester }
 import ./reset
 import ./scores
 import ./statement
+import ./managers
 
 with scenarios
-
-// The first line of each mail that they've had since, with the oldest first.
-pub fn mails_to(name: Str, since: Checkpoint) -> List<Text> {
-  mails = since.outgoing_calls("MAIL {name}@example.com")
-  mails.map(mail => copy last_as_reply([copy mail]).body.lines()[0])
-}
 
 // The first line of the one mail that they've had since, or "" if they've had none.
 fn mail_to(name: Str, since: Checkpoint) -> Text {

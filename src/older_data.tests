@@ -4,11 +4,9 @@ import test_tabs { css }
 import server/scenarios
 import ./account { signed_in }
 import ./companies
-import ./dates { wait_until }
-import ./invitations { open_link }
+import ./helpers { open_link, set_off_rows, wait_until }
 import ./main { play_with_data }
 import ./people { id_of }
-import ./receipts { set_off_rows }
 import ./statement
 
 with scenarios

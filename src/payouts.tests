@@ -1,13 +1,11 @@
 import tasks
 import test_tabs { BrowserTab, css }
 import server/scenarios { kill, start, wait }
-import ./dates { wait_until }
+import ./helpers { add_manager, add_score, wait_until }
 import ./main { play }
-import ./managers { add_manager }
 import ./people { invited }
 import ./places { Archive }
 import ./receipts { Grove }
-import ./scores { add_score }
 import ./statement { busy_archive }
 
 with scenarios

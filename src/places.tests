@@ -5,13 +5,13 @@ import ../share/shares { Weight }
 import ../share/money { dollars }
 import ./account { signed_in }
 import ./catalog
-import ./companies { add_company, CompanyDetails }
+import ./companies { CompanyDetails }
+import ./helpers { add_company, add_manager, add_score, day }
 import ./main { play }
-import ./managers { add_manager }
 import ./people { invited }
 import ./receipts { Grove }
 import ./requests { requester }
-import ./scores { add_score, day }
+import ./scores
 
 with scenarios
 

@@ -2,16 +2,13 @@ import tasks
 import test_tabs { BrowserTab, css }
 import server/scenarios { TestClient, checkpoint, wait }
 import ./account { signed_in }
-import ./companies { add_company, CompanyDetails }
-import ./dates { wait_until }
+import ./companies { CompanyDetails }
 import ./desk
+import ./helpers { add_company, add_manager, add_score, day, mails_to, set_off_rows, wait_until }
 import ./main { play }
-import ./managers { add_manager }
-import ./notices { mails_to }
 import ./payouts
 import ./people { invited }
 import ./places { Archive }
-import ./scores { add_score, day }
 import ./statement { RefundId, RefundLine }
 
 with scenarios
@@ -547,13 +544,6 @@ test "undoing a setting off, from either side, does both halves or neither" with
 }
 
 // ## A setting off's date
-
-// The rows of Birch's downloaded statement for its refund, and for the receipt that set it off.
-pub fn set_off_rows(archivist: TestClient, birch: Str) -> List<Text> {
-  tab = archivist.open_tab("/companies/{birch}")
-  tab.click("Download statement")
-  tab.downloads()[0].text().lines().filter(line => line.contains("et off,")).map(line => Text(line))
-}
 
 test "a refund isn't set off as of a day before its latecomer had paid in full" {
   play(() => {

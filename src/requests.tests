@@ -2,10 +2,10 @@ import tasks
 import test_tabs { BrowserTab, css }
 import server/scenarios { TestClient, wait }
 import ./account { joined }
+import ./helpers { add_manager, add_score, day }
 import ./main { play }
-import ./managers { add_manager }
 import ./places { Archive }
-import ./scores { add_score, day }
+import ./scores
 
 with scenarios
 

@@ -4,14 +4,11 @@
 import calls { Seen }
 import server/scenarios { Checkpoint, TestClient, checkpoint, kill, set_peer, start, wait }
 import ../share/money { dollars }
-import ./companies { add_company }
+import ./helpers { add_company, add_manager, add_score, day, mails_to }
 import ./ledger { Quote }
 import ./main { play }
-import ./managers { add_manager }
-import ./notices { mails_to }
 import ./places { Archive, Joining }
 import ./requests { Offer, RequestId, Stage }
-import ./scores { add_score, day }
 
 const names: List<Text> = ["Aurora", "Borealis", "Cygnet", "Delta"]
 const cost = 1_000_01

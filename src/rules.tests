@@ -1,7 +1,7 @@
 // These tests break each rule on purpose. The mutations never do, so nothing else would notice if a
 // rule were weakened or removed.
+import ./helpers { day }
 import ./ledger { forge }
-import ./scores { day }
 
 const aurora = Company { name: "Aurora", city: "", weight: 30 }
 

@@ -1,29 +1,11 @@
 import test_tabs { css }
-import server/scenarios { TestClient, anonymous }
+import server/scenarios { anonymous }
 import ./account { joined, signed_in }
 import ./catalog
-import ./companies { add_company }
+import ./helpers { add_company, add_manager, add_score, day, titled }
 import ./main { play }
-import ./managers { add_manager }
-import ./rows { Title }
 
 with scenarios
-
-pub fn day(text: Str) -> time.Date { time.Date.parse(text) else panic("that isn't a date") }
-
-pub fn titled(title: Title) -> ScoreDetails {
-  ScoreDetails { title, choreographer: "", notator: "", about: "" }
-}
-
-pub fn add_score(
-  archivist: TestClient,
-  title: Title,
-  cost: Text,
-  company_id: Text,
-  paid_on: Str = "2026-01-15",
-) -> Text {
-  archivist.send(Server.scores.add(titled(title), cost, company_id, day(paid_on)))
-}
 
 test "an archivist enters a score, and is told about a mistake" with test_tabs {
   play(() => {

@@ -1,14 +1,13 @@
 import test_tabs { css }
 import server/scenarios { wait }
 import ./account { joined }
+import ./helpers { add_manager, add_score, day }
 import ./main { play }
-import ./managers { add_manager }
 import ./payouts
 import ./places { Archive }
 import ./receipts { Grove }
 import ./requests { requester }
 import ./rows { Title }
-import ./scores { add_score, day }
 
 with scenarios
 

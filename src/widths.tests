@@ -1,26 +1,18 @@
 // What can be seen in a window of each width. These run in Chromium, since they need a layout.
-import calls { Seen }
 import test_tabs { BrowserTab, css }
 import server/scenarios { TestClient }
 import ./account { joined_as, signed_in }
-import ./companies { add_company, CompanyDetails }
+import ./companies { CompanyDetails }
+import ./helpers { add_company, add_score, day, expect_inside }
 import ./main { play }
 import ./managers
 import ./people { id_of }
 import ./receipts { Grove }
 import ./requests { offer }
 import ./rows { Name, ScoreDetails }
-import ./scores { add_score, day }
+import ./scores
 
 with scenarios, test_tabs
-
-// Expects every match to lie between the sides of the one `frame`.
-pub fn expect_inside(tab: BrowserTab, target: Str, frame: Str = "html") {
-  outer = tab.bounding_box(css(frame))
-  for box in tab.bounding_boxes(css(target)) {
-    expect outer.x - 0.5 <= box.x and box.x + box.width <= outer.x + outer.width + 0.5
-  }
-}
 
 fn expect_window_fits(tab: BrowserTab) {
   expect not tab.overflows_horizontally(css("html")) and tab.is_visible("Sign out")
