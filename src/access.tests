@@ -47,13 +47,13 @@ test "no other company can tell that one has requested a place" with scenarios {
   set_time_limit(5m)
   two_worlds.run(play, worlds => {
     archive = Archive()
-    ann = add_manager(archive.archivist, "ann", archive.aurora)
-    bo = add_manager(archive.archivist, "bo", archive.borealis)
-    cy = requester(archive, "cy", archive.cygnet)
-    outsiders = [ann, cy, invited("mal").0]
-    asking = Server.requests.ask(offer(archive, archive.borealis), "For next spring.")
-    _ = worlds.secretly(owner: bo, outsiders: outsiders, () => bo.post_call(asking))
-    try_to_answer(outsiders, archive.borealis, archive.giselle)
+    ann = add_manager(archive.archivist, "ann", archive.alder)
+    ce = add_manager(archive.archivist, "ce", archive.cedar)
+    bi = requester(archive, "bi", archive.birch)
+    outsiders = [ann, bi, invited("mal").0]
+    asking = Server.requests.ask(offer(archive, archive.cedar), "For next spring.")
+    _ = worlds.secretly(owner: ce, outsiders: outsiders, () => ce.post_call(asking))
+    try_to_answer(outsiders, archive.cedar, archive.giselle)
   })
 }
 
@@ -61,18 +61,18 @@ test "no other company can tell that a request was declined, or why" with scenar
   set_time_limit(5m)
   two_worlds.run(play, worlds => {
     archive = Archive()
-    ann = add_manager(archive.archivist, "ann", archive.aurora)
-    bo = requester(archive, "bo", archive.borealis)
-    cy = requester(archive, "cy", archive.cygnet)
-    outsiders = [ann, bo, invited("mal").0]
-    id = cy.send(Server.requests.list())[0].id
-    declining = Server.requests.decline(id, "Cygnet still owes us for last season.")
+    ann = add_manager(archive.archivist, "ann", archive.alder)
+    ce = requester(archive, "ce", archive.cedar)
+    bi = requester(archive, "bi", archive.birch)
+    outsiders = [ann, ce, invited("mal").0]
+    id = bi.send(Server.requests.list())[0].id
+    declining = Server.requests.decline(id, "Birch still owes us for last season.")
     _ = worlds.secretly(
       owner: archive.archivist,
       outsiders: outsiders,
       () => archive.archivist.post_call(declining),
     )
-    try_to_answer(outsiders, archive.cygnet, archive.giselle)
+    try_to_answer(outsiders, archive.birch, archive.giselle)
   })
 }
 
@@ -81,8 +81,8 @@ test "a company that doesn't hold a score can't tell who does" with scenarios {
   two_worlds.run(play, worlds => {
     archive = Archive()
     (archivist, twin) = (copy archive.archivist, add_company(archive.archivist, "Delta", 20))
-    outsiders = [requester(archive, "cy", archive.cygnet), invited("mal").0]
-    joinings = [copy archive.borealis, twin].map(id => {
+    outsiders = [requester(archive, "bi", archive.birch), invited("mal").0]
+    joinings = [copy archive.cedar, twin].map(id => {
       Server.places.record(archive.shown(archive.giselle, id), day("2027-03-01"))
     })
 
@@ -92,7 +92,7 @@ test "a company that doesn't hold a score can't tell who does" with scenarios {
       () => archivist.post_call(joinings[0]),
       () => archivist.post_call(joinings[1]),
     )
-    try_to_answer(outsiders, archive.borealis, archive.giselle)
+    try_to_answer(outsiders, archive.cedar, archive.giselle)
   })
 }
 
@@ -100,12 +100,12 @@ test "not even a company that shares its score can tell that one has been paid o
   set_time_limit(5m)
   two_worlds.run(play, worlds => {
     archive = Archive()
-    archive.join_and_pay(archive.giselle, archive.borealis)
-    outsiders = [add_manager(archive.archivist, "bo", archive.borealis), invited("mal").0]
+    archive.join_and_pay(archive.giselle, archive.cedar)
+    outsiders = [add_manager(archive.archivist, "ce", archive.cedar), invited("mal").0]
     refund = RefundId {
-      company_id: archive.aurora,
+      company_id: archive.alder,
       score_id: archive.giselle,
-      payer_id: archive.borealis,
+      payer_id: archive.cedar,
     }
 
     _ = worlds.secretly(
@@ -113,7 +113,7 @@ test "not even a company that shares its score can tell that one has been paid o
       outsiders: outsiders,
       () => archive.archivist.post_call(Server.payouts.mark_paid([refund])),
     )
-    try_to_answer(outsiders, archive.aurora, archive.giselle)
+    try_to_answer(outsiders, archive.alder, archive.giselle)
   })
 }
 
@@ -206,29 +206,29 @@ test "a company can't tell the name or the size of one that shares no score with
   set_time_limit(5m)
   two_worlds.run(play, worlds => {
     archive = Archive()
-    archive.join(archive.giselle, archive.borealis)
-    _ = add_score(archive.archivist, "Raymonda", "9,000", archive.cygnet)
-    outsiders = [add_manager(archive.archivist, "bo", archive.borealis), invited("mal").0]
-    saved = archive.archivist.send(Server.companies.one(archive.cygnet))
+    archive.join(archive.giselle, archive.cedar)
+    _ = add_score(archive.archivist, "Raymonda", "9,000", archive.birch)
+    outsiders = [add_manager(archive.archivist, "ce", archive.cedar), invited("mal").0]
+    saved = archive.archivist.send(Server.companies.one(archive.birch))
     change = calls.Edit.of(saved, CompanyDetails { name: "Swan", city: "Oslo", weight: 11 })
     _ = worlds.secretly(
       owner: archive.archivist,
       outsiders: outsiders,
-      () => archive.archivist.post_call(Server.companies.update(archive.cygnet, change)),
+      () => archive.archivist.post_call(Server.companies.update(archive.birch, change)),
     )
-    try_to_answer(outsiders, archive.cygnet, archive.giselle)
+    try_to_answer(outsiders, archive.birch, archive.giselle)
   })
 }
 
 test "only an archivist or a company that holds a score gets its holders' names" {
   var db = State {}
-  db.companies.insert("aurora", Company { name: "Aurora", city: "", weight: 30 })
+  db.companies.insert("alder", Company { name: "Alder", city: "", weight: 30 })
   details = ScoreDetails { title: "Giselle", choreographer: "", notator: "", about: "" }
-  db.add_score("giselle", details, 60_000_00, "aurora", day("2026-01-15"))
+  db.add_score("giselle", details, 60_000_00, "alder", day("2026-01-15"))
 
-  insider = each(manager_of("aurora"), Viewer { is_archivist: true, company_id: none })
-  expect db.holder_names(insider, "giselle") == [("aurora", "Aurora")]
-  outsider = each(manager_of("cygnet"), Viewer { is_archivist: false, company_id: none })
+  insider = each(manager_of("alder"), Viewer { is_archivist: true, company_id: none })
+  expect db.holder_names(insider, "giselle") == [("alder", "Alder")]
+  outsider = each(manager_of("birch"), Viewer { is_archivist: false, company_id: none })
   expect db.holder_names(outsider, "giselle").is_empty()
 }
 
@@ -271,18 +271,18 @@ fn set_up_company(admin: TestClient, name: Str) -> (TestClient, Text) {
   own = add_company(admin, "{name} ballet", 30)
   archive = Archive {
     archivist: admin,
-    aurora: own,
-    borealis: add_company(admin, "{name} partner", 20),
-    cygnet: add_company(admin, "{name} latecomer", 10),
+    alder: own,
+    cedar: add_company(admin, "{name} partner", 20),
+    birch: add_company(admin, "{name} latecomer", 10),
     giselle: add_score(admin, "Giselle", "60,000", own),
   }
 
-  archive.join_and_pay(archive.giselle, archive.borealis)
-  archive.join_and_pay(archive.giselle, archive.cygnet)
+  archive.join_and_pay(archive.giselle, archive.cedar)
+  archive.join_and_pay(archive.giselle, archive.birch)
 
   manager = add_manager(admin, name, own)
   for _ in 0..2 {
-    wanted = archive.shown(add_score(admin, "Raymonda", "9,000", archive.borealis), own).value.offer
+    wanted = archive.shown(add_score(admin, "Raymonda", "9,000", archive.cedar), own).value.offer
     manager.send(Server.requests.ask(Seen.of(wanted), "A note from {name}"))
   }
 

@@ -11,9 +11,9 @@ import ./scores
 
 with scenarios
 
-// Expects Cygnet's joining to be refused at its date, and the refusal to name the earliest one.
+// Expects Birch's joining to be refused at its date, and the refusal to name the earliest one.
 fn expect_too_early(archive: Archive, date: Str, earliest: Str) {
-  expect archive.join(archive.giselle, archive.cygnet, date: date) fails e
+  expect archive.join(archive.giselle, archive.birch, date: date) fails e
     and e.field == "date"
     and e.message.ends_with(" {earliest}.")
 }
@@ -26,18 +26,18 @@ test "a request isn't accepted as of a day before it was made" {
     )
 
     archive = Archive(paid_on: "2020-01-01")
-    _ = add_manager(archive.archivist, "ann", archive.aurora)
+    _ = add_manager(archive.archivist, "ann", archive.alder)
     wait_until(asked_at)
-    cy = requester(archive, "cy", archive.cygnet)
+    bi = requester(archive, "bi", archive.birch)
     wait(1m)
 
-    (request, since) = (cy.send(Server.requests.list()), checkpoint())
+    (request, since) = (bi.send(Server.requests.list()), checkpoint())
     expect_too_early(archive, too_early, earliest)
     wait(1m)
-    expect archive.net_costs() == [60_000_00] and cy.send(Server.requests.list()) == request
-    for name in ["ann", "cy", "admin"] { expect mails_to(name, since) == [] }
+    expect archive.net_costs() == [60_000_00] and bi.send(Server.requests.list()) == request
+    for name in ["ann", "bi", "admin"] { expect mails_to(name, since) == [] }
 
-    archive.join(archive.giselle, archive.cygnet, date: earliest)
+    archive.join(archive.giselle, archive.birch, date: earliest)
     expect archive.net_costs() == [45_000_00, 15_000_00]
   })
 }
@@ -46,14 +46,14 @@ test "confirming a new price doesn't move a request's day, which binds no other 
   play(() => {
     archive = Archive(paid_on: "2020-01-01")
     wait_until("2027-03-10T15:00:00Z")
-    cy = requester(archive, "cy", archive.cygnet)
-    archive.join(archive.giselle, archive.borealis, date: "2021-06-01")
+    bi = requester(archive, "bi", archive.birch)
+    archive.join(archive.giselle, archive.cedar, date: "2021-06-01")
     expect archive.net_costs() == [36_000_00, 24_000_00]
 
     wait_until("2027-03-20T15:00:00Z")
-    cy.send(Server.requests.confirm(offer(archive, archive.cygnet)))
+    bi.send(Server.requests.confirm(offer(archive, archive.birch)))
     expect_too_early(archive, "2027-03-09", "2027-03-10")
-    archive.join(archive.giselle, archive.cygnet, date: "2027-03-10")
+    archive.join(archive.giselle, archive.birch, date: "2027-03-10")
     expect archive.net_costs() == [30_000_00, 20_000_00, 10_000_00]
   })
 }
@@ -68,32 +68,32 @@ test "however early a date is, the one that its refusal names goes through" {
 
     archive = Archive(paid_on: "2020-01-01")
     wait_until(asked_at)
-    cy = requester(archive, "cy", archive.cygnet)
+    bi = requester(archive, "bi", archive.birch)
     wait_until("2027-03-13T09:00:00Z")
-    archive.join(archive.giselle, archive.borealis, date: other_joined)
-    cy.send(Server.requests.confirm(offer(archive, archive.cygnet)))
+    archive.join(archive.giselle, archive.cedar, date: other_joined)
+    bi.send(Server.requests.confirm(offer(archive, archive.birch)))
 
     dates: [Str] = ["0027-03-10", "2019-12-31", "2027-03-08", "2027-03-09", "2027-03-11"]
     for date in dates.filter(it => it < earliest) { expect_too_early(archive, date, earliest) }
-    archive.join(archive.giselle, archive.cygnet, date: earliest)
+    archive.join(archive.giselle, archive.birch, date: earliest)
   })
 }
 
 test "a joining that's wrong in two ways is refused for the first" {
   play(() => {
     archive = Archive(paid_on: "2020-01-01")
-    _ = requester(archive, "cy", archive.cygnet)
-    joined = archive.shown(archive.giselle, archive.borealis)
-    archive.join(archive.giselle, archive.borealis)
-    requoted = archive.shown(archive.giselle, archive.cygnet)
+    _ = requester(archive, "bi", archive.birch)
+    joined = archive.shown(archive.giselle, archive.cedar)
+    archive.join(archive.giselle, archive.cedar)
+    requoted = archive.shown(archive.giselle, archive.birch)
     refusals: [(Seen<Joining>, Str, Str)] = [
       (joined, "2027-03-03", "That date hasn't come yet."),
       (joined, "1899-12-31", "Check the year of that date."),
-      (joined, "2019-12-31", "Borealis already holds this score."),
+      (joined, "2019-12-31", "Cedar already holds this score."),
       (requoted, "2027-03-03", "That date hasn't come yet."),
       (requoted, "1899-12-31", "That's before the request was made."),
       (requoted, "2027-02-28", "Companies join in order"),
-      (requoted, "2027-03-01", "Cygnet has been quoted again"),
+      (requoted, "2027-03-01", "Birch has been quoted again"),
     ]
 
     for (shown, date, refusal) in refusals {
@@ -106,15 +106,15 @@ test "a joining that's wrong in two ways is refused for the first" {
 test "a company whose request has ended can be recorded as of 1900" {
   play(() => {
     archive = Archive(paid_on: "1900-01-01")
-    cy = requester(archive, "cy", archive.cygnet)
-    id = cy.send(Server.requests.list())[0].id
+    bi = requester(archive, "bi", archive.birch)
+    id = bi.send(Server.requests.list())[0].id
     if each(true, false) {
-      cy.send(Server.requests.withdraw(id))
+      bi.send(Server.requests.withdraw(id))
     } else {
       archive.archivist.send(Server.requests.decline(id, "No."))
     }
 
-    archive.join(archive.giselle, archive.cygnet, date: "1900-01-01")
+    archive.join(archive.giselle, archive.birch, date: "1900-01-01")
     expect archive.net_costs() == [45_000_00, 15_000_00]
   })
 }
@@ -123,8 +123,8 @@ test "the archivist is told the earliest date at its field" with test_tabs {
   play(() => {
     archive = Archive(paid_on: "2020-01-01")
     wait_until("2027-03-10T15:00:00Z")
-    _ = requester(archive, "cy", archive.cygnet)
-    tab = archive.archivist.open_tab("/scores/{archive.giselle}/join/{archive.cygnet}")
+    _ = requester(archive, "bi", archive.birch)
+    tab = archive.archivist.open_tab("/scores/{archive.giselle}/join/{archive.birch}")
     tab.type("Joined on", "2021-03-10")
     tab.click("Accept at $15,000.00")
     expect tab.texts(css(".field .field-error"))
@@ -142,14 +142,14 @@ table DatedForm | field: Str {
 
 // Opens the form, and fills in all but its date.
 fn DatedForm.fill_in(self, archive: Archive, tab: BrowserTab) {
-  if self is :accepting { _ = requester(archive, "cy", archive.cygnet) }
+  if self is :accepting { _ = requester(archive, "bi", archive.birch) }
   if self is :new_score {
     tab.visit("/scores/new")
     tab.type("Title", "Raymonda")
-    tab.type("First company", "Aurora (weight 30)")
+    tab.type("First company", "Alder (weight 30)")
     tab.type("Cost in dollars", "9,000")
   } else {
-    tab.visit("/scores/{archive.giselle}/join/{archive.cygnet}")
+    tab.visit("/scores/{archive.giselle}/join/{archive.birch}")
     if self is :by_letter { tab.click(css("[type=checkbox]")) }
   }
 }
@@ -203,11 +203,11 @@ test "each form goes by the archivist's today at the press, in any time zone" wi
 test "the server takes a date as soon as it has come anywhere, and no sooner" {
   play(() => {
     archive = Archive()
-    add = Server.scores.add(titled("Raymonda"), "9,000", archive.aurora, day("2027-03-02"))
+    add = Server.scores.add(titled("Raymonda"), "9,000", archive.alder, day("2027-03-02"))
     wait_until("2027-03-01T09:59:00Z")
     expect archive.archivist.send(add) fails e and e.message == "That date hasn't come yet."
     wait(1m)
     _ = archive.archivist.send(add)
-    archive.join(archive.giselle, archive.cygnet, date: "2027-03-02")
+    archive.join(archive.giselle, archive.birch, date: "2027-03-02")
   })
 }

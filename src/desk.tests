@@ -23,18 +23,18 @@ test "a new archive's desk says how to begin" with test_tabs {
 test "the desk adds up the archive, and lists the latest to join" with test_tabs {
   play(() => {
     archivist = copy busy_archive().archivist
-    auroras = archivist.send(Server.payouts.list()).payees[0].refunds.map(refund => refund.id)
-    archivist.send(Server.payouts.mark_paid(auroras))
+    alders = archivist.send(Server.payouts.list()).payees[0].refunds.map(refund => refund.id)
+    archivist.send(Server.payouts.mark_paid(alders))
 
     tab = archivist.open_tab("/")
     expect tab.texts(css(".stats dt")) == ["Scores", "Still to come in", "Held", "Ready to pay out"]
     expect tab.texts(css(".stats dd"))
       == ["2", "$0.00", "$11,500.00", "$11,500.00", "See who is owed"]
     expect tab.texts(css(".arrivals div span")) == [
-      "Aurora joined Raymonda",
-      "Cygnet joined Giselle",
-      "Cygnet joined Raymonda",
-      "Borealis joined Giselle",
+      "Alder joined Raymonda",
+      "Birch joined Giselle",
+      "Birch joined Raymonda",
+      "Cedar joined Giselle",
     ]
     expect tab.texts(css(".arrivals .amount"))
       == ["$4,500.00", "$10,000.00", "$3,000.00", "$24,000.00"]
@@ -88,9 +88,9 @@ test "a refund from such a joining can be set off from the day of that joining" 
 test "of one day's joinings, the last recorded is listed first" with test_tabs {
   play(() => {
     archive = Archive()
-    ids = List.filled_by(6, i => add_score(archive.archivist, "S{i + 1}", "100", archive.aurora))
-    for id in reverse ids { archive.join(id, archive.cygnet, date: "2027-03-01") }
-    archive.join(archive.giselle, archive.borealis, date: "2027-02-28")
+    ids = List.filled_by(6, i => add_score(archive.archivist, "S{i + 1}", "100", archive.alder))
+    for id in reverse ids { archive.join(id, archive.birch, date: "2027-03-01") }
+    archive.join(archive.giselle, archive.cedar, date: "2027-02-28")
     for _ in 0..2 {
       tab = archive.archivist.open_tab("/")
       expect tab.texts(css(".arrivals a")) == ["S1", "S2", "S3", "S4", "S5"]
@@ -118,20 +118,20 @@ test "joinings that an older release saved follow the others of their date, by s
 type Few = Int where 0 <= it <= 3
 
 // The server's clock may be set back between two joinings, so their times can't order them.
-data Attempt { score: Few, is_cygnet: Bool, is_today: Bool, then: Pause }
+data Attempt { score: Few, is_birch: Bool, is_today: Bool, then: Pause }
 type Pause = nothing | restart | clock_set_back
 type Attempts = List<Attempt> where it.size <= 12
 
 fn compare_arrivals(attempts: [Attempt]) {
   play(() => {
     archive = Archive()
-    ids = List.filled_by(4, i => add_score(archive.archivist, "S{i}", "100", archive.aurora))
+    ids = List.filled_by(4, i => add_score(archive.archivist, "S{i}", "100", archive.alder))
     var todays = List<(Text, Text)>(), earlier = List<(Text, Text)>()
     for attempt in attempts {
-      (id, name): (Text, Text) = if attempt.is_cygnet {
-        (archive.cygnet, "Cygnet")
+      (id, name): (Text, Text) = if attempt.is_birch {
+        (archive.birch, "Birch")
       } else {
-        (archive.borealis, "Borealis")
+        (archive.cedar, "Cedar")
       }
 
       line: (Text, Text) = ("S{attempt.score}", name)
@@ -165,10 +165,10 @@ test "the desk goes by date, and then by the order of recording" (attempts: Atte
 
 test "the desk keeps that order through a restart and a clock that's set back" {
   compare_arrivals([
-    Attempt { score: 2, is_cygnet: true, is_today: true, then: :clock_set_back },
-    Attempt { score: 0, is_cygnet: true, is_today: true, then: :restart },
-    Attempt { score: 3, is_cygnet: true, is_today: false, then: :nothing },
-    Attempt { score: 2, is_cygnet: false, is_today: true, then: :clock_set_back },
-    Attempt { score: 1, is_cygnet: false, is_today: false, then: :nothing },
+    Attempt { score: 2, is_birch: true, is_today: true, then: :clock_set_back },
+    Attempt { score: 0, is_birch: true, is_today: true, then: :restart },
+    Attempt { score: 3, is_birch: true, is_today: false, then: :nothing },
+    Attempt { score: 2, is_birch: false, is_today: true, then: :clock_set_back },
+    Attempt { score: 1, is_birch: false, is_today: false, then: :nothing },
   ])
 }

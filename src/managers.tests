@@ -15,11 +15,11 @@ fn company_of(member: TestClient) -> Text { member.send(Server.account.me()).com
 test "an archivist appoints a member, invites someone new, and removes one" with test_tabs {
   play(() => {
     (archivist, ann, since) = (signed_in("admin"), joined("ann"), checkpoint())
-    tab = archivist.open_tab("/companies/{add_company(archivist, "Aurora", 30)}")
+    tab = archivist.open_tab("/companies/{add_company(archivist, "Alder", 30)}")
     tab.click("Add a manager")
     tab.type("Member", "ann@example.com (ann)")
     tab.click("Appoint")
-    expect company_of(ann) == "Aurora"
+    expect company_of(ann) == "Alder"
 
     tab.click("Add a manager")
     expect not tab.is_visible("Appoint")
@@ -28,7 +28,7 @@ test "an archivist appoints a member, invites someone new, and removes one" with
     tab.click("Send invitation")
     expect tab.texts(css(".managers small")) == ["ann@example.com", "bo@example.com"]
     anonymous().send(Server.reset.set_password(mailed_code("bo", since), "a-password"))
-    expect company_of(signed_in("bo")) == "Aurora"
+    expect company_of(signed_in("bo")) == "Alder"
 
     tab.click("Remove ann")
     tab.click("Remove")
@@ -37,7 +37,7 @@ test "an archivist appoints a member, invites someone new, and removes one" with
     expect tab.texts(css(".people small")) == [
       "Admin · admin@example.com",
       "No company yet · ann@example.com",
-      "Manages Aurora · bo@example.com",
+      "Manages Alder · bo@example.com",
     ]
   })
 }
@@ -45,42 +45,42 @@ test "an archivist appoints a member, invites someone new, and removes one" with
 test "nobody manages two companies, or is removed by way of the wrong one" {
   play(() => {
     archivist = signed_in("admin")
-    ann = add_manager(archivist, "ann", add_company(archivist, "Aurora", 30))
-    (borealis, ann_id) = (add_company(archivist, "Borealis", 20), id_of(archivist, "ann"))
-    expect archivist.send(Server.managers.appoint(borealis, ann_id)) fails e
+    ann = add_manager(archivist, "ann", add_company(archivist, "Alder", 30))
+    (cedar, ann_id) = (add_company(archivist, "Cedar", 20), id_of(archivist, "ann"))
+    expect archivist.send(Server.managers.appoint(cedar, ann_id)) fails e
       and e.message.starts_with("They already manage another company.")
-    archivist.send(Server.managers.remove(borealis, ann_id))
-    expect company_of(ann) == "Aurora"
-    expect ann.send(Server.managers.appoint(borealis, ann_id)) fails e and e.kind is :forbidden
+    archivist.send(Server.managers.remove(cedar, ann_id))
+    expect company_of(ann) == "Alder"
+    expect ann.send(Server.managers.appoint(cedar, ann_id)) fails e and e.kind is :forbidden
   })
 }
 
 test "an archivist can't be a manager too" {
   play(() => {
     archivist = signed_in("admin")
-    aurora = add_company(archivist, "Aurora", 30)
-    expect archivist.send(Server.managers.appoint(aurora, invited("bo", :archivist).1)) fails e
+    alder = add_company(archivist, "Alder", 30)
+    expect archivist.send(Server.managers.appoint(alder, invited("bo", :archivist).1)) fails e
       and e.message == "An archivist or a disabled account can't manage a company."
 
-    ann = add_manager(archivist, "ann", aurora)
+    ann = add_manager(archivist, "ann", alder)
     archivist.send(Server.people.set_role(id_of(archivist, "ann"), :archivist))
     expect company_of(ann) == ""
-    expect archivist.send(Server.managers.of_company(aurora)).current.is_empty()
+    expect archivist.send(Server.managers.of_company(alder)).current.is_empty()
   })
 }
 
 test "a disabled manager is marked until she's enabled, and her request stands" with test_tabs {
   play(() => {
     archive = Archive()
-    _ = requester(archive, "bea", archive.cygnet)
+    _ = requester(archive, "bea", archive.birch)
     (archivist, bea) = (archive.archivist, id_of(archive.archivist, "bea"))
     archivist.send(Server.people.set_disabled(bea, true))
     (company, list) =
-      (archivist.open_tab("/companies/{archive.cygnet}"), archivist.open_tab("/companies"))
+      (archivist.open_tab("/companies/{archive.birch}"), archivist.open_tab("/companies"))
     expect company.texts(css(".managers .badge")) == ["Disabled"]
-    expect list.has_text(css("tr", showing: "Cygnet"), "bea Disabled")
+    expect list.has_text(css("tr", showing: "Birch"), "bea Disabled")
 
-    archive.join(archive.giselle, archive.cygnet)
+    archive.join(archive.giselle, archive.birch)
     expect archive.net_costs() == [45_000_00, 15_000_00]
 
     archivist.send(Server.people.set_disabled(bea, false))
@@ -94,10 +94,10 @@ test "every screen that lists managers marks just those who are disabled" with t
   set_time_limit(2m)
   play(() => {
     archivist = signed_in("admin")
-    aurora = add_company(archivist, "Aurora", 30)
-    _ = add_manager(archivist, "ann", aurora)
-    archivist.send(Server.managers.invite(aurora, "bo", "bo@example.com"))
-    tabs = [Text("/people"), "/companies/{aurora}"].map(address => archivist.open_tab(address))
+    alder = add_company(archivist, "Alder", 30)
+    _ = add_manager(archivist, "ann", alder)
+    archivist.send(Server.managers.invite(alder, "bo", "bo@example.com"))
+    tabs = [Text("/people"), "/companies/{alder}"].map(address => archivist.open_tab(address))
     list = archivist.open_tab("/companies")
 
     var lines = List<Text>()
@@ -112,7 +112,7 @@ test "every screen that lists managers marks just those who are disabled" with t
       lines.push(if is_disabled { "{name} Disabled" } else { name })
     }
 
-    expect list.texts(css("tbody td")) == ["Aurora", "", lines.join(", "), "30"]
+    expect list.texts(css("tbody td")) == ["Alder", "", lines.join(", "), "30"]
   })
 }
 

@@ -23,31 +23,31 @@ fn mail_to(name: Str, since: Checkpoint) -> Text {
 test "a joining is mailed to the newcomer, the refunded and those who are quoted again" {
   play(() => {
     archive = Archive()
-    _ = add_manager(archive.archivist, "ann", archive.aurora)
-    _ = (requester(archive, "bo", archive.borealis), requester(archive, "cy", archive.cygnet))
+    _ = add_manager(archive.archivist, "ann", archive.alder)
+    _ = (requester(archive, "ce", archive.cedar), requester(archive, "bi", archive.birch))
     since = checkpoint()
-    archive.join(archive.giselle, archive.borealis)
-    expect mail_to("bo", since) == "You have joined Giselle at $24,000.00."
-    expect mail_to("ann", since) == "Borealis has joined Giselle, and you get back $24,000.00."
-    expect mail_to("cy", since).starts_with("Your price for Giselle is now $10,000.00.")
+    archive.join(archive.giselle, archive.cedar)
+    expect mail_to("ce", since) == "You have joined Giselle at $24,000.00."
+    expect mail_to("ann", since) == "Cedar has joined Giselle, and you get back $24,000.00."
+    expect mail_to("bi", since).starts_with("Your price for Giselle is now $10,000.00.")
   })
 }
 
 test "a request is mailed to the archivists, and its new price or refusal to its manager" {
   play(() => {
     archive = Archive()
-    _ = add_manager(archive.archivist, "ann", archive.aurora)
+    _ = add_manager(archive.archivist, "ann", archive.alder)
     start = checkpoint()
-    bo = requester(archive, "bo", archive.borealis)
-    expect mail_to("admin", start) == "Borealis has requested a place in Giselle at $24,000.00."
+    ce = requester(archive, "ce", archive.cedar)
+    expect mail_to("admin", start) == "Cedar has requested a place in Giselle at $24,000.00."
 
     before_growing = checkpoint()
-    archive.set_weight(archive.borealis, 30)
-    expect mail_to("bo", before_growing).starts_with("Your price for Giselle is now $30,000.00.")
+    archive.set_weight(archive.cedar, 30)
+    expect mail_to("ce", before_growing).starts_with("Your price for Giselle is now $30,000.00.")
 
     before_refusal = checkpoint()
-    archive.archivist.send(Server.requests.decline(bo.send(Server.requests.list())[0].id, "No."))
-    expect mail_to("bo", before_refusal) == "Your request for a place in Giselle was declined."
+    archive.archivist.send(Server.requests.decline(ce.send(Server.requests.list())[0].id, "No."))
+    expect mail_to("ce", before_refusal) == "Your request for a place in Giselle was declined."
     expect mail_to("ann", start) == ""
   })
 }
@@ -55,11 +55,11 @@ test "a request is mailed to the archivists, and its new price or refusal to its
 test "a mail waits out an outage, and isn't sent to someone who was removed meanwhile" {
   play(() => {
     archive = Archive()
-    for name in ["ann", "amy"] { _ = add_manager(archive.archivist, name, archive.aurora) }
+    for name in ["ann", "amy"] { _ = add_manager(archive.archivist, name, archive.alder) }
     set_peer("smtp", :down)
     since = checkpoint()
-    archive.join(archive.giselle, archive.borealis)
-    archive.archivist.send(Server.managers.remove(archive.aurora, id_of(archive.archivist, "amy")))
+    archive.join(archive.giselle, archive.cedar)
+    archive.archivist.send(Server.managers.remove(archive.alder, id_of(archive.archivist, "amy")))
     set_peer("smtp", :ok)
     wait(15m)
     expect mail_to("ann", since).contains("$24,000.00") and mail_to("amy", since) == ""
@@ -69,33 +69,33 @@ test "a mail waits out an outage, and isn't sent to someone who was removed mean
 test "a company is told if the score that it asked for is deleted" {
   play(() => {
     archive = Archive()
-    _ = requester(archive, "bo", archive.borealis)
+    _ = requester(archive, "ce", archive.cedar)
     since = checkpoint()
     archive.archivist.send(Server.scores.delete(archive.giselle))
-    expect mail_to("bo", since) == "Your request for a place in Giselle was declined."
+    expect mail_to("ce", since) == "Your request for a place in Giselle was declined."
   })
 }
 
 test "both sides are told if a corrected weight makes a request ready again" {
   play(() => {
     archive = Archive()
-    _ = requester(archive, "bo", archive.borealis)
-    archive.set_weight(archive.borealis, 200)
+    _ = requester(archive, "ce", archive.cedar)
+    archive.set_weight(archive.cedar, 200)
     wait(1m)
     since = checkpoint()
-    archive.set_weight(archive.borealis, 20)
-    expect mail_to("bo", since).starts_with("Your price for Giselle is back at $24,000.00,")
-    expect mail_to("admin", since) == "Borealis has requested a place in Giselle at $24,000.00."
+    archive.set_weight(archive.cedar, 20)
+    expect mail_to("ce", since).starts_with("Your price for Giselle is back at $24,000.00,")
+    expect mail_to("admin", since) == "Cedar has requested a place in Giselle at $24,000.00."
   })
 }
 
 test "confirming a price that's already agreed mails nobody" {
   play(() => {
     archive = Archive()
-    bo = requester(archive, "bo", archive.borealis)
+    ce = requester(archive, "ce", archive.cedar)
     wait(1m)
     since = checkpoint()
-    bo.send(Server.requests.confirm(offer(archive, archive.borealis)))
+    ce.send(Server.requests.confirm(offer(archive, archive.cedar)))
     expect mail_to("admin", since) == ""
   })
 }
@@ -103,16 +103,16 @@ test "confirming a price that's already agreed mails nobody" {
 test "after an outage, a manager isn't mailed a price that has since changed" {
   play(() => {
     archive = Archive()
-    _ = requester(archive, "cy", archive.cygnet)
+    _ = requester(archive, "bi", archive.birch)
     set_peer("smtp", :down)
-    archive.join(archive.giselle, archive.borealis)
+    archive.join(archive.giselle, archive.cedar)
     wait(1h)
     archive.join(archive.giselle, add_company(archive.archivist, "Delta", 40))
     wait(20s)
     set_peer("smtp", :ok)
     since = checkpoint()
     wait(15m)
-    expect mails_to("cy", since)
+    expect mails_to("bi", since)
       == ["Your price for Giselle is now $6,000.00. Your request waits until you confirm it."]
   })
 }
@@ -120,11 +120,11 @@ test "after an outage, a manager isn't mailed a price that has since changed" {
 test "someone who is invited hears nothing of the archive until they accept" {
   play(() => {
     (archive, start) = (Archive(), checkpoint())
-    archive.archivist.send(Server.managers.invite(archive.aurora, "Ann", "ann@example.com"))
+    archive.archivist.send(Server.managers.invite(archive.alder, "Ann", "ann@example.com"))
     archive.archivist.send(Server.people.invite("Ida", "ida@example.com", :archivist))
-    _ = requester(archive, "cy", archive.cygnet)
+    _ = requester(archive, "bi", archive.birch)
     wait(1m)
-    archive.join(archive.giselle, archive.cygnet)
+    archive.join(archive.giselle, archive.birch)
     for name in ["ann", "ida"] {
       expect mail_to(name, start).starts_with("https://app.example/reset#")
     }
@@ -134,8 +134,8 @@ test "someone who is invited hears nothing of the archive until they accept" {
     expect refunds.map(refund => refund.amount) == [15_000_00]
 
     since = checkpoint()
-    archive.join(archive.giselle, archive.borealis)
-    expect mail_to("ann", since) == "Borealis has joined Giselle, and you get back $15,000.00."
+    archive.join(archive.giselle, archive.cedar)
+    expect mail_to("ann", since) == "Cedar has joined Giselle, and you get back $15,000.00."
     expect archive.net_costs() == [30_000_00, 10_000_00, 20_000_00]
   })
 }

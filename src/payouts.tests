@@ -10,8 +10,8 @@ import ./statement { busy_archive }
 
 with scenarios
 
-fn auroras_unpaid(archive: Archive) -> List<RefundId> {
-  refunds = archive.archivist.send(Server.statement.of_company(archive.aurora)).refunds
+fn alders_unpaid(archive: Archive) -> List<RefundId> {
+  refunds = archive.archivist.send(Server.statement.of_company(archive.alder)).refunds
   refunds.filter(refund => refund.status.marked_at() is none).map(refund => refund.id)
 }
 
@@ -20,20 +20,20 @@ test "an archivist marks a company as paid, its manager sees that, and a slip is
   play(() => {
     archive = busy_archive()
     tab = archive.archivist.open_tab("/payouts")
-    expect tab.texts(css(".payees h2")) == ["Aurora", "Borealis", "Cygnet"]
-    expect tab.texts(css(".payees .amount")) == ["$30,000.00", "$10,000.00", "$1,500.00"]
-    tab.click("Mark Borealis as paid")
-    expect tab.is_visible("Have you sent $10,000.00 to Borealis?")
+    expect tab.texts(css(".payees h2")) == ["Alder", "Birch", "Cedar"]
+    expect tab.texts(css(".payees .amount")) == ["$30,000.00", "$1,500.00", "$10,000.00"]
+    tab.click("Mark Cedar as paid")
+    expect tab.is_visible("Have you sent $10,000.00 to Cedar?")
     tab.click("Yes, it's sent")
-    expect tab.texts(css(".payees h2")) == ["Aurora", "Cygnet"]
+    expect tab.texts(css(".payees h2")) == ["Alder", "Birch"]
     expect tab.count(css(".recent tbody tr")) == 3
 
-    tab.click("Undo $4,000.00 to Borealis")
+    tab.click("Undo $4,000.00 to Cedar")
     tab.click("Mark as owed")
-    expect tab.texts(css(".payees .amount")) == ["$30,000.00", "$4,000.00", "$1,500.00"]
-    bo = add_manager(archive.archivist, "bo", archive.borealis).open_tab("/")
-    expect bo.is_visible("$4,000.00 still to be paid out")
-    expect bo.texts(css(".refunds .status"))
+    expect tab.texts(css(".payees .amount")) == ["$30,000.00", "$1,500.00", "$4,000.00"]
+    ce = add_manager(archive.archivist, "ce", archive.cedar).open_tab("/")
+    expect ce.is_visible("$4,000.00 still to be paid out")
+    expect ce.texts(css(".refunds .status"))
       == ["Paid out Mar 1, 2027", "Ready", "Paid out Mar 1, 2027"]
   })
 }
@@ -43,10 +43,10 @@ test "a refund that comes while the question is open stays ready" with test_tabs
     archive = Archive()
     tab = archive.archivist.open_tab("/payouts")
     expect tab.is_visible("No refund is ready to pay out.")
-    archive.join_and_pay(archive.giselle, archive.borealis)
+    archive.join_and_pay(archive.giselle, archive.cedar)
     wait(15s)
-    tab.click("Mark Aurora as paid")
-    archive.join_and_pay(archive.giselle, archive.cygnet)
+    tab.click("Mark Alder as paid")
+    archive.join_and_pay(archive.giselle, archive.birch)
     wait(15s)
     tab.click("Yes, it's sent")
     expect tab.texts(css(".payees .amount")) == ["$6,000.00", "$4,000.00"]
@@ -57,8 +57,8 @@ test "if two archivists mark the same refund, the second is warned" {
   play(() => {
     simulate(only: [], () => {
       archive = Archive()
-      archive.join_and_pay(archive.giselle, archive.borealis)
-      unpaid = auroras_unpaid(archive)
+      archive.join_and_pay(archive.giselle, archive.cedar)
+      unpaid = alders_unpaid(archive)
       replies =
         tasks.map_index(2, _ => archive.archivist.post_call(Server.payouts.mark_paid(unpaid)))
       expect replies.count(reply => reply.status() == 200) == 1
@@ -70,22 +70,22 @@ test "if two archivists mark the same refund, the second is warned" {
 test "a refund that doesn't exist can't be marked, and nor can any by a manager" {
   play(() => {
     archive = Archive()
-    archive.join_and_pay(archive.giselle, archive.borealis)
-    unpaid = auroras_unpaid(archive)
-    made_up = RefundId { ..unpaid[0], payer_id: archive.cygnet }
+    archive.join_and_pay(archive.giselle, archive.cedar)
+    unpaid = alders_unpaid(archive)
+    made_up = RefundId { ..unpaid[0], payer_id: archive.birch }
     expect archive.archivist.send(Server.payouts.mark_paid(unpaid + [made_up])) fails e
       and e.message == "There's no such refund."
-    ann = add_manager(archive.archivist, "ann", archive.aurora)
+    ann = add_manager(archive.archivist, "ann", archive.alder)
     expect ann.send(Server.payouts.mark_paid(unpaid)) fails e and e.kind is :forbidden
-    expect auroras_unpaid(archive) == unpaid
+    expect alders_unpaid(archive) == unpaid
   })
 }
 
 test "a late undo leaves a newer payout alone" {
   play(() => {
     archive = Archive()
-    archive.join_and_pay(archive.giselle, archive.borealis)
-    (archivist, unpaid) = (copy archive.archivist, auroras_unpaid(archive))
+    archive.join_and_pay(archive.giselle, archive.cedar)
+    (archivist, unpaid) = (copy archive.archivist, alders_unpaid(archive))
     archivist.send(Server.payouts.mark_paid(unpaid))
     marked_at =
       archivist.send(Server.payouts.list()).recent[0].status.marked_at() else panic("it's marked")
@@ -93,7 +93,7 @@ test "a late undo leaves a newer payout alone" {
     wait(1m)
     archivist.send(Server.payouts.mark_paid(unpaid))
     expect archivist.send(Server.payouts.mark_owed(unpaid[0], marked_at)) fails _
-    expect auroras_unpaid(archive).is_empty()
+    expect alders_unpaid(archive).is_empty()
   })
 }
 
@@ -106,9 +106,9 @@ test "the latest payout is listed first" with test_tabs {
     }
 
     expect archivist.open_tab("/payouts").texts(css(".recent td")) == [
-      "Cygnet", "Raymonda", "Aurora", "Mar 1, 2027", "$1,500.00", "Undo",
-      "Borealis", "Raymonda", "Aurora", "Mar 1, 2027", "$3,000.00", "Undo",
-      "Aurora", "Giselle", "Cygnet", "Mar 1, 2027", "$6,000.00", "Undo",
+      "Cedar", "Raymonda", "Alder", "Mar 1, 2027", "$3,000.00", "Undo",
+      "Birch", "Raymonda", "Alder", "Mar 1, 2027", "$1,500.00", "Undo",
+      "Alder", "Giselle", "Birch", "Mar 1, 2027", "$6,000.00", "Undo",
     ]
   })
 }
@@ -116,14 +116,14 @@ test "the latest payout is listed first" with test_tabs {
 test "a refund of nothing isn't listed, and can't be marked" {
   play(() => {
     archive = Archive()
-    archive.set_weight(archive.aurora, 1)
-    archive.set_weight(archive.borealis, 1_000)
-    trifle = add_score(archive.archivist, "Trifle", "1.00", archive.aurora)
-    archive.join_and_pay(trifle, archive.borealis)
-    archive.join_and_pay(trifle, archive.cygnet)
-    expect auroras_unpaid(archive).map(id => id.payer_id) == [archive.borealis]
+    archive.set_weight(archive.alder, 1)
+    archive.set_weight(archive.cedar, 1_000)
+    trifle = add_score(archive.archivist, "Trifle", "1.00", archive.alder)
+    archive.join_and_pay(trifle, archive.cedar)
+    archive.join_and_pay(trifle, archive.birch)
+    expect alders_unpaid(archive).map(id => id.payer_id) == [archive.cedar]
 
-    nothing = RefundId { company_id: archive.aurora, score_id: trifle, payer_id: archive.cygnet }
+    nothing = RefundId { company_id: archive.alder, score_id: trifle, payer_id: archive.birch }
     expect archive.archivist.send(Server.payouts.mark_paid([nothing])) fails e
       and e.message == "There's no such refund."
   })

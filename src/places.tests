@@ -15,24 +15,18 @@ import ./scores
 
 with scenarios
 
-// Aurora (weight 30) has paid $60,000 for Giselle. Borealis (20) and Cygnet (10) haven't joined.
-pub data Archive {
-  archivist: TestClient,
-  aurora: Text,
-  borealis: Text,
-  cygnet: Text,
-  giselle: Text,
-}
+// Alder (weight 30) has paid $60,000 for Giselle. Birch (10) and Cedar (20) haven't joined.
+pub data Archive { archivist: TestClient, alder: Text, birch: Text, cedar: Text, giselle: Text }
 
 pub fn Archive.new(paid_on: Str = "2026-01-15") -> Archive {
   archivist = signed_in("admin")
-  aurora = add_company(archivist, "Aurora", 30)
+  alder = add_company(archivist, "Alder", 30)
   Archive {
-    borealis: add_company(archivist, "Borealis", 20),
-    cygnet: add_company(archivist, "Cygnet", 10),
-    giselle: add_score(archivist, "Giselle", "60,000", aurora, paid_on: paid_on),
+    birch: add_company(archivist, "Birch", 10),
+    cedar: add_company(archivist, "Cedar", 20),
+    giselle: add_score(archivist, "Giselle", "60,000", alder, paid_on: paid_on),
     archivist,
-    aurora,
+    alder,
   }
 }
 
@@ -71,17 +65,17 @@ pub fn Archive.set_weight(self, company_id: Text, weight: Weight) {
 test "an archivist sees who gets what, and records a latecomer" with test_tabs {
   play(() => {
     archive = Archive()
-    archive.join(archive.giselle, archive.borealis, date: "2026-06-01")
+    archive.join(archive.giselle, archive.cedar, date: "2026-06-01")
     tab = archive.archivist.open_tab("/scores/{archive.giselle}")
     expect not tab.is_visible("Delete")
     tab.click("Record a latecomer")
-    expect tab.texts(css("option")) == ["Choose…", "Cygnet (weight 10)"]
-    tab.type(css("select"), "Cygnet (weight 10)")
+    expect tab.texts(css("option")) == ["Choose…", "Birch (weight 10)"]
+    tab.type(css("select"), "Birch (weight 10)")
     tab.click("Work out its price")
     expect tab.texts(css(".stats dd")) == ["$10,000.00", "$10,000.00", "10 of 60"]
     expect tab.texts(css("tbody td")) == [
-      "Aurora", "30", "$36,000.00", "$6,000.00", "$30,000.00",
-      "Borealis", "20", "$24,000.00", "$4,000.00", "$20,000.00",
+      "Alder", "30", "$36,000.00", "$6,000.00", "$30,000.00",
+      "Cedar", "20", "$24,000.00", "$4,000.00", "$20,000.00",
     ]
 
     tab.click("It has agreed to join at $10,000.00, outside this app")
@@ -94,9 +88,9 @@ test "an archivist sees who gets what, and records a latecomer" with test_tabs {
     expect tab.texts(css("th"))
       == ["No.", "Company", "Joined", "Weight", "Price", "Still owed", "Refunds", "Net cost"]
     expect tab.texts(css("tbody td")) == [
-      "1", "Aurora", "Jan 15, 2026", "30", "$60,000.00", "$0.00", "$30,000.00", "$30,000.00",
-      "2", "Borealis", "Jun 1, 2026", "20", "$24,000.00", "$24,000.00", "$4,000.00", "$20,000.00",
-      "3", "Cygnet", "Feb 1, 2027", "10", "$10,000.00", "$10,000.00", "$0.00", "$10,000.00",
+      "1", "Alder", "Jan 15, 2026", "30", "$60,000.00", "$0.00", "$30,000.00", "$30,000.00",
+      "2", "Cedar", "Jun 1, 2026", "20", "$24,000.00", "$24,000.00", "$4,000.00", "$20,000.00",
+      "3", "Birch", "Feb 1, 2027", "10", "$10,000.00", "$10,000.00", "$0.00", "$10,000.00",
     ]
   })
 }
@@ -104,10 +98,10 @@ test "an archivist sees who gets what, and records a latecomer" with test_tabs {
 test "a price that changes on an open screen isn't recorded unseen" with test_tabs {
   play(() => {
     archive = Archive()
-    tab = archive.archivist.open_tab("/scores/{archive.giselle}/join/{archive.cygnet}")
+    tab = archive.archivist.open_tab("/scores/{archive.giselle}/join/{archive.birch}")
     expect tab.is_visible("Record at $15,000.00")
     tab.click("It has agreed to join at $15,000.00, outside this app")
-    archive.join(archive.giselle, archive.borealis)
+    archive.join(archive.giselle, archive.cedar)
     wait(15s)
     tab.click("It has agreed to join at $10,000.00, outside this app")
     tab.click("Record at $10,000.00")
@@ -121,7 +115,7 @@ test "of two latecomers recorded at the same moment, only one joins" {
   play(() => {
     simulate(only: [], () => {
       archive = Archive()
-      shown = [archive.borealis, archive.cygnet].map(id => archive.shown(archive.giselle, id))
+      shown = [archive.cedar, archive.birch].map(id => archive.shown(archive.giselle, id))
       replies = tasks.map_index(2, i => {
         archive.archivist.post_call(Server.places.record(shown[i], day("2027-03-01")))
       })
@@ -135,8 +129,8 @@ test "of two latecomers recorded at the same moment, only one joins" {
 test "a company joins once, through a lost reply and a restart" with test_tabs {
   play(() => {
     archive = Archive()
-    shown = archive.shown(archive.giselle, archive.borealis)
-    tab = archive.archivist.open_tab("/scores/{archive.giselle}/join/{archive.borealis}")
+    shown = archive.shown(archive.giselle, archive.cedar)
+    tab = archive.archivist.open_tab("/scores/{archive.giselle}/join/{archive.cedar}")
     tab.click("It has agreed to join at $24,000.00, outside this app")
     tab.set_network(each(:lost_request(1), :lost_reply(1), :repeat(5s)))
     tab.click("Record at $24,000.00")
@@ -145,7 +139,7 @@ test "a company joins once, through a lost reply and a restart" with test_tabs {
     kill()
     start([])
     expect archive.archivist.send(Server.places.record(shown, day("2027-03-01"))) fails e
-      and e.message == "Borealis already holds this score."
+      and e.message == "Cedar already holds this score."
     expect archive.net_costs() == [36_000_00, 24_000_00]
   })
 }
@@ -153,8 +147,8 @@ test "a company joins once, through a lost reply and a restart" with test_tabs {
 test "a company that grows keeps its old weight in the scores that it holds" {
   play(() => {
     archive = Archive()
-    archive.set_weight(archive.aurora, 900)
-    archive.join(archive.giselle, archive.borealis)
+    archive.set_weight(archive.alder, 900)
+    archive.join(archive.giselle, archive.cedar)
     expect archive.net_costs() == [36_000_00, 24_000_00]
   })
 }
@@ -162,13 +156,13 @@ test "a company that grows keeps its old weight in the scores that it holds" {
 test "a joining can't be recorded by a manager, dated ahead, or deleted" {
   play(() => {
     archive = Archive()
-    bo = add_manager(archive.archivist, "bo", archive.borealis)
-    shown = archive.shown(archive.giselle, archive.borealis)
-    expect bo.send(Server.places.record(shown, day("2027-03-01"))) fails e and e.kind is :forbidden
-    expect archive.join(archive.giselle, archive.borealis, date: "2027-03-02") fails e
+    ce = add_manager(archive.archivist, "ce", archive.cedar)
+    shown = archive.shown(archive.giselle, archive.cedar)
+    expect ce.send(Server.places.record(shown, day("2027-03-01"))) fails e and e.kind is :forbidden
+    expect archive.join(archive.giselle, archive.cedar, date: "2027-03-02") fails e
       and e.message == "That date hasn't come yet."
 
-    archive.join(archive.giselle, archive.borealis)
+    archive.join(archive.giselle, archive.cedar)
     expect archive.archivist.send(Server.scores.delete(archive.giselle)) fails e
       and e.message == "A latecomer has joined this score, so it can no longer be deleted."
   })
@@ -177,9 +171,8 @@ test "a joining can't be recorded by a manager, dated ahead, or deleted" {
 test "a joining is saved whole and once, even if the server crashes or its disk fails" {
   play(() => {
     archive = Archive()
-    same_call = archive.archivist.with_header("idempotency-key", "borealis-joins")
-    joining =
-      Server.places.record(archive.shown(archive.giselle, archive.borealis), day("2027-03-01"))
+    same_call = archive.archivist.with_header("idempotency-key", "cedar-joins")
+    joining = Server.places.record(archive.shown(archive.giselle, archive.cedar), day("2027-03-01"))
     _ = simulate(() => same_call.post_call(joining))
     same_call.send(joining)
     expect archive.net_costs() == [36_000_00, 24_000_00]
@@ -212,12 +205,12 @@ test "the archivist is told what a company already owes, which doesn't stop it" 
 test "the tick names the price, and is cleared when that changes" with test_tabs {
   play(() => {
     archive = Archive()
-    cy = requester(archive, "cy", archive.cygnet)
-    archive.archivist.send(Server.requests.decline(cy.send(Server.requests.list())[0].id, "No."))
-    tab = archive.archivist.open_tab("/scores/{archive.giselle}/join/{archive.cygnet}")
+    bi = requester(archive, "bi", archive.birch)
+    archive.archivist.send(Server.requests.decline(bi.send(Server.requests.list())[0].id, "No."))
+    tab = archive.archivist.open_tab("/scores/{archive.giselle}/join/{archive.birch}")
     tab.click("It has agreed to join at $15,000.00, outside this app")
 
-    Archive { ..archive, archivist: invited("ida", :archivist).0 }.set_weight(archive.cygnet, 900)
+    Archive { ..archive, archivist: invited("ida", :archivist).0 }.set_weight(archive.birch, 900)
     wait(15s)
     expect not tab.is_checked("It has agreed to join at $58,064.52, outside this app")
     for _ in 0..3 { tab.click("Record at $58,064.52") }
@@ -238,7 +231,7 @@ test "however a price changes, a tick for the old one records nothing" with test
   set_time_limit(2m)
   play(() => {
     (archive, tick) = (Archive(), css("[type=checkbox]"))
-    tab = archive.archivist.open_tab("/scores/{archive.giselle}/join/{archive.cygnet}")
+    tab = archive.archivist.open_tab("/scores/{archive.giselle}/join/{archive.birch}")
     tab.click(tick)
     absence = each(Absence.all)
     match absence {
@@ -248,8 +241,8 @@ test "however a price changes, a tick for the old one records nothing" with test
     }
 
     match each(PriceChange.all) {
-      :new_weight => archive.set_weight(archive.cygnet, 6)
-      :other_joins => archive.join(archive.giselle, archive.borealis)
+      :new_weight => archive.set_weight(archive.birch, 6)
+      :other_joins => archive.join(archive.giselle, archive.cedar)
     }
 
     net_costs = archive.net_costs()
@@ -269,15 +262,15 @@ test "however a price changes, a tick for the old one records nothing" with test
 test "a tick is cleared by a price that comes back, but not by other news" with test_tabs {
   play(() => {
     (archive, tick) = (Archive(), css("[type=checkbox]"))
-    tab = archive.archivist.open_tab("/scores/{archive.giselle}/join/{archive.cygnet}")
+    tab = archive.archivist.open_tab("/scores/{archive.giselle}/join/{archive.birch}")
     tab.type("Joined on", "2027-02-01")
     tab.click(tick)
-    archive.set_weight(archive.borealis, 5)
+    archive.set_weight(archive.cedar, 5)
     wait(15s)
     expect tab.is_checked(tick)
 
     for weight in [900, 10] {
-      archive.set_weight(archive.cygnet, weight)
+      archive.set_weight(archive.birch, weight)
       wait(15s)
     }
 

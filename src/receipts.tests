@@ -35,13 +35,7 @@ pub fn Grove.new() -> Grove {
 }
 
 pub fn Grove.archive(self) -> Archive {
-  Archive {
-    archivist: @archivist,
-    aurora: @alder,
-    borealis: @birch,
-    cygnet: @cedar,
-    giselle: @giselle,
-  }
+  Archive { archivist: @archivist, alder: @alder, birch: @birch, cedar: @cedar, giselle: @giselle }
 }
 
 // What the archivist's screen would now show for the company's place in Giselle.

@@ -10,7 +10,7 @@ import ./main { play }
 import ./places { Archive, Joining }
 import ./requests { Offer, RequestId, Stage }
 
-const names: List<Text> = ["Aurora", "Borealis", "Cygnet", "Delta"]
+const names: List<Text> = ["Alder", "Cedar", "Birch", "Delta"]
 const cost = 1_000_01
 
 type Who = Int where 0 <= it <= 3
@@ -36,7 +36,7 @@ data Model {
   weights: List<Int> = [30, 20, 10, 7],
   wishes: List<Wish> = [:nothing, :nothing, :nothing, :nothing],
   holders: List<(Who, Int)> = [(0, 30)],  // with the weight that each joined at
-  paid_in_full: List<Text> = ["Aurora"],
+  paid_in_full: List<Text> = ["Alder"],
   paid_out: List<Int> = [0, 0, 0, 0],
 }
 
@@ -99,10 +99,10 @@ data Site { archive: Archive, score_id: Text, company_ids: List<Text>, managers:
 fn Site.new() -> Site {
   archive = Archive()
   delta = add_company(archive.archivist, "Delta", 7)
-  company_ids: List<Text> = [archive.aurora, archive.borealis, archive.cygnet, delta]
+  company_ids: List<Text> = [archive.alder, archive.cedar, archive.birch, delta]
   invite_strangers(archive.archivist, company_ids)
   Site {
-    score_id: add_score(archive.archivist, "Raymonda", "1,000.01", archive.aurora),
+    score_id: add_score(archive.archivist, "Raymonda", "1,000.01", archive.alder),
     managers: List.filled_by(
       4,
       who => add_manager(archive.archivist, "manager{who}", company_ids[who]),

@@ -11,15 +11,15 @@ import ./rows { Title }
 
 with scenarios
 
-// Borealis joins Giselle second, for $24,000, and has $4,000 back from Cygnet. It paid $9,000 for
-// Raymonda, and has $3,000 back from Cygnet and then $3,000 from Aurora. Every price has come.
+// Cedar joins Giselle second, for $24,000, and has $4,000 back from Birch. It paid $9,000 for
+// Raymonda, and has $3,000 back from Birch and then $3,000 from Alder. Every price has come.
 pub fn busy_archive() -> Archive {
   archive = Archive()
-  raymonda = add_score(archive.archivist, "Raymonda", "9,000", archive.borealis)
-  archive.join_and_pay(archive.giselle, archive.borealis, date: "2026-02-01")
-  archive.join_and_pay(raymonda, archive.cygnet, date: "2026-03-01")
-  archive.join_and_pay(archive.giselle, archive.cygnet, date: "2026-04-01")
-  archive.join_and_pay(raymonda, archive.aurora, date: "2026-05-01")
+  raymonda = add_score(archive.archivist, "Raymonda", "9,000", archive.cedar)
+  archive.join_and_pay(archive.giselle, archive.cedar, date: "2026-02-01")
+  archive.join_and_pay(raymonda, archive.birch, date: "2026-03-01")
+  archive.join_and_pay(archive.giselle, archive.birch, date: "2026-04-01")
+  archive.join_and_pay(raymonda, archive.alder, date: "2026-05-01")
   archive
 }
 
@@ -27,8 +27,8 @@ test "a manager and an archivist both see a company's refunds so far" with test_
   play(() => {
     archive = busy_archive()
     tab = match each(0, 1) {
-      0 => add_manager(archive.archivist, "bo", archive.borealis).open_tab("/")
-      else => archive.archivist.open_tab("/companies/{archive.borealis}")
+      0 => add_manager(archive.archivist, "ce", archive.cedar).open_tab("/")
+      else => archive.archivist.open_tab("/companies/{archive.cedar}")
     }
 
     expect tab.texts(css(".stats dd"))
@@ -38,9 +38,9 @@ test "a manager and an archivist both see a company's refunds so far" with test_
       "Raymonda", "Jan 15, 2026", "$9,000.00", "$0.00", "$6,000.00", "$3,000.00",
     ]
     expect tab.texts(css(".refunds td:nth-child(-n+5)")) == [
-      "Raymonda", "Aurora", "May 1, 2026", "Ready", "$3,000.00",
-      "Giselle", "Cygnet", "Apr 1, 2026", "Ready", "$4,000.00",
-      "Raymonda", "Cygnet", "Mar 1, 2026", "Ready", "$3,000.00",
+      "Raymonda", "Alder", "May 1, 2026", "Ready", "$3,000.00",
+      "Giselle", "Birch", "Apr 1, 2026", "Ready", "$4,000.00",
+      "Raymonda", "Birch", "Mar 1, 2026", "Ready", "$3,000.00",
     ]
   })
 }
@@ -48,10 +48,10 @@ test "a manager and an archivist both see a company's refunds so far" with test_
 test "a manager whose company holds nothing confirms a new price on their overview" with test_tabs {
   play(() => {
     archive = Archive()
-    tab = requester(archive, "cy", archive.cygnet).open_tab("/")
+    tab = requester(archive, "bi", archive.birch).open_tab("/")
     expect tab.texts(css(".stats dd")) == ["$0.00", "$0.00", "$0.00"]
     expect tab.is_visible("This company holds no score yet.")
-    archive.join(archive.giselle, archive.borealis)
+    archive.join(archive.giselle, archive.cedar)
     wait(15s)
     tab.click("Confirm $10,000.00")
     expect tab.is_visible("Requested")
@@ -61,10 +61,10 @@ test "a manager whose company holds nothing confirms a new price on their overvi
 test "nobody reads the books of a company that they don't manage" with test_tabs {
   play(() => {
     archive = Archive()
-    (bo, mal) = (add_manager(archive.archivist, "bo", archive.borealis), joined("mal"))
-    auroras = Server.statement.of_company(archive.aurora)
-    expect bo.send(auroras) fails e and e.kind is :not_found
-    expect mal.send(auroras) fails e and e.kind is :not_found
+    (ce, mal) = (add_manager(archive.archivist, "ce", archive.cedar), joined("mal"))
+    alders = Server.statement.of_company(archive.alder)
+    expect ce.send(alders) fails e and e.kind is :not_found
+    expect mal.send(alders) fails e and e.kind is :not_found
     expect mal.open_tab("/").is_visible("Your account isn't linked to a company yet")
   })
 }
@@ -72,18 +72,18 @@ test "nobody reads the books of a company that they don't manage" with test_tabs
 test "a manager downloads every payment and refund, oldest first" with test_tabs {
   play(() => {
     archive = busy_archive()
-    newest = copy archive.archivist.send(Server.statement.of_company(archive.borealis)).refunds[0]
+    newest = copy archive.archivist.send(Server.statement.of_company(archive.cedar)).refunds[0]
     archive.archivist.send(Server.payouts.mark_paid([newest.id]))
-    tab = add_manager(archive.archivist, "bo", archive.borealis).open_tab("/")
+    tab = add_manager(archive.archivist, "ce", archive.cedar).open_tab("/")
     tab.click("Download statement")
     file = copy tab.downloads()[0]
-    expect file.name == "Borealis statement.csv"
+    expect file.name == "Cedar statement.csv"
     expect file.text().lines()[1..] == [
       "2026-01-15,Raymonda,,9000.00,,,,,,0.00,",
       "2026-02-01,Giselle,,24000.00,,,,,,0.00,",
-      "2026-03-01,Raymonda,Cygnet,,3000.00,,Ready,,,,",
-      "2026-04-01,Giselle,Cygnet,,4000.00,,Ready,,,,",
-      "2026-05-01,Raymonda,Aurora,,3000.00,2027-03-01,Paid out,,,,",
+      "2026-03-01,Raymonda,Birch,,3000.00,,Ready,,,,",
+      "2026-04-01,Giselle,Birch,,4000.00,,Ready,,,,",
+      "2026-05-01,Raymonda,Alder,,3000.00,2027-03-01,Paid out,,,,",
       "2027-03-01,Giselle,,,,,Received,,24000.00,,",
     ]
   })
