@@ -3,16 +3,17 @@ import server/access_test { Customer }
 import server/scenarios { TestClient, anonymous }
 import server/two_worlds
 import ./account { joined, signed_in }
+import ./archive { Archive }
 import ./companies { CompanyDetails }
 import ./helpers { add_company, add_manager, add_score, day }
 import ./main { play }
+import ./managers
 import ./payouts
 import ./people { id_of, invited }
-import ./places { Archive }
-import ./receipts { Balance, Grove }
-import ./requests { offer, requester, RequestId }
+import ./receipts { Balance }
+import ./requests { RequestId }
 import ./statement { ReceiptId, RefundId }
-import ./managers
+import ./places
 
 // This fails if a user can see or change what's another's, or use what's only for staff. It finds
 // each export by itself. If the app is meant to share something, list that here.
@@ -49,9 +50,9 @@ test "no other company can tell that one has requested a place" with scenarios {
     archive = Archive()
     ann = add_manager(archive.archivist, "ann", archive.alder)
     ce = add_manager(archive.archivist, "ce", archive.cedar)
-    bi = requester(archive, "bi", archive.birch)
+    bi = archive.requester("bi", archive.birch)
     outsiders = [ann, bi, invited("mal").0]
-    asking = Server.requests.ask(offer(archive, archive.cedar), "For next spring.")
+    asking = Server.requests.ask(archive.seen_offer(archive.cedar), "For next spring.")
     _ = worlds.secretly(owner: ce, outsiders: outsiders, () => ce.post_call(asking))
     try_to_answer(outsiders, archive.cedar, archive.giselle)
   })
@@ -62,8 +63,8 @@ test "no other company can tell that a request was declined, or why" with scenar
   two_worlds.run(play, worlds => {
     archive = Archive()
     ann = add_manager(archive.archivist, "ann", archive.alder)
-    ce = requester(archive, "ce", archive.cedar)
-    bi = requester(archive, "bi", archive.birch)
+    ce = archive.requester("ce", archive.cedar)
+    bi = archive.requester("bi", archive.birch)
     outsiders = [ann, ce, invited("mal").0]
     id = bi.send(Server.requests.list())[0].id
     declining = Server.requests.decline(id, "Birch still owes us for last season.")
@@ -81,9 +82,9 @@ test "a company that doesn't hold a score can't tell who does" with scenarios {
   two_worlds.run(play, worlds => {
     archive = Archive()
     (archivist, twin) = (copy archive.archivist, add_company(archive.archivist, "Delta", 20))
-    outsiders = [requester(archive, "bi", archive.birch), invited("mal").0]
+    outsiders = [archive.requester("bi", archive.birch), invited("mal").0]
     joinings = [copy archive.cedar, twin].map(id => {
-      Server.places.record(archive.shown(archive.giselle, id), day("2027-03-01"))
+      Server.places.record(archive.seen_joining(id), day("2027-03-01"))
     })
 
     _ = worlds.secretly_either(
@@ -100,7 +101,7 @@ test "not even a company that shares its score can tell that one has been paid o
   set_time_limit(5m)
   two_worlds.run(play, worlds => {
     archive = Archive()
-    archive.join_and_pay(archive.giselle, archive.cedar)
+    archive.join_and_pay(archive.cedar)
     outsiders = [add_manager(archive.archivist, "ce", archive.cedar), invited("mal").0]
     refund = RefundId {
       company_id: archive.alder,
@@ -120,17 +121,17 @@ test "not even a company that shares its score can tell that one has been paid o
 test "not even its own manager can tell that a company's payout was undone" with scenarios {
   set_time_limit(5m)
   two_worlds.run(play, worlds => {
-    grove = Grove()
-    grove.receive(grove.birch, "15,000")
-    outsiders = [add_manager(grove.archivist, "al", grove.alder)]
-    _ = worlds.secretly(owner: grove.archivist, outsiders: outsiders, () => {
-      grove.mark_paid(grove.alder, grove.birch)
-      line = grove.line(grove.alder, grove.birch)
+    archive = Archive.owing()
+    archive.receive(archive.birch, "15,000")
+    outsiders = [add_manager(archive.archivist, "al", archive.alder)]
+    _ = worlds.secretly(owner: archive.archivist, outsiders: outsiders, () => {
+      archive.mark_paid(archive.alder, archive.birch)
+      line = archive.refund(archive.alder, archive.birch)
       marked_at = line.status.marked_at() else panic("it's marked")
-      grove.archivist.post_call(Server.payouts.mark_owed(line.id, marked_at))
+      archive.archivist.post_call(Server.payouts.mark_owed(line.id, marked_at))
     })
 
-    try_to_answer(outsiders, grove.birch, grove.giselle)
+    try_to_answer(outsiders, archive.birch, archive.giselle)
   })
 }
 
@@ -138,66 +139,68 @@ test "neither an earlier nor a later company can tell that part of a price has c
     with scenarios {
   set_time_limit(5m)
   two_worlds.run(play, worlds => {
-    grove = Grove()
+    archive = Archive.owing()
     outsiders = [
-      add_manager(grove.archivist, "al", grove.alder),
-      add_manager(grove.archivist, "ce", grove.cedar),
+      add_manager(archive.archivist, "al", archive.alder),
+      add_manager(archive.archivist, "ce", archive.cedar),
     ]
 
-    shown = grove.shown(grove.birch)
+    shown = archive.seen_balance(archive.birch)
     receipt = Server.receipts.record(shown, "6,000", day("2027-02-15"), "Check 101")
     _ = worlds.secretly(
-      owner: grove.archivist,
+      owner: archive.archivist,
       outsiders: outsiders,
-      () => grove.archivist.post_call(receipt),
+      () => archive.archivist.post_call(receipt),
     )
-    try_to_answer(outsiders, grove.birch, grove.giselle)
+    try_to_answer(outsiders, archive.birch, archive.giselle)
   })
 }
 
 test "a later company can't tell that an earlier one has paid in full" with scenarios {
   set_time_limit(5m)
   two_worlds.run(play, worlds => {
-    grove = Grove()
-    outsiders = [add_manager(grove.archivist, "ce", grove.cedar)]
-    receipt = Server.receipts.record(grove.shown(grove.birch), "15,000", day("2027-02-15"), "")
+    archive = Archive.owing()
+    outsiders = [add_manager(archive.archivist, "ce", archive.cedar)]
+    receipt =
+      Server.receipts.record(archive.seen_balance(archive.birch), "15,000", day("2027-02-15"), "")
     _ = worlds.secretly(
-      owner: grove.archivist,
+      owner: archive.archivist,
       outsiders: outsiders,
-      () => grove.archivist.post_call(receipt),
+      () => archive.archivist.post_call(receipt),
     )
-    try_to_answer(outsiders, grove.birch, grove.giselle)
+    try_to_answer(outsiders, archive.birch, archive.giselle)
   })
 }
 
 test "an earlier company can't tell how or when a price was paid in full" with scenarios {
   set_time_limit(5m)
   two_worlds.run(play, worlds => {
-    grove = Grove()
-    grove.receive(grove.cedar, "20,000")
-    grove.receive(grove.birch, "10,000")
-    outsiders = [add_manager(grove.archivist, "al", grove.alder)]
-    (shown, refund) = (grove.shown(grove.birch), grove.refund(grove.birch, grove.cedar))
+    archive = Archive.owing()
+    archive.receive(archive.cedar, "20,000")
+    archive.receive(archive.birch, "10,000")
+    outsiders = [add_manager(archive.archivist, "al", archive.alder)]
+    (shown, refund) =
+      (archive.seen_balance(archive.birch), archive.refund_id(archive.birch, archive.cedar))
     by_check = Server.receipts.record(shown, "5,000", day("2027-02-15"), "Check 101")
     by_refund = Server.receipts.set_off(shown, refund, day("2027-03-10"), "")
     _ = worlds.secretly_either(
-      owner: grove.archivist,
+      owner: archive.archivist,
       outsiders: outsiders,
-      () => grove.archivist.post_call(by_check),
-      () => grove.archivist.post_call(by_refund),
+      () => archive.archivist.post_call(by_check),
+      () => archive.archivist.post_call(by_refund),
     )
-    try_to_answer(outsiders, grove.birch, grove.giselle)
+    try_to_answer(outsiders, archive.birch, archive.giselle)
   })
 }
 
 test "a manager can't record, void or set off their own company's receipts" with scenarios {
   play(() => {
-    grove = Grove()
-    grove.receive(grove.cedar, "20,000")
-    grove.receive(grove.birch, "6,000", reference: "Check 101")
-    bi = add_manager(grove.archivist, "bi", grove.birch)
-    try_to_keep_books(bi, grove.shown(grove.birch).value, grove.cedar)
-    expect grove.owed(grove.birch) == 9_000_00
+    archive = Archive.owing()
+    archive.receive(archive.cedar, "20,000")
+    archive.receive(archive.birch, "6,000", reference: "Check 101")
+    bi = add_manager(archive.archivist, "bi", archive.birch)
+    try_to_keep_books(bi, archive.seen_balance(archive.birch).value, archive.cedar)
+    expect archive.owed(archive.birch) == 9_000_00
   })
 }
 
@@ -206,7 +209,7 @@ test "a company can't tell the name or the size of one that shares no score with
   set_time_limit(5m)
   two_worlds.run(play, worlds => {
     archive = Archive()
-    archive.join(archive.giselle, archive.cedar)
+    archive.join(archive.cedar)
     _ = add_score(archive.archivist, "Raymonda", "9,000", archive.birch)
     outsiders = [add_manager(archive.archivist, "ce", archive.cedar), invited("mal").0]
     saved = archive.archivist.send(Server.companies.one(archive.birch))
@@ -277,13 +280,15 @@ fn set_up_company(admin: TestClient, name: Str) -> (TestClient, Text) {
     giselle: add_score(admin, "Giselle", "60,000", own),
   }
 
-  archive.join_and_pay(archive.giselle, archive.cedar)
-  archive.join_and_pay(archive.giselle, archive.birch)
+  archive.join_and_pay(archive.cedar)
+  archive.join_and_pay(archive.birch)
 
   manager = add_manager(admin, name, own)
   for _ in 0..2 {
-    wanted = archive.shown(add_score(admin, "Raymonda", "9,000", archive.cedar), own).value.offer
-    manager.send(Server.requests.ask(Seen.of(wanted), "A note from {name}"))
+    raymonda = add_score(admin, "Raymonda", "9,000", archive.cedar)
+    manager.send(
+      Server.requests.ask(archive.seen_offer(own, score: raymonda), "A note from {name}")
+    )
   }
 
   manager.send(Server.requests.withdraw(manager.send(Server.requests.list())[0].id))

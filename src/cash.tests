@@ -5,13 +5,14 @@ import time
 import extra/data_table { Query }
 import server/scenarios { TestClient, checkpoint, kill, start, wait }
 import ../share/money { dollars }
+import ./archive { Archive }
 import ./catalog
 import ./desk
 import ./helpers { add_manager, add_score, day, mails_to }
 import ./main { play }
 import ./payouts
-import ./receipts { Grove }
 import ./statement { ReceiptId, RefundId, Statement }
+import ./receipts
 
 const titles: List<Text> = ["Giselle", "Raymonda"]
 
@@ -160,16 +161,16 @@ data Site {
 }
 
 fn Site.new() -> Site {
-  grove = Grove()
-  raymonda = add_score(grove.archivist, "Raymonda", "12,000", grove.cedar)
-  grove.archive().join(raymonda, grove.birch)
-  grove.archive().join(raymonda, grove.alder)
-  company_ids: List<Text> = [grove.alder, grove.birch, grove.cedar]
+  archive = Archive.owing()
+  raymonda = add_score(archive.archivist, "Raymonda", "12,000", archive.cedar)
+  archive.join(archive.birch, score: raymonda)
+  archive.join(archive.alder, score: raymonda)
+  company_ids: List<Text> = [archive.alder, archive.birch, archive.cedar]
   Site {
-    managers: List.filled_by(3, i => add_manager(grove.archivist, "manager{i}", company_ids[i])),
-    archivist: grove.archivist,
+    managers: List.filled_by(3, i => add_manager(archive.archivist, "manager{i}", company_ids[i])),
+    archivist: archive.archivist,
     company_ids,
-    score_ids: [grove.giselle, raymonda],
+    score_ids: [archive.giselle, raymonda],
   }
 }
 

@@ -1,17 +1,17 @@
 import test_tabs { BrowserTab, css }
 import server/scenarios { checkpoint, last_as_reply, wait }
+import ./archive { Archive }
 import ./helpers { add_company, add_manager, add_score, day }
 import ./main { play }
 import ./people { invited }
-import ./receipts { Grove }
 import ./state { archivists_view, older_archive }
-import ./statement { busy_archive }
+import ./receipts
 
 with scenarios
 
 test "the chart shows each company's net cost after each joining" with test_tabs {
   play(() => {
-    archive = busy_archive()
+    archive = Archive.busy()
     tab = archive.archivist.open_tab("/scores/{archive.giselle}")
     expect tab.texts(css(".stages strong")) == ["Alder", "Cedar", "Birch"]
     expect tab.texts(css(".stages .bar span")) == [
@@ -28,7 +28,7 @@ test "the chart shows each company's net cost after each joining" with test_tabs
 
 test "a manager sees what the next company would pay, and what they'd get back" with test_tabs {
   play(() => {
-    archive = busy_archive()
+    archive = Archive.busy()
     ce = add_manager(archive.archivist, "ce", archive.cedar)
     tab = ce.open_tab("/scores/{archive.giselle}")
     tab.type("The next company's weight", "10")
@@ -52,7 +52,7 @@ fn figure(tab: BrowserTab, name: Text) -> Text? {
 
 fn to_come(tab: BrowserTab) -> Text? { figure(tab, "Still to come in") }
 
-fn expect_groves_shares(tab: BrowserTab) {
+fn expect_shares_as_joined(tab: BrowserTab) {
   expect column(tab, "Price") == ["$60,000.00", "$15,000.00", "$20,000.00"]
   expect column(tab, "Refunds") == ["$30,000.00", "$5,000.00", "$0.00"]
   expect column(tab, "Net cost") == ["$30,000.00", "$10,000.00", "$20,000.00"]
@@ -60,17 +60,17 @@ fn expect_groves_shares(tab: BrowserTab) {
 
 test "the ledger says what each company still owes, and sorts by it" with test_tabs {
   play(() => {
-    grove = Grove()
-    tab = grove.archivist.open_tab("/scores/{grove.giselle}")
+    archive = Archive.owing()
+    tab = archive.archivist.open_tab("/scores/{archive.giselle}")
     expect column(tab, "Still owed") == ["$0.00", "$15,000.00", "$20,000.00"]
     expect to_come(tab) == "$35,000.00"
-    expect_groves_shares(tab)
+    expect_shares_as_joined(tab)
 
     for _ in 0..2 { tab.click(css("th button", text: "Still owed")) }
     expect column(tab, "Company") == ["Cedar", "Birch", "Alder"]
 
     // As text, $9,000.00 would come first.
-    grove.receive(grove.cedar, "11,000")
+    archive.receive(archive.cedar, "11,000")
     wait(15s)
     expect column(tab, "Company") == ["Birch", "Cedar", "Alder"]
   })
@@ -78,8 +78,8 @@ test "the ledger says what each company still owes, and sorts by it" with test_t
 
 test "the ledger sorts by price" with test_tabs {
   play(() => {
-    grove = Grove()
-    tab = grove.archivist.open_tab("/scores/{grove.giselle}")
+    archive = Archive.owing()
+    tab = archive.archivist.open_tab("/scores/{archive.giselle}")
     tab.click(css("th button", text: "Price"))
     expect column(tab, "Company") == ["Birch", "Cedar", "Alder"]
     tab.click(css("th button", text: "Price"))
@@ -89,10 +89,12 @@ test "the ledger sorts by price" with test_tabs {
 
 test "an open ledger follows a receipt and its voiding, and opens the form" with test_tabs {
   play(() => {
-    grove = Grove()
-    tab = grove.archivist.open_tab("/scores/{grove.giselle}")
+    archive = Archive.owing()
+    tab = archive.archivist.open_tab("/scores/{archive.giselle}")
     ida = invited("ida", :archivist).0
-    ida.send(Server.receipts.record(grove.shown(grove.birch), "6,000", day("2027-03-10"), ""))
+    ida.send(
+      Server.receipts.record(archive.seen_balance(archive.birch), "6,000", day("2027-03-10"), "")
+    )
     wait(15s)
     expect column(tab, "Still owed") == ["$0.00", "$9,000.00", "$20,000.00"]
     expect to_come(tab) == "$29,000.00"
@@ -103,7 +105,7 @@ test "an open ledger follows a receipt and its voiding, and opens the form" with
     expect tab.value("Amount received") == "$9,000.00"
 
     tab.back()
-    grove.void(grove.birch, 0)
+    archive.void(archive.birch, 0)
     wait(15s)
     expect column(tab, "Still owed") == ["$0.00", "$15,000.00", "$20,000.00"]
     expect to_come(tab) == "$35,000.00"
@@ -113,43 +115,44 @@ test "an open ledger follows a receipt and its voiding, and opens the form" with
 test "a setting off counts as a receipt, and a payout changes nothing in the ledger"
     with test_tabs {
   play(() => {
-    grove = Grove()
-    tab = grove.archivist.open_tab("/scores/{grove.giselle}")
-    grove.receive(grove.cedar, "20,000")
-    grove.receive(grove.birch, "10,000")
+    archive = Archive.owing()
+    tab = archive.archivist.open_tab("/scores/{archive.giselle}")
+    archive.receive(archive.cedar, "20,000")
+    archive.receive(archive.birch, "10,000")
     wait(15s)
     expect column(tab, "Still owed") == ["$0.00", "$5,000.00", "$0.00"]
     expect to_come(tab) == "$5,000.00"
 
-    grove.set_off(grove.birch, grove.cedar)
+    archive.set_off(archive.birch, archive.cedar)
     if each(false, true) {
-      grove.mark_paid(grove.alder, grove.birch)
-      grove.mark_paid(grove.alder, grove.cedar)
+      archive.mark_paid(archive.alder, archive.birch)
+      archive.mark_paid(archive.alder, archive.cedar)
     }
 
     wait(15s)
     expect column(tab, "Still owed") == ["$0.00", "$0.00", "$0.00"]
     expect to_come(tab) == "$0.00" and tab.count(css("tbody a")) == 0
-    expect_groves_shares(tab)
+    expect_shares_as_joined(tab)
   })
 }
 
 test "a receipt's mail leads a manager to what they owe for that score alone" with test_tabs {
   play(() => {
-    grove = Grove()
-    bi = add_manager(grove.archivist, "bi", grove.birch)
-    raymonda = add_score(grove.archivist, "Raymonda", "9,000", grove.cedar, paid_on: "2020-01-01")
-    tab = grove.archivist.open_tab("/scores/{raymonda}")
+    archive = Archive.owing()
+    bi = add_manager(archive.archivist, "bi", archive.birch)
+    raymonda =
+      add_score(archive.archivist, "Raymonda", "9,000", archive.cedar, paid_on: "2020-01-01")
+    tab = archive.archivist.open_tab("/scores/{raymonda}")
     expect column(tab, "Still owed") == ["$0.00"] and to_come(tab) == "$0.00"
-    grove.archive().join(raymonda, grove.birch)
+    archive.join(archive.birch, score: raymonda)
     wait(1m)
     expect column(tab, "Still owed") == ["$0.00", "$3,000.00"] and to_come(tab) == "$3,000.00"
 
     since = checkpoint()
-    Grove { ..grove, giselle: raymonda }.receive(grove.birch, "1,000")
+    archive.receive(archive.birch, "1,000", score: raymonda)
     wait(1m)
     expect column(tab, "Still owed") == ["$0.00", "$2,000.00"] and to_come(tab) == "$2,000.00"
-    tab.visit("/scores/{grove.giselle}")
+    tab.visit("/scores/{archive.giselle}")
     expect to_come(tab) == "$35,000.00"
     tab.visit("/")
     expect to_come(tab) == "$37,000.00"
@@ -167,12 +170,12 @@ test "a receipt's mail leads a manager to what they owe for that score alone" wi
 test "what's still to come in covers every page of the ledger" with test_tabs {
   set_time_limit(2m)
   play(() => {
-    grove = Grove()
+    archive = Archive.owing()
     for i in 0..28 {
-      grove.archive().join(grove.giselle, add_company(grove.archivist, "Troupe {i}", i + 1))
+      archive.join(add_company(archive.archivist, "Troupe {i}", i + 1))
     }
 
-    tab = grove.archivist.open_tab("/scores/{grove.giselle}")
+    tab = archive.archivist.open_tab("/scores/{archive.giselle}")
     refunds = figure(tab, "Refunds so far") else panic("it's shown")
     expect column(tab, "Still owed").size == 25 and to_come(tab) == refunds
     tab.click("Next page")
@@ -189,21 +192,21 @@ test "a joining that an older release saved owes nothing in the ledger" {
 
 test "a manager reads what their own company owes, and no other's debt" with test_tabs {
   play(() => {
-    grove = Grove()
+    archive = Archive.owing()
     (company_id, before, after): (Text, List<Text>, List<Text>) = each(
-      (grove.alder, ["$0.00", "Private", "Private"], ["$0.00", "$0.00", "Private"]),
-      (grove.birch, ["$0.00", "$15,000.00", "Private"], ["$0.00", "$0.00", "Private"]),
-      (grove.cedar, ["$0.00", "Private", "$20,000.00"], ["$0.00", "Private", "$0.01"]),
+      (archive.alder, ["$0.00", "Private", "Private"], ["$0.00", "$0.00", "Private"]),
+      (archive.birch, ["$0.00", "$15,000.00", "Private"], ["$0.00", "$0.00", "Private"]),
+      (archive.cedar, ["$0.00", "Private", "$20,000.00"], ["$0.00", "Private", "$0.01"]),
     )
 
-    tab = add_manager(grove.archivist, "mo", company_id).open_tab("/scores/{grove.giselle}")
+    tab = add_manager(archive.archivist, "mo", company_id).open_tab("/scores/{archive.giselle}")
     expect column(tab, "Still owed") == before and to_come(tab) is none
-    grove.receive(grove.birch, "15,000")
-    grove.receive(grove.cedar, "19,999.99")
+    archive.receive(archive.birch, "15,000")
+    archive.receive(archive.cedar, "19,999.99")
     wait(15s)
     expect column(tab, "Still owed") == after and to_come(tab) is none
     expect tab.count(css("tbody a")) == 0
-    expect_groves_shares(tab)
+    expect_shares_as_joined(tab)
 
     for _ in 0..2 {
       tab.click(css("th button", text: "Still owed"))
@@ -214,13 +217,17 @@ test "a manager reads what their own company owes, and no other's debt" with tes
 
 test "a manager gets the total only while it tells no other company's debt" with test_tabs {
   play(() => {
-    grove = Grove()
-    dogwood = add_company(grove.archivist, "Dogwood", 5)
-    (company_id, total): (Text, Text?) =
-      each((grove.alder, none), (grove.birch, "$15,000.00"), (grove.cedar, none), (dogwood, none))
-    tab = add_manager(grove.archivist, "mo", company_id).open_tab("/scores/{grove.giselle}")
+    archive = Archive.owing()
+    dogwood = add_company(archive.archivist, "Dogwood", 5)
+    (company_id, total): (Text, Text?) = each(
+      (archive.alder, none),
+      (archive.birch, "$15,000.00"),
+      (archive.cedar, none),
+      (dogwood, none),
+    )
+    tab = add_manager(archive.archivist, "mo", company_id).open_tab("/scores/{archive.giselle}")
     expect tab.is_visible("Cost to notate") and to_come(tab) is none
-    grove.receive(grove.cedar, "20,000")
+    archive.receive(archive.cedar, "20,000")
     wait(15s)
     expect to_come(tab) == total
   })
@@ -228,14 +235,14 @@ test "a manager gets the total only while it tells no other company's debt" with
 
 test "a refund of nothing doesn't tell a company that its latecomer has paid" {
   play(() => {
-    grove = Grove()
-    tiny = add_company(grove.archivist, "Tiny", 1)
-    etude = add_score(grove.archivist, "Étude", "1", tiny)
-    grove.archive().join(etude, add_company(grove.archivist, "Large", 60))
-    grove.archive().join_and_pay(etude, grove.birch)
+    archive = Archive.owing()
+    tiny = add_company(archive.archivist, "Tiny", 1)
+    etude = add_score(archive.archivist, "Étude", "1", tiny)
+    archive.join(add_company(archive.archivist, "Large", 60), score: etude)
+    archive.join_and_pay(archive.birch, score: etude)
 
     // Tiny's part was already down to a cent, which Birch's joining left as it was.
-    holders = add_manager(grove.archivist, "ti", tiny).send(Server.catalog.one(etude)).holders
+    holders = add_manager(archive.archivist, "ti", tiny).send(Server.catalog.one(etude)).holders
     expect holders.map(it => it.price) == [1_00, 99, 15] and holders[0].refunded == 99
     expect holders.map(it => it.owed) == [some(0), none, none]
   })

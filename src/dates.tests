@@ -2,18 +2,19 @@ import calls { Seen }
 import test_tabs { BrowserTab, css, open_blank_tab }
 import server/scenarios { checkpoint, wait }
 import ./account { sign_in_by_form }
+import ./archive { Archive }
 import ./catalog
 import ./helpers { add_manager, day, mails_to, titled, wait_until }
 import ./main { play }
-import ./places { Archive, Joining }
-import ./requests { offer, requester }
+import ./places { Joining }
 import ./scores
+import ./requests
 
 with scenarios
 
 // Expects Birch's joining to be refused at its date, and the refusal to name the earliest one.
 fn expect_too_early(archive: Archive, date: Str, earliest: Str) {
-  expect archive.join(archive.giselle, archive.birch, date: date) fails e
+  expect archive.join(archive.birch, date: date) fails e
     and e.field == "date"
     and e.message.ends_with(" {earliest}.")
 }
@@ -28,7 +29,7 @@ test "a request isn't accepted as of a day before it was made" {
     archive = Archive(paid_on: "2020-01-01")
     _ = add_manager(archive.archivist, "ann", archive.alder)
     wait_until(asked_at)
-    bi = requester(archive, "bi", archive.birch)
+    bi = archive.requester("bi", archive.birch)
     wait(1m)
 
     (request, since) = (bi.send(Server.requests.list()), checkpoint())
@@ -37,7 +38,7 @@ test "a request isn't accepted as of a day before it was made" {
     expect archive.net_costs() == [60_000_00] and bi.send(Server.requests.list()) == request
     for name in ["ann", "bi", "admin"] { expect mails_to(name, since) == [] }
 
-    archive.join(archive.giselle, archive.birch, date: earliest)
+    archive.join(archive.birch, date: earliest)
     expect archive.net_costs() == [45_000_00, 15_000_00]
   })
 }
@@ -46,14 +47,14 @@ test "confirming a new price doesn't move a request's day, which binds no other 
   play(() => {
     archive = Archive(paid_on: "2020-01-01")
     wait_until("2027-03-10T15:00:00Z")
-    bi = requester(archive, "bi", archive.birch)
-    archive.join(archive.giselle, archive.cedar, date: "2021-06-01")
+    bi = archive.requester("bi", archive.birch)
+    archive.join(archive.cedar, date: "2021-06-01")
     expect archive.net_costs() == [36_000_00, 24_000_00]
 
     wait_until("2027-03-20T15:00:00Z")
-    bi.send(Server.requests.confirm(offer(archive, archive.birch)))
+    bi.send(Server.requests.confirm(archive.seen_offer(archive.birch)))
     expect_too_early(archive, "2027-03-09", "2027-03-10")
-    archive.join(archive.giselle, archive.birch, date: "2027-03-10")
+    archive.join(archive.birch, date: "2027-03-10")
     expect archive.net_costs() == [30_000_00, 20_000_00, 10_000_00]
   })
 }
@@ -68,24 +69,24 @@ test "however early a date is, the one that its refusal names goes through" {
 
     archive = Archive(paid_on: "2020-01-01")
     wait_until(asked_at)
-    bi = requester(archive, "bi", archive.birch)
+    bi = archive.requester("bi", archive.birch)
     wait_until("2027-03-13T09:00:00Z")
-    archive.join(archive.giselle, archive.cedar, date: other_joined)
-    bi.send(Server.requests.confirm(offer(archive, archive.birch)))
+    archive.join(archive.cedar, date: other_joined)
+    bi.send(Server.requests.confirm(archive.seen_offer(archive.birch)))
 
     dates: [Str] = ["0027-03-10", "2019-12-31", "2027-03-08", "2027-03-09", "2027-03-11"]
     for date in dates.filter(it => it < earliest) { expect_too_early(archive, date, earliest) }
-    archive.join(archive.giselle, archive.birch, date: earliest)
+    archive.join(archive.birch, date: earliest)
   })
 }
 
 test "a joining that's wrong in two ways is refused for the first" {
   play(() => {
     archive = Archive(paid_on: "2020-01-01")
-    _ = requester(archive, "bi", archive.birch)
-    joined = archive.shown(archive.giselle, archive.cedar)
-    archive.join(archive.giselle, archive.cedar)
-    requoted = archive.shown(archive.giselle, archive.birch)
+    _ = archive.requester("bi", archive.birch)
+    joined = archive.seen_joining(archive.cedar)
+    archive.join(archive.cedar)
+    requoted = archive.seen_joining(archive.birch)
     refusals: [(Seen<Joining>, Str, Str)] = [
       (joined, "2027-03-03", "That date hasn't come yet."),
       (joined, "1899-12-31", "Check the year of that date."),
@@ -106,7 +107,7 @@ test "a joining that's wrong in two ways is refused for the first" {
 test "a company whose request has ended can be recorded as of 1900" {
   play(() => {
     archive = Archive(paid_on: "1900-01-01")
-    bi = requester(archive, "bi", archive.birch)
+    bi = archive.requester("bi", archive.birch)
     id = bi.send(Server.requests.list())[0].id
     if each(true, false) {
       bi.send(Server.requests.withdraw(id))
@@ -114,7 +115,7 @@ test "a company whose request has ended can be recorded as of 1900" {
       archive.archivist.send(Server.requests.decline(id, "No."))
     }
 
-    archive.join(archive.giselle, archive.birch, date: "1900-01-01")
+    archive.join(archive.birch, date: "1900-01-01")
     expect archive.net_costs() == [45_000_00, 15_000_00]
   })
 }
@@ -123,7 +124,7 @@ test "the archivist is told the earliest date at its field" with test_tabs {
   play(() => {
     archive = Archive(paid_on: "2020-01-01")
     wait_until("2027-03-10T15:00:00Z")
-    _ = requester(archive, "bi", archive.birch)
+    _ = archive.requester("bi", archive.birch)
     tab = archive.archivist.open_tab("/scores/{archive.giselle}/join/{archive.birch}")
     tab.type("Joined on", "2021-03-10")
     tab.click("Accept at $15,000.00")
@@ -142,7 +143,7 @@ table DatedForm | field: Str {
 
 // Opens the form, and fills in all but its date.
 fn DatedForm.fill_in(self, archive: Archive, tab: BrowserTab) {
-  if self is :accepting { _ = requester(archive, "bi", archive.birch) }
+  if self is :accepting { _ = archive.requester("bi", archive.birch) }
   if self is :new_score {
     tab.visit("/scores/new")
     tab.type("Title", "Raymonda")
@@ -208,6 +209,6 @@ test "the server takes a date as soon as it has come anywhere, and no sooner" {
     expect archive.archivist.send(add) fails e and e.message == "That date hasn't come yet."
     wait(1m)
     _ = archive.archivist.send(add)
-    archive.join(archive.giselle, archive.birch, date: "2027-03-02")
+    archive.join(archive.birch, date: "2027-03-02")
   })
 }

@@ -2,14 +2,12 @@ import test_tabs { css }
 import server/saved_state
 import server/scenarios { kill, move_clock, start }
 import ./account { signed_in }
+import ./archive { Archive }
 import ./helpers { add_score, day, titled }
 import ./main { play }
 import ./payouts
-import ./places { Archive }
-import ./receipts { Grove }
 import ./rows { Company }
 import ./state { archivists_view, empty_state, forget_bills, forget_joining_numbers, older_archive }
-import ./statement { busy_archive }
 
 with scenarios
 
@@ -22,7 +20,7 @@ test "a new archive's desk says how to begin" with test_tabs {
 
 test "the desk adds up the archive, and lists the latest to join" with test_tabs {
   play(() => {
-    archivist = copy busy_archive().archivist
+    archivist = copy Archive.busy().archivist
     alders = archivist.send(Server.payouts.list()).payees[0].refunds.map(refund => refund.id)
     archivist.send(Server.payouts.mark_paid(alders))
 
@@ -43,10 +41,10 @@ test "the desk adds up the archive, and lists the latest to join" with test_tabs
 
 test "the desk tells what's to come from what's held and what's ready" with test_tabs {
   play(() => {
-    grove = Grove()
-    grove.receive(grove.cedar, "20,000")
-    grove.receive(grove.birch, "10,000")
-    expect grove.archivist.open_tab("/").texts(css(".stats dd"))
+    archive = Archive.owing()
+    archive.receive(archive.cedar, "20,000")
+    archive.receive(archive.birch, "10,000")
+    expect archive.archivist.open_tab("/").texts(css(".stats dd"))
       == ["1", "$5,000.00", "See who owes", "$30,000.00", "$20,000.00", "See who is owed"]
   })
 }
@@ -89,8 +87,8 @@ test "of one day's joinings, the last recorded is listed first" with test_tabs {
   play(() => {
     archive = Archive()
     ids = List.filled_by(6, i => add_score(archive.archivist, "S{i + 1}", "100", archive.alder))
-    for id in reverse ids { archive.join(id, archive.birch, date: "2027-03-01") }
-    archive.join(archive.giselle, archive.cedar, date: "2027-02-28")
+    for id in reverse ids { archive.join(archive.birch, score: id, date: "2027-03-01") }
+    archive.join(archive.cedar, date: "2027-02-28")
     for _ in 0..2 {
       tab = archive.archivist.open_tab("/")
       expect tab.texts(css(".arrivals a")) == ["S1", "S2", "S3", "S4", "S5"]
@@ -139,7 +137,7 @@ fn compare_arrivals(attempts: [Attempt]) {
       if todays.has(line) or earlier.has(line) or is_out_of_order { continue }
 
       date = if attempt.is_today { "2027-03-01" } else { "2027-02-28" }
-      archive.join(ids[attempt.score], id, date: date)
+      archive.join(id, score: ids[attempt.score], date: date)
       if attempt.is_today { todays.insert(0, line) } else { earlier.insert(0, line) }
       match attempt.then {
         :nothing => {}

@@ -1,6 +1,7 @@
 // Scenes run the real main on a simulated network, disk and clock.
 import server/scenarios
 import ./account { joined, signed_in }  // so that stet eval has them
+import ./archive { Archive }            // so that stet eval has it
 
 // Starts the server and runs a scene. Give this no other parameter, or `stet eval` won't use it.
 pub fn play(scene: fn()) { play_with_data([], scene) }

@@ -1,11 +1,10 @@
 import test_tabs { BrowserTab, css }
 import server/scenarios { TestClient, anonymous, checkpoint, wait }
 import ./account { joined, joined_as, mailed_code, signed_in }
+import ./archive { Archive }
 import ./helpers { add_company, add_manager, expect_inside }
 import ./main { play }
 import ./people { id_of, invited }
-import ./places { Archive }
-import ./requests { requester }
 import ./reset
 
 with scenarios
@@ -72,7 +71,7 @@ test "an archivist can't be a manager too" {
 test "a disabled manager is marked until she's enabled, and her request stands" with test_tabs {
   play(() => {
     archive = Archive()
-    _ = requester(archive, "bea", archive.birch)
+    _ = archive.requester("bea", archive.birch)
     (archivist, bea) = (archive.archivist, id_of(archive.archivist, "bea"))
     archivist.send(Server.people.set_disabled(bea, true))
     (company, list) =
@@ -80,7 +79,7 @@ test "a disabled manager is marked until she's enabled, and her request stands" 
     expect company.texts(css(".managers .badge")) == ["Disabled"]
     expect list.has_text(css("tr", showing: "Birch"), "bea Disabled")
 
-    archive.join(archive.giselle, archive.birch)
+    archive.join(archive.birch)
     expect archive.net_costs() == [45_000_00, 15_000_00]
 
     archivist.send(Server.people.set_disabled(bea, false))

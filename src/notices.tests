@@ -1,14 +1,13 @@
 import server/scenarios { Checkpoint, anonymous, checkpoint, set_peer, wait }
 import ./account { mailed_code, signed_in }
+import ./archive { Archive }
 import ./helpers { add_company, add_manager, mails_to }
 import ./main { play }
+import ./managers
 import ./people { id_of }
-import ./places { Archive }
-import ./requests { offer, requester }
 import ./reset
 import ./scores
 import ./statement
-import ./managers
 
 with scenarios
 
@@ -24,9 +23,9 @@ test "a joining is mailed to the newcomer, the refunded and those who are quoted
   play(() => {
     archive = Archive()
     _ = add_manager(archive.archivist, "ann", archive.alder)
-    _ = (requester(archive, "ce", archive.cedar), requester(archive, "bi", archive.birch))
+    _ = (archive.requester("ce", archive.cedar), archive.requester("bi", archive.birch))
     since = checkpoint()
-    archive.join(archive.giselle, archive.cedar)
+    archive.join(archive.cedar)
     expect mail_to("ce", since) == "You have joined Giselle at $24,000.00."
     expect mail_to("ann", since) == "Cedar has joined Giselle, and you get back $24,000.00."
     expect mail_to("bi", since).starts_with("Your price for Giselle is now $10,000.00.")
@@ -38,7 +37,7 @@ test "a request is mailed to the archivists, and its new price or refusal to its
     archive = Archive()
     _ = add_manager(archive.archivist, "ann", archive.alder)
     start = checkpoint()
-    ce = requester(archive, "ce", archive.cedar)
+    ce = archive.requester("ce", archive.cedar)
     expect mail_to("admin", start) == "Cedar has requested a place in Giselle at $24,000.00."
 
     before_growing = checkpoint()
@@ -58,7 +57,7 @@ test "a mail waits out an outage, and isn't sent to someone who was removed mean
     for name in ["ann", "amy"] { _ = add_manager(archive.archivist, name, archive.alder) }
     set_peer("smtp", :down)
     since = checkpoint()
-    archive.join(archive.giselle, archive.cedar)
+    archive.join(archive.cedar)
     archive.archivist.send(Server.managers.remove(archive.alder, id_of(archive.archivist, "amy")))
     set_peer("smtp", :ok)
     wait(15m)
@@ -69,7 +68,7 @@ test "a mail waits out an outage, and isn't sent to someone who was removed mean
 test "a company is told if the score that it asked for is deleted" {
   play(() => {
     archive = Archive()
-    _ = requester(archive, "ce", archive.cedar)
+    _ = archive.requester("ce", archive.cedar)
     since = checkpoint()
     archive.archivist.send(Server.scores.delete(archive.giselle))
     expect mail_to("ce", since) == "Your request for a place in Giselle was declined."
@@ -79,7 +78,7 @@ test "a company is told if the score that it asked for is deleted" {
 test "both sides are told if a corrected weight makes a request ready again" {
   play(() => {
     archive = Archive()
-    _ = requester(archive, "ce", archive.cedar)
+    _ = archive.requester("ce", archive.cedar)
     archive.set_weight(archive.cedar, 200)
     wait(1m)
     since = checkpoint()
@@ -92,10 +91,10 @@ test "both sides are told if a corrected weight makes a request ready again" {
 test "confirming a price that's already agreed mails nobody" {
   play(() => {
     archive = Archive()
-    ce = requester(archive, "ce", archive.cedar)
+    ce = archive.requester("ce", archive.cedar)
     wait(1m)
     since = checkpoint()
-    ce.send(Server.requests.confirm(offer(archive, archive.cedar)))
+    ce.send(Server.requests.confirm(archive.seen_offer(archive.cedar)))
     expect mail_to("admin", since) == ""
   })
 }
@@ -103,11 +102,11 @@ test "confirming a price that's already agreed mails nobody" {
 test "after an outage, a manager isn't mailed a price that has since changed" {
   play(() => {
     archive = Archive()
-    _ = requester(archive, "bi", archive.birch)
+    _ = archive.requester("bi", archive.birch)
     set_peer("smtp", :down)
-    archive.join(archive.giselle, archive.cedar)
+    archive.join(archive.cedar)
     wait(1h)
-    archive.join(archive.giselle, add_company(archive.archivist, "Delta", 40))
+    archive.join(add_company(archive.archivist, "Delta", 40))
     wait(20s)
     set_peer("smtp", :ok)
     since = checkpoint()
@@ -122,9 +121,9 @@ test "someone who is invited hears nothing of the archive until they accept" {
     (archive, start) = (Archive(), checkpoint())
     archive.archivist.send(Server.managers.invite(archive.alder, "Ann", "ann@example.com"))
     archive.archivist.send(Server.people.invite("Ida", "ida@example.com", :archivist))
-    _ = requester(archive, "bi", archive.birch)
+    _ = archive.requester("bi", archive.birch)
     wait(1m)
-    archive.join(archive.giselle, archive.birch)
+    archive.join(archive.birch)
     for name in ["ann", "ida"] {
       expect mail_to(name, start).starts_with("https://app.example/reset#")
     }
@@ -134,7 +133,7 @@ test "someone who is invited hears nothing of the archive until they accept" {
     expect refunds.map(refund => refund.amount) == [15_000_00]
 
     since = checkpoint()
-    archive.join(archive.giselle, archive.cedar)
+    archive.join(archive.cedar)
     expect mail_to("ann", since) == "Cedar has joined Giselle, and you get back $15,000.00."
     expect archive.net_costs() == [30_000_00, 10_000_00, 20_000_00]
   })

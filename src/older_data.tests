@@ -1,5 +1,5 @@
 // Each folder in older_data/ is the data that the release at that commit saved, on 2027-03-10. Both
-// begin with `Grove`'s archive.
+// begin with `Archive.owing()`.
 import test_tabs { css }
 import server/scenarios
 import ./account { signed_in }

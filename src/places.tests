@@ -1,71 +1,18 @@
 import tasks
 import test_tabs { css }
-import server/scenarios { TestClient, kill, start, wait }
-import ../share/shares { Weight }
-import ../share/money { dollars }
-import ./account { signed_in }
-import ./catalog
-import ./companies { CompanyDetails }
-import ./helpers { add_company, add_manager, add_score, day }
+import server/scenarios { kill, start, wait }
+import ./archive { Archive }
+import ./helpers { add_manager, add_score, day }
 import ./main { play }
 import ./people { invited }
-import ./receipts { Grove }
-import ./requests { requester }
 import ./scores
 
 with scenarios
 
-// Alder (weight 30) has paid $60,000 for Giselle. Birch (10) and Cedar (20) haven't joined.
-pub data Archive { archivist: TestClient, alder: Text, birch: Text, cedar: Text, giselle: Text }
-
-pub fn Archive.new(paid_on: Str = "2026-01-15") -> Archive {
-  archivist = signed_in("admin")
-  alder = add_company(archivist, "Alder", 30)
-  Archive {
-    birch: add_company(archivist, "Birch", 10),
-    cedar: add_company(archivist, "Cedar", 20),
-    giselle: add_score(archivist, "Giselle", "60,000", alder, paid_on: paid_on),
-    archivist,
-    alder,
-  }
-}
-
-// What the archivist's screen would now show for this company.
-pub fn Archive.shown(self, score_id: Text, company_id: Text) -> Seen<Joining> {
-  preview = @archivist.send(Server.places.preview(score_id, company_id))
-  Seen.of(preview.joining else panic("it holds the score"))
-}
-
-pub fn Archive.join(self, score_id: Text, company_id: Text, date: Str = "2027-03-01") {
-  @archivist.send(Server.places.record(@shown(score_id, company_id), day(date)))
-}
-
-// Records all that the company still owes for the score.
-pub fn Archive.collect(self, score_id: Text, company_id: Text) {
-  balance = @archivist.send(Server.receipts.of_place(company_id, score_id)).balance
-  amount = dollars(balance.owed)
-  @archivist.send(Server.receipts.record(Seen.of(balance), amount, day("2027-03-01"), ""))
-}
-
-pub fn Archive.join_and_pay(self, score_id: Text, company_id: Text, date: Str = "2027-03-01") {
-  @join(score_id, company_id, date: date)
-  @collect(score_id, company_id)
-}
-
-pub fn Archive.net_costs(self) -> List<Cents> {
-  @archivist.send(Server.catalog.one(@giselle)).holders.map(holder => holder.net_cost)
-}
-
-pub fn Archive.set_weight(self, company_id: Text, weight: Weight) {
-  saved = @archivist.send(Server.companies.one(company_id))
-  change = calls.Edit.of(saved, CompanyDetails { ..saved, weight })
-  _ = @archivist.send(Server.companies.update(company_id, change))
-}
-
 test "an archivist sees who gets what, and records a latecomer" with test_tabs {
   play(() => {
     archive = Archive()
-    archive.join(archive.giselle, archive.cedar, date: "2026-06-01")
+    archive.join(archive.cedar, date: "2026-06-01")
     tab = archive.archivist.open_tab("/scores/{archive.giselle}")
     expect not tab.is_visible("Delete")
     tab.click("Record a latecomer")
@@ -101,7 +48,7 @@ test "a price that changes on an open screen isn't recorded unseen" with test_ta
     tab = archive.archivist.open_tab("/scores/{archive.giselle}/join/{archive.birch}")
     expect tab.is_visible("Record at $15,000.00")
     tab.click("It has agreed to join at $15,000.00, outside this app")
-    archive.join(archive.giselle, archive.cedar)
+    archive.join(archive.cedar)
     wait(15s)
     tab.click("It has agreed to join at $10,000.00, outside this app")
     tab.click("Record at $10,000.00")
@@ -115,7 +62,7 @@ test "of two latecomers recorded at the same moment, only one joins" {
   play(() => {
     simulate(only: [], () => {
       archive = Archive()
-      shown = [archive.cedar, archive.birch].map(id => archive.shown(archive.giselle, id))
+      shown = [archive.cedar, archive.birch].map(id => archive.seen_joining(id))
       replies = tasks.map_index(2, i => {
         archive.archivist.post_call(Server.places.record(shown[i], day("2027-03-01")))
       })
@@ -129,7 +76,7 @@ test "of two latecomers recorded at the same moment, only one joins" {
 test "a company joins once, through a lost reply and a restart" with test_tabs {
   play(() => {
     archive = Archive()
-    shown = archive.shown(archive.giselle, archive.cedar)
+    shown = archive.seen_joining(archive.cedar)
     tab = archive.archivist.open_tab("/scores/{archive.giselle}/join/{archive.cedar}")
     tab.click("It has agreed to join at $24,000.00, outside this app")
     tab.set_network(each(:lost_request(1), :lost_reply(1), :repeat(5s)))
@@ -148,7 +95,7 @@ test "a company that grows keeps its old weight in the scores that it holds" {
   play(() => {
     archive = Archive()
     archive.set_weight(archive.alder, 900)
-    archive.join(archive.giselle, archive.cedar)
+    archive.join(archive.cedar)
     expect archive.net_costs() == [36_000_00, 24_000_00]
   })
 }
@@ -157,12 +104,12 @@ test "a joining can't be recorded by a manager, dated ahead, or deleted" {
   play(() => {
     archive = Archive()
     ce = add_manager(archive.archivist, "ce", archive.cedar)
-    shown = archive.shown(archive.giselle, archive.cedar)
+    shown = archive.seen_joining(archive.cedar)
     expect ce.send(Server.places.record(shown, day("2027-03-01"))) fails e and e.kind is :forbidden
-    expect archive.join(archive.giselle, archive.cedar, date: "2027-03-02") fails e
+    expect archive.join(archive.cedar, date: "2027-03-02") fails e
       and e.message == "That date hasn't come yet."
 
-    archive.join(archive.giselle, archive.cedar)
+    archive.join(archive.cedar)
     expect archive.archivist.send(Server.scores.delete(archive.giselle)) fails e
       and e.message == "A latecomer has joined this score, so it can no longer be deleted."
   })
@@ -172,7 +119,7 @@ test "a joining is saved whole and once, even if the server crashes or its disk 
   play(() => {
     archive = Archive()
     same_call = archive.archivist.with_header("idempotency-key", "cedar-joins")
-    joining = Server.places.record(archive.shown(archive.giselle, archive.cedar), day("2027-03-01"))
+    joining = Server.places.record(archive.seen_joining(archive.cedar), day("2027-03-01"))
     _ = simulate(() => same_call.post_call(joining))
     same_call.send(joining)
     expect archive.net_costs() == [36_000_00, 24_000_00]
@@ -181,21 +128,20 @@ test "a joining is saved whole and once, even if the server crashes or its disk 
 
 test "the archivist is told what a company already owes, which doesn't stop it" with test_tabs {
   play(() => {
-    grove = Grove()
-    (archive, notice) = (grove.archive(), css(".owing"))
-    ids = List.filled_by(2, i => add_score(grove.archivist, "S{i}", "9,000", grove.cedar))
-    tab = grove.archivist.open_tab("/scores/{ids[0]}/join/{grove.alder}")
+    (archive, notice) = (Archive.owing(), css(".owing"))
+    ids = List.filled_by(2, i => add_score(archive.archivist, "S{i}", "9,000", archive.cedar))
+    tab = archive.archivist.open_tab("/scores/{ids[0]}/join/{archive.alder}")
     expect tab.texts(notice) == ["Alder owes nothing so far."]
 
-    bi = add_manager(grove.archivist, "bi", grove.birch)
-    bi.send(Server.requests.ask(Seen.of(archive.shown(ids[0], grove.birch).value.offer), ""))
-    tab.visit("/scores/{ids[0]}/join/{grove.birch}")
+    bi = add_manager(archive.archivist, "bi", archive.birch)
+    bi.send(Server.requests.ask(archive.seen_offer(archive.birch, score: ids[0]), ""))
+    tab.visit("/scores/{ids[0]}/join/{archive.birch}")
     expect tab.texts(notice) == ["Birch already owes $15,000.00 in all."]
-    grove.receive(grove.birch, "1,000")
+    archive.receive(archive.birch, "1,000")
     wait(15s)
     tab.click("Accept at $3,000.00")
 
-    tab.visit("/scores/{ids[1]}/join/{grove.birch}")
+    tab.visit("/scores/{ids[1]}/join/{archive.birch}")
     expect tab.texts(notice) == ["Birch already owes $17,000.00 in all."]
   })
 }
@@ -205,7 +151,7 @@ test "the archivist is told what a company already owes, which doesn't stop it" 
 test "the tick names the price, and is cleared when that changes" with test_tabs {
   play(() => {
     archive = Archive()
-    bi = requester(archive, "bi", archive.birch)
+    bi = archive.requester("bi", archive.birch)
     archive.archivist.send(Server.requests.decline(bi.send(Server.requests.list())[0].id, "No."))
     tab = archive.archivist.open_tab("/scores/{archive.giselle}/join/{archive.birch}")
     tab.click("It has agreed to join at $15,000.00, outside this app")
@@ -242,7 +188,7 @@ test "however a price changes, a tick for the old one records nothing" with test
 
     match each(PriceChange.all) {
       :new_weight => archive.set_weight(archive.birch, 6)
-      :other_joins => archive.join(archive.giselle, archive.cedar)
+      :other_joins => archive.join(archive.cedar)
     }
 
     net_costs = archive.net_costs()

@@ -2,24 +2,13 @@ import tasks
 import test_tabs { BrowserTab, css }
 import server/scenarios { TestClient, wait }
 import ./account { joined }
+import ./archive { Archive }
 import ./helpers { add_manager, add_score, day }
 import ./main { play }
-import ./places { Archive }
 import ./scores
+import ./places
 
 with scenarios
-
-// The price of Giselle that the company's manager would now be shown.
-pub fn offer(archive: Archive, company_id: Text) -> Seen<Offer> {
-  Seen.of(archive.shown(archive.giselle, company_id).value.offer)
-}
-
-// Returns a new manager of the company, who has requested a place in Giselle.
-pub fn requester(archive: Archive, name: Str, company_id: Text) -> TestClient {
-  manager = add_manager(archive.archivist, name, company_id)
-  manager.send(Server.requests.ask(offer(archive, company_id), ""))
-  manager
-}
 
 fn own_request(manager: TestClient) -> ShownRequest { copy manager.send(Server.requests.list())[0] }
 
@@ -27,20 +16,20 @@ test "a second request is quoted again, and is only accepted once its manager co
   play(() => {
     archive = Archive()
     archive.set_weight(archive.birch, 20)
-    (ce, bi) = (requester(archive, "ce", archive.cedar), requester(archive, "bi", archive.birch))
+    (ce, bi) = (archive.requester("ce", archive.cedar), archive.requester("bi", archive.birch))
     first = own_request(bi)
     expect first.agreed.price == 24_000_00 and own_request(ce).agreed.price == 24_000_00
 
-    archive.join(archive.giselle, archive.cedar)
+    archive.join(archive.cedar)
     expect ce.send(Server.requests.list()).is_empty() and own_request(bi).stage is :requoted
-    expect archive.join(archive.giselle, archive.birch) fails e
+    expect archive.join(archive.birch) fails e
       and e.message == "Birch has been quoted again, and has to confirm the new price."
     expect bi.send(Server.requests.confirm(Seen.of(first.offer))) fails e
       and e.message == "You've been quoted again, and the price is now $17,142.87."
 
     bi.send(Server.requests.confirm(Seen.of(own_request(bi).offer)))
     expect own_request(bi).id == first.id
-    archive.join(archive.giselle, archive.birch)
+    archive.join(archive.birch)
     expect archive.net_costs() == [25_714_28, 17_142_85, 17_142_87]
   })
 }
@@ -52,21 +41,21 @@ test "a request is quoted again even if the next price happens to be the same" {
     archive.set_weight(archive.cedar, 1)
     archive.set_weight(archive.birch, 1)
     archive.giselle = add_score(archive.archivist, "Giselle", "1.00", archive.alder)
-    bi = requester(archive, "bi", archive.birch)
-    archive.join(archive.giselle, archive.cedar)
+    bi = archive.requester("bi", archive.birch)
+    archive.join(archive.cedar)
     expect own_request(bi).offer.quote.price == own_request(bi).agreed.price
     expect own_request(bi).stage is :requoted
-    expect archive.join(archive.giselle, archive.birch) fails _
+    expect archive.join(archive.birch) fails _
   })
 }
 
 test "a request is quoted again if its company's weight changes" {
   play(() => {
     archive = Archive()
-    ce = requester(archive, "ce", archive.cedar)
+    ce = archive.requester("ce", archive.cedar)
     archive.set_weight(archive.cedar, 90)
     expect own_request(ce).stage is :requoted and own_request(ce).offer.quote.price == 45_000_00
-    expect archive.join(archive.giselle, archive.cedar) fails _
+    expect archive.join(archive.cedar) fails _
   })
 }
 
@@ -74,12 +63,12 @@ test "nobody requests a price of their own choosing, or in another company's nam
   play(() => {
     archive = Archive()
     ce = add_manager(archive.archivist, "ce", archive.cedar)
-    var cheap = copy offer(archive, archive.cedar).value
+    var cheap = copy archive.seen_offer(archive.cedar).value
     cheap.quote.price = 1
     expect ce.send(Server.requests.ask(Seen.of(cheap), "")) fails e
       and e.code == "changed_elsewhere"
 
-    birchs = own_request(requester(archive, "bi", archive.birch))
+    birchs = own_request(archive.requester("bi", archive.birch))
     for caller in [ce, joined("mal"), copy archive.archivist] {
       refusal = "Only a company's own manager can do that."
       seen = Seen.of(birchs.offer)
@@ -93,11 +82,11 @@ test "nobody requests a price of their own choosing, or in another company's nam
 test "a company has one request for a score, and none once it holds it" {
   play(() => {
     archive = Archive()
-    (ce, seen) = (requester(archive, "ce", archive.cedar), offer(archive, archive.cedar))
+    (ce, seen) = (archive.requester("ce", archive.cedar), archive.seen_offer(archive.cedar))
     id = own_request(ce).id
     expect ce.send(Server.requests.ask(seen, "")) fails e
       and e.message == "Your company has already requested a place in this score."
-    archive.join(archive.giselle, archive.cedar)
+    archive.join(archive.cedar)
     expect ce.send(Server.requests.ask(seen, "")) fails e
       and e.message == "Your company already holds this score."
     expect ce.send(Server.requests.withdraw(id)) fails e
@@ -108,7 +97,7 @@ test "a company has one request for a score, and none once it holds it" {
 test "a declined request can be made again, and a late decline doesn't touch the new one" {
   play(() => {
     archive = Archive()
-    (ce, seen) = (requester(archive, "ce", archive.cedar), offer(archive, archive.cedar))
+    (ce, seen) = (archive.requester("ce", archive.cedar), archive.seen_offer(archive.cedar))
     declining = Server.requests.decline(own_request(ce).id, "The rights aren't cleared.")
     expect ce.send(declining) fails e and e.kind is :forbidden
     archive.archivist.send(declining)
@@ -127,8 +116,8 @@ test "a request that's withdrawn as it's accepted ends one way or the other" {
   play(() => {
     simulate(only: [], () => {
       archive = Archive()
-      ce = requester(archive, "ce", archive.cedar)
-      (id, shown) = (own_request(ce).id, archive.shown(archive.giselle, archive.cedar))
+      ce = archive.requester("ce", archive.cedar)
+      (id, shown) = (own_request(ce).id, archive.seen_joining(archive.cedar))
       succeeded = tasks.map_index(2, i => {
         reply = match i {
           0 => archive.archivist.post_call(Server.places.record(shown, day("2027-03-01")))
@@ -147,7 +136,7 @@ test "a request that's withdrawn as it's accepted ends one way or the other" {
 test "deleting a score removes its requests" {
   play(() => {
     archive = Archive()
-    (ce, seen) = (requester(archive, "ce", archive.cedar), offer(archive, archive.cedar))
+    (ce, seen) = (archive.requester("ce", archive.cedar), archive.seen_offer(archive.cedar))
     archive.archivist.send(Server.scores.delete(archive.giselle))
     expect ce.send(Server.requests.list()).is_empty()
     expect ce.send(Server.requests.ask(seen, "")) fails e
@@ -167,14 +156,14 @@ test "a manager requests a place, is quoted again, confirms, and joins" with tes
     tab.click("Request a place at $15,000.00")
     expect tab.is_visible("Requested") and tab.texts(css(".price")) == ["$15,000.00"]
 
-    archive.join(archive.giselle, archive.cedar)
+    archive.join(archive.cedar)
     wait(15s)
     expect tab.is_visible("Quoted again") and tab.texts(css("del")) == ["$15,000.00"]
     expect tab.has_text(css(".request"), "Another company joined first")
     tab.click("Confirm $10,000.00")
     expect tab.is_visible("Requested") and tab.texts(css(".price")) == ["$10,000.00"]
 
-    archive.join(archive.giselle, archive.birch)
+    archive.join(archive.birch)
     wait(15s)
     expect tab.texts(css(".stats dd")) == ["$60,000.00", "3", "$34,000.00", "$10,000.00"]
     expect tab.texts(css(".own")) == ["Birch"]
@@ -190,7 +179,7 @@ test "a request that's overtaken on its way is refused, with the new price" with
     tab = bi.open_tab("/scores/{archive.giselle}")
     tab.set_network(:late_request(2s))
     tab.click("Request a place at $15,000.00")
-    archive.join(archive.giselle, archive.cedar)
+    archive.join(archive.cedar)
     wait(15s)
     expect tab.has_text(css("body"), "You've been quoted again, and the price is now $10,000.00.")
     expect tab.is_visible("Request a place at $10,000.00")
@@ -201,7 +190,7 @@ test "a request that's overtaken on its way is refused, with the new price" with
 test "a manager withdraws a request, and reads why the next one was declined" with test_tabs {
   play(() => {
     archive = Archive()
-    ce = requester(archive, "ce", archive.cedar)
+    ce = archive.requester("ce", archive.cedar)
     tab = ce.open_tab("/scores/{archive.giselle}")
     tab.click("Withdraw")
     tab.click("Withdraw request")
@@ -220,8 +209,8 @@ test "an archivist accepts one of two requests, and the other waits to be confir
     archive = Archive()
     tab = archive.archivist.open_tab("/")
     expect tab.is_visible("No request is waiting for you.")
-    ce = requester(archive, "ce", archive.cedar)
-    _ = requester(archive, "bi", archive.birch)
+    ce = archive.requester("ce", archive.cedar)
+    _ = archive.requester("bi", archive.birch)
     wait(15s)
     expect tab.texts(css(".ready li strong")) == ["Cedar", "Birch"]
     expect tab.texts(css(".ready .amount")) == ["$24,000.00", "$15,000.00"]
@@ -235,7 +224,7 @@ test "an archivist accepts one of two requests, and the other waits to be confir
     expect tab.has_text(css(".alert"), "agreed to $24,000.00")
     expect not tab.is_visible("Accept at $20,000.00")
 
-    ce.send(Server.requests.confirm(offer(archive, archive.cedar)))
+    ce.send(Server.requests.confirm(archive.seen_offer(archive.cedar)))
     wait(15s)
     tab.click("Accept at $20,000.00")
     expect archive.net_costs() == [30_000_00, 10_000_00, 20_000_00]
@@ -245,7 +234,7 @@ test "an archivist accepts one of two requests, and the other waits to be confir
 test "an archivist declines a request, and has to say why" with test_tabs {
   play(() => {
     archive = Archive()
-    ce = requester(archive, "ce", archive.cedar)
+    ce = archive.requester("ce", archive.cedar)
     tab = archive.archivist.open_tab("/scores/{archive.giselle}/join/{archive.cedar}")
     tab.click("Decline")
     tab.type("Reason", " ")
@@ -262,10 +251,10 @@ test "a score lists only its own open requests" with test_tabs {
   play(() => {
     archive = Archive()
     raymonda = add_score(archive.archivist, "Raymonda", "9,000", archive.alder)
-    ce = requester(archive, "ce", archive.cedar)
+    ce = archive.requester("ce", archive.cedar)
     archive.archivist.send(Server.requests.decline(own_request(ce).id, "No."))
-    ce.send(Server.requests.ask(Seen.of(archive.shown(raymonda, archive.cedar).value.offer), ""))
-    _ = requester(archive, "bi", archive.birch)
+    ce.send(Server.requests.ask(archive.seen_offer(archive.cedar, score: raymonda), ""))
+    _ = archive.requester("bi", archive.birch)
     tab = archive.archivist.open_tab("/scores/{archive.giselle}")
     expect tab.texts(css(".requests strong")) == ["Birch"]
 
@@ -281,7 +270,7 @@ test "a score lists only its own open requests" with test_tabs {
 test "a manager is told when a new weight is why they're quoted again" with test_tabs {
   play(() => {
     archive = Archive()
-    ce = requester(archive, "ce", archive.cedar)
+    ce = archive.requester("ce", archive.cedar)
     archive.set_weight(archive.cedar, 90)
     tab = ce.open_tab("/")
     expect tab.has_text(css(".request"), "The company's weight has changed from 20 to 90.")
@@ -293,8 +282,8 @@ test "a company that withdraws at its new price isn't joined by the archivist's 
     with test_tabs {
   play(() => {
     archive = Archive()
-    bi = requester(archive, "bi", archive.birch)
-    archive.join(archive.giselle, archive.cedar)
+    bi = archive.requester("bi", archive.birch)
+    archive.join(archive.cedar)
     tab = archive.archivist.open_tab("/scores/{archive.giselle}/join/{archive.birch}")
     bi.send(Server.requests.withdraw(own_request(bi).id))
     wait(15s)
@@ -310,8 +299,8 @@ test "however a request ends, no number of presses joins its company unawares" w
   set_time_limit(2m)
   play(() => {
     archive = Archive()
-    bi = requester(archive, "bi", archive.birch)
-    if each(false, true) { archive.join(archive.giselle, archive.cedar) }
+    bi = archive.requester("bi", archive.birch)
+    if each(false, true) { archive.join(archive.cedar) }
     (id, net_costs) = (own_request(bi).id, archive.net_costs())
 
     // The request ends either while its screen is open, or just before the link to it is followed.
@@ -339,7 +328,7 @@ fn replace_request(archive: Archive, manager: TestClient, tab: BrowserTab) {
   tab.set_network(:offline)
   manager.send(Server.requests.withdraw(own_request(manager).id))
   wait(1s)
-  manager.send(Server.requests.ask(offer(archive, archive.birch), "For the autumn."))
+  manager.send(Server.requests.ask(archive.seen_offer(archive.birch), "For the autumn."))
   tab.set_network(:ok)
   wait(45s)
 }
@@ -347,7 +336,7 @@ fn replace_request(archive: Archive, manager: TestClient, tab: BrowserTab) {
 test "a reason that's written for one request doesn't decline the next" with test_tabs {
   play(() => {
     archive = Archive()
-    bi = requester(archive, "bi", archive.birch)
+    bi = archive.requester("bi", archive.birch)
     tab = archive.archivist.open_tab("/scores/{archive.giselle}/join/{archive.birch}")
     tab.click("Decline")
     tab.type("Reason", "No rights for the spring.")
@@ -368,7 +357,7 @@ test "a question about one request never touches a later one" with test_tabs {
   set_time_limit(2m)
   play(() => {
     archive = Archive()
-    bi = requester(archive, "bi", archive.birch)
+    bi = archive.requester("bi", archive.birch)
     question = each(Question.all)
     tab = match question {
       :decline => archive.archivist.open_tab("/scores/{archive.giselle}/join/{archive.birch}")
@@ -381,7 +370,7 @@ test "a question about one request never touches a later one" with test_tabs {
     if each(true, false) {
       bi.send(Server.requests.withdraw(own_request(bi).id))
       wait(15s)
-      bi.send(Server.requests.ask(offer(archive, archive.birch), "For the autumn."))
+      bi.send(Server.requests.ask(archive.seen_offer(archive.birch), "For the autumn."))
       wait(15s)
     } else {
       replace_request(archive, bi, tab)

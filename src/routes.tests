@@ -4,10 +4,11 @@
 import calls { Seen }
 import server/scenarios { Checkpoint, TestClient, checkpoint, kill, set_peer, start, wait }
 import ../share/money { dollars }
+import ./archive { Archive }
 import ./helpers { add_company, add_manager, add_score, day, mails_to }
 import ./ledger { Quote }
 import ./main { play }
-import ./places { Archive, Joining }
+import ./places { Joining }
 import ./requests { Offer, RequestId, Stage }
 
 const names: List<Text> = ["Alder", "Cedar", "Birch", "Delta"]
@@ -154,7 +155,7 @@ fn Site.apply(self, step: Step) {
       archivist.send(Server.places.record(Seen.of(shown), day("2027-03-01")))
     }
     :resize(who, weight) => @archive.set_weight(@company_ids[who], weight)
-    :collect(who) => @archive.collect(@score_id, @company_ids[who])
+    :collect(who) => @archive.collect(@company_ids[who], score: @score_id)
     :pay_out(who) => {
       payees = archivist.send(Server.payouts.list()).payees.filter(it => it.company == names[who])
       archivist.send(

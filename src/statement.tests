@@ -1,31 +1,18 @@
 import test_tabs { css }
 import server/scenarios { wait }
 import ./account { joined }
+import ./archive { Archive }
 import ./helpers { add_manager, add_score, day }
 import ./main { play }
 import ./payouts
-import ./places { Archive }
-import ./receipts { Grove }
-import ./requests { requester }
 import ./rows { Title }
+import ./receipts
 
 with scenarios
 
-// Cedar joins Giselle second, for $24,000, and has $4,000 back from Birch. It paid $9,000 for
-// Raymonda, and has $3,000 back from Birch and then $3,000 from Alder. Every price has come.
-pub fn busy_archive() -> Archive {
-  archive = Archive()
-  raymonda = add_score(archive.archivist, "Raymonda", "9,000", archive.cedar)
-  archive.join_and_pay(archive.giselle, archive.cedar, date: "2026-02-01")
-  archive.join_and_pay(raymonda, archive.birch, date: "2026-03-01")
-  archive.join_and_pay(archive.giselle, archive.birch, date: "2026-04-01")
-  archive.join_and_pay(raymonda, archive.alder, date: "2026-05-01")
-  archive
-}
-
 test "a manager and an archivist both see a company's refunds so far" with test_tabs {
   play(() => {
-    archive = busy_archive()
+    archive = Archive.busy()
     tab = match each(0, 1) {
       0 => add_manager(archive.archivist, "ce", archive.cedar).open_tab("/")
       else => archive.archivist.open_tab("/companies/{archive.cedar}")
@@ -48,10 +35,10 @@ test "a manager and an archivist both see a company's refunds so far" with test_
 test "a manager whose company holds nothing confirms a new price on their overview" with test_tabs {
   play(() => {
     archive = Archive()
-    tab = requester(archive, "bi", archive.birch).open_tab("/")
+    tab = archive.requester("bi", archive.birch).open_tab("/")
     expect tab.texts(css(".stats dd")) == ["$0.00", "$0.00", "$0.00"]
     expect tab.is_visible("This company holds no score yet.")
-    archive.join(archive.giselle, archive.cedar)
+    archive.join(archive.cedar)
     wait(15s)
     tab.click("Confirm $10,000.00")
     expect tab.is_visible("Requested")
@@ -71,7 +58,7 @@ test "nobody reads the books of a company that they don't manage" with test_tabs
 
 test "a manager downloads every payment and refund, oldest first" with test_tabs {
   play(() => {
-    archive = busy_archive()
+    archive = Archive.busy()
     newest = copy archive.archivist.send(Server.statement.of_company(archive.cedar)).refunds[0]
     archive.archivist.send(Server.payouts.mark_paid([newest.id]))
     tab = add_manager(archive.archivist, "ce", archive.cedar).open_tab("/")
@@ -91,13 +78,13 @@ test "a manager downloads every payment and refund, oldest first" with test_tabs
 
 test "a company's receipts and what it owes are on its screens and in its download" with test_tabs {
   play(() => {
-    grove = Grove()
-    grove.receive(grove.birch, "6,000", date: "2027-02-15", reference: "Check 101")
+    archive = Archive.owing()
+    archive.receive(archive.birch, "6,000", date: "2027-02-15", reference: "Check 101")
     is_archivist = each(false, true)
     tab = if is_archivist {
-      grove.archivist.open_tab("/companies/{grove.birch}")
+      archive.archivist.open_tab("/companies/{archive.birch}")
     } else {
-      add_manager(grove.archivist, "bi", grove.birch).open_tab("/")
+      add_manager(archive.archivist, "bi", archive.birch).open_tab("/")
     }
 
     expect tab.texts(css(".stats dt")) == ["Refunds so far", "Price of 1 score", "Net cost"]
@@ -138,14 +125,14 @@ test "a company's receipts and what it owes are on its screens and in its downlo
 
 test "a download quotes what has to be, and keeps a title from being a formula" with test_tabs {
   play(() => {
-    grove = Grove()
-    formula = add_score(grove.archivist, "=1+1", "9,000", grove.alder, paid_on: "2020-01-01")
-    grove.archive().join(formula, grove.birch, date: "2027-02-10")
-    grove.receive(grove.birch, "100", date: "2027-02-10", reference: `Check "7", late`)
-    grove.receive(grove.birch, "1", date: "2027-02-10")
-    grove.void(grove.birch, 1)
+    archive = Archive.owing()
+    formula = add_score(archive.archivist, "=1+1", "9,000", archive.alder, paid_on: "2020-01-01")
+    archive.join(archive.birch, score: formula, date: "2027-02-10")
+    archive.receive(archive.birch, "100", date: "2027-02-10", reference: `Check "7", late`)
+    archive.receive(archive.birch, "1", date: "2027-02-10")
+    archive.void(archive.birch, 1)
 
-    tab = add_manager(grove.archivist, "bi", grove.birch).open_tab("/")
+    tab = add_manager(archive.archivist, "bi", archive.birch).open_tab("/")
     tab.click("Download statement")
     expect tab.downloads()[0].text().lines()[1..] == [
       "2027-02-01,Giselle,,15000.00,,,,,,14900.00,",
@@ -159,9 +146,9 @@ test "a download quotes what has to be, and keeps a title from being a formula" 
 
 test "a company's scores sort by price" with test_tabs {
   play(() => {
-    grove = Grove()
-    _ = add_score(grove.archivist, "Raymonda", "9,000", grove.birch, paid_on: "2020-01-01")
-    tab = grove.archivist.open_tab("/companies/{grove.birch}")
+    archive = Archive.owing()
+    _ = add_score(archive.archivist, "Raymonda", "9,000", archive.birch, paid_on: "2020-01-01")
+    tab = archive.archivist.open_tab("/companies/{archive.birch}")
     tab.click(css(".holdings th button", text: "Price"))
     expect tab.texts(css(".holdings td:first-child")) == ["Raymonda", "Giselle"]
     tab.click(css(".holdings th button", text: "Price"))
@@ -171,25 +158,25 @@ test "a company's scores sort by price" with test_tabs {
 
 test "refunds sort by status, and payouts by when they were marked or set off" with test_tabs {
   play(() => {
-    grove = Grove()
+    archive = Archive.owing()
     var refunds = List<RefundId>()
     for title in [Title("A"), "B", "C", "D"] {
-      score_id = add_score(grove.archivist, title, "300", grove.birch)
-      grove.archive().join(score_id, grove.cedar)
-      if title != "B" { grove.archive().collect(score_id, grove.cedar) }
-      refunds.push(RefundId { company_id: grove.birch, score_id, payer_id: grove.cedar })
+      score_id = add_score(archive.archivist, title, "300", archive.birch)
+      archive.join(archive.cedar, score: score_id)
+      if title != "B" { archive.collect(archive.cedar, score: score_id) }
+      refunds.push(RefundId { company_id: archive.birch, score_id, payer_id: archive.cedar })
     }
 
     // A's is set off second, though its receipt has an earlier date than either marking.
-    grove.receive(grove.cedar, "20,000")
-    grove.mark_paid(grove.birch, grove.cedar)
+    archive.receive(archive.cedar, "20,000")
+    archive.mark_paid(archive.birch, archive.cedar)
     wait(1h)
-    shown = grove.shown(grove.birch)
-    grove.archivist.send(Server.receipts.set_off(shown, refunds[0], day("2027-03-01"), ""))
+    shown = archive.seen_balance(archive.birch)
+    archive.archivist.send(Server.receipts.set_off(shown, refunds[0], day("2027-03-01"), ""))
     wait(1h)
-    grove.archivist.send(Server.payouts.mark_paid([refunds[2]]))
+    archive.archivist.send(Server.payouts.mark_paid([refunds[2]]))
 
-    tab = grove.archivist.open_tab("/companies/{grove.birch}")
+    tab = archive.archivist.open_tab("/companies/{archive.birch}")
     tab.click(css(".refunds th button", text: "Status"))
     expect tab.texts(css(".refunds td:first-child")) == ["B", "D", "C", "Giselle", "A"]
     tab.click("Payouts")

@@ -2,15 +2,16 @@
 import test_tabs { BrowserTab, css }
 import server/scenarios { TestClient }
 import ./account { joined_as, signed_in }
+import ./archive { Archive }
 import ./companies { CompanyDetails }
 import ./helpers { add_company, add_score, day, expect_inside }
 import ./main { play }
 import ./managers
 import ./people { id_of }
-import ./receipts { Grove }
-import ./requests { offer }
 import ./rows { Name, ScoreDetails }
 import ./scores
+import ./requests
+import ./receipts
 
 with scenarios, test_tabs
 
@@ -35,11 +36,11 @@ fn expect_tables_fit(tab: BrowserTab) {
 test "a long company name leaves the top bar and the amounts in view" {
   set_time_limit(2m)
   play(() => {
-    grove = Grove()
-    admin = copy grove.archivist
+    archive = Archive.owing()
+    admin = copy archive.archivist
     company = add_company(admin, "Ballett der Deutschen Oper am Rhein Düsseldorf Duisburg", 10)
     raymonda = add_score(admin, "Raymonda", "60,000", company)
-    grove.archive().join(raymonda, grove.birch)
+    archive.join(archive.birch, score: raymonda)
     alexandra = joined_as("Alexandra Kowalczyk", "alexandra@example.com")
     admin.send(Server.managers.appoint(company, id_of(admin, "alexandra")))
 
@@ -52,7 +53,7 @@ test "a long company name leaves the top bar and the amounts in view" {
       }
     }
 
-    tab = admin.open_tab("/scores/{raymonda}/join/{grove.cedar}")
+    tab = admin.open_tab("/scores/{raymonda}/join/{archive.cedar}")
     for width in [820, 1_280, 1_920] {
       tab.resize(width, 800)
       expect tab.texts(css("td:last-child")) == ["$15,000.00", "$15,000.00"]
@@ -77,7 +78,14 @@ fn fill_archive(pattern: Str) -> List<Visit> {
 
   details = ScoreDetails { title: names[0], choreographer: long, notator: long, about: long }
   score = admin.send(Server.scores.add(details, "10,000,000", ids[0], day("2020-11-28")))
-  grove = Grove { archivist: admin, alder: ids[0], birch: ids[1], cedar: ids[2], giselle: score }
+  archive = Archive {
+    archivist: admin,
+    alder: ids[0],
+    birch: ids[1],
+    cedar: ids[2],
+    giselle: score,
+  }
+
   people = ["ida", "bi", "cy", "mal"].map(name => joined_as(names[0], "{name}@example.com"))
   [ida, bi, cy, mal] = people else panic("there are four")
   admin.send(Server.people.set_role(id_of(admin, "ida"), :admin))
@@ -86,15 +94,15 @@ fn fill_archive(pattern: Str) -> List<Visit> {
   ida.send(Server.managers.invite(ids[1], names[0], "{"w".repeat(60)}@{"w".repeat(35)}.com"))
 
   // Birch owes, and has a void receipt and an undone payout. One request is to be quoted again.
-  grove.archive().join(score, grove.birch)
-  cy.send(Server.requests.ask(offer(grove.archive(), ids[3]), long))
-  grove.archive().join_and_pay(score, grove.cedar)
-  grove.receive(grove.birch, "100,000", date: "2027-03-01", reference: names[0])
-  admin.send(Server.receipts.void(grove.books(grove.birch).receipts[0].id, long))
-  grove.receive(grove.birch, "100,000", date: "2027-03-01", reference: names[0])
-  grove.mark_paid(grove.alder, grove.cedar)
-  grove.mark_paid(grove.birch, grove.cedar)
-  grove.undo(grove.birch, grove.cedar)
+  archive.join(archive.birch, score: score)
+  cy.send(Server.requests.ask(archive.seen_offer(ids[3]), long))
+  archive.join_and_pay(archive.cedar, score: score)
+  archive.receive(archive.birch, "100,000", date: "2027-03-01", reference: names[0])
+  admin.send(Server.receipts.void(archive.books(archive.birch).receipts[0].id, long))
+  archive.receive(archive.birch, "100,000", date: "2027-03-01", reference: names[0])
+  archive.mark_paid(archive.alder, archive.cedar)
+  archive.mark_paid(archive.birch, archive.cedar)
+  archive.undo(archive.birch, archive.cedar)
 
   (birch, place): (Text, Text) = ("/companies/{ids[1]}", "/receipts/{ids[1]}/{score}")
   screens: List<Text> = [
