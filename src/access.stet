@@ -125,17 +125,19 @@ pub fn State.request(self, viewer: Viewer, company_id: Str, score_id: Str) -> Re
 }
 
 // This takes no viewer, so package.stet lets only the mail queue call it.
-pub fn State.progress_of(self, key: RequestKey) -> Progress? {
-  (request, quote) = (try @requests.get(key), try @current_quote(key.0, key.1))
+pub fn State.progress_of(self, key: PlaceKey) -> Progress? {
+  (company_id, score_id) = key
+  (request, quote) = (try @requests.get(key), try @current_quote(company_id, score_id))
   if not request.is_open() { return none }
   Progress { price: quote.price, is_ready: request.quote == quote }
 }
 
-pub fn State.request_keys(self, viewer: Viewer) -> List<RequestKey> {
+pub fn State.request_keys(self, viewer: Viewer) -> List<PlaceKey> {
   // A manager gets just their own company's, in order.
   claim if not viewer.is_archivist {
-    result.strictly_sorted((a, b) => a < b) and every key: RequestKey {
-      result.has(key) == (viewer.company_id == key.0 and @requests.row(key) is not none)
+    result.strictly_sorted((a, b) => a < b) and every key: PlaceKey {
+      (asker_id, _) = key
+      result.has(key) == (viewer.company_id == asker_id and @requests.row(key) is not none)
     }
   }
 
@@ -154,11 +156,13 @@ pub fn State.check_acts_for(self, tx: saved_state.Tx, company_id: Str) {
 // ## Receipts
 
 pub fn State.bill(self, viewer: Viewer, key: PlaceKey) -> Bill? {
-  if viewer.may_see_books_of(key.0) { @bills.get(key) } else { none }
+  (company_id, _) = key
+  if viewer.may_see_books_of(company_id) { @bills.get(key) } else { none }
 }
 
 pub fn State.receipt(self, viewer: Viewer, key: ReceiptKey) -> Receipt? {
-  if viewer.may_see_books_of(key.0) { @find_receipt(key) } else { none }
+  (company_id, _, _) = key
+  if viewer.may_see_books_of(company_id) { @find_receipt(key) } else { none }
 }
 
 // What a place still owes, or none if that's a secret from the viewer. Another holder of the score
@@ -166,17 +170,16 @@ pub fn State.receipt(self, viewer: Viewer, key: ReceiptKey) -> Receipt? {
 // whose refund to it has stopped waiting.
 pub fn State.owed_by(self, viewer: Viewer, key: PlaceKey) -> Cents? {
   // No latecomer is said to owe anything but what it does.
-  claim if result is some(owed) and @scores.row(key.1)?.ledger.places.first()?.company_id != key.0 {
-    owed == @still_owed(key)
-  }
+  claim if result is some(owed) and not @is_first(key) { owed == @still_owed(key) }
 
-  if viewer.may_see_books_of(key.0) { return some(@bills.get(key)?.owed() else 0) }
+  (company_id, score_id) = key
+  if viewer.may_see_books_of(company_id) { return some(@bills.get(key)?.owed() else 0) }
 
   own_id = try viewer.company_id
-  is_known_clear = try @scores.read(key.1, score => {
+  is_known_clear = try @scores.read(score_id, score => {
     own = score.ledger.place_of(own_id) else return false
-    has_refund = own.refunds.any(refund => refund.payer_id == key.0 and refund.amount > 0)
-    score.ledger.places[0].company_id == key.0 or (has_refund and @is_paid_in_full(key))
+    has_refund = own.refunds.any(refund => refund.payer_id == company_id and refund.amount > 0)
+    score.ledger.places[0].company_id == company_id or (has_refund and @is_paid_in_full(key))
   })
 
   if is_known_clear { 0 } else { none }
@@ -210,7 +213,8 @@ pub fn State.awaited_payers(self, viewer: Viewer, company_id: Str, score_id: Str
 }
 
 pub fn State.payout(self, viewer: Viewer, key: RefundKey) -> Payout? {
-  if viewer.may_see_books_of(key.0) { @payouts.get(key) } else { none }
+  (company_id, _, _) = key
+  if viewer.may_see_books_of(company_id) { @payouts.get(key) } else { none }
 }
 
 pub fn State.undone_marking(self, _archivist: Staff, key: RefundKey) -> Moment? {

@@ -73,7 +73,7 @@ pub fn Archive.books(self, company_id: Text) -> Statement {
 
 // What the joining screen would now show.
 pub fn Archive.seen_joining(self, company_id: Text, score: Text? = none) -> Seen<Joining> {
-  preview = @archivist.send(Server.places.preview(score else @giselle, company_id))
+  preview = @archivist.send(Server.places.preview(company_id, score else @giselle))
   Seen.of(preview.joining else panic("it holds the score"))
 }
 

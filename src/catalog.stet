@@ -109,10 +109,11 @@ pub fn owed_by_holders(db: State, viewer: Viewer, score_id: Text, ledger: Ledger
 fn holders(viewer: Viewer, ledger: Ledger, names: [(Text, Text)], owed: [Cents?]) -> List<Holder> {
   var lines = List<Holder>()
   for i, place in ledger.places {
+    (_, name) = names[i]
     lines.push(Holder {
       company_id: place.company_id,
       position: i + 1,
-      name: names[i].1,
+      name,
       is_own: viewer.company_id == place.company_id,
       weight: place.weight,
       joined: place.joined,

@@ -61,19 +61,21 @@ pub fn State.delete_score(edit self, id: Str) {
 }
 
 fn State.remove_requests_for(edit self, score_id: Str) {
-  claim every key: RequestKey {
-    @requests.row(key) == if key.1 == score_id { none } else { (old @requests).row(key) }
+  claim every key: PlaceKey {
+    (_, wanted_id) = key
+    @requests.row(key) == if wanted_id == score_id { none } else { (old @requests).row(key) }
   }
 
   claim @requests.count_by(it => it.score, Text(score_id)) == 0
 
   keys = @requests.all_with_key(it => it.score, score_id).keys()
-  prove every key: RequestKey {
-    keys.has(key) == (key.1 == score_id and @requests.row(key) is not none)
+  prove every key: PlaceKey {
+    (_, wanted_id) = key
+    keys.has(key) == (wanted_id == score_id and @requests.row(key) is not none)
   }
 
   for done, key in keys {
-    invariant every other: RequestKey {
+    invariant every other: PlaceKey {
       @requests.row(other)
         == if keys[..done].has(other) { none } else { (old @requests).row(other) }
     }
@@ -85,7 +87,7 @@ fn State.remove_requests_for(edit self, score_id: Str) {
 // ## Requests
 
 // Makes a request at today's price, in place of any that was declined.
-pub fn State.open_request(edit self, tx: saved_state.Tx, key: RequestKey, note: Note) {
+pub fn State.open_request(edit self, tx: saved_state.Tx, key: PlaceKey, note: Note) {
   quote = @quote_to_agree_to(tx, key)
   if @requests.get(key) is some(earlier) and earlier.is_open() {
     fail calls.invalid("Your company has already requested a place in this score.")
@@ -95,27 +97,30 @@ pub fn State.open_request(edit self, tx: saved_state.Tx, key: RequestKey, note: 
 }
 
 // Agrees to today's price. The request keeps its date, and so its turn on the archivist's desk.
-pub fn State.renew_request(edit self, tx: saved_state.Tx, key: RequestKey) {
+pub fn State.renew_request(edit self, tx: saved_state.Tx, key: PlaceKey) {
   quote = @quote_to_agree_to(tx, key)
   @requests.put(key, Request { ..@find_open_request(key), quote })
 }
 
-pub fn State.withdraw_request(edit self, tx: saved_state.Tx, key: RequestKey) {
-  @check_acts_for(tx, key.0)
+pub fn State.withdraw_request(edit self, tx: saved_state.Tx, key: PlaceKey) {
+  (company_id, _) = key
+  @check_acts_for(tx, company_id)
   @requests.remove(key)
 }
 
-pub fn State.decline_request(edit self, key: RequestKey, reason: Note) {
+pub fn State.decline_request(edit self, key: PlaceKey, reason: Note) {
   @requests.put(key, Request { ..@find_open_request(key), refusal: reason })
 }
 
-pub fn State.quote_to_agree_to(self, tx: saved_state.Tx, key: RequestKey) -> Quote {
-  @check_acts_for(tx, key.0)
-  _ = @score(key.1)
-  @current_quote(key.0, key.1) else fail calls.invalid("Your company already holds this score.")
+pub fn State.quote_to_agree_to(self, tx: saved_state.Tx, key: PlaceKey) -> Quote {
+  (company_id, score_id) = key
+  @check_acts_for(tx, company_id)
+  _ = @score(score_id)
+  @current_quote(company_id, score_id)
+    else fail calls.invalid("Your company already holds this score.")
 }
 
-fn State.find_open_request(self, key: RequestKey) -> Request {
+fn State.find_open_request(self, key: PlaceKey) -> Request {
   if @requests.get(key) is some(request) and request.is_open() { return request }
   fail calls.invalid("That request is no longer open.")
 }
@@ -123,11 +128,13 @@ fn State.find_open_request(self, key: RequestKey) -> Request {
 // ## Joining
 
 // The server doesn't know the manager's time zone, and the latest is 12 hours behind UTC.
-pub fn State.check_not_before_request(self, key: RequestKey, date: time.Date) {
+pub fn State.check_not_before_request(self, key: PlaceKey, date: time.Date) {
   request = @requests.get(key) else return
   asked_on = time.date(request.asked_at - 12h)
   if request.is_open() and date < asked_on {
-    last_joined = @score(key.1).ledger.places.last()?.joined else panic("a ledger is never empty")
+    (_, score_id) = key
+    last_joined =
+      @score(score_id).ledger.places.last()?.joined else panic("a ledger is never empty")
     earliest = max(asked_on, last_joined)
     message = "That's before the request was made. The earliest date allowed is {earliest}."
     fail calls.invalid(message, field: "date")
@@ -135,7 +142,8 @@ pub fn State.check_not_before_request(self, key: RequestKey, date: time.Date) {
 }
 
 // If the company has asked for a place, this accepts its request.
-pub fn State.add_place(edit self, score_id: Str, company_id: Str, date: time.Date) {
+pub fn State.add_place(edit self, key: PlaceKey, date: time.Date) {
+  (company_id, score_id) = key
   Score { details, ledger } = @score(score_id)
   company = @companies.get(company_id) else fail calls.not_found("There's no such company.")
   if ledger.has(company_id) {
@@ -147,7 +155,6 @@ pub fn State.add_place(edit self, score_id: Str, company_id: Str, date: time.Dat
     fail calls.invalid(message, field: "date")
   }
 
-  key: RequestKey = (company_id, score_id)
   if @requests.get(key) is some(request)
       and request.is_open()
       and request.quote != ledger.quote_for(company.weight) {
@@ -199,8 +206,8 @@ pub fn State.add_receipt(
 
 // If it set a refund off, that refund is ready again.
 pub fn State.void_receipt(edit self, tx: saved_state.Tx, key: ReceiptKey, reason: Note) {
-  (company_id, score_id, position) = key
-  place: PlaceKey = (company_id, score_id)
+  (_, _, position) = key
+  place = receipts_place(key)
   var bill = @bills.get(place) else fail calls.not_found("There's no such receipt.")
   receipt = copy bill.receipts.get(position) else fail calls.not_found("There's no such receipt.")
   if receipt.voiding is not none { fail calls.invalid("That receipt is already void.") }
@@ -218,8 +225,9 @@ pub fn State.void_receipt(edit self, tx: saved_state.Tx, key: ReceiptKey, reason
 fn State.check_none_paid_out(self, payer: PlaceKey) {
   if @payouts.count_by(it => it.payer, payer) == 0 { return }
   keys = @payouts.all_with_key(it => it.payer, payer).keys()
-  earners = keys.map(key => @name_of_company(key.0)).join(", ")
-  joining = "{@name_of_company(payer.0)}'s joining {@score(payer.1).details.title}"
+  earners = keys.map(((earner_id, _, _)) => @name_of_company(earner_id)).join(", ")
+  (payer_id, score_id) = payer
+  joining = "{@name_of_company(payer_id)}'s joining {@score(score_id).details.title}"
   fail calls.invalid("First undo the refunds from {joining} that are paid out, to {earners}.")
 }
 
@@ -239,7 +247,9 @@ pub fn State.set_off(
   date: time.Date,
   reference: ShortText,
 ) {
-  if key.0 != place.0 { fail calls.invalid("That refund is another company's.") }
+  (earner_id, _, _) = key
+  (company_id, score_id) = place
+  if earner_id != company_id { fail calls.invalid("That refund is another company's.") }
   amount = @ready_amount(key)
   bill = @bills.get(place) else Bill { price: 0 }
   if amount > bill.owed() {
@@ -248,20 +258,21 @@ pub fn State.set_off(
 
   @check_not_before_paid(key, place, date)
   @add_receipt(tx, place, amount, date, reference, set_off: key)
-  receipt: ReceiptKey = (place.0, place.1, bill.receipts.size)
+  receipt: ReceiptKey = (company_id, score_id, bill.receipts.size)
   @payouts.insert(key, Payout { marked_by: tx.user_id, marked_at: tx.now, receipt })
 }
 
 // A refund only exists once its latecomer has paid in full. The refusal names the earliest date
 // that a receipt for the place could have too.
 fn State.check_not_before_paid(self, key: RefundKey, place: PlaceKey, date: time.Date) {
-  paid_on = @last_paid_on((key.2, key.1))
+  (_, _, payer_id) = key
+  paid_on = @last_paid_on(payers_place(key))
   joined = @find_place(place)?.joined else panic("a bill is for a place")
   if date < max(paid_on, joined) {
     event: Text = if paid_on < joined {
       "the company joined"
     } else {
-      "{@name_of_company(key.2)} had paid in full"
+      "{@name_of_company(payer_id)} had paid in full"
     }
 
     message = "That's before {event}. The earliest date allowed is {max(paid_on, joined)}."
@@ -271,16 +282,21 @@ fn State.check_not_before_paid(self, key: RefundKey, place: PlaceKey, date: time
 
 // Fails unless the refund is ready.
 fn State.ready_amount(self, key: RefundKey) -> Amount {
+  (company_id, score_id, payer_id) = key
+
   // A refund of nothing isn't listed, so its payout couldn't be undone to let a receipt be voided.
   amount = @refund_amount(key) else 0
-  if not @has_refund(key) or amount == 0 { fail calls.not_found("There's no such refund.") }
+  if not @has_refund(company_id, score_id, payer_id) or amount == 0 {
+    fail calls.not_found("There's no such refund.")
+  }
+
   if @payouts.get(key) is some(payout) {
     if payout.receipt is not none { fail calls.invalid("That refund has already been set off.") }
     fail calls.invalid("Someone has already marked that as paid. Check that it isn't sent twice.")
   }
 
-  if not @is_paid_in_full((key.2, key.1)) {
-    payer = @name_of_company(key.2)
+  if not @is_paid_in_full(payers_place(key)) {
+    payer = @name_of_company(payer_id)
     fail calls.invalid("Nothing was marked, since a refund is waiting for {payer} to pay in full.")
   }
 

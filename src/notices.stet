@@ -6,7 +6,7 @@ import ./notice_mail { Message }
 import ./requests
 import ./requests { Offer, RequestId, ShownRequest }
 import ./roles { Role }
-import ./rows { Bill, PlaceKey, Progress, ReceiptKey }
+import ./rows { Bill, PlaceKey, Progress, ReceiptKey, receipts_place }
 import ./state { State, Viewer }
 
 // Tells the archivists that a request can be accepted.
@@ -42,8 +42,8 @@ pub fn of_refusal(db: State, edit tx: Tx, archivist: Staff, id: RequestId, reaso
 // Call this while the score and its requests are still there.
 pub fn of_deletion(db: State, edit tx: Tx, archivist: Staff, score_id: Str) {
   viewer = Viewer(archivist)
-  for key in db.request_keys(viewer).filter(it => it.1 == score_id) {
-    request = requests.find(db, viewer, key.0, score_id) else continue
+  for company_id in requester_ids(db, viewer, score_id) {
+    request = requests.find(db, viewer, company_id, score_id) else continue
     if request.stage is :declined(_) { continue }
     of_refusal(db, edit tx, archivist, request.id, "The score has been taken out of the catalog.")
   }
@@ -71,14 +71,20 @@ pub fn of_joining(db: State, edit tx: Tx, archivist: Staff, score_id: Str) {
     tell_managers(db, edit tx, archivist, message)
   }
 
-  for key in db.request_keys(viewer).filter(it => it.1 == score_id) {
-    of_new_quote(db, edit tx, archivist, key.0, score_id)
+  for company_id in requester_ids(db, viewer, score_id) {
+    of_new_quote(db, edit tx, archivist, company_id, score_id)
   }
 }
 
+// The companies that have a request for the score, whether or not it's open.
+fn requester_ids(db: State, viewer: Viewer, score_id: Str) -> List<Text> {
+  keys = db.request_keys(viewer).filter(((_, wanted_id)) => wanted_id == score_id)
+  keys.map(((company_id, _)) => company_id)
+}
+
 pub fn of_new_weight(db: State, edit tx: Tx, archivist: Staff, company_id: Str) {
-  for key in db.request_keys(Viewer(archivist)).filter(it => it.0 == company_id) {
-    of_new_quote(db, edit tx, archivist, company_id, key.1)
+  for (requester_id, score_id) in db.request_keys(Viewer(archivist)) {
+    if requester_id == company_id { of_new_quote(db, edit tx, archivist, company_id, score_id) }
   }
 }
 
@@ -111,8 +117,10 @@ pub fn of_receipt(db: State, edit tx: Tx, archivist: Staff, key: PlaceKey) {
 }
 
 pub fn of_voiding(db: State, edit tx: Tx, archivist: Staff, key: ReceiptKey) {
-  bill = db.bill(Viewer(archivist), (key.0, key.1)) else panic("it has a receipt")
-  tell_of_receipt(db, edit tx, archivist, (key.0, key.1), bill, key.2)
+  (_, _, position) = key
+  place = receipts_place(key)
+  bill = db.bill(Viewer(archivist), place) else panic("it has a receipt")
+  tell_of_receipt(db, edit tx, archivist, place, bill, position)
 }
 
 // This mail is sent however late it is, so it says what was owed just after its news.
@@ -124,7 +132,9 @@ fn tell_of_receipt(
   bill: Bill,
   position: Int,
 ) {
-  (receipt, title) = (bill.receipts[position], db.listing(Viewer(archivist), key.1).details.title)
+  (company_id, score_id) = key
+  receipt = bill.receipts[position]
+  title = db.listing(Viewer(archivist), score_id).details.title
   payment = "{dollars(receipt.amount)} for {title} on {receipt.date}"
   balance = "After that, you owe {dollars(bill.owed())} for it."
   (subject, text): (Text, Text) = match receipt.voiding {
@@ -137,7 +147,7 @@ fn tell_of_receipt(
     )
   }
 
-  message = Message { company_id: key.0, score_id: key.1, subject, text }
+  message = Message { company_id, score_id, subject, text }
   tell_managers(db, edit tx, archivist, message)
 }
 

@@ -9,6 +9,7 @@ import ./ledger { Ledger, Quote }
 import ./notices
 import ./requests
 import ./requests { Offer, ShownRequest }
+import ./rows { PlaceKey }
 import ./state { State, Viewer }
 
 // All that the archivist's decision depends on. `request` is none for a company that has no open
@@ -36,18 +37,19 @@ pub data Preview {
   repayments: List<Repayment> = [],
 }
 
-fn current_joining(db: State, viewer: Viewer, score_id: Str, company_id: Str) -> Joining? {
+fn current_joining(db: State, viewer: Viewer, key: PlaceKey) -> Joining? {
+  (company_id, score_id) = key
   offer = try requests.find_offer(db, viewer, company_id, score_id)
   request = requests.find(db, viewer, company_id, score_id)
   Joining { offer, request: if request?.stage is some(:declined(_)) { none } else { request } }
 }
 
-export query preview(archivist: Staff, db: State, score_id: Text, company_id: Text) -> Preview {
+export query preview(archivist: Staff, db: State, company_id: Text, score_id: Text) -> Preview {
   // A company that may join is shown at its true price, in the form that `record` expects back.
   claim if db.may_join((company_id, score_id)) {
     succeeds
       and result.joining is some(joining)
-      and joining == current_joining(db, Viewer(archivist), score_id, company_id)
+      and joining == current_joining(db, Viewer(archivist), (company_id, score_id))
       and joining.offer.key() == (company_id, score_id)
       and db.offers((company_id, score_id), joining.offer.quote)
   }
@@ -57,7 +59,7 @@ export query preview(archivist: Staff, db: State, score_id: Text, company_id: Te
     title: db.listing(viewer, score_id).details.title,
     company: db.company(viewer, company_id).name,
     already_owed: db.owed_in_all(archivist, company_id),
-    joining: current_joining(db, viewer, score_id, company_id),
+    joining: current_joining(db, viewer, (company_id, score_id)),
   }
 
   if shown.joining?.offer.quote is some(quote) and db.ledger(viewer, score_id) is some(ledger) {
@@ -94,7 +96,7 @@ export mutation record(
   spec key = seen.value.offer.key()
   spec quote = seen.value.offer.quote
   claim succeeds
-    == old (current_joining(db, Viewer(archivist), key.1, key.0) == seen.value
+    == old (current_joining(db, Viewer(archivist), key) == seen.value
       and db.has_no_other_agreement(key, quote)
       and db.may_join_on(key, date, tx.now))
 
@@ -103,15 +105,14 @@ export mutation record(
     db.has_just_joined(key, quote, date) and db.saved_request(key) is none
   }
 
-  Offer { score_id, company_id, .. } = seen.value.offer
-  viewer = Viewer(archivist)
-  if current_joining(db, viewer, score_id, company_id) is some(joining) {
+  offer = seen.value.offer
+  if current_joining(db, Viewer(archivist), offer.key()) is some(joining) {
     seen.check_unchanged(joining, message: "This has changed since you saw it, so check it again.")
   }
 
   // This comes first, since its refusal names the earliest date that passes the others too.
-  db.check_not_before_request((company_id, score_id), date)
+  db.check_not_before_request(offer.key(), date)
   dates.check_has_come(date, tx.now)
-  db.add_place(score_id, company_id, date)
-  notices.of_joining(db, edit tx, archivist, score_id)
+  db.add_place(offer.key(), date)
+  notices.of_joining(db, edit tx, archivist, offer.score_id)
 }

@@ -12,7 +12,7 @@ import ./catalog
 import ./catalog { Entry }
 import ./requests
 import ./requests { Offer, RequestId }
-import ./rows { Note }
+import ./rows { Note, PlaceKey }
 import ./state { State, Viewer }
 import ./statement
 import ./statement { HeldScore, Statement }

@@ -28,7 +28,7 @@ proof fn same_names(a: State, b: State, viewer: Viewer, id: Str) {
   }
 }
 
-proof fn same_owed_by(a: State, b: State, viewer: Viewer, key: (Text, Text)) {
+proof fn same_owed_by(a: State, b: State, viewer: Viewer, key: PlaceKey) {
   require look_alike(a, b, viewer)
   claim identical(a.owed_by(viewer, key), b.owed_by(viewer, key))
 }
@@ -89,16 +89,16 @@ proof fn same_request_keys(a: State, b: State, viewer: Viewer) {
   same_members_sorted(a.request_keys(viewer), b.request_keys(viewer), (x, y) => x < y)
 }
 
-fn same_requests(a: State, b: State, viewer: Viewer, keys: [(Text, Text)]) -> ProofOnly<Bool>
+fn same_requests(a: State, b: State, viewer: Viewer, keys: [PlaceKey]) -> ProofOnly<Bool>
     fails nothing {
   proved require look_alike(a, b, viewer)
   claim result
 
-  from_a = keys.map(key => requests.find(a, viewer, key.0, key.1)) catch _ {
+  from_a = keys.map(((company_id, id)) => requests.find(a, viewer, company_id, id)) catch _ {
     return proof_only(false)
   }
 
-  from_b = keys.map(key => requests.find(b, viewer, key.0, key.1)) catch _ {
+  from_b = keys.map(((company_id, id)) => requests.find(b, viewer, company_id, id)) catch _ {
     return proof_only(false)
   }
 

@@ -40,7 +40,10 @@ fn check_set_offs(before: State, after: State, edit tx: saved_state.Tx) {
   has_receipt = after.payouts.all_changes(before.payouts, (key, old_payout, new_payout) => {
     if new_payout?.receipt is some(id) {
       receipt = after.find_receipt(id) else return false
-      receipt.set_off == key and id.0 == key.0 and after.refund_amount(key) == receipt.worth()
+      ((earner_id, _, _), (credited_id, _, _)) = (key, id)
+      receipt.set_off == key
+        and credited_id == earner_id
+        and after.refund_amount(key) == receipt.worth()
     } else {
       id = old_payout?.receipt else return true
       after.find_receipt(id)?.voiding is not none
@@ -51,9 +54,10 @@ fn check_set_offs(before: State, after: State, edit tx: saved_state.Tx) {
   proved require kept_receipts
 
   has_payout = after.bills.all_changes(before.bills, (key, old_bill, new_bill) => {
+    (company_id, score_id) = key
     (some(was), some(now)) = (old_bill, new_bill) else return true
     every i, receipt in now.receipts {
-      was.receipts.get(i) == receipt or matches_payout(after, (key.0, key.1, i), receipt)
+      was.receipts.get(i) == receipt or matches_payout(after, (company_id, score_id, i), receipt)
     }
   })
 
@@ -70,8 +74,8 @@ fn check_set_offs(before: State, after: State, edit tx: saved_state.Tx) {
 }
 
 fn follows_payment(state: State, receipt: Receipt) -> Bool {
-  refund = receipt.set_off else return true
-  has_nothing_after(state, (refund.2, refund.1), receipt.date)
+  (_, score_id, payer_id) = receipt.set_off else return true
+  has_nothing_after(state, (payer_id, score_id), receipt.date)
 }
 
 // Whether the place's joining, and all the money that has come for it, are from that day or before.
@@ -88,8 +92,10 @@ fn matches_payout(state: State, key: ReceiptKey, receipt: Receipt) -> Bool {
 }
 
 fn is_newcomer(before: State, after: State, key: PlaceKey) -> Bool {
-  (some(was), some(now)) = (before.scores.get(key.1), after.scores.get(key.1)) else return false
-  now.ledger.places.get(was.ledger.places.size)?.company_id == key.0
+  (company_id, score_id) = key
+  (some(was), some(now)) =
+    (before.scores.get(score_id), after.scores.get(score_id)) else return false
+  now.ledger.places.get(was.ledger.places.size)?.company_id == company_id
 }
 
 // All that can happen to a receipt is that it's voided, once.
@@ -103,5 +109,5 @@ fn keeps_receipts(was: Bill, now: Bill) -> Bool {
 fn State.has_funded_payouts(self) -> Bool {
   claim if result { @is_valid() }
 
-  @payouts.all().keys().all(key => @is_paid_in_full((key.2, key.1)))
+  @payouts.all().keys().all(((_, score_id, payer_id)) => @is_paid_in_full((payer_id, score_id)))
 }

@@ -21,13 +21,9 @@ pub data Balance { company_id: Text, score_id: Text, owed: Cents, revision: Int 
 pub fn Balance.key(self) -> PlaceKey { (@company_id, @score_id) }
 
 fn Balance.new(db: State, viewer: Viewer, key: PlaceKey) -> Balance {
+  (company_id, score_id) = key
   bill = db.bill(viewer, key)
-  Balance {
-    company_id: key.0,
-    score_id: key.1,
-    owed: bill?.owed() else 0,
-    revision: bill?.revision() else 0,
-  }
+  Balance { company_id, score_id, owed: bill?.owed() else 0, revision: bill?.revision() else 0 }
 }
 
 // A place that isn't fully paid.

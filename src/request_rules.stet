@@ -6,10 +6,11 @@ fn check_requests(before: State, after: State, edit tx: saved_state.Tx) {
   own_company = if is_archivist { none } else { before.managers.get(tx.user_id) }
 
   in_own_name = after.requests.all_changes(before.requests, (key, _, new_request) => {
+    (company_id, _) = key
     match new_request {
-      some(request) if request.is_open() => own_company == key.0
+      some(request) if request.is_open() => own_company == company_id
       some(_) => is_archivist
-      none => own_company == key.0 or (is_archivist and after.is_settled(key))
+      none => own_company == company_id or (is_archivist and after.is_settled(key))
     }
   })
 
@@ -37,7 +38,8 @@ fn check_requests(before: State, after: State, edit tx: saved_state.Tx) {
 
   at_current_price = after.requests.all_changes(before.requests, (key, _, new_request) => {
     request = new_request else return true
-    not request.is_open() or before.current_quote(key.0, key.1) == request.quote
+    (company_id, score_id) = key
+    not request.is_open() or before.current_quote(company_id, score_id) == request.quote
   })
 
   kept_prices = tx.keeps_rule("a place is requested at the current price", at_current_price)
@@ -74,7 +76,8 @@ fn check_requests(before: State, after: State, edit tx: saved_state.Tx) {
 }
 
 // Whether there's nothing left to ask for, since the score has gone or the company has just joined.
-fn State.is_settled(self, key: RequestKey) -> Bool {
-  score = @scores.get(key.1) else return true
-  score.ledger.places.last()?.company_id == key.0
+fn State.is_settled(self, key: PlaceKey) -> Bool {
+  (company_id, score_id) = key
+  score = @scores.get(score_id) else return true
+  score.ledger.places.last()?.company_id == company_id
 }

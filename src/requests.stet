@@ -5,13 +5,13 @@ import ../share/money { dollars }
 import ./account
 import ./ledger { Quote }
 import ./notices
-import ./rows { Note, Request, RequestKey }
+import ./rows { Note, PlaceKey, Request }
 import ./state { State, Viewer }
 
 // A company's price as of now. A ledger only grows, so the quote's position stands for all of it.
 pub data Offer { company_id: Text, score_id: Text, quote: Quote }
 
-pub fn Offer.key(self) -> RequestKey { (@company_id, @score_id) }
+pub fn Offer.key(self) -> PlaceKey { (@company_id, @score_id) }
 
 // Tells a request from any that the company makes for the same score later.
 pub data RequestId { company_id: Text, score_id: Text, asked_at: Moment }
@@ -60,7 +60,8 @@ export query list(user: User, db: State) -> List<ShownRequest> {
   claim succeeds
 
   viewer = db.viewer(user)
-  found = db.request_keys(viewer).map(key => find(db, viewer, key.0, key.1))
+  found =
+    db.request_keys(viewer).map(((company_id, score_id)) => find(db, viewer, company_id, score_id))
   found.filter_map(request => request).sorted_by(request => request.id.asked_at)
 }
 

@@ -150,7 +150,7 @@ fn Site.apply(self, step: Step) {
     :withdraw(who) => @managers[who].send(Server.requests.withdraw(@shown_to(who).1))
     :decline(who) => archivist.send(Server.requests.decline(@shown_to(who).1, "No."))
     :join(who) => {
-      shown = archivist.send(Server.places.preview(@score_id, @company_ids[who])).joining
+      shown = archivist.send(Server.places.preview(@company_ids[who], @score_id)).joining
         else Joining { offer: @shown_to(who).0.value, request: none }
       archivist.send(Server.places.record(Seen.of(shown), day("2027-03-01")))
     }

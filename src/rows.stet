@@ -17,6 +17,30 @@ pub type Note = Text where it.char_count() <= 1_000, "Keep this to 1,000 charact
 pub type Title = Text
   where not it.is_blank() and it.char_count() <= 100, "Enter a title of up to 100 characters."
 
+// ## Keys
+// Saved data has these as tuples, so their parts have no names. Take a key apart to read it.
+
+// (company_id, score_id): a company's place in a score, or the one that it has asked for.
+pub type PlaceKey = (Text, Text)
+
+// (company_id, score_id, position): one of a place's receipts, counting from 0.
+pub type ReceiptKey = (Text, Text, Size)
+
+// (company_id, score_id, payer_id): what a place gets back from a latecomer's price.
+pub type RefundKey = (Text, Text, Text)
+
+// The place that a receipt is for.
+pub fn receipts_place(key: ReceiptKey) -> PlaceKey {
+  (company_id, score_id, _) = key
+  (company_id, score_id)
+}
+
+// The place of the latecomer whose price a refund comes from.
+pub fn payers_place(key: RefundKey) -> PlaceKey {
+  (_, score_id, payer_id) = key
+  (payer_id, score_id)
+}
+
 // ## Invitations
 
 // Who last sent an invitation, and their role's rank as they did.
@@ -67,9 +91,6 @@ pub data Score { details: ScoreDetails, ledger: Ledger }
 
 // ## Requests
 
-// A company's id, and then a score's.
-pub type RequestKey = (Text, Text)
-
 // A company's request for a place. It's removed when the company joins or withdraws it. `quote` is
 // the one that its manager last agreed to, and `refusal` is the archivist's reason for declining.
 pub data Request {
@@ -89,17 +110,14 @@ pub Progress is Json
 
 pub data RequestIndexes { score: store.Index<Text> }
 
-pub RequestIndexes is store.Indexes<RequestKey, Request> {
-  fn add_keys(edit self, key: RequestKey, _request: Request) { @score.add(key.1) }
+pub RequestIndexes is store.Indexes<PlaceKey, Request> {
+  fn add_keys(edit self, key: PlaceKey, _request: Request) {
+    (_, score_id) = key
+    @score.add(score_id)
+  }
 }
 
 // ## Receipts
-
-// A company's id, and then a score's.
-pub type PlaceKey = (Text, Text)
-
-// A place, and a position among its receipts.
-pub type ReceiptKey = (Text, Text, Size)
 
 // An archivist's word that money has come from a latecomer, or that one of its own refunds, which
 // `set_off` then names, has been kept in place of that.
@@ -134,16 +152,11 @@ pub fn Bill.revision(self) -> Int {
 
 // ## Payouts
 
-// The ids of the company that earned a refund, the score, and the latecomer whose payment it's
-// from.
-pub type RefundKey = (Text, Text, Text)
-
 // An archivist's word that a refund has been sent to its company, or set off by this `receipt`.
 pub data Payout { marked_by: Text, marked_at: Moment, receipt: ReceiptKey? = none }
 
-// `payer` is the latecomer's place that a refund comes from.
 pub data PayoutIndexes { payer: store.Index<PlaceKey> }
 
 pub PayoutIndexes is store.Indexes<RefundKey, Payout> {
-  fn add_keys(edit self, key: RefundKey, _payout: Payout) { @payer.add((key.2, key.1)) }
+  fn add_keys(edit self, key: RefundKey, _payout: Payout) { @payer.add(payers_place(key)) }
 }

@@ -64,7 +64,9 @@ pub State is saved_state.Stored {
     tx.guard_rule("no company takes another's name", names_differ)
 
     is_earned = payouts.all_changes(before.payouts, (key, old_payout, new_payout) => {
-      new_payout is none or (old_payout is none and after.has_refund(key))
+      (company_id, score_id, payer_id) = key
+      new_payout is none
+        or (old_payout is none and after.has_refund(company_id, score_id, payer_id))
     })
 
     kept_payouts = tx.keeps_rule("only a real refund is paid out, and only once", is_earned)
@@ -106,7 +108,8 @@ pub State is saved_state.Stored {
 
     // A request is tested when it's added, and after that when a score is removed.
     scores_exist = requests.all_changes(before.requests, (key, old_request, request) => {
-      request is none or scores.has(key.1) or old_request is not none
+      (_, score_id) = key
+      request is none or scores.has(score_id) or old_request is not none
     })
       and scores.all_changes(before.scores, (id, _, _) => {
         scores.has(id) or requests.count_by(it => it.score, id) == 0
@@ -130,7 +133,8 @@ pub State is saved_state.Stored {
 
     // This can be broken by paying a refund out, or by making its latecomer owe.
     is_funded = after.payouts.all_changes(before.payouts, (key, _, payout) => {
-      payout is none or after.is_paid_in_full((key.2, key.1))
+      (_, score_id, payer_id) = key
+      payout is none or after.is_paid_in_full((payer_id, score_id))
     })
       and after.bills.all_changes(before.bills, (key, _, _) => {
         has_begun_to_owe = before.is_paid_in_full(key) and not after.is_paid_in_full(key)

@@ -164,7 +164,7 @@ test "a cost, a price or a refund is never rewritten" {
 
 test "only its manager makes or withdraws a company's request" {
   rule = "only its manager makes or withdraws a company's request"
-  key: RequestKey = ("cygnet", "giselle")
+  key: PlaceKey = ("cygnet", "giselle")
   reworded = Request { ..request_at(15_000_00), note: "Please." }
   expect broken_rule("cy", db => db.requests.put(key, reworded)) == ""
   expect broken_rule("cy", db => db.requests.remove(key)) == ""
@@ -191,7 +191,7 @@ test "declining only adds a reason to an open request" {
 }
 
 test "a reason isn't reworded once the request has been declined" {
-  key: RequestKey = ("cygnet", "giselle")
+  key: PlaceKey = ("cygnet", "giselle")
   var before = starting_state()
   before.requests.put(key, Request { ..request_at(15_000_00), refusal: "No." })
   reworded = Request { ..request_at(15_000_00), refusal: "Never." }
@@ -209,7 +209,7 @@ test "a request says truly who asked, and when" {
 }
 
 test "a second manager may confirm a request's new price, but not reword it in the first's name" {
-  key: RequestKey = ("cygnet", "giselle")
+  key: PlaceKey = ("cygnet", "giselle")
   var before = starting_state()
   before.managers.insert("cleo", "cygnet")
   before.requests.put(key, request_at(16_000_00))
@@ -538,9 +538,10 @@ fn save_receipt(edit db: State, place: PlaceKey, receipt: Receipt) {
 
 fn save_set_off(edit db: State, place: PlaceKey, receipt: Receipt) {
   save_receipt(edit db, place, receipt)
+  (company_id, score_id) = place
   db.payouts.put(auroras_refund, Payout {
     ..payout_by("archivist"),
-    receipt: (place.0, place.1, 0),
+    receipt: (company_id, score_id, 0),
   })
 }
 

@@ -21,9 +21,9 @@ import ../share/shares { Weight }
 import ./ledger { Ledger, Place, Quote, Refund }
 import ./roles { Role }
 import ./rows {
-  Bill, Company, CompanyIndexes, ManagerIndexes, Note, Payout, PayoutIndexes, PlaceKey, Progress,
-  Receipt, ReceiptKey, RefundKey, Request, RequestIndexes, RequestKey, Score, ScoreDetails, Sender,
-  SenderIndexes, ShortText, Voiding,
+  Bill, Company, CompanyIndexes, ManagerIndexes, Note, payers_place, Payout, PayoutIndexes,
+  PlaceKey, Progress, Receipt, ReceiptKey, receipts_place, RefundKey, Request, RequestIndexes,
+  Score, ScoreDetails, Sender, SenderIndexes, ShortText, Voiding,
 }
 
 pub type UserName = rows.Name
@@ -40,16 +40,16 @@ pub type State {
   // Each manager's company, by their user id.
   managers: store.Table<Text, Text, store.InMemory, ManagerIndexes> = store.Table(),
   scores: store.Table<Text, Score> = store.Table(),  // by id
-  requests: store.Table<RequestKey, Request, store.InMemory, RequestIndexes> = store.Table(),
+  requests: store.Table<PlaceKey, Request, store.InMemory, RequestIndexes> = store.Table(),
   payouts: store.Table<RefundKey, Payout, store.InMemory, PayoutIndexes> = store.Table(),
 
   // When a refund was last marked as paid, of the markings that have been undone. The money may
   // have gone all the same, so these are kept for good.
   undone_markings: store.Table<RefundKey, Moment> = store.Table(),
 
-  // The order in which latecomers were recorded, from 1, by the company's id and the score's. A
-  // joining has no number if it was saved before this table was added.
-  joining_numbers: store.Table<(Text, Text), Int> = store.Table(),
+  // The order in which latecomers were recorded, from 1. A joining has no number if it was saved
+  // before this table was added.
+  joining_numbers: store.Table<PlaceKey, Int> = store.Table(),
 
   // A place that has no bill owes nothing. It's a score's first, or else it was saved before this
   // table was added, and counts as received in full.
@@ -83,7 +83,8 @@ fn State.current_quote(self, company_id: Str, score_id: Str) -> Quote? {
 }
 
 fn State.find_place(self, key: PlaceKey) -> Place? {
-  try @scores.read(key.1, score => copy score.ledger.place_of(key.0))
+  (company_id, score_id) = key
+  try @scores.read(score_id, score => copy score.ledger.place_of(company_id))
 }
 
 fn State.is_paid_in_full(self, key: PlaceKey) -> Bool {
@@ -107,26 +108,27 @@ fn State.last_paid_on(self, key: PlaceKey) -> time.Date {
 }
 
 fn State.find_receipt(self, key: ReceiptKey) -> Receipt? {
-  copy (try @bills.get((key.0, key.1))).receipts.get(key.2)
+  (_, _, position) = key
+  copy (try @bills.get(receipts_place(key))).receipts.get(position)
 }
 
 fn State.refund_amount(self, key: RefundKey) -> Amount? {
-  place = try @find_place((key.0, key.1))
-  place.refunds.first_where(refund => refund.payer_id == key.2)?.amount
+  (company_id, score_id, payer_id) = key
+  place = try @find_place((company_id, score_id))
+  place.refunds.first_where(refund => refund.payer_id == payer_id)?.amount
 }
 
-fn State.has_refund(self, key: RefundKey) -> Bool {
+fn State.has_refund(self, company_id: Str, score_id: Str, payer_id: Str) -> Bool {
   // A company has earned a refund from just those that joined after it. The rules and the code both
   // call this, so only these claims would notice a mistake in it.
-  claim if result { @scores.row(key.1) is not none }
-  claim if @scores.row(key.1) is some(saved) and has_refund_from_each_latecomer(saved.ledger) {
+  claim if result { @scores.row(score_id) is not none }
+  claim if @scores.row(score_id) is some(saved) and has_refund_from_each_latecomer(saved.ledger) {
     result == any i, earner in saved.ledger.places {
-      earner.company_id == key.0
-        and any j, payer in saved.ledger.places { j > i and payer.company_id == key.2 }
+      earner.company_id == company_id
+        and any j, payer in saved.ledger.places { j > i and payer.company_id == payer_id }
     }
   }
 
-  (company_id, score_id, payer_id) = key
   score = @scores.get(score_id) else return false
   score.ledger.places.any(place => {
     place.company_id == company_id and place.refunds.any(refund => refund.payer_id == payer_id)

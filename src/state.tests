@@ -17,7 +17,7 @@ pub fn older_archive() -> State {
   companies: [(rows.Name, Weight)] = [("Alder", 30), ("Birch", 10), ("Cedar", 20)]
   for (name, weight) in companies { db.put_company(name, Company { name, city: "", weight }) }
   db.add_score("giselle", titled("Giselle"), 60_000_00, "Alder", day("2020-01-01"))
-  db.add_place("giselle", "Birch", day("2027-02-01"))
+  db.add_place(("Birch", "giselle"), day("2027-02-01"))
   forget_bills(edit db)
   db
 }

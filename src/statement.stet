@@ -5,7 +5,7 @@ import server/backend { User }
 import ../share/money { Cents }
 import ../share/refund_status { RefundStatus }
 import ./ledger { Place }
-import ./rows { Bill, PlaceKey, ReceiptKey, RefundKey }
+import ./rows { Bill, ReceiptKey, RefundKey }
 import ./state { State, Viewer }
 
 pub data Holding {
@@ -134,7 +134,7 @@ fn without_payouts(company_id: Str, company: Str, held: [HeldScore]) -> Statemen
       owed: bill?.owed() else 0,
     })
 
-    statement.receipts.append(receipt_lines((company_id, score_id), title, bill))
+    statement.receipts.append(receipt_lines(company_id, score_id, title, bill))
 
     // A small company's payment can be too little to give everyone a cent.
     (names, awaited) = (Map.of(holder_names, pair => pair), Set.of(awaited_payers))
@@ -158,12 +158,12 @@ fn without_payouts(company_id: Str, company: Str, held: [HeldScore]) -> Statemen
   statement
 }
 
-fn receipt_lines(key: PlaceKey, title: Str, saved: Bill?) -> List<ReceiptLine> {
+fn receipt_lines(company_id: Str, score_id: Str, title: Str, saved: Bill?) -> List<ReceiptLine> {
   bill = saved else return []
   var lines = List<ReceiptLine>()
   for position, receipt in bill.receipts {
     lines.push(ReceiptLine {
-      id: ReceiptId { company_id: key.0, score_id: key.1, position },
+      id: ReceiptId { company_id, score_id, position },
       date: receipt.date,
       title,
       reference: receipt.reference,

@@ -41,13 +41,16 @@ spec fn State.has_same_listing(self, other: State, score_id: Text) -> Bool {
 spec fn State.has_same_books(self, other: State, own: Text) -> Bool {
   identical(@companies.row(own), other.companies.row(own))
     and (every key: PlaceKey {
-      if key.0 == own { identical(@bills.row(key), other.bills.row(key)) }
+      (company_id, _) = key
+      if company_id == own { identical(@bills.row(key), other.bills.row(key)) }
     })
     and (every key: RefundKey {
-      if key.0 == own { identical(@payouts.row(key), other.payouts.row(key)) }
+      (company_id, _, _) = key
+      if company_id == own { identical(@payouts.row(key), other.payouts.row(key)) }
     })
-    and every key: RequestKey {
-      if key.0 == own {
+    and every key: PlaceKey {
+      (company_id, _) = key
+      if company_id == own {
         identical(@requests.row(key), other.requests.row(key))
           and if @requests.row(key) is some(request) {
             @names.row(request.asked_by) == other.names.row(request.asked_by)

@@ -6,7 +6,7 @@ import ./joining_decision { Decision }
 import ./layout { Shell }
 
 view JoiningScreen(id: Text, company_id: Text) at "/scores/{id}/join/{company_id}" in Shell {
-  live preview = await Server.places.preview(id, company_id)
+  live preview = await Server.places.preview(company_id, id)
 
   <title>"{@preview.company} joins {@preview.title}"</title>
   <header>
