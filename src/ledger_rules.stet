@@ -43,8 +43,11 @@ fn check_history(before: State, after: State, edit tx: saved_state.Tx) {
   one_refund_each = all_ledger_changes(before, after, gives_one_refund_each)
   kept_one_each = tx.keeps_rule("a joining gives each earlier company one refund", one_refund_each)
   proved require kept_one_each
+}
 
-  // A date in the future would hold up every later joining, and can't be corrected.
+fn check_joining_dates(before: State, after: State, edit tx: saved_state.Tx) {
+  // A date in the future would hold up every later joining, and can't be corrected. This covers a
+  // score's first company too, which `all_newcomers` doesn't.
   has_come = after.scores.all_changes(before.scores, (_, old_score, new_score) => {
     newcomer = new_score?.ledger.places.get(old_score?.ledger.places.size else 0) else return true
     newcomer.joined.year >= 1900 and newcomer.joined <= time.date(tx.now + 14h)
@@ -52,17 +55,48 @@ fn check_history(before: State, after: State, edit tx: saved_state.Tx) {
 
   kept_dates = tx.keeps_rule("a joining is dated from 1900 to today", has_come)
   proved require kept_dates
+}
 
+fn check_joining_numbers(before: State, after: State, edit tx: saved_state.Tx) {
+  next_number = before.joining_numbers.size() + 1
   is_numbered = after.joining_numbers.all_old_rows(before.joining_numbers, _ => false)
-    and after.scores.all_changes(before.scores, (score_id, old_score, new_score) => {
-      (some(was), some(now)) = (old_score, new_score) else return true
-      newcomer = now.ledger.places.get(was.ledger.places.size) else return true
-      after.joining_numbers.get((newcomer.company_id, score_id))
-        == before.joining_numbers.size() + 1
-    })
+    and all_newcomers(before, after, it => after.joining_numbers.get(it.key) == next_number)
 
   kept_numbers = tx.keeps_rule("a latecomer takes the next number, and keeps it", is_numbered)
   proved require kept_numbers
+}
+
+fn check_ledgers_are_sound(before: State, after: State, edit checks: saved_state.Checks) {
+  // The chart's history and the payouts' keys rely on these two.
+  refunds_line_up = all_ledgers(before, after, has_refund_from_each_latecomer)
+  kept_refunds = checks.keeps_rule("a company has a refund from each later one", refunds_line_up)
+  proved require kept_refunds
+
+  once_each = all_ledgers(before, after, has_no_company_twice)
+  kept_once_each = checks.keeps_rule("no company is in a ledger twice", once_each)
+  proved require kept_once_each
+
+  in_order = all_ledgers(before, after, has_dates_in_order)
+  kept_order = checks.keeps_rule("a ledger's dates are in order", in_order)
+  proved require kept_order
+}
+
+// ## What a change did
+
+// A latecomer that a change adds. `position` is its turn in the ledger, where the first is 1.
+data Newcomer { key: PlaceKey, place: Place, position: Int }
+
+fn find_newcomer(score_id: Text, old_score: Score?, new_score: Score?) -> Newcomer? {
+  (some(was), some(now)) = (old_score, new_score) else return none
+  place = try now.ledger.places.get(was.ledger.places.size)
+  Newcomer { key: (place.company_id, score_id), place, position: now.ledger.places.size }
+}
+
+fn all_newcomers(before: State, after: State, is_allowed: fn(Newcomer) -> Bool) -> Bool {
+  after.scores.all_changes(before.scores, (score_id, old_score, new_score) => {
+    newcomer = find_newcomer(score_id, old_score, new_score) else return true
+    is_allowed(newcomer)
+  })
 }
 
 // Tests the ledger of each score that was edited, as it was and as it is now.
@@ -80,6 +114,8 @@ fn all_ledgers(before: State, after: State, is_sound: fn(Ledger) -> Bool) -> Boo
     is_sound(now.ledger) or (old_score is some(was) and not is_sound(was.ledger))
   })
 }
+
+// ## What a ledger has to be
 
 fn refunds_equal_payments(was: Ledger, now: Ledger) -> Bool {
   payment = now.places.get(was.places.size)?.price else 0

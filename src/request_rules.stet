@@ -44,17 +44,19 @@ fn check_requests(before: State, after: State, edit tx: saved_state.Tx) {
 
   kept_prices = tx.keeps_rule("a place is requested at the current price", at_current_price)
   proved require kept_prices
+}
 
-  as_agreed = after.scores.all_changes(before.scores, (score_id, old_score, new_score) => {
-    (some(was), some(now)) = (old_score, new_score) else return true
-    newcomer = now.ledger.places.get(was.ledger.places.size) else return true
-    request = before.requests.get((newcomer.company_id, score_id)) else return true
-    taken = Quote {
-      position: now.ledger.places.size,
-      weight: newcomer.weight,
-      price: newcomer.price,
-    }
+// Whether there's nothing left to ask for, since the score has gone or the company has just joined.
+fn State.is_settled(self, key: PlaceKey) -> Bool {
+  (company_id, score_id) = key
+  score = @scores.get(score_id) else return true
+  score.ledger.places.last()?.company_id == company_id
+}
 
+fn check_acceptances(before: State, after: State, edit tx: saved_state.Tx) {
+  as_agreed = all_newcomers(before, after, Newcomer { key, place, position } => {
+    request = before.requests.get(key) else return true
+    taken = Quote { position, weight: place.weight, price: place.price }
     not request.is_open() or request.quote == taken
   })
 
@@ -64,20 +66,27 @@ fn check_requests(before: State, after: State, edit tx: saved_state.Tx) {
 
   // The last time zone is 12 hours behind UTC. This isn't an invariant, since an older release may
   // have saved such a joining.
-  after_asking = after.scores.all_changes(before.scores, (score_id, old_score, new_score) => {
-    (some(was), some(now)) = (old_score, new_score) else return true
-    newcomer = now.ledger.places.get(was.ledger.places.size) else return true
-    request = before.requests.get((newcomer.company_id, score_id)) else return true
-    not request.is_open() or newcomer.joined >= time.date(request.asked_at - 12h)
+  after_asking = all_newcomers(before, after, newcomer => {
+    request = before.requests.get(newcomer.key) else return true
+    not request.is_open() or newcomer.place.joined >= time.date(request.asked_at - 12h)
   })
 
   kept_dates = tx.keeps_rule("no request is accepted with a date before it was made", after_asking)
   proved require kept_dates
 }
 
-// Whether there's nothing left to ask for, since the score has gone or the company has just joined.
-fn State.is_settled(self, key: PlaceKey) -> Bool {
-  (company_id, score_id) = key
-  score = @scores.get(score_id) else return true
-  score.ledger.places.last()?.company_id == company_id
+fn check_requested_scores_exist(before: State, after: State, edit checks: saved_state.Checks) {
+  State { scores, requests, .. } = after
+
+  // A request is tested when it's added, and after that when a score is removed.
+  scores_exist = requests.all_changes(before.requests, (key, old_request, request) => {
+    (_, score_id) = key
+    request is none or scores.has(score_id) or old_request is not none
+  })
+    and scores.all_changes(before.scores, (id, _, _) => {
+      scores.has(id) or requests.count_by(it => it.score, id) == 0
+    })
+
+  kept_scores = checks.keeps_rule("every request's score exists", scores_exist)
+  proved require kept_scores
 }

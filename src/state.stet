@@ -3,7 +3,10 @@
 // the rules in rules.stet.
 part access
 part changes
+part company_rules
 part ledger_rules
+part payout_rules
+part people_rules
 part receipt_rules
 part request_rules
 part rules
