@@ -4,7 +4,7 @@ import ./archive { Archive }
 import ./helpers { add_company, add_manager, add_score, day }
 import ./main { play }
 import ./people { invited }
-import ./state { archivists_view, older_archive }
+import ./state { archivists_tx, archivists_view, older_archive }
 import ./receipts
 
 with scenarios
@@ -185,7 +185,7 @@ test "what's still to come in covers every page of the ledger" with test_tabs {
 
 test "a joining that an older release saved owes nothing in the ledger" {
   var db = older_archive()
-  db.add_place(("Cedar", "giselle"), day("2027-02-10"))
+  db.add_place(archivists_tx(), ("Cedar", "giselle"), day("2027-02-10"))
   expect [Text("Alder"), "Birch", "Cedar"].map(id => db.owed_by(archivists_view(), (id, "giselle")))
     == [some(0), some(0), some(20_000_00)]
 }

@@ -1,4 +1,6 @@
-// The ways to change State's tables. Each refuses, in a person's words, what would break a rule.
+// The ways to change State's tables. Each refuses, in a person's words, what would break a rule,
+// before it writes anything. A call that's wrong in several ways gets the first refusal, so their
+// order shows.
 part of state
 
 // ## Invitations
@@ -89,7 +91,7 @@ fn State.remove_requests_for(edit self, score_id: Str) {
 // Makes a request at today's price, in place of any that was declined.
 pub fn State.open_request(edit self, tx: saved_state.Tx, key: PlaceKey, note: Note) {
   quote = @quote_to_agree_to(tx, key)
-  if @requests.get(key) is some(earlier) and earlier.is_open() {
+  if @find_open_request(key) is not none {
     fail calls.invalid("Your company has already requested a place in this score.")
   }
 
@@ -99,7 +101,7 @@ pub fn State.open_request(edit self, tx: saved_state.Tx, key: PlaceKey, note: No
 // Agrees to today's price. The request keeps its date, and so its turn on the archivist's desk.
 pub fn State.renew_request(edit self, tx: saved_state.Tx, key: PlaceKey) {
   quote = @quote_to_agree_to(tx, key)
-  @requests.put(key, Request { ..@find_open_request(key), quote })
+  @requests.put(key, Request { ..@request_still_open(key), quote })
 }
 
 pub fn State.withdraw_request(edit self, tx: saved_state.Tx, key: PlaceKey) {
@@ -109,7 +111,7 @@ pub fn State.withdraw_request(edit self, tx: saved_state.Tx, key: PlaceKey) {
 }
 
 pub fn State.decline_request(edit self, key: PlaceKey, reason: Note) {
-  @requests.put(key, Request { ..@find_open_request(key), refusal: reason })
+  @requests.put(key, Request { ..@request_still_open(key), refusal: reason })
 }
 
 pub fn State.quote_to_agree_to(self, tx: saved_state.Tx, key: PlaceKey) -> Quote {
@@ -120,47 +122,21 @@ pub fn State.quote_to_agree_to(self, tx: saved_state.Tx, key: PlaceKey) -> Quote
     else fail calls.invalid("Your company already holds this score.")
 }
 
-fn State.find_open_request(self, key: PlaceKey) -> Request {
-  if @requests.get(key) is some(request) and request.is_open() { return request }
-  fail calls.invalid("That request is no longer open.")
+fn State.request_still_open(self, key: PlaceKey) -> Request {
+  @find_open_request(key) else fail calls.invalid("That request is no longer open.")
+}
+
+fn State.find_open_request(self, key: PlaceKey) -> Request? {
+  request = try @requests.get(key)
+  if request.is_open() { request } else { none }
 }
 
 // ## Joining
 
-// The server doesn't know the manager's time zone, and the latest is 12 hours behind UTC.
-pub fn State.check_not_before_request(self, key: PlaceKey, date: time.Date) {
-  request = @requests.get(key) else return
-  asked_on = time.date(request.asked_at - 12h)
-  if request.is_open() and date < asked_on {
-    (_, score_id) = key
-    last_joined =
-      @score(score_id).ledger.places.last()?.joined else panic("a ledger is never empty")
-    earliest = max(asked_on, last_joined)
-    message = "That's before the request was made. The earliest date allowed is {earliest}."
-    fail calls.invalid(message, field: "date")
-  }
-}
-
 // If the company has asked for a place, this accepts its request.
-pub fn State.add_place(edit self, key: PlaceKey, date: time.Date) {
+pub fn State.add_place(edit self, tx: saved_state.Tx, key: PlaceKey, date: time.Date) {
   (company_id, score_id) = key
-  Score { details, ledger } = @score(score_id)
-  company = @companies.get(company_id) else fail calls.not_found("There's no such company.")
-  if ledger.has(company_id) {
-    fail calls.invalid("{company.name} already holds this score.")
-  }
-
-  if ledger.places.last() is some(last) and date < last.joined {
-    message = "Companies join in order, and the last one joined on {last.joined}."
-    fail calls.invalid(message, field: "date")
-  }
-
-  if @requests.get(key) is some(request)
-      and request.is_open()
-      and request.quote != ledger.quote_for(company.weight) {
-    fail calls.invalid("{company.name} has been quoted again, and has to confirm the new price.")
-  }
-
+  (Score { details, ledger }, company) = @allowed_joining(key, date, tx.now)
   @requests.remove(key)
   joined = ledger.with_newcomer(company_id, company.weight, date)
   @scores.put(score_id, Score { details, ledger: joined })
@@ -169,8 +145,38 @@ pub fn State.add_place(edit self, key: PlaceKey, date: time.Date) {
   @bills.insert(key, Bill { price: joined.places[ledger.places.size].price })
 }
 
+// Returns the score and the company, or fails unless the one may join the other on that date. A
+// joining is dated from the score's last one, and from the company's open request, to today.
+fn State.allowed_joining(self, key: PlaceKey, date: time.Date, now: Moment) -> (Score, Company) {
+  (company_id, score_id) = key
+  request = @find_open_request(key)
+  if request is some(open) and date < dates.earliest_day_at(open.asked_at) {
+    earliest = max(dates.earliest_day_at(open.asked_at), @score(score_id).ledger.last_joined())
+    fail dates.too_early("the request was made", earliest)
+  }
+
+  dates.check_has_come(date, now)
+  score = @score(score_id)
+  company = @companies.get(company_id) else fail calls.not_found("There's no such company.")
+  if score.ledger.has(company_id) {
+    fail calls.invalid("{company.name} already holds this score.")
+  }
+
+  if date < score.ledger.last_joined() {
+    message = "Companies join in order, and the last one joined on {score.ledger.last_joined()}."
+    fail calls.invalid(message, field: "date")
+  }
+
+  if request is some(open) and open.quote != score.ledger.quote_for(company.weight) {
+    fail calls.invalid("{company.name} has been quoted again, and has to confirm the new price.")
+  }
+
+  (score, company)
+}
+
 // ## Receipts
 
+// A receipt is for no more than is owed, and is dated from its place's joining to today.
 pub fn State.add_receipt(
   edit self,
   tx: saved_state.Tx,
@@ -178,8 +184,8 @@ pub fn State.add_receipt(
   amount: Amount,
   date: time.Date,
   reference: ShortText,
-  set_off: RefundKey? = none,
 ) {
+  dates.check_has_come(date, tx.now)
   place = @find_place(key) else fail calls.not_found("That company doesn't hold that score.")
   bill = @bills.get(key) else Bill { price: 0 }
   if bill.owed() == 0 { fail calls.invalid("Nothing is owed for that score.") }
@@ -192,16 +198,8 @@ pub fn State.add_receipt(
     fail calls.invalid("That's before the company joined, on {place.joined}.", field: "date")
   }
 
-  receipt = Receipt {
-    amount,
-    date,
-    reference,
-    recorded_by: tx.user_id,
-    recorded_at: tx.now,
-    set_off,
-  }
-
-  @bills.put(key, Bill { ..bill, receipts: bill.receipts + [receipt] })
+  receipt = Receipt { amount, date, reference, recorded_by: tx.user_id, recorded_at: tx.now }
+  @bills.put(key, bill.with_receipt(receipt))
 }
 
 // If it set a refund off, that refund is ready again.
@@ -256,28 +254,33 @@ pub fn State.set_off(
     fail calls.invalid("That refund is more than the {dollars(bill.owed())} that's still owed.")
   }
 
-  @check_not_before_paid(key, place, date)
-  @add_receipt(tx, place, amount, date, reference, set_off: key)
-  receipt: ReceiptKey = (company_id, score_id, bill.receipts.size)
-  @payouts.insert(key, Payout { marked_by: tx.user_id, marked_at: tx.now, receipt })
+  @check_set_off_date(key, place, date, tx.now)
+  receipt = Receipt {
+    amount,
+    date,
+    reference,
+    recorded_by: tx.user_id,
+    recorded_at: tx.now,
+    set_off: key,
+  }
+
+  @bills.put(place, bill.with_receipt(receipt))
+  receipt_key: ReceiptKey = (company_id, score_id, bill.receipts.size)
+  @payouts.insert(key, Payout { marked_by: tx.user_id, marked_at: tx.now, receipt: receipt_key })
 }
 
-// A refund only exists once its latecomer has paid in full. The refusal names the earliest date
-// that a receipt for the place could have too.
-fn State.check_not_before_paid(self, key: RefundKey, place: PlaceKey, date: time.Date) {
+// A setting off is dated from its place's joining, and from the day that the refund's latecomer had
+// paid in full, to today.
+fn State.check_set_off_date(self, key: RefundKey, place: PlaceKey, date: time.Date, now: Moment) {
   (_, _, payer_id) = key
   paid_on = @last_paid_on(payers_place(key))
   joined = @find_place(place)?.joined else panic("a bill is for a place")
   if date < max(paid_on, joined) {
-    event: Text = if paid_on < joined {
-      "the company joined"
-    } else {
-      "{@name_of_company(payer_id)} had paid in full"
-    }
-
-    message = "That's before {event}. The earliest date allowed is {max(paid_on, joined)}."
-    fail calls.invalid(message, field: "date")
+    if paid_on < joined { fail dates.too_early("the company joined", joined) }
+    fail dates.too_early("{@name_of_company(payer_id)} had paid in full", paid_on)
   }
+
+  dates.check_has_come(date, now)
 }
 
 // Fails unless the refund is ready.

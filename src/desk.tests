@@ -1,5 +1,4 @@
 import test_tabs { css }
-import server/saved_state
 import server/scenarios { kill, move_clock, start }
 import ./account { signed_in }
 import ./archive { Archive }
@@ -7,7 +6,9 @@ import ./helpers { add_score, day, titled }
 import ./main { play }
 import ./payouts
 import ./rows { Company }
-import ./state { archivists_view, empty_state, forget_bills, forget_joining_numbers, older_archive }
+import ./state {
+  archivists_tx, archivists_view, empty_state, forget_bills, forget_joining_numbers, older_archive,
+}
 
 with scenarios
 
@@ -50,10 +51,10 @@ test "the desk tells what's to come from what's held and what's ready" with test
 }
 
 test "a joining that an older release saved counts as received in full, with no receipts" {
-  var db = older_archive(), tx = saved_state.fake_tx("archivist", Moment.epoch(), 1)
+  var db = older_archive(), tx = archivists_tx()
   was_paid_out = each(false, true)
   if was_paid_out { db.add_payout(tx, ("Alder", "giselle", "Birch")) }
-  db.add_place(("Cedar", "giselle"), day("2027-02-10"))
+  db.add_place(tx, ("Cedar", "giselle"), day("2027-02-10"))
 
   viewer = archivists_view()
   books = Statement(db, viewer, "Birch")
@@ -69,13 +70,13 @@ test "a joining that an older release saved counts as received in full, with no 
 }
 
 test "a refund from such a joining can be set off from the day of that joining" {
-  var db = empty_state(), tx = saved_state.fake_tx("archivist", Moment.epoch(), 1)
+  var db = empty_state(), tx = archivists_tx()
   for name in ["A", "B"] { db.put_company(name, Company { name, city: "", weight: 1 }) }
   db.add_score("giselle", titled("Giselle"), 100_00, "A", day("2020-01-01"))
-  db.add_place(("B", "giselle"), day("2027-02-10"))
+  db.add_place(tx, ("B", "giselle"), day("2027-02-10"))
   forget_bills(edit db)
   db.add_score("raymonda", titled("Raymonda"), 100_00, "B", day("2020-01-01"))
-  db.add_place(("A", "raymonda"), day("2027-02-01"))
+  db.add_place(tx, ("A", "raymonda"), day("2027-02-01"))
 
   expect db.set_off(tx, ("A", "giselle", "B"), ("A", "raymonda"), day("2027-02-09"), "") fails e
     and e.message == "That's before B had paid in full. The earliest date allowed is 2027-02-10."
@@ -99,16 +100,16 @@ test "of one day's joinings, the last recorded is listed first" with test_tabs {
 }
 
 test "joinings that an older release saved follow the others of their date, by score" {
-  var db = empty_state()
+  var db = empty_state(), tx = archivists_tx()
   for name in ["A", "B", "C"] { db.put_company(name, Company { name, city: "", weight: 1 }) }
   for id in ["1", "2", "3", "4"] { db.add_score(id, titled(id), 100_00, "A", day("2020-01-01")) }
-  db.add_place(("B", "4"), day("2027-03-02"))
-  db.add_place(("C", "3"), day("2027-03-01"))
-  db.add_place(("B", "3"), day("2027-03-01"))
-  db.add_place(("B", "2"), day("2027-03-01"))
+  db.add_place(tx, ("B", "4"), day("2027-03-02"))
+  db.add_place(tx, ("C", "3"), day("2027-03-01"))
+  db.add_place(tx, ("B", "3"), day("2027-03-01"))
+  db.add_place(tx, ("B", "2"), day("2027-03-01"))
   forget_joining_numbers(edit db)
 
-  db.add_place(("B", "1"), day("2027-03-01"))
+  db.add_place(tx, ("B", "1"), day("2027-03-01"))
   expect latest_arrivals(db, archivists_view()).map(it => "{it.company} in {it.title}")
     == ["B in 4", "B in 1", "B in 3", "C in 3", "B in 2"]
 }

@@ -72,6 +72,8 @@ pub fn Ledger.is_shared_by_weight(self) -> Bool {
   }
 }
 
+pub fn Ledger.last_joined(self) -> time.Date { @places[@places.size - 1].joined }
+
 pub fn Ledger.has(self, company_id: Str) -> Bool {
   @places.any(place => place.company_id == company_id)
 }

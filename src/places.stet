@@ -4,7 +4,6 @@ import fields
 import time
 import server/backend { Staff, Tx }
 import ../share/money { Cents }
-import ./dates
 import ./ledger { Ledger, Quote }
 import ./notices
 import ./requests
@@ -110,9 +109,6 @@ export mutation record(
     seen.check_unchanged(joining, message: "This has changed since you saw it, so check it again.")
   }
 
-  // This comes first, since its refusal names the earliest date that passes the others too.
-  db.check_not_before_request(offer.key(), date)
-  dates.check_has_come(date, tx.now)
-  db.add_place(offer.key(), date)
+  db.add_place(tx, offer.key(), date)
   notices.of_joining(db, edit tx, archivist, offer.score_id)
 }

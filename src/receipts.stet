@@ -7,7 +7,6 @@ import extra/data_table { Query, ServerPage }
 import server/backend { Staff, Tx }
 import ../share/money
 import ../share/money { Cents }
-import ./dates
 import ./notices
 import ./payouts { has_true_warnings, offered_refunds, OfferedRefund }
 import ./requests { Reason }
@@ -124,7 +123,6 @@ export mutation record(
   check_still_owed(db, archivist, seen)
   cents = money.read_amount(amount)
     else fail calls.invalid("Enter up to what's still owed, as in 6,000.00.", field: "amount")
-  dates.check_has_come(date, tx.now)
   db.add_receipt(tx, seen.value.key(), cents, date, reference)
   notices.of_receipt(db, edit tx, archivist, seen.value.key())
 }
@@ -142,10 +140,7 @@ export mutation set_off(
   claim if succeeds { (old db).still_owed(seen.value.key()) == seen.value.owed }
 
   check_still_owed(db, archivist, seen)
-
-  // This comes first, since its refusal of too early a date names the earliest that's allowed.
   db.set_off(tx, refund.key(), seen.value.key(), date, reference)
-  dates.check_has_come(date, tx.now)
   notices.of_receipt(db, edit tx, archivist, seen.value.key())
 }
 

@@ -145,6 +145,10 @@ pub data Bill { price: Amount, receipts: List<Receipt> = [] }
 
 pub fn Bill.owed(self) -> Cents { @price - @receipts.sum(receipt => receipt.worth()) }
 
+pub fn Bill.with_receipt(self, receipt: Receipt) -> Bill {
+  Bill { ..self, receipts: @receipts + [receipt] }
+}
+
 // Goes up with each change, so it tells a bill from one that has changed and changed back.
 pub fn Bill.revision(self) -> Int {
   @receipts.size + @receipts.count(receipt => receipt.voiding is not none)

@@ -21,6 +21,7 @@ import server/saved_state
 import server/store
 import ../share/money { Amount, Cents, Cost, dollars }
 import ../share/shares { Weight }
+import ./dates
 import ./ledger { Ledger, Place, Quote, Refund }
 import ./roles { Role }
 import ./rows {
