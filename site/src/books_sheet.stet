@@ -6,6 +6,7 @@ import time
 import ../../share/money { Cents }
 import ../../share/refund_status { RefundStatus }
 import ../../src/statement { Statement }
+import ./receipt_status
 
 // A place, a refund or a receipt, which each fill some of the columns.
 data Line {
@@ -69,10 +70,7 @@ fn lines(books: Statement) -> List<Line> {
   receipts = books.receipts.reversed().map(it => Line {
     date: it.date,
     title: it.title,
-    status: match it.void_reason {
-      some(reason) => "Void: {reason}"
-      none => if it.is_set_off { "Refund set off" } else { "Received" }
-    },
+    status: receipt_status.label(it),
     reference: it.reference,
     received: if it.void_reason is none { it.amount } else { none },
     voided: if it.void_reason is none { none } else { it.amount },

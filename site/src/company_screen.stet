@@ -3,10 +3,11 @@ import icons { Icon }
 import ../../src/companies
 import ../../src/managers
 import ../../src/statement
-import ./books { Books, Totals }
+import ./books { Books }
 import ./company_forms { EditCompanyDialog }
 import ./company_managers { ManagersSection }
 import ./layout { Shell }
+import ./totals { Totals }
 
 view CompanyScreen(id: Text) at "/companies/{id}" in Shell {
   live company = await Server.companies.one(id)

@@ -4,6 +4,7 @@ import extra/data_table
 import ../../share/money { dollars }
 import ../../src/catalog { Holder }
 import ./share_chart { color_class }
+import ./still_owed { StillOwed }
 
 const columns = [
   data_table.column("position", "No.", width: 60, cell_class: "wide-only"),
@@ -28,7 +29,16 @@ pub view LedgerTable(score_id: Text, holders: List<Holder>, is_archivist: Bool) 
         }
         "joined" => "{locale.date(holder.joined)}"
         "price" => "{dollars(holder.price)}"
-        "owed" => <Owed score_id={score_id} holder={holder} is_archivist={is_archivist}/>
+        "owed" if holder.owed is some(owed) => {
+          <StillOwed
+            owed={owed}
+            company_id={holder.company_id}
+            score_id={score_id}
+            label="from {holder.name}"
+            is_archivist={is_archivist}
+          />
+        }
+        "owed" => <span class="muted">"Private"</span>
         "refunded" => <span class.success={holder.refunded > 0}>{dollars(holder.refunded)}</span>
         "net_cost" => <strong>{dollars(holder.net_cost)}</strong>
         else => "{@table.cell_text(holder, field)}"
@@ -41,19 +51,4 @@ pub view LedgerTable(score_id: Text, holders: List<Holder>, is_archivist: Bool) 
       "Each net cost is the company's part by weight, rounded down to the cent. The newest company carries the odd cents until the next one joins."
     </small>
   </p>
-}
-
-view Owed(score_id: Text, holder: Holder, is_archivist: Bool) {
-  match holder.owed {
-    some(owed) if is_archivist and owed > 0 => {
-      <a
-        href="/receipts/{holder.company_id}/{score_id}"
-        aria-label="Record a receipt from {holder.name}, {dollars(owed)} owed"
-      >
-        {dollars(owed)}
-      </a>
-    }
-    some(owed) => <span class.warning={owed > 0}>{dollars(owed)}</span>
-    none => <span class="muted">"Private"</span>
-  }
 }

@@ -1,8 +1,9 @@
 // A member's first screen.
 import ../../src/requests { ShownRequest }
 import ../../src/statement { Statement }
-import ./books { Books, Totals }
+import ./books { Books }
 import ./request_card { RequestCard }
+import ./totals { Totals }
 
 pub view Overview(books: Statement, requests: List<ShownRequest>) {
   <title>{books.company}</title>

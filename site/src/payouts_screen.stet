@@ -6,9 +6,9 @@ import widgets/dialog
 import ../../share/money { dollars }
 import ../../src/payouts { Payee }
 import ../../src/statement { RefundLine }
-import ./books { row_id, UndoButton }
 import ./layout { Shell }
 import ./offered_refund { OfferedRow }
+import ./refund_row { row_id, UndoButton }
 
 view PayoutsScreen() at "/payouts" in Shell {
   live payouts = await Server.payouts.list()

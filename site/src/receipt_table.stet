@@ -5,6 +5,7 @@ import widgets/dialog
 import ../../share/money { dollars }
 import ../../src/receipts
 import ../../src/statement { ReceiptLine }
+import ./receipt_status
 
 const columns = [
   data_table.column("title", "Score", cell_class: "wrap"),
@@ -60,11 +61,9 @@ pub view ReceiptTable(lines: List<ReceiptLine>, is_archivist: Bool) {
 }
 
 view ReceiptStatus(receipt: ReceiptLine) {
-  match receipt.void_reason {
-    some(reason) => <span class="status danger prose">"Void: {reason}"</span>
-    none if receipt.is_set_off => <span class="status success">"Refund set off"</span>
-    none => <span class="status success">"Received"</span>
-  }
+  <span class={if receipt.void_reason is none { "status success" } else { "status danger prose" }}>
+    {receipt_status.label(receipt)}
+  </span>
 }
 
 view VoidDialog(receipt: ReceiptLine, on.close) {
