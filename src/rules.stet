@@ -9,7 +9,11 @@ pub State is saved_state.Stored {
   staff_role = Role.archivist.rank()  // The lowest rank for an export that takes `Staff`.
 
   fn rules(before: State, after: State, edit tx: saved_state.Tx) {
-    check_who_keeps_the_books(before, after, edit tx)
+    // The `proved require` lines of the checks below only reach each change while this function has
+    // one of its own.
+    may_change = tx.role >= Role.archivist.rank() or are_books_untouched(before, after)
+    kept_books = tx.keeps_rule("only an archivist keeps the books", may_change)
+    proved require kept_books
 
     // people_rules.stet
     check_names(before, after, edit tx)
@@ -46,7 +50,7 @@ pub State is saved_state.Stored {
   }
 }
 
-fn check_who_keeps_the_books(before: State, after: State, edit tx: saved_state.Tx) {
+fn are_books_untouched(before: State, after: State) -> Bool {
   // A new table won't compile until it's listed here, so say who may change it.
   State {
     companies,
@@ -61,14 +65,10 @@ fn check_who_keeps_the_books(before: State, after: State, edit tx: saved_state.T
     undone_markings: _,  // These only change with a payout.
   } = after
 
-  is_archivist = tx.role >= Role.archivist.rank()
-  books_are_untouched = companies.all_changes(before.companies, (_, _, _) => false)
+  companies.all_changes(before.companies, (_, _, _) => false)
     and managers.all_changes(before.managers, (_, _, _) => false)
     and scores.all_changes(before.scores, (_, _, _) => false)
     and payouts.all_changes(before.payouts, (_, _, _) => false)
     and joining_numbers.all_changes(before.joining_numbers, (_, _, _) => false)
     and bills.all_changes(before.bills, (_, _, _) => false)
-  kept_books =
-    tx.keeps_rule("only an archivist keeps the books", is_archivist or books_are_untouched)
-  proved require kept_books
 }
