@@ -1,6 +1,6 @@
 // What the server saves. The tables are private to this module, so other code reads them only
 // through access.stet, and writes them only through changes.stet. Every change then has to pass
-// the rules in rules.stet.
+// the rules in rules.stet. `Private` rows wouldn't do, since a request's key is itself a secret.
 part access
 part changes
 part company_rules
