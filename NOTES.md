@@ -35,54 +35,56 @@ Screens:
 19. What a score's page says that a place owes is what Receipts and that company's screen say.
 20. A refund that was marked as paid, and then undone, is never offered again without a warning.
 
-## Who sees and does what
-| Person | Sees | Does |
-|-|-|-|
-| A visitor | The sign-in form | Creates an account |
-| A member with no company | The catalog: each score's details, its cost, and how many companies share it | Waits for an archivist to appoint them |
-| A company's manager | The catalog with their company's prices, its refunds, receipts and requests, what it owes, and the ledger of each score that it holds | Requests a place, confirms a new price, withdraws a request |
-| An archivist | Everything | All that rule 13 lists, and invites or disables members |
-| An admin | Everything | What an archivist does, and gives roles |
-
 ## Other rules
-- Every score is in US dollars, and costs from $1 to $10,000,000.
+### Scores and companies
+- Every score is in US dollars, and costs from $1 to $10,000,000. It can be deleted and entered again while only its first company holds it, which removes its requests and tells their managers.
 - A weight is a whole number from 1 to 1,000. A company's new weight applies only to the scores that it joins afterward.
-- Each earlier company's fair part is rounded down to the cent. The newest company carries what's left, which is under a cent for each earlier company, until the next one joins.
-- A joining can't be undone. The archivist sees every amount before confirming, and can delete a score and enter it again while only its first company holds it.
-- A latecomer owes its price from the day that it joins, and a score's first company owes nothing. Owing doesn't stop a company from asking or joining, and the joining screen says what it already owes in all.
-- Prices, ledgers, net costs and "Refunds so far" don't depend on receipts.
-- A receipt is for one company's place in one score. It's from $0.01 to what's still owed, is dated from the joining's day to today, judged as for a joining, and may have a reference of up to 100 characters.
-- A receipt or a setting off is refused if what's owed for that place has changed since the screen showed it, even if it has changed back.
-- Voiding a receipt takes a reason of up to 1,000 characters, which the company's managers see. It stays listed, and its amount is owed again. It's refused while any refund from that joining is paid out or set off.
-- A refund that isn't paid out is "Waiting" until its latecomer has paid for that score in full, and then "Ready".
-- A ready refund can be set, whole, against any of its company's places that owes at least as much. The archivist gives its receipt a date and a reference, as for any other. Undoing the payout or voiding the receipt does both, or neither. Undoing gives the reason "The setting off was undone."
-- A latecomer had paid in full on the latest date among its receipts for that score that aren't void, or on its joining's date if that was saved before receipts were kept. A setting off that's dated too early is refused, and the refusal names the earliest date that passes every limit. One that was saved with an earlier date stays as it is.
-- The downloaded statement gives a setting off's receipt's date as its refund's "Paid out".
-- Receipts lists the places that aren't fully paid, and a search finds each of its words in the company or the score. They go by the date of joining and then in the order that they were recorded.
-- A score's ledger has what each place still owes, and "Still to come in" adds that up over all its pages. For an archivist, an amount above $0.00 opens that place's receipt form.
-- In that column a manager reads their own company's amount, and $0.00 where they already know it: for the score's first company, and for a latecomer whose refund to them is no longer waiting. Every other row says "Private", paid or not, and sorts last. They get "Still to come in" only while no row is private.
-- Wherever an archivist is offered a refund whose marking was undone, to mark or to set off, it says "Marked as paid on DATE, then undone", with the latest such marking's date in their own time zone. The question before marking says how much of its total that applies to, and keeps that up to date while it's open. An undone setting off neither leaves a warning nor takes one away. Managers aren't told of any of this.
-- From 320 to 1,920 px, the top bar fits and the page doesn't scroll sideways, whatever the names. The bar shortens them, and on a tablet it leaves out an archivist's icons. In a table, a long name wraps before an amount goes out of view.
-- Payouts says if a company that it offers still owes money itself.
-- The desk shows what's still to come in, what's held and what's ready to pay out. Held is what has been received, less what has been paid out, and a setting off counts as both.
-- The downloaded statement has a void receipt's amount in a column of its own, so that the receipts add up to what was received.
-- A manager sees their company's price, though it gives away the holders' total weight, and so each newcomer's, which often tells them who that is.
+- The newest company carries the odd cents, which are under one for each earlier company, until the next one joins.
 - No company can take another's name, even with other capitals, spacing or invisible characters. A company is never deleted.
-- A company may have several managers. A person manages one company at most, and stops if they're made an archivist.
-- In "Add a manager", each entry begins with the account's address, which is shown whole by itself once it's chosen. A name isn't confirmed, and may be anyone's.
-- Disabling someone, or lowering their role, deletes every invitation of theirs that hasn't been accepted, a manager's too. Restoring them brings none back. An invitation is its last sender's, whom People names, even if someone else has since given the invitee a role or a company.
-- A manager who has been disabled is marked "Disabled" on their company's screen and in the list of companies.
-- An archivist can record a company that has no open request, as when it has agreed by letter, even after declining its request. The screen warns that there's no request, and they have to tick that it has agreed to the price, which the tick names. It's cleared whenever that price changes.
-- A joining's date can be in the past, back to 1900, but not before the previous joining's. The page refuses one after the archivist's own today, as it does for a new score. The server refuses one that's later than today is anywhere in the world.
-- A company with an open request can't join before the day that it asked, as that day was 12 hours behind UTC. Confirming a new price doesn't move it. The refusal names the earliest date allowed. A joining that was saved with an earlier date stays as it is.
-- A company has one request for a score at a time. Requests don't expire, and the archivist may accept them in any order, though the oldest is listed first.
-- A request is the company's, and can still be accepted after the manager who made it has been removed or disabled.
-- There's no limit on withdrawing and asking again, which mails the archivists each time. They can disable a nuisance.
-- The app works out a second quote by itself, but the request can't be accepted until one of the company's managers has confirmed it.
-- A request is also quoted again if its company's weight changes. If the weight is put back before anyone else joins, the price that was agreed stands again, and both sides are mailed.
+
+### Requests and joining
+- A company has one request for a score at a time, and may withdraw it and ask again as often as it likes. The request doesn't expire, and stands even if the manager who made it is removed or disabled. An archivist may accept requests in any order, though the oldest is listed first.
+- A request is also quoted again if its company's weight changes. The app works out each new price, and one of the company's managers has to confirm it. If the weight is put back before anyone else joins, the price that was agreed stands again.
 - Declining a request takes a reason, which its managers see until they dismiss it or ask again.
-- Deleting a score removes its requests, and their managers are told.
-- "Refunds so far" counts every refund that has been earned, and says how much of that is still to be paid out. A refund of $0.00 isn't listed, and can't be marked as paid out, since no screen could undo that.
-- The desk's latest joinings go by date. Within a date the last recorded comes first. Those that were saved before that order was kept follow the others of their date, with the newest score first, and its last joining first.
-- An archivist marks all of a company's ready refunds at once, which is refused beyond about 14,000 refunds. If one has stopped being ready, none is marked. Payouts can undo any of the latest 100, and a company's screen any of its own.
-- Managers are mailed when their company joins, earns a refund, is quoted again or is declined. They're mailed each receipt and voiding, with what the company owed for that score just after it. Archivists are mailed when a request becomes ready to accept. A mail about an open request is dropped if it's no longer true by the time that it can be sent. So is one to an invitee who hasn't accepted by then.
+- Before a joining, the archivist sees every amount, and what the company already owes in all, which doesn't stop it.
+- An archivist can record a company that has no open request, even after declining one. The screen warns of that, and they have to tick that it has agreed to the price, which the tick names. It's cleared whenever that price changes.
+
+### Dates
+- A date is from 1900 to today. The page refuses one after the archivist's own today, and the server one that hasn't come anywhere in the world.
+- A joining can't be dated before its company's open request, by the day that it was then 12 hours behind UTC. Confirming a new price doesn't move that day.
+- A receipt or a setting off can't be dated before its own place's joining. For rule 9, a latecomer had paid in full on the latest date among its receipts for that score that aren't void, or on its joining's date if it has none.
+- Where a date is too early for a request or a setting off, the refusal names the earliest that passes every limit.
+
+### Receipts
+- A latecomer owes its price from the day that it joins, and a score's first company owes nothing.
+- A receipt is for one company's place in one score. It's from $0.01 to what's still owed, and may have a reference of up to 100 characters. It's refused if what's owed has changed since the screen showed it, even if it has changed back.
+- Voiding a receipt takes a reason of up to 1,000 characters, which the company's managers see. It stays listed, and its amount is owed again. It's refused while any refund from that joining is paid out or set off.
+
+### Payouts and setting off
+- A refund is "Waiting" until its latecomer has paid for that score in full, and then "Ready". One of $0.00 isn't listed, and can't be marked.
+- If one of the refunds that are being marked has stopped being ready, none is. Payouts can undo any of the latest 100, and a company's screen any of its own.
+- A ready refund can be set, whole, against any of its company's places that owes at least as much. That makes a receipt like any other. Undoing the payout or voiding the receipt does both, or neither, and undoing gives the reason "The setting off was undone."
+- Rule 20's warning is "Marked as paid on DATE, then undone", with the latest such marking's date in the archivist's time zone. The question before marking says how much of its total that applies to, and keeps that up to date. An undone setting off neither leaves a warning nor takes one away.
+
+### People
+- An archivist sees everything, and can invite or disable members. An admin can also give roles, and demote or disable another admin.
+- A company may have several managers. A person manages one company at most, and stops if they're made an archivist. One who is disabled is marked "Disabled" on their company's screen and in the list of companies.
+- In "Add a manager", each entry begins with the account's address, which is shown whole once it's chosen. A name isn't confirmed, and may be anyone's.
+- An invitation is its last sender's, whom People names, even if someone else has since given the invitee a role or a company. Disabling the sender, or lowering their role, deletes it unless it has been accepted. Restoring them doesn't bring it back.
+
+### What's private
+- Any member reads each score's details, its cost, and how many companies share it. A manager also reads their own company's prices and books, but isn't told that a payout was undone.
+- In a ledger's "Still owed", a manager reads their own company's amount, and $0.00 where they already know it: for the first company, and for a latecomer whose refund to them is no longer waiting. Every other row says "Private", and sorts last. They get "Still to come in" only while no row is private.
+
+### Mail
+- Managers are mailed when their company joins, earns a refund, is quoted again, has its agreed price back or is declined. They're mailed each receipt and voiding, with what the company owed for that score just after it. Archivists are mailed whenever a request becomes ready to accept.
+- A mail about an open request is dropped if it's no longer true by the time that it can be sent. So is one to an invitee who hasn't accepted by then.
+
+### Screens and the statement
+- The desk's "Held" is what has been received, less what has been paid out, and a setting off counts as both.
+- The desk's latest joinings go by date, and within a date the last recorded comes first. Those that were saved before that order was kept follow the others of their date, with the newest score first, and its last joining first.
+- Receipts lists the places that aren't fully paid, by the date of joining and then in the order that they were recorded. A search finds each of its words in the company or the score.
+- A ledger's "Still to come in" adds up all of its pages. For an archivist, an amount that's still owed opens that place's receipt form.
+- "Refunds so far" counts every refund that has been earned, and says how much is still to be paid out. Payouts says if a company that it offers still owes money itself.
+- The downloaded statement gives a setting off its receipt's date on both of its rows. A void receipt's amount has a column of its own, so that the others add up to what was received.
+- From 320 to 1,920 px, the top bar fits and the page doesn't scroll sideways. The bar shortens long names, and on a tablet it leaves out an archivist's icons. In a table, a long name wraps before an amount goes out of view.
